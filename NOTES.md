@@ -1,0 +1,20 @@
+# Notes
+
+## Open questions about the spec
+- **What does a lane halve?** I read "repeated halving" as halving the step between a piece's
+  sample points, so that the old points are used again, and "split" as cutting the piece in two.
+- **What is "a plain run"?** I took it to be the same method, run on one problem and one point at a
+  time, with no blocks and no queue.
+- **Do spare lanes count as evaluations?** When too few pieces are left to fill a block, the spare
+  lanes repeat a point of a used lane. They aren't counted, or a problem's count would depend on
+  its neighbors.
+
+## Rules that must always hold
+1. My problem's pieces cover its range, with no gap and no overlap.
+2. My problem never takes more evaluations than its budget, and the count that I'm given is true.
+3. My problem gets the same answer and the same count as in a plain run, whatever else is in the
+   batch.
+4. My problem is marked converged only when its pieces' errors add up to no more than its own
+   tolerance, and never when the area is infinite or NaN.
+5. My function isn't called outside my range, at infinity, or at a limit or a break point, where it
+   may be singular.
