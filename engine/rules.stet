@@ -1,0 +1,136 @@
+// The sample points and weights of the integration rules.
+//
+// Every rule is Fejér's second rule, which samples u = sin²(angle / 2) at equal steps of the angle
+// from 0 to pi. Halving the step keeps all the old points, so no evaluation is wasted. A shape then
+// stretches u over a piece.
+//
+// The error is estimated by null rules. Each is a weighted sum that gives 0 for any polynomial of
+// low degree, and so measures what the points have failed to resolve.
+
+import math { pi }
+
+// How far a piece has been refined. `most_points` is what that costs in all, in the dearest shape.
+pub table Level | steps: Int | most_points: Int {
+  coarse        | 16         | 17
+  medium        | 32         | 33
+  fine          | 64         | 65
+}
+
+pub const level_count = 3
+pub const null_rule_count = 4
+
+pub table Level.next(self) -> Level? {
+  :coarse => :medium
+  :medium => :fine
+  :fine   => none
+}
+
+// How a piece's points are laid out. A limit or a break point may be singular, so an end that lies
+// on one is open, and is never sampled. Other ends are sampled, or a jump could hide between the
+// end and the nearest point.
+pub type Shape =
+  | whole       // u, with both ends open
+  | inner       // u, with neither end open
+  | edge        // u², which crowds toward the open end and cancels an inverse square root there
+  | steep_edge  // u⁴, for an end that is still stubborn
+  | tail        // 1 / u², which runs from 1 to infinity
+
+pub const shape_count = 5
+
+// Where u falls, as a multiple of the piece's span.
+pub table Shape.position(self, u: F64) -> F64 {
+  :whole or :inner | _ => u
+  :edge            | _ => u * u
+  :steep_edge      | _ => (u * u) * (u * u)
+  :tail            | _ => 1.0 / (u * u)
+}
+
+// The size of the derivative of `position`.
+table Shape.stretch(self, u: F64) -> F64 {
+  :whole or :inner | _ => 1.0
+  :edge            | _ => 2.0 * u
+  :steep_edge      | _ => 4.0 * u * u * u
+  :tail            | _ => 2.0 / (u * u * u)
+}
+
+// This is 0 at each open end, so that the null rules can do without a sample there.
+table Shape.taper(self, u: F64) -> F64 {
+  :whole                        | _ => 4.0 * u * (1.0 - u)
+  :inner                        | _ => 1.0
+  :edge or :steep_edge or :tail | _ => u
+}
+
+// Turns the null rules' sums into an error estimate. An open end can hide most of a singularity, so
+// those shapes are trusted less. The factors were chosen by trying curves with known areas.
+pub fn Shape.error_scale(self, level: Level) -> F64 {
+  if self is :inner { 6.0 / F64(level.steps) } else { 2.0 }
+}
+
+// A sample point, with its weight in each level's area and in each null rule.
+pub data Node { position: F64, area: [F64; level_count], nulls: [F64; null_rule_count] }
+
+// The points that a piece starts with, before its step is first halved.
+pub fn Shape.first_nodes(self) -> [Node] { node_table[Int(self)][0] }
+
+// The points that are added by halving the step to reach this level.
+pub fn Shape.added_nodes(self, level: Level) -> [Node] { node_table[Int(self)][Int(level) + 1] }
+
+// How many points a piece has sampled in all when it reaches this level.
+pub fn Shape.points(self, level: Level) -> Int {
+  claim 0 < result <= level.most_points
+
+  match self {
+    :whole => level.steps - 1
+    :inner => level.steps + 1
+    :edge | :steep_edge | :tail => level.steps
+  }
+}
+
+// A node's place is the number of the finest steps that lead to it.
+const last_place = Level.fine.steps
+
+const node_table: List<List<List<Node>>> = Shape.all.map(shape => nodes_by_halving(shape))
+
+fn nodes_by_halving(shape: Shape) -> List<List<Node>> {
+  first_step = 2 * last_place / Level.coarse.steps
+  from = if shape is :inner { 0 } else { first_step }
+  to = if shape is :whole { last_place - first_step } else { last_place }
+  var groups: List<List<Node>> = [nodes_between(shape, from, to, first_step)]
+  for level in Level.all {
+    step = last_place / level.steps
+    groups.push(nodes_between(shape, step, last_place - step, 2 * step))
+  }
+
+  groups
+}
+
+fn nodes_between(shape: Shape, from: Int, to: Int, step: Int) -> List<Node> {
+  List.filled_by((to - from) / step + 1, i => node_at(shape, from + i * step))
+}
+
+fn node_at(shape: Shape, place: Int) -> Node {
+  angle = pi * F64(place) / F64(last_place)
+  u = (angle / 2.0).sin() * (angle / 2.0).sin()
+  is_end = place == 0 or place == last_place
+
+  var area = [0.0; level_count]
+  for i, level in Level.all {
+    if not is_end and place % (last_place / level.steps) == 0 {
+      area[i] = fejer_weight(angle, level.steps) * shape.stretch(u)
+    }
+  }
+
+  // A null rule's signs alternate from point to point. They're left out here, so that one running
+  // sum serves every level: a level's null rule is the old points' sum less the added points' sum.
+  var nulls = [0.0; null_rule_count]
+  size = shape.taper(u) * shape.stretch(u) * if is_end { 0.5 } else { 1.0 }
+  for m in 0..null_rule_count { nulls[m] = size * (F64(m) * angle).cos() }
+
+  Node { position: shape.position(u), area, nulls }
+}
+
+fn fejer_weight(angle: F64, steps: Int) -> F64 {
+  var sum = 0.0
+  for k in 1..steps by 2 { sum += (F64(k) * angle).sin() / F64(k) }
+  2.0 * angle.sin() * sum / F64(steps)
+}
