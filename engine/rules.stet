@@ -86,9 +86,13 @@ pub fn Shape.points(self, level: Level) -> Int {
   }
 }
 
+// The least distance between a point and an end of a finite piece, as a share of its width.
+pub fn Shape.closest_gap(self) -> F64 { @position(least_u) }
+
 // A node's place is the number of the finest steps that lead to it.
 const last_place = Level.fine.steps
 
+const least_u = u_at(1)
 const node_table: List<List<List<Node>>> = Shape.all.map(shape => nodes_by_halving(shape))
 
 fn nodes_by_halving(shape: Shape) -> List<List<Node>> {
@@ -108,9 +112,12 @@ fn nodes_between(shape: Shape, from: Int, to: Int, step: Int) -> List<Node> {
   List.filled_by((to - from) / step + 1, i => node_at(shape, from + i * step))
 }
 
+fn angle_at(place: Int) -> F64 { pi * F64(place) / F64(last_place) }
+fn u_at(place: Int) -> F64 { (angle_at(place) / 2.0).sin().powi(2) }
+
 fn node_at(shape: Shape, place: Int) -> Node {
-  angle = pi * F64(place) / F64(last_place)
-  u = (angle / 2.0).sin() * (angle / 2.0).sin()
+  angle = angle_at(place)
+  u = u_at(place)
   is_end = place == 0 or place == last_place
 
   var area = [0.0; level_count]

@@ -1,0 +1,110 @@
+// Stretches of the x axis: where their sample points fall, and how they're split.
+//
+// An interval's ends are plain values of x, even when one is infinite. Two halves share the very
+// same float as an end, so rounding can't open a gap between them.
+
+import ./rules { Shape }
+
+// A tail is sampled at up to 3 million times its finite end, which mustn't overflow.
+pub const farthest_tail = 1e300
+
+// Nearer to 0 than this, a sample point would soon be subnormal, and lose its precision.
+const smallest_gap = 1e-300
+
+// A shape is laid out from `from`, or if it's flipped, from `to`. A tail's finite end has the same
+// sign as its infinite one, and it's flipped if that's negative.
+pub data Interval { from: F64, to: F64, shape: Shape, is_flipped: Bool = false }
+
+// A node is sampled at `origin + span * position`.
+pub fn Interval.origin(self) -> F64 {
+  if @shape is :tail { 0.0 } else if @is_flipped { @to } else { @from }
+}
+
+pub fn Interval.span(self) -> F64 {
+  if @shape is :tail {
+    return if @is_flipped { @to } else { @from }
+  }
+
+  if @is_flipped { @from - @to } else { @to - @from }
+}
+
+// The size of x where the curve is likely to be steepest, which sets how much its rounding matters.
+pub fn Interval.magnitude(self) -> F64 {
+  match @shape {
+    :whole | :inner => max(@from.abs(), @to.abs())
+    :edge | :steep_edge => @origin().abs()
+    :tail => @span().abs()
+  }
+}
+
+// Whether floats are dense enough here to keep the sample points apart, and off the open ends.
+fn Interval.has_room(self) -> Bool {
+  if @shape is :tail { return @span().abs() <= farthest_tail }
+  (@to - @from) * @shape.closest_gap() >= max(2.0 * F64.epsilon() * @magnitude(), smallest_gap)
+}
+
+// Splits an interval at its middle sample point, so that splits close in quickly on a singular end
+// or on infinity. Returns none if the halves would have no room for their points.
+pub fn Interval.halves(self) -> (Interval, Interval)? {
+  middle = @origin() + @span() * @shape.position(0.5)
+  if not @from < middle < @to { return none }
+  low = @half(@from, middle, false)
+  high = @half(middle, @to, true)
+  if low.has_room() and high.has_room() { (low, high) } else { none }
+}
+
+fn Interval.half(self, from: F64, to: F64, is_upper: Bool) -> Interval {
+  inner = Interval { from, to, shape: :inner }
+  is_first = is_upper == @is_flipped  // This half has the end that the shape is laid out from.
+  match @shape {
+    :inner => inner
+    :tail => if is_first { inner } else { Interval { ..self, from, to } }
+    :whole => steepest_with_room(Interval { from, to, shape: :edge, is_flipped: is_upper })
+    :edge | :steep_edge => if is_first {
+      steepest_with_room(Interval { ..self, from, to, shape: :steep_edge })
+    } else {
+      inner
+    }
+  }
+}
+
+// Eases an edge's crowding until its nearest point is clear of the open end.
+fn steepest_with_room(wanted: Interval) -> Interval {
+  if wanted.has_room() { return wanted }
+  edge = Interval { ..wanted, shape: :edge }
+  if edge.has_room() { edge } else { Interval { ..wanted, shape: :whole, is_flipped: false } }
+}
+
+// Adds the intervals that cover the range between two neighboring limits or break points.
+pub fn add_first_intervals(edit intervals: List<Interval>, from: F64, to: F64) {
+  if (to - from).is_finite() {
+    intervals.push(Interval { from, to, shape: :whole })
+    return
+  }
+
+  // A curve on an endless range usually has its bulk near 0, where the points should then crowd.
+  if from < 0.0 < to {
+    add_one_side(edit intervals, from, 0.0)
+    add_one_side(edit intervals, 0.0, to)
+  } else {
+    add_one_side(edit intervals, from, to)
+  }
+}
+
+// The range doesn't cross 0. If it's infinite, its finite end gets an edge, and the rest a tail.
+fn add_one_side(edit intervals: List<Interval>, from: F64, to: F64) {
+  if not to.is_finite() {
+    cut = tail_start(from)
+    intervals.push(Interval { from, to: cut, shape: :edge })
+    intervals.push(Interval { from: cut, to, shape: :tail })
+  } else if not from.is_finite() {
+    cut = -tail_start(-to)
+    intervals.push(Interval { from, to: cut, shape: :tail, is_flipped: true })
+    intervals.push(Interval { from: cut, to, shape: :edge, is_flipped: true })
+  } else {
+    intervals.push(Interval { from, to, shape: :whole })
+  }
+}
+
+// The edge is 4 wide, which suits a standardized variable, and wider far from 0, to have room.
+fn tail_start(end: F64) -> F64 { end + (4.0 + end / 16.0) }

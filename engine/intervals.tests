@@ -1,0 +1,73 @@
+import ./rules { Level }
+
+const infinity = F64.infinity()
+
+fn first_intervals(from: F64, to: F64) -> List<Interval> {
+  var intervals = List<Interval>()
+  add_first_intervals(edit intervals, from, to)
+  intervals
+}
+
+fn ends(intervals: [Interval]) -> List<(F64, F64)> { intervals.map(each => (each.from, each.to)) }
+
+fn sample_points(interval: Interval) -> List<F64> {
+  var nodes = copy interval.shape.first_nodes()
+  for level in Level.all { nodes.extend(interval.shape.added_nodes(level)) }
+  nodes.map(node => interval.origin() + interval.span() * node.position)
+}
+
+test "a finite range starts as one interval" {
+  expect first_intervals(-1.0, 3.0) == [Interval { from: -1.0, to: 3.0, shape: :whole }]
+}
+
+test "an endless range is cut at 0, and where its tails start" {
+  expect ends(first_intervals(16.0, infinity)) == [(16.0, 21.0), (21.0, infinity)]
+  expect ends(first_intervals(-infinity, -16.0)) == [(-infinity, -21.0), (-21.0, -16.0)]
+  expect ends(first_intervals(-9.0, infinity)) == [(-9.0, 0.0), (0.0, 4.0), (4.0, infinity)]
+  expect first_intervals(-infinity, infinity).map(each => each.to) == [-4.0, 0.0, 4.0, infinity]
+}
+
+test "a range whose width would overflow is cut at 0" {
+  most = F64.max_value()
+  expect ends(first_intervals(-most, most)) == [(-most, 0.0), (0.0, most)]
+}
+
+test "splits close in faster and faster on an open end" {
+  (edge, _) = Interval { from: 0.0, to: 128.0, shape: :whole }.halves() else panic("it has room")
+  (steep, inner) = edge.halves() else panic("it has room")
+  (steeper, _) = steep.halves() else panic("it has room")
+  expect edge == Interval { from: 0.0, to: 64.0, shape: :edge }
+  expect steep == Interval { from: 0.0, to: 16.0, shape: :steep_edge }
+  expect inner == Interval { from: 16.0, to: 64.0, shape: :inner }
+  expect steeper == Interval { from: 0.0, to: 1.0, shape: :steep_edge }
+}
+
+test "a tail sheds a finite interval" {
+  (tail, inner) = first_intervals(-infinity, 0.0)[0].halves() else panic("it has room")
+  expect tail == Interval { from: -infinity, to: -16.0, shape: :tail, is_flipped: true }
+  expect inner == Interval { from: -16.0, to: -4.0, shape: :inner }
+}
+
+// Each bit of `turns` picks a half, and the last one is then repeated until there's no more room.
+test "however it's split, the halves meet and the points stay inside the range" (turns: u8) {
+  (from, to) = each(
+    (0.0, 1.0),
+    (-3.0, 1e-9),
+    (1e9, 1e9 + 1.0),
+    (1e299, infinity),
+    (-infinity, -7.0),
+    (-F64.max_value(), F64.max_value()),
+  )
+
+  for first in first_intervals(from, to) {
+    var interval = first, depth = 0
+    while interval.halves() is some((low, high)) {
+      expect low.from == interval.from and low.to == high.from and high.to == interval.to
+      interval = if ((turns >> min(depth, 7)) & 1) == 0 { low } else { high }
+      expect sample_points(interval).all(x => from < x < to)
+      depth += 1
+    }
+
+    expect depth < 2100
+  }
+}
