@@ -1,0 +1,99 @@
+// What a caller asks for, and the checks on it.
+
+import ./intervals { Interval, add_first_intervals, farthest_tail }
+
+// An error is small enough if it's within either of these.
+pub data Tolerance { absolute: F64 = 0.0, relative: F64 = 0.0 }
+
+// The largest error that this tolerance allows in an area.
+pub fn Tolerance.allowed(self, area: F64) -> F64 { max(@absolute, @relative * area.abs()) }
+
+// One integral to find.
+pub data Problem<P: Plain> {
+  // Tells the block function which curve this is.
+  parameters: P,
+
+  // Either limit may be infinite. If `to` is less than `from`, the area's sign is reversed.
+  from: F64,
+  to: F64,
+  tolerance: Tolerance,
+
+  // Places where the curve jumps, bends, peaks or is singular, in any order. Those that aren't
+  // between the limits are ignored.
+  breaks: List<F64> = [],
+
+  // The most points at which the curve may be evaluated.
+  budget: Size = 100_000,
+}
+
+pub type Flaw = nan_limit | nan_break | bad_tolerance | too_far_out
+
+// Says which problem of a batch was refused, and why.
+pub data InvalidProblem { index: Int, flaw: Flaw }
+
+InvalidProblem is Shown {
+  fn text(self) -> Text {
+    reason = match @flaw {
+      :nan_limit => "a limit is NaN"
+      :nan_break => "a break point is NaN"
+      :bad_tolerance => "a tolerance is negative, infinite or NaN"
+      :too_far_out => "an infinite range can't start from a limit or a break point beyond 1e300"
+    }
+
+    "problem {@index}: {reason}"
+  }
+}
+
+// Fails with the first problem that has no meaning, or that can't be sampled.
+pub fn check_all<P: Plain>(problems: [Problem<P>]) fails InvalidProblem {
+  for index, problem in problems {
+    if problem.flaw() is some(flaw) { fail InvalidProblem { index, flaw } }
+  }
+}
+
+fn Problem.flaw(self) -> Flaw? {
+  if @from.is_nan() or @to.is_nan() { return :nan_limit }
+  if @breaks.any(x => x.is_nan()) { return :nan_break }
+  if not is_bound(@tolerance.absolute) or not is_bound(@tolerance.relative) {
+    return :bad_tolerance
+  }
+
+  if @is_too_far_out(@from) or @is_too_far_out(@to) or @breaks.any(x => @is_too_far_out(x)) {
+    return :too_far_out
+  }
+
+  none
+}
+
+fn is_bound(x: F64) -> Bool { x >= 0.0 and x.is_finite() }
+
+// Whether a tail would have to start beyond x, where its sample points would overflow.
+fn Problem.is_too_far_out(self, x: F64) -> Bool {
+  infinity = F64.infinity().copysign(x)
+  x.is_finite()
+    and x.abs() > farthest_tail
+    and @low() <= x <= @high()
+    and (@from == infinity or @to == infinity)
+}
+
+pub fn Problem.low(self) -> F64 {
+  if @to < @from { @to } else { @from }
+}
+
+pub fn Problem.high(self) -> F64 {
+  if @to < @from { @from } else { @to }
+}
+
+// Replaces `intervals` with those that cover the range at the start, from low to high.
+pub fn Problem.first_intervals(self, edit intervals: List<Interval>) {
+  intervals.clear()
+  var from = @low()
+  for x in @breaks.sorted_by(x => x) {
+    if from < x < @high() {
+      add_first_intervals(edit intervals, from, x)
+      from = x
+    }
+  }
+
+  if from < @high() { add_first_intervals(edit intervals, from, @high()) }
+}
