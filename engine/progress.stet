@@ -1,0 +1,171 @@
+// One problem's progress: which pieces to split next, what they may cost, and when to stop.
+//
+// A problem goes in rounds. The next round is planned only when every piece of the last one has
+// been measured, so the plan doesn't depend on what else is in the batch.
+
+import ./intervals { Interval }
+import ./pieces { Measurement, Piece, Totals }
+import ./problems { Tolerance }
+import ./rules { Level }
+
+// Why work on a problem stopped.
+pub type Status =
+  | converged            // The summed error estimate meets the tolerance.
+  | out_of_budget        // The next split would have cost too much.
+  | limited_by_rounding  // More points wouldn't help, since floats aren't precise enough.
+  | not_finite           // The curve gave an infinity or a NaN, or the area overflowed.
+
+// The answer to a problem. Unless it has converged, the area is only the best that was found.
+pub data Integral {
+  status: Status,
+
+  // These three are the sums over the pieces.
+  area: F64,
+  error: F64,
+  evaluations: Int,
+
+  // They cover the range from low to high, and are narrowest where the curve was hardest.
+  pieces: List<Piece>,
+}
+
+// How far the lanes should refine each piece of a round: to `least` if `most` allows it, and then
+// until it meets `goal`. The budget has room for all of them to reach `most`.
+internal data Round { goal: Tolerance, least: Level, most: Level }
+
+// A piece is split only if its error is within this factor of the worst one's. The others may turn
+// out not to matter, once the worst have been measured properly.
+const split_range = 64.0
+
+internal type Progress {
+  internal readonly pieces: List<Piece>,
+  tolerance: Tolerance,
+  budget_left: Size,
+  waiting: Size = 0,
+  is_out_of_budget: Bool = false,
+}
+
+internal fn Progress.new(intervals: [Interval], tolerance: Tolerance, budget: Size) -> Progress {
+  pieces = intervals.map(interval => Piece.new(interval))
+  Progress { pieces, tolerance, budget_left: budget }
+}
+
+// Plans the round that measures the first pieces. Returns none if the problem is already over.
+internal fn Progress.first_round(edit self) -> Round? {
+  if @pieces.is_empty() { return none }
+
+  // Nothing is known of the total area yet, so a relative tolerance applies to each piece's own.
+  // And a coarse look could easily miss a peak, with no other piece to point to it.
+  goal = Tolerance { ..@tolerance, absolute: @tolerance.absolute / F64(@pieces.size) }
+  @start_round(@pieces.size, goal, :medium)
+}
+
+// Records a piece of the current round, and returns true if it was the last one.
+internal fn Progress.record(edit self, piece: Size, found: Measurement) -> Bool {
+  @pieces[piece].record(found)
+  @budget_left -= found.points
+  @waiting -= 1
+  @waiting == 0
+}
+
+// Splits the worst pieces, and plans how to measure the halves. Returns none if the problem is
+// over.
+internal fn Progress.next_round(edit self) -> Round? {
+  require @waiting == 0
+
+  // If all the pieces that were chosen prove too narrow, they're now spent, and others are chosen.
+  loop {
+    totals = Totals.of(@pieces)
+    allowed = @tolerance.allowed(totals.area)
+    if not is_finite(totals) or totals.error <= allowed { return none }
+    threshold = try split_threshold(totals, allowed)
+    if @budget_left < 2 * Level.coarse.most_points {
+      @is_out_of_budget = true
+      return none
+    }
+
+    // The last of the budget goes on one split at a time, even if its halves can't be fine.
+    affordable = max(@budget_left / (2 * Level.fine.most_points), 1)
+    size_before = @pieces.size
+    @pieces = split_worst(@pieces, threshold, affordable)
+    splits = @pieces.size - size_before
+    if splits > 0 {
+      return @start_round(2 * splits, Tolerance { absolute: allowed / F64(@pieces.size) }, :coarse)
+    }
+  }
+}
+
+fn Progress.start_round(edit self, count: Size, goal: Tolerance, least: Level) -> Round? {
+  most = finest_affordable(count, @budget_left) else {
+    @is_out_of_budget = true
+    return none
+  }
+
+  @waiting = count
+  Round { goal, least, most }
+}
+
+// The finest level that `count` pieces can all reach within the budget.
+fn finest_affordable(count: Size, budget: Size) -> Level? {
+  for level in reverse Level.all {
+    if count * level.most_points <= budget { return level }
+  }
+
+  none
+}
+
+fn is_finite(totals: Totals) -> Bool { totals.area.is_finite() and totals.error.is_finite() }
+
+// The least error for which an open piece is worth splitting, or none if no split would help.
+fn split_threshold(totals: Totals, allowed: F64) -> F64? {
+  // Once the tolerance is out of reach, the open pieces only need to be as good as the spent ones.
+  is_reachable = totals.spent_error < allowed
+  room = if is_reachable { allowed - totals.spent_error } else { totals.spent_error }
+  if totals.open_count == 0 or (not is_reachable and totals.open_error <= room) { return none }
+
+  worst = totals.worst_open_error
+  min(worst, max(room / F64(totals.open_count), worst / split_range))
+}
+
+// Splits the open pieces whose errors reach the threshold, or the worst `limit` of them.
+fn split_worst(pieces: [Piece], threshold: F64, limit: Size) -> List<Piece> {
+  var count = pieces.count(piece => is_due(piece, threshold)), least = threshold
+  if count > limit {
+    errors = pieces.filter_map(piece => if is_due(piece, threshold) { piece.error } else { none })
+    least = errors.sorted_by(error => -error)[limit - 1]
+    count = limit
+  }
+
+  var after = List<Piece>()
+  after.reserve(pieces.size + count)
+  for piece in pieces {
+    if count > 0 and is_due(piece, least) {
+      piece.add_halves(edit after)
+      count -= 1
+    } else {
+      after.push(piece)
+    }
+  }
+
+  after
+}
+
+fn is_due(piece: Piece, threshold: F64) -> Bool { piece.is_open() and piece.error >= threshold }
+
+// Gives the answer, once no round is left.
+internal fn Progress.finish(take self) -> Integral {
+  require @waiting == 0
+
+  totals = Totals.of(@pieces)
+  status: Status = if is_finite(totals) and totals.error <= @tolerance.allowed(totals.area) {
+    :converged
+  } else if @is_out_of_budget {
+    :out_of_budget
+  } else if is_finite(totals) {
+    :limited_by_rounding
+  } else {
+    :not_finite
+  }
+
+  evaluations = @pieces.sum(piece => piece.evaluations)
+  Integral { status, area: totals.area, error: totals.error, evaluations, pieces: take @pieces }
+}

@@ -1,0 +1,77 @@
+// A problem whose pieces are 0 to 1, 1 to 2 and so on, and whose errors may add up to 1.
+fn with_pieces(count: Size, budget: Size) -> Progress {
+  intervals = List.filled_by(count, i => Interval { from: F64(i), to: F64(i + 1), shape: :inner })
+  Progress.new(intervals, Tolerance { absolute: 1.0 }, budget)
+}
+
+// The same, after a first round that cost 17 points a piece and found these errors.
+fn measured(errors: [F64], budget_left: Size = 10_000, spent: [Int] = []) -> Progress {
+  var progress = with_pieces(errors.size, budget_left + 17 * errors.size)
+  expect progress.first_round() is not none
+  for i, error in errors {
+    found = Measurement { area: 1.0, error, points: 17, is_spent: spent.has(i) }
+    expect progress.record(i, found) == (i == errors.size - 1)
+  }
+
+  progress
+}
+
+fn Progress.waiting_starts(self) -> List<F64> {
+  @pieces.filter(piece => piece.is_waiting()).map(piece => piece.from)
+}
+
+fn ending(take progress: Progress) -> Status {
+  expect progress.next_round() is none
+  progress.finish().status
+}
+
+test "it's the sum of the errors that has to meet the tolerance" {
+  expect ending(measured([0.5, 0.5])) == :converged
+  var over = measured([0.5, 0.5, 0.01])
+  expect over.next_round() is not none
+}
+
+test "only the pieces near the worst are split" {
+  var progress = measured([0.01, 900.0, 2.0, 100.0])
+  expect progress.next_round()?.goal == Tolerance { absolute: 1.0 / 6.0 }
+  expect progress.waiting_starts() == [1.0, 1.5, 3.0, 3.5]
+}
+
+test "a short budget goes to the worst pieces" {
+  var progress = measured([5.0, 7.0, 6.0, 8.0], budget_left: 2 * 130)
+  expect progress.next_round()?.most == Level.fine
+  expect progress.waiting_starts() == [1.0, 1.5, 3.0, 3.5]
+}
+
+test "tied pieces don't overrun the budget" {
+  var progress = measured([5.0, 5.0, 5.0], budget_left: 34)
+  expect progress.next_round()?.most == Level.coarse
+  expect progress.waiting_starts() == [0.0, 0.5]
+  expect ending(measured([5.0, 5.0, 5.0], budget_left: 33)) == :out_of_budget
+}
+
+test "a budget that can't pay for a first look gives no area" {
+  var progress = with_pieces(2, 33)
+  expect progress.first_round() is none
+  integral = progress.finish()
+  expect integral.status == :out_of_budget and integral.evaluations == 0
+  expect integral.area.is_nan() and integral.error == F64.infinity()
+}
+
+test "spent pieces end the work only once the others are as good" {
+  expect ending(measured([3.0, 2.0], spent: [0])) == :limited_by_rounding
+  var progress = measured([3.0, 4.0], spent: [0])
+  expect progress.next_round() is not none
+  expect progress.waiting_starts() == [1.0, 1.5]
+}
+
+test "an error that isn't a number never converges" {
+  expect ending(measured([0.0, each(F64.nan(), F64.infinity())])) == :not_finite
+}
+
+test "an empty range has converged, with no budget" {
+  var progress = with_pieces(0, 0)
+  expect progress.first_round() is none
+  expect progress.finish()
+    == Integral { status: :converged, area: 0.0, error: 0.0, evaluations: 0, pieces: [] }
+}
