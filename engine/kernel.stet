@@ -39,8 +39,8 @@ pub data Estimates {
   rounding: Row,
 }
 
-// Brings each lane up to `level`. For :coarse, `sums` has to be new, and for another level, it has
-// to be as the level before left it. `block` gives the parameters, and its x is overwritten.
+// Brings each lane up to `level`. Beyond :coarse, `sums` has to be as the level before left it.
+// `block` gives the parameters, and its x is overwritten.
 pub simd fn refine<P: Plain, E>(
   shape: Shape,
   level: Level,
