@@ -76,23 +76,23 @@ fn steepest_with_room(wanted: Interval) -> Interval {
 }
 
 // Adds the intervals that cover the range between two neighboring limits or break points.
-pub fn add_first_intervals(edit intervals: List<Interval>, from: F64, to: F64) {
-  if (to - from).is_finite() {
+pub fn add_first_intervals(edit intervals: List<Interval>, from: F64, to: F64, has_breaks: Bool) {
+  is_endless = not (to - from).is_finite()
+  if not is_endless and not has_breaks {
     intervals.push(Interval { from, to, shape: :whole })
-    return
-  }
-
-  // A curve on an endless range usually has its bulk near 0, where the points should then crowd.
-  if from < 0.0 < to {
-    add_one_side(edit intervals, from, 0.0)
-    add_one_side(edit intervals, 0.0, to)
+  } else if is_endless and from < 0.0 < to {
+    // A curve on an endless range usually has its bulk near 0.
+    add_edges(edit intervals, from, 0.0)
+    add_edges(edit intervals, 0.0, to)
   } else {
-    add_one_side(edit intervals, from, to)
+    add_edges(edit intervals, from, to)
   }
 }
 
-// The range doesn't cross 0. If it's infinite, its finite end gets an edge, and the rest a tail.
-fn add_one_side(edit intervals: List<Interval>, from: F64, to: F64) {
+// Crowds the points toward each finite end, since a narrow peak there could otherwise fall between
+// the end and the nearest point. A range that's infinite mustn't cross 0.
+fn add_edges(edit intervals: List<Interval>, from: F64, to: F64) {
+  whole = Interval { from, to, shape: :whole }
   if not to.is_finite() {
     cut = tail_start(from)
     intervals.push(Interval { from, to: cut, shape: :edge })
@@ -101,8 +101,11 @@ fn add_one_side(edit intervals: List<Interval>, from: F64, to: F64) {
     cut = -tail_start(-to)
     intervals.push(Interval { from, to: cut, shape: :tail, is_flipped: true })
     intervals.push(Interval { from: cut, to, shape: :edge, is_flipped: true })
+  } else if whole.halves() is some((low, high)) {
+    intervals.push(low)
+    intervals.push(high)
   } else {
-    intervals.push(Interval { from, to, shape: :whole })
+    intervals.push(whole)
   }
 }
 

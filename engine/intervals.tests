@@ -2,9 +2,9 @@ import ./rules { Level }
 
 const infinity = F64.infinity()
 
-fn first_intervals(from: F64, to: F64) -> List<Interval> {
+fn first_intervals(from: F64, to: F64, has_breaks: Bool = false) -> List<Interval> {
   var intervals = List<Interval>()
-  add_first_intervals(edit intervals, from, to)
+  add_first_intervals(edit intervals, from, to, has_breaks)
   intervals
 }
 
@@ -20,16 +20,23 @@ test "a finite range starts as one interval" {
   expect first_intervals(-1.0, 3.0) == [Interval { from: -1.0, to: 3.0, shape: :whole }]
 }
 
+test "next to a break point, it starts as two edges" {
+  expect first_intervals(-1.0, 3.0, has_breaks: true) == [
+    Interval { from: -1.0, to: 1.0, shape: :edge },
+    Interval { from: 1.0, to: 3.0, shape: :edge, is_flipped: true },
+  ]
+}
+
 test "an endless range is cut at 0, and where its tails start" {
   expect ends(first_intervals(16.0, infinity)) == [(16.0, 21.0), (21.0, infinity)]
   expect ends(first_intervals(-infinity, -16.0)) == [(-infinity, -21.0), (-21.0, -16.0)]
-  expect ends(first_intervals(-9.0, infinity)) == [(-9.0, 0.0), (0.0, 4.0), (4.0, infinity)]
+  expect first_intervals(-9.0, infinity).map(each => each.to) == [-4.5, 0.0, 4.0, infinity]
   expect first_intervals(-infinity, infinity).map(each => each.to) == [-4.0, 0.0, 4.0, infinity]
 }
 
 test "a range whose width would overflow is cut at 0" {
   most = F64.max_value()
-  expect ends(first_intervals(-most, most)) == [(-most, 0.0), (0.0, most)]
+  expect first_intervals(-most, most).map(each => each.to) == [-most / 2.0, 0.0, most / 2.0, most]
 }
 
 test "splits close in faster and faster on an open end" {

@@ -49,6 +49,8 @@ internal fn Piece.record(edit self, found: Measurement) {
   @state = if found.is_spent { :spent } else { :open }
 }
 
+internal fn Piece.negate(edit self) { @area = -@area }
+
 // Adds the piece's two halves to `pieces`. If it's too narrow, adds the piece itself, as spent.
 internal fn Piece.add_halves(self, edit pieces: List<Piece>) {
   if @interval().halves() is some((low, high)) {

@@ -76,24 +76,26 @@ fn Problem.is_too_far_out(self, x: F64) -> Bool {
     and (@from == infinity or @to == infinity)
 }
 
-pub fn Problem.low(self) -> F64 {
+internal fn Problem.low(self) -> F64 {
   if @to < @from { @to } else { @from }
 }
 
-pub fn Problem.high(self) -> F64 {
+internal fn Problem.high(self) -> F64 {
   if @to < @from { @from } else { @to }
 }
 
 // Replaces `intervals` with those that cover the range at the start, from low to high.
-pub fn Problem.first_intervals(self, edit intervals: List<Interval>) {
+internal fn Problem.first_intervals(self, edit intervals: List<Interval>) {
   intervals.clear()
   var from = @low()
   for x in @breaks.sorted_by(x => x) {
     if from < x < @high() {
-      add_first_intervals(edit intervals, from, x)
+      add_first_intervals(edit intervals, from, x, true)
       from = x
     }
   }
 
-  if from < @high() { add_first_intervals(edit intervals, from, @high()) }
+  if from < @high() {
+    add_first_intervals(edit intervals, from, @high(), from > @low())
+  }
 }

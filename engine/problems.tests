@@ -18,7 +18,7 @@ test "the looser of the two tolerances applies" {
 
 test "break points may be unsorted, repeated or outside the range" {
   breaks: List<F64> = [2.0, 9.0, 1.0, 2.0, 0.0, -infinity, 3.0]
-  expect cuts(0.0, 3.0, breaks) == [(0.0, 1.0), (1.0, 2.0), (2.0, 3.0)]
+  expect cuts(0.0, 3.0, breaks) == List.filled_by(6, i => (F64(i) / 2.0, F64(i + 1) / 2.0))
   expect cuts(3.0, 0.0, breaks) == cuts(0.0, 3.0, breaks)
 }
 

@@ -151,9 +151,13 @@ fn split_worst(pieces: [Piece], threshold: F64, limit: Size) -> List<Piece> {
 
 fn is_due(piece: Piece, threshold: F64) -> Bool { piece.is_open() and piece.error >= threshold }
 
-// Gives the answer, once no round is left.
-internal fn Progress.finish(take self) -> Integral {
+// Gives the answer, once no round is left. Reversed limits change the sign of every area.
+internal fn Progress.finish(take self, is_reversed: Bool = false) -> Integral {
   require @waiting == 0
+
+  if is_reversed {
+    for edit piece in @pieces { piece.negate() }
+  }
 
   totals = Totals.of(@pieces)
   status: Status = if is_finite(totals) and totals.error <= @tolerance.allowed(totals.area) {

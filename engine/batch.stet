@@ -1,0 +1,101 @@
+// Runs a batch: starts problems, gives bundles to the kernel, and passes on what the lanes find.
+
+import ./blocks { Block, Row, lanes }
+import ./intervals { Interval }
+import ./kernel { Estimates, refine }
+import ./pieces { Measurement }
+import ./problems { Problem }
+import ./progress { Integral, Progress, Round }
+import ./queue { Bundle, Job, Lane, Queue }
+import ./rules { Level }
+
+// A truncation error within this factor of the rounding error is only noise.
+const noise_factor = 16.0
+
+// A smooth curve gains many digits from each halving. One that gains less than this is stubborn,
+// and it's cheaper to split it than to go on.
+const least_gain = 8.0
+
+// Integrates problems that have passed `check_all`.
+pub fn run<P: Plain, E>(problems: [Problem<P>], f: fn(Block<P>) -> Row fails E) -> List<Integral>
+    fails E {
+  var batch = Batch { queue: Queue.new() }
+  batch.started.reserve(problems.size)
+  loop {
+    // Problems are started only as they're needed to fill a block, so the work stays in the cache.
+    while not batch.queue.has_full() and batch.started.size < problems.size {
+      batch.start(problems[batch.started.size])
+    }
+
+    var bundle = batch.queue.take_next() else break
+    var block = block_for(bundle, problems)
+    estimates = refine(bundle.shape, bundle.level, bundle.frames, edit bundle.sums, edit block, f)
+    for lane in 0..bundle.used { batch.pass_on(bundle, lane, estimates) }
+  }
+
+  var integrals = List<Integral>()
+  integrals.reserve(problems.size)
+  for index, progress in take batch.started {
+    integrals.push(progress.finish(problems[index].to < problems[index].from))
+  }
+
+  integrals
+}
+
+type Batch { queue: Queue, started: List<Progress> = [], scratch: List<Interval> = [] }
+
+fn block_for<P: Plain>(bundle: Bundle, problems: [Problem<P>]) -> Block<P> {
+  var parameters = [problems[bundle.jobs[0].problem].parameters; lanes]
+  for lane in 1..lanes {
+    parameters[lane] = problems[bundle.jobs[lane].problem].parameters
+  }
+
+  Block { x: [0.0; lanes], parameters, used: bundle.used }
+}
+
+fn Batch.start<P: Plain>(edit self, problem: Problem<P>) {
+  problem.first_intervals(edit @scratch)
+  var progress = Progress.new(@scratch, problem.tolerance, problem.budget)
+  first_round = progress.first_round()
+  @started.push(progress)
+  if first_round is some(round) { @queue_round(@started.size - 1, round) }
+}
+
+fn Batch.queue_round(edit self, problem: Size, round: Round) {
+  for index, piece in @started[problem].pieces {
+    if piece.is_waiting() {
+      @queue.add(Job { problem, piece: index, round }, piece.interval())
+    }
+  }
+}
+
+// Puts a lane's piece back for another halving, or else reports it to its problem.
+fn Batch.pass_on(edit self, bundle: Bundle, lane: Lane, estimates: Estimates) {
+  job = bundle.jobs[lane]
+  truncation = estimates.truncation[lane]
+  found = Measurement {
+    area: estimates.area[lane],
+    error: truncation + 2.0 * estimates.rounding[lane],
+    points: bundle.shape.points(bundle.level),
+    is_spent: truncation <= noise_factor * estimates.rounding[lane],
+  }
+
+  is_stubborn =
+    bundle.level is not :coarse and truncation * least_gain > bundle.last_truncation[lane]
+  if bundle.level.next() is some(next) and should_halve(job.round, next, found, is_stubborn) {
+    @queue.put_back(bundle, lane, next, truncation)
+    return
+  }
+
+  edit progress = @started[job.problem]
+  if progress.record(job.piece, found) and progress.next_round() is some(round) {
+    @queue_round(job.problem, round)
+  }
+}
+
+// Whether a piece should go on to the next level.
+fn should_halve(round: Round, next: Level, found: Measurement, is_stubborn: Bool) -> Bool {
+  if Int(next) > Int(round.most) or not found.error.is_finite() { return false }
+  if Int(next) <= Int(round.least) { return true }
+  found.error > round.goal.allowed(found.area) and not found.is_spent and not is_stubborn
+}

@@ -1,0 +1,89 @@
+import math { pi }
+
+const infinity = F64.infinity()
+const tight = Tolerance { relative: 1e-10 }
+
+fn between(from: F64, to: F64, parameters: F64 = 0.0) -> Problem<F64> {
+  Problem { parameters, from, to, tolerance: tight }
+}
+
+fn solve(problem: Problem<F64>, curve: fn(F64) -> F64) -> Integral {
+  integrate([problem], block => block.map((_, x) => curve(x)))[0]
+}
+
+fn has_area(integral: Integral, area: F64) -> Bool {
+  integral.status is :converged
+    and integral.area.is_near(area, integral.error)
+    and integral.error <= 1e-10 * area.abs()
+}
+
+test "each problem of a batch gets its own area" {
+  rates = List.filled_by(40, i => 0.01 * 1.3.powi(i))
+  problems = rates.map(rate => between(-infinity, infinity, rate))
+  integrals = integrate(problems, block => block.map((rate, x) => (-rate * x * x).exp()))
+  for i, rate in rates { expect has_area(integrals[i], (pi / rate).sqrt()) }
+}
+
+test "an empty batch has no answers" {
+  expect integrate(List<Problem<F64>>(), block => block.x).is_empty()
+}
+
+test "an easy curve takes one piece" {
+  integral = solve(between(0.0, pi), x => x.sin())
+  expect has_area(integral, 2.0) and integral.evaluations == 31 and integral.pieces.size == 1
+}
+
+test "reversed limits change the sign, and equal ones give 0" {
+  reversed = solve(between(infinity, 0.0), x => (-x).exp())
+  expect has_area(reversed, -1.0) and reversed.pieces.all(piece => piece.area <= 0.0)
+  empty = solve(between(2.0, 2.0), _ => F64.nan())
+  expect empty.status == :converged and empty.area == 0.0 and empty.evaluations == 0
+}
+
+test "a break point makes a jump cheap" {
+  blind = solve(between(0.0, 1.0), x => if x < 0.3 { 1.0 } else { 2.0 })
+  told = solve(Problem { ..between(0.0, 1.0), breaks: [0.3] }, x => if x < 0.3 { 1.0 } else { 2.0 })
+  expect has_area(blind, 1.7) and blind.evaluations > 1000
+  expect has_area(told, 1.7) and told.evaluations == 128
+}
+
+test "a break point shows where a narrow peak is" {
+  problem = Problem { ..between(-infinity, infinity), breaks: [5000.0] }
+  expect has_area(solve(problem, x => (-(x - 5000.0) * (x - 5000.0)).exp()), pi.sqrt())
+}
+
+test "a curve that isn't finite says so, and a break point steps around the place" {
+  expect solve(between(-1.0, 1.0), x => x.sqrt()).status == :not_finite
+  problem = Problem { ..between(-1.0, 1.0), breaks: [0.0] }
+  expect has_area(solve(problem, x => x.abs().ln()), -2.0)
+}
+
+test "an area of 0 needs an absolute tolerance" {
+  expect solve(between(-1.0, 1.0), x => x.sin()).status == :limited_by_rounding
+  problem = Problem { ..between(-1.0, 1.0), tolerance: Tolerance { absolute: 1e-12 } }
+  expect solve(problem, x => x.sin()).status == :converged
+}
+
+test "a problem that runs out of budget has used nearly all of it" {
+  integral = solve(Problem { ..between(0.0, 1.0), budget: 1000 }, x => (1e4 * x).cos())
+  expect integral.status == :out_of_budget and 1000 - 34 < integral.evaluations <= 1000
+}
+
+data OffTheTable { x: F64 }
+
+test "the block function's failure ends the batch" {
+  expect integrate([between(0.0, 1.0)], block => {
+    if block.x[0] > 0.5 { fail OffTheTable { x: block.x[0] } }
+    block.x
+  }) fails OffTheTable { .. }
+}
+
+test "an invalid problem is refused before any work is done" {
+  var calls = 0
+  expect integrate([between(0.0, 1.0), between(0.0, F64.nan())], block => {
+    calls += 1
+    block.x
+  }) fails InvalidProblem { index: 1, flaw: :nan_limit }
+
+  expect calls == 0
+}
