@@ -1,0 +1,294 @@
+// A plain run: the same method, on one problem and one point at a time, with no lanes or queue.
+//
+// The tests expect the package to agree with this bit for bit, and the benchmark times the two. It
+// shares no code with the package, so that one slip can't change both. Keep it that way.
+
+import math { pi }
+
+pub data Request {
+  from: F64,
+  to: F64,
+  breaks: List<F64>,
+  absolute: F64,
+  relative: F64,
+  budget: Int,
+}
+
+pub type Ending = converged | out_of_budget | limited_by_rounding | not_finite
+pub data Answer { ending: Ending, area: F64, error: F64, evaluations: Int, parts: List<Part> }
+
+// A part's kind says which ends are never sampled, and the power of u that crowds its points there.
+pub type Kind = open_both | closed | open_low(Int) | open_high(Int) | to_infinity | from_infinity
+
+pub data Part {
+  from: F64,
+  to: F64,
+  kind: Kind,
+  area: F64 = F64.nan(),
+  error: F64 = F64.infinity(),
+  is_measured: Bool = false,
+  is_spent: Bool = false,
+}
+
+pub fn integrate(request: Request, f: fn(F64) -> F64) -> Answer {
+  var parts = first_parts(request), evaluations = 0
+  var goal = Goal {
+    absolute: request.absolute / F64(parts.size),
+    relative: request.relative,
+    least_steps: 32,
+  }
+
+  var ending = Ending.converged
+  loop {
+    left = request.budget - evaluations
+    waiting = parts.count(part => not part.is_measured)
+    most_steps = [64, 32, 16].first_where(steps => waiting * (steps + 1) <= left) else {
+      ending = :out_of_budget
+      break
+    }
+
+    for edit part in parts {
+      if not part.is_measured { evaluations += measure(edit part, goal, most_steps, f) }
+    }
+
+    allowed = max(request.absolute, request.relative * total(parts, part => part.area).abs())
+    if split_worst(edit parts, allowed, request.budget - evaluations) is some(reason) {
+      ending = reason
+      break
+    }
+
+    goal = Goal { absolute: allowed / F64(parts.size), relative: 0.0, least_steps: 16 }
+  }
+
+  if request.to < request.from {
+    for edit part in parts { part.area = -part.area }
+  }
+
+  area = total(parts, part => part.area)
+  Answer { ending, area, error: total(parts, part => part.error), evaluations, parts }
+}
+
+fn total(parts: [Part], value: fn(Part) -> F64) -> F64 {
+  var sum = 0.0
+  for part in parts { sum += value(part) }
+  sum
+}
+
+// Splits at least one part, or else returns the reason to stop.
+fn split_worst(edit parts: List<Part>, allowed: F64, budget: Int) -> Ending? {
+  error = total(parts, part => part.error)
+  if not error.is_finite() or not total(parts, part => part.area).is_finite() { return :not_finite }
+  if error <= allowed { return :converged }
+  loop {
+    open = parts.filter(part => not part.is_spent)
+    spent = total(parts, part => if part.is_spent { part.error } else { 0.0 })
+    worst = open.map(part => part.error).max() else return :limited_by_rounding
+    if spent >= allowed and total(open, part => part.error) <= spent { return :limited_by_rounding }
+    if budget < 34 { return :out_of_budget }
+
+    room = if spent < allowed { allowed - spent } else { spent }
+    var least = min(worst, max(room / F64(open.size), worst / 64.0)), quota = max(budget / 130, 1)
+    if open.size > quota {
+      least = max(least, open.sorted_by(part => -part.error)[quota - 1].error)
+    }
+
+    var after = List<Part>()
+    for part in parts {
+      if part.is_spent or part.error < least or quota == 0 {
+        after.push(part)
+      } else {
+        after.append(halves(part) else [Part { ..part, is_spent: true }])
+        quota -= 1
+      }
+    }
+
+    has_split = after.size > parts.size
+    parts = after
+    if has_split { return none }
+  }
+}
+
+fn first_parts(request: Request) -> List<Part> {
+  low = min(request.from, request.to)
+  high = max(request.from, request.to)
+  var cuts = [low] + request.breaks.filter(x => low < x < high).sorted_by(x => x) + [high]
+  cuts.dedup()
+  if cuts.size == 2 and (high - low).is_finite() {
+    return [Part { from: low, to: high, kind: :open_both }]
+  }
+
+  var parts = List<Part>()
+  for i in 1..cuts.size {
+    (from, to) = (cuts[i - 1], cuts[i])
+    if from < 0.0 < to and not (to - from).is_finite() {
+      parts.append(edges(from, 0.0) + edges(0.0, to))
+    } else {
+      parts.append(edges(from, to))
+    }
+  }
+
+  parts
+}
+
+fn edges(from: F64, to: F64) -> List<Part> {
+  if to == F64.infinity() {
+    cut = from + (4.0 + from / 16.0)
+    return [Part { from, to: cut, kind: :open_low(2) }, Part { from: cut, to, kind: :to_infinity }]
+  }
+
+  if from == -F64.infinity() {
+    cut = to - (4.0 - to / 16.0)
+    return [
+      Part { from, to: cut, kind: :from_infinity },
+      Part { from: cut, to, kind: :open_high(2) },
+    ]
+  }
+
+  whole = Part { from, to, kind: :open_both }
+  halves(whole) else [whole]
+}
+
+fn halves(part: Part) -> List<Part>? {
+  (low, high): (Kind, Kind) = match part.kind {
+    :open_both => (:open_low(2), :open_high(2))
+    :closed => (:closed, :closed)
+    :open_low(_) => (:open_low(4), :closed)
+    :open_high(_) => (:closed, :open_high(4))
+    :to_infinity => (:closed, :to_infinity)
+    :from_infinity => (:from_infinity, :closed)
+  }
+
+  middle = x_at(part, 0.5)
+  if not part.from < middle < part.to { return none }
+  [try with_room(part.from, middle, low), try with_room(middle, part.to, high)]
+}
+
+// A part of this kind, or of a less crowded one if its points wouldn't be clear of its ends.
+fn with_room(from: F64, to: F64, take kind: Kind) -> Part? {
+  loop {
+    part = Part { from, to, kind }
+    has_room = if kind is :to_infinity | :from_infinity {
+      magnitude(part) <= 1e300
+    } else {
+      (to - from) * position(kind, us[1]) >= max(2.0 * F64.epsilon() * magnitude(part), 1e-300)
+    }
+
+    if has_room { return part }
+    kind = match kind {
+      :open_low(4) => :open_low(2)
+      :open_high(4) => :open_high(2)
+      :open_low(_) | :open_high(_) => :open_both
+      else => return none
+    }
+  }
+}
+
+fn magnitude(part: Part) -> F64 {
+  match part.kind {
+    :open_both | :closed => max(part.from.abs(), part.to.abs())
+    :open_low(_) | :to_infinity => part.from.abs()
+    :open_high(_) | :from_infinity => part.to.abs()
+  }
+}
+
+fn position(kind: Kind, u: F64) -> F64 {
+  match kind {
+    :open_both | :closed => u
+    :open_low(2) | :open_high(2) => u * u
+    :open_low(_) | :open_high(_) => (u * u) * (u * u)
+    :to_infinity | :from_infinity => 1.0 / (u * u)
+  }
+}
+
+fn slope(kind: Kind, u: F64) -> F64 {
+  match kind {
+    :open_both | :closed => 1.0
+    :open_low(2) | :open_high(2) => 2.0 * u
+    :open_low(_) | :open_high(_) => 4.0 * u * u * u
+    :to_infinity | :from_infinity => 2.0 / (u * u * u)
+  }
+}
+
+fn x_at(part: Part, u: F64) -> F64 {
+  match part.kind {
+    :open_both | :closed | :open_low(_) =>
+      part.from + (part.to - part.from) * position(part.kind, u)
+    :open_high(_) => part.to - (part.to - part.from) * position(part.kind, u)
+    :to_infinity => part.from * position(part.kind, u)
+    :from_infinity => part.to * position(part.kind, u)
+  }
+}
+
+// Point j is at the angle j * pi / 64.
+fn angle(j: Int) -> F64 { pi * F64(j) / 64.0 }
+
+const us: List<F64> = List.filled_by(65, j => (angle(j) / 2.0).sin().powi(2))
+
+const cosines: List<List<F64>> =
+  List.filled_by(4, m => List.filled_by(65, j => (F64(m) * angle(j)).cos()))
+
+const weights: List<List<F64>> = List.filled_by(3, i => List.filled_by(65, j => weight(16 << i, j)))
+
+// Fejér's second rule, with this many steps.
+fn weight(steps: Int, j: Int) -> F64 {
+  if j == 0 or j == 64 or j % (64 / steps) != 0 { return 0.0 }
+  var sum = 0.0
+  for k in 1..steps by 2 { sum += (F64(k) * angle(j)).sin() / F64(k) }
+  2.0 * angle(j).sin() * sum / F64(steps)
+}
+
+data Goal { absolute: F64, relative: F64, least_steps: Int }
+
+// Halves the part's step until there's a reason to stop, and returns how many points that took.
+fn measure(edit part: Part, goal: Goal, most_steps: Int, f: fn(F64) -> F64) -> Int {
+  kind = part.kind
+  width = if kind is :to_infinity | :from_infinity { magnitude(part) } else { part.to - part.from }
+  var areas = [0.0; 3], older = [0.0; 4], lowest = F64.infinity(), highest = -F64.infinity()
+  var points = 0, last_truncation = F64.infinity()
+  for level, steps in [8, 16, 32, 64] {
+    stride = 64 / steps
+    var added = [0.0; 4]
+    for j in 0..=64 by stride {
+      is_old = steps > 8 and j % (2 * stride) == 0
+      if is_old or (j == 0 and kind is not :closed) or (j == 64 and kind is :open_both) { continue }
+      u = us[j]
+      y = f(x_at(part, u))
+      points += 1
+      (lowest, highest) = (min(lowest, y), max(highest, y))
+      taper = if kind is :open_both {
+        4.0 * u * (1.0 - u)
+      } else if kind is :closed {
+        1.0
+      } else {
+        u
+      }
+
+      size = taper * slope(kind, u) * if j == 0 or j == 64 { 0.5 } else { 1.0 }
+      for i in 0..3 { areas[i] += weights[i][j] * slope(kind, u) * y }
+      for m in 0..4 { added[m] += size * cosines[m][j] * y }
+    }
+
+    var unresolved = 0.0
+    for m in 0..4 {
+      unresolved += (older[m] - added[m]).abs()
+      older[m] += added[m]
+    }
+
+    if steps == 8 { continue }
+    truncation = unresolved * (if kind is :closed { 6.0 / F64(steps) } else { 2.0 }) * width
+    part.area = areas[level - 1] * width
+    rounding =
+      F64.epsilon() * part.area.abs() + F64.epsilon() * magnitude(part) * (highest - lowest)
+    part.error = truncation + 2.0 * rounding
+    part.is_spent = truncation <= 16.0 * rounding
+
+    is_good = part.error <= max(goal.absolute, goal.relative * part.area.abs())
+    is_stubborn = truncation * 8.0 > last_truncation
+    if steps == most_steps or not part.error.is_finite() { break }
+    if steps >= goal.least_steps and (is_good or part.is_spent or is_stubborn) { break }
+    last_truncation = truncation
+  }
+
+  part.is_measured = true
+  points
+}

@@ -1,0 +1,47 @@
+import quadrature { Integral, Problem }
+import ./cases { Case, Curve, height, random_batch }
+
+fn plain_run(problem: Problem<Curve>) -> Answer {
+  request = Request {
+    from: problem.from,
+    to: problem.to,
+    breaks: problem.breaks,
+    absolute: problem.tolerance.absolute,
+    relative: problem.tolerance.relative,
+    budget: problem.budget,
+  }
+
+  integrate(request, x => height(problem.parameters, x))
+}
+
+fn is_same(a: F64, b: F64) -> Bool { a == b or (a.is_nan() and b.is_nan()) }
+
+fn expect_agreement(problems: [Problem<Curve>]) {
+  integrals = quadrature.integrate(problems, block => block.map((curve, x) => height(curve, x)))
+  expect integrals.size == problems.size
+  for i, integral in integrals {
+    plain = plain_run(problems[i])
+    expect integral.evaluations == plain.evaluations
+    expect integral.status.name == plain.ending.name
+    expect is_same(integral.area, plain.area) and is_same(integral.error, plain.error)
+    expect integral.pieces.map(p => (p.from, p.to)) == plain.parts.map(p => (p.from, p.to))
+    for k, piece in integral.pieces {
+      expect is_same(piece.area, plain.parts[k].area) and is_same(piece.error, plain.parts[k].error)
+    }
+  }
+}
+
+test "a small batch agrees with plain runs" (cases: List<Case>) {
+  expect_agreement(cases.first_items(6).map(case => case.problem()))
+}
+
+test "a batch that fills its blocks agrees with plain runs" (seed: u64) {
+  expect_agreement(random_batch(seed, 60))
+}
+
+test "a large batch, with every kind of ending, agrees with plain runs" {
+  problems = random_batch(1, 1500)
+  expect_agreement(problems)
+  endings = problems.first_items(200).map(problem => plain_run(problem).ending)
+  expect Ending.all.all(ending => endings.count(found => found == ending) >= 5)
+}
