@@ -17,4 +17,5 @@
 4. My problem is marked converged only when its pieces' errors add up to no more than its own
    tolerance, and never when the area is infinite or NaN.
 5. My function isn't called outside my range, at infinity, or at a limit or a break point, where it
-   may be singular.
+   may be singular. The one exception is for two of those that are within 2,000 floats of each
+   other, which leave no room to stay clear of both.

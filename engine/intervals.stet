@@ -80,8 +80,8 @@ pub fn add_first_intervals(edit intervals: List<Interval>, from: F64, to: F64, h
   is_endless = not (to - from).is_finite()
   if not is_endless and not has_breaks {
     intervals.push(Interval { from, to, shape: :whole })
-  } else if is_endless and from < 0.0 < to {
-    // A curve on an endless range usually has its bulk near 0.
+  } else if is_endless and from < -smallest_gap and to > smallest_gap {
+    // A curve on an endless range usually has its bulk near 0. An end that is all but 0 will do.
     add_edges(edit intervals, from, 0.0)
     add_edges(edit intervals, 0.0, to)
   } else {
@@ -90,7 +90,7 @@ pub fn add_first_intervals(edit intervals: List<Interval>, from: F64, to: F64, h
 }
 
 // Crowds the points toward each finite end, since a narrow peak there could otherwise fall between
-// the end and the nearest point. A range that's infinite mustn't cross 0.
+// the end and the nearest point. An infinite range has to stay on one side of 0, or nearly.
 fn add_edges(edit intervals: List<Interval>, from: F64, to: F64) {
   whole = Interval { from, to, shape: :whole }
   if not to.is_finite() {

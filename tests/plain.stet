@@ -120,7 +120,7 @@ fn first_parts(request: Request) -> List<Part> {
   var parts = List<Part>()
   for i in 1..cuts.size {
     (from, to) = (cuts[i - 1], cuts[i])
-    if from < 0.0 < to and not (to - from).is_finite() {
+    if from < -1e-300 and to > 1e-300 and not (to - from).is_finite() {
       parts.append(edges(from, 0.0) + edges(0.0, to))
     } else {
       parts.append(edges(from, to))

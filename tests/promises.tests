@@ -1,0 +1,143 @@
+// The rules in NOTES.md, checked from outside by watching the calls of the block function.
+
+import quadrature { Integral, Problem, Tolerance, integrate, lanes }
+import ./cases { Case, Curve, Family, height, random_batch }
+
+data Numbered { index: Size, curve: Curve }
+
+data Watched {
+  integrals: List<Integral>,
+  points: List<List<F64>>,
+  problems_seen_in_full_blocks: Int,
+}
+
+fn watch(problems: [Problem<Curve>]) -> Watched {
+  numbered = List.filled_by(problems.size, index => {
+    Problem { parameters, from, to, tolerance, breaks, budget } = problems[index]
+    Problem {
+      parameters: Numbered { index, curve: parameters },
+      from,
+      to,
+      tolerance,
+      breaks,
+      budget,
+    }
+  })
+
+  var points = List.filled(problems.size, List<F64>()), seen: Int? = none
+  integrals = integrate(numbered, block => {
+    if block.used < lanes and seen is none { seen = points.count(xs => xs.size > 0) }
+    var values = [F64.nan(); lanes]  // What a spare lane returns mustn't matter.
+    for k in 0..lanes {
+      if k < block.used {
+        points[block.parameters[k].index].push(block.x[k])
+        values[k] = height(block.parameters[k].curve, block.x[k])
+      } else {
+        expect block.x[k] == block.x[0] and block.parameters[k] == block.parameters[0]
+      }
+    }
+
+    values
+  })
+
+  Watched { integrals, points, problems_seen_in_full_blocks: seen else problems.size }
+}
+
+// The limits and the break points between them, from low to high.
+fn cuts(problem: Problem<Curve>) -> List<F64> {
+  low = min(problem.from, problem.to)
+  high = max(problem.from, problem.to)
+  var all = ([low, high] + problem.breaks.filter(x => low < x < high)).sorted_by(x => x)
+  all.dedup()
+  all
+}
+
+fn expect_cover(problem: Problem<Curve>, integral: Integral) {
+  var reached = min(problem.from, problem.to)
+  for piece in integral.pieces {
+    expect piece.from == reached and piece.from < piece.to
+    expect not problem.breaks.any(x => piece.from < x < piece.to)
+    reached = piece.to
+  }
+
+  expect reached == max(problem.from, problem.to)
+}
+
+fn expect_true_status(problem: Problem<Curve>, integral: Integral) {
+  var area = 0.0, error = 0.0
+  for piece in integral.pieces {
+    expect not piece.error < 0.0
+    area += piece.area
+    error += piece.error
+  }
+
+  is_met = error <= problem.tolerance.absolute or error <= problem.tolerance.relative * area.abs()
+  expect (integral.status is :converged) == (is_met and area.is_finite() and error.is_finite())
+  if integral.status is :converged { expect integral.area == area and integral.error == error }
+}
+
+fn floats_between(a: F64, b: F64) -> u64 { max(a, b).ordered_bits() - min(a, b).ordered_bits() }
+
+// Two cuts may be so close together that there are too few floats between them to stay clear.
+fn expect_safe_points(problem: Problem<Curve>, points: [F64]) {
+  ends = cuts(problem)
+  for x in points {
+    expect x.is_finite() and ends[0] <= x <= ends[ends.size - 1]
+    if ends.has(x) {
+      expect ends.any(other => other != x and floats_between(other, x) < 2000)
+    }
+  }
+}
+
+fn expect_promises(problems: [Problem<Curve>]) {
+  watched = watch(problems)
+  for i, integral in watched.integrals {
+    expect_cover(problems[i], integral)
+    expect integral.evaluations == watched.points[i].size <= problems[i].budget
+    expect_true_status(problems[i], integral)
+    expect_safe_points(problems[i], watched.points[i])
+  }
+}
+
+test "the rules hold in a small batch" (cases: List<Case>) {
+  expect_promises(cases.first_items(6).map(case => case.problem()))
+}
+
+test "the rules hold in a batch that fills its blocks" (seed: u64) {
+  expect_promises(random_batch(seed, 60))
+}
+
+test "the rules hold for every small budget" {
+  jump = Curve { family: :jump, at: 0.3 }
+  to = each(1.0, F64.infinity())
+  problem = Problem { parameters: jump, from: 0.0, to, tolerance: Tolerance {} }
+  expect_promises(List.filled_by(400, budget => Problem { ..problem, budget }))
+}
+
+test "the rules hold for any floats" (family: Family, from: F64, to: F64, breaks: List<F64>) {
+  tolerance = Tolerance { relative: 1e-9 }
+  curve = Curve { family, at: 0.0 }
+  problem = Problem { parameters: curve, from, to, breaks, tolerance, budget: 3000 }
+  expect_promises([problem]) catch _ {
+    expect ([from, to] + breaks).any(x => x.is_nan() or (x.is_finite() and x.abs() > 1e300))
+  }
+}
+
+test "the rules hold when splits go on until floats run out" {
+  family = each(Family.pole, :slow_tail, :root, :jump)
+  (from, to) = each((0.0, 1.0), (1.0, F64.infinity()), (-F64.max_value(), F64.max_value()))
+  curve = Curve { family, at: each(0.0, 1.0) }
+  expect_promises([Problem { parameters: curve, from, to, tolerance: Tolerance {} }])
+}
+
+// Each of the five shapes may hold back less than a block of pieces that haven't been sampled.
+test "no block is short until the batch has run out of problems to start" {
+  watched = watch(random_batch(2, 2000))
+  expect watched.problems_seen_in_full_blocks > watched.points.count(xs => xs.size > 0) - 5 * lanes
+}
+
+test "the cut at 0 doesn't leave a sliver beside a break point" {
+  curve = Curve { family: :pole, at: 0.0 }
+  problem = Problem { parameters: curve, from: -F64.infinity(), to: 1.0, tolerance: Tolerance {} }
+  expect_promises([Problem { ..problem, breaks: [5e-324] }])
+}
