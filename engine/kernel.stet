@@ -87,6 +87,7 @@ inline fn sample<P: Plain, E>(
   edit block: Block<P>,
   f: fn(Block<P>) -> Row fails E,
 ) fails E {
+  var local = sums  // A local copy can stay in registers.
   for node in nodes {
     for k in 0..lanes {
       block.x[k] = frames.origin[k] + frames.span[k] * node.position
@@ -94,16 +95,18 @@ inline fn sample<P: Plain, E>(
 
     y = f(block)
     for i in 0..level_count {
-      for k in 0..lanes { sums.area[i][k] += node.area[i] * y[k] }
+      for k in 0..lanes { local.area[i][k] += node.area[i] * y[k] }
     }
 
     for m in 0..null_rule_count {
-      for k in 0..lanes { sums.nulls[m][k] += node.nulls[m] * y[k] }
+      for k in 0..lanes { local.nulls[m][k] += node.nulls[m] * y[k] }
     }
 
     for k in 0..lanes {
-      sums.lowest[k] = if y[k] < sums.lowest[k] { y[k] } else { sums.lowest[k] }
-      sums.highest[k] = if y[k] > sums.highest[k] { y[k] } else { sums.highest[k] }
+      local.lowest[k] = if y[k] < local.lowest[k] { y[k] } else { local.lowest[k] }
+      local.highest[k] = if y[k] > local.highest[k] { y[k] } else { local.highest[k] }
     }
   }
+
+  sums = local
 }

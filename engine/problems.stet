@@ -6,7 +6,10 @@ import ./intervals { Interval, add_first_intervals, farthest_tail }
 pub data Tolerance { absolute: F64 = 0.0, relative: F64 = 0.0 }
 
 // The largest error that this tolerance allows in an area.
-pub fn Tolerance.allowed(self, area: F64) -> F64 { max(@absolute, @relative * area.abs()) }
+pub fn Tolerance.allowed(self, area: F64) -> F64 {
+  scaled = @relative * area.abs()
+  if scaled > @absolute { scaled } else { @absolute }
+}
 
 // One integral to find.
 pub data Problem<P: Plain> {
