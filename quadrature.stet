@@ -11,6 +11,7 @@
 
 pub module
 
+import parallel
 import ./engine/batch
 import ./engine/blocks
 import ./engine/pieces
@@ -52,4 +53,19 @@ pub fn integrate<P: Plain, E>(
 ) -> List<Integral> fails InvalidProblem | E {
   requests.check_all(problems)
   batch.run(problems, f)
+}
+
+// Gives the same answers as `integrate`, using all the cores. `f` can't change anything.
+pub fn integrate_in_parallel<P: Plain, E>(
+  problems: [Problem<P>],
+  f: pure fn(Block<P>) -> Row fails E,
+) -> List<Integral> fails InvalidProblem | E {
+  requests.check_all(problems)
+
+  // Each share has its own queue, and ends with some short blocks, so shares shouldn't be small.
+  share_size = max(problems.size.ceil_div(32), 16 * lanes)
+  shares = parallel.map(problems.chunks(share_size).list(), share => batch.run(share, f))
+  var integrals = List<Integral>()
+  for share in take shares { integrals.append(share) }
+  integrals
 }

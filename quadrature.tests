@@ -87,3 +87,14 @@ test "an invalid problem is refused before any work is done" {
 
   expect calls == 0
 }
+
+test "a parallel batch gives the same answers, in the same order" {
+  problems = List.filled_by(each(0, 1, 600), i => between(0.0, 1.0, F64(i) / 7.0))
+  expect integrate_in_parallel(problems, block => block.map((rate, x) => (rate * x).cos()))
+    == integrate(problems, block => block.map((rate, x) => (rate * x).cos()))
+}
+
+test "a parallel batch names an invalid problem by its place in the whole batch" {
+  problems = List.filled_by(600, i => between(0.0, if i == 500 { F64.nan() } else { 1.0 }))
+  expect integrate_in_parallel(problems, block => block.x) fails InvalidProblem { index: 500, .. }
+}

@@ -7,6 +7,13 @@ import ../tests/plain
 const tolerance = Tolerance { relative: 1e-10 }
 
 data BadCount {}
+
+BadCount is Shown {
+  fn text(self) -> Text {
+    "the one argument is the number of problems, which must be at least 1"
+  }
+}
+
 data Mismatch { workload: Text, problem: Int }
 
 fn main() {
@@ -19,7 +26,8 @@ fn main() {
   // Each curve's parameter t runs from 0 to 1.
   ts = List.filled_by(count, i => (F64(i) + 0.5) / F64(count))
   infinity = F64.infinity()
-  Console.print("{count} problems, with the time for each evaluation")
+  Console.print("{count} problems: the evaluations for each, and nanoseconds an evaluation")
+  Console.print("curve        evaluations     plain     batch  parallel")
   compare("smooth", ts, 1.0, (t, x) => (-t * x * x).exp())
   compare("narrow peak", ts, 1.0, (t, x) => 1.0 / (1e-8 + (x - t) * (x - t)))
   compare("hidden jump", ts, 1.0, (t, x) => if x < t { x } else { 2.0 })
@@ -37,7 +45,12 @@ fn compare(workload: Str, ts: [F64], to: F64, curve: pure fn(F64, F64) -> F64) {
     quadrature.integrate(problems, block => block.map((t, x) => curve(t, x)))
   })
 
+  (in_parallel, parallel_time) = best_of_five(() => {
+    quadrature.integrate_in_parallel(problems, block => block.map((t, x) => curve(t, x)))
+  })
+
   for problem, integral in integrals {
+    if integral != in_parallel[problem] { fail Mismatch { workload, problem } }
     answer = answers[problem]
     if integral.area != answer.area or integral.evaluations != answer.evaluations {
       fail Mismatch { workload, problem }
@@ -45,10 +58,12 @@ fn compare(workload: Str, ts: [F64], to: F64, curve: pure fn(F64, F64) -> F64) {
   }
 
   evaluations = integrals.sum(integral => integral.evaluations)
-  Console.print(
-    "{workload.pad_end(12)} {"{evaluations / ts.size}".pad_start(5)} evaluations a problem"
-      + "  plain {each_took(plain_time, evaluations)}  batch {each_took(batch_time, evaluations)}"
-  )
+  var line = "{workload.pad_end(12)} {"{evaluations / ts.size}".pad_start(11)}"
+  for time in [plain_time, batch_time, parallel_time] {
+    line += (time.float_seconds() * 1e9 / F64(evaluations)).to_fixed(1).pad_start(10)
+  }
+
+  Console.print(line)
 }
 
 fn request_for(problem: Problem<F64>) -> plain.Request {
@@ -65,8 +80,4 @@ fn best_of_five<T: Owned, E>(work: fn() -> T fails E) -> (T, Duration) fails E {
     runs += 1
     if runs == 5 { return (answer, best) }
   }
-}
-
-fn each_took(time: Duration, evaluations: Int) -> Text {
-  "{(time.float_seconds() * 1e9 / F64(evaluations)).to_fixed(2).pad_start(5)} ns"
 }
