@@ -69,6 +69,14 @@ test "a problem that runs out of budget has used nearly all of it" {
   expect integral.status == :out_of_budget and 1000 - 34 < integral.evaluations <= 1000
 }
 
+test "the busiest pieces point to a kink that wasn't declared" {
+  integral = solve(between(0.0, infinity), x => (-(x - 2.7).abs()).exp())
+  expect integral.busiest(3).count(piece => 2.698 < piece.from and piece.to < 2.702) == 3
+  all = integral.busiest(1000)
+  expect all.size == integral.pieces.size and all.last()?.to == infinity
+  expect all.sum(piece => piece.evaluations) == integral.evaluations
+}
+
 data OffTheTable { x: F64 }
 
 test "the block function's failure ends the batch" {

@@ -28,6 +28,13 @@ pub data Integral {
   pieces: List<Piece>,
 }
 
+// Where the effort went: up to `count` pieces, with the most densely sampled first.
+pub fn Integral.busiest(self, count: Size) -> List<Piece> {
+  var ranked = @pieces.sorted_by(piece => (piece.to - piece.from) / F64(piece.evaluations))
+  ranked.truncate(count)
+  ranked
+}
+
 // How far the lanes should refine each piece of a round: to `least` if `most` allows it, and then
 // until it meets `goal`. The budget has room for all of them to reach `most`.
 internal data Round { goal: Tolerance, least: Level, most: Level }
