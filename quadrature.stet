@@ -51,6 +51,11 @@ pub fn integrate<P: Plain, E>(
   problems: [Problem<P>],
   f: fn(Block<P>) -> Row fails E,
 ) -> List<Integral> fails InvalidProblem | E {
+  claim if succeeds {
+    result.size == problems.size
+      and every i, problem in problems { result[i].is_judged_by(problem.tolerance) }
+  }
+
   requests.check_all(problems)
   batch.run(problems, f)
 }

@@ -19,30 +19,76 @@ const least_gain = 8.0
 // Integrates problems that have passed `check_all`.
 pub fn run<P: Plain, E>(problems: [Problem<P>], f: fn(Block<P>) -> Row fails E) -> List<Integral>
     fails E {
-  var batch = Batch { queue: Queue.new() }
-  batch.started.reserve(problems.size)
-  loop {
-    // Problems are started only as they're needed to fill a block, so the work stays in the cache.
-    while not batch.queue.has_full() and batch.started.size < problems.size {
-      batch.start(problems[batch.started.size])
+  claim if succeeds {
+    result.size == problems.size and every i, problem in problems {
+      problem.tolerance.absolute.is_nan() or result[i].is_judged_by(problem.tolerance)
     }
-
-    var bundle = batch.queue.take_next() else break
-    var block = block_for(bundle, problems)
-    estimates = refine(bundle.shape, bundle.level, bundle.frames, edit bundle.sums, edit block, f)
-    for lane in 0..bundle.used { batch.pass_on(bundle, lane, estimates) }
   }
 
   var integrals = List<Integral>()
   integrals.reserve(problems.size)
-  for index, progress in take batch.started {
+  finished = refine_all(problems, f)
+  for index, progress in take finished {
+    invariant integrals.size == index
+    invariant every i in 0..index {
+      problems[i].tolerance.absolute.is_nan() or integrals[i].is_judged_by(problems[i].tolerance)
+    }
+
     integrals.push(progress.finish(problems[index].to < problems[index].from))
   }
 
   integrals
 }
 
+// Works on the problems until none has a round left.
+fn refine_all<P: Plain, E>(problems: [Problem<P>], f: fn(Block<P>) -> Row fails E) -> List<Progress>
+    fails E {
+  claim if succeeds { result.size == problems.size and are_for(result, problems) }
+
+  var batch = Batch { queue: Queue.new() }
+  batch.started.reserve(problems.size)
+  loop {
+    invariant are_for(batch.started, problems)
+
+    // Problems are started only as they're needed to fill a block, so the work stays in the cache.
+    if not batch.queue.has_full() and batch.started.size < problems.size {
+      batch.start(problems[batch.started.size])
+    } else {
+      var bundle = batch.queue.take_next() else return take batch.started
+      batch.run_bundle(edit bundle, problems, f)
+    }
+  }
+}
+
+// Each problem that has been started has its own progress, at the same index.
+spec fn are_for<P: Plain>(started: [Progress], problems: [Problem<P>]) -> Bool {
+  started.size <= problems.size
+    and every i, progress in started { identical(progress.tolerance, problems[i].tolerance) }
+}
+
+spec fn have_same_terms(before: [Progress], after: [Progress]) -> Bool {
+  after.size == before.size
+    and every i, progress in after { identical(progress.tolerance, before[i].tolerance) }
+}
+
 type Batch { queue: Queue, started: List<Progress> = [], scratch: List<Interval> = [] }
+
+fn Batch.run_bundle<P: Plain, E>(
+  edit self,
+  edit bundle: Bundle,
+  problems: [Problem<P>],
+  f: fn(Block<P>) -> Row fails E,
+) fails E {
+  claim have_same_terms(old @started, @started)
+
+  var block = block_for(bundle, problems)
+  estimates = refine(bundle.shape, bundle.level, bundle.frames, edit bundle.sums, edit block, f)
+  for lane in 0..bundle.used {
+    invariant have_same_terms(old @started, @started)
+
+    @pass_on(bundle, lane, estimates)
+  }
+}
 
 fn block_for<P: Plain>(bundle: Bundle, problems: [Problem<P>]) -> Block<P> {
   var parameters = [problems[bundle.jobs[0].problem].parameters; lanes]
@@ -54,6 +100,10 @@ fn block_for<P: Plain>(bundle: Bundle, problems: [Problem<P>]) -> Block<P> {
 }
 
 fn Batch.start<P: Plain>(edit self, problem: Problem<P>) {
+  claim @started.size == old @started.size + 1
+    and identical(@started[..@started.size - 1], old @started[..])
+  claim identical(@started[@started.size - 1].tolerance, problem.tolerance)
+
   problem.first_intervals(edit @scratch)
   var progress = Progress.new(@scratch, problem.tolerance, problem.budget)
   first_round = progress.first_round()
@@ -71,6 +121,8 @@ fn Batch.queue_round(edit self, problem: Size, round: Round) {
 
 // Puts a lane's piece back for another halving, or else reports it to its problem.
 fn Batch.pass_on(edit self, bundle: Bundle, lane: Lane, estimates: Estimates) {
+  claim have_same_terms(old @started, @started)
+
   job = bundle.jobs[lane]
   truncation = estimates.truncation[lane]
   found = Measurement {

@@ -73,8 +73,14 @@ internal data Totals {
 }
 
 internal fn Totals.of(pieces: [Piece]) -> Totals {
+  claim identical(result.area, pieces.sum(piece => piece.area))
+  claim identical(result.error, pieces.sum(piece => piece.error))
+
   var totals = Totals {}
-  for piece in pieces {
+  for at, piece in pieces {
+    invariant identical(totals.area, pieces[..at].sum(each => each.area))
+    invariant identical(totals.error, pieces[..at].sum(each => each.error))
+
     totals.area += piece.area
     totals.error += piece.error
     if piece.is_open() {

@@ -49,6 +49,10 @@ InvalidProblem is Shown {
 
 // Fails with the first problem that has no meaning, or that can't be sampled.
 pub fn check_all<P: Plain>(problems: [Problem<P>]) fails InvalidProblem {
+  claim if succeeds {
+    every problem in problems { problem.flaw() is none }
+  }
+
   for index, problem in problems {
     if problem.flaw() is some(flaw) { fail InvalidProblem { index, flaw } }
   }

@@ -28,6 +28,14 @@ pub data Integral {
   pieces: List<Piece>,
 }
 
+// The totals are those of the pieces, and it's marked converged exactly if they meet the tolerance.
+pub spec fn Integral.is_judged_by(self, tolerance: Tolerance) -> Bool {
+  is_within = @error <= tolerance.absolute or @error <= tolerance.relative * @area.abs()
+  identical(@area, @pieces.sum(piece => piece.area))
+    and identical(@error, @pieces.sum(piece => piece.error))
+    and (@status is :converged) == (is_within and @area.is_finite() and @error.is_finite())
+}
+
 // Where the effort went: up to `count` pieces, with the most densely sampled first.
 pub fn Integral.busiest(self, count: Size) -> List<Piece> {
   var ranked = @pieces.sorted_by(piece => (piece.to - piece.from) / F64(piece.evaluations))
@@ -45,7 +53,7 @@ const split_range = 64.0
 
 internal type Progress {
   internal readonly pieces: List<Piece>,
-  tolerance: Tolerance,
+  internal readonly tolerance: Tolerance,
   budget_left: Size,
   waiting: Size = 0,
   is_out_of_budget: Bool = false,
@@ -161,6 +169,8 @@ fn is_due(piece: Piece, threshold: F64) -> Bool { piece.is_open() and piece.erro
 // Gives the answer, once no round is left. Reversed limits change the sign of every area.
 internal fn Progress.finish(take self, is_reversed: Bool = false) -> Integral {
   require @waiting == 0
+
+  claim if not (old @tolerance).absolute.is_nan() { result.is_judged_by(old @tolerance) }
 
   if is_reversed {
     for edit piece in @pieces { piece.negate() }
