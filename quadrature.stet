@@ -52,8 +52,14 @@ pub fn integrate<P: Plain, E>(
   f: fn(Block<P>) -> Row fails E,
 ) -> List<Integral> fails InvalidProblem | E {
   claim if succeeds {
-    result.size == problems.size
-      and every i, problem in problems { result[i].is_judged_by(problem.tolerance) }
+    result.size == problems.size and every i, problem in problems {
+      result[i].is_judged_by(problem.tolerance)
+        and pieces.covers(
+          result[i].pieces,
+          min(problem.from, problem.to),
+          max(problem.from, problem.to),
+        )
+    }
   }
 
   requests.check_all(problems)

@@ -3,7 +3,7 @@
 import ./blocks { Block, Row, lanes }
 import ./intervals { Interval }
 import ./kernel { Estimates, refine }
-import ./pieces { Measurement }
+import ./pieces { Measurement, covers }
 import ./problems { Problem }
 import ./progress { Integral, Progress, Round }
 import ./queue { Bundle, Job, Lane, Queue }
@@ -20,9 +20,7 @@ const least_gain = 8.0
 pub fn run<P: Plain, E>(problems: [Problem<P>], f: fn(Block<P>) -> Row fails E) -> List<Integral>
     fails E {
   claim if succeeds {
-    result.size == problems.size and every i, problem in problems {
-      problem.tolerance.absolute.is_nan() or result[i].is_judged_by(problem.tolerance)
-    }
+    result.size == problems.size and every i, problem in problems { answers(result[i], problem) }
   }
 
   var integrals = List<Integral>()
@@ -30,9 +28,7 @@ pub fn run<P: Plain, E>(problems: [Problem<P>], f: fn(Block<P>) -> Row fails E) 
   finished = refine_all(problems, f)
   for index, progress in take finished {
     invariant integrals.size == index
-    invariant every i in 0..index {
-      problems[i].tolerance.absolute.is_nan() or integrals[i].is_judged_by(problems[i].tolerance)
-    }
+    invariant every i in 0..index { answers(integrals[i], problems[i]) }
 
     integrals.push(progress.finish(problems[index].to < problems[index].from))
   }
@@ -60,17 +56,6 @@ fn refine_all<P: Plain, E>(problems: [Problem<P>], f: fn(Block<P>) -> Row fails 
   }
 }
 
-// Each problem that has been started has its own progress, at the same index.
-spec fn are_for<P: Plain>(started: [Progress], problems: [Problem<P>]) -> Bool {
-  started.size <= problems.size
-    and every i, progress in started { identical(progress.tolerance, problems[i].tolerance) }
-}
-
-spec fn have_same_terms(before: [Progress], after: [Progress]) -> Bool {
-  after.size == before.size
-    and every i, progress in after { identical(progress.tolerance, before[i].tolerance) }
-}
-
 type Batch { queue: Queue, started: List<Progress> = [], scratch: List<Interval> = [] }
 
 fn Batch.run_bundle<P: Plain, E>(
@@ -79,12 +64,12 @@ fn Batch.run_bundle<P: Plain, E>(
   problems: [Problem<P>],
   f: fn(Block<P>) -> Row fails E,
 ) fails E {
-  claim have_same_terms(old @started, @started)
+  claim all_follow(old @started, @started)
 
   var block = block_for(bundle, problems)
   estimates = refine(bundle.shape, bundle.level, bundle.frames, edit bundle.sums, edit block, f)
   for lane in 0..bundle.used {
-    invariant have_same_terms(old @started, @started)
+    invariant all_follow(old @started, @started)
 
     @pass_on(bundle, lane, estimates)
   }
@@ -102,7 +87,7 @@ fn block_for<P: Plain>(bundle: Bundle, problems: [Problem<P>]) -> Block<P> {
 fn Batch.start<P: Plain>(edit self, problem: Problem<P>) {
   claim @started.size == old @started.size + 1
     and identical(@started[..@started.size - 1], old @started[..])
-  claim identical(@started[@started.size - 1].tolerance, problem.tolerance)
+  claim is_for(@started[@started.size - 1], problem)
 
   problem.first_intervals(edit @scratch)
   var progress = Progress.new(@scratch, problem.tolerance, problem.budget)
@@ -121,7 +106,7 @@ fn Batch.queue_round(edit self, problem: Size, round: Round) {
 
 // Puts a lane's piece back for another halving, or else reports it to its problem.
 fn Batch.pass_on(edit self, bundle: Bundle, lane: Lane, estimates: Estimates) {
-  claim have_same_terms(old @started, @started)
+  claim all_follow(old @started, @started)
 
   job = bundle.jobs[lane]
   truncation = estimates.truncation[lane]
@@ -150,4 +135,25 @@ fn should_halve(round: Round, next: Level, found: Measurement, is_stubborn: Bool
   if Int(next) > Int(round.most) or not found.error.is_finite() { return false }
   if Int(next) <= Int(round.least) { return true }
   found.error > round.goal.allowed(found.area) and not found.is_spent and not is_stubborn
+}
+
+// The claims above are written in these terms. They let off problems with NaNs, which are refused.
+
+spec fn answers<P: Plain>(integral: Integral, problem: Problem<P>) -> Bool {
+  problem.has_nan()
+    or (integral.is_judged_by(problem.tolerance)
+      and covers(integral.pieces, problem.low(), problem.high()))
+}
+
+spec fn is_for<P: Plain>(progress: Progress, problem: Problem<P>) -> Bool {
+  identical(progress.tolerance, problem.tolerance)
+    and (problem.has_nan() or covers(progress.pieces, problem.low(), problem.high()))
+}
+
+spec fn are_for<P: Plain>(started: [Progress], problems: [Problem<P>]) -> Bool {
+  started.size <= problems.size and every i, progress in started { is_for(progress, problems[i]) }
+}
+
+spec fn all_follow(before: [Progress], after: [Progress]) -> Bool {
+  after.size == before.size and every i, progress in after { progress.follows(before[i]) }
 }

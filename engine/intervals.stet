@@ -13,7 +13,15 @@ const smallest_gap = 1e-300
 
 // A shape is laid out from `from`, or if it's flipped, from `to`. A tail's finite end has the same
 // sign as its infinite one, and it's flipped if that's negative.
-pub data Interval { from: F64, to: F64, shape: Shape, is_flipped: Bool = false }
+pub data Interval { from: F64, to: F64, shape: Shape, is_flipped: Bool = false } where from < to
+
+// The intervals run from `low` to `high`, and each starts where the one before it ends.
+pub spec fn intervals_cover(intervals: [Interval], low: F64, high: F64) -> Bool {
+  if intervals.size == 0 { return low == high }
+  intervals[0].from == low
+    and intervals[intervals.size - 1].to == high
+    and every i in 1..intervals.size { intervals[i - 1].to == intervals[i].from }
+}
 
 // A node is sampled at `origin + span * position`.
 pub fn Interval.origin(self) -> F64 {
@@ -46,6 +54,10 @@ fn Interval.has_room(self) -> Bool {
 // Splits an interval at its middle sample point, so that splits close in quickly on a singular end
 // or on infinity. Returns none if the halves would have no room for their points.
 pub fn Interval.halves(self) -> (Interval, Interval)? {
+  claim if result is some((low, high)) {
+    low.from == @from and low.to == high.from and high.to == @to
+  }
+
   middle = @origin() + @span() * @shape.position(0.5)
   if not @from < middle < @to { return none }
   low = @half(@from, middle, false)
@@ -54,6 +66,8 @@ pub fn Interval.halves(self) -> (Interval, Interval)? {
 }
 
 fn Interval.half(self, from: F64, to: F64, is_upper: Bool) -> Interval {
+  claim result.from == from and result.to == to
+
   inner = Interval { from, to, shape: :inner }
   is_first = is_upper == @is_flipped  // This half has the end that the shape is laid out from.
   match @shape {
@@ -77,6 +91,8 @@ fn steepest_with_room(wanted: Interval) -> Interval {
 
 // Adds the intervals that cover the range between two neighboring limits or break points.
 pub fn add_first_intervals(edit intervals: List<Interval>, from: F64, to: F64, has_breaks: Bool) {
+  claim extends(old intervals, intervals, from, to)
+
   is_endless = not (to - from).is_finite()
   if not is_endless and not has_breaks {
     intervals.push(Interval { from, to, shape: :whole })
@@ -92,6 +108,8 @@ pub fn add_first_intervals(edit intervals: List<Interval>, from: F64, to: F64, h
 // Crowds the points toward each finite end, since a narrow peak there could otherwise fall between
 // the end and the nearest point. An infinite range has to stay on one side of 0, or nearly.
 fn add_edges(edit intervals: List<Interval>, from: F64, to: F64) {
+  claim extends(old intervals, intervals, from, to)
+
   whole = Interval { from, to, shape: :whole }
   if not to.is_finite() {
     cut = tail_start(from)
@@ -107,6 +125,13 @@ fn add_edges(edit intervals: List<Interval>, from: F64, to: F64) {
   } else {
     intervals.push(whole)
   }
+}
+
+// If `before` covered a range that ended at `from`, then `after` covers it and goes on to `to`.
+pub spec fn extends(before: [Interval], after: [Interval], from: F64, to: F64) -> Bool {
+  low = if before.size == 0 { from } else { before[0].from }
+  after.size > 0
+    and if intervals_cover(before, low, from) { intervals_cover(after, low, to) } else { true }
 }
 
 // The edge is 4 wide, which suits a standardized variable, and wider far from 0, to have room.

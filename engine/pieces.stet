@@ -24,6 +24,15 @@ pub type Piece {
   is_flipped: Bool,
   state: State = :waiting,
 }
+  claim @from < @to
+
+// The pieces run from `low` to `high`, and each starts where the one before it ends.
+pub spec fn covers(pieces: [Piece], low: F64, high: F64) -> Bool {
+  if pieces.size == 0 { return low == high }
+  pieces[0].from == low
+    and pieces[pieces.size - 1].to == high
+    and every i in 1..pieces.size { pieces[i - 1].to == pieces[i].from }
+}
 
 pub Piece is Equal
 
@@ -53,6 +62,10 @@ internal fn Piece.negate(edit self) { @area = -@area }
 
 // Adds the piece's two halves to `pieces`. If it's too narrow, adds the piece itself, as spent.
 internal fn Piece.add_halves(self, edit pieces: List<Piece>) {
+  claim pieces.size > old pieces.size and identical(pieces[..old pieces.size], old pieces[..])
+  claim pieces[old pieces.size].from == @from and pieces[pieces.size - 1].to == @to
+  claim every i in old pieces.size + 1..pieces.size { pieces[i - 1].to == pieces[i].from }
+
   if @interval().halves() is some((low, high)) {
     pieces.push(Piece.new(low, @evaluations / 2))
     pieces.push(Piece.new(high, @evaluations - @evaluations / 2))

@@ -1,6 +1,6 @@
 // What a caller asks for, and the checks on it.
 
-import ./intervals { Interval, add_first_intervals, farthest_tail }
+import ./intervals { Interval, add_first_intervals, farthest_tail, intervals_cover }
 
 // An error is small enough if it's within either of these.
 pub data Tolerance { absolute: F64 = 0.0, relative: F64 = 0.0 }
@@ -50,7 +50,7 @@ InvalidProblem is Shown {
 // Fails with the first problem that has no meaning, or that can't be sampled.
 pub fn check_all<P: Plain>(problems: [Problem<P>]) fails InvalidProblem {
   claim if succeeds {
-    every problem in problems { problem.flaw() is none }
+    every problem in problems { not problem.has_nan() }
   }
 
   for index, problem in problems {
@@ -70,6 +70,10 @@ fn Problem.flaw(self) -> Flaw? {
   }
 
   none
+}
+
+internal spec fn Problem.has_nan(self) -> Bool {
+  @from.is_nan() or @to.is_nan() or @tolerance.absolute.is_nan()
 }
 
 fn is_bound(x: F64) -> Bool { x >= 0.0 and x.is_finite() }
@@ -93,9 +97,13 @@ internal fn Problem.high(self) -> F64 {
 
 // Replaces `intervals` with those that cover the range at the start, from low to high.
 internal fn Problem.first_intervals(self, edit intervals: List<Interval>) {
+  claim @has_nan() or intervals_cover(intervals, @low(), @high())
+
   intervals.clear()
   var from = @low()
   for x in @breaks.sorted_by(x => x) {
+    invariant @has_nan() or (from <= @high() and intervals_cover(intervals, @low(), from))
+
     if from < x < @high() {
       add_first_intervals(edit intervals, from, x, true)
       from = x

@@ -4,7 +4,7 @@
 // been measured, so the plan doesn't depend on what else is in the batch.
 
 import ./intervals { Interval }
-import ./pieces { Measurement, Piece, Totals }
+import ./pieces { Measurement, Piece, Totals, covers }
 import ./problems { Tolerance }
 import ./rules { Level }
 
@@ -59,6 +59,18 @@ internal type Progress {
   is_out_of_budget: Bool = false,
 }
 
+// A later state of the same problem has the same tolerance, and covers the same range.
+internal spec fn Progress.follows(self, earlier: Progress) -> Bool {
+  identical(@tolerance, earlier.tolerance) and keeps_cover(earlier.pieces, @pieces)
+}
+
+spec fn keeps_cover(before: [Piece], after: [Piece]) -> Bool {
+  if before.size == 0 { return after.size == 0 }
+  low = before[0].from
+  high = before[before.size - 1].to
+  not covers(before, low, high) or covers(after, low, high)
+}
+
 internal fn Progress.new(intervals: [Interval], tolerance: Tolerance, budget: Size) -> Progress {
   pieces = intervals.map(interval => Piece.new(interval))
   Progress { pieces, tolerance, budget_left: budget }
@@ -76,6 +88,8 @@ internal fn Progress.first_round(edit self) -> Round? {
 
 // Records a piece of the current round, and returns true if it was the last one.
 internal fn Progress.record(edit self, piece: Size, found: Measurement) -> Bool {
+  claim @follows(old self)
+
   @pieces[piece].record(found)
   @budget_left -= found.points
   @waiting -= 1
@@ -87,8 +101,12 @@ internal fn Progress.record(edit self, piece: Size, found: Measurement) -> Bool 
 internal fn Progress.next_round(edit self) -> Round? {
   require @waiting == 0
 
+  claim @follows(old self)
+
   // If all the pieces that were chosen prove too narrow, they're now spent, and others are chosen.
   loop {
+    invariant @follows(old self)
+
     totals = Totals.of(@pieces)
     allowed = @tolerance.allowed(totals.area)
     if not is_finite(totals) or totals.error <= allowed { return none }
@@ -143,6 +161,8 @@ fn split_threshold(totals: Totals, allowed: F64) -> F64? {
 
 // Splits the open pieces whose errors reach the threshold, or the worst `limit` of them.
 fn split_worst(pieces: [Piece], threshold: F64, limit: Size) -> List<Piece> {
+  claim keeps_cover(pieces, result)
+
   var count = pieces.count(piece => is_due(piece, threshold)), least = threshold
   if count > limit {
     errors = pieces.filter_map(piece => if is_due(piece, threshold) { piece.error } else { none })
@@ -152,7 +172,9 @@ fn split_worst(pieces: [Piece], threshold: F64, limit: Size) -> List<Piece> {
 
   var after = List<Piece>()
   after.reserve(pieces.size + count)
-  for piece in pieces {
+  for at, piece in pieces {
+    invariant keeps_cover(pieces[..at], after)
+
     if count > 0 and is_due(piece, least) {
       piece.add_halves(edit after)
       count -= 1
@@ -171,6 +193,7 @@ internal fn Progress.finish(take self, is_reversed: Bool = false) -> Integral {
   require @waiting == 0
 
   claim if not (old @tolerance).absolute.is_nan() { result.is_judged_by(old @tolerance) }
+  claim keeps_cover(old @pieces, result.pieces)
 
   if is_reversed {
     for edit piece in @pieces { piece.negate() }

@@ -1,5 +1,5 @@
 fn Queue.add_numbered(edit self, problem: Size, shape: Shape) {
-  @add(Job { ..no_job, problem }, Interval { from: F64(problem) + 1.0, to: 999.0, shape })
+  @add(Job { ..no_job, problem }, Interval { from: F64(problem) + 1.0, to: 1e9, shape })
 }
 
 test "every piece comes out once, and a bundle is only short when none is full" (
@@ -41,5 +41,5 @@ test "a piece that's put back keeps its place on the axis, and waits at its new 
   again = queue.take_next() else panic("one was put back")
   expect (again.shape, again.level, again.used) == (Shape.edge, Level.medium, 1)
   expect again.jobs[0].problem == 2 and again.last_truncation[0] == 0.5
-  expect again.frames.origin[0] == 3.0 and again.frames.span[0] == 996.0
+  expect again.frames.origin[0] == 3.0 and again.frames.span[0] == 1e9 - 3.0
 }
