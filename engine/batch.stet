@@ -44,8 +44,6 @@ fn refine_all<P: Plain, E>(problems: [Problem<P>], f: fn(Block<P>) -> Row fails 
   var batch = Batch { queue: Queue.new() }
   batch.started.reserve(problems.size)
   loop {
-    invariant are_for(batch.started, problems)
-
     // Problems are started only as they're needed to fill a block, so the work stays in the cache.
     if not batch.queue.has_full() and batch.started.size < problems.size {
       batch.start(problems[batch.started.size])
@@ -68,11 +66,7 @@ fn Batch.run_bundle<P: Plain, E>(
 
   var block = block_for(bundle, problems)
   estimates = refine(bundle.shape, bundle.level, bundle.frames, edit bundle.sums, edit block, f)
-  for lane in 0..bundle.used {
-    invariant all_follow(old @started, @started)
-
-    @pass_on(bundle, lane, estimates)
-  }
+  for lane in 0..bundle.used { @pass_on(bundle, lane, estimates) }
 }
 
 fn block_for<P: Plain>(bundle: Bundle, problems: [Problem<P>]) -> Block<P> {

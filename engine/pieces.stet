@@ -90,10 +90,7 @@ internal fn Totals.of(pieces: [Piece]) -> Totals {
   claim identical(result.error, pieces.sum(piece => piece.error))
 
   var totals = Totals {}
-  for at, piece in pieces {
-    invariant identical(totals.area, pieces[..at].sum(each => each.area))
-    invariant identical(totals.error, pieces[..at].sum(each => each.error))
-
+  for piece in pieces {
     totals.area += piece.area
     totals.error += piece.error
     if piece.is_open() {

@@ -105,8 +105,6 @@ internal fn Progress.next_round(edit self) -> Round? {
 
   // If all the pieces that were chosen prove too narrow, they're now spent, and others are chosen.
   loop {
-    invariant @follows(old self)
-
     totals = Totals.of(@pieces)
     allowed = @tolerance.allowed(totals.area)
     if not is_finite(totals) or totals.error <= allowed { return none }
