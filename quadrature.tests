@@ -52,6 +52,19 @@ test "a break point shows where a narrow peak is" {
   expect has_area(solve(problem, x => (-(x - 5000.0) * (x - 5000.0)).exp()), pi.sqrt())
 }
 
+test "a curve that the first points miss altogether is searched for" {
+  expect has_area(solve(between(0.0, 1e6), x => (-x).exp()), 1.0)
+  for center in 0..=400 by 5 {
+    bell = solve(between(-infinity, infinity), x => (-(x - F64(center)).powi(2) / 2.0).exp())
+    expect has_area(bell, (2.0 * pi).sqrt())
+  }
+}
+
+test "a curve that really is 0 converges, even if the budget cuts the search short" {
+  integral = solve(Problem { ..between(0.0, 1.0), budget: each(17, 200, 100_000) }, _ => 0.0)
+  expect integral.status == :converged and integral.area == 0.0 and integral.evaluations < 1100
+}
+
 test "a curve that isn't finite says so, and a break point steps around the place" {
   expect solve(between(-1.0, 1.0), x => x.sqrt()).status == :not_finite
   problem = Problem { ..between(-1.0, 1.0), breaks: [0.0] }

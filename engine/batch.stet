@@ -108,7 +108,7 @@ fn Batch.pass_on(edit self, bundle: Bundle, lane: Lane, estimates: Estimates) {
     area: estimates.area[lane],
     error: truncation + 2.0 * estimates.rounding[lane],
     points: bundle.shape.points(bundle.level),
-    is_spent: truncation <= noise_factor * estimates.rounding[lane],
+    is_spent: truncation < noise_factor * estimates.rounding[lane],
   }
 
   is_stubborn =

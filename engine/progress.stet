@@ -51,6 +51,10 @@ internal data Round { goal: Tolerance, least: Level, most: Level }
 // out not to matter, once the worst have been measured properly.
 const split_range = 64.0
 
+// If every sample is 0, the points may have missed a narrow curve altogether. So all the pieces are
+// split until there are this many, before an area of 0 is believed.
+const search_pieces = 32
+
 internal type Progress {
   internal readonly pieces: List<Piece>,
   internal readonly tolerance: Tolerance,
@@ -107,8 +111,7 @@ internal fn Progress.next_round(edit self) -> Round? {
   loop {
     totals = Totals.of(@pieces)
     allowed = @tolerance.allowed(totals.area)
-    if not is_finite(totals) or totals.error <= allowed { return none }
-    threshold = try split_threshold(totals, allowed)
+    threshold = try split_threshold(totals, allowed, @pieces.size)
     if @budget_left < 2 * Level.coarse.most_points {
       @is_out_of_budget = true
       return none
@@ -146,12 +149,16 @@ fn finest_affordable(count: Size, budget: Size) -> Level? {
 
 fn is_finite(totals: Totals) -> Bool { totals.area.is_finite() and totals.error.is_finite() }
 
-// The least error for which an open piece is worth splitting, or none if no split would help.
-fn split_threshold(totals: Totals, allowed: F64) -> F64? {
+// The least error for which an open piece is worth splitting, or none if the problem is over.
+fn split_threshold(totals: Totals, allowed: F64, piece_count: Size) -> F64? {
+  if not is_finite(totals) or totals.open_count == 0 { return none }
+  if totals.area == 0.0 and totals.error == 0.0 and piece_count < search_pieces { return 0.0 }
+  if totals.error <= allowed { return none }
+
   // Once the tolerance is out of reach, the open pieces only need to be as good as the spent ones.
   is_reachable = totals.spent_error < allowed
   room = if is_reachable { allowed - totals.spent_error } else { totals.spent_error }
-  if totals.open_count == 0 or (not is_reachable and totals.open_error <= room) { return none }
+  if not is_reachable and totals.open_error <= room { return none }
 
   worst = totals.worst_open_error
   min(worst, max(room / F64(totals.open_count), worst / split_range))

@@ -78,12 +78,17 @@ fn total(parts: [Part], value: fn(Part) -> F64) -> F64 {
 fn split_worst(edit parts: List<Part>, allowed: F64, budget: Int) -> Ending? {
   error = total(parts, part => part.error)
   if not error.is_finite() or not total(parts, part => part.area).is_finite() { return :not_finite }
-  if error <= allowed { return :converged }
+  is_searching = error == 0.0 and total(parts, part => part.area) == 0.0 and parts.size < 32
+  if error <= allowed and not is_searching { return :converged }
   loop {
     open = parts.filter(part => not part.is_spent)
+    if is_searching and (open.is_empty() or budget < 34) { return :converged }
     spent = total(parts, part => if part.is_spent { part.error } else { 0.0 })
     worst = open.map(part => part.error).max() else return :limited_by_rounding
-    if spent >= allowed and total(open, part => part.error) <= spent { return :limited_by_rounding }
+    if not is_searching and spent >= allowed and total(open, part => part.error) <= spent {
+      return :limited_by_rounding
+    }
+
     if budget < 34 { return :out_of_budget }
 
     room = if spent < allowed { allowed - spent } else { spent }
@@ -280,7 +285,7 @@ fn measure(edit part: Part, goal: Goal, most_steps: Int, f: fn(F64) -> F64) -> I
     rounding =
       F64.epsilon() * part.area.abs() + F64.epsilon() * magnitude(part) * (highest - lowest)
     part.error = truncation + 2.0 * rounding
-    part.is_spent = truncation <= 16.0 * rounding
+    part.is_spent = truncation < 16.0 * rounding
 
     is_good = part.error <= max(goal.absolute, goal.relative * part.area.abs())
     is_stubborn = truncation * 8.0 > last_truncation
