@@ -19,3 +19,21 @@
 5. My function isn't called outside my range, at infinity, or at a limit or a break point, where it
    may be singular. The one exception is for two of those that are within 2,000 floats of each
    other, which leave no room to stay clear of both.
+
+## Other rules that a user would notice
+- Break points that are repeated, or not between the limits, are ignored. No piece crosses one.
+- With reversed limits, the pieces still run from low to high, and their areas are negated.
+- Equal limits give a converged area of 0, with no pieces and no evaluations.
+- A first look costs up to 17 evaluations for each first piece. A finite range with no break points
+  starts as one piece, and otherwise each stretch starts as two, or four if it's infinite and crosses
+  0. If the budget can't pay for that, nothing is evaluated, the status is `:out_of_budget`, the area
+  is NaN and the error is infinite.
+- A problem that runs out of budget may leave up to 33 evaluations unused, too few for a split.
+- If every sample is 0, the range is searched with about 1,000 evaluations, budget permitting, before
+  the area is reported as 0.
+- A value that isn't finite ends only its own problem, even at a single point, as with 1 / x at 0.
+  A break point there steps around it.
+- A piece that's split gives half of its count of evaluations to each half, so the pieces' counts add
+  up to the problem's.
+- Problems are evaluated in no particular order, and the block function is never called for an empty
+  batch.

@@ -119,3 +119,11 @@ test "a parallel batch names an invalid problem by its place in the whole batch"
   problems = List.filled_by(600, i => between(0.0, if i == 500 { F64.nan() } else { 1.0 }))
   expect integrate_in_parallel(problems, block => block.x) fails InvalidProblem { index: 500, .. }
 }
+
+test "a break point finds a peak that's a millionth as wide as its range" {
+  tolerance = each(tight, Tolerance { relative: 1e-3 })
+  problem = Problem { ..between(0.0, 1.0), breaks: [0.01], tolerance }
+  integral = solve(problem, x => (-((x - 0.01) / 1e-6).powi(2) / 2.0).exp())
+  expect integral.status == :converged
+  expect integral.area.is_near(1e-6 * (2.0 * pi).sqrt(), integral.error)
+}
