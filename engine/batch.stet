@@ -1,20 +1,14 @@
 // Runs a batch: starts problems, gives bundles to the kernel, and passes on what the lanes find.
 
-import ./blocks { Block, Row, lanes }
+import ./blocks { Block, Row }
+import ./bundles { Bundle }
 import ./intervals { Interval }
-import ./kernel { Estimates, refine }
+import ./kernel { Findings, refine }
+import ./packing { each_lane, first_lanes }
 import ./pieces { Measurement, covers }
 import ./problems { Problem }
 import ./progress { Integral, Progress, Round }
-import ./queue { Bundle, Job, Lane, Queue }
-import ./rules { Level }
-
-// A truncation error within this factor of the rounding error is only noise.
-const noise_factor = 16.0
-
-// A smooth curve gains many digits from each halving. One that gains less than this is stubborn,
-// and it's cheaper to split it than to go on.
-const least_gain = 8.0
+import ./queue { Queue }
 
 // Integrates problems that have passed `check_all`.
 pub fn run<P: Plain, E>(problems: [Problem<P>], f: fn(Block<P>) -> Row fails E) -> List<Integral>
@@ -41,7 +35,7 @@ fn refine_all<P: Plain, E>(problems: [Problem<P>], f: fn(Block<P>) -> Row fails 
     fails E {
   claim if succeeds { result.size == problems.size and are_for(result, problems) }
 
-  var batch = Batch { queue: Queue.new() }
+  var batch = Batch { queue: Queue.new() }, found = Findings {}
   batch.started.reserve(problems.size)
   loop {
     // Problems are started only as they're needed to fill a block, so the work stays in the cache.
@@ -49,34 +43,15 @@ fn refine_all<P: Plain, E>(problems: [Problem<P>], f: fn(Block<P>) -> Row fails 
       batch.start(problems[batch.started.size])
     } else {
       var bundle = batch.queue.take_next() else return take batch.started
-      batch.run_bundle(edit bundle, problems, f)
+      owners = bundle.jobs.problem
+      refine(edit bundle, lane => problems[owners[lane]].parameters, f, edit found)
+      batch.report(bundle, found)
+      batch.queue.put_back(bundle, found.unfinished)
     }
   }
 }
 
 type Batch { queue: Queue, started: List<Progress> = [], scratch: List<Interval> = [] }
-
-fn Batch.run_bundle<P: Plain, E>(
-  edit self,
-  edit bundle: Bundle,
-  problems: [Problem<P>],
-  f: fn(Block<P>) -> Row fails E,
-) fails E {
-  claim all_follow(old @started, @started)
-
-  var block = block_for(bundle, problems)
-  estimates = refine(bundle.shape, bundle.level, bundle.frames, edit bundle.sums, edit block, f)
-  for lane in 0..bundle.used { @pass_on(bundle, lane, estimates) }
-}
-
-fn block_for<P: Plain>(bundle: Bundle, problems: [Problem<P>]) -> Block<P> {
-  var parameters = [problems[bundle.jobs[0].problem].parameters; lanes]
-  for lane in 1..lanes {
-    parameters[lane] = problems[bundle.jobs[lane].problem].parameters
-  }
-
-  Block { x: [0.0; lanes], parameters, used: bundle.used }
-}
 
 fn Batch.start<P: Plain>(edit self, problem: Problem<P>) {
   claim @started.size == old @started.size + 1
@@ -92,43 +67,25 @@ fn Batch.start<P: Plain>(edit self, problem: Problem<P>) {
 
 fn Batch.queue_round(edit self, problem: Size, round: Round) {
   for index, piece in @started[problem].pieces {
-    if piece.is_waiting() {
-      @queue.add(Job { problem, piece: index, round }, piece.interval())
-    }
+    if piece.is_waiting() { @queue.add(problem, index, piece.interval(), round) }
   }
 }
 
-// Puts a lane's piece back for another halving, or else reports it to its problem.
-fn Batch.pass_on(edit self, bundle: Bundle, lane: Lane, estimates: Estimates) {
+// Reports each piece that a bundle has finished to its problem.
+fn Batch.report(edit self, bundle: Bundle, found: Findings) {
   claim all_follow(old @started, @started)
 
-  job = bundle.jobs[lane]
-  truncation = estimates.truncation[lane]
-  found = Measurement {
-    area: estimates.area[lane],
-    error: truncation + 2.0 * estimates.rounding[lane],
-    points: bundle.shape.points(bundle.level),
-    is_spent: truncation < noise_factor * estimates.rounding[lane],
-  }
-
-  is_stubborn =
-    bundle.level is not :coarse and truncation * least_gain > bundle.last_truncation[lane]
-  if bundle.level.next() is some(next) and should_halve(job.round, next, found, is_stubborn) {
-    @queue.put_back(bundle, lane, next, truncation)
-    return
-  }
-
-  edit progress = @started[job.problem]
-  if progress.record(job.piece, found) and progress.next_round() is some(round) {
-    @queue_round(job.problem, round)
-  }
-}
-
-// Whether a piece should go on to the next level.
-fn should_halve(round: Round, next: Level, found: Measurement, is_stubborn: Bool) -> Bool {
-  if Int(next) > Int(round.most) or not found.error.is_finite() { return false }
-  if Int(next) <= Int(round.least) { return true }
-  found.error > round.goal.allowed(found.area) and not found.is_spent and not is_stubborn
+  points = bundle.shape.points(bundle.level)
+  each_lane(first_lanes(bundle.used) & ~found.unfinished, lane => {
+    is_spent = ((found.spent >> lane) & 1) == 1
+    measurement = Measurement { area: found.area[lane], error: found.error[lane], points, is_spent }
+    problem = bundle.jobs.problem[lane]
+    edit progress = @started[problem]
+    if progress.record(bundle.jobs.piece[lane], measurement)
+        and progress.next_round() is some(round) {
+      @queue_round(problem, round)
+    }
+  })
 }
 
 // The claims above are written in these terms. They let off problems with NaNs, which are refused.

@@ -4,109 +4,155 @@
 // No lane's arithmetic depends on another's, which is why a batch gives a plain run's answers.
 
 import ./blocks { Block, Row, lanes }
-import ./rules { Level, Node, Shape, level_count, null_rule_count }
+import ./bundles { Bundle }
+import ./packing { Lane, Lanes, first_lanes, lanes_where }
+import ./rules { level_count, null_rule_count }
 
-// Where each lane's interval lies. The fields are Interval's methods of the same names.
-pub data Frames { origin: Row, span: Row, magnitude: Row }
+// A truncation error within this factor of the rounding error is only noise.
+const noise_factor = 16.0
 
-// All that a lane has to remember of the points that it has sampled.
-pub type Sums {
-  area: [Row; level_count] = [[0.0; lanes]; level_count],
-  nulls: [Row; null_rule_count] = [[0.0; lanes]; null_rule_count],
-  lowest: Row = [F64.infinity(); lanes],
-  highest: Row = [-F64.infinity(); lanes],
+// A smooth curve gains many digits from each halving. One that gains less than this is stubborn,
+// and it's cheaper to split it than to go on.
+const least_gain = 8.0
+
+// What the lanes of a bundle have found.
+pub data Findings {
+  area: Row = [0.0; lanes],
+  error: Row = [0.0; lanes],
+
+  // The lanes whose errors are down to rounding.
+  spent: Lanes = 0,
+
+  // The used lanes that should go on to the next level.
+  unfinished: Lanes = 0,
 }
 
-pub fn Sums.new() -> Sums { Sums {} }
-
-// Takes over a lane from another block, so that its interval can go on being refined in this one.
-pub inline fn Sums.copy_lane(edit self, to: Size, other: Sums, from: Size) {
-  require to < lanes, from < lanes
-
-  for i in 0..level_count { @area[i][to] = other.area[i][from] }
-  for m in 0..null_rule_count { @nulls[m][to] = other.nulls[m][from] }
-  @lowest[to] = other.lowest[from]
-  @highest[to] = other.highest[from]
-}
-
-pub data Estimates {
-  area: Row,
-
-  // The error that comes from having too few points.
-  truncation: Row,
-
-  // The error that comes from rounding the values and the points, which more points won't reduce.
-  rounding: Row,
-}
-
-// Brings each lane up to `level`. Beyond :coarse, `sums` has to be as the level before left it.
-// `block` gives the parameters, and its x is overwritten.
+// Brings each lane up to the bundle's level.
 pub simd fn refine<P: Plain, E>(
-  shape: Shape,
-  level: Level,
-  frames: Frames,
-  edit sums: Sums,
-  edit block: Block<P>,
+  edit bundle: Bundle,
+  parameters_of: fn(Lane) -> P,
   f: fn(Block<P>) -> Row fails E,
-) -> Estimates fails E {
-  if level is :coarse {
-    sample(shape.first_nodes(), frames, edit sums, edit block, f)
+  edit found: Findings,
+) fails E {
+  Bundle { shape, level, used, .. } = bundle
+
+  // Because this is filled in here, a lane at a time, the compiler knows that it doesn't change. So
+  // what a formula works out from its parameters alone is done once, and not at each node.
+  var parameters = [parameters_of(0); lanes]
+  for k in 1..lanes { parameters[k] = parameters_of(k) }
+
+  // A node is sampled at `origin + span * position`.
+  var origin = [0.0; lanes], span = [0.0; lanes]
+  for k in 0..lanes {
+    start = bundle.jobs.start[k]
+    origin[k] = if shape is :tail { 0.0 } else { start }
+    span[k] = if shape is :tail { start } else { bundle.jobs.end[k] - start }
   }
 
-  older = sums.nulls
-  sums.nulls = [[0.0; lanes]; null_rule_count]
-  sample(shape.added_nodes(level), frames, edit sums, edit block, f)
+  var area = [[0.0; lanes]; level_count], nulls = [[0.0; lanes]; null_rule_count]
+  var lowest = [F64.infinity(); lanes], highest = [-F64.infinity(); lanes]
+  if level is not :coarse {
+    for i in 1..level_count {
+      for k in 0..lanes { area[i][k] = bundle.sums.area[i - 1][k] }
+    }
+
+    for k in 0..lanes {
+      lowest[k] = bundle.sums.lowest[k]
+      highest[k] = bundle.sums.highest[k]
+    }
+  }
+
+  // A new piece samples its first nodes, and then those of its first halving.
+  var is_new = level is :coarse
+  loop {
+    for node in if is_new { shape.first_nodes() } else { shape.added_nodes(level) } {
+      var x = [0.0; lanes]
+      for k in 0..lanes { x[k] = origin[k] + span[k] * node.position }
+
+      y = f(Block { x, parameters, used })
+      for i in 0..level_count {
+        for k in 0..lanes { area[i][k] += node.area[i] * y[k] }
+      }
+
+      for m in 0..null_rule_count {
+        for k in 0..lanes { nulls[m][k] += node.nulls[m] * y[k] }
+      }
+
+      for k in 0..lanes {
+        lowest[k] = if y[k] < lowest[k] { y[k] } else { lowest[k] }
+        highest[k] = if y[k] > highest[k] { y[k] } else { highest[k] }
+      }
+    }
+
+    if not is_new { break }
+    is_new = false
+    for m in 0..null_rule_count {
+      for k in 0..lanes {
+        bundle.sums.nulls[m][k] = nulls[m][k]
+        nulls[m][k] = 0.0
+      }
+    }
+  }
 
   var unresolved = [0.0; lanes]
   for m in 0..null_rule_count {
     for k in 0..lanes {
-      unresolved[k] += (older[m][k] - sums.nulls[m][k]).abs()
-      sums.nulls[m][k] += older[m][k]
+      older = bundle.sums.nulls[m][k]
+      unresolved[k] += (older - nulls[m][k]).abs()
+      bundle.sums.nulls[m][k] = nulls[m][k] + older
     }
   }
 
-  scale = shape.error_scale(level)
-  var area = sums.area[Int(level)], truncation = [0.0; lanes], rounding = [0.0; lanes]
-  for k in 0..lanes {
-    width = frames.span[k].abs()
-    area[k] *= width
-    truncation[k] = unresolved[k] * scale * width
-
-    // Rounding x moves the area by about x's last digit, times how far the curve rises and falls.
-    rise = sums.highest[k] - sums.lowest[k]
-    rounding[k] = F64.epsilon() * area[k].abs() + F64.epsilon() * frames.magnitude[k] * rise
+  for i in 1..level_count {
+    for k in 0..lanes { bundle.sums.area[i - 1][k] = area[i][k] }
   }
 
-  Estimates { area, truncation, rounding }
+  for k in 0..lanes {
+    bundle.sums.lowest[k] = lowest[k]
+    bundle.sums.highest[k] = highest[k]
+    sum = if level is :coarse {
+      area[0][k]
+    } else if level is :medium {
+      area[1][k]
+    } else {
+      area[2][k]
+    }
+
+    found.area[k] = sum * span[k].abs()
+  }
+
+  judge(edit bundle, span, unresolved, edit found)
 }
 
-inline fn sample<P: Plain, E>(
-  nodes: [Node],
-  frames: Frames,
-  edit sums: Sums,
-  edit block: Block<P>,
-  f: fn(Block<P>) -> Row fails E,
-) fails E {
-  var local = sums  // A local copy can stay in registers.
-  for node in nodes {
-    for k in 0..lanes {
-      block.x[k] = frames.origin[k] + frames.span[k] * node.position
-    }
+// Estimates each lane's error, and decides whether it should go on to the next level.
+inline fn judge(edit bundle: Bundle, span: Row, unresolved: Row, edit found: Findings) {
+  scale = bundle.shape.error_scale(bundle.level)
+  is_even = bundle.shape is :whole | :inner
+  var truncation = [0.0; lanes], rounding = [0.0; lanes], allowed = [0.0; lanes]
+  for k in 0..lanes {
+    truncation[k] = unresolved[k] * scale * span[k].abs()
 
-    y = f(block)
-    for i in 0..level_count {
-      for k in 0..lanes { local.area[i][k] += node.area[i] * y[k] }
-    }
-
-    for m in 0..null_rule_count {
-      for k in 0..lanes { local.nulls[m][k] += node.nulls[m] * y[k] }
-    }
-
-    for k in 0..lanes {
-      local.lowest[k] = if y[k] < local.lowest[k] { y[k] } else { local.lowest[k] }
-      local.highest[k] = if y[k] > local.highest[k] { y[k] } else { local.highest[k] }
-    }
+    // Rounding x moves the area by about x's last digit, times how far the curve rises and falls.
+    // That matters most where the curve is likely to be steepest.
+    (start, end) = (bundle.jobs.start[k].abs(), bundle.jobs.end[k].abs())
+    magnitude = if is_even & (end > start) { end } else { start }
+    rise = bundle.sums.highest[k] - bundle.sums.lowest[k]
+    rounding[k] = F64.epsilon() * found.area[k].abs() + F64.epsilon() * magnitude * rise
+    found.error[k] = truncation[k] + 2.0 * rounding[k]
+    scaled = bundle.jobs.relative[k] * found.area[k].abs()
+    allowed[k] = if scaled > bundle.jobs.absolute[k] { scaled } else { bundle.jobs.absolute[k] }
   }
 
-  sums = local
+  found.spent = lanes_where(k => truncation[k] < noise_factor * rounding[k])
+  var wanting = lanes_where(k => found.error[k] > allowed[k]) & ~found.spent
+  if bundle.level is not :coarse {
+    wanting &= ~lanes_where(k => truncation[k] * least_gain > bundle.sums.truncation[k])
+  }
+
+  level = u32(Int(bundle.level))
+  found.unfinished = first_lanes(bundle.used)
+    & lanes_where(k => level < bundle.jobs.most[k])
+    & lanes_where(k => found.error[k].is_finite())
+    & (wanting | lanes_where(k => level < bundle.jobs.least[k]))
+  bundle.sums.truncation = truncation
 }

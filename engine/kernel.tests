@@ -1,46 +1,57 @@
+import ./packing { Packing }
+import ./rules { Level }
+
 fn row(f: fn(Int) -> F64) -> Row {
   var values = [0.0; lanes]
   for k in 0..lanes { values[k] = f(k) }
   values
 }
 
+fn unit_bundle() -> Bundle {
+  var bundle = Bundle { shape: :inner, used: lanes }
+  bundle.jobs.end = [1.0; lanes]
+  bundle
+}
+
 // Each lane integrates cos(rate * x) from 0 to 1, at its own rate.
-fn refine_waves(level: Level, edit sums: Sums, rates: Row) -> Estimates {
-  frames = Frames { origin: [0.0; lanes], span: [1.0; lanes], magnitude: [1.0; lanes] }
-  var block = Block { x: [0.0; lanes], parameters: rates, used: lanes }
-  refine(:inner, level, frames, edit sums, edit block, b => b.map((rate, x) => (rate * x).cos()))
+fn refine_waves(edit bundle: Bundle, level: Level, rates: Row) -> Findings {
+  var found = Findings {}
+  bundle.level = level
+  refine(edit bundle, lane => rates[lane], b => b.map((rate, x) => (rate * x).cos()), edit found)
+  found
 }
 
 test "each halving brings a lane closer to its own area, and the error says how close" {
   rates = row(k => 30.0 + F64(k))
-  var sums = Sums.new(), last_truncation = [F64.infinity(); lanes]
+  var bundle = unit_bundle(), last_truncation = [F64.infinity(); lanes]
   for level in Level.all {
-    estimates = refine_waves(level, edit sums, rates)
+    found = refine_waves(edit bundle, level, rates)
     for k, rate in rates {
-      error = estimates.truncation[k] + estimates.rounding[k]
-      expect estimates.area[k].is_near(rate.sin() / rate, error)
-      expect estimates.truncation[k] < last_truncation[k] / 8.0
+      expect found.area[k].is_near(rate.sin() / rate, found.error[k])
+      expect bundle.sums.truncation[k] < last_truncation[k] / 8.0
     }
 
-    last_truncation = estimates.truncation
+    last_truncation = bundle.sums.truncation
   }
 
   expect last_truncation.all(error => error < 1e-14)
 }
 
 test "an interval can move to another lane between halvings" {
-  var stayed = Sums.new(), moved = Sums.new()
-  _ = refine_waves(:coarse, edit stayed, row(k => F64(k)))
-  for k in 0..lanes { moved.copy_lane(lanes - 1 - k, stayed, k) }
-  expected = refine_waves(:medium, edit stayed, row(k => F64(k)))
-  found = refine_waves(:medium, edit moved, row(k => F64(lanes - 1 - k)))
-  expect found.area.reversed() == expected.area[..]
-  expect found.truncation.reversed() == expected.truncation[..]
-  expect found.rounding.reversed() == expected.rounding[..]
+  var stayed = unit_bundle(), moved = unit_bundle()
+  _ = refine_waves(edit stayed, :coarse, row(k => F64(k)))
+  moved.sums.take_lanes(stayed.sums, Packing.of(0xffff, 5).rest())
+  expected = refine_waves(edit stayed, :medium, row(k => F64(k)))
+  found = refine_waves(edit moved, :medium, row(k => F64((k + lanes - 5) % lanes)))
+  for k in 0..lanes {
+    to = (k + 5) % lanes
+    expect found.area[to] == expected.area[k] and found.error[to] == expected.error[k]
+    expect moved.sums.truncation[to] == stayed.sums.truncation[k]
+  }
 }
 
 test "a NaN stays in its lane" {
-  var sums = Sums.new()
-  estimates = refine_waves(:coarse, edit sums, row(k => if k == 3 { F64.nan() } else { 1.0 }))
-  for k in 0..lanes { expect estimates.area[k].is_nan() == (k == 3) }
+  var bundle = unit_bundle()
+  found = refine_waves(edit bundle, :coarse, row(k => if k == 3 { F64.nan() } else { 1.0 }))
+  for k in 0..lanes { expect found.area[k].is_nan() == (k == 3) }
 }

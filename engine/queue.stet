@@ -3,95 +3,108 @@
 // Pieces can share a bundle if they need the same nodes next. So there's one bundle being filled
 // for each shape and level, and it joins the queue when its last lane is taken.
 
-import ./blocks { Row, lanes }
+import ./blocks { lanes }
+import ./bundles { Bundle }
 import ./intervals { Interval }
-import ./kernel { Frames, Sums }
-import ./problems { Tolerance }
+import ./packing { Lanes, Packing }
 import ./progress { Round }
-import ./rules { Level, Shape, level_count }
+import ./rules { Level, Shape, level_count, shape_count }
 
-pub type Lane = Int where 0 <= it < lanes
-
-// Says which piece a lane is working on, and when it may stop.
-internal data Job { problem: Size, piece: Size, round: Round }
-
-// A piece for each lane, laid out in rows for the kernel. They're all to be brought up to `level`.
-internal data Bundle {
-  shape: Shape,
-  level: Level,
-  used: Size = 0,
-  jobs: [Job; lanes] = [no_job; lanes],
-  frames: Frames = Frames { origin: [0.0; lanes], span: [0.0; lanes], magnitude: [0.0; lanes] },
-  sums: Sums = Sums.new(),
-
-  // Each lane's truncation error at the level before.
-  last_truncation: Row = [0.0; lanes],
+// Bundles are large, so they're passed around in boxes, and used again.
+internal type Queue {
+  filling: List<Box<Bundle>?> = List.filled_by(shape_count * level_count, _ => none),
+  full: List<Box<Bundle>> = [],
+  spare: List<Box<Bundle>> = [],
 }
 
-const no_job = Job {
-  problem: 0,
-  piece: 0,
-  round: Round { goal: Tolerance {}, least: :coarse, most: :coarse },
-}
-
-internal type Queue { filling: List<Bundle>, full: List<Bundle> = [] }
-
-internal fn Queue.new() -> Queue {
-  Queue { filling: Shape.all.flat_map(shape => Level.all.map(level => Bundle { shape, level })) }
-}
+internal fn Queue.new() -> Queue { Queue {} }
 
 fn place_of(shape: Shape, level: Level) -> Size { Int(shape) * level_count + Int(level) }
 
+// The bundle that's being filled for this shape and level, which has at least one lane free.
+inline fn Queue.open_bundle(edit self, shape: Shape, level: Level) -> edit Bundle {
+  place = place_of(shape, level)
+  if @filling[place] is none { @start_bundle(shape, level) }
+  edit bundle = @filling[place] else panic("it was just started")
+  bundle
+}
+
+fn Queue.start_bundle(edit self, shape: Shape, level: Level) {
+  var bundle = @spare.pop() else Box.of(Bundle {})
+  (bundle.shape, bundle.level, bundle.used) = (shape, level, 0)
+  @filling[place_of(shape, level)] = bundle
+}
+
+fn Queue.close_bundle(edit self, shape: Shape, level: Level) {
+  if @filling[place_of(shape, level)].take() is some(bundle) { @full.push(bundle) }
+}
+
 // Adds a piece that hasn't been sampled yet.
-internal fn Queue.add(edit self, job: Job, interval: Interval) {
-  place = place_of(interval.shape, :coarse)
-  edit bundle = @filling[place]
+internal inline fn Queue.add(
+  edit self,
+  problem: Size,
+  piece: Size,
+  interval: Interval,
+  round: Round,
+) {
+  edit bundle = @open_bundle(interval.shape, :coarse)
   lane = bundle.used
-  bundle.jobs[lane] = job
-  bundle.frames.origin[lane] = interval.origin()
-  bundle.frames.span[lane] = interval.span()
-  bundle.frames.magnitude[lane] = interval.magnitude()
-  @close_lane(place)
-}
-
-// Puts back the piece in one lane of a bundle that has been run, to have its step halved again.
-internal fn Queue.put_back(edit self, done: Bundle, from: Lane, level: Level, truncation: F64) {
-  place = place_of(done.shape, level)
-  edit bundle = @filling[place]
-  lane = bundle.used
-  bundle.jobs[lane] = done.jobs[from]
-  bundle.frames.origin[lane] = done.frames.origin[from]
-  bundle.frames.span[lane] = done.frames.span[from]
-  bundle.frames.magnitude[lane] = done.frames.magnitude[from]
-  bundle.sums.copy_lane(lane, done.sums, from)
-  bundle.last_truncation[lane] = truncation
-  @close_lane(place)
-}
-
-fn Queue.close_lane(edit self, place: Size) {
-  edit bundle = @filling[place]
+  edit jobs = bundle.jobs
+  jobs.start[lane] = if interval.is_flipped { interval.to } else { interval.from }
+  jobs.end[lane] = if interval.is_flipped { interval.from } else { interval.to }
+  jobs.absolute[lane] = round.goal.absolute
+  jobs.relative[lane] = round.goal.relative
+  jobs.least[lane] = u32(Int(round.least))
+  jobs.most[lane] = u32(Int(round.most))
+  jobs.problem[lane] = problem
+  jobs.piece[lane] = piece
   bundle.used += 1
-  if bundle.used == lanes {
-    @full.push(bundle)
-    bundle.used = 0
+  if bundle.used == lanes { @close_bundle(interval.shape, :coarse) }
+}
+
+// Takes back a bundle that has been run. The chosen lanes will have their steps halved again.
+internal simd fn Queue.put_back(edit self, take done: Box<Bundle>, chosen: Lanes) {
+  if chosen != 0 {
+    level = done.level.next() else panic("no lane goes on from the finest level")
+    count = chosen.count_ones()
+    if count == lanes {
+      done.level = level
+      @full.push(done)
+      return
+    }
+
+    edit bundle = @open_bundle(done.shape, level)
+    packing = Packing.of(chosen, bundle.used)
+    total = bundle.used + count
+    bundle.jobs.take_lanes(done.jobs, packing)
+    bundle.sums.take_lanes(done.sums, packing)
+    bundle.used = min(total, lanes)
+    if total >= lanes { @close_bundle(done.shape, level) }
+    if total > lanes {
+      edit next = @open_bundle(done.shape, level)
+      next.jobs.take_lanes(done.jobs, packing.rest())
+      next.sums.take_lanes(done.sums, packing.rest())
+      next.used = total - lanes
+    }
   }
+
+  @spare.push(done)
 }
 
 internal fn Queue.has_full(self) -> Bool { not @full.is_empty() }
 
 // Takes a full bundle if there is one, and otherwise the fullest. Returns none if there's no work.
-internal fn Queue.take_next(edit self) -> Bundle? {
+internal fn Queue.take_next(edit self) -> Box<Bundle>? {
   if @has_full() { return @full.pop() }
-  place = try @filling.find_max_by(bundle => bundle.used)
-  if @filling[place].used == 0 { return none }
+  place = try @filling.find_max_by(bundle => bundle?.used else 0)
+  var bundle = try @filling[place].take()
 
   // The spare lanes get lane 0's points, so that the curve is never sampled anywhere new.
-  var bundle = @filling[place]
-  @filling[place].used = 0
+  edit jobs = bundle.jobs
   for lane in bundle.used..lanes {
-    bundle.jobs[lane] = bundle.jobs[0]
-    bundle.frames.origin[lane] = bundle.frames.origin[0]
-    bundle.frames.span[lane] = bundle.frames.span[0]
+    jobs.problem[lane] = jobs.problem[0]
+    jobs.start[lane] = jobs.start[0]
+    jobs.end[lane] = jobs.end[0]
   }
 
   bundle
