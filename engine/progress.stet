@@ -6,6 +6,7 @@
 import ./intervals { Interval }
 import ./pieces { Measurement, Piece, Totals, covers }
 import ./problems { Tolerance }
+import ./ranking { bar_for_largest }
 import ./rules { Level }
 
 // Why work on a problem stopped.
@@ -120,7 +121,7 @@ internal fn Progress.next_round(edit self) -> Round? {
     // The last of the budget goes on one split at a time, even if its halves can't be fine.
     affordable = max(@budget_left / (2 * Level.fine.most_points), 1)
     size_before = @pieces.size
-    @pieces = split_worst(@pieces, threshold, affordable)
+    @pieces = split_worst(@pieces, threshold, totals.worst_open_error, affordable)
     splits = @pieces.size - size_before
     if splits > 0 {
       return @start_round(2 * splits, Tolerance { absolute: allowed / F64(@pieces.size) }, :coarse)
@@ -165,16 +166,17 @@ fn split_threshold(totals: Totals, allowed: F64, piece_count: Size) -> F64? {
 }
 
 // Splits the open pieces whose errors reach the threshold, or the worst `limit` of them.
-fn split_worst(pieces: [Piece], threshold: F64, limit: Size) -> List<Piece> {
+fn split_worst(pieces: [Piece], threshold: F64, worst: F64, limit: Size) -> List<Piece> {
   claim keeps_cover(pieces, result)
 
-  var count = pieces.count(piece => is_due(piece, threshold)), least = threshold
-  if count > limit {
-    errors = pieces.filter_map(piece => if is_due(piece, threshold) { piece.error } else { none })
-    least = errors.sorted_by(error => -error)[limit - 1]
-    count = limit
+  errors = due_errors(pieces, threshold)
+  least = if errors.size > limit {
+    bar_for_largest(errors, limit, threshold, worst)
+  } else {
+    threshold
   }
 
+  var count = min(errors.size, limit)
   var after = List<Piece>()
   after.reserve(pieces.size + count)
   for at, piece in pieces {
@@ -191,7 +193,19 @@ fn split_worst(pieces: [Piece], threshold: F64, limit: Size) -> List<Piece> {
   after
 }
 
-fn is_due(piece: Piece, threshold: F64) -> Bool { piece.is_open() and piece.error >= threshold }
+// Which pieces are due is hard to predict, so every error is stored, and only some are kept.
+fn due_errors(pieces: [Piece], threshold: F64) -> List<F64> {
+  var errors = List.filled(pieces.size, 0.0), count = 0
+  for piece in pieces {
+    errors[count] = piece.error
+    count += Int(is_due(piece, threshold))
+  }
+
+  errors.truncate(count)
+  errors
+}
+
+fn is_due(piece: Piece, threshold: F64) -> Bool { piece.is_open() & (piece.error >= threshold) }
 
 // Gives the answer, once no round is left. Reversed limits change the sign of every area.
 internal fn Progress.finish(take self, is_reversed: Bool = false) -> Integral {
