@@ -16,7 +16,6 @@ import ./engine/batch
 import ./engine/blocks
 import ./engine/pieces
 import ./engine/problems as requests
-import ./engine/progress
 
 // How many points a block holds.
 pub const lanes = blocks.lanes
@@ -34,8 +33,8 @@ pub type Problem<P: Plain> = requests.Problem<P>
 pub type Tolerance = requests.Tolerance
 
 // The answer to a problem: its status, area, error estimate, count of evaluations and pieces.
-pub type Integral = progress.Integral
-pub type Status = progress.Status
+pub type Integral = pieces.Integral
+pub type Status = pieces.Status
 pub type Piece = pieces.Piece
 
 // Says which problem of a batch was refused, and why.
@@ -51,7 +50,7 @@ pub fn integrate<P: Plain, E>(
   problems: [Problem<P>],
   f: fn(Block<P>) -> Row fails E,
 ) -> List<Integral> fails InvalidProblem | E {
-  claim if succeeds {
+  tested claim if succeeds {
     result.size == problems.size and every i, problem in problems {
       result[i].is_judged_by(problem.tolerance)
         and pieces.covers(
@@ -63,7 +62,9 @@ pub fn integrate<P: Plain, E>(
   }
 
   requests.check_all(problems)
-  batch.run(problems, f)
+  var integrals = List.filled_by(problems.size, _ => pieces.unanswered())
+  batch.run(problems, edit integrals, f)
+  integrals
 }
 
 // Gives the same answers as `integrate`, using all the cores. `f` can't change anything.
@@ -75,8 +76,10 @@ pub fn integrate_in_parallel<P: Plain, E>(
 
   // Each share has its own queue, and ends with some short blocks, so shares shouldn't be small.
   share_size = max(problems.size.ceil_div(32), 16 * lanes)
-  shares = parallel.map(problems.chunks(share_size).list(), share => batch.run(share, f))
-  var integrals = List<Integral>()
-  for share in take shares { integrals.append(share) }
+  var integrals = parallel.filled_by(problems.size, _ => pieces.unanswered())
+  integrals.parallel_chunks(share_size, (start, edit share) => {
+    batch.run(problems[start..start + share.size], edit share, f)
+  })
+
   integrals
 }

@@ -2,109 +2,92 @@
 
 import ./blocks { Block, Row }
 import ./bundles { Bundle }
+import ./drafts { Measurement }
 import ./intervals { Interval }
 import ./kernel { Findings, refine }
 import ./packing { each_lane, first_lanes }
-import ./pieces { Measurement, covers }
+import ./pieces { Integral }
 import ./problems { Problem }
-import ./progress { Integral, Progress, Round }
+import ./progress { Progress, Round }
 import ./queue { Queue }
 
-// Integrates problems that have passed `check_all`.
-pub fn run<P: Plain, E>(problems: [Problem<P>], f: fn(Block<P>) -> Row fails E) -> List<Integral>
-    fails E {
-  claim if succeeds {
-    result.size == problems.size and every i, problem in problems { answers(result[i], problem) }
-  }
+// Integrates problems that have passed `check_all`, and stores each answer as soon as it's known.
+pub fn run<P: Plain, E>(
+  problems: [Problem<P>],
+  edit integrals: [Integral],
+  f: fn(Block<P>) -> Row fails E,
+) fails E {
+  require integrals.size == problems.size
 
-  var integrals = List<Integral>()
-  integrals.reserve(problems.size)
-  finished = refine_all(problems, f)
-  for index, progress in take finished {
-    invariant integrals.size == index
-    invariant every i in 0..index { answers(integrals[i], problems[i]) }
-
-    integrals.push(progress.finish(problems[index].to < problems[index].from))
-  }
-
-  integrals
-}
-
-// Works on the problems until none has a round left.
-fn refine_all<P: Plain, E>(problems: [Problem<P>], f: fn(Block<P>) -> Row fails E) -> List<Progress>
-    fails E {
-  claim if succeeds { result.size == problems.size and are_for(result, problems) }
-
-  var batch = Batch { queue: Queue.new() }, found = Findings {}
-  batch.started.reserve(problems.size)
+  var batch = Batch { queue: Queue.new() }, found = Findings {}, started = 0
   loop {
     // Problems are started only as they're needed to fill a block, so the work stays in the cache.
-    if not batch.queue.has_full() and batch.started.size < problems.size {
-      batch.start(problems[batch.started.size])
+    if not batch.queue.has_full() and started < problems.size {
+      batch.start(started, problems[started], edit integrals)
+      started += 1
     } else {
-      var bundle = batch.queue.take_next() else return take batch.started
+      var bundle = batch.queue.take_next() else return
       owners = bundle.jobs.problem
       refine(edit bundle, lane => problems[owners[lane]].parameters, f, edit found)
-      batch.report(bundle, found)
+      batch.report(bundle, found, edit integrals)
       batch.queue.put_back(bundle, found.unfinished)
     }
   }
 }
 
-type Batch { queue: Queue, started: List<Progress> = [], scratch: List<Interval> = [] }
+// A problem that's being worked on.
+data Solo { problem: Size, is_reversed: Bool, progress: Progress }
 
-fn Batch.start<P: Plain>(edit self, problem: Problem<P>) {
-  claim @started.size == old @started.size + 1
-    and identical(@started[..@started.size - 1], old @started[..])
-  claim is_for(@started[@started.size - 1], problem)
-
-  problem.first_intervals(edit @scratch)
-  var progress = Progress.new(@scratch, problem.tolerance, problem.budget)
-  first_round = progress.first_round()
-  @started.push(progress)
-  if first_round is some(round) { @queue_round(@started.size - 1, round) }
+type Batch {
+  queue: Queue,
+  seats: List<Solo> = [],
+  vacant_seats: List<u32> = [],
+  scratch: List<Interval> = [],
 }
 
-fn Batch.queue_round(edit self, problem: Size, round: Round) {
-  for index, piece in @started[problem].pieces {
-    if piece.is_waiting() { @queue.add(problem, index, piece.interval(), round) }
+fn Batch.start<P: Plain>(edit self, index: Size, problem: Problem<P>, edit integrals: [Integral]) {
+  problem.first_intervals(edit @scratch)
+  var progress = Progress.new(@scratch, problem.tolerance, problem.budget)
+  round = progress.first_round()
+  seat = @seat(Solo { problem: index, is_reversed: problem.is_reversed(), progress })
+  @go_on(seat, round, edit integrals)
+}
+
+fn Batch.seat(edit self, take solo: Solo) -> u32 {
+  if @vacant_seats.pop() is some(seat) {
+    @seats[seat] = solo
+    return seat
+  }
+
+  @seats.push(solo)
+  u32(@seats.size - 1)
+}
+
+// Queues a problem's next round, or answers the problem if it has none.
+fn Batch.go_on(edit self, seat: u32, next: Round?, edit integrals: [Integral]) {
+  solo = @seats[seat]
+  if next is some(round) {
+    for index, piece in solo.progress.pieces {
+      if piece.is_waiting() {
+        @queue.add(solo.problem, seat, index, piece.interval(), round)
+      }
+    }
+  } else {
+    integrals[solo.problem] = solo.progress.finish(solo.is_reversed)
+    @vacant_seats.push(seat)
   }
 }
 
 // Reports each piece that a bundle has finished to its problem.
-fn Batch.report(edit self, bundle: Bundle, found: Findings) {
-  claim all_follow(old @started, @started)
-
+fn Batch.report(edit self, bundle: Bundle, found: Findings, edit integrals: [Integral]) {
   points = bundle.shape.points(bundle.level)
   each_lane(first_lanes(bundle.used) & ~found.unfinished, lane => {
     is_spent = ((found.spent >> lane) & 1) == 1
     measurement = Measurement { area: found.area[lane], error: found.error[lane], points, is_spent }
-    problem = bundle.jobs.problem[lane]
-    edit progress = @started[problem]
-    if progress.record(bundle.jobs.piece[lane], measurement)
-        and progress.next_round() is some(round) {
-      @queue_round(problem, round)
+    seat = bundle.jobs.seat[lane]
+    if @seats[seat].progress.record(bundle.jobs.piece[lane], measurement) {
+      next = @seats[seat].progress.next_round()
+      @go_on(seat, next, edit integrals)
     }
   })
-}
-
-// The claims above are written in these terms. They let off problems with NaNs, which are refused.
-
-spec fn answers<P: Plain>(integral: Integral, problem: Problem<P>) -> Bool {
-  problem.has_nan()
-    or (integral.is_judged_by(problem.tolerance)
-      and covers(integral.pieces, problem.low(), problem.high()))
-}
-
-spec fn is_for<P: Plain>(progress: Progress, problem: Problem<P>) -> Bool {
-  identical(progress.tolerance, problem.tolerance)
-    and (problem.has_nan() or covers(progress.pieces, problem.low(), problem.high()))
-}
-
-spec fn are_for<P: Plain>(started: [Progress], problems: [Problem<P>]) -> Bool {
-  started.size <= problems.size and every i, progress in started { is_for(progress, problems[i]) }
-}
-
-spec fn all_follow(before: [Progress], after: [Progress]) -> Bool {
-  after.size == before.size and every i, progress in after { progress.follows(before[i]) }
 }

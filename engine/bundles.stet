@@ -10,11 +10,18 @@ pub data Jobs {
   start: Row = [0.0; lanes],
   end: Row = [0.0; lanes],
 
-  // These four are the lane's Round.
+  // The Round's goal.
   absolute: Row = [0.0; lanes],
   relative: Row = [0.0; lanes],
+
+  // The problem's index in the batch, and the piece's index in the problem.
   problem: [Int; lanes] = [0; lanes],
   piece: [Int; lanes] = [0; lanes],
+
+  // Where the problem is kept while it's being worked on.
+  seat: [u32; lanes] = [0; lanes],
+
+  // The Round's levels, by their numbers.
   least: [u32; lanes] = [0; lanes],
   most: [u32; lanes] = [0; lanes],
 }
@@ -26,6 +33,7 @@ pub inline fn Jobs.take_lanes(edit self, other: Jobs, packing: Packing) {
   packing.apply(other.relative, edit @relative)
   packing.apply(other.problem, edit @problem)
   packing.apply(other.piece, edit @piece)
+  packing.apply(other.seat, edit @seat)
   packing.apply(other.least, edit @least)
   packing.apply(other.most, edit @most)
 }

@@ -1,30 +1,28 @@
-// The pieces of a problem's range, with what's known about each.
+// The pieces of a problem's range, and the answer that they add up to.
 
-import ./intervals { Interval }
-import ./rules { Shape }
-
-type State =
-  | waiting  // It hasn't been measured.
-  | open     // Splitting it should reduce its error.
-  | spent    // Its error is down to rounding, or it's too narrow to split.
+import ./problems { Tolerance }
 
 // A part of a problem's range. `from` is always less than `to`, even if the limits were reversed.
 pub type Piece {
   pub readonly from: F64,
   pub readonly to: F64,
 
-  // Until a piece is measured, its area is NaN and its error is infinite.
-  pub readonly area: F64 = F64.nan(),
-  pub readonly error: F64 = F64.infinity(),
+  // If a piece was never measured, its area is NaN and its error is infinite.
+  pub readonly area: F64,
+  pub readonly error: F64,
 
   // The points sampled for this piece, and its share of those for the pieces it was split from.
   pub readonly evaluations: Int,
-
-  shape: Shape,
-  is_flipped: Bool,
-  state: State = :waiting,
 }
   claim @from < @to
+
+pub Piece is Equal
+
+internal inline fn Piece.new(from: F64, to: F64, area: F64, error: F64, evaluations: Int) -> Piece {
+  require from < to
+
+  Piece { from, to, area, error, evaluations }
+}
 
 // The pieces run from `low` to `high`, and each starts where the one before it ends.
 pub spec fn covers(pieces: [Piece], low: F64, high: F64) -> Bool {
@@ -34,73 +32,85 @@ pub spec fn covers(pieces: [Piece], low: F64, high: F64) -> Bool {
     and every i in 1..pieces.size { pieces[i - 1].to == pieces[i].from }
 }
 
-pub Piece is Equal
+// Why work on a problem stopped.
+pub type Status =
+  | converged            // The summed error estimate meets the tolerance.
+  | out_of_budget        // The next split would have cost too much.
+  | limited_by_rounding  // More points wouldn't help, since floats aren't precise enough.
+  | not_finite           // The curve gave an infinity or a NaN, or the area overflowed.
 
-// What a lane found out about a piece.
-internal data Measurement { area: F64, error: F64, points: Size, is_spent: Bool }
+// The answer to a problem. Unless it has converged, the area is only the best that was found.
+pub data Integral {
+  status: Status,
 
-internal fn Piece.new(interval: Interval, evaluations: Int = 0) -> Piece {
-  Interval { from, to, shape, is_flipped } = interval
-  Piece { from, to, evaluations, shape, is_flipped }
+  // These three are the sums over the pieces.
+  area: F64,
+  error: F64,
+  evaluations: Int,
+
+  // They cover the range from low to high, and are narrowest where the curve was hardest.
+  pieces: List<Piece>,
 }
 
-internal fn Piece.interval(self) -> Interval {
-  Interval { from: @from, to: @to, shape: @shape, is_flipped: @is_flipped }
+// The totals are those of the pieces, and it's marked converged exactly if they meet the tolerance.
+pub spec fn Integral.is_judged_by(self, tolerance: Tolerance) -> Bool {
+  is_within = @error <= tolerance.absolute or @error <= tolerance.relative * @area.abs()
+  identical(@area, @pieces.sum(piece => piece.area))
+    and identical(@error, @pieces.sum(piece => piece.error))
+    and (@status is :converged) == (is_within and @area.is_finite() and @error.is_finite())
 }
 
-internal fn Piece.is_waiting(self) -> Bool { @state is :waiting }
-internal fn Piece.is_open(self) -> Bool { @state is :open }
-
-internal fn Piece.record(edit self, found: Measurement) {
-  @area = found.area
-  @error = found.error
-  @evaluations += found.points
-  @state = if found.is_spent { :spent } else { :open }
+// Where the effort went: up to `count` pieces, with the most densely sampled first.
+pub fn Integral.busiest(self, count: Size) -> List<Piece> {
+  var ranked = @pieces.sorted_by(piece => (piece.to - piece.from) / F64(piece.evaluations))
+  ranked.truncate(count)
+  ranked
 }
 
-internal fn Piece.negate(edit self) { @area = -@area }
-
-// Adds the piece's two halves to `pieces`. If it's too narrow, adds the piece itself, as spent.
-internal fn Piece.add_halves(self, edit pieces: List<Piece>) {
-  claim pieces.size > old pieces.size and identical(pieces[..old pieces.size], old pieces[..])
-  claim pieces[old pieces.size].from == @from and pieces[pieces.size - 1].to == @to
-  claim every i in old pieces.size + 1..pieces.size { pieces[i - 1].to == pieces[i].from }
-
-  if @interval().halves() is some((low, high)) {
-    pieces.push(Piece.new(low, @evaluations / 2))
-    pieces.push(Piece.new(high, @evaluations - @evaluations / 2))
-  } else {
-    pieces.push(Piece { ..self, state: :spent })
+// Holds a problem's place in a batch's answers, until it has its own.
+pub fn unanswered() -> Integral {
+  Integral {
+    status: :out_of_budget,
+    area: F64.nan(),
+    error: F64.infinity(),
+    evaluations: 0,
+    pieces: [],
   }
 }
 
-// The sums over a problem's pieces. They're always added from low to high, so they don't depend on
-// the order in which the lanes finished.
-internal data Totals {
-  area: F64 = 0.0,
-  error: F64 = 0.0,
-  spent_error: F64 = 0.0,
-  open_error: F64 = 0.0,
-  worst_open_error: F64 = 0.0,
-  open_count: Int = 0,
-}
+// Adds up a problem's last pieces, and judges them. Reversed limits change the sign of every area.
+internal inline fn Integral.of(
+  take pieces: List<Piece>,
+  tolerance: Tolerance,
+  is_reversed: Bool,
+  is_out_of_budget: Bool,
+) -> Integral {
+  claim if not tolerance.absolute.is_nan() { result.is_judged_by(tolerance) }
+  claim result.pieces.size == old pieces.size and every i, piece in result.pieces {
+    piece.from == (old pieces)[i].from and piece.to == (old pieces)[i].to
+  }
 
-internal fn Totals.of(pieces: [Piece]) -> Totals {
-  claim identical(result.area, pieces.sum(piece => piece.area))
-  claim identical(result.error, pieces.sum(piece => piece.error))
+  if is_reversed {
+    for edit piece in pieces { piece.area = -piece.area }
+  }
 
-  var totals = Totals {}
+  var area = 0.0, error = 0.0, evaluations = 0
   for piece in pieces {
-    totals.area += piece.area
-    totals.error += piece.error
-    if piece.is_open() {
-      totals.open_error += piece.error
-      if piece.error > totals.worst_open_error { totals.worst_open_error = piece.error }
-      totals.open_count += 1
-    } else {
-      totals.spent_error += piece.error
-    }
+    area += piece.area
+    error += piece.error
+    evaluations += piece.evaluations
   }
 
-  totals
+  is_finite = area.is_finite() and error.is_finite()
+  status: Status = if is_finite and error <= tolerance.allowed(area) {
+    :converged
+  } else if is_out_of_budget {
+    :out_of_budget
+  } else if is_finite {
+    :limited_by_rounding
+  } else {
+    :not_finite
+  }
+
+  Integral { status, area, error, evaluations, pieces }
 }

@@ -87,6 +87,8 @@ fn Problem.is_too_far_out(self, x: F64) -> Bool {
     and (@from == infinity or @to == infinity)
 }
 
+internal fn Problem.is_reversed(self) -> Bool { @to < @from }
+
 internal fn Problem.low(self) -> F64 {
   if @to < @from { @to } else { @from }
 }

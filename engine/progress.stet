@@ -3,46 +3,12 @@
 // A problem goes in rounds. The next round is planned only when every piece of the last one has
 // been measured, so the plan doesn't depend on what else is in the batch.
 
+import ./drafts { Draft, Measurement, Totals, drafts_cover }
 import ./intervals { Interval }
-import ./pieces { Measurement, Piece, Totals, covers }
+import ./pieces { Integral, covers }
 import ./problems { Tolerance }
 import ./ranking { bar_for_largest }
 import ./rules { Level }
-
-// Why work on a problem stopped.
-pub type Status =
-  | converged            // The summed error estimate meets the tolerance.
-  | out_of_budget        // The next split would have cost too much.
-  | limited_by_rounding  // More points wouldn't help, since floats aren't precise enough.
-  | not_finite           // The curve gave an infinity or a NaN, or the area overflowed.
-
-// The answer to a problem. Unless it has converged, the area is only the best that was found.
-pub data Integral {
-  status: Status,
-
-  // These three are the sums over the pieces.
-  area: F64,
-  error: F64,
-  evaluations: Int,
-
-  // They cover the range from low to high, and are narrowest where the curve was hardest.
-  pieces: List<Piece>,
-}
-
-// The totals are those of the pieces, and it's marked converged exactly if they meet the tolerance.
-pub spec fn Integral.is_judged_by(self, tolerance: Tolerance) -> Bool {
-  is_within = @error <= tolerance.absolute or @error <= tolerance.relative * @area.abs()
-  identical(@area, @pieces.sum(piece => piece.area))
-    and identical(@error, @pieces.sum(piece => piece.error))
-    and (@status is :converged) == (is_within and @area.is_finite() and @error.is_finite())
-}
-
-// Where the effort went: up to `count` pieces, with the most densely sampled first.
-pub fn Integral.busiest(self, count: Size) -> List<Piece> {
-  var ranked = @pieces.sorted_by(piece => (piece.to - piece.from) / F64(piece.evaluations))
-  ranked.truncate(count)
-  ranked
-}
 
 // How far the lanes should refine each piece of a round: to `least` if `most` allows it, and then
 // until it meets `goal`. The budget has room for all of them to reach `most`.
@@ -57,7 +23,7 @@ const split_range = 64.0
 const search_pieces = 32
 
 internal type Progress {
-  internal readonly pieces: List<Piece>,
+  internal readonly pieces: List<Draft>,
   internal readonly tolerance: Tolerance,
   budget_left: Size,
   waiting: Size = 0,
@@ -69,15 +35,15 @@ internal spec fn Progress.follows(self, earlier: Progress) -> Bool {
   identical(@tolerance, earlier.tolerance) and keeps_cover(earlier.pieces, @pieces)
 }
 
-spec fn keeps_cover(before: [Piece], after: [Piece]) -> Bool {
+spec fn keeps_cover(before: [Draft], after: [Draft]) -> Bool {
   if before.size == 0 { return after.size == 0 }
   low = before[0].from
   high = before[before.size - 1].to
-  not covers(before, low, high) or covers(after, low, high)
+  not drafts_cover(before, low, high) or drafts_cover(after, low, high)
 }
 
 internal fn Progress.new(intervals: [Interval], tolerance: Tolerance, budget: Size) -> Progress {
-  pieces = intervals.map(interval => Piece.new(interval))
+  pieces = intervals.map(interval => Draft.new(interval))
   Progress { pieces, tolerance, budget_left: budget }
 }
 
@@ -166,7 +132,7 @@ fn split_threshold(totals: Totals, allowed: F64, piece_count: Size) -> F64? {
 }
 
 // Splits the open pieces whose errors reach the threshold, or the worst `limit` of them.
-fn split_worst(pieces: [Piece], threshold: F64, worst: F64, limit: Size) -> List<Piece> {
+fn split_worst(pieces: [Draft], threshold: F64, worst: F64, limit: Size) -> List<Draft> {
   claim keeps_cover(pieces, result)
 
   errors = due_errors(pieces, threshold)
@@ -177,7 +143,7 @@ fn split_worst(pieces: [Piece], threshold: F64, worst: F64, limit: Size) -> List
   }
 
   var count = min(errors.size, limit)
-  var after = List<Piece>()
+  var after = List<Draft>()
   after.reserve(pieces.size + count)
   for at, piece in pieces {
     invariant keeps_cover(pieces[..at], after)
@@ -194,7 +160,7 @@ fn split_worst(pieces: [Piece], threshold: F64, worst: F64, limit: Size) -> List
 }
 
 // Which pieces are due is hard to predict, so every error is stored, and only some are kept.
-fn due_errors(pieces: [Piece], threshold: F64) -> List<F64> {
+fn due_errors(pieces: [Draft], threshold: F64) -> List<F64> {
   var errors = List.filled(pieces.size, 0.0), count = 0
   for piece in pieces {
     errors[count] = piece.error
@@ -205,30 +171,16 @@ fn due_errors(pieces: [Piece], threshold: F64) -> List<F64> {
   errors
 }
 
-fn is_due(piece: Piece, threshold: F64) -> Bool { piece.is_open() & (piece.error >= threshold) }
+fn is_due(piece: Draft, threshold: F64) -> Bool { piece.is_open() & (piece.error >= threshold) }
 
-// Gives the answer, once no round is left. Reversed limits change the sign of every area.
-internal fn Progress.finish(take self, is_reversed: Bool = false) -> Integral {
+// Gives the answer, once no round is left.
+internal fn Progress.finish(self, is_reversed: Bool = false) -> Integral {
   require @waiting == 0
 
-  claim if not (old @tolerance).absolute.is_nan() { result.is_judged_by(old @tolerance) }
-  claim keeps_cover(old @pieces, result.pieces)
-
-  if is_reversed {
-    for edit piece in @pieces { piece.negate() }
+  claim if not @tolerance.absolute.is_nan() { result.is_judged_by(@tolerance) }
+  claim every low: F64, high: F64 {
+    if drafts_cover(@pieces, low, high) { covers(result.pieces, low, high) }
   }
 
-  totals = Totals.of(@pieces)
-  status: Status = if is_finite(totals) and totals.error <= @tolerance.allowed(totals.area) {
-    :converged
-  } else if @is_out_of_budget {
-    :out_of_budget
-  } else if is_finite(totals) {
-    :limited_by_rounding
-  } else {
-    :not_finite
-  }
-
-  evaluations = @pieces.sum(piece => piece.evaluations)
-  Integral { status, area: totals.area, error: totals.error, evaluations, pieces: take @pieces }
+  Integral.of(@pieces.map(draft => draft.piece()), @tolerance, is_reversed, @is_out_of_budget)
 }

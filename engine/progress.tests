@@ -1,3 +1,5 @@
+import ./pieces { Status }
+
 // A problem whose pieces are 0 to 1, 1 to 2 and so on, and whose errors may add up to 1.
 fn with_pieces(count: Size, budget: Size) -> Progress {
   intervals = List.filled_by(count, i => Interval { from: F64(i), to: F64(i + 1), shape: :inner })

@@ -43,6 +43,7 @@ fn Queue.close_bundle(edit self, shape: Shape, level: Level) {
 internal inline fn Queue.add(
   edit self,
   problem: Size,
+  seat: u32,
   piece: Size,
   interval: Interval,
   round: Round,
@@ -58,6 +59,7 @@ internal inline fn Queue.add(
   jobs.most[lane] = u32(Int(round.most))
   jobs.problem[lane] = problem
   jobs.piece[lane] = piece
+  jobs.seat[lane] = seat
   bundle.used += 1
   if bundle.used == lanes { @close_bundle(interval.shape, :coarse) }
 }

@@ -3,7 +3,7 @@ import ./problems { Tolerance }
 const any_round = Round { goal: Tolerance {}, least: :coarse, most: :coarse }
 
 fn Queue.add_numbered(edit self, problem: Size, shape: Shape) {
-  @add(problem, 0, Interval { from: F64(problem) + 1.0, to: 1e9, shape }, any_round)
+  @add(problem, 0, 0, Interval { from: F64(problem) + 1.0, to: 1e9, shape }, any_round)
 }
 
 test "every piece comes out once, and a bundle is only short when none is full" (

@@ -1,5 +1,5 @@
-fn measured(from: F64, to: F64, found: Measurement) -> Piece {
-  var piece = Piece.new(Interval { from, to, shape: :inner })
+fn measured(from: F64, to: F64, found: Measurement) -> Draft {
+  var piece = Draft.new(Interval { from, to, shape: :inner })
   piece.record(found)
   piece
 }
@@ -7,7 +7,7 @@ fn measured(from: F64, to: F64, found: Measurement) -> Piece {
 const rough = Measurement { area: 2.0, error: 0.5, points: 33, is_spent: false }
 
 test "halves share the effort that went into their piece, and wait to be measured" {
-  var pieces = List<Piece>()
+  var pieces = List<Draft>()
   measured(0.0, 1.0, rough).add_halves(edit pieces)
   expect pieces.map(p => (p.from, p.to, p.evaluations)) == [(0.0, 0.5, 16), (0.5, 1.0, 17)]
   expect pieces.all(piece => piece.is_waiting() and piece.area.is_nan())
@@ -15,9 +15,9 @@ test "halves share the effort that went into their piece, and wait to be measure
 
 test "a piece that's too narrow to split keeps its area and its error" {
   narrow = measured(1.0, 1.0 + 1e-15, rough)
-  var pieces = List<Piece>()
+  var pieces = List<Draft>()
   narrow.add_halves(edit pieces)
-  expect pieces == [Piece { ..narrow, state: :spent }]
+  expect pieces == [Draft { ..narrow, state: :spent }]
 }
 
 test "totals keep apart the error that splitting can't reduce" {
