@@ -9,7 +9,7 @@ import ./rules { Shape }
 pub const farthest_tail = 1e300
 
 // Nearer to 0 than this, a sample point would soon be subnormal, and lose its precision.
-const smallest_gap = 1e-300
+pub const smallest_gap = 1e-300
 
 // A shape is laid out from `from`, or if it's flipped, from `to`. A tail's finite end has the same
 // sign as its infinite one, and it's flipped if that's negative.
