@@ -1,15 +1,24 @@
 // Runs a batch: starts problems, gives bundles to the kernel, and passes on what the lanes find.
 
-import ./blocks { Block, Row }
+import ./blocks { Block, Row, lanes }
 import ./bundles { Bundle }
 import ./drafts { Measurement }
 import ./intervals { Interval }
 import ./kernel { Findings, refine }
-import ./packing { each_lane, first_lanes }
+import ./packing { Lane, each_lane, first_lanes, has_lane }
 import ./pieces { Integral }
 import ./problems { Problem }
-import ./progress { Progress, Round }
+import ./progress { Progress, Round, first_goal }
 import ./queue { Queue }
+import ./sheets { Sheet, Splits, room_for }
+
+// With this many sheets, a sheet's last pieces have usually been measured when its turn comes
+// again.
+const least_sheets = 4
+
+// A round costs a sheet as much as its largest problem needs, so problems are started in groups,
+// which grow at much the same pace.
+const least_group = 8
 
 // Integrates problems that have passed `check_all`, and stores each answer as soon as it's known.
 pub fn run<P: Plain, E>(
@@ -19,54 +28,131 @@ pub fn run<P: Plain, E>(
 ) fails E {
   require integrals.size == problems.size
 
-  var batch = Batch { queue: Queue.new() }, found = Findings {}, started = 0
-  loop {
-    // Problems are started only as they're needed to fill a block, so the work stays in the cache.
-    if not batch.queue.has_full() and started < problems.size {
-      batch.start(started, problems[started], edit integrals)
-      started += 1
-    } else {
-      var bundle = batch.queue.take_next() else return
-      owners = bundle.jobs.problem
-      refine(edit bundle, lane => problems[owners[lane]].parameters, f, edit found)
-      batch.report(bundle, found, edit integrals)
-      batch.queue.put_back(bundle, found.unfinished)
-    }
+  var batch = Batch { queue: Queue.new() }, found = Findings {}
+  while batch.next_bundle(problems, edit integrals) is some(next) {
+    var bundle = next
+    owners = bundle.jobs.problem
+    refine(edit bundle, lane => problems[owners[lane]].parameters, f, edit found)
+    batch.report(bundle, found, edit integrals)
+    batch.queue.put_back(bundle, found.unfinished)
   }
 }
 
-// A problem that's being worked on.
+// A problem that doesn't fit in a sheet.
 data Solo { problem: Size, is_reversed: Bool, progress: Progress }
+
+// A job's seat is a lane of a sheet, counting through all of them, or from here on it's a solo.
+const first_solo_seat: u32 = 1 << 31
 
 type Batch {
   queue: Queue,
-  seats: List<Solo> = [],
-  vacant_seats: List<u32> = [],
-  scratch: List<Interval> = [],
+  started: Size = 0,
+  sheets: List<Box<Sheet>> = [],
+  turn: Size = 0,
+  solos: List<Solo> = [],
+  vacant_solos: List<Size> = [],
+
+  // These are scratch space.
+  intervals: List<Interval> = [],
+  splits: List<Splits> = [],
 }
 
-fn Batch.start<P: Plain>(edit self, index: Size, problem: Problem<P>, edit integrals: [Integral]) {
-  problem.first_intervals(edit @scratch)
-  var progress = Progress.new(@scratch, problem.tolerance, problem.budget)
-  round = progress.first_round()
-  seat = @seat(Solo { problem: index, is_reversed: problem.is_reversed(), progress })
-  @go_on(seat, round, edit integrals)
-}
-
-fn Batch.seat(edit self, take solo: Solo) -> u32 {
-  if @vacant_seats.pop() is some(seat) {
-    @seats[seat] = solo
-    return seat
+// Gives the sheets turns until a bundle is full. Problems are started only as they're needed for
+// that, so the work stays in the cache. Returns none when every problem has been answered.
+fn Batch.next_bundle<P: Plain>(
+  edit self,
+  problems: [Problem<P>],
+  edit integrals: [Integral],
+) -> Box<Bundle>? {
+  var idle_turns = 0
+  while not @queue.has_full() {
+    if idle_turns < @sheets.size {
+      idle_turns = if @take_turn(problems, edit integrals) { 0 } else { idle_turns + 1 }
+    } else if @started < problems.size {
+      @sheets.push(Sheet.new())
+      @turn = @sheets.size - 1
+    } else {
+      break
+    }
   }
 
-  @seats.push(solo)
-  u32(@seats.size - 1)
+  @queue.take_next()
 }
 
-// Queues a problem's next round, or answers the problem if it has none.
-fn Batch.go_on(edit self, seat: u32, next: Round?, edit integrals: [Integral]) {
-  solo = @seats[seat]
+// Plans the next sheet's rounds, and starts problems in its vacant lanes. Returns false if there
+// was nothing to do.
+fn Batch.take_turn<P: Plain>(
+  edit self,
+  problems: [Problem<P>],
+  edit integrals: [Integral],
+) -> Bool {
+  at = @turn
+  is_busy = @plan(at, edit integrals)
+  vacant = @sheets[at].vacant
+  is_filling = vacant.count_ones() >= least_group and @started < problems.size
+  if is_filling {
+    each_lane(vacant, lane => {
+      if @started < problems.size { @start(problems[@started], at, lane, edit integrals) }
+    })
+  }
+
+  if @sheets.size < least_sheets and @started < problems.size { @sheets.push(Sheet.new()) }
+  @turn = if at + 1 < @sheets.size { at + 1 } else { 0 }
+  is_busy or is_filling
+}
+
+// Returns false if none of the sheet's problems was ready for another round.
+fn Batch.plan(edit self, at: Size, edit integrals: [Integral]) -> Bool {
+  edit sheet = @sheets[at]
+  plan = sheet.plan(seat_of(at, 0), edit @queue, edit @splits)
+  each_lane(plan.over, lane => { integrals[sheet.problem[lane]] = sheet.finish(lane) })
+  each_lane(plan.outgrown, lane => {
+    (problem, is_reversed) = (@sheets[at].problem[lane], @sheets[at].is_reversed(lane))
+    var progress = @sheets[at].hand_over(lane)
+    round = progress.next_round()
+    @add_solo(Solo { problem, is_reversed, progress }, round, edit integrals)
+  })
+
+  plan.ready != 0
+}
+
+fn seat_of(sheet: Size, lane: Lane) -> u32 { u32(sheet * lanes + lane) }
+
+// Starts the next problem in a vacant lane, or as a solo if it doesn't fit there.
+inline fn Batch.start<P: Plain>(
+  edit self,
+  problem: Problem<P>,
+  sheet: Size,
+  lane: Lane,
+  edit integrals: [Integral],
+) {
+  index = @started
+  @started += 1
+  problem.first_intervals(edit @intervals)
+  if 0 < @intervals.size <= room_for(problem.budget) {
+    @sheets[sheet].admit(lane, index, problem, @intervals)
+    goal = first_goal(problem.tolerance, @intervals.size)
+    round = Round { goal, least: :medium, most: :fine }
+    for at, interval in @intervals { @queue.add(index, seat_of(sheet, lane), at, interval, round) }
+  } else {
+    var progress = Progress.new(@intervals, problem.tolerance, problem.budget)
+    round = progress.first_round()
+    solo = Solo { problem: index, is_reversed: problem.is_reversed(), progress }
+    @add_solo(solo, round, edit integrals)
+  }
+}
+
+fn Batch.add_solo(edit self, take solo: Solo, round: Round?, edit integrals: [Integral]) {
+  at = @vacant_solos.pop() else @solos.size
+  if at == @solos.size { @solos.push(solo) } else { @solos[at] = solo }
+  @go_on(at, round, edit integrals)
+}
+
+// Queues a solo's next round, or answers its problem if it has none.
+fn Batch.go_on(edit self, at: Size, next: Round?, edit integrals: [Integral]) {
+  solo = @solos[at]
   if next is some(round) {
+    seat = first_solo_seat + u32(at)
     for index, piece in solo.progress.pieces {
       if piece.is_waiting() {
         @queue.add(solo.problem, seat, index, piece.interval(), round)
@@ -74,7 +160,7 @@ fn Batch.go_on(edit self, seat: u32, next: Round?, edit integrals: [Integral]) {
     }
   } else {
     integrals[solo.problem] = solo.progress.finish(solo.is_reversed)
-    @vacant_seats.push(seat)
+    @vacant_solos.push(at)
   }
 }
 
@@ -82,12 +168,17 @@ fn Batch.go_on(edit self, seat: u32, next: Round?, edit integrals: [Integral]) {
 fn Batch.report(edit self, bundle: Bundle, found: Findings, edit integrals: [Integral]) {
   points = bundle.shape.points(bundle.level)
   each_lane(first_lanes(bundle.used) & ~found.unfinished, lane => {
-    is_spent = ((found.spent >> lane) & 1) == 1
+    is_spent = has_lane(found.spent, lane)
     measurement = Measurement { area: found.area[lane], error: found.error[lane], points, is_spent }
-    seat = bundle.jobs.seat[lane]
-    if @seats[seat].progress.record(bundle.jobs.piece[lane], measurement) {
-      next = @seats[seat].progress.next_round()
-      @go_on(seat, next, edit integrals)
+    (seat, piece) = (bundle.jobs.seat[lane], bundle.jobs.piece[lane])
+    if seat < first_solo_seat {
+      @sheets[seat / lanes].record(seat % lanes, piece, measurement)
+    } else {
+      at = Int(seat - first_solo_seat)
+      if @solos[at].progress.record(piece, measurement) {
+        next = @solos[at].progress.next_round()
+        @go_on(at, next, edit integrals)
+      }
     }
   })
 }

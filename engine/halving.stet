@@ -62,7 +62,7 @@ const steep_gap = Shape.steep_edge.closest_gap()
 
 // The layout of one half of an interval that has the layout `parent`, or else `no_room`.
 inline fn layout_of_half(from: F64, to: F64, parent: Int, is_upper: Bool) -> Int {
-  is_first = is_flipped(parent) == is_upper  // This half has the end that the shape starts from.
+  is_first = (parent & 1) == Int(is_upper)  // This half has the end that the shape starts from.
   is_edge = has_shape(parent, :edge) | has_shape(parent, :steep_edge)
   is_steeper = is_edge & is_first
   is_open = is_steeper | has_shape(parent, :whole)
@@ -81,7 +81,7 @@ inline fn layout_of_half(from: F64, to: F64, parent: Int, is_upper: Bool) -> Int
   is_steep = is_steeper & has_room(width * steep_gap, outer)
   layout = if is_steep { layout_of(:steep_edge, is_upper) } else { layout }
   tail = if middle <= farthest_tail { parent } else { no_room }
-  layout = if has_shape(parent, :tail) & (not is_first) { tail } else { layout }
+  layout = if has_shape(parent, :tail) & ((parent & 1) != Int(is_upper)) { tail } else { layout }
   if from < to { layout } else { no_room }
 }
 

@@ -10,6 +10,8 @@ pub type Lanes = u16
 
 pub inline fn lanes_where(is_in: fn(Lane) -> Bool) -> Lanes { masks.bitmask_x16(k => is_in(k)) }
 
+pub inline fn has_lane(set: Lanes, lane: Lane) -> Bool { ((set >> lane) & 1) == 1 }
+
 pub inline fn first_lanes(count: Size) -> Lanes {
   require count <= lanes
 

@@ -16,11 +16,11 @@ internal data Round { goal: Tolerance, least: Level, most: Level }
 
 // A piece is split only if its error is within this factor of the worst one's. The others may turn
 // out not to matter, once the worst have been measured properly.
-const split_range = 64.0
+internal const split_range = 64.0
 
 // If every sample is 0, the points may have missed a narrow curve altogether. So all the pieces are
 // split until there are this many, before an area of 0 is believed.
-const search_pieces = 32
+internal const search_pieces = 32
 
 internal type Progress {
   internal readonly pieces: List<Draft>,
@@ -47,14 +47,27 @@ internal fn Progress.new(intervals: [Interval], tolerance: Tolerance, budget: Si
   Progress { pieces, tolerance, budget_left: budget }
 }
 
+// Carries on with a problem whose pieces have all been measured. `budget` is what it started with.
+internal fn Progress.resume(
+  take pieces: List<Draft>,
+  tolerance: Tolerance,
+  budget: Size,
+) -> Progress {
+  budget_left = budget - pieces.sum(piece => piece.evaluations)
+  Progress { pieces, tolerance, budget_left }
+}
+
+// Nothing is known of the total area at first, so a relative tolerance applies to each piece's own.
+internal inline fn first_goal(tolerance: Tolerance, piece_count: Size) -> Tolerance {
+  Tolerance { ..tolerance, absolute: tolerance.absolute / F64(piece_count) }
+}
+
 // Plans the round that measures the first pieces. Returns none if the problem is already over.
 internal fn Progress.first_round(edit self) -> Round? {
   if @pieces.is_empty() { return none }
 
-  // Nothing is known of the total area yet, so a relative tolerance applies to each piece's own.
-  // And a coarse look could easily miss a peak, with no other piece to point to it.
-  goal = Tolerance { ..@tolerance, absolute: @tolerance.absolute / F64(@pieces.size) }
-  @start_round(@pieces.size, goal, :medium)
+  // A coarse look could easily miss a peak, with no other piece to point to it.
+  @start_round(@pieces.size, first_goal(@tolerance, @pieces.size), :medium)
 }
 
 // Records a piece of the current round, and returns true if it was the last one.

@@ -4,9 +4,10 @@
 // for each shape and level, and it joins the queue when its last lane is taken.
 
 import ./blocks { lanes }
-import ./bundles { Bundle }
+import ./bundles { Bundle, Jobs }
+import ./halving { Intervals, has_shape, is_flipped }
 import ./intervals { Interval }
-import ./packing { Lanes, Packing }
+import ./packing { Lanes, Packing, lanes_where }
 import ./progress { Round }
 import ./rules { Level, Shape, level_count, shape_count }
 
@@ -64,33 +65,66 @@ internal inline fn Queue.add(
   if bundle.used == lanes { @close_bundle(interval.shape, :coarse) }
 }
 
+// Adds the chosen lanes' intervals, which haven't been sampled yet. `jobs` has all but their ends.
+internal inline fn Queue.add_lanes(
+  edit self,
+  edit jobs: Jobs,
+  intervals: Intervals,
+  chosen: Lanes,
+) {
+  for k in 0..lanes {
+    (from, to) = (intervals.from[k], intervals.to[k])
+    jobs.start[k] = if is_flipped(intervals.layout[k]) { to } else { from }
+    jobs.end[k] = if is_flipped(intervals.layout[k]) { from } else { to }
+  }
+
+  var left = chosen
+  while left != 0 {
+    shape = Shape.all[intervals.layout[left.trailing_zeros()] >> 1]
+    alike = left & lanes_where(k => has_shape(intervals.layout[k], shape))
+    @pack(shape, :coarse, alike, (edit bundle, packing) => bundle.jobs.take_lanes(jobs, packing))
+    left &= ~alike
+  }
+}
+
 // Takes back a bundle that has been run. The chosen lanes will have their steps halved again.
 internal simd fn Queue.put_back(edit self, take done: Box<Bundle>, chosen: Lanes) {
   if chosen != 0 {
     level = done.level.next() else panic("no lane goes on from the finest level")
-    count = chosen.count_ones()
-    if count == lanes {
+    if chosen.count_ones() == lanes {
       done.level = level
       @full.push(done)
       return
     }
 
-    edit bundle = @open_bundle(done.shape, level)
-    packing = Packing.of(chosen, bundle.used)
-    total = bundle.used + count
-    bundle.jobs.take_lanes(done.jobs, packing)
-    bundle.sums.take_lanes(done.sums, packing)
-    bundle.used = min(total, lanes)
-    if total >= lanes { @close_bundle(done.shape, level) }
-    if total > lanes {
-      edit next = @open_bundle(done.shape, level)
-      next.jobs.take_lanes(done.jobs, packing.rest())
-      next.sums.take_lanes(done.sums, packing.rest())
-      next.used = total - lanes
-    }
+    @pack(done.shape, level, chosen, (edit bundle, packing) => {
+      bundle.jobs.take_lanes(done.jobs, packing)
+      bundle.sums.take_lanes(done.sums, packing)
+    })
   }
 
   @spare.push(done)
+}
+
+// Has `move` put the chosen lanes in the bundle that's being filled, and any rest in the next one.
+inline fn Queue.pack(
+  edit self,
+  shape: Shape,
+  level: Level,
+  chosen: Lanes,
+  move: fn(edit Bundle, Packing),
+) {
+  edit bundle = @open_bundle(shape, level)
+  packing = Packing.of(chosen, bundle.used)
+  total = bundle.used + chosen.count_ones()
+  move(edit bundle, packing)
+  bundle.used = min(total, lanes)
+  if total >= lanes { @close_bundle(shape, level) }
+  if total > lanes {
+    edit next = @open_bundle(shape, level)
+    move(edit next, packing.rest())
+    next.used = total - lanes
+  }
 }
 
 internal fn Queue.has_full(self) -> Bool { not @full.is_empty() }

@@ -1,4 +1,4 @@
-import quadrature { Integral, Problem }
+import quadrature { Integral, Problem, Tolerance }
 import ./cases { Case, Curve, height, random_batch }
 
 fn plain_run(problem: Problem<Curve>) -> Answer {
@@ -44,4 +44,20 @@ test "a large batch, with every kind of ending, agrees with plain runs" {
   expect_agreement(problems)
   endings = problems.first_items(200).map(problem => plain_run(problem).ending)
   expect Ending.all.all(ending => endings.count(found => found == ending) >= 5)
+}
+
+test "so does a batch with budgets large enough for hundreds of pieces" {
+  set_time_limit(120s)
+  expect_agreement(random_batch(3, 200).map(problem => Problem { ..problem, budget: 20_000 }))
+}
+
+test "so do problems with any number of break points" {
+  spike = Curve { family: :spike, at: 0.3 }
+  expect_agreement(List.filled_by(40, count => Problem {
+    parameters: spike,
+    from: 0.0,
+    to: 1.0,
+    breaks: List.filled_by(count, i => F64(i * 17 % 41) / 41.0),
+    tolerance: Tolerance { relative: 1e-10 },
+  }))
 }
