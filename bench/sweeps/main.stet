@@ -1,9 +1,9 @@
-// Times parameter sweeps as statistics and physics code runs them: twelve families of curves, in
+// Times parameter sweeps as statistics and physics code runs them: thirteen families of curves, in
 // batches of one size. It prints what it read from the answers, and logs the times.
 //
-//     sweeps one|all PROBLEMS REPEATS
+//     sweeps one|all PROBLEMS REPEATS [FAMILY]
 //
-// `one` and `all` say how many cores to use.
+// `one` and `all` say how many cores to use. If a family is named, the others are left out.
 
 import quadrature { Integral, Problem, Tolerance }
 
@@ -11,11 +11,11 @@ const infinity = F64.infinity()
 const tolerances = [1e-6, 1e-7, 1e-8, 1e-9, 1e-10]
 
 type Cores = one | all
-data Options { cores: Cores, size: Size, repeats: Size }
+data Options { cores: Cores, size: Size, repeats: Size, family: Text? }
 data BadArguments {}
 
 BadArguments is Shown {
-  fn text(self) -> Text { "usage: sweeps one|all PROBLEMS REPEATS" }
+  fn text(self) -> Text { "usage: sweeps one|all PROBLEMS REPEATS [FAMILY]" }
 }
 
 data Pair { a: F64, b: F64 }
@@ -28,11 +28,13 @@ fn main() {
 }
 
 fn parse_options() -> Options? {
-  [cores, size, repeats] = Env.args() else return none
+  args = Env.args()
+  [cores, size, repeats, ..] = args else return none
   Options {
     cores: if cores == "one" { :one } else if cores == "all" { :all } else { return none },
     size: try Size.of(try size.to_int()),
     repeats: try Size.of(try repeats.to_int()),
+    family: args.get(3).map(family => "{family}"),
   }
 }
 
@@ -155,6 +157,7 @@ fn Options.sweep<P: Plain>(
   problem_at: fn(Triple) -> Problem<P>,
   curve: pure fn(P, F64) -> F64,
 ) -> Duration {
+  if @family is some(wanted) and wanted != name { return 0s }
   var problems = List.filled_by(@size, index => problem_at(@place(index)))
   var reading = Reading {}, time = 0s
   for repeat in 0..@repeats {
