@@ -12,13 +12,9 @@ import ./progress { Progress, Round, first_goal }
 import ./queue { Queue }
 import ./sheets { Sheet, Splits, room_for }
 
-// With this many sheets, a sheet's last pieces have usually been measured when its turn comes
-// again.
-const least_sheets = 4
-
 // A round costs a sheet as much as its largest problem needs, so problems are started in groups,
 // which grow at much the same pace.
-const least_group = 8
+const least_group = 14
 
 // Integrates problems that have passed `check_all`, and stores each answer as soon as it's known.
 pub fn run<P: Plain, E>(
@@ -96,7 +92,6 @@ fn Batch.take_turn<P: Plain>(
     })
   }
 
-  if @sheets.size < least_sheets and @started < problems.size { @sheets.push(Sheet.new()) }
   @turn = if at + 1 < @sheets.size { at + 1 } else { 0 }
   is_busy or is_filling
 }

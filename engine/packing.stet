@@ -44,10 +44,9 @@ pub inline fn Packing.rest(self) -> Packing { Packing { ..self, start: 0 } }
 
 // Keeps the target's lanes before `start`. Those after the last chosen one are left meaningless.
 pub inline fn Packing.apply<T: Plain>(self, source: [T; lanes], edit target: [T; lanes]) {
-  var moved = source
-  for k in 0..lanes { moved[k] = source[@sources[k] & 15] }
   for k in 0..lanes {
-    target[k] = if k < @start { target[k] } else { moved[k] }
+    moved = source[@sources[k] & 15]
+    target[k] = if k < @start { target[k] } else { moved }
   }
 }
 
