@@ -148,10 +148,8 @@ fn Batch.go_on(edit self, at: Size, next: Round?, edit integrals: [Integral]) {
   solo = @solos[at]
   if next is some(round) {
     seat = first_solo_seat + u32(at)
-    for index, piece in solo.progress.pieces {
-      if piece.is_waiting() {
-        @queue.add(solo.problem, seat, index, piece.interval(), round)
-      }
+    for piece in solo.progress.measuring {
+      @queue.add(solo.problem, seat, piece, solo.progress.pieces[piece].interval(), round)
     }
   } else {
     integrals[solo.problem] = solo.progress.finish(solo.is_reversed)

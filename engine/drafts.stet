@@ -1,7 +1,9 @@
 // The pieces of a problem that's still being worked on, with what's known about each.
 
+import ./blocks { Row, lanes }
 import ./intervals { Interval }
 import ./pieces { Piece }
+import ./ranking { no_error }
 import ./rules { Shape }
 
 type State =
@@ -59,19 +61,40 @@ internal fn Draft.record(edit self, found: Measurement) {
 
 internal fn Draft.piece(self) -> Piece { Piece.new(@from, @to, @area, @error, @evaluations) }
 
-// Adds the piece's two halves to `pieces`. If it's too narrow, adds the piece itself, as spent.
-internal fn Draft.add_halves(self, edit pieces: List<Draft>) {
-  claim pieces.size > old pieces.size and identical(pieces[..old pieces.size], old pieces[..])
-  claim pieces[old pieces.size].from == @from and pieces[pieces.size - 1].to == @to
-  claim every i in old pieces.size + 1..pieces.size { pieces[i - 1].to == pieces[i].from }
-
-  if @interval().halves() is some((low, high)) {
-    pieces.push(Draft.new(low, @evaluations / 2))
-    pieces.push(Draft.new(high, @evaluations - @evaluations / 2))
-  } else {
-    pieces.push(Draft { ..self, state: :spent })
+// Puts the halves of each chosen piece in its place, or marks it as spent if it's too narrow.
+// `chosen` has to be in order. Returns the places of the halves.
+internal fn split_chosen(edit pieces: List<Draft>, chosen: [Size]) -> List<Size> {
+  tested claim every low: F64, high: F64 {
+    if drafts_cover(old pieces, low, high) { drafts_cover(pieces, low, high) }
   }
+
+  var splits = List<Split>()
+  splits.reserve(chosen.size)
+  for at in chosen {
+    if pieces[at].interval().halves() is some((low, high)) {
+      splits.push(Split { at, low, high })
+    } else {
+      pieces[at].state = :spent
+    }
+  }
+
+  // Working back from the end, each piece is moved only once.
+  var end = pieces.size, places = List<Size>.filled(2 * splits.size, 0)
+  if splits.size > 0 { pieces.grow_by(splits.size, pieces[0]) }
+  for earlier, split in reverse splits {
+    evaluations = pieces[split.at].evaluations
+    to = split.at + earlier
+    pieces.copy_items(split.at + 1, to + 2, end - split.at - 1)
+    pieces[to] = Draft.new(split.low, evaluations / 2)
+    pieces[to + 1] = Draft.new(split.high, evaluations - evaluations / 2)
+    (places[2 * earlier], places[2 * earlier + 1]) = (to, to + 1)
+    end = split.at
+  }
+
+  places
 }
+
+data Split { at: Size, low: Interval, high: Interval }
 
 // The sums over a problem's pieces. They're always added from low to high, so they don't depend on
 // the order in which the lanes finished.
@@ -84,12 +107,16 @@ internal data Totals {
   open_count: Int = 0,
 }
 
-internal fn Totals.of(pieces: [Draft]) -> Totals {
+// Also lays out the open pieces' errors in rows, with `no_error` in every other place.
+internal fn Totals.of(pieces: [Draft], edit open_errors: List<Row>) -> Totals {
+  open_errors.clear()
+  open_errors.grow_by(pieces.size.ceil_div(lanes), [no_error; lanes])
   var totals = Totals {}
-  for piece in pieces {
+  for at, piece in pieces {
     totals.area += piece.area
     totals.error += piece.error
     if piece.is_open() {
+      open_errors[at / lanes][at % lanes] = piece.error
       totals.open_error += piece.error
       if piece.error > totals.worst_open_error { totals.worst_open_error = piece.error }
       totals.open_count += 1

@@ -7,17 +7,23 @@ fn measured(from: F64, to: F64, found: Measurement) -> Draft {
 const rough = Measurement { area: 2.0, error: 0.5, points: 33, is_spent: false }
 
 test "halves share the effort that went into their piece, and wait to be measured" {
-  var pieces = List<Draft>()
-  measured(0.0, 1.0, rough).add_halves(edit pieces)
+  var pieces: List<Draft> = [measured(0.0, 1.0, rough)]
+  expect split_chosen(edit pieces, [0]) == [0, 1]
   expect pieces.map(p => (p.from, p.to, p.evaluations)) == [(0.0, 0.5, 16), (0.5, 1.0, 17)]
   expect pieces.all(piece => piece.is_waiting() and piece.area.is_nan())
 }
 
 test "a piece that's too narrow to split keeps its area and its error" {
   narrow = measured(1.0, 1.0 + 1e-15, rough)
-  var pieces = List<Draft>()
-  narrow.add_halves(edit pieces)
+  var pieces: List<Draft> = [narrow]
+  expect split_chosen(edit pieces, [0]).is_empty()
   expect pieces == [Draft { ..narrow, state: :spent }]
+}
+
+test "the pieces that aren't chosen stay in order around the halves" {
+  var pieces = List.filled_by(5, at => measured(F64(at), F64(at + 1), rough))
+  expect split_chosen(edit pieces, [1, 3]) == [1, 2, 4, 5]
+  expect pieces.map(piece => piece.from) == [0.0, 1.0, 1.5, 2.0, 3.0, 3.5, 4.0]
 }
 
 test "totals keep apart the error that splitting can't reduce" {
@@ -27,7 +33,8 @@ test "totals keep apart the error that splitting can't reduce" {
     measured(2.0, 3.0, Measurement { ..rough, area: -1.0, error: 0.25 }),
   ]
 
-  expect Totals.of(pieces) == Totals {
+  var open_errors = List<Row>()
+  expect Totals.of(pieces, edit open_errors) == Totals {
     area: 3.0,
     error: 4.75,
     spent_error: 4.0,
@@ -35,4 +42,6 @@ test "totals keep apart the error that splitting can't reduce" {
     worst_open_error: 0.5,
     open_count: 2,
   }
+
+  expect open_errors[0][..4] == [0.5, no_error, 0.25, no_error]
 }

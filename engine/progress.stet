@@ -3,11 +3,12 @@
 // A problem goes in rounds. The next round is planned only when every piece of the last one has
 // been measured, so the plan doesn't depend on what else is in the batch.
 
-import ./drafts { Draft, Measurement, Totals, drafts_cover }
+import ./blocks { Row }
+import ./drafts { Draft, Measurement, Totals, drafts_cover, split_chosen }
 import ./intervals { Interval }
 import ./pieces { Integral, covers }
 import ./problems { Tolerance }
-import ./ranking { bar_for_largest }
+import ./ranking { pick_largest }
 import ./rules { Level }
 
 // How far the lanes should refine each piece of a round: to `least` if `most` allows it, and then
@@ -26,6 +27,9 @@ internal type Progress {
   internal readonly pieces: List<Draft>,
   internal readonly tolerance: Tolerance,
   budget_left: Size,
+
+  // The places of the current round's pieces, and how many of them haven't been measured.
+  internal readonly measuring: List<Size> = [],
   waiting: Size = 0,
   is_out_of_budget: Bool = false,
 }
@@ -66,8 +70,10 @@ internal inline fn first_goal(tolerance: Tolerance, piece_count: Size) -> Tolera
 internal fn Progress.first_round(edit self) -> Round? {
   if @pieces.is_empty() { return none }
 
+  @measuring = List.filled_by(@pieces.size, at => at)
+
   // A coarse look could easily miss a peak, with no other piece to point to it.
-  @start_round(@pieces.size, first_goal(@tolerance, @pieces.size), :medium)
+  @start_round(first_goal(@tolerance, @pieces.size), :medium)
 }
 
 // Records a piece of the current round, and returns true if it was the last one.
@@ -85,11 +91,12 @@ internal fn Progress.record(edit self, piece: Size, found: Measurement) -> Bool 
 internal fn Progress.next_round(edit self) -> Round? {
   require @waiting == 0
 
-  claim @follows(old self)
+  tested claim @follows(old self)
 
   // If all the pieces that were chosen prove too narrow, they're now spent, and others are chosen.
+  var open_errors = List<Row>()
   loop {
-    totals = Totals.of(@pieces)
+    totals = Totals.of(@pieces, edit open_errors)
     allowed = @tolerance.allowed(totals.area)
     threshold = try split_threshold(totals, allowed, @pieces.size)
     if @budget_left < 2 * Level.coarse.most_points {
@@ -99,22 +106,21 @@ internal fn Progress.next_round(edit self) -> Round? {
 
     // The last of the budget goes on one split at a time, even if its halves can't be fine.
     affordable = max(@budget_left / (2 * Level.fine.most_points), 1)
-    size_before = @pieces.size
-    @pieces = split_worst(@pieces, threshold, totals.worst_open_error, affordable)
-    splits = @pieces.size - size_before
-    if splits > 0 {
-      return @start_round(2 * splits, Tolerance { absolute: allowed / F64(@pieces.size) }, :coarse)
+    chosen = pick_largest(open_errors, threshold, totals.worst_open_error, affordable)
+    @measuring = split_chosen(edit @pieces, chosen)
+    if not @measuring.is_empty() {
+      return @start_round(Tolerance { absolute: allowed / F64(@pieces.size) }, :coarse)
     }
   }
 }
 
-fn Progress.start_round(edit self, count: Size, goal: Tolerance, least: Level) -> Round? {
-  most = finest_affordable(count, @budget_left) else {
+fn Progress.start_round(edit self, goal: Tolerance, least: Level) -> Round? {
+  most = finest_affordable(@measuring.size, @budget_left) else {
     @is_out_of_budget = true
     return none
   }
 
-  @waiting = count
+  @waiting = @measuring.size
   Round { goal, least, most }
 }
 
@@ -143,48 +149,6 @@ fn split_threshold(totals: Totals, allowed: F64, piece_count: Size) -> F64? {
   worst = totals.worst_open_error
   min(worst, max(room / F64(totals.open_count), worst / split_range))
 }
-
-// Splits the open pieces whose errors reach the threshold, or the worst `limit` of them.
-fn split_worst(pieces: [Draft], threshold: F64, worst: F64, limit: Size) -> List<Draft> {
-  claim keeps_cover(pieces, result)
-
-  errors = due_errors(pieces, threshold)
-  least = if errors.size > limit {
-    bar_for_largest(errors, limit, threshold, worst)
-  } else {
-    threshold
-  }
-
-  var count = min(errors.size, limit)
-  var after = List<Draft>()
-  after.reserve(pieces.size + count)
-  for at, piece in pieces {
-    invariant keeps_cover(pieces[..at], after)
-
-    if count > 0 and is_due(piece, least) {
-      piece.add_halves(edit after)
-      count -= 1
-    } else {
-      after.push(piece)
-    }
-  }
-
-  after
-}
-
-// Which pieces are due is hard to predict, so every error is stored, and only some are kept.
-fn due_errors(pieces: [Draft], threshold: F64) -> List<F64> {
-  var errors = List.filled(pieces.size, 0.0), count = 0
-  for piece in pieces {
-    errors[count] = piece.error
-    count += Int(is_due(piece, threshold))
-  }
-
-  errors.truncate(count)
-  errors
-}
-
-fn is_due(piece: Draft, threshold: F64) -> Bool { piece.is_open() & (piece.error >= threshold) }
 
 // Gives the answer, once no round is left.
 internal fn Progress.finish(self, is_reversed: Bool = false) -> Integral {

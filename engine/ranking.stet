@@ -1,23 +1,48 @@
-// Finds a bar that only the largest few of many errors reach, without sorting them.
+// Picks the largest few of many errors, without sorting them.
 
-// Returns a bar that the same errors reach as reach the `count`th largest. They all have to lie
-// between `least` and `most`, which are finite and not negative.
+import ./blocks { Row, lanes }
+import ./packing { each_lane, lanes_where }
+
+// Fills the places in a row of errors that must never be picked.
+pub const no_error = -1.0
+
+// Returns the places of the errors that reach `least`, in order, counting along the rows. If there
+// are more than `limit`, returns the first `limit` of those that reach the `limit`th largest.
+// `most` has to be the largest error, and neither it nor `least` may be negative or infinite.
+pub simd fn pick_largest(errors: [Row], least: F64, most: F64, limit: Size) -> List<Size> {
+  require limit > 0
+
+  count = count_reaching(errors, least)
+  bar = if count > limit { bar_for(errors, least, most, limit) } else { least }
+  var places = List<Size>()
+  places.reserve(min(count, limit))
+  for at, row in errors {
+    each_lane(lanes_where(k => row[k] >= bar), k => places.push(at * lanes + k))
+  }
+
+  places.truncate(limit)
+  places
+}
+
+// Returns a bar that the same errors reach as reach the `rank`th largest.
 //
 // Positive floats are in the same order as their bits, so this halves a range of bits, in at most
 // 63 passes. It stops once the bar falls in the right gap, which usually takes about a dozen.
-pub simd fn bar_for_largest(errors: [F64], count: Size, least: F64, most: F64) -> F64 {
-  require 0 < count <= errors.size
-
-  // At least `count` errors reach `low`, and none reach `high`, at first.
+inline fn bar_for(errors: [Row], least: F64, most: F64, rank: Size) -> F64 {
+  // At least `rank` errors reach `low`, and fewer reach `high`.
   var low = least.abs().bits(), high = most.abs().bits() + 1
   while high - low > 1 {
     middle = low + (high - low) / 2
-    bar = F64.from_bits(middle)
-    var reaching = 0
-    for error in errors { reaching += Int(error >= bar) }
-    if reaching == count { return bar }
-    if reaching > count { low = middle } else { high = middle }
+    count = count_reaching(errors, F64.from_bits(middle))
+    if count == rank { return F64.from_bits(middle) }
+    if count > rank { low = middle } else { high = middle }
   }
 
   F64.from_bits(low)
+}
+
+inline fn count_reaching(errors: [Row], bar: F64) -> Int {
+  var count = 0
+  for row in errors { count += lanes_where(k => row[k] >= bar).count_ones() }
+  count
 }

@@ -1,12 +1,18 @@
 fn expect_same_as_sorting(errors: [F64]) {
+  var rows = List.filled(errors.size.ceil_div(lanes), [no_error; lanes])
+  for at, error in errors { rows[at / lanes][at % lanes] = error }
+
   sorted = errors.sorted_by(error => -error)
-  for at, error in sorted {
-    bar = bar_for_largest(errors, at + 1, sorted[sorted.size - 1], sorted[0])
-    expect errors.filter(other => other >= bar) == errors.filter(other => other >= error)
+  for limit in 1..=errors.size {
+    for least in [sorted[sorted.size - 1], sorted[sorted.size / 2]] {
+      bar = max(least, sorted[limit - 1])
+      reaching = List.filled_by(errors.size, at => at).filter(at => errors[at] >= bar)
+      expect pick_largest(rows, least, sorted[0], limit)[..] == reaching.first_items(limit)
+    }
   }
 }
 
-test "the bar picks the errors that sorting would" (errors: List<F64>) {
+test "it picks the errors that sorting would" (errors: List<F64>) {
   expect_same_as_sorting(errors.filter(error => error.is_finite()).map(error => error.abs()))
 }
 
