@@ -2,10 +2,9 @@
 
 import ./blocks { Block, Row, lanes }
 import ./bundles { Bundle }
-import ./drafts { Measurement }
 import ./intervals { Interval }
 import ./kernel { Findings, refine }
-import ./packing { Lane, each_lane, first_lanes, has_lane }
+import ./packing { Lane, each_lane, first_lanes, lanes_where }
 import ./pieces { Integral }
 import ./problems { Problem }
 import ./progress { Progress, Round, first_goal }
@@ -158,20 +157,23 @@ fn Batch.go_on(edit self, at: Size, next: Round?, edit integrals: [Integral]) {
 }
 
 // Reports each piece that a bundle has finished to its problem.
-fn Batch.report(edit self, bundle: Bundle, found: Findings, edit integrals: [Integral]) {
+simd fn Batch.report(edit self, bundle: Bundle, found: Findings, edit integrals: [Integral]) {
   points = bundle.shape.points(bundle.level)
-  each_lane(first_lanes(bundle.used) & ~found.unfinished, lane => {
-    is_spent = has_lane(found.spent, lane)
-    measurement = Measurement { area: found.area[lane], error: found.error[lane], points, is_spent }
-    (seat, piece) = (bundle.jobs.seat[lane], bundle.jobs.piece[lane])
-    if seat < first_solo_seat {
-      @sheets[seat / lanes].record(seat % lanes, piece, measurement)
-    } else {
-      at = Int(seat - first_solo_seat)
-      if @solos[at].progress.record(piece, measurement) {
-        next = @solos[at].progress.next_round()
-        @go_on(at, next, edit integrals)
-      }
+  jobs = bundle.jobs
+  finished = first_lanes(bundle.used) & ~found.unfinished
+  in_sheets = lanes_where(k => jobs.seat[k] < first_solo_seat)
+
+  // This loop makes no calls, so it keeps everything in registers.
+  each_lane(finished & in_sheets, k => {
+    seat = jobs.seat[k]
+    @sheets[seat / lanes].record(seat % lanes, jobs.piece[k], found.measurement(k, points))
+  })
+
+  each_lane(finished & ~in_sheets, k => {
+    at = Int(jobs.seat[k] - first_solo_seat)
+    if @solos[at].progress.record(jobs.piece[k], found.measurement(k, points)) {
+      next = @solos[at].progress.next_round()
+      @go_on(at, next, edit integrals)
     }
   })
 }

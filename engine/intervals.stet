@@ -46,14 +46,14 @@ pub fn Interval.magnitude(self) -> F64 {
 }
 
 // Whether floats are dense enough here to keep the sample points apart, and off the open ends.
-fn Interval.has_room(self) -> Bool {
+inline fn Interval.has_room(self) -> Bool {
   if @shape is :tail { return @span().abs() <= farthest_tail }
   (@to - @from) * @shape.closest_gap() >= max(2.0 * F64.epsilon() * @magnitude(), smallest_gap)
 }
 
 // Splits an interval at its middle sample point, so that splits close in quickly on a singular end
 // or on infinity. Returns none if the halves would have no room for their points.
-pub fn Interval.halves(self) -> (Interval, Interval)? {
+pub inline fn Interval.halves(self) -> (Interval, Interval)? {
   claim if result is some((low, high)) {
     low.from == @from and low.to == high.from and high.to == @to
   }
@@ -65,7 +65,7 @@ pub fn Interval.halves(self) -> (Interval, Interval)? {
   if low.has_room() and high.has_room() { (low, high) } else { none }
 }
 
-fn Interval.half(self, from: F64, to: F64, is_upper: Bool) -> Interval {
+inline fn Interval.half(self, from: F64, to: F64, is_upper: Bool) -> Interval {
   claim result.from == from and result.to == to
 
   inner = Interval { from, to, shape: :inner }
@@ -83,7 +83,7 @@ fn Interval.half(self, from: F64, to: F64, is_upper: Bool) -> Interval {
 }
 
 // Eases an edge's crowding until its nearest point is clear of the open end.
-fn steepest_with_room(wanted: Interval) -> Interval {
+inline fn steepest_with_room(wanted: Interval) -> Interval {
   if wanted.has_room() { return wanted }
   edge = Interval { ..wanted, shape: :edge }
   if edge.has_room() { edge } else { Interval { ..wanted, shape: :whole, is_flipped: false } }

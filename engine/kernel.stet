@@ -5,7 +5,8 @@
 
 import ./blocks { Block, Row, lanes }
 import ./bundles { Bundle }
-import ./packing { Lane, Lanes, first_lanes, lanes_where }
+import ./drafts { Measurement }
+import ./packing { Lane, Lanes, first_lanes, has_lane, lanes_where }
 import ./rules { level_count, null_rule_count }
 
 // A truncation error within this factor of the rounding error is only noise.
@@ -25,6 +26,10 @@ pub data Findings {
 
   // The used lanes that should go on to the next level.
   unfinished: Lanes = 0,
+}
+
+internal inline fn Findings.measurement(self, lane: Lane, points: Size) -> Measurement {
+  Measurement { area: @area[lane], error: @error[lane], points, is_spent: has_lane(@spent, lane) }
 }
 
 // Brings each lane up to the bundle's level.

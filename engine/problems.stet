@@ -101,9 +101,20 @@ internal fn Problem.high(self) -> F64 {
 internal fn Problem.first_intervals(self, edit intervals: List<Interval>) {
   claim @has_nan() or intervals_cover(intervals, @low(), @high())
 
+  is_in_order = every i in 1..@breaks.size { @breaks[i - 1] < @breaks[i] }
+  if is_in_order {
+    @cut_at(@breaks, edit intervals)
+  } else {
+    @cut_at(@breaks.sorted_by(x => x), edit intervals)
+  }
+}
+
+inline fn Problem.cut_at(self, breaks: [F64], edit intervals: List<Interval>) {
+  claim @has_nan() or intervals_cover(intervals, @low(), @high())
+
   intervals.clear()
   var from = @low()
-  for x in @breaks.sorted_by(x => x) {
+  for x in breaks {
     invariant @has_nan() or (from <= @high() and intervals_cover(intervals, @low(), from))
 
     if from < x < @high() {

@@ -42,7 +42,12 @@ inline fn bar_for(errors: [Row], least: F64, most: F64, rank: Size) -> F64 {
 }
 
 inline fn count_reaching(errors: [Row], bar: F64) -> Int {
+  var counts = [0; lanes]
+  for row in errors {
+    for k in 0..lanes { counts[k] += Int(row[k] >= bar) }
+  }
+
   var count = 0
-  for row in errors { count += lanes_where(k => row[k] >= bar).count_ones() }
+  for k in 0..lanes { count += counts[k] }
   count
 }
