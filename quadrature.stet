@@ -72,11 +72,14 @@ pub fn integrate_in_parallel<P: Plain, E>(
   problems: [Problem<P>],
   f: pure fn(Block<P>) -> Row fails E,
 ) -> List<Integral> fails InvalidProblem | E {
-  requests.check_all(problems)
+  var integrals = parallel.filled_by(problems.size, index => {
+    requests.check(problems[index], index)
+    pieces.unanswered()
+  })
 
   // Each share has its own queue, and ends with some short blocks, so shares shouldn't be small.
-  share_size = max(problems.size.ceil_div(32), 16 * lanes)
-  var integrals = parallel.filled_by(problems.size, _ => pieces.unanswered())
+  // But the other cores wait for the last one, so they shouldn't be large either.
+  share_size = problems.size.ceil_div(16).clamp(16 * lanes, 32 * lanes)
   integrals.parallel_chunks(share_size, (start, edit share) => {
     batch.run(problems[start..start + share.size], edit share, f)
   })

@@ -115,8 +115,8 @@ test "a parallel batch gives the same answers, in the same order" {
     == integrate(problems, block => block.map((rate, x) => (rate * x).cos()))
 }
 
-test "a parallel batch names an invalid problem by its place in the whole batch" {
-  problems = List.filled_by(600, i => between(0.0, if i == 500 { F64.nan() } else { 1.0 }))
+test "a parallel batch names the first invalid problem by its place in the whole batch" {
+  problems = List.filled_by(600, i => between(0.0, if i is 500 | 599 { F64.nan() } else { 1.0 }))
   expect integrate_in_parallel(problems, block => block.x) fails InvalidProblem { index: 500, .. }
 }
 

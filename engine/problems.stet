@@ -53,9 +53,12 @@ pub fn check_all<P: Plain>(problems: [Problem<P>]) fails InvalidProblem {
     every problem in problems { not problem.has_nan() }
   }
 
-  for index, problem in problems {
-    if problem.flaw() is some(flaw) { fail InvalidProblem { index, flaw } }
-  }
+  for index, problem in problems { check(problem, index) }
+}
+
+// Does that for the problem at one index of a batch.
+pub fn check<P: Plain>(problem: Problem<P>, index: Int) fails InvalidProblem {
+  if problem.flaw() is some(flaw) { fail InvalidProblem { index, flaw } }
 }
 
 fn Problem.flaw(self) -> Flaw? {
