@@ -7,9 +7,9 @@ import ./kernel { Findings, refine }
 import ./packing { Lane, each_lane, first_lanes, lanes_where }
 import ./pieces { Integral }
 import ./problems { Problem }
-import ./progress { Progress, Round, first_goal }
+import ./progress { Progress, Round, Scratch, first_round_for }
 import ./queue { Queue }
-import ./sheets { Sheet, Splits, room_for }
+import ./sheets { Sheet, Splits, most_pieces }
 
 // A round costs a sheet as much as its largest problem needs, so problems are started in groups,
 // which grow at much the same pace.
@@ -50,6 +50,7 @@ type Batch {
   // These are scratch space.
   intervals: List<Interval> = [],
   splits: List<Splits> = [],
+  scratch: Scratch = Scratch {},
 }
 
 // Gives the sheets turns until a bundle is full. Problems are started only as they're needed for
@@ -103,7 +104,7 @@ fn Batch.plan(edit self, at: Size, edit integrals: [Integral]) -> Bool {
   each_lane(plan.outgrown, lane => {
     (problem, is_reversed) = (@sheets[at].problem[lane], @sheets[at].is_reversed(lane))
     var progress = @sheets[at].hand_over(lane)
-    round = progress.next_round()
+    round = progress.next_round(edit @scratch)
     @add_solo(Solo { problem, is_reversed, progress }, round, edit integrals)
   })
 
@@ -123,10 +124,9 @@ inline fn Batch.start<P: Plain>(
   index = @started
   @started += 1
   problem.first_intervals(edit @intervals)
-  if 0 < @intervals.size <= room_for(problem.budget) {
+  first = first_round_for(@intervals.size, problem.tolerance, problem.budget)
+  if first is some(round) and @intervals.size <= most_pieces {
     @sheets[sheet].admit(lane, index, problem, @intervals)
-    goal = first_goal(problem.tolerance, @intervals.size)
-    round = Round { goal, least: :medium, most: :fine }
     for at, interval in @intervals { @queue.add(index, seat_of(sheet, lane), at, interval, round) }
   } else {
     var progress = Progress.new(@intervals, problem.tolerance, problem.budget)
@@ -172,7 +172,7 @@ simd fn Batch.report(edit self, bundle: Bundle, found: Findings, edit integrals:
   each_lane(finished & ~in_sheets, k => {
     at = Int(jobs.seat[k] - first_solo_seat)
     if @solos[at].progress.record(jobs.piece[k], found.measurement(k, points)) {
-      next = @solos[at].progress.next_round()
+      next = @solos[at].progress.next_round(edit @scratch)
       @go_on(at, next, edit integrals)
     }
   })

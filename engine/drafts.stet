@@ -62,15 +62,18 @@ internal fn Draft.record(edit self, found: Measurement) {
 internal fn Draft.piece(self) -> Piece { Piece.new(@from, @to, @area, @error, @evaluations) }
 
 // Puts the halves of each chosen piece in its place, or marks it as spent if it's too narrow.
-// `chosen` has to be in order. Returns the places of the halves.
-internal fn split_chosen(edit pieces: List<Draft>, chosen: [Size]) -> List<Size> {
+// `places` lists the chosen pieces in order, and is left listing the halves. `splits` is scratch.
+internal fn split_chosen(
+  edit pieces: List<Draft>,
+  edit places: List<Size>,
+  edit splits: List<Split>,
+) {
   tested claim every low: F64, high: F64 {
     if drafts_cover(old pieces, low, high) { drafts_cover(pieces, low, high) }
   }
 
-  var splits = List<Split>()
-  splits.reserve(chosen.size)
-  for at in chosen {
+  splits.clear()
+  for at in places {
     if pieces[at].interval().halves() is some((low, high)) {
       splits.push(Split { at, low, high })
     } else {
@@ -79,7 +82,9 @@ internal fn split_chosen(edit pieces: List<Draft>, chosen: [Size]) -> List<Size>
   }
 
   // Working back from the end, each piece is moved only once.
-  var end = pieces.size, places = List<Size>.filled(2 * splits.size, 0)
+  var end = pieces.size
+  places.clear()
+  places.grow_by(2 * splits.size, 0)
   if splits.size > 0 { pieces.grow_by(splits.size, pieces[0]) }
   for earlier, split in reverse splits {
     evaluations = pieces[split.at].evaluations
@@ -90,11 +95,9 @@ internal fn split_chosen(edit pieces: List<Draft>, chosen: [Size]) -> List<Size>
     (places[2 * earlier], places[2 * earlier + 1]) = (to, to + 1)
     end = split.at
   }
-
-  places
 }
 
-data Split { at: Size, low: Interval, high: Interval }
+internal data Split { at: Size, low: Interval, high: Interval }
 
 // The sums over a problem's pieces. They're always added from low to high, so they don't depend on
 // the order in which the lanes finished.

@@ -6,9 +6,15 @@ fn measured(from: F64, to: F64, found: Measurement) -> Draft {
 
 const rough = Measurement { area: 2.0, error: 0.5, points: 33, is_spent: false }
 
+fn places_after_split(edit pieces: List<Draft>, take places: List<Size>) -> List<Size> {
+  var splits = List<Split>()
+  split_chosen(edit pieces, edit places, edit splits)
+  places
+}
+
 test "halves share the effort that went into their piece, and wait to be measured" {
   var pieces: List<Draft> = [measured(0.0, 1.0, rough)]
-  expect split_chosen(edit pieces, [0]) == [0, 1]
+  expect places_after_split(edit pieces, [0]) == [0, 1]
   expect pieces.map(p => (p.from, p.to, p.evaluations)) == [(0.0, 0.5, 16), (0.5, 1.0, 17)]
   expect pieces.all(piece => piece.is_waiting() and piece.area.is_nan())
 }
@@ -16,13 +22,13 @@ test "halves share the effort that went into their piece, and wait to be measure
 test "a piece that's too narrow to split keeps its area and its error" {
   narrow = measured(1.0, 1.0 + 1e-15, rough)
   var pieces: List<Draft> = [narrow]
-  expect split_chosen(edit pieces, [0]).is_empty()
+  expect places_after_split(edit pieces, [0]).is_empty()
   expect pieces == [Draft { ..narrow, state: :spent }]
 }
 
 test "the pieces that aren't chosen stay in order around the halves" {
   var pieces = List.filled_by(5, at => measured(F64(at), F64(at + 1), rough))
-  expect split_chosen(edit pieces, [1, 3]) == [1, 2, 4, 5]
+  expect places_after_split(edit pieces, [1, 3]) == [1, 2, 4, 5]
   expect pieces.map(piece => piece.from) == [0.0, 1.0, 1.5, 2.0, 3.0, 3.5, 4.0]
 }
 

@@ -4,7 +4,7 @@
 // been measured, so the plan doesn't depend on what else is in the batch.
 
 import ./blocks { Row }
-import ./drafts { Draft, Measurement, Totals, drafts_cover, split_chosen }
+import ./drafts { Draft, Measurement, Split, Totals, drafts_cover, split_chosen }
 import ./intervals { Interval }
 import ./pieces { Integral, covers }
 import ./problems { Tolerance }
@@ -61,19 +61,30 @@ internal fn Progress.resume(
   Progress { pieces, tolerance, budget_left }
 }
 
-// Nothing is known of the total area at first, so a relative tolerance applies to each piece's own.
-internal inline fn first_goal(tolerance: Tolerance, piece_count: Size) -> Tolerance {
-  Tolerance { ..tolerance, absolute: tolerance.absolute / F64(piece_count) }
+// Plans the round that measures a problem's first pieces, unless it has none or can't pay for them.
+internal inline fn first_round_for(
+  piece_count: Size,
+  tolerance: Tolerance,
+  budget: Size,
+) -> Round? {
+  if piece_count == 0 { return none }
+
+  // Nothing is known of the total area yet, so a relative tolerance applies to each piece's own.
+  // And a coarse look could easily miss a peak, with no other piece to point to it.
+  goal = Tolerance { ..tolerance, absolute: tolerance.absolute / F64(piece_count) }
+  Round { goal, least: :medium, most: try finest_affordable(piece_count, budget) }
 }
 
-// Plans the round that measures the first pieces. Returns none if the problem is already over.
+// Starts that round. Returns none if the problem is already over.
 internal fn Progress.first_round(edit self) -> Round? {
-  if @pieces.is_empty() { return none }
+  round = first_round_for(@pieces.size, @tolerance, @budget_left) else {
+    @is_out_of_budget = not @pieces.is_empty()
+    return none
+  }
 
   @measuring = List.filled_by(@pieces.size, at => at)
-
-  // A coarse look could easily miss a peak, with no other piece to point to it.
-  @start_round(first_goal(@tolerance, @pieces.size), :medium)
+  @waiting = @pieces.size
+  round
 }
 
 // Records a piece of the current round, and returns true if it was the last one.
@@ -86,17 +97,19 @@ internal fn Progress.record(edit self, piece: Size, found: Measurement) -> Bool 
   @waiting == 0
 }
 
+// Lists that any problem's `next_round` can use again, to save making new ones.
+internal data Scratch { open_errors: List<Row> = [], splits: List<Split> = [] }
+
 // Splits the worst pieces, and plans how to measure the halves. Returns none if the problem is
 // over.
-internal fn Progress.next_round(edit self) -> Round? {
+internal fn Progress.next_round(edit self, edit scratch: Scratch) -> Round? {
   require @waiting == 0
 
   tested claim @follows(old self)
 
   // If all the pieces that were chosen prove too narrow, they're now spent, and others are chosen.
-  var open_errors = List<Row>()
   loop {
-    totals = Totals.of(@pieces, edit open_errors)
+    totals = Totals.of(@pieces, edit scratch.open_errors)
     allowed = @tolerance.allowed(totals.area)
     threshold = try split_threshold(totals, allowed, @pieces.size)
     if @budget_left < 2 * Level.coarse.most_points {
@@ -106,22 +119,24 @@ internal fn Progress.next_round(edit self) -> Round? {
 
     // The last of the budget goes on one split at a time, even if its halves can't be fine.
     affordable = max(@budget_left / (2 * Level.fine.most_points), 1)
-    chosen = pick_largest(open_errors, threshold, totals.worst_open_error, affordable)
-    @measuring = split_chosen(edit @pieces, chosen)
-    if not @measuring.is_empty() {
-      return @start_round(Tolerance { absolute: allowed / F64(@pieces.size) }, :coarse)
+    pick_largest(
+      scratch.open_errors,
+      threshold,
+      totals.worst_open_error,
+      affordable,
+      edit @measuring,
+    )
+    split_chosen(edit @pieces, edit @measuring, edit scratch.splits)
+    @waiting = @measuring.size
+    if @waiting > 0 {
+      most = finest_affordable(@waiting, @budget_left) else panic("the splits were affordable")
+      return Round {
+        goal: Tolerance { absolute: allowed / F64(@pieces.size) },
+        least: :coarse,
+        most,
+      }
     }
   }
-}
-
-fn Progress.start_round(edit self, goal: Tolerance, least: Level) -> Round? {
-  most = finest_affordable(@measuring.size, @budget_left) else {
-    @is_out_of_budget = true
-    return none
-  }
-
-  @waiting = @measuring.size
-  Round { goal, least, most }
 }
 
 // The finest level that `count` pieces can all reach within the budget.

@@ -22,32 +22,37 @@ fn Progress.waiting_starts(self) -> List<F64> {
   @pieces.filter(piece => piece.is_waiting()).map(piece => piece.from)
 }
 
+fn Progress.plan(edit self) -> Round? {
+  var scratch = Scratch {}
+  @next_round(edit scratch)
+}
+
 fn ending(take progress: Progress) -> Status {
-  expect progress.next_round() is none
+  expect progress.plan() is none
   progress.finish().status
 }
 
 test "it's the sum of the errors that has to meet the tolerance" {
   expect ending(measured([0.5, 0.5])) == :converged
   var over = measured([0.5, 0.5, 0.01])
-  expect over.next_round() is not none
+  expect over.plan() is not none
 }
 
 test "only the pieces near the worst are split" {
   var progress = measured([0.01, 900.0, 2.0, 100.0])
-  expect progress.next_round()?.goal == Tolerance { absolute: 1.0 / 6.0 }
+  expect progress.plan()?.goal == Tolerance { absolute: 1.0 / 6.0 }
   expect progress.waiting_starts() == [1.0, 1.5, 3.0, 3.5]
 }
 
 test "a short budget goes to the worst pieces" {
   var progress = measured([5.0, 7.0, 6.0, 8.0], budget_left: 2 * 130)
-  expect progress.next_round()?.most == Level.fine
+  expect progress.plan()?.most == Level.fine
   expect progress.waiting_starts() == [1.0, 1.5, 3.0, 3.5]
 }
 
 test "tied pieces don't overrun the budget" {
   var progress = measured([5.0, 5.0, 5.0], budget_left: 34)
-  expect progress.next_round()?.most == Level.coarse
+  expect progress.plan()?.most == Level.coarse
   expect progress.waiting_starts() == [0.0, 0.5]
   expect ending(measured([5.0, 5.0, 5.0], budget_left: 33)) == :out_of_budget
 }
@@ -63,7 +68,7 @@ test "a budget that can't pay for a first look gives no area" {
 test "spent pieces end the work only once the others are as good" {
   expect ending(measured([3.0, 2.0], spent: [0])) == :limited_by_rounding
   var progress = measured([3.0, 4.0], spent: [0])
-  expect progress.next_round() is not none
+  expect progress.plan() is not none
   expect progress.waiting_starts() == [1.0, 1.5]
 }
 

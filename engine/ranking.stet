@@ -6,22 +6,26 @@ import ./packing { each_lane, lanes_where }
 // Fills the places in a row of errors that must never be picked.
 pub const no_error = -1.0
 
-// Returns the places of the errors that reach `least`, in order, counting along the rows. If there
-// are more than `limit`, returns the first `limit` of those that reach the `limit`th largest.
+// Lists the places of the errors that reach `least`, in order, counting along the rows. If there
+// are more than `limit`, lists the first `limit` of those that reach the `limit`th largest.
 // `most` has to be the largest error, and neither it nor `least` may be negative or infinite.
-pub simd fn pick_largest(errors: [Row], least: F64, most: F64, limit: Size) -> List<Size> {
+pub simd fn pick_largest(
+  errors: [Row],
+  least: F64,
+  most: F64,
+  limit: Size,
+  edit places: List<Size>,
+) {
   require limit > 0
 
-  count = count_reaching(errors, least)
-  bar = if count > limit { bar_for(errors, least, most, limit) } else { least }
-  var places = List<Size>()
-  places.reserve(min(count, limit))
+  is_short = count_reaching(errors, least) > limit
+  bar = if is_short { bar_for(errors, least, most, limit) } else { least }
+  places.clear()
   for at, row in errors {
     each_lane(lanes_where(k => row[k] >= bar), k => places.push(at * lanes + k))
   }
 
   places.truncate(limit)
-  places
 }
 
 // Returns a bar that the same errors reach as reach the `rank`th largest.

@@ -7,7 +7,9 @@ fn expect_same_as_sorting(errors: [F64]) {
     for least in [sorted[sorted.size - 1], sorted[sorted.size / 2]] {
       bar = max(least, sorted[limit - 1])
       reaching = List.filled_by(errors.size, at => at).filter(at => errors[at] >= bar)
-      expect pick_largest(rows, least, sorted[0], limit)[..] == reaching.first_items(limit)
+      var places = List<Size>()
+      pick_largest(rows, least, sorted[0], limit, edit places)
+      expect places[..] == reaching.first_items(limit)
     }
   }
 }

@@ -18,8 +18,7 @@ import ./rules { Level }
 
 // A lane's set of pieces is the bits of a u64, and the last line is kept for where its range ends.
 const line_count = 64
-
-type PieceCount = Int where 0 <= it < line_count
+internal const most_pieces = line_count - 1
 
 // Line n has the nth piece of each problem, which ends where the next line's starts. Beyond a
 // problem's last piece, its areas and errors are 0, so they can be added in with the rest.
@@ -54,11 +53,9 @@ internal type Sheet {
 
 internal fn Sheet.new() -> Box<Sheet> { Box.of(Sheet {}) }
 
-// The most pieces that a problem may have in a sheet. Each piece that's added costs at most two
+// The most pieces that splits may bring a problem to. Each piece that's added costs at most two
 // measurements, so with no more than this many, the budget can pay for all of them to be fine.
-internal fn room_for(budget: Size) -> PieceCount {
-  min(budget / (2 * Level.fine.most_points), line_count - 1)
-}
+fn room_for(budget: Size) -> Size { min(budget / (2 * Level.fine.most_points), most_pieces) }
 
 // Gives a vacant lane to a problem whose first pieces are about to be queued.
 internal inline fn Sheet.admit<P: Plain>(
@@ -68,7 +65,7 @@ internal inline fn Sheet.admit<P: Plain>(
   problem: Problem<P>,
   intervals: [Interval],
 ) {
-  require 0 < intervals.size <= room_for(problem.budget)
+  require 0 < intervals.size <= most_pieces
 
   for at, interval in intervals {
     edit line = @lines[at]

@@ -1,6 +1,6 @@
 import random
 import ./pieces
-import ./progress { Round, first_goal }
+import ./progress { Round, Scratch, first_round_for }
 
 // Makes up what a lane finds, from the piece's place and goal alone. Errors shrink with the width,
 // and are often tied, 0 or spent.
@@ -38,6 +38,7 @@ fn intervals_of(problem: Problem<u64>) -> List<Interval> {
 }
 
 fn run_alone(problem: Problem<u64>, take progress: Progress, take next: Round?) -> Integral {
+  var scratch = Scratch {}
   while next is some(round) {
     for at, piece in copy progress.pieces {
       if piece.is_waiting() {
@@ -47,7 +48,7 @@ fn run_alone(problem: Problem<u64>, take progress: Progress, take next: Round?) 
       }
     }
 
-    next = progress.next_round()
+    next = progress.next_round(edit scratch)
   }
 
   progress.finish(problem.is_reversed())
@@ -62,7 +63,8 @@ fn run_in_sheet(problems: [Problem<u64>]) -> List<Integral> {
       if problems.get(started) is some(problem) {
         intervals = intervals_of(problem)
         sheet.admit(lane, started, problem, intervals)
-        goal = first_goal(problem.tolerance, intervals.size).absolute
+        round = first_round_for(intervals.size, problem.tolerance, problem.budget)
+        goal = round?.goal.absolute else panic("the budgets are large enough")
         for at, each in intervals {
           sheet.record(lane, at, made_up(problem.parameters, each.from, each.to, goal))
         }
@@ -85,7 +87,8 @@ fn run_in_sheet(problems: [Problem<u64>]) -> List<Integral> {
     each_lane(plan.over, lane => { integrals[sheet.problem[lane]] = sheet.finish(lane) })
     each_lane(plan.outgrown, lane => {
       var progress = sheet.hand_over(lane)
-      next = progress.next_round()
+      var lists = Scratch {}
+      next = progress.next_round(edit lists)
       integrals[sheet.problem[lane]] = run_alone(problems[sheet.problem[lane]], progress, next)
     })
   }
