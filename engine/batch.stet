@@ -103,7 +103,8 @@ fn Batch.plan(edit self, at: Size, edit integrals: [Integral]) -> Bool {
   each_lane(plan.over, lane => { integrals[sheet.problem[lane]] = sheet.finish(lane) })
   each_lane(plan.outgrown, lane => {
     (problem, is_reversed) = (@sheets[at].problem[lane], @sheets[at].is_reversed(lane))
-    var progress = @sheets[at].hand_over(lane)
+    list = if @vacant_solos.last() is some(solo) { @solos[solo].progress.take_list() } else { [] }
+    var progress = @sheets[at].hand_over(lane, list)
     round = progress.next_round(edit @scratch)
     @add_solo(Solo { problem, is_reversed, progress }, round, edit integrals)
   })

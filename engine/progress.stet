@@ -165,6 +165,9 @@ fn split_threshold(totals: Totals, allowed: F64, piece_count: Size) -> F64? {
   min(worst, max(room / F64(totals.open_count), worst / split_range))
 }
 
+// Gives up the list of a problem that has been answered, so that another can have its room.
+internal fn Progress.take_list(edit self) -> List<Draft> { @pieces.take() }
+
 // Gives the answer, once no round is left.
 internal fn Progress.finish(self, is_reversed: Bool = false) -> Integral {
   require @waiting == 0

@@ -112,8 +112,10 @@ internal inline fn Sheet.finish(edit self, lane: Lane) -> Integral {
 }
 
 // Hands over a problem that has outgrown the sheet, between two rounds, and vacates its lane.
-internal fn Sheet.hand_over(edit self, lane: Lane) -> Progress {
-  drafts = List.filled_by(@size[lane], at => {
+// `drafts` is a list to use again.
+internal fn Sheet.hand_over(edit self, lane: Lane, take drafts: List<Draft> = []) -> Progress {
+  drafts.clear()
+  for at in 0..@size[lane] {
     line = @lines[at]
     var draft =
       Draft.new(interval_of(line.from[lane], @lines[at + 1].from[lane], line.layout[lane]))
@@ -124,8 +126,8 @@ internal fn Sheet.hand_over(edit self, lane: Lane) -> Progress {
       is_spent: ((@spent[lane] >> at) & 1) == 1,
     })
 
-    draft
-  })
+    drafts.push(draft)
+  }
 
   @vacate(lane)
   Progress.resume(drafts, @tolerance(lane), @budget[lane])
