@@ -46,7 +46,6 @@ pub simd fn refine<P: Plain, E>(
   var parameters = [parameters_of(0); lanes]
   for k in 1..lanes { parameters[k] = parameters_of(k) }
 
-  // A node is sampled at `origin + span * position`.
   var origin = [0.0; lanes], span = [0.0; lanes]
   for k in 0..lanes {
     start = bundle.jobs.start[k]
@@ -70,11 +69,13 @@ pub simd fn refine<P: Plain, E>(
   // A new piece samples its first nodes, and then those of its first halving.
   var is_new = level is :coarse
   loop {
-    for node in if is_new { shape.first_nodes() } else { shape.added_nodes(level) } {
-      var x = [0.0; lanes]
-      for k in 0..lanes { x[k] = origin[k] + span[k] * node.position }
-
+    nodes = if is_new { shape.first_nodes() } else { shape.added_nodes(level) }
+    var x = points_at(nodes[0].position, origin, span)
+    for at, node in nodes {
       y = f(Block { x, parameters, used })
+
+      // With the next points ready, the processor can start on them before these sums are done.
+      x = points_at(nodes[min(at + 1, nodes.size - 1)].position, origin, span)
       for i in 0..level_count {
         for k in 0..lanes { area[i][k] += node.area[i] * y[k] }
       }
@@ -127,6 +128,12 @@ pub simd fn refine<P: Plain, E>(
   }
 
   judge(edit bundle, span, unresolved, edit found)
+}
+
+inline fn points_at(position: F64, origin: Row, span: Row) -> Row {
+  var x = [0.0; lanes]
+  for k in 0..lanes { x[k] = origin[k] + span[k] * position }
+  x
 }
 
 // Estimates each lane's error, and decides whether it should go on to the next level.
