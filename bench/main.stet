@@ -33,6 +33,14 @@ fn main() {
   compare("hidden jump", ts, 1.0, (t, x) => if x < t { x } else { 2.0 })
   compare("Fermi-Dirac", ts, infinity, (t, x) => x.sqrt() / ((x - 50.0 * t).exp() + 1.0))
   compare("gamma", ts, infinity, (t, x) => ((9.0 * t - 0.7) * x.ln() - x).exp())
+
+  // These run out of budget, so a few are enough.
+  compare(
+    "wild wave",
+    ts.first_items(count.ceil_div(200)),
+    1.0,
+    (t, x) => (1e6 * (x + t * x)).cos(),
+  )
 }
 
 fn compare(workload: Str, ts: [F64], to: F64, curve: pure fn(F64, F64) -> F64) {

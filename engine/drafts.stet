@@ -49,7 +49,6 @@ internal fn Draft.interval(self) -> Interval {
   Interval { from: @from, to: @to, shape: @shape, is_flipped: @is_flipped }
 }
 
-internal fn Draft.is_waiting(self) -> Bool { @state is :waiting }
 internal fn Draft.is_open(self) -> Bool { @state is :open }
 
 internal fn Draft.record(edit self, found: Measurement) {

@@ -16,7 +16,7 @@ test "halves share the effort that went into their piece, and wait to be measure
   var pieces: List<Draft> = [measured(0.0, 1.0, rough)]
   expect places_after_split(edit pieces, [0]) == [0, 1]
   expect pieces.map(p => (p.from, p.to, p.evaluations)) == [(0.0, 0.5, 16), (0.5, 1.0, 17)]
-  expect pieces.all(piece => piece.is_waiting() and piece.area.is_nan())
+  expect pieces.all(piece => piece.state is :waiting and piece.area.is_nan())
 }
 
 test "a piece that's too narrow to split keeps its area and its error" {

@@ -53,6 +53,8 @@ inline fn Interval.has_room(self) -> Bool {
 
 // Splits an interval at its middle sample point, so that splits close in quickly on a singular end
 // or on infinity. Returns none if the halves would have no room for their points.
+//
+// halving.stet does the same in each lane, and has to be changed with this.
 pub inline fn Interval.halves(self) -> (Interval, Interval)? {
   claim if result is some((low, high)) {
     low.from == @from and low.to == high.from and high.to == @to

@@ -18,9 +18,7 @@ fn measured(errors: [F64], budget_left: Size = 10_000, spent: [Int] = []) -> Pro
   progress
 }
 
-fn Progress.waiting_starts(self) -> List<F64> {
-  @pieces.filter(piece => piece.is_waiting()).map(piece => piece.from)
-}
+fn Progress.waiting_starts(self) -> List<F64> { @measuring.map(at => @pieces[at].from) }
 
 fn Progress.plan(edit self) -> Round? {
   var scratch = Scratch {}

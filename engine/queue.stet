@@ -70,7 +70,7 @@ internal inline fn Queue.add(
 
 // Adds the chosen lanes' intervals, which haven't been sampled yet. `jobs` has all but their ends.
 internal simd fn Queue.add_lanes(edit self, edit jobs: Jobs, intervals: Intervals, chosen: Lanes) {
-  hint.no_inline()
+  hint.no_inline()  // Inside the planner, it would make both spill their registers.
   for k in 0..lanes {
     (from, to) = (intervals.from[k], intervals.to[k])
     jobs.start[k] = if is_flipped(intervals.layout[k]) { to } else { from }

@@ -40,12 +40,11 @@ fn intervals_of(problem: Problem<u64>) -> List<Interval> {
 fn run_alone(problem: Problem<u64>, take progress: Progress, take next: Round?) -> Integral {
   var scratch = Scratch {}
   while next is some(round) {
-    for at, piece in copy progress.pieces {
-      if piece.is_waiting() {
-        found = made_up(problem.parameters, piece.from, piece.to, round.goal.absolute)
-        points = min(found.points, round.most.most_points)
-        _ = progress.record(at, Measurement { ..found, points })
-      }
+    for at in copy progress.measuring {
+      piece = progress.pieces[at]
+      found = made_up(problem.parameters, piece.from, piece.to, round.goal.absolute)
+      points = min(found.points, round.most.most_points)
+      _ = progress.record(at, Measurement { ..found, points })
     }
 
     next = progress.next_round(edit scratch)
