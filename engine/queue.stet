@@ -3,7 +3,6 @@
 // Pieces can share a bundle if they need the same nodes next. So there's one bundle being filled
 // for each shape and level, and it joins the queue when its last lane is taken.
 
-import hint
 import ./blocks { lanes }
 import ./bundles { Bundle, Jobs }
 import ./halving { Intervals, has_shape, is_flipped }
@@ -32,14 +31,12 @@ inline fn Queue.open_bundle(edit self, shape: Shape, level: Level) -> edit Bundl
 }
 
 fn Queue.start_bundle(edit self, shape: Shape, level: Level) {
-  hint.no_inline()
   var bundle = @spare.pop() else Box.of(Bundle {})
   (bundle.shape, bundle.level, bundle.used) = (shape, level, 0)
   @filling[place_of(shape, level)] = bundle
 }
 
 fn Queue.close_bundle(edit self, shape: Shape, level: Level) {
-  hint.no_inline()
   if @filling[place_of(shape, level)].take() is some(bundle) { @full.push(bundle) }
 }
 
@@ -70,7 +67,6 @@ internal inline fn Queue.add(
 
 // Adds the chosen lanes' intervals, which haven't been sampled yet. `jobs` has all but their ends.
 internal simd fn Queue.add_lanes(edit self, edit jobs: Jobs, intervals: Intervals, chosen: Lanes) {
-  hint.no_inline()  // Inside the planner, it would make both spill their registers.
   for k in 0..lanes {
     (from, to) = (intervals.from[k], intervals.to[k])
     jobs.start[k] = if is_flipped(intervals.layout[k]) { to } else { from }
