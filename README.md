@@ -77,36 +77,56 @@ Each lane samples its own piece by Fejér's second rule, and halves the step bet
 16 steps to 32 and 64, keeping the old samples. After each halving, the pieces that aren't finished
 are packed into full blocks with those of other problems. While a problem's errors add up to too
 much, its worst pieces are split, and the halves go back on the shared queue. Near a limit, a break
-point or infinity, the points are crowded to weaken any singularity. In engine/, batch.stet is the
-main loop, kernel.stet is the vector code, and progress.stet decides what to split.
+point or infinity, the points are crowded to weaken any singularity.
+
+In engine/, batch.stet is the main loop, kernel.stet samples the curves, and queue.stet packs the
+lanes. sheets.stet decides what to split for 16 problems at once, one in each lane. A problem that
+needs more than 63 pieces, nears its budget or can't reach its tolerance moves to progress.stet,
+which makes the same decisions for one problem at a time.
+
+## Speed and memory
 
 `stet build bench/main.stet -o tmp/bench && tmp/bench` times 10,000 problems at a relative tolerance
 of 1e-10. These are nanoseconds for each evaluation, including the curve's own arithmetic, on a
-2 GHz Xeon with AVX-512. With only AVX2, a batch takes 1.2 to 1.6 times as long.
+2 GHz Xeon with AVX-512. With only AVX2, a batch takes 1.4 to 2.2 times as long.
 
 | Curve | Evaluations a problem | Plain run | Batch | Four cores |
 |-|-:|-:|-:|-:|
-| smooth | 31 | 20.9 | 5.5 | 2.5 |
-| narrow peak | 1063 | 15.0 | 3.0 | 0.8 |
-| hidden jump | 1652 | 16.9 | 4.6 | 1.3 |
-| Fermi-Dirac | 332 | 21.4 | 4.8 | 1.4 |
-| gamma | 222 | 35.4 | 7.1 | 2.0 |
+| smooth | 31 | 18.5 | 3.9 | 1.6 |
+| narrow peak | 1063 | 13.7 | 1.7 | 0.5 |
+| hidden jump | 1652 | 16.7 | 1.8 | 0.4 |
+| Fermi-Dirac | 332 | 19.6 | 3.6 | 1.1 |
+| gamma | 222 | 33.4 | 5.9 | 1.6 |
+| wild wave, 50 problems | 99986 | 29.7 | 4.7 | 4.7 |
+
+A batch of up to 256 problems stays on one core.
+
+`stet build bench/sweeps/main.stet -o tmp/sweeps && tmp/sweeps one 50000 5` runs sweeps of 13
+families of curves at five tolerances. That takes 5.1 s, or 1.5 s on four cores with `all` for `one`.
+
+About two thirds of that time goes to sampling the curves, so the formula matters most:
+- Arithmetic on the parameters alone is usually done once for many points, but a call such as
+  `ln_gamma` is made for every point. Work out such a constant beforehand, and make it a parameter.
+- A formula that chooses among several curves computes them all in every lane, so give each family a
+  batch of its own.
+
+Nearly all the memory is the answers, which take 56 bytes for each problem and 40 for each piece.
 
 ## What's proved, and what's tested
 
-Proved, for any problems, of a call of `integrate` that returns:
-- Each problem's pieces run from its lower limit to its upper one, and each starts exactly where the
-  one before it ends.
-- Its area and its error are the sums of its pieces', and it's marked converged exactly when both
-  are finite and the error meets its own tolerance.
-
-Those proofs are checked for F64 parameters, with the curves in proved.stet, demo/ and bench/.
+Proved:
+- The function that makes each answer gives it the sums of its pieces as its area and its error, and
+  marks it converged exactly when both are finite and the error meets the tolerance that it's given.
+- The intervals that a problem starts with run from its lower limit to its upper one, and each starts
+  exactly where the one before it ends. That's checked for F64 parameters.
 
 Checked at run time, with a panic if it's ever false:
-- Every piece has a width of more than 0, which with the first proof rules out any overlap.
-- The evaluations that a problem is charged never pass its budget.
+- Every piece of an answer has a width of more than 0.
+- No answer is charged more evaluations than its budget.
 
 Only tested:
+- Each problem gets an answer, which is judged by its own tolerance.
+- After any splits, its pieces still cover its range with no gap or overlap.
 - The count of evaluations is the number of points that the function was given, spare lanes aside.
 - Counts, areas, errors and pieces are those of a plain run (tests/plain.stet), bit for bit, whatever
   else is in the batch. The built benchmark checks counts and areas on real vector instructions.
