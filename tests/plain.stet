@@ -26,6 +26,7 @@ pub data Part {
   kind: Kind,
   area: F64 = F64.nan(),
   error: F64 = F64.infinity(),
+  evaluations: Int = 0,
   is_measured: Bool = false,
   is_spent: Bool = false,
 }
@@ -165,7 +166,11 @@ fn halves(part: Part) -> List<Part>? {
 
   middle = x_at(part, 0.5)
   if not part.from < middle < part.to { return none }
-  [try with_room(part.from, middle, low), try with_room(middle, part.to, high)]
+  share = part.evaluations / 2
+  [
+    Part { ..try with_room(part.from, middle, low), evaluations: share },
+    Part { ..try with_room(middle, part.to, high), evaluations: part.evaluations - share },
+  ]
 }
 
 // A part of this kind, or of a less crowded one if its points wouldn't be clear of its ends.
@@ -295,5 +300,6 @@ fn measure(edit part: Part, goal: Goal, most_steps: Int, f: fn(F64) -> F64) -> I
   }
 
   part.is_measured = true
+  part.evaluations += points
   points
 }

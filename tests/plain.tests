@@ -1,5 +1,5 @@
 import quadrature { Integral, Problem, Tolerance }
-import ./cases { Case, Curve, height, random_batch }
+import ./cases { Case, Curve, height, odd_batch, random_batch }
 
 fn plain_run(problem: Problem<Curve>) -> Answer {
   request = Request {
@@ -27,6 +27,7 @@ fn expect_agreement(problems: [Problem<Curve>]) {
     expect integral.pieces.map(p => (p.from, p.to)) == plain.parts.map(p => (p.from, p.to))
     for k, piece in integral.pieces {
       expect is_same(piece.area, plain.parts[k].area) and is_same(piece.error, plain.parts[k].error)
+      expect piece.evaluations == plain.parts[k].evaluations
     }
   }
 }
@@ -37,6 +38,10 @@ test "a small batch agrees with plain runs" (cases: List<Case>) {
 
 test "a batch that fills its blocks agrees with plain runs" (seed: u64) {
   expect_agreement(random_batch(seed, 60))
+}
+
+test "a batch of odd problems agrees with plain runs" (seed: u64) {
+  expect_agreement(odd_batch(seed, 30))
 }
 
 test "a large batch, with every kind of ending, agrees with plain runs" {

@@ -1,7 +1,7 @@
 // The rules in NOTES.md, checked from outside by watching the calls of the block function.
 
 import quadrature { Integral, Problem, Tolerance, integrate, lanes }
-import ./cases { Case, Curve, Family, height, random_batch }
+import ./cases { Case, Curve, Family, height, odd_batch, random_batch }
 
 data Numbered { index: Size, curve: Curve }
 
@@ -105,6 +105,10 @@ test "the rules hold in a small batch" (cases: List<Case>) {
 
 test "the rules hold in a batch that fills its blocks" (seed: u64) {
   expect_promises(random_batch(seed, 60))
+}
+
+test "the rules hold in a batch of odd problems" (seed: u64) {
+  expect_promises(odd_batch(seed, 30))
 }
 
 test "the rules hold for every small budget" {

@@ -82,3 +82,62 @@ pub fn random_batch(seed: u64, size: Size) -> List<Problem<Curve>> {
     }.problem(),
   )
 }
+
+// A batch that seeks out the corners: limits of any size, cuts that are a few floats apart, dozens
+// of break points, and budgets that run out at any stage. None of its problems is invalid.
+pub fn odd_batch(seed: u64, size: Size) -> List<Problem<Curve>> {
+  var rng = random.new(seed)
+  List.filled_by(size, _ => odd_problem(edit rng))
+}
+
+fn odd_problem(edit rng: random.Rng) -> Problem<Curve> {
+  var cuts: List<F64> = [odd_place(edit rng)]
+  for _ in 0..=rng.below([1, 1, 4, 40][rng.below(4)]) {
+    other = cuts[rng.below(cuts.size)]
+    cuts.push(if rng.below(3) == 0 { close_to(other, edit rng) } else { odd_place(edit rng) })
+  }
+
+  // A tail can't start beyond 1e300.
+  if cuts[..2].any(x => not x.is_finite()) {
+    for edit x in cuts {
+      if x.is_finite() { x = x.clamp(-1e300, 1e300) }
+    }
+  }
+
+  // The curve's trouble is at a cut, or somewhere in the middle.
+  at = if rng.below(2) == 0 {
+    cuts[rng.below(cuts.size)]
+  } else {
+    cuts[0].clamp(-9.0, 9.0) * 0.7 + cuts[1].clamp(-9.0, 9.0) * 0.3
+  }
+
+  Problem {
+    parameters: Curve { family: Family.all[rng.below(Family.all.size)], at },
+    from: cuts[0],
+    to: cuts[1],
+    breaks: copy cuts[2..],
+    tolerance: Tolerance {
+      absolute: bounds[rng.below(bounds.size)],
+      relative: bounds[rng.below(bounds.size)],
+    },
+    budget: rng.below([100, 600, 3000, 3000, 9000, 9000, 30_000][rng.below(7)]),
+  }
+}
+
+fn odd_place(edit rng: random.Rng) -> F64 {
+  sign = if rng.below(2) == 0 { 1.0 } else { -1.0 }
+  match rng.below(6) {
+    0 | 1 => places[rng.below(places.size)]
+    2 | 3 => sign * 10.0 * rng.float()
+    4 => sign * [0.0, 5e-324, 1e-300, 2.0, 1e300, F64.max_value()][rng.below(6)]
+    else => sign * F64.from_bits(u64(rng.below(0x7ff0_0000_0000_0000)))
+  }
+}
+
+// The distances cover those at which each shape's points run out of room.
+fn close_to(x: F64, edit rng: random.Rng) -> F64 {
+  floats = u64(rng.below(1 << [2, 10, 12, 14, 18, 24, 28, 46][rng.below(8)]))
+  bits = x.abs().bits()
+  moved = if rng.below(2) == 0 and bits >= floats { bits - floats } else { bits + floats }
+  F64.from_bits(min(moved, F64.max_value().bits())).copysign(x)
+}
