@@ -37,6 +37,16 @@ internal spec fn drafts_cover(pieces: [Draft], low: F64, high: F64) -> Bool {
     and every i in 1..pieces.size { pieces[i - 1].to == pieces[i].from }
 }
 
+// If `before` covers a range, then `after` covers the same one.
+internal spec fn keeps_cover(before: [Draft], after: [Draft]) -> Bool {
+  if before.size == 0 { return after.size == 0 }
+  low = before[0].from
+  high = before[before.size - 1].to
+  after.size > 0 and (not drafts_cover(before, low, high) or drafts_cover(after, low, high))
+}
+
+internal spec fn charged_to(pieces: [Draft]) -> Int { pieces.sum(piece => piece.evaluations) }
+
 // What a lane found out about a piece.
 internal data Measurement { area: F64, error: F64, points: Size, is_spent: Bool }
 
@@ -67,12 +77,21 @@ internal fn split_chosen(
   edit places: List<Size>,
   edit splits: List<Split>,
 ) {
-  tested claim every low: F64, high: F64 {
-    if drafts_cover(old pieces, low, high) { drafts_cover(pieces, low, high) }
-  }
+  proved require every i in 1..places.size { places[i - 1] < places[i] }
+
+  claim keeps_cover(old pieces, pieces) and charged_to(pieces) == charged_to(old pieces)
+  claim places.size <= 2 * old places.size and every at in places { at < pieces.size }
 
   splits.clear()
-  for at in places {
+  for done, at in places {
+    invariant pieces.size == old pieces.size and charged_to(pieces) == charged_to(old pieces)
+    invariant every i, piece in pieces {
+      piece.from == (old pieces)[i].from and piece.to == (old pieces)[i].to
+    }
+
+    invariant splits.size <= done and are_splits_of(splits, old pieces)
+    invariant every split in splits { done > 0 and split.at <= places[done - 1] }
+
     if pieces[at].interval().halves() is some((low, high)) {
       splits.push(Split { at, low, high })
     } else {
@@ -80,19 +99,66 @@ internal fn split_chosen(
     }
   }
 
-  // Working back from the end, each piece is moved only once.
+  insert_halves(edit pieces, splits, edit places)
+}
+
+// Working back from the end, each piece is moved only once.
+inline fn insert_halves(edit pieces: List<Draft>, splits: [Split], edit places: List<Size>) {
+  proved require are_splits_of(splits, pieces)
+
+  claim keeps_cover(old pieces, pieces) and charged_to(pieces) == charged_to(old pieces)
+  claim places.size == 2 * splits.size and every at in places { at < pieces.size }
+
   var end = pieces.size
   places.clear()
   places.grow_by(2 * splits.size, 0)
   if splits.size > 0 { pieces.grow_by(splits.size, pieces[0]) }
   for earlier, split in reverse splits {
+    invariant pieces.size == old pieces.size + splits.size
+    invariant end == if earlier < splits.size { splits[earlier].at } else { old pieces.size }
+    invariant places.size == 2 * splits.size and every at in places { at < pieces.size }
+    invariant identical(pieces[..end], (old pieces)[..end])
+    invariant keeps_cover((old pieces)[end..], pieces[end + earlier..])
+    invariant charged_to(pieces[end + earlier..]) == charged_to((old pieces)[end..])
+
+    spec moved = pieces[end + earlier + 1..]
+    spec kept = (old pieces)[split.at + 1..end]
     evaluations = pieces[split.at].evaluations
     to = split.at + earlier
     pieces.copy_items(split.at + 1, to + 2, end - split.at - 1)
     pieces[to] = Draft.new(split.low, evaluations / 2)
     pieces[to + 1] = Draft.new(split.high, evaluations - evaluations / 2)
     (places[2 * earlier], places[2 * earlier + 1]) = (to, to + 1)
+
+    spec whole = (old pieces)[split.at..split.at + 1]
+    spec halves = pieces[to..to + 2]
+    prove identical(pieces[to..], halves + (kept + moved))
+    prove identical((old pieces)[split.at..], whole + (kept + (old pieces)[end..]))
+    proof covers_join(kept, kept, (old pieces)[end..], moved)
+    proof covers_join(whole, halves, kept + (old pieces)[end..], kept + moved)
     end = split.at
+  }
+
+  prove identical(pieces, (old pieces)[..end] + pieces[end..])
+  prove identical(old pieces, (old pieces)[..end] + (old pieces)[end..])
+  proof covers_join((old pieces)[..end], (old pieces)[..end], (old pieces)[end..], pieces[end..])
+}
+
+proof fn covers_join(a: [Draft], new_a: [Draft], b: [Draft], new_b: [Draft]) {
+  require keeps_cover(a, new_a), keeps_cover(b, new_b)
+
+  claim keeps_cover(a + b, new_a + new_b)
+  claim charged_to(a + b) == charged_to(a) + charged_to(b)
+  claim charged_to(new_a + new_b) == charged_to(new_a) + charged_to(new_b)
+}
+
+spec fn are_splits_of(splits: [Split], pieces: [Draft]) -> Bool {
+  every i, split in splits {
+    split.at < pieces.size
+      and (i == 0 or splits[i - 1].at < split.at)
+      and split.low.from == pieces[split.at].from
+      and split.low.to == split.high.from
+      and split.high.to == pieces[split.at].to
   }
 }
 

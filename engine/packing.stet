@@ -18,6 +18,19 @@ pub inline fn first_lanes(count: Size) -> Lanes {
   u16((1 << count) - 1)
 }
 
+// Removes the lowest lane from a set, and returns it.
+pub inline fn take_first(edit set: Lanes) -> Lane {
+  require set != 0
+
+  claim result == (old set).trailing_zeros() and result < set.trailing_zeros()
+  claim has_lane(old set, result)
+  claim every k in 0..lanes { has_lane(set, k) == (has_lane(old set, k) and k != result) }
+
+  lane = set.trailing_zeros()
+  set &= set - 1
+  lane
+}
+
 pub inline fn each_lane(set: Lanes, f: fn(Lane)) {
   var left = set
   while left != 0 {

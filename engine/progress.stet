@@ -4,7 +4,9 @@
 // been measured, so the plan doesn't depend on what else is in the batch.
 
 import ./blocks { Row }
-import ./drafts { Draft, Measurement, Split, Totals, drafts_cover, split_chosen }
+import ./drafts {
+  Draft, Measurement, Split, Totals, charged_to, drafts_cover, keeps_cover, split_chosen,
+}
 import ./intervals { Interval }
 import ./pieces { Integral, covers }
 import ./problems { Tolerance }
@@ -34,16 +36,14 @@ internal type Progress {
   is_out_of_budget: Bool = false,
 }
 
-// A later state of the same problem has the same tolerance, and covers the same range.
-internal spec fn Progress.follows(self, earlier: Progress) -> Bool {
-  identical(@tolerance, earlier.tolerance) and keeps_cover(earlier.pieces, @pieces)
-}
+internal spec fn Progress.charged(self) -> Int { charged_to(@pieces) }
+internal spec fn Progress.budget(self) -> Int { @charged() + @budget_left }
 
-spec fn keeps_cover(before: [Draft], after: [Draft]) -> Bool {
-  if before.size == 0 { return after.size == 0 }
-  low = before[0].from
-  high = before[before.size - 1].to
-  not drafts_cover(before, low, high) or drafts_cover(after, low, high)
+// A later state of the same problem has the same tolerance and budget, and covers the same range.
+internal spec fn Progress.follows(self, earlier: Progress) -> Bool {
+  identical(@tolerance, earlier.tolerance)
+    and @budget() == earlier.budget()
+    and keeps_cover(earlier.pieces, @pieces)
 }
 
 internal fn Progress.new(intervals: [Interval], tolerance: Tolerance, budget: Size) -> Progress {
@@ -105,10 +105,12 @@ internal data Scratch { open_errors: List<Row> = [], splits: List<Split> = [] }
 internal fn Progress.next_round(edit self, edit scratch: Scratch) -> Round? {
   require @waiting == 0
 
-  tested claim @follows(old self)
+  claim @follows(old self) and @charged() == (old self).charged()
 
   // If all the pieces that were chosen prove too narrow, they're now spent, and others are chosen.
   loop {
+    invariant @follows(old self) and @charged() == (old self).charged()
+
     totals = Totals.of(@pieces, edit scratch.open_errors)
     allowed = @tolerance.allowed(totals.area)
     threshold = try split_threshold(totals, allowed, @pieces.size)

@@ -1,7 +1,7 @@
 // Picks the largest few of many errors, without sorting them.
 
 import ./blocks { Row, lanes }
-import ./packing { each_lane, lanes_where }
+import ./packing { lanes_where, take_first }
 
 // Fills the places in a row of errors that must never be picked.
 pub const no_error = -1.0
@@ -18,11 +18,23 @@ pub simd fn pick_largest(
 ) {
   require limit > 0
 
+  claim places.size <= limit
+  claim every i in 1..places.size { places[i - 1] < places[i] }
+
   is_short = count_reaching(errors, least) > limit
   bar = if is_short { bar_for(errors, least, most, limit) } else { least }
   places.clear()
   for at, row in errors {
-    each_lane(lanes_where(k => row[k] >= bar), k => places.push(at * lanes + k))
+    invariant every i in 1..places.size { places[i - 1] < places[i] }
+    invariant every place in places { place < at * lanes }
+
+    var left = lanes_where(k => row[k] >= bar)
+    while left != 0 {
+      invariant every i in 1..places.size { places[i - 1] < places[i] }
+      invariant every place in places { place < at * lanes + left.trailing_zeros() }
+
+      places.push(at * lanes + take_first(edit left))
+    }
   }
 
   places.truncate(limit)
