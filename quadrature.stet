@@ -50,15 +50,8 @@ pub fn integrate<P: Plain, E>(
   problems: [Problem<P>],
   f: fn(Block<P>) -> Row fails E,
 ) -> List<Integral> fails InvalidProblem | E {
-  tested claim if succeeds {
-    result.size == problems.size and every i, problem in problems {
-      result[i].is_judged_by(problem.tolerance)
-        and pieces.covers(
-          result[i].pieces,
-          min(problem.from, problem.to),
-          max(problem.from, problem.to),
-        )
-    }
+  claim if succeeds {
+    result.size == problems.size and every i, problem in problems { is_answer(result[i], problem) }
   }
 
   requests.check_all(problems)
@@ -72,6 +65,11 @@ pub fn integrate_in_parallel<P: Plain, E>(
   problems: [Problem<P>],
   f: pure fn(Block<P>) -> Row fails E,
 ) -> List<Integral> fails InvalidProblem | E {
+  // The prover can't follow a parallel loop whose passes may fail, so its proof stops at a share.
+  tested claim if succeeds {
+    result.size == problems.size and every i, problem in problems { is_answer(result[i], problem) }
+  }
+
   var integrals = parallel.filled_by(problems.size, index => {
     requests.check(problems[index], index)
     pieces.unanswered()
@@ -81,8 +79,33 @@ pub fn integrate_in_parallel<P: Plain, E>(
   // But the other cores wait for the last one, so they shouldn't be large either.
   share_size = problems.size.ceil_div(16).clamp(16 * lanes, 32 * lanes)
   integrals.parallel_chunks(share_size, (start, edit share) => {
-    batch.run(problems[start..start + share.size], edit share, f)
+    answer_share(problems, start, edit share, f)
   })
 
   integrals
+}
+
+// Answers the problems from `start` on, one for each place in the share.
+inline fn answer_share<P: Plain, E>(
+  problems: [Problem<P>],
+  start: Size,
+  edit share: [Integral],
+  f: fn(Block<P>) -> Row fails E,
+) fails E {
+  require start + share.size <= problems.size
+  proved require every problem in problems { not problem.has_nan() }
+
+  claim if succeeds {
+    every i, integral in share { is_answer(integral, problems[start + i]) }
+  }
+
+  batch.run(problems[start..start + share.size], edit share, f)
+}
+
+// The pieces cover the problem's range, the answer is marked converged exactly when it meets that
+// problem's tolerance, and its count is within the budget.
+spec fn is_answer<P: Plain>(integral: Integral, problem: Problem<P>) -> Bool {
+  pieces.covers(integral.pieces, min(problem.from, problem.to), max(problem.from, problem.to))
+    and integral.is_judged_by(problem.tolerance)
+    and integral.evaluations <= problem.budget
 }

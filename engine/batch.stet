@@ -1,15 +1,18 @@
 // Runs a batch: starts problems, gives bundles to the kernel, and passes on what the lanes find.
 
+part soundness
+
 import ./blocks { Block, Row, lanes }
 import ./bundles { Bundle }
+import ./drafts { Draft, Measurement, drafts_cover }
 import ./intervals { Interval }
 import ./kernel { Findings, refine }
-import ./packing { Lane, each_lane, first_lanes, lanes_where }
+import ./packing { Lane, each_lane, first_lanes, has_lane, lanes_where, take_first }
 import ./pieces { Integral }
-import ./problems { Problem }
+import ./problems { Problem, Terms }
 import ./progress { Progress, Round, Scratch, first_round_for }
 import ./queue { Queue }
-import ./sheets { Sheet, Splits, most_pieces }
+import ./sheets { Sheet, Splits, Tenant, most_pieces }
 
 // A round costs a sheet as much as its largest problem needs, so problems are started in groups,
 // which grow at much the same pace.
@@ -22,19 +25,30 @@ pub fn run<P: Plain, E>(
   f: fn(Block<P>) -> Row fails E,
 ) fails E {
   require integrals.size == problems.size
+  proved require every problem in problems { not problem.has_nan() }
 
-  var batch = Batch { queue: Queue.new() }, found = Findings {}
+  claim if succeeds {
+    every i, problem in problems { integrals[i].answers(problem.terms()) }
+  }
+
+  var batch = Batch { queue: Queue.new(), terms: proof_only(problems.map(each => each.terms())) }
+  var found = Findings {}
   while batch.next_bundle(problems, edit integrals) is some(next) {
+    invariant batch.is_for(problems) and batch.is_sound(integrals)
+
     var bundle = next
     owners = bundle.jobs.problem
     refine(edit bundle, lane => problems[owners[lane]].parameters, f, edit found)
     batch.report(bundle, found, edit integrals)
     batch.queue.put_back(bundle, found.unfinished)
   }
+
+  // A problem would still be waiting here if the queue had lost one of its pieces.
+  if batch.started < problems.size or not batch.is_empty() { panic("a problem got no answer") }
 }
 
 // A problem that doesn't fit in a sheet.
-data Solo { problem: Size, is_reversed: Bool, progress: Progress }
+data Solo { problem: Size, is_reversed: Bool, progress: Progress, is_answered: Bool = false }
 
 // A job's seat is a lane of a sheet, counting through all of them, or from here on it's a solo.
 const first_solo_seat: u32 = 1 << 31
@@ -47,32 +61,60 @@ type Batch {
   solos: List<Solo> = [],
   vacant_solos: List<Size> = [],
 
+  // What each problem asks for, and where each that has been started was last put.
+  terms: ProofOnly<List<Terms>>,
+  homes: ProofOnly<List<Home>> = proof_only([]),
+
   // These are scratch space.
   intervals: List<Interval> = [],
   splits: List<Splits> = [],
   scratch: Scratch = Scratch {},
 }
 
+fn Batch.is_empty(self) -> Bool {
+  claim if result {
+    every home: Home {
+      not any p: Int { lives_at(@sheets, @solos, home, p) }
+    }
+  }
+
+  @sheets.all(sheet => sheet.vacant == 0xffff) and @solos.all(solo => solo.is_answered)
+}
+
 // Gives the sheets turns until a bundle is full. Problems are started only as they're needed for
-// that, so the work stays in the cache. Returns none when every problem has been answered.
+// that, so the work stays in the cache. Returns none when there is no work left.
 fn Batch.next_bundle<P: Plain>(
   edit self,
   problems: [Problem<P>],
   edit integrals: [Integral],
 ) -> Box<Bundle>? {
+  proved require @is_for(problems) and @is_sound(integrals)
+
+  claim identical(@terms, old @terms) and @is_sound(integrals)
+
   var idle_turns = 0
   while not @queue.has_full() {
+    invariant identical(@terms, old @terms) and @is_sound(integrals)
+
     if idle_turns < @sheets.size {
       idle_turns = if @take_turn(problems, edit integrals) { 0 } else { idle_turns + 1 }
     } else if @started < problems.size {
-      @sheets.push(Sheet.new())
-      @turn = @sheets.size - 1
+      @add_sheet(integrals)
     } else {
       break
     }
   }
 
   @queue.take_next()
+}
+
+inline fn Batch.add_sheet(edit self, integrals: [Integral]) {
+  proved require @is_sound(integrals)
+
+  claim identical(@terms, old @terms) and @is_sound(integrals)
+
+  @sheets.push(Sheet.new())
+  @turn = @sheets.size - 1
 }
 
 // Plans the next sheet's rounds, and starts problems in its vacant lanes. Returns false if there
@@ -82,14 +124,21 @@ fn Batch.take_turn<P: Plain>(
   problems: [Problem<P>],
   edit integrals: [Integral],
 ) -> Bool {
+  proved require @is_for(problems) and @is_sound(integrals)
+
+  claim identical(@terms, old @terms) and @is_sound(integrals)
+
   at = @turn
   is_busy = @plan(at, edit integrals)
-  vacant = @sheets[at].vacant
+  var vacant = @sheets[at].vacant
   is_filling = vacant.count_ones() >= least_group and @started < problems.size
   if is_filling {
-    each_lane(vacant, lane => {
-      if @started < problems.size { @start(problems[@started], at, lane, edit integrals) }
-    })
+    while vacant != 0 and @started < problems.size {
+      invariant identical(@terms, old @terms) and @is_sound(integrals) and at < @sheets.size
+      invariant every k in 0..lanes { not has_lane(vacant, k) or has_lane(@sheets[at].vacant, k) }
+
+      @start(problems[@started], at, take_first(edit vacant), edit integrals)
+    }
   }
 
   @turn = if at + 1 < @sheets.size { at + 1 } else { 0 }
@@ -98,18 +147,75 @@ fn Batch.take_turn<P: Plain>(
 
 // Returns false if none of the sheet's problems was ready for another round.
 fn Batch.plan(edit self, at: Size, edit integrals: [Integral]) -> Bool {
-  edit sheet = @sheets[at]
-  plan = sheet.plan(seat_of(at, 0), edit @queue, edit @splits)
-  each_lane(plan.over, lane => { integrals[sheet.problem[lane]] = sheet.finish(lane) })
-  each_lane(plan.outgrown, lane => {
-    (problem, is_reversed) = (@sheets[at].problem[lane], @sheets[at].is_reversed(lane))
-    list = if @vacant_solos.last() is some(solo) { @solos[solo].progress.take_list() } else { [] }
-    var progress = @sheets[at].hand_over(lane, list)
-    round = progress.next_round(edit @scratch)
-    @add_solo(Solo { problem, is_reversed, progress }, round, edit integrals)
-  })
+  proved require @is_sound(integrals)
+
+  claim identical(@terms, old @terms) and @is_sound(integrals)
+
+  plan = @sheets[at].plan(seat_of(at, 0), edit @queue, edit @splits)
+  proof sheet_keeps(old self, self, at, integrals)
+  var over = plan.over, outgrown = plan.outgrown
+  while over != 0 {
+    invariant identical(@terms, old @terms) and @is_sound(integrals) and at < @sheets.size
+    invariant every k in 0..lanes {
+      Int(has_lane(over, k)) + Int(has_lane(outgrown, k)) + Int(has_lane(@sheets[at].vacant, k))
+        <= 1
+    }
+
+    @answer(at, take_first(edit over), edit integrals)
+  }
+
+  while outgrown != 0 {
+    invariant identical(@terms, old @terms) and @is_sound(integrals) and at < @sheets.size
+    invariant every k in 0..lanes {
+      not (has_lane(outgrown, k) and has_lane(@sheets[at].vacant, k))
+    }
+
+    @move_out(at, take_first(edit outgrown), edit integrals)
+  }
 
   plan.ready != 0
+}
+
+// Answers the problem in a lane.
+inline fn Batch.answer(edit self, at: Size, lane: Lane, edit integrals: [Integral]) {
+  proved require @is_sound(integrals)
+    and at < @sheets.size
+    and not has_lane(@sheets[at].vacant, lane)
+
+  claim identical(@terms, old @terms)
+    and @is_sound(integrals)
+    and @keeps_vacancies(old self, at, lane)
+
+  edit sheet = @sheets[at]
+  problem = sheet.problem[lane]
+  integrals[problem] = sheet.finish(lane)
+  prove integrals[problem].answers(@terms[problem])
+}
+
+// Makes a solo of the problem in a lane.
+inline fn Batch.move_out(edit self, at: Size, lane: Lane, edit integrals: [Integral]) {
+  proved require @is_sound(integrals)
+    and at < @sheets.size
+    and not has_lane(@sheets[at].vacant, lane)
+
+  claim identical(@terms, old @terms)
+    and @is_sound(integrals)
+    and @keeps_vacancies(old self, at, lane)
+
+  (problem, is_reversed) = (@sheets[at].problem[lane], @sheets[at].is_reversed(lane))
+  list = @spare_list(integrals)
+  var progress = @sheets[at].hand_over(lane, list)
+  round = progress.next_round(edit @scratch)
+  @add_solo(Solo { problem, is_reversed, progress }, round, edit integrals)
+}
+
+// Takes the list of a solo that has been answered, if there is one.
+inline fn Batch.spare_list(edit self, integrals: [Integral]) -> List<Draft> {
+  proved require @is_sound(integrals)
+
+  claim identical(@terms, old @terms) and identical(@sheets, old @sheets) and @is_sound(integrals)
+
+  if @vacant_solos.last() is some(solo) { @solos[solo].progress.take_list() } else { [] }
 }
 
 fn seat_of(sheet: Size, lane: Lane) -> u32 { u32(sheet * lanes + lane) }
@@ -122,8 +228,19 @@ inline fn Batch.start<P: Plain>(
   lane: Lane,
   edit integrals: [Integral],
 ) {
+  proved require @is_sound(integrals)
+    and sheet < @sheets.size
+    and has_lane(@sheets[sheet].vacant, lane)
+  proved require @started < @terms.size and identical(@terms[@started], problem.terms())
+  proved require not problem.has_nan()
+
+  claim identical(@terms, old @terms)
+    and @is_sound(integrals)
+    and @keeps_vacancies(old self, sheet, lane)
+
   index = @started
   @started += 1
+  @homes = proof_only(@homes + [Home.lane(sheet, lane)])
   problem.first_intervals(edit @intervals)
   first = first_round_for(@intervals.size, problem.tolerance, problem.budget)
   if first is some(round) and @intervals.size <= most_pieces {
@@ -138,13 +255,24 @@ inline fn Batch.start<P: Plain>(
 }
 
 fn Batch.add_solo(edit self, take solo: Solo, round: Round?, edit integrals: [Integral]) {
+  proved require @is_sound_but(integrals, solo.problem)
+  proved require not solo.is_answered and solo.is_on(@terms, @started)
+
+  claim identical(@terms, old @terms) and identical(@sheets, old @sheets) and @is_sound(integrals)
+
   at = @vacant_solos.pop() else @solos.size
+  @homes = proof_only(@homes.with_item_at(solo.problem, :solo(at)))
   if at == @solos.size { @solos.push(solo) } else { @solos[at] = solo }
   @go_on(at, round, edit integrals)
 }
 
 // Queues a solo's next round, or answers its problem if it has none.
 fn Batch.go_on(edit self, at: Size, next: Round?, edit integrals: [Integral]) {
+  require not @solos[at].is_answered
+  proved require @is_sound(integrals)
+
+  claim identical(@terms, old @terms) and identical(@sheets, old @sheets) and @is_sound(integrals)
+
   solo = @solos[at]
   if next is some(round) {
     seat = first_solo_seat + u32(at)
@@ -153,12 +281,17 @@ fn Batch.go_on(edit self, at: Size, next: Round?, edit integrals: [Integral]) {
     }
   } else {
     integrals[solo.problem] = solo.progress.finish(solo.is_reversed)
+    @solos[at].is_answered = true
     @vacant_solos.push(at)
   }
 }
 
 // Reports each piece that a bundle has finished to its problem.
 simd fn Batch.report(edit self, bundle: Bundle, found: Findings, edit integrals: [Integral]) {
+  proved require @is_sound(integrals)
+
+  claim identical(@terms, old @terms) and @is_sound(integrals)
+
   points = bundle.shape.points(bundle.level)
   jobs = bundle.jobs
   finished = first_lanes(bundle.used) & ~found.unfinished
@@ -166,15 +299,35 @@ simd fn Batch.report(edit self, bundle: Bundle, found: Findings, edit integrals:
 
   // This loop makes no calls, so it keeps everything in registers.
   each_lane(finished & in_sheets, k => {
+    invariant identical(@terms, old @terms) and @is_sound(integrals)
+
+    spec before = self
     seat = jobs.seat[k]
     @sheets[seat / lanes].record(seat % lanes, jobs.piece[k], found.measurement(k, points))
+    proof sheet_keeps(before, self, seat / lanes, integrals)
   })
 
   each_lane(finished & ~in_sheets, k => {
+    invariant identical(@terms, old @terms) and @is_sound(integrals)
+
     at = Int(jobs.seat[k] - first_solo_seat)
-    if @solos[at].progress.record(jobs.piece[k], found.measurement(k, points)) {
-      next = @solos[at].progress.next_round(edit @scratch)
-      @go_on(at, next, edit integrals)
-    }
+    @report_to_solo(at, jobs.piece[k], found.measurement(k, points), edit integrals)
   })
+}
+
+inline fn Batch.report_to_solo(
+  edit self,
+  at: Size,
+  piece: Size,
+  found: Measurement,
+  edit integrals: [Integral],
+) {
+  proved require @is_sound(integrals)
+
+  claim identical(@terms, old @terms) and @is_sound(integrals)
+
+  if @solos[at].progress.record(piece, found) {
+    next = @solos[at].progress.next_round(edit @scratch)
+    @go_on(at, next, edit integrals)
+  }
 }

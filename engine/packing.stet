@@ -12,6 +12,18 @@ pub inline fn lanes_where(is_in: fn(Lane) -> Bool) -> Lanes { masks.bitmask_x16(
 
 pub inline fn has_lane(set: Lanes, lane: Lane) -> Bool { ((set >> lane) & 1) == 1 }
 
+pub inline fn with_lane(set: Lanes, lane: Lane) -> Lanes {
+  claim every k in 0..lanes { has_lane(result, k) == (has_lane(set, k) or k == lane) }
+
+  set | (u16(1) << lane)
+}
+
+pub inline fn without_lane(set: Lanes, lane: Lane) -> Lanes {
+  claim every k in 0..lanes { has_lane(result, k) == (has_lane(set, k) and k != lane) }
+
+  set & ~(u16(1) << lane)
+}
+
 pub inline fn first_lanes(count: Size) -> Lanes {
   require count <= lanes
 

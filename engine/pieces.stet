@@ -1,6 +1,6 @@
 // The pieces of a problem's range, and the answer that they add up to.
 
-import ./problems { Tolerance }
+import ./problems { Terms, Tolerance }
 
 // A part of a problem's range. `from` is always less than `to`, even if the limits were reversed.
 pub type Piece {
@@ -60,6 +60,15 @@ pub spec fn Integral.is_judged_by(self, tolerance: Tolerance) -> Bool {
     and (@status is :converged) == (is_within and @area.is_finite() and @error.is_finite())
 }
 
+// It covers the problem's range, is judged by its tolerance, and is within its budget.
+internal spec fn Integral.answers(self, terms: Terms) -> Bool {
+  opaque
+
+  covers(@pieces, terms.low, terms.high)
+    and @is_judged_by(terms.tolerance)
+    and @evaluations <= terms.budget
+}
+
 // Where the effort went: up to `count` pieces, with the most densely sampled first.
 pub fn Integral.busiest(self, count: Size) -> List<Piece> {
   var ranked = @pieces.sorted_by(piece => (piece.to - piece.from) / F64(piece.evaluations))
@@ -86,6 +95,7 @@ internal inline fn Integral.of(
   is_out_of_budget: Bool,
 ) -> Integral {
   claim if not tolerance.absolute.is_nan() { result.is_judged_by(tolerance) }
+  claim result.evaluations == (old pieces).sum(piece => piece.evaluations)
   claim result.pieces.size == old pieces.size and every i, piece in result.pieces {
     piece.from == (old pieces)[i].from and piece.to == (old pieces)[i].to
   }

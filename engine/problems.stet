@@ -29,6 +29,13 @@ pub data Problem<P: Plain> {
   budget: Size = 100_000,
 }
 
+// What a problem asks of its answer.
+internal spec data Terms { low: F64, high: F64, tolerance: Tolerance, budget: Int }
+
+internal spec fn Problem.terms(self) -> Terms {
+  Terms { low: @low(), high: @high(), tolerance: @tolerance, budget: @budget }
+}
+
 pub type Flaw = nan_limit | nan_break | bad_tolerance | too_far_out
 
 // Says which problem of a batch was refused, and why.
@@ -58,6 +65,8 @@ pub fn check_all<P: Plain>(problems: [Problem<P>]) fails InvalidProblem {
 
 // Does that for the problem at one index of a batch.
 pub fn check<P: Plain>(problem: Problem<P>, index: Int) fails InvalidProblem {
+  claim fails or not problem.has_nan()
+
   if problem.flaw() is some(flaw) { fail InvalidProblem { index, flaw } }
 }
 
@@ -75,7 +84,7 @@ fn Problem.flaw(self) -> Flaw? {
   none
 }
 
-internal spec fn Problem.has_nan(self) -> Bool {
+pub spec fn Problem.has_nan(self) -> Bool {
   @from.is_nan() or @to.is_nan() or @tolerance.absolute.is_nan()
 }
 

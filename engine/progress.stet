@@ -7,7 +7,7 @@ import ./blocks { Row }
 import ./drafts {
   Draft, Measurement, Split, Totals, charged_to, drafts_cover, keeps_cover, split_chosen,
 }
-import ./intervals { Interval }
+import ./intervals { Interval, intervals_cover }
 import ./pieces { Integral, covers }
 import ./problems { Tolerance }
 import ./ranking { pick_largest }
@@ -47,6 +47,11 @@ internal spec fn Progress.follows(self, earlier: Progress) -> Bool {
 }
 
 internal fn Progress.new(intervals: [Interval], tolerance: Tolerance, budget: Size) -> Progress {
+  claim identical(result.tolerance, tolerance) and result.budget() == budget
+  claim every low: F64, high: F64 {
+    if intervals_cover(intervals, low, high) { drafts_cover(result.pieces, low, high) }
+  }
+
   pieces = intervals.map(interval => Draft.new(interval))
   Progress { pieces, tolerance, budget_left: budget }
 }
@@ -57,6 +62,9 @@ internal fn Progress.resume(
   tolerance: Tolerance,
   budget: Size,
 ) -> Progress {
+  claim identical(result.pieces, old pieces) and identical(result.tolerance, tolerance)
+  claim result.budget() == budget
+
   budget_left = budget - pieces.sum(piece => piece.evaluations)
   Progress { pieces, tolerance, budget_left }
 }
@@ -77,6 +85,8 @@ internal inline fn first_round_for(
 
 // Starts that round. Returns none if the problem is already over.
 internal fn Progress.first_round(edit self) -> Round? {
+  claim @follows(old self)
+
   round = first_round_for(@pieces.size, @tolerance, @budget_left) else {
     @is_out_of_budget = not @pieces.is_empty()
     return none
@@ -175,6 +185,7 @@ internal fn Progress.finish(self, is_reversed: Bool = false) -> Integral {
   require @waiting == 0
 
   claim if not @tolerance.absolute.is_nan() { result.is_judged_by(@tolerance) }
+  claim result.evaluations == @charged()
   claim every low: F64, high: F64 {
     if drafts_cover(@pieces, low, high) { covers(result.pieces, low, high) }
   }

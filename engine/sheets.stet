@@ -6,11 +6,11 @@
 
 import ./blocks { Row, lanes }
 import ./bundles { Jobs }
-import ./drafts { Draft, Measurement }
+import ./drafts { Draft, Measurement, drafts_cover }
 import ./halving { Intervals, halve, interval_of, layout_of }
 import ./intervals { Interval }
-import ./packing { Lane, Lanes, each_lane, has_lane, lanes_where }
-import ./pieces { Integral, Piece }
+import ./packing { Lane, Lanes, has_lane, lanes_where, take_first, with_lane, without_lane }
+import ./pieces { Integral, Piece, covers }
 import ./problems { Problem, Tolerance }
 import ./progress { Progress, search_pieces, split_range }
 import ./queue { Queue }
@@ -51,7 +51,37 @@ internal type Sheet {
   reversed: Lanes = 0,
 }
 
-internal fn Sheet.new() -> Box<Sheet> { Box.of(Sheet {}) }
+// What a lane keeps of its problem, which no round may change. Neighboring pieces share the line
+// that has their end, so they cover the range as long as its two ends stay where they are.
+internal spec data Tenant { problem: Int, low: F64, high: F64, tolerance: Tolerance, budget: Int }
+
+internal spec fn Sheet.tenant(self, lane: Lane) -> Tenant {
+  Tenant {
+    problem: @problem[lane],
+    low: @lines[0].from[lane],
+    high: @lines[@size[lane].clamp(0, most_pieces)].from[lane],
+    tolerance: Tolerance { absolute: @absolute[lane], relative: @relative[lane] },
+    budget: @budget[lane],
+  }
+}
+
+// Whether a lane has a problem, whose pieces fit in the lines.
+internal spec fn Sheet.holds(self, lane: Lane) -> Bool {
+  not has_lane(@vacant, lane) and 0 < @size[lane] <= most_pieces
+}
+
+// The lane is still vacant, or it still holds the same problem.
+internal spec fn Sheet.keeps(self, earlier: Sheet, lane: Lane) -> Bool {
+  has_lane(@vacant, lane) == has_lane(earlier.vacant, lane)
+    and (not earlier.holds(lane)
+      or (@holds(lane) and identical(@tenant(lane), earlier.tenant(lane))))
+}
+
+internal fn Sheet.new() -> Box<Sheet> {
+  claim every k in 0..lanes { has_lane(result.vacant, k) }
+
+  Box.of(Sheet {})
+}
 
 // The most pieces that splits may bring a problem to. Each piece that's added costs at most two
 // measurements, so with no more than this many, the budget can pay for all of them to be fine.
@@ -67,7 +97,20 @@ internal inline fn Sheet.admit<P: Plain>(
 ) {
   require 0 < intervals.size <= most_pieces
 
+  claim @holds(lane) and identical(@tenant(lane), Tenant {
+    problem: index,
+    low: intervals[0].from,
+    high: intervals[intervals.size - 1].to,
+    tolerance: problem.tolerance,
+    budget: problem.budget,
+  })
+
+  claim every k in 0..lanes { k == lane or @keeps(old self, k) }
+
   for at, interval in intervals {
+    invariant at == 0 or identical(@lines[0].from[lane], intervals[0].from)
+    invariant has_same_ends_but(@lines, old @lines, lane)
+
     edit line = @lines[at]
     line.from[lane] = interval.from
     line.evaluations[lane] = 0
@@ -83,12 +126,23 @@ internal inline fn Sheet.admit<P: Plain>(
   @room[lane] = room_for(problem.budget)
   @spent[lane] = 0
   @waiting[lane] = intervals.size
-  bit = u16(1) << lane
-  @vacant &= ~bit
-  @reversed = (@reversed & ~bit) | (u16(Int(problem.is_reversed())) << lane)
+  @vacant = without_lane(@vacant, lane)
+  @reversed = without_lane(@reversed, lane) | (u16(Int(problem.is_reversed())) << lane)
+}
+
+spec fn has_same_ends_but(
+  lines: [Line; line_count],
+  earlier: [Line; line_count],
+  lane: Int,
+) -> Bool {
+  every n in 0..line_count {
+    every k in 0..lanes { k == lane or identical(lines[n].from[k], earlier[n].from[k]) }
+  }
 }
 
 internal inline fn Sheet.record(edit self, lane: Lane, piece: Int, found: Measurement) {
+  claim every k in 0..lanes { @keeps(old self, k) }
+
   edit line = @lines[piece]
   line.area[lane] = found.area
   line.error[lane] = found.error
@@ -99,6 +153,14 @@ internal inline fn Sheet.record(edit self, lane: Lane, piece: Int, found: Measur
 
 // Gives the answer to a problem that's over, and vacates its lane.
 internal inline fn Sheet.finish(edit self, lane: Lane) -> Integral {
+  proved require @holds(lane)
+
+  spec tenant = (old self).tenant(lane)
+
+  claim covers(result.pieces, tenant.low, tenant.high) and result.evaluations <= tenant.budget
+  claim if not tenant.tolerance.absolute.is_nan() { result.is_judged_by(tenant.tolerance) }
+  claim has_lane(@vacant, lane) and every k in 0..lanes { k == lane or @keeps(old self, k) }
+
   pieces = List.filled_by(@size[lane], at => {
     line = @lines[at]
     to = @lines[at + 1].from[lane]
@@ -114,8 +176,21 @@ internal inline fn Sheet.finish(edit self, lane: Lane) -> Integral {
 // Hands over a problem that has outgrown the sheet, between two rounds, and vacates its lane.
 // `drafts` is a list to use again.
 internal fn Sheet.hand_over(edit self, lane: Lane, take drafts: List<Draft> = []) -> Progress {
+  proved require @holds(lane)
+
+  spec tenant = (old self).tenant(lane)
+
+  claim drafts_cover(result.pieces, tenant.low, tenant.high)
+  claim identical(result.tolerance, tenant.tolerance) and result.budget() == tenant.budget
+  claim has_lane(@vacant, lane) and every k in 0..lanes { k == lane or @keeps(old self, k) }
+
   drafts.clear()
   for at in 0..@size[lane] {
+    invariant drafts.size == at
+    invariant every n, draft in drafts {
+      draft.from == @lines[n].from[lane] and draft.to == @lines[n + 1].from[lane]
+    }
+
     line = @lines[at]
     var draft =
       Draft.new(interval_of(line.from[lane], @lines[at + 1].from[lane], line.layout[lane]))
@@ -140,12 +215,16 @@ fn Sheet.tolerance(self, lane: Lane) -> Tolerance {
 }
 
 inline fn Sheet.vacate(edit self, lane: Lane) {
-  for edit line in @lines[..@size[lane]] {
-    line.area[lane] = 0.0
-    line.error[lane] = 0.0
+  claim has_lane(@vacant, lane) and every k in 0..lanes { k == lane or @keeps(old self, k) }
+
+  for n in 0..@size[lane] {
+    invariant every i in 0..line_count { identical(@lines[i].from, (old @lines)[i].from) }
+
+    @lines[n].area[lane] = 0.0
+    @lines[n].error[lane] = 0.0
   }
 
-  @vacant |= u16(1) << lane
+  @vacant = with_lane(@vacant, lane)
 }
 
 // What became of a sheet's problems. Those that were `ready` had no piece left to measure, and the
@@ -168,6 +247,12 @@ internal simd fn Sheet.plan(
   edit queue: Queue,
   edit scratch: List<Splits>,
 ) -> Plan {
+  claim every k in 0..lanes { @keeps(old self, k) }
+  claim every k in 0..lanes {
+    Int(has_lane(result.over, k)) + Int(has_lane(result.outgrown, k)) + Int(has_lane(@vacant, k))
+      <= 1
+  }
+
   ready = lanes_where(k => @waiting[k] == 0) & ~@vacant
   if ready == 0 { return Plan {} }
 
@@ -195,6 +280,7 @@ internal simd fn Sheet.plan(
 
   var due = reaching(lines, threshold)
   for k in 0..lanes { due[k] &= ~@spent[k] & ((u64(1) << (@size[k] & 63)) -% 1) }
+  prove every k in 0..lanes { are_among_first(due[k], @size[k]) }
 
   staying = going
     & (searching | lanes_where(k => totals.spent_error[k] < allowed[k]))
@@ -203,12 +289,7 @@ internal simd fn Sheet.plan(
     due[k] = if has_lane(staying, k) { due[k] } else { 0 }
   }
 
-  var passes = 0
-  while lanes_where(k => due[k] != 0) != 0 {
-    if passes == scratch.size { scratch.push(Splits {}) }
-    @split_first(edit due, edit scratch[passes])
-    passes += 1
-  }
+  passes = @split_all(due, edit scratch)
 
   // A piece's goal depends on how many there are, which is only known now.
   var jobs = Jobs { problem: @problem, most: [u32(Int(Level.fine)); lanes] }
@@ -236,8 +317,12 @@ inline fn size_of(set: u64) -> Int {
 }
 
 inline fn Sheet.largest_size(self, among: Lanes) -> Int {
+  claim every k in 0..lanes { not has_lane(among, k) or @size[k] <= result }
+
   var largest = 0
   for k in 0..lanes {
+    invariant every j in 0..k { not has_lane(among, j) or @size[j] <= largest }
+
     largest = max(largest, if has_lane(among, k) { @size[k] } else { 0 })
   }
 
@@ -280,36 +365,118 @@ inline fn reaching(lines: [Line], threshold: Row) -> [u64; lanes] {
   found
 }
 
+// A set has none but the first `count` pieces, if there's a line for each of those.
+spec fn are_among_first(set: u64, count: Int) -> Bool {
+  not 0 <= count <= most_pieces or (set >> count) == 0
+}
+
+// Splits each lane's `due` pieces, and returns how many of the `scratch` now list the splits.
+inline fn Sheet.split_all(edit self, take due: [u64; lanes], edit scratch: List<Splits>) -> Size {
+  proved require every k in 0..lanes { are_among_first(due[k], @size[k]) }
+
+  claim every k in 0..lanes { @keeps(old self, k) }
+
+  var passes = 0
+  while lanes_where(k => due[k] != 0) != 0 {
+    invariant every k in 0..lanes { @keeps(old self, k) }
+    invariant every k in 0..lanes { not (old self).holds(k) or are_among_first(due[k], @size[k]) }
+
+    if passes == scratch.size { scratch.push(Splits {}) }
+    @split_first(edit due, edit scratch[passes])
+    passes += 1
+  }
+
+  passes
+}
+
 // Splits the first of each lane's `due` pieces, or marks it as spent if it's too narrow.
 inline fn Sheet.split_first(edit self, edit due: [u64; lanes], edit splits: Splits) {
+  claim every k in 0..lanes {
+    if (old self).holds(k) and are_among_first((old due)[k], (old @size)[k]) {
+      @keeps(old self, k) and are_among_first(due[k], @size[k])
+    }
+  }
+
+  claim @vacant == old @vacant
+
   trying = lanes_where(k => due[k] != 0)
-  var whole = Intervals {}, first_line = line_count
-  each_lane(trying, k => {
+  var whole = Intervals {}, first_line = line_count, left = trying
+  while left != 0 {
+    invariant every k in 0..lanes {
+      if has_lane(trying, k) and not has_lane(left, k) {
+        first_line <= splits.at[k] == due[k].trailing_zeros()
+      }
+    }
+
+    k = take_first(edit left)
     at = due[k].trailing_zeros()
     whole.from[k] = @lines[at].from[k]
     whole.to[k] = @lines[at + 1].from[k]
     whole.layout[k] = @lines[at].layout[k]
     splits.at[k] = at
     first_line = min(first_line, at)
-  })
+  }
 
   chosen = trying & halve(whole, edit splits.low, edit splits.high)
   splits.chosen = chosen
   for k in 0..lanes {
+    invariant every j in k..lanes { due[j] == (old due)[j] and @size[j] == (old @size)[j] }
+    invariant every j in 0..k {
+      if (old self).holds(j) and are_among_first((old due)[j], (old @size)[j]) {
+        @size[j] == (old @size)[j] + Int(has_lane(chosen, j)) and are_among_first(due[j], @size[j])
+      }
+    }
+
     is_split = has_lane(chosen, k)
     bit = due[k] & (0 -% due[k])
     later = @spent[k] & (0 -% bit)
+    proof moves_due(due[k], @size[k])
     @spent[k] = if is_split { (@spent[k] ^ later) | (later <<% 1) } else { @spent[k] | bit }
     due[k] = if is_split { (due[k] ^ bit) <<% 1 } else { due[k] ^ bit }
     @size[k] = if is_split { @size[k] +% 1 } else { @size[k] }
     @waiting[k] = if is_split { @waiting[k] +% 2 } else { @waiting[k] }
   }
 
+  prove every k in 0..lanes {
+    not has_lane(chosen, k) or (has_lane(trying, k) and (old due)[k] != 0)
+  }
+
+  prove every k in 0..lanes {
+    if has_lane(chosen, k)
+        and (old self).holds(k)
+        and are_among_first((old due)[k], (old @size)[k]) {
+      first_line <= splits.at[k] < (old @size)[k]
+    }
+  } by {
+    moves_due((old due)[k], (old @size)[k])
+  }
+
   if chosen != 0 { @insert(splits, first_line) }
+}
+
+proof fn moves_due(due: u64, size: Int) {
+  spec rest = due ^ (due & (0 -% due))
+
+  claim if 0 <= size <= most_pieces and are_among_first(due, size) {
+    are_among_first(rest, size)
+      and are_among_first(rest <<% 1, size + 1)
+      and (due == 0 or due.trailing_zeros() < size)
+  }
 }
 
 // Puts each split's halves in place of their piece, and moves the lane's later pieces down a line.
 inline fn Sheet.insert(edit self, splits: Splits, first_line: Int) {
+  // The range's lower end stays in the first line, and its upper end moves to the new last one.
+  claim every k in 0..lanes {
+    if not has_lane(splits.chosen, k) {
+      every n in 0..line_count { identical(@lines[n].from[k], (old @lines)[n].from[k]) }
+    } else if 0 <= splits.at[k] and first_line <= splits.at[k] < @size[k] - 1 {
+      @size[k] <= most_pieces
+        and identical(@lines[0].from[k], (old @lines)[0].from[k])
+        and identical(@lines[@size[k]].from[k], (old @lines)[@size[k] - 1].from[k])
+    }
+  }
+
   var at = [0; lanes], short_at = [u16(0); lanes]
   var low_layout = [u16(0); lanes], high_layout = [u16(0); lanes]
   for k in 0..lanes {
@@ -323,18 +490,34 @@ inline fn Sheet.insert(edit self, splits: Splits, first_line: Int) {
   var from = [0.0; lanes], area = [0.0; lanes], error = [0.0; lanes]
   var evaluations = [u16(0); lanes], layout = [u16(0); lanes]
   middle = splits.high.from
-  for n in first_line..=@largest_size(splits.chosen) {
-    edit line = @lines[n]
-    for k in 0..lanes {
-      (old_from, old_area, old_error) = (line.from[k], line.area[k], line.error[k])
-      is_moved = n > at[k]
-      line.from[k] = if is_moved { from[k] } else { old_from }
-      line.area[k] = if is_moved { area[k] } else { old_area }
-      line.error[k] = if is_moved { error[k] } else { old_error }
-      (from[k], area[k], error[k]) =
-        (if is_moved { old_from } else { middle[k] }, old_area, old_error)
+  prove every k in 0..lanes {
+    at[k] == if has_lane(splits.chosen, k) { splits.at[k] } else { line_count }
+  }
+
+  for n in first_line..@largest_size(splits.chosen) + 1 {
+    invariant n <= line_count or n == first_line
+    invariant every i in 0..line_count {
+      every k in 0..lanes {
+        if i >= n or i <= at[k] { identical(@lines[i].from[k], (old @lines)[i].from[k]) }
+      }
     }
 
+    invariant every i in 1..line_count {
+      every k in 0..lanes {
+        if first_line <= at[k] and at[k] + 1 < i < n {
+          identical(@lines[i].from[k], (old @lines)[i - 1].from[k])
+        }
+      }
+    }
+
+    invariant every k in 0..lanes {
+      if first_line <= at[k] and 0 <= at[k] < n - 1 {
+        identical(from[k], (old @lines)[n - 1].from[k])
+      }
+    }
+
+    edit line = @lines[n]
+    line.shift(n, at, middle, edit from, edit area, edit error)
     for k in 0..lanes {
       (old_count, old_layout) = (line.evaluations[k], line.layout[k])
       (is_moved, is_split) = (u16(n) > short_at[k], u16(n) == short_at[k])
@@ -345,5 +528,31 @@ inline fn Sheet.insert(edit self, splits: Splits, first_line: Int) {
       evaluations[k] = if is_moved { old_count } else { old_count - old_count / 2 }
       layout[k] = if is_moved { old_layout } else { high_layout[k] }
     }
+  }
+}
+
+// In each lane that was split above line `n`, swaps the line's piece for the one being carried.
+inline fn Line.shift(
+  edit self,
+  n: Int,
+  at: [Int; lanes],
+  middle: Row,
+  edit from: Row,
+  edit area: Row,
+  edit error: Row,
+) {
+  claim every k in 0..lanes {
+    identical(@from[k], if n > at[k] { (old from)[k] } else { (old @from)[k] })
+      and identical(from[k], if n > at[k] { (old @from)[k] } else { middle[k] })
+  }
+
+  for k in 0..lanes {
+    (old_from, old_area, old_error) = (@from[k], @area[k], @error[k])
+    is_moved = n > at[k]
+    @from[k] = if is_moved { from[k] } else { old_from }
+    @area[k] = if is_moved { area[k] } else { old_area }
+    @error[k] = if is_moved { error[k] } else { old_error }
+    (from[k], area[k], error[k]) =
+      (if is_moved { old_from } else { middle[k] }, old_area, old_error)
   }
 }

@@ -1,4 +1,5 @@
 import random
+import ./packing { each_lane }
 import ./pieces
 import ./progress { Round, Scratch, first_round_for }
 
