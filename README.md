@@ -82,7 +82,8 @@ point or infinity, the points are crowded to weaken any singularity.
 In engine/, batch.stet is the main loop, kernel.stet samples the curves, and queue.stet packs the
 lanes. sheets.stet decides what to split for 16 problems at once, one in each lane. A problem that
 needs more than 63 pieces, nears its budget or can't reach its tolerance moves to progress.stet,
-which makes the same decisions for one problem at a time.
+which makes the same decisions for one problem at a time. soundness.stet says what every step of the
+main loop keeps true, for the proofs.
 
 ## Speed and memory
 
@@ -114,23 +115,36 @@ Nearly all the memory is the answers, which take 56 bytes for each problem and 4
 
 ## What's proved, and what's tested
 
-Proved:
-- The function that makes each answer gives it the sums of its pieces as its area and its error, and
-  marks it converged exactly when both are finite and the error meets the tolerance that it's given.
-- The intervals that a problem starts with run from its lower limit to its upper one, and each starts
-  exactly where the one before it ends. That's checked for F64 parameters.
+Proved, for any problems, of a call of `integrate` that returns:
+- There's an answer in each problem's place. Its pieces run from that problem's lower limit to its
+  upper one, and each starts exactly where the one before it ends.
+- Its area and its error are the sums of its pieces', and it's marked converged exactly when both
+  are finite and the error meets that problem's own tolerance.
+
+Where those proofs stop:
+- They say nothing of a call that panics or never ends, and they rely on the checks below.
+- They don't follow a piece through the queue. That a piece's area, error and count come from its
+  own curve is only tested.
+- For `integrate_in_parallel`, the same is proved of each core's share. That the shares make up the
+  whole batch is only tested, since the prover can't follow a parallel loop that may fail.
+- They're checked for the parameters and functions in proved.stet, demo/, bench/ and tests/built/.
+  Those include floats, an index, records, and a function that may return anything or fail.
 
 Checked at run time, with a panic if it's ever false:
-- Every piece of an answer has a width of more than 0.
-- No answer is charged more evaluations than its budget.
+- No problem is still waiting when a batch ends. It's proved that every other one has its answer.
+- Every piece of an answer has a width of more than 0, which with the first proof rules out overlap.
+- No answer is charged more evaluations than its budget. It's proved that every answer passes this
+  check against its own problem's budget, but not that the check never fails.
 
 Only tested:
-- Each problem gets an answer, which is judged by its own tolerance.
-- After any splits, its pieces still cover its range with no gap or overlap.
 - The count of evaluations is the number of points that the function was given, spare lanes aside.
-- Counts, areas, errors and pieces are those of a plain run (tests/plain.stet), bit for bit, whatever
-  else is in the batch. The built benchmark checks counts and areas on real vector instructions.
+- Statuses, counts, areas, errors and pieces are those of a plain run (tests/plain.stet), bit for
+  bit, whatever else is in the batch.
 - `integrate_in_parallel` agrees with `integrate`, and both always end.
 - The curve isn't sampled outside its range, or at a limit or a break point, unless two of those are
-  within 2,000 floats of each other.
+  within 2,000 floats of each other. No piece crosses a break point.
 - The true area is within the error estimate, for 14 families of curves with known areas.
+
+test/odd_problems.sh checks the answers, the counts and the sampled points on real vector
+instructions, with and without AVX-512. Its 100,000 problems have break points, reversed and extreme
+limits, small budgets and values that aren't finite.
