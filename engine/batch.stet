@@ -34,6 +34,7 @@ pub fn run<P: Plain, E>(
   var batch = Batch { queue: Queue.new(), terms: proof_only(problems.map(each => each.terms())) }
   var found = Findings {}
   while batch.next_bundle(problems, edit integrals) is some(next) {
+    // No problem is ever dropped, or worked on by another's terms.
     invariant batch.is_for(problems) and batch.is_sound(integrals)
 
     var bundle = next
@@ -94,8 +95,6 @@ fn Batch.next_bundle<P: Plain>(
 
   var idle_turns = 0
   while not @queue.has_full() {
-    invariant identical(@terms, old @terms) and @is_sound(integrals)
-
     if idle_turns < @sheets.size {
       idle_turns = if @take_turn(problems, edit integrals) { 0 } else { idle_turns + 1 }
     } else if @started < problems.size {
@@ -134,7 +133,6 @@ fn Batch.take_turn<P: Plain>(
   is_filling = vacant.count_ones() >= least_group and @started < problems.size
   if is_filling {
     while vacant != 0 and @started < problems.size {
-      invariant identical(@terms, old @terms) and @is_sound(integrals) and at < @sheets.size
       invariant every k in 0..lanes { not has_lane(vacant, k) or has_lane(@sheets[at].vacant, k) }
 
       @start(problems[@started], at, take_first(edit vacant), edit integrals)
@@ -152,7 +150,6 @@ fn Batch.plan(edit self, at: Size, edit integrals: [Integral]) -> Bool {
   claim identical(@terms, old @terms) and @is_sound(integrals)
 
   plan = @sheets[at].plan(seat_of(at, 0), edit @queue, edit @splits)
-  proof sheet_keeps(old self, self, at, integrals)
   var over = plan.over, outgrown = plan.outgrown
   while over != 0 {
     invariant identical(@terms, old @terms) and @is_sound(integrals) and at < @sheets.size
@@ -165,7 +162,6 @@ fn Batch.plan(edit self, at: Size, edit integrals: [Integral]) -> Bool {
   }
 
   while outgrown != 0 {
-    invariant identical(@terms, old @terms) and @is_sound(integrals) and at < @sheets.size
     invariant every k in 0..lanes {
       not (has_lane(outgrown, k) and has_lane(@sheets[at].vacant, k))
     }
@@ -189,7 +185,6 @@ inline fn Batch.answer(edit self, at: Size, lane: Lane, edit integrals: [Integra
   edit sheet = @sheets[at]
   problem = sheet.problem[lane]
   integrals[problem] = sheet.finish(lane)
-  prove integrals[problem].answers(@terms[problem])
 }
 
 // Makes a solo of the problem in a lane.
@@ -299,8 +294,6 @@ simd fn Batch.report(edit self, bundle: Bundle, found: Findings, edit integrals:
 
   // This loop makes no calls, so it keeps everything in registers.
   each_lane(finished & in_sheets, k => {
-    invariant identical(@terms, old @terms) and @is_sound(integrals)
-
     spec before = self
     seat = jobs.seat[k]
     @sheets[seat / lanes].record(seat % lanes, jobs.piece[k], found.measurement(k, points))
@@ -308,8 +301,6 @@ simd fn Batch.report(edit self, bundle: Bundle, found: Findings, edit integrals:
   })
 
   each_lane(finished & ~in_sheets, k => {
-    invariant identical(@terms, old @terms) and @is_sound(integrals)
-
     at = Int(jobs.seat[k] - first_solo_seat)
     @report_to_solo(at, jobs.piece[k], found.measurement(k, points), edit integrals)
   })

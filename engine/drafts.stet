@@ -84,12 +84,6 @@ internal fn split_chosen(
 
   splits.clear()
   for done, at in places {
-    invariant pieces.size == old pieces.size and charged_to(pieces) == charged_to(old pieces)
-    invariant every i, piece in pieces {
-      piece.from == (old pieces)[i].from and piece.to == (old pieces)[i].to
-    }
-
-    invariant splits.size <= done and are_splits_of(splits, old pieces)
     invariant every split in splits { done > 0 and split.at <= places[done - 1] }
 
     if pieces[at].interval().halves() is some((low, high)) {
@@ -114,10 +108,10 @@ inline fn insert_halves(edit pieces: List<Draft>, splits: [Split], edit places: 
   places.grow_by(2 * splits.size, 0)
   if splits.size > 0 { pieces.grow_by(splits.size, pieces[0]) }
   for earlier, split in reverse splits {
-    invariant pieces.size == old pieces.size + splits.size
     invariant end == if earlier < splits.size { splits[earlier].at } else { old pieces.size }
-    invariant places.size == 2 * splits.size and every at in places { at < pieces.size }
     invariant identical(pieces[..end], (old pieces)[..end])
+
+    // The pieces that have been moved still cover the same range, and have the same count.
     invariant keeps_cover((old pieces)[end..], pieces[end + earlier..])
     invariant charged_to(pieces[end + earlier..]) == charged_to((old pieces)[end..])
 
@@ -132,8 +126,6 @@ inline fn insert_halves(edit pieces: List<Draft>, splits: [Split], edit places: 
 
     spec whole = (old pieces)[split.at..split.at + 1]
     spec halves = pieces[to..to + 2]
-    prove identical(pieces[to..], halves + (kept + moved))
-    prove identical((old pieces)[split.at..], whole + (kept + (old pieces)[end..]))
     proof covers_join(kept, kept, (old pieces)[end..], moved)
     proof covers_join(whole, halves, kept + (old pieces)[end..], kept + moved)
     end = split.at
@@ -141,7 +133,6 @@ inline fn insert_halves(edit pieces: List<Draft>, splits: [Split], edit places: 
 
   prove identical(pieces, (old pieces)[..end] + pieces[end..])
   prove identical(old pieces, (old pieces)[..end] + (old pieces)[end..])
-  proof covers_join((old pieces)[..end], (old pieces)[..end], (old pieces)[end..], pieces[end..])
 }
 
 proof fn covers_join(a: [Draft], new_a: [Draft], b: [Draft], new_b: [Draft]) {

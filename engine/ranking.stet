@@ -25,9 +25,6 @@ pub simd fn pick_largest(
   bar = if is_short { bar_for(errors, least, most, limit) } else { least }
   places.clear()
   for at, row in errors {
-    invariant every i in 1..places.size { places[i - 1] < places[i] }
-    invariant every place in places { place < at * lanes }
-
     var left = lanes_where(k => row[k] >= bar)
     while left != 0 {
       invariant every i in 1..places.size { places[i - 1] < places[i] }

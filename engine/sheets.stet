@@ -108,9 +108,6 @@ internal inline fn Sheet.admit<P: Plain>(
   claim every k in 0..lanes { k == lane or @keeps(old self, k) }
 
   for at, interval in intervals {
-    invariant at == 0 or identical(@lines[0].from[lane], intervals[0].from)
-    invariant has_same_ends_but(@lines, old @lines, lane)
-
     edit line = @lines[at]
     line.from[lane] = interval.from
     line.evaluations[lane] = 0
@@ -128,16 +125,6 @@ internal inline fn Sheet.admit<P: Plain>(
   @waiting[lane] = intervals.size
   @vacant = without_lane(@vacant, lane)
   @reversed = without_lane(@reversed, lane) | (u16(Int(problem.is_reversed())) << lane)
-}
-
-spec fn has_same_ends_but(
-  lines: [Line; line_count],
-  earlier: [Line; line_count],
-  lane: Int,
-) -> Bool {
-  every n in 0..line_count {
-    every k in 0..lanes { k == lane or identical(lines[n].from[k], earlier[n].from[k]) }
-  }
 }
 
 internal inline fn Sheet.record(edit self, lane: Lane, piece: Int, found: Measurement) {
@@ -218,8 +205,6 @@ inline fn Sheet.vacate(edit self, lane: Lane) {
   claim has_lane(@vacant, lane) and every k in 0..lanes { k == lane or @keeps(old self, k) }
 
   for n in 0..@size[lane] {
-    invariant every i in 0..line_count { identical(@lines[i].from, (old @lines)[i].from) }
-
     @lines[n].area[lane] = 0.0
     @lines[n].error[lane] = 0.0
   }
@@ -420,13 +405,6 @@ inline fn Sheet.split_first(edit self, edit due: [u64; lanes], edit splits: Spli
   chosen = trying & halve(whole, edit splits.low, edit splits.high)
   splits.chosen = chosen
   for k in 0..lanes {
-    invariant every j in k..lanes { due[j] == (old due)[j] and @size[j] == (old @size)[j] }
-    invariant every j in 0..k {
-      if (old self).holds(j) and are_among_first((old due)[j], (old @size)[j]) {
-        @size[j] == (old @size)[j] + Int(has_lane(chosen, j)) and are_among_first(due[j], @size[j])
-      }
-    }
-
     is_split = has_lane(chosen, k)
     bit = due[k] & (0 -% due[k])
     later = @spent[k] & (0 -% bit)
@@ -435,20 +413,6 @@ inline fn Sheet.split_first(edit self, edit due: [u64; lanes], edit splits: Spli
     due[k] = if is_split { (due[k] ^ bit) <<% 1 } else { due[k] ^ bit }
     @size[k] = if is_split { @size[k] +% 1 } else { @size[k] }
     @waiting[k] = if is_split { @waiting[k] +% 2 } else { @waiting[k] }
-  }
-
-  prove every k in 0..lanes {
-    not has_lane(chosen, k) or (has_lane(trying, k) and (old due)[k] != 0)
-  }
-
-  prove every k in 0..lanes {
-    if has_lane(chosen, k)
-        and (old self).holds(k)
-        and are_among_first((old due)[k], (old @size)[k]) {
-      first_line <= splits.at[k] < (old @size)[k]
-    }
-  } by {
-    moves_due((old due)[k], (old @size)[k])
   }
 
   if chosen != 0 { @insert(splits, first_line) }
@@ -507,12 +471,6 @@ inline fn Sheet.insert(edit self, splits: Splits, first_line: Int) {
         if first_line <= at[k] and at[k] + 1 < i < n {
           identical(@lines[i].from[k], (old @lines)[i - 1].from[k])
         }
-      }
-    }
-
-    invariant every k in 0..lanes {
-      if first_line <= at[k] and 0 <= at[k] < n - 1 {
-        identical(from[k], (old @lines)[n - 1].from[k])
       }
     }
 
