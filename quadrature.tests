@@ -127,3 +127,16 @@ test "a break point finds a peak that's a millionth as wide as its range" {
   expect integral.status == :converged
   expect integral.area.is_near(1e-6 * (2.0 * pi).sqrt(), integral.error)
 }
+
+test "a break point right beside a singular limit doesn't change the area" {
+  tolerance = Tolerance { relative: 1e-6 }
+  problem = Problem { ..between(0.0, 1.0), breaks: [1e-10], tolerance }
+  integral = solve(problem, x => 1.0 / x.sqrt())
+  expect integral.status == :converged and integral.area.is_near(2.0, integral.error)
+}
+
+test "an infinite range may start from a singular limit that's just below 0" {
+  from = -1e-14
+  integral = solve(between(from, infinity), x => (from - x).exp() / (x - from).sqrt())
+  expect has_area(integral, pi.sqrt())
+}
