@@ -86,6 +86,58 @@ test "a tolerance of 0 stops at what floats can do, and doesn't spoil the answer
   }
 }
 
+// Distances of every size, from 0.1 down to 1e-11, in no order.
+const gaps: List<F64> = List.filled_by(sweep.size, i => 0.1.pow(1.0 + F64(i * 37 % 97) / 9.6))
+
+test "break points that aren't needed never spoil a known area" {
+  family = each(Family.all)
+  tolerance = Tolerance { relative: each(1e-2, 1e-5, 1e-8) }
+  problems = List.filled_by(sweep.size, i => Problem {
+    parameters: sweep[i],
+    from: family.from,
+    to: family.to,
+    breaks: [family.from + gaps[i], family.to - gaps[i]],
+    tolerance,
+  })
+
+  for i, integral in integrate(problems, block => block.map((t, x) => height(family, t, x))) {
+    expect integral.area.is_near(true_area(family, sweep[i]), integral.error)
+
+    // Floats are too sparse just beside the arcsine's singular limits to give eight digits.
+    may_stop_short = family is :arcsine and tolerance.relative < 1e-5 and gaps[i] < 1e-5
+    expect integral.status == :converged
+      or (may_stop_short and integral.status == :limited_by_rounding)
+  }
+}
+
+data Singularity { at: F64, power: F64 }
+
+// Multiples of a quarter are the dangerous powers, which crowding the points makes look smooth.
+test "a singularity at a limit or a break point has the same area wherever it is" {
+  power = each(-0.75, -0.5, -0.25, 0.5)
+  (has_left, has_right) = each((true, false), (false, true), (true, true))
+  tolerance = Tolerance { relative: each(1e-2, 1e-5, 1e-8) }
+  places = gaps.flat_map(gap => [gap * gap, -gap * gap])
+  problems = places.map(at => Problem {
+    parameters: Singularity { at, power },
+    from: if has_left { -infinity } else { at },
+    to: if has_right { infinity } else { at },
+    breaks: [at],
+    tolerance,
+  })
+
+  area = F64(Int(has_left) + Int(has_right)) * (power + 1.0).gamma()
+  integrals = integrate(problems, block => block.map((curve, x) => {
+    distance = (x - curve.at).abs()
+    distance.pow(curve.power) * (-distance).exp()
+  }))
+
+  for integral in integrals {
+    expect integral.area.is_near(area, integral.error)
+    expect integral.status == :converged
+  }
+}
+
 fn solve(from: F64, to: F64, relative: F64, curve: fn(F64) -> F64) -> Integral {
   problem = Problem { parameters: 0, from, to, tolerance: Tolerance { relative } }
   integrate([problem], block => block.map((_, x) => curve(x)))[0]
