@@ -28,6 +28,8 @@
   starts as one piece, and otherwise each stretch starts as two, or four if it's infinite and crosses
   0. If the budget can't pay for that, nothing is evaluated, the status is `:out_of_budget`, the area
   is NaN and the error is infinite.
+- A stretch that's over 1,024 times as wide as the next one starts as more pieces: about one more for
+  each further factor of 16.
 - A problem that runs out of budget may leave up to 33 evaluations unused, too few for a split.
 - If every sample is 0, the range is searched with about 1,000 evaluations, budget permitting, before
   the area is reported as 0.

@@ -129,6 +129,49 @@ fn add_edges(edit intervals: List<Interval>, from: F64, to: F64) {
   }
 }
 
+// An edge can't see what's very near its open end. So it would take a singularity just beyond that
+// end for one that's on it, and count the area between them, which the next interval counts too.
+// It does see one that's no nearer than its own width divided by this.
+const most_mismatch = 1024.0
+
+// Splits each of a problem's first intervals that's too wide to be trusted near its open end.
+pub fn narrow_edges(edit intervals: List<Interval>) {
+  claim every low: F64, high: F64 {
+    if intervals_cover(old intervals, low, high) { intervals_cover(intervals, low, high) }
+  }
+
+  if every at, interval in intervals { not interval.is_edge_over(widest_edge(intervals, at)) } {
+    return
+  }
+
+  wide = intervals.take()
+  for at, interval in wide {
+    add_narrowed(edit intervals, interval, widest_edge(wide, at))
+  }
+}
+
+// How wide the interval at this place may be, if it's an edge.
+inline fn widest_edge(intervals: [Interval], at: Size) -> F64 {
+  beyond = intervals.get(if intervals[at].is_flipped { at + 1 } else { at - 1 })
+  if beyond is some(next) { most_mismatch * (next.to - next.from) } else { F64.infinity() }
+}
+
+inline fn Interval.is_edge_over(self, width: F64) -> Bool {
+  @shape is :edge | :steep_edge and @to - @from > width
+}
+
+// Each split leaves an edge a quarter as wide or less, so this goes at most about 500 deep.
+fn add_narrowed(edit intervals: List<Interval>, interval: Interval, widest: F64) {
+  claim extends(old intervals, intervals, interval.from, interval.to)
+
+  if interval.is_edge_over(widest) and interval.halves() is some((low, high)) {
+    add_narrowed(edit intervals, low, widest)
+    add_narrowed(edit intervals, high, widest)
+  } else {
+    intervals.push(interval)
+  }
+}
+
 // If `before` covered a range that ended at `from`, then `after` covers it and goes on to `to`.
 pub spec fn extends(before: [Interval], after: [Interval], from: F64, to: F64) -> Bool {
   low = if before.size == 0 { from } else { before[0].from }

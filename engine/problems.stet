@@ -1,6 +1,6 @@
 // What a caller asks for, and the checks on it.
 
-import ./intervals { Interval, add_first_intervals, farthest_tail, intervals_cover }
+import ./intervals { Interval, add_first_intervals, farthest_tail, intervals_cover, narrow_edges }
 
 // An error is small enough if it's within either of these.
 pub data Tolerance { absolute: F64 = 0.0, relative: F64 = 0.0 }
@@ -119,6 +119,8 @@ internal fn Problem.first_intervals(self, edit intervals: List<Interval>) {
   } else {
     @cut_at(@breaks.sorted_by(x => x), edit intervals)
   }
+
+  narrow_edges(edit intervals)
 }
 
 inline fn Problem.cut_at(self, breaks: [F64], edit intervals: List<Interval>) {

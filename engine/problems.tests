@@ -22,6 +22,14 @@ test "break points may be unsorted, repeated or outside the range" {
   expect cuts(3.0, 0.0, breaks) == cuts(0.0, 3.0, breaks)
 }
 
+test "a wide stretch starts with narrow intervals beside a narrow one" {
+  expect cuts(0.0, 32769.0, [1.0]).map(each => each.1)
+    == [0.5, 1.0, 257.0, 4097.0, 16385.0, 32769.0]
+  expect cuts(-32769.0, 0.0, [-1.0]).map(each => each.1)
+    == [-16385.0, -4097.0, -257.0, -1.0, -0.5, 0.0]
+  expect cuts(0.0, 1025.0, [1.0]).size == 4
+}
+
 test "an empty range has no intervals" {
   end = each(0.0, 5.0, infinity, -infinity)
   expect cuts(end, end, [end]).is_empty()

@@ -133,7 +133,37 @@ fn first_parts(request: Request) -> List<Part> {
     }
   }
 
-  parts
+  var narrow = List<Part>()
+  for i, part in parts {
+    var widest = F64.infinity()
+    if part.kind is :open_low(_) and i > 0 { widest = 1024.0 * width_of(parts[i - 1]) }
+    if part.kind is :open_high(_) and i + 1 < parts.size {
+      widest = 1024.0 * width_of(parts[i + 1])
+    }
+
+    narrow.append(narrowed(part, widest))
+  }
+
+  narrow
+}
+
+fn width_of(part: Part) -> F64 { part.to - part.from }
+
+// Splits a part again and again, until the one with its open end is no wider than `widest`.
+fn narrowed(take part: Part, widest: F64) -> List<Part> {
+  var below = List<Part>(), above = List<Part>()
+  while part.kind is :open_low(_) | :open_high(_) and width_of(part) > widest {
+    two = halves(part) else break
+    if part.kind is :open_low(_) {
+      above.insert(0, two[1])
+      part = two[0]
+    } else {
+      below.push(two[0])
+      part = two[1]
+    }
+  }
+
+  below + [part] + above
 }
 
 fn edges(from: F64, to: F64) -> List<Part> {
