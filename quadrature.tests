@@ -140,3 +140,20 @@ test "an infinite range may start from a singular limit that's just below 0" {
   integral = solve(between(from, infinity), x => (from - x).exp() / (x - from).sqrt())
   expect has_area(integral, pi.sqrt())
 }
+
+fn bell_at(center: F64, x: F64) -> F64 { (-(x - center).powi(2) / 2.0).exp() / (2.0 * pi).sqrt() }
+
+test "a far limit doesn't hide half of a bell curve at 0" {
+  expect has_area(solve(between(-infinity, 1e7), x => bell_at(0.0, x)), 1.0)
+}
+
+test "break points on both sides of 0 don't hide a bell curve there" {
+  problem = Problem { ..between(-infinity, infinity), breaks: [-1000.0, 3000.0] }
+  integral = solve(problem, x => bell_at(-1000.0, x) + bell_at(0.0, x) + bell_at(3000.0, x))
+  expect has_area(integral, 3.0)
+}
+
+test "break points don't cut short the search for a bell curve" {
+  problem = Problem { ..between(-infinity, infinity), breaks: [1.0, 2.0, 3.0] }
+  expect has_area(solve(problem, x => bell_at(380.0, x)), 1.0)
+}
