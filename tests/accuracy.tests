@@ -2,6 +2,7 @@
 
 import math { pi }
 import quadrature { Integral, Problem, Tolerance, integrate }
+import random
 
 const infinity = F64.infinity()
 
@@ -134,6 +135,43 @@ test "a singularity at a limit or a break point has the same area wherever it is
 
   for integral in integrals {
     expect integral.area.is_near(area, integral.error)
+    expect integral.status == :converged
+  }
+}
+
+// A place on either side of 0, at any scale up to 1e4 or up to 1e40.
+fn any_place(edit rng: random.Rng) -> F64 {
+  size = 10.0.pow([4.0, 40.0][rng.below(2)] * rng.float()) - 1.0
+  if rng.below(2) == 0 { size } else { -size }
+}
+
+// An infinite range that holds all of a bell curve, with break points that have nothing to do with
+// it.
+fn around_bell(edit rng: random.Rng) -> Problem<F64> {
+  center = 800.0 * rng.float() - 400.0
+  limit = any_place(edit rng)
+  (from, to) = if rng.below(3) == 0 or (limit - center).abs() < 10.0 {
+    (-infinity, infinity)
+  } else if limit < center {
+    (limit, infinity)
+  } else {
+    (-infinity, limit)
+  }
+
+  breaks = List.filled_by(rng.below([1, 4, 24][rng.below(3)]), _ => any_place(edit rng))
+  tolerance = Tolerance { relative: [1e-2, 1e-6, 1e-10][rng.below(3)] }
+  Problem { parameters: center, from, to, breaks, tolerance }
+}
+
+test "a bell curve within 400 of 0 is found in any infinite range" (seed: u64) {
+  var rng = random.new(seed)
+  problems = List.filled_by(20, _ => around_bell(edit rng))
+  integrals = integrate(problems, block => block.map((center, x) => {
+    (-(x - center) * (x - center) / 2.0).exp()
+  }))
+
+  for integral in integrals {
+    expect integral.area.is_near((2.0 * pi).sqrt(), integral.error)
     expect integral.status == :converged
   }
 }
