@@ -25,11 +25,12 @@
 - With reversed limits, the pieces still run from low to high, and their areas are negated.
 - Equal limits give a converged area of 0, with no pieces and no evaluations.
 - A first look costs up to 17 evaluations for each first piece. A finite range with no break points
-  starts as one piece, and otherwise each stretch starts as two, or four if it's infinite and crosses
-  0. If the budget can't pay for that, nothing is evaluated, the status is `:out_of_budget`, the area
-  is NaN and the error is infinite.
+  starts as one piece, and otherwise each stretch starts as two. An infinite range is also cut at 0.
+  If the budget can't pay for that, nothing is evaluated, the status is `:out_of_budget`, the area is
+  NaN and the error is infinite.
 - A stretch that's over 1,024 times as wide as the next one starts as more pieces: about one more for
-  each further factor of 16.
+  each further factor of 16. So does one in an infinite range that runs from near 0 to beyond 2,048.
+- A range that's too wide for its width to be a float is treated as infinite.
 - A problem that runs out of budget may leave up to 33 evaluations unused, too few for a split.
 - If every sample is 0, the range is searched with about 1,000 evaluations, budget permitting, before
   the area is reported as 0.

@@ -91,11 +91,17 @@ inline fn steepest_with_room(wanted: Interval) -> Interval {
   if edge.has_room() { edge } else { Interval { ..wanted, shape: :whole, is_flipped: false } }
 }
 
-// Adds the intervals that cover the range between two neighboring limits or break points.
-pub fn add_first_intervals(edit intervals: List<Interval>, from: F64, to: F64, has_breaks: Bool) {
+// Adds the intervals that cover the stretch between two neighboring limits or break points. The
+// last two parameters describe the problem's whole range.
+pub fn add_first_intervals(
+  edit intervals: List<Interval>,
+  from: F64,
+  to: F64,
+  has_breaks: Bool,
+  is_endless: Bool,
+) {
   claim extends(old intervals, intervals, from, to)
 
-  is_endless = not (to - from).is_finite()
   if not is_endless and not has_breaks {
     intervals.push(Interval { from, to, shape: :whole })
   } else if is_endless and from < -smallest_gap and to > smallest_gap {
@@ -134,26 +140,33 @@ fn add_edges(edit intervals: List<Interval>, from: F64, to: F64) {
 // It does see one that's no nearer than its own width divided by this.
 const most_mismatch = 1024.0
 
+// On an endless range, an edge that starts near 0 is no wider than this, however far off the next
+// limit or break point is. One that starts further out may be as wide as its distance from 0.
+const widest_near_zero = 1024.0
+
 // Splits each of a problem's first intervals that's too wide to be trusted near its open end.
-pub fn narrow_edges(edit intervals: List<Interval>) {
+pub fn narrow_edges(edit intervals: List<Interval>, is_endless: Bool) {
   claim every low: F64, high: F64 {
     if intervals_cover(old intervals, low, high) { intervals_cover(intervals, low, high) }
   }
 
-  if every at, interval in intervals { not interval.is_edge_over(widest_edge(intervals, at)) } {
-    return
+  are_narrow = every at, interval in intervals {
+    not interval.is_edge_over(widest_edge(intervals, at, is_endless))
   }
 
+  if are_narrow { return }
   wide = intervals.take()
   for at, interval in wide {
-    add_narrowed(edit intervals, interval, widest_edge(wide, at))
+    add_narrowed(edit intervals, interval, widest_edge(wide, at, is_endless))
   }
 }
 
 // How wide the interval at this place may be, if it's an edge.
-inline fn widest_edge(intervals: [Interval], at: Size) -> F64 {
-  beyond = intervals.get(if intervals[at].is_flipped { at + 1 } else { at - 1 })
-  if beyond is some(next) { most_mismatch * (next.to - next.from) } else { F64.infinity() }
+inline fn widest_edge(intervals: [Interval], at: Size, is_endless: Bool) -> F64 {
+  edge = intervals[at]
+  widest = if is_endless { max(widest_near_zero, edge.origin().abs()) } else { F64.infinity() }
+  beyond = intervals.get(if edge.is_flipped { at + 1 } else { at - 1 }) else return widest
+  min(widest, most_mismatch * (beyond.to - beyond.from))
 }
 
 inline fn Interval.is_edge_over(self, width: F64) -> Bool {

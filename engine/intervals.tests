@@ -4,7 +4,7 @@ const infinity = F64.infinity()
 
 fn first_intervals(from: F64, to: F64, has_breaks: Bool = false) -> List<Interval> {
   var intervals = List<Interval>()
-  add_first_intervals(edit intervals, from, to, has_breaks)
+  add_first_intervals(edit intervals, from, to, has_breaks, not (to - from).is_finite())
   intervals
 }
 

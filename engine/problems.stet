@@ -109,6 +109,9 @@ internal fn Problem.high(self) -> F64 {
   if @to < @from { @from } else { @to }
 }
 
+// A range whose width overflows is as good as endless.
+fn Problem.is_endless(self) -> Bool { not (@to - @from).is_finite() }
+
 // Replaces `intervals` with those that cover the range at the start, from low to high.
 internal fn Problem.first_intervals(self, edit intervals: List<Interval>) {
   claim @has_nan() or intervals_cover(intervals, @low(), @high())
@@ -120,7 +123,7 @@ internal fn Problem.first_intervals(self, edit intervals: List<Interval>) {
     @cut_at(@breaks.sorted_by(x => x), edit intervals)
   }
 
-  narrow_edges(edit intervals)
+  narrow_edges(edit intervals, @is_endless())
 }
 
 inline fn Problem.cut_at(self, breaks: [F64], edit intervals: List<Interval>) {
@@ -132,12 +135,12 @@ inline fn Problem.cut_at(self, breaks: [F64], edit intervals: List<Interval>) {
     invariant @has_nan() or (from <= @high() and intervals_cover(intervals, @low(), from))
 
     if from < x < @high() {
-      add_first_intervals(edit intervals, from, x, true)
+      add_first_intervals(edit intervals, from, x, true, @is_endless())
       from = x
     }
   }
 
   if from < @high() {
-    add_first_intervals(edit intervals, from, @high(), from > @low())
+    add_first_intervals(edit intervals, from, @high(), from > @low(), @is_endless())
   }
 }

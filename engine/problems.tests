@@ -30,6 +30,12 @@ test "a wide stretch starts with narrow intervals beside a narrow one" {
   expect cuts(0.0, 1025.0, [1.0]).size == 4
 }
 
+test "an endless range is cut at 0 between break points too, and starts narrow there" {
+  expect cuts(-2.0, infinity, [16.0]).map(each => each.1) == [-1.0, 0.0, 8.0, 16.0, 21.0, infinity]
+  expect cuts(0.0, infinity, [65536.0]).map(each => each.1)
+    == [512.0, 8192.0, 32768.0, 65536.0, 69636.0, infinity]
+}
+
 test "an empty range has no intervals" {
   end = each(0.0, 5.0, infinity, -infinity)
   expect cuts(end, end, [end]).is_empty()

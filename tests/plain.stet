@@ -119,14 +119,13 @@ fn first_parts(request: Request) -> List<Part> {
   high = max(request.from, request.to)
   var cuts = [low] + request.breaks.filter(x => low < x < high).sorted_by(x => x) + [high]
   cuts.dedup()
-  if cuts.size == 2 and (high - low).is_finite() {
-    return [Part { from: low, to: high, kind: :open_both }]
-  }
+  is_endless = not (high - low).is_finite()
+  if cuts.size == 2 and not is_endless { return [Part { from: low, to: high, kind: :open_both }] }
 
   var parts = List<Part>()
   for i in 1..cuts.size {
     (from, to) = (cuts[i - 1], cuts[i])
-    if from < -1e-300 and to > 1e-300 and not (to - from).is_finite() {
+    if from < -1e-300 and to > 1e-300 and is_endless {
       parts.append(edges(from, 0.0) + edges(0.0, to))
     } else {
       parts.append(edges(from, to))
@@ -141,6 +140,7 @@ fn first_parts(request: Request) -> List<Part> {
       widest = 1024.0 * width_of(parts[i + 1])
     }
 
+    if is_endless { widest = min(widest, max(1024.0, magnitude(part))) }
     narrow.append(narrowed(part, widest))
   }
 
