@@ -33,7 +33,7 @@
 - A range that's too wide for its width to be a float is treated as infinite.
 - A problem that runs out of budget may leave up to 33 evaluations unused, too few for a split.
 - If every sample is 0, the range is searched with about 1,000 evaluations, budget permitting, before
-  the area is reported as 0.
+  the area is reported as 0. With more than four first pieces, it's about 270 for each.
 - A value that isn't finite ends only its own problem, even at a single point, as with 1 / x at 0.
   A break point there steps around it.
 - A piece that's split gives half of its count of evaluations to each half, so the pieces' counts add

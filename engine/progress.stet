@@ -22,13 +22,15 @@ internal data Round { goal: Tolerance, least: Level, most: Level }
 internal const split_range = 64.0
 
 // If every sample is 0, the points may have missed a narrow curve altogether. So all the pieces are
-// split until there are this many, before an area of 0 is believed.
-internal const search_pieces = 32
+// split until there are this many, before an area of 0 is believed. That's at least three times
+// over, since more break points in one part of the range do nothing for the rest.
+internal fn search_size_for(first_size: Size) -> Int { max(8 * first_size, 32) }
 
 internal type Progress {
   internal readonly pieces: List<Draft>,
   internal readonly tolerance: Tolerance,
   budget_left: Size,
+  search_size: Int,
 
   // The places of the current round's pieces, and how many of them haven't been measured.
   internal readonly measuring: List<Size> = [],
@@ -53,7 +55,7 @@ internal fn Progress.new(intervals: [Interval], tolerance: Tolerance, budget: Si
   }
 
   pieces = intervals.map(interval => Draft.new(interval))
-  Progress { pieces, tolerance, budget_left: budget }
+  Progress { pieces, tolerance, budget_left: budget, search_size: search_size_for(intervals.size) }
 }
 
 // Carries on with a problem whose pieces have all been measured. `budget` is what it started with.
@@ -61,12 +63,13 @@ internal fn Progress.resume(
   take pieces: List<Draft>,
   tolerance: Tolerance,
   budget: Size,
+  search_size: Int,
 ) -> Progress {
   claim identical(result.pieces, old pieces) and identical(result.tolerance, tolerance)
   claim result.budget() == budget
 
   budget_left = budget - pieces.sum(piece => piece.evaluations)
-  Progress { pieces, tolerance, budget_left }
+  Progress { pieces, tolerance, budget_left, search_size }
 }
 
 // Plans the round that measures a problem's first pieces, unless it has none or can't pay for them.
@@ -123,7 +126,7 @@ internal fn Progress.next_round(edit self, edit scratch: Scratch) -> Round? {
 
     totals = Totals.of(@pieces, edit scratch.open_errors)
     allowed = @tolerance.allowed(totals.area)
-    threshold = try split_threshold(totals, allowed, @pieces.size)
+    threshold = try split_threshold(totals, allowed, may_search: @pieces.size < @search_size)
     if @budget_left < 2 * Level.coarse.most_points {
       @is_out_of_budget = true
       return none
@@ -163,9 +166,9 @@ fn finest_affordable(count: Size, budget: Size) -> Level? {
 fn is_finite(totals: Totals) -> Bool { totals.area.is_finite() and totals.error.is_finite() }
 
 // The least error for which an open piece is worth splitting, or none if the problem is over.
-fn split_threshold(totals: Totals, allowed: F64, piece_count: Size) -> F64? {
+fn split_threshold(totals: Totals, allowed: F64, may_search: Bool) -> F64? {
   if not is_finite(totals) or totals.open_count == 0 { return none }
-  if totals.area == 0.0 and totals.error == 0.0 and piece_count < search_pieces { return 0.0 }
+  if totals.area == 0.0 and totals.error == 0.0 and may_search { return 0.0 }
   if totals.error <= allowed { return none }
 
   // Once the tolerance is out of reach, the open pieces only need to be as good as the spent ones.

@@ -12,7 +12,7 @@ import ./intervals { Interval }
 import ./packing { Lane, Lanes, has_lane, lanes_where, take_first, with_lane, without_lane }
 import ./pieces { Integral, Piece, covers }
 import ./problems { Problem, Tolerance }
-import ./progress { Progress, search_pieces, split_range }
+import ./progress { Progress, search_size_for, split_range }
 import ./queue { Queue }
 import ./rules { Level }
 
@@ -39,9 +39,10 @@ internal type Sheet {
   relative: Row = [0.0; lanes],
   budget: [Int; lanes] = [0; lanes],
 
-  // How many pieces each problem has, and how many it may have here.
+  // How many pieces each problem has, how many it may have here, and how many end a search.
   size: [Int; lanes] = [0; lanes],
   room: [Int; lanes] = [0; lanes],
+  search_size: [Int; lanes] = [0; lanes],
 
   // Which of its pieces are spent, and how many haven't been measured.
   spent: [u64; lanes] = [0; lanes],
@@ -121,6 +122,7 @@ internal inline fn Sheet.admit<P: Plain>(
   @budget[lane] = problem.budget
   @size[lane] = intervals.size
   @room[lane] = room_for(problem.budget)
+  @search_size[lane] = search_size_for(intervals.size)
   @spent[lane] = 0
   @waiting[lane] = intervals.size
   @vacant = without_lane(@vacant, lane)
@@ -192,7 +194,7 @@ internal fn Sheet.hand_over(edit self, lane: Lane, take drafts: List<Draft> = []
   }
 
   @vacate(lane)
-  Progress.resume(drafts, @tolerance(lane), @budget[lane])
+  Progress.resume(drafts, @tolerance(lane), @budget[lane], @search_size[lane])
 }
 
 internal fn Sheet.is_reversed(self, lane: Lane) -> Bool { has_lane(@reversed, lane) }
@@ -256,7 +258,7 @@ internal simd fn Sheet.plan(
   }
 
   searching = lanes_where(k => (totals.area[k] == 0.0) & (totals.error[k] == 0.0))
-    & lanes_where(k => @size[k] < search_pieces)
+    & lanes_where(k => @size[k] < @search_size[k])
   going = ready
     & lanes_where(k => totals.area[k].is_finite() & totals.error[k].is_finite())
     & lanes_where(k => open_count[k] > 0)

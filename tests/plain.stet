@@ -33,6 +33,7 @@ pub data Part {
 
 pub fn integrate(request: Request, f: fn(F64) -> F64) -> Answer {
   var parts = first_parts(request), evaluations = 0
+  searched = max(32, 8 * parts.size)
   var goal = Goal {
     absolute: request.absolute / F64(parts.size),
     relative: request.relative,
@@ -53,7 +54,7 @@ pub fn integrate(request: Request, f: fn(F64) -> F64) -> Answer {
     }
 
     allowed = max(request.absolute, request.relative * total(parts, part => part.area).abs())
-    if split_worst(edit parts, allowed, request.budget - evaluations) is some(reason) {
+    if split_worst(edit parts, allowed, request.budget - evaluations, searched) is some(reason) {
       ending = reason
       break
     }
@@ -75,11 +76,12 @@ fn total(parts: [Part], value: fn(Part) -> F64) -> F64 {
   sum
 }
 
-// Splits at least one part, or else returns the reason to stop.
-fn split_worst(edit parts: List<Part>, allowed: F64, budget: Int) -> Ending? {
+// Splits at least one part, or else returns the reason to stop. An area of 0 is believed once there
+// are `searched` parts.
+fn split_worst(edit parts: List<Part>, allowed: F64, budget: Int, searched: Int) -> Ending? {
   error = total(parts, part => part.error)
   if not error.is_finite() or not total(parts, part => part.area).is_finite() { return :not_finite }
-  is_searching = error == 0.0 and total(parts, part => part.area) == 0.0 and parts.size < 32
+  is_searching = error == 0.0 and total(parts, part => part.area) == 0.0 and parts.size < searched
   if error <= allowed and not is_searching { return :converged }
   loop {
     open = parts.filter(part => not part.is_spent)
