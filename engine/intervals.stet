@@ -173,7 +173,7 @@ inline fn Interval.is_edge_over(self, width: F64) -> Bool {
   @shape is :edge | :steep_edge and @to - @from > width
 }
 
-// Each split leaves an edge a quarter as wide or less, so this goes at most about 500 deep.
+// allow(may-not-terminate): splits shrink an edge 16-fold, so floats run out about 500 deep.
 fn add_narrowed(edit intervals: List<Interval>, interval: Interval, widest: F64) {
   claim extends(old intervals, intervals, interval.from, interval.to)
 

@@ -30,6 +30,10 @@ test "a wide stretch starts with narrow intervals beside a narrow one" {
   expect cuts(0.0, 1025.0, [1.0]).size == 4
 }
 
+test "the most lopsided stretches still start as a few hundred intervals" {
+  expect 500 < cuts(-5e-324, F64.max_value(), [0.0]).size < 510
+}
+
 test "an endless range is cut at 0 between break points too, and starts narrow there" {
   expect cuts(-2.0, infinity, [16.0]).map(each => each.1) == [-1.0, 0.0, 8.0, 16.0, 21.0, infinity]
   expect cuts(0.0, infinity, [65536.0]).map(each => each.1)
