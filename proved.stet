@@ -4,6 +4,9 @@
 import ./quadrature { Block, Integral, Problem, Row }
 
 pub fn integrate_any(problems: [Problem<F64>], heights: Map<u64, F64>) -> List<Integral> {
+  // Nothing is refused without cause.
+  claim if problems.all(problem => problem.is_ordinary()) { succeeds }
+
   quadrature.integrate(problems, block => block.map((t, x) => heights.get(x.bits()) else t))
 }
 

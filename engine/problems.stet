@@ -60,12 +60,15 @@ pub fn check_all<P: Plain>(problems: [Problem<P>]) fails InvalidProblem {
     every problem in problems { not problem.has_nan() }
   }
 
+  claim if problems.all(problem => problem.is_ordinary()) { succeeds }
+
   for index, problem in problems { check(problem, index) }
 }
 
 // Does that for the problem at one index of a batch.
 pub fn check<P: Plain>(problem: Problem<P>, index: Int) fails InvalidProblem {
   claim fails or not problem.has_nan()
+  claim if problem.is_ordinary() { succeeds }
 
   if problem.flaw() is some(flaw) { fail InvalidProblem { index, flaw } }
 }
@@ -87,6 +90,17 @@ fn Problem.flaw(self) -> Flaw? {
 pub spec fn Problem.has_nan(self) -> Bool {
   @from.is_nan() or @to.is_nan() or @tolerance.absolute.is_nan()
 }
+
+// Its places are infinite or within 1e300 of 0, and its tolerances are finite and not negative.
+pub spec fn Problem.is_ordinary(self) -> Bool {
+  is_ordinary_place(@from)
+    and is_ordinary_place(@to)
+    and @breaks.all(x => is_ordinary_place(x))
+    and 0.0 <= @tolerance.absolute < F64.infinity()
+    and 0.0 <= @tolerance.relative < F64.infinity()
+}
+
+spec fn is_ordinary_place(x: F64) -> Bool { -1e300 <= x <= 1e300 or x.abs() == F64.infinity() }
 
 fn is_bound(x: F64) -> Bool { x >= 0.0 and x.is_finite() }
 
