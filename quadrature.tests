@@ -120,6 +120,15 @@ test "a parallel batch names the first invalid problem by its place in the whole
   expect integrate_in_parallel(problems, block => block.x) fails InvalidProblem { index: 500, .. }
 }
 
+test "a failure in any core's share ends a parallel batch" {
+  bad = each(0, 300, 599)
+  problems = List.filled_by(600, i => between(0.0, 1.0, F64(i)))
+  expect integrate_in_parallel(problems, block => {
+    if block.parameters.has(F64(bad)) { fail OffTheTable { x: block.x[0] } }
+    block.x
+  }) fails OffTheTable { .. }
+}
+
 test "a break point finds a peak that's a millionth as wide as its range" {
   tolerance = each(tight, Tolerance { relative: 1e-3 })
   problem = Problem { ..between(0.0, 1.0), breaks: [0.01], tolerance }
