@@ -8,6 +8,15 @@
 - **Do spare lanes count as evaluations?** When too few pieces are left to fill a block, the spare
   lanes repeat a point of a used lane. They aren't counted, or a problem's count would depend on
   its neighbors.
+- **Should a curve whose samples are all 0 be marked converged?** It is, since its estimate meets the
+  tolerance. But so is exp(-x / 4e-21) from 0 to infinity, with an area of 0. A status of its own
+  would warn of that, and would also be given to curves that really are 0.
+- **Should two break points or limits that are a few floats apart be merged?** They aren't, so that
+  no piece crosses one. With a singular limit at 0.1 + 0.2 and a break point at 0.3, the limit is
+  sampled, and the status is `:not_finite`.
+- **Is it worth more evaluations to look closer at the ends of every stretch?** I kept the first look
+  cheap. So half of a very narrow peak, a jump or a singularity can hide right beside a limit, a break
+  point or 0, and the answer is still marked converged. README.md says how close.
 
 ## Rules that must always hold
 1. My problem's pieces cover its range, with no gap and no overlap.

@@ -44,7 +44,8 @@ The demo counts a metal's electrons at 5,000 temperatures, and draws where the e
 The block function gets 16 lanes, as `block.x` and `block.parameters`, and returns a `Row` of 16
 heights. `block.map` does that for a formula, which the compiler turns into vector code. Lanes from
 `block.used` on are spare: they repeat lane 0, and are neither read nor counted. The curve isn't
-sampled at a limit or a break point, so it may be singular there.
+sampled at a limit or a break point, so it may be singular there, unless another is within 2,000
+floats of it.
 
 `integrate` returns an `Integral` for each problem, with its `status`, `area`, `error`, `evaluations`
 and `pieces`. Each piece has its own `from`, `to`, `area`, `error` and `evaluations`, and
@@ -55,7 +56,7 @@ and `pieces`. Each piece has its own `from`, `to`, `area`, `error` and `evaluati
 | `:converged` | The summed error estimate meets the tolerance. |
 | `:out_of_budget` | The area is the best that the budget could buy. |
 | `:limited_by_rounding` | Floats can't do better. The tolerance is too tight, or the area may not exist. |
-| `:not_finite` | The curve gave an infinity or a NaN, or the area overflowed. The pieces show where. |
+| `:not_finite` | The curve gave an infinity or a NaN, or a sum overflowed, as heights near 1e307 can. The pieces show where. |
 
 `integrate_in_parallel` gives the same answers on all cores, for a function that changes nothing.
 Both fail with `InvalidProblem` before they start if a limit or a break point is NaN, a tolerance is
@@ -63,13 +64,19 @@ negative or not finite, or an infinite range starts beyond 1e300. If your functi
 its failure on.
 
 **The error is an estimate, and not a bound,** since a curve is only known at its samples.
-- A narrow peak can fall between the samples, as can a jump in the outer 0.3% of a range, and the
-  result is then marked converged without it. Give such a place as a break point. That finds a peak
-  as narrow as a millionth of the distance to the next break point or limit.
-- An infinite range is sampled most closely near 0 and its break points. With a relative tolerance,
-  a lone bell curve of width 1 is found without help up to 400 away.
-- A singularity stronger than x^-0.9, or one that isn't at a limit or a break point, may be further
-  off than its estimate. A tail that oscillates and fades slowly, such as sin(x) / x, won't converge.
+- A narrow peak can fall between the samples, and the result is then marked converged without it, or
+  with half of it. Give such a place as a break point. That finds a peak as narrow as a millionth of
+  the wider stretch beside it. An infinite stretch counts as 10 plus its distance from 0.
+- So can a jump in the outer 0.3% of a range, or one that's right beside a break point, or beside 0
+  in an infinite range. Give the jump's exact place as a break point.
+- An infinite range is sampled most closely near 0 and its break points. With only a relative
+  tolerance, a lone bell curve with a standard deviation of 1 is found without help up to 400 from 0.
+  Choose units that make the curve about 1 wide, since one that's 1e-15 wide may come back as 0.
+- A singularity that isn't exactly at a limit or a break point may be far further off than its
+  estimate, even if it's outside the range: 1 / sqrt(x) from 1e-10 to 1 can be off by 2e-5.
+- So may a singularity stronger than x^-0.9, a tail that fades as slowly as x^-1.1, and a curve whose
+  heights are all below 1e-308. A tail that oscillates and fades slowly, such as sin(x) / x, won't
+  converge.
 
 ## How it works
 
@@ -121,6 +128,9 @@ Proved, for any problems, of a call of `integrate` that returns:
 - Its area and its error are the sums of its pieces', and it's marked converged exactly when both
   are finite and the error meets that problem's own tolerance.
 
+It's also proved that a batch isn't refused if its limits and break points are infinite or within
+1e300 of 0, and its tolerances are finite and not negative.
+
 Where those proofs stop:
 - They say nothing of a call that panics or never ends, and they rely on the checks below.
 - They don't follow a piece through the queue. That a piece's area, error and count come from its
@@ -143,7 +153,8 @@ Only tested:
 - `integrate_in_parallel` agrees with `integrate`, and both always end.
 - The curve isn't sampled outside its range, or at a limit or a break point, unless two of those are
   within 2,000 floats of each other. No piece crosses a break point.
-- The true area is within the error estimate, for 14 families of curves with known areas.
+- The true area is within the error estimate, for 14 families of curves with known areas, with and
+  without needless break points. So it is for singularities and bell curves in all sorts of places.
 
 test/odd_problems.sh checks the answers, the counts and the sampled points on real vector
 instructions, with and without AVX-512. Its 100,000 problems have break points, reversed and extreme
