@@ -166,3 +166,15 @@ test "break points don't cut short the search for a bell curve" {
   problem = Problem { ..between(-infinity, infinity), breaks: [1.0, 2.0, 3.0] }
   expect has_area(solve(problem, x => bell_at(380.0, x)), 1.0)
 }
+
+test "a break point finds a peak that's on a limit" {
+  problem = Problem { ..between(0.0, 1.0), breaks: [0.0] }
+  expect has_area(solve(problem, x => 1.0 + bell_at(0.0, x / 1e-4) / 1e-4), 1.5)
+}
+
+test "a break point shows where a singularity is, even if it's just outside the range" {
+  tolerance = Tolerance { relative: 1e-8 }
+  problem = Problem { ..between(1e-12, 1.0), breaks: [0.0], tolerance }
+  integral = solve(problem, x => 1.0 / x.sqrt())
+  expect integral.status == :converged and integral.area.is_near(2.0 - 2e-6, integral.error)
+}
