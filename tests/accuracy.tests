@@ -139,6 +139,41 @@ test "a singularity at a limit or a break point has the same area wherever it is
   }
 }
 
+// Ranges about 1 wide, whose lower or upper limit is on a break point at 0, or at any distance to
+// either side of it.
+fn ranges_near_break(parameters: F64, tolerance: Tolerance) -> List<Problem<F64>> {
+  limits = [0.0] + gaps.flat_map(gap => [gap, -gap, gap * gap, -gap * gap])
+  limits
+    .flat_map(limit => [(limit, 1.0), (-1.0, limit)])
+    .map(((from, to)) => { Problem { parameters, from, to, breaks: [0.0], tolerance } })
+}
+
+test "a peak at a break point is found, wherever the limits fall" {
+  width = each(1e-3, 3e-5, 1.1e-6)
+  tolerance = each(Tolerance { relative: 1e-3 }, Tolerance { absolute: 1e-8 })
+  problems = ranges_near_break(width * 2.0.sqrt(), tolerance)
+  integrals = integrate(problems, block => block.map((scale, x) => {
+    1.0 + (-(x / scale).powi(2)).exp() / (scale * pi.sqrt())
+  }))
+
+  for i, integral in integrals {
+    Problem { parameters: scale, from, to, .. } = problems[i]
+    area = to - from + ((to / scale).erf() - (from / scale).erf()) / 2.0
+    expect integral.area.is_near(area, integral.error)
+    expect integral.status == :converged
+  }
+}
+
+test "a singularity at a break point has the right area, wherever the limits fall" {
+  power = each(-0.75, -0.5, -0.25)
+  problems = ranges_near_break(power, Tolerance { relative: each(1e-3, 1e-8) })
+  for i, integral in integrate(problems, block => block.map((p, x) => x.abs().pow(p))) {
+    ends = [problems[i].from, problems[i].to].map(x => x.abs().pow(power + 1.0).copysign(x))
+    expect integral.area.is_near((ends[1] - ends[0]) / (power + 1.0), integral.error)
+    expect integral.status == :converged
+  }
+}
+
 // A place on either side of 0, at any scale up to 1e4 or up to 1e40.
 fn any_place(edit rng: random.Rng) -> F64 {
   size = 10.0.pow([4.0, 40.0][rng.below(2)] * rng.float()) - 1.0
