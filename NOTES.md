@@ -30,15 +30,17 @@
    other, which leave no room to stay clear of both.
 
 ## Other rules that a user would notice
-- Break points that are repeated, or not between the limits, are ignored. No piece crosses one.
+- No piece crosses a break point, and repeating one changes nothing. One that's on or beyond a limit
+  cuts nothing, but the range is sampled more closely near that limit.
 - With reversed limits, the pieces still run from low to high, and their areas are negated.
 - Equal limits give a converged area of 0, with no pieces and no evaluations.
-- A first look costs up to 17 evaluations for each first piece. A finite range with no break points
-  starts as one piece, and otherwise each stretch starts as two. An infinite range is also cut at 0.
-  If the budget can't pay for that, nothing is evaluated, the status is `:out_of_budget`, the area is
-  NaN and the error is infinite.
+- A first look costs up to 17 evaluations for each first piece. A finite range starts as one piece
+  if no break points are given, even outside it, and otherwise each stretch starts as two. An infinite
+  range is also cut at 0. If the budget can't pay for that, nothing is evaluated, the status is
+  `:out_of_budget`, the area is NaN and the error is infinite.
 - A stretch that's over 1,024 times as wide as the next one starts as more pieces: about one more for
-  each further factor of 16. So does one in an infinite range that runs from near 0 to beyond 2,048.
+  each further factor of 16. So does one that's as close to a break point outside the range, and one
+  in an infinite range that runs from near 0 to beyond 2,048.
 - A range that's too wide for its width to be a float is treated as infinite.
 - A problem that runs out of budget may leave up to 33 evaluations unused, too few for a split.
 - If every sample is 0, the range is searched with about 1,000 evaluations, budget permitting, before

@@ -38,7 +38,7 @@ The demo counts a metal's electrons at 5,000 temperatures, and draws where the e
 | `parameters` | Any plain value, such as a number, a record or an index into your own data. |
 | `from`, `to` | The limits. They may be infinite, equal or reversed. |
 | `tolerance` | An `absolute` and a `relative` bound on the error. Meeting either is enough, and each is 0 if it's left out. An area that cancels to 0 needs an absolute one. |
-| `breaks` | Optional. Places where the curve jumps, bends, peaks or is singular, in any order. |
+| `breaks` | Optional. Places where the curve jumps, bends, peaks or is singular, in any order. Include those on or just beyond a limit. |
 | `budget` | The most evaluations that it may take, which is 100,000 if it's left out. |
 
 The block function gets 16 lanes, as `block.x` and `block.parameters`, and returns a `Row` of 16
@@ -73,7 +73,8 @@ its failure on.
   tolerance, a lone bell curve with a standard deviation of 1 is found without help up to 400 from 0.
   Choose units that make the curve about 1 wide, since one that's 1e-15 wide may come back as 0.
 - A singularity that isn't exactly at a limit or a break point may be far further off than its
-  estimate, even if it's outside the range: 1 / sqrt(x) from 1e-10 to 1 can be off by 2e-5.
+  estimate, even if it's outside the range: 1 / sqrt(x) from 1e-10 to 1 can be off by 2e-5, unless
+  0 is given as a break point.
 - So may a singularity stronger than x^-0.9, a tail that fades as slowly as x^-1.1, and a curve whose
   heights are all below 1e-308. A tail that oscillates and fades slowly, such as sin(x) / x, won't
   converge.

@@ -136,37 +136,41 @@ fn add_edges(edit intervals: List<Interval>, from: F64, to: F64) {
 }
 
 // An edge can't see what's very near its open end. So it would take a singularity just beyond that
-// end for one that's on it, and count the area between them, which the next interval counts too.
-// It does see one that's no nearer than its own width divided by this.
+// end for one that's on it, and count the area between them, which isn't its own. It does see one
+// that's no nearer than its own width divided by this.
 const most_mismatch = 1024.0
 
 // On an endless range, an edge that starts near 0 is no wider than this, however far off the next
 // limit or break point is. One that starts further out may be as wide as its distance from 0.
 const widest_near_zero = 1024.0
 
+// How far it is from each limit to the nearest break point outside the range.
+pub data Margins { below: F64 = F64.infinity(), above: F64 = F64.infinity() }
+
 // Splits each of a problem's first intervals that's too wide to be trusted near its open end.
-pub fn narrow_edges(edit intervals: List<Interval>, is_endless: Bool) {
+pub fn narrow_edges(edit intervals: List<Interval>, margins: Margins, is_endless: Bool) {
   claim every low: F64, high: F64 {
     if intervals_cover(old intervals, low, high) { intervals_cover(intervals, low, high) }
   }
 
   are_narrow = every at, interval in intervals {
-    not interval.is_edge_over(widest_edge(intervals, at, is_endless))
+    not interval.is_edge_over(widest_edge(intervals, at, margins, is_endless))
   }
 
   if are_narrow { return }
   wide = intervals.take()
   for at, interval in wide {
-    add_narrowed(edit intervals, interval, widest_edge(wide, at, is_endless))
+    add_narrowed(edit intervals, interval, widest_edge(wide, at, margins, is_endless))
   }
 }
 
 // How wide the interval at this place may be, if it's an edge.
-inline fn widest_edge(intervals: [Interval], at: Size, is_endless: Bool) -> F64 {
+inline fn widest_edge(intervals: [Interval], at: Size, margins: Margins, is_endless: Bool) -> F64 {
   edge = intervals[at]
   widest = if is_endless { max(widest_near_zero, edge.origin().abs()) } else { F64.infinity() }
-  beyond = intervals.get(if edge.is_flipped { at + 1 } else { at - 1 }) else return widest
-  min(widest, most_mismatch * (beyond.to - beyond.from))
+  (next, margin) = if edge.is_flipped { (at + 1, margins.above) } else { (at - 1, margins.below) }
+  clearance = if intervals.get(next) is some(beyond) { beyond.to - beyond.from } else { margin }
+  min(widest, most_mismatch * clearance)
 }
 
 inline fn Interval.is_edge_over(self, width: F64) -> Bool {

@@ -1,6 +1,8 @@
 // What a caller asks for, and the checks on it.
 
-import ./intervals { Interval, add_first_intervals, farthest_tail, intervals_cover, narrow_edges }
+import ./intervals {
+  Interval, Margins, add_first_intervals, farthest_tail, intervals_cover, narrow_edges,
+}
 
 // An error is small enough if it's within either of these.
 pub data Tolerance { absolute: F64 = 0.0, relative: F64 = 0.0 }
@@ -21,8 +23,8 @@ pub data Problem<P: Plain> {
   to: F64,
   tolerance: Tolerance,
 
-  // Places where the curve jumps, bends, peaks or is singular, in any order. Those that aren't
-  // between the limits are ignored.
+  // Places where the curve jumps, bends, peaks or is singular, in any order. One that's on or
+  // beyond a limit doesn't cut the range, but the curve is looked at more closely near that limit.
   breaks: List<F64> = [],
 
   // The most points at which the curve may be evaluated.
@@ -137,7 +139,17 @@ internal fn Problem.first_intervals(self, edit intervals: List<Interval>) {
     @cut_at(@breaks.sorted_by(x => x), edit intervals)
   }
 
-  narrow_edges(edit intervals, @is_endless())
+  narrow_edges(edit intervals, @margins(), @is_endless())
+}
+
+fn Problem.margins(self) -> Margins {
+  var margins = Margins {}
+  for x in @breaks {
+    if x < @low() { margins.below = min(margins.below, @low() - x) }
+    if x > @high() { margins.above = min(margins.above, x - @high()) }
+  }
+
+  margins
 }
 
 inline fn Problem.cut_at(self, breaks: [F64], edit intervals: List<Interval>) {
@@ -155,6 +167,6 @@ inline fn Problem.cut_at(self, breaks: [F64], edit intervals: List<Interval>) {
   }
 
   if from < @high() {
-    add_first_intervals(edit intervals, from, @high(), from > @low(), @is_endless())
+    add_first_intervals(edit intervals, from, @high(), not breaks.is_empty(), @is_endless())
   }
 }

@@ -30,6 +30,12 @@ test "a wide stretch starts with narrow intervals beside a narrow one" {
   expect cuts(0.0, 1025.0, [1.0]).size == 4
 }
 
+test "a break point on or beyond a limit crowds the points there, and cuts nothing" {
+  expect cuts(0.0, 2.0, [each(-9.0, 0.0, 2.0, infinity)]) == [(0.0, 1.0), (1.0, 2.0)]
+  expect cuts(0.0, 32768.0, [-9.0, -1.0]).map(each => each.1) == [256.0, 4096.0, 16384.0, 32768.0]
+  expect cuts(0.0, -32768.0, [1.0, 9.0]).map(each => each.1) == [-16384.0, -4096.0, -256.0, 0.0]
+}
+
 test "the most lopsided stretches still start as a few hundred intervals" {
   expect 500 < cuts(-5e-324, F64.max_value(), [0.0]).size < 510
 }

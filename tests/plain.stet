@@ -122,7 +122,9 @@ fn first_parts(request: Request) -> List<Part> {
   var cuts = [low] + request.breaks.filter(x => low < x < high).sorted_by(x => x) + [high]
   cuts.dedup()
   is_endless = not (high - low).is_finite()
-  if cuts.size == 2 and not is_endless { return [Part { from: low, to: high, kind: :open_both }] }
+  if low < high and request.breaks.is_empty() and not is_endless {
+    return [Part { from: low, to: high, kind: :open_both }]
+  }
 
   var parts = List<Part>()
   for i in 1..cuts.size {
@@ -140,6 +142,16 @@ fn first_parts(request: Request) -> List<Part> {
     if part.kind is :open_low(_) and i > 0 { widest = 1024.0 * width_of(parts[i - 1]) }
     if part.kind is :open_high(_) and i + 1 < parts.size {
       widest = 1024.0 * width_of(parts[i + 1])
+    }
+
+    for x in request.breaks {
+      if part.from == low and part.kind is :open_low(_) and x < low {
+        widest = min(widest, 1024.0 * (low - x))
+      }
+
+      if part.to == high and part.kind is :open_high(_) and x > high {
+        widest = min(widest, 1024.0 * (x - high))
+      }
     }
 
     if is_endless { widest = min(widest, max(1024.0, magnitude(part))) }
