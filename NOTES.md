@@ -11,6 +11,13 @@
 - **Should a curve whose samples are all 0 be marked converged?** It is, since its estimate meets the
   tolerance. But so is exp(-x / 4e-21) from 0 to infinity, with an area of 0. A status of its own
   would warn of that, and would also be given to curves that really are 0.
+- **Should a problem be marked converged if its budget cut the first look or the search short?** It
+  is, if its estimate meets the tolerance. But so is a bell curve 300 from 0 in an infinite range, with
+  a budget of 600 and an area of 0. `:out_of_budget` would warn of that, and would also be given to
+  easy curves that have small budgets.
+- **Should a curve that's far below its absolute tolerance be searched, like one that's all 0?** It
+  isn't, so small areas stay cheap. But with an absolute tolerance of 1e-8, a bell curve 54 from 0 in
+  an infinite range is marked converged with an area of almost 0.
 - **Should two break points or limits that are a few floats apart be merged?** They aren't, so that
   no piece crosses one. With a singular limit at 0.1 + 0.2 and a break point at 0.3, the limit is
   sampled, and the status is `:not_finite`.

@@ -67,17 +67,22 @@ its failure on.
 - A narrow peak can fall between the samples, and the result is then marked converged without it, or
   with half of it. Give such a place as a break point. That finds a peak as narrow as a millionth of
   the wider stretch beside it. An infinite stretch counts as 10 plus its distance from 0.
-- So can a jump in the outer 0.3% of a range, or one that's right beside a break point, or beside 0
-  in an infinite range. Give the jump's exact place as a break point.
+- So can a jump or a kink in the outer 0.3% of a range, or one that's right beside a break point, or
+  beside 0 in an infinite range. Give its exact place as a break point.
 - An infinite range is sampled most closely near 0 and its break points. With only a relative
   tolerance, a lone bell curve with a standard deviation of 1 is found without help up to 400 from 0.
-  Choose units that make the curve about 1 wide, since one that's 1e-15 wide may come back as 0.
+  With an absolute tolerance, or beside another bell, it may be lost just a few dozen from 0. Choose
+  units that make the curve about 1 wide, since one that's 1e-15 wide may come back as 0.
+- A small budget buys a coarser look, which may still be marked converged. The distances above need
+  a budget of about 1,500, and more with break points.
 - A singularity that isn't exactly at a limit or a break point may be far further off than its
   estimate, even if it's outside the range: 1 / sqrt(x) from 1e-10 to 1 can be off by 2e-5, unless
   0 is given as a break point.
 - So may a singularity stronger than x^-0.9, a tail that fades as slowly as x^-1.1, and a curve whose
   heights are all below 1e-308. A tail that oscillates and fades slowly, such as sin(x) / x, won't
   converge.
+- The estimate leaves out the rounding in adding up the pieces. With thousands of pieces, that can
+  be 1e-13 of the area or more.
 
 ## How it works
 
@@ -136,6 +141,8 @@ Where those proofs stop:
 - They say nothing of a call that panics or never ends, and they rely on the checks below.
 - They don't follow a piece through the queue. That a piece's area, error and count come from its
   own curve is only tested.
+- They don't say that any problem converges, or which other status it gets. Code that gave up on
+  every problem would meet them, and only the tests would notice.
 - For `integrate_in_parallel`, the same is proved of each core's share. That the shares make up the
   whole batch is only tested, since the prover can't follow a parallel loop that may fail.
 - They're checked for the parameters and functions in proved.stet, demo/, bench/ and tests/built/.
@@ -155,7 +162,8 @@ Only tested:
 - The curve isn't sampled outside its range, or at a limit or a break point, unless two of those are
   within 2,000 floats of each other. No piece crosses a break point.
 - The true area is within the error estimate, for 14 families of curves with known areas, with and
-  without needless break points. So it is for singularities and bell curves in all sorts of places.
+  without needless break points. So it is for singularities and bell curves in all sorts of places,
+  and for those at a break point that's on or near a limit.
 
 test/odd_problems.sh checks the answers, the counts and the sampled points on real vector
 instructions, with and without AVX-512. Its 100,000 problems have break points, reversed and extreme
