@@ -17,6 +17,11 @@ fn has_area(integral: Integral, area: F64) -> Bool {
     and integral.error <= 1e-10 * area.abs()
 }
 
+// Its area over the whole line is `bell_area`.
+fn bell(center: F64, x: F64) -> F64 { (-(x - center).powi(2) / 2.0).exp() }
+
+const bell_area = 2.5066282746310002
+
 test "each problem of a batch gets its own area" {
   rates = List.filled_by(40, i => 0.01 * 1.3.powi(i))
   problems = rates.map(rate => between(-infinity, infinity, rate))
@@ -55,8 +60,7 @@ test "a break point shows where a narrow peak is" {
 test "a curve that the first points miss altogether is searched for" {
   expect has_area(solve(between(0.0, 1e6), x => (-x).exp()), 1.0)
   for center in 0..=400 by 5 {
-    bell = solve(between(-infinity, infinity), x => (-(x - F64(center)).powi(2) / 2.0).exp())
-    expect has_area(bell, (2.0 * pi).sqrt())
+    expect has_area(solve(between(-infinity, infinity), x => bell(F64(center), x)), bell_area)
   }
 }
 
@@ -150,7 +154,7 @@ test "an infinite range may start from a singular limit that's just below 0" {
   expect has_area(integral, pi.sqrt())
 }
 
-fn bell_at(center: F64, x: F64) -> F64 { (-(x - center).powi(2) / 2.0).exp() / (2.0 * pi).sqrt() }
+fn bell_at(center: F64, x: F64) -> F64 { bell(center, x) / bell_area }
 
 test "a far limit doesn't hide half of a bell curve at 0" {
   expect has_area(solve(between(-infinity, 1e7), x => bell_at(0.0, x)), 1.0)
@@ -177,4 +181,17 @@ test "a break point shows where a singularity is, even if it's just outside the 
   problem = Problem { ..between(1e-12, 1.0), breaks: [0.0], tolerance }
   integral = solve(problem, x => 1.0 / x.sqrt())
   expect integral.status == :converged and integral.area.is_near(2.0 - 2e-6, integral.error)
+}
+
+fn whole_line(tolerance: Tolerance, budget: Size = 100_000) -> Problem<F64> {
+  Problem { ..between(-infinity, infinity), tolerance, budget }
+}
+
+test "a budget that ends the search before a bell curve is found says so" {
+  tolerance = Tolerance { relative: 1e-8 }
+  short = solve(whole_line(tolerance, budget: 600), x => bell(300.0, x))
+  expect short.status == :out_of_budget and short.area == 0.0 and short.evaluations == 591
+  enough = solve(whole_line(tolerance, budget: 1500), x => bell(300.0, x))
+  expect enough.status == :converged and enough.evaluations == 855
+  expect enough.area.is_near(bell_area, 2.6e-8)
 }
