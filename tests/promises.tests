@@ -145,3 +145,26 @@ test "the cut at 0 doesn't leave a sliver beside a break point" {
   problem = Problem { parameters: curve, from: -F64.infinity(), to: 1.0, tolerance: Tolerance {} }
   expect_promises([Problem { ..problem, breaks: [5e-324] }])
 }
+
+// The curve 0, on ranges that start as 1, 2, 4 and 6 pieces, at each of these budgets.
+fn empty_searches(budgets: [Size]) -> List<Problem<Curve>> {
+  infinity = F64.infinity()
+  (from, to) = each((0.0, 1.0), (infinity, 0.0), (-infinity, infinity))
+  breaks: List<F64> = if from < 0.0 and each(false, true) { [3.0] } else { [] }
+  tolerance = each(Tolerance { relative: 1e-8 }, Tolerance { absolute: 1e-8 })
+  parameters = Curve { family: :flat, at: 0.0 }
+  budgets.map(budget => Problem { parameters, from, to, breaks, tolerance, budget })
+}
+
+test "a search is out of budget exactly when it couldn't be finished" {
+  problems = empty_searches(List.filled_by(140, i => 13 * i))
+  integrals = integrate(problems, block => block.map(height))
+
+  // With no budget, the first pieces are left as they are.
+  full_size = max(32, 8 * integrals[0].pieces.size)
+  for integral in integrals {
+    expect (integral.status is :out_of_budget) == (integral.pieces.size < full_size)
+  }
+
+  expect integrals.last()?.pieces.size == full_size
+}
