@@ -11,10 +11,6 @@
 - **Should a curve whose samples are all 0 be marked converged?** It is, since its estimate meets the
   tolerance. But so is exp(-x / 4e-21) from 0 to infinity, with an area of 0. A status of its own
   would warn of that, and would also be given to curves that really are 0.
-- **Should a problem be marked converged if its budget cut the first look or the search short?** It
-  is, if its estimate meets the tolerance. But so is a bell curve 300 from 0 in an infinite range, with
-  a budget of 600 and an area of 0. `:out_of_budget` would warn of that, and would also be given to
-  easy curves that have small budgets.
 - **Should a curve that's far below its absolute tolerance be searched, like one that's all 0?** It
   isn't, so small areas stay cheap. But with an absolute tolerance of 1e-8, a bell curve 54 from 0 in
   an infinite range is marked converged with an area of almost 0.
@@ -35,6 +31,7 @@
 5. My function isn't called outside my range, at infinity, or at a limit or a break point, where it
    may be singular. The one exception is for two of those that are within 2,000 floats of each
    other, which leave no room to stay clear of both.
+6. My answer is never marked converged because my budget stopped the search.
 
 ## Other rules that a user would notice
 - No piece crosses a break point, and repeating one changes nothing. One that's on or beyond a limit
@@ -50,8 +47,10 @@
   in an infinite range that runs from near 0 to beyond 2,048.
 - A range that's too wide for its width to be a float is treated as infinite.
 - A problem that runs out of budget may leave up to 33 evaluations unused, too few for a split.
-- If every sample is 0, the range is searched with about 1,000 evaluations, budget permitting, before
-  the area is reported as 0. With more than four first pieces, it's about 270 for each.
+- If every sample is 0, the range is searched with about 1,000 evaluations before the area is reported
+  as 0. With more than four first pieces, it's about 270 for each.
+- If the budget ends the search before it's done, the status is `:out_of_budget`, even though the
+  estimate meets the tolerance. A budget that only makes the first look coarser changes no status.
 - A value that isn't finite ends only its own problem, even at a single point, as with 1 / x at 0.
   A break point there steps around it.
 - A piece that's split gives half of its count of evaluations to each half, so the pieces' counts add

@@ -54,7 +54,7 @@ and `pieces`. Each piece has its own `from`, `to`, `area`, `error` and `evaluati
 | `status` | Meaning |
 |-|-|
 | `:converged` | The summed error estimate meets the tolerance. |
-| `:out_of_budget` | The area is the best that the budget could buy. |
+| `:out_of_budget` | The area is the best that the budget could buy. Its error may look small, if the budget ended the search for the curve. |
 | `:limited_by_rounding` | Floats can't do better. The tolerance is too tight, or the area may not exist. |
 | `:not_finite` | The curve gave an infinity or a NaN, or a sum overflowed, as heights near 1e307 can. The pieces show where. |
 
@@ -131,8 +131,10 @@ Nearly all the memory is the answers, which take 56 bytes for each problem and 4
 Proved, for any problems, of a call of `integrate` that returns:
 - There's an answer in each problem's place. Its pieces run from that problem's lower limit to its
   upper one, and each starts exactly where the one before it ends.
-- Its area and its error are the sums of its pieces', and it's marked converged exactly when both
-  are finite and the error meets that problem's own tolerance.
+- Its area and its error are the sums of its pieces'. It's marked converged only when both are finite
+  and the error meets that problem's own tolerance.
+- An answer that meets its tolerance in that way is always marked converged, unless it's 0 in every
+  piece.
 
 It's also proved that a batch isn't refused if its limits and break points are infinite or within
 1e300 of 0, and its tolerances are finite and not negative.

@@ -102,8 +102,8 @@ inline fn answer_share<P: Plain, E>(
   batch.run(problems[start..start + share.size], edit share, f)
 }
 
-// The pieces cover the problem's range, the answer is marked converged exactly when it meets that
-// problem's tolerance, and its count is within the budget.
+// The pieces cover the problem's range, the answer's status is true to that problem's tolerance,
+// and its count is within the budget.
 spec fn is_answer<P: Plain>(integral: Integral, problem: Problem<P>) -> Bool {
   pieces.covers(integral.pieces, min(problem.from, problem.to), max(problem.from, problem.to))
     and integral.is_judged_by(problem.tolerance)

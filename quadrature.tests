@@ -64,9 +64,15 @@ test "a curve that the first points miss altogether is searched for" {
   }
 }
 
-test "a curve that really is 0 converges, even if the budget cuts the search short" {
-  integral = solve(Problem { ..between(0.0, 1.0), budget: each(17, 200, 100_000) }, _ => 0.0)
-  expect integral.status == :converged and integral.area == 0.0 and integral.evaluations < 1100
+test "a curve that really is 0 converges, unless the budget cuts the search short" {
+  (budget, status) = each((17, Status.out_of_budget), (200, :out_of_budget), (100_000, :converged))
+  integral = solve(Problem { ..between(0.0, 1.0), budget }, _ => 0.0)
+  expect integral.status == status and integral.area == 0.0 and integral.evaluations < 1100
+}
+
+test "a budget that only makes the first look coarser doesn't change the status" {
+  integral = solve(Problem { ..between(0.0, 1.0), budget: 17 }, x => x * x)
+  expect has_area(integral, 1.0 / 3.0) and integral.evaluations == 15
 }
 
 test "a curve that isn't finite says so, and a break point steps around the place" {

@@ -32,6 +32,11 @@ pub spec fn covers(pieces: [Piece], low: F64, high: F64) -> Bool {
     and every i in 1..pieces.size { pieces[i - 1].to == pieces[i].from }
 }
 
+// There are pieces, and each has an area and an error of 0.
+pub spec fn are_blank(pieces: [Piece]) -> Bool {
+  pieces.size > 0 and every piece in pieces { piece.area == 0.0 and piece.error == 0.0 }
+}
+
 // Why work on a problem stopped.
 pub type Status =
   | converged            // The summed error estimate meets the tolerance.
@@ -52,12 +57,14 @@ pub data Integral {
   pieces: List<Piece>,
 }
 
-// The totals are those of the pieces, and it's marked converged exactly if they meet the tolerance.
+// The totals are those of the pieces. It's marked converged only if they meet the tolerance, and
+// then always, unless the pieces are blank.
 pub spec fn Integral.is_judged_by(self, tolerance: Tolerance) -> Bool {
   is_within = @error <= tolerance.absolute or @error <= tolerance.relative * @area.abs()
+  is_met = is_within and @area.is_finite() and @error.is_finite()
   identical(@area, @pieces.sum(piece => piece.area))
     and identical(@error, @pieces.sum(piece => piece.error))
-    and (@status is :converged) == (is_within and @area.is_finite() and @error.is_finite())
+    and if @status is :converged { is_met } else { not is_met or are_blank(@pieces) }
 }
 
 // It covers the problem's range, is judged by its tolerance, and is within its budget.
@@ -95,6 +102,7 @@ internal inline fn Integral.of(
   is_out_of_budget: Bool,
 ) -> Integral {
   claim if not tolerance.absolute.is_nan() { result.is_judged_by(tolerance) }
+  claim if is_out_of_budget and are_blank(result.pieces) { result.status is :out_of_budget }
   claim result.evaluations == (old pieces).sum(piece => piece.evaluations)
   claim result.pieces.size == old pieces.size and every i, piece in result.pieces {
     piece.from == (old pieces)[i].from and piece.to == (old pieces)[i].to
@@ -112,7 +120,9 @@ internal inline fn Integral.of(
   }
 
   is_finite = area.is_finite() and error.is_finite()
-  status: Status = if is_finite and error <= tolerance.allowed(area) {
+  is_blank = not pieces.is_empty() and pieces.all(piece => piece.area == 0.0 and piece.error == 0.0)
+  is_cut_short = is_out_of_budget and is_blank
+  status: Status = if is_finite and error <= tolerance.allowed(area) and not is_cut_short {
     :converged
   } else if is_out_of_budget {
     :out_of_budget

@@ -81,11 +81,16 @@ fn total(parts: [Part], value: fn(Part) -> F64) -> F64 {
 fn split_worst(edit parts: List<Part>, allowed: F64, budget: Int, searched: Int) -> Ending? {
   error = total(parts, part => part.error)
   if not error.is_finite() or not total(parts, part => part.area).is_finite() { return :not_finite }
+  is_blank = parts.size > 0 and parts.all(part => part.area == 0.0 and part.error == 0.0)
   is_searching = error == 0.0 and total(parts, part => part.area) == 0.0 and parts.size < searched
   if error <= allowed and not is_searching { return :converged }
   loop {
     open = parts.filter(part => not part.is_spent)
-    if is_searching and (open.is_empty() or budget < 34) { return :converged }
+    if is_searching and open.is_empty() { return :converged }
+    if is_searching and budget < 34 {
+      return if is_blank { :out_of_budget } else { :converged }
+    }
+
     spent = total(parts, part => if part.is_spent { part.error } else { 0.0 })
     worst = open.map(part => part.error).max() else return :limited_by_rounding
     if not is_searching and spent >= allowed and total(open, part => part.error) <= spent {
