@@ -201,3 +201,10 @@ test "a budget that ends the search before a bell curve is found says so" {
   expect enough.status == :converged and enough.evaluations == 855
   expect enough.area.is_near(bell_area, 2.6e-8)
 }
+
+test "a curve that's too narrow to be seen isn't converged" {
+  problem = Problem { ..between(0.0, infinity), tolerance: Tolerance { relative: 1e-8 } }
+  integral = solve(problem, x => (-x / 4e-21).exp())
+  expect integral.status != :converged
+  expect integral.area == 0.0 and integral.error == 0.0 and integral.evaluations == 1076
+}
