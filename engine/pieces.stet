@@ -57,14 +57,14 @@ pub data Integral {
   pieces: List<Piece>,
 }
 
-// The totals are those of the pieces. It's marked converged only if they meet the tolerance, and
-// then always, unless the pieces are blank.
+// The totals are those of the pieces. It's marked converged exactly if they meet the tolerance and
+// the pieces aren't blank.
 pub spec fn Integral.is_judged_by(self, tolerance: Tolerance) -> Bool {
   is_within = @error <= tolerance.absolute or @error <= tolerance.relative * @area.abs()
   is_met = is_within and @area.is_finite() and @error.is_finite()
   identical(@area, @pieces.sum(piece => piece.area))
     and identical(@error, @pieces.sum(piece => piece.error))
-    and if @status is :converged { is_met } else { not is_met or are_blank(@pieces) }
+    and (@status is :converged) == (is_met and not are_blank(@pieces))
 }
 
 // It covers the problem's range, is judged by its tolerance, and is within its budget.

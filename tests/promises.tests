@@ -73,10 +73,10 @@ fn expect_true_status(problem: Problem<Curve>, integral: Integral) {
 
   is_met = error <= problem.tolerance.absolute or error <= problem.tolerance.relative * area.abs()
   is_blank = integral.pieces.size > 0 and integral.pieces.all(p => p.area == 0.0 and p.error == 0.0)
-  if integral.status is :out_of_budget and is_blank {
+  is_finite = area.is_finite() and error.is_finite()
+  expect (integral.status is :converged) == (is_met and is_finite and not is_blank)
+  if is_blank and integral.status is :out_of_budget {
     expect problem.budget - integral.evaluations < 34
-  } else {
-    expect (integral.status is :converged) == (is_met and area.is_finite() and error.is_finite())
   }
 
   if integral.status is :converged { expect integral.area == area and integral.error == error }
