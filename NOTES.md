@@ -8,9 +8,6 @@
 - **Do spare lanes count as evaluations?** When too few pieces are left to fill a block, the spare
   lanes repeat a point of a used lane. They aren't counted, or a problem's count would depend on
   its neighbors.
-- **Should a curve whose samples are all 0 be marked converged?** It is, since its estimate meets the
-  tolerance. But so is exp(-x / 4e-21) from 0 to infinity, with an area of 0. A status of its own
-  would warn of that, and would also be given to curves that really are 0.
 - **Should a curve that's far below its absolute tolerance be searched, like one that's all 0?** It
   isn't, so small areas stay cheap. But with an absolute tolerance of 1e-8, a bell curve 54 from 0 in
   an infinite range is marked converged with an area of almost 0.
@@ -27,7 +24,7 @@
 3. My problem gets the same answer and the same count as in a plain run, whatever else is in the
    batch.
 4. My problem is marked converged only when its pieces' errors add up to no more than its own
-   tolerance, and never when the area is infinite or NaN.
+   tolerance, and never when the area is infinite or NaN, or every piece of my range came back as 0.
 5. My function isn't called outside my range, at infinity, or at a limit or a break point, where it
    may be singular. The one exception is for two of those that are within 2,000 floats of each
    other, which leave no room to stay clear of both.
@@ -47,8 +44,9 @@
   in an infinite range that runs from near 0 to beyond 2,048.
 - A range that's too wide for its width to be a float is treated as infinite.
 - A problem that runs out of budget may leave up to 33 evaluations unused, too few for a split.
-- If every sample is 0, the range is searched with about 1,000 evaluations before the area is reported
-  as 0. With more than four first pieces, it's about 270 for each.
+- If every sample is 0, the range is searched with about 1,000 evaluations. With more than four first
+  pieces, it's about 270 for each. If that ends with an area and an error of 0 in every piece, the
+  status is `:nothing_found`, whatever the tolerance. Pieces whose areas merely cancel don't get it.
 - If the budget ends the search before it's done, the status is `:out_of_budget`, even though the
   estimate meets the tolerance. A budget that only makes the first look coarser changes no status.
 - A value that isn't finite ends only its own problem, even at a single point, as with 1 / x at 0.

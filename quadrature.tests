@@ -64,10 +64,31 @@ test "a curve that the first points miss altogether is searched for" {
   }
 }
 
-test "a curve that really is 0 converges, unless the budget cuts the search short" {
-  (budget, status) = each((17, Status.out_of_budget), (200, :out_of_budget), (100_000, :converged))
-  integral = solve(Problem { ..between(0.0, 1.0), budget }, _ => 0.0)
-  expect integral.status == status and integral.area == 0.0 and integral.evaluations < 1100
+test "nothing is found of a curve that really is 0, whatever the tolerance" {
+  tolerance = each(tight, Tolerance { absolute: 1e-8 }, Tolerance {})
+  integral = solve(Problem { ..between(0.0, 1.0), tolerance }, _ => 0.0)
+  expect integral.status == :nothing_found and integral.evaluations == 1075
+  expect integral.area == 0.0 and integral.error == 0.0
+  empty = solve(Problem { ..between(2.0, 2.0), tolerance }, _ => 0.0)
+  expect empty.status == :converged and empty.evaluations == 0
+}
+
+test "a search that the budget cuts short is out of budget" {
+  integral = solve(Problem { ..between(0.0, 1.0), budget: each(17, 200) }, _ => 0.0)
+  expect integral.status == :out_of_budget and integral.area == 0.0 and integral.error == 0.0
+}
+
+test "a search is also over when floats leave no room for it" {
+  integral = solve(between(1.0, 1.0 + 1e-14), _ => 0.0)
+  expect integral.status == :nothing_found and integral.evaluations == 31
+}
+
+// The areas are so small that the errors are 0 too.
+test "pieces whose areas merely cancel have converged, with any budget" {
+  problem = Problem { ..between(-1e-12, 1e-12), breaks: [0.0], budget: each(140, 100_000) }
+  integral = solve(problem, x => 1e-300.copysign(x))
+  expect integral.status == :converged and integral.area == 0.0 and integral.error == 0.0
+  expect integral.pieces.all(piece => piece.area != 0.0)
 }
 
 test "a budget that only makes the first look coarser doesn't change the status" {
@@ -202,9 +223,9 @@ test "a budget that ends the search before a bell curve is found says so" {
   expect enough.area.is_near(bell_area, 2.6e-8)
 }
 
-test "a curve that's too narrow to be seen isn't converged" {
+test "a curve that's too narrow to be seen says that nothing was found" {
   problem = Problem { ..between(0.0, infinity), tolerance: Tolerance { relative: 1e-8 } }
   integral = solve(problem, x => (-x / 4e-21).exp())
-  expect integral.status != :converged
+  expect integral.status == :nothing_found
   expect integral.area == 0.0 and integral.error == 0.0 and integral.evaluations == 1076
 }

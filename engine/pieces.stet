@@ -40,9 +40,10 @@ pub spec fn are_blank(pieces: [Piece]) -> Bool {
 // Why work on a problem stopped.
 pub type Status =
   | converged            // The summed error estimate meets the tolerance.
-  | out_of_budget        // The next split would have cost too much.
+  | out_of_budget        // The next split would have cost too much, even if only to search.
   | limited_by_rounding  // More points wouldn't help, since floats aren't precise enough.
   | not_finite           // The curve gave an infinity or a NaN, or the area overflowed.
+  | nothing_found        // A search ended with 0 in every piece, so the curve is 0 or was missed.
 
 // The answer to a problem. Unless it has converged, the area is only the best that was found.
 pub data Integral {
@@ -58,13 +59,14 @@ pub data Integral {
 }
 
 // The totals are those of the pieces. It's marked converged exactly if they meet the tolerance and
-// the pieces aren't blank.
+// the pieces aren't blank. If they are, it says that nothing was found or that the budget ran out.
 pub spec fn Integral.is_judged_by(self, tolerance: Tolerance) -> Bool {
   is_within = @error <= tolerance.absolute or @error <= tolerance.relative * @area.abs()
   is_met = is_within and @area.is_finite() and @error.is_finite()
   identical(@area, @pieces.sum(piece => piece.area))
     and identical(@error, @pieces.sum(piece => piece.error))
     and (@status is :converged) == (is_met and not are_blank(@pieces))
+    and (@status is :nothing_found) == (are_blank(@pieces) and @status is not :out_of_budget)
 }
 
 // It covers the problem's range, is judged by its tolerance, and is within its budget.
@@ -121,11 +123,12 @@ internal inline fn Integral.of(
 
   is_finite = area.is_finite() and error.is_finite()
   is_blank = not pieces.is_empty() and pieces.all(piece => piece.area == 0.0 and piece.error == 0.0)
-  is_cut_short = is_out_of_budget and is_blank
-  status: Status = if is_finite and error <= tolerance.allowed(area) and not is_cut_short {
+  status: Status = if is_finite and error <= tolerance.allowed(area) and not is_blank {
     :converged
   } else if is_out_of_budget {
     :out_of_budget
+  } else if is_blank {
+    :nothing_found
   } else if is_finite {
     :limited_by_rounding
   } else {

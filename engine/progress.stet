@@ -22,8 +22,8 @@ internal data Round { goal: Tolerance, least: Level, most: Level }
 internal const split_range = 64.0
 
 // If every sample is 0, the points may have missed a narrow curve altogether. So all the pieces are
-// split until there are this many, before an area of 0 is believed. That's at least three times
-// over, since more break points in one part of the range do nothing for the rest.
+// split until there are this many, before the search is given up. That's at least three times over,
+// since more break points in one part of the range do nothing for the rest.
 internal fn search_size_for(first_size: Size) -> Int { max(8 * first_size, 32) }
 
 internal type Progress {

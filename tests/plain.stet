@@ -14,7 +14,7 @@ pub data Request {
   budget: Int,
 }
 
-pub type Ending = converged | out_of_budget | limited_by_rounding | not_finite
+pub type Ending = converged | out_of_budget | limited_by_rounding | not_finite | nothing_found
 pub data Answer { ending: Ending, area: F64, error: F64, evaluations: Int, parts: List<Part> }
 
 // A part's kind says which ends are never sampled, and the power of u that crowds its points there.
@@ -76,17 +76,18 @@ fn total(parts: [Part], value: fn(Part) -> F64) -> F64 {
   sum
 }
 
-// Splits at least one part, or else returns the reason to stop. An area of 0 is believed once there
+// Splits at least one part, or else returns the reason to stop. A search is given up once there
 // are `searched` parts.
 fn split_worst(edit parts: List<Part>, allowed: F64, budget: Int, searched: Int) -> Ending? {
   error = total(parts, part => part.error)
   if not error.is_finite() or not total(parts, part => part.area).is_finite() { return :not_finite }
   is_blank = parts.size > 0 and parts.all(part => part.area == 0.0 and part.error == 0.0)
   is_searching = error == 0.0 and total(parts, part => part.area) == 0.0 and parts.size < searched
-  if error <= allowed and not is_searching { return :converged }
+  if_met: Ending = if is_blank { :nothing_found } else { :converged }
+  if error <= allowed and not is_searching { return if_met }
   loop {
     open = parts.filter(part => not part.is_spent)
-    if is_searching and open.is_empty() { return :converged }
+    if is_searching and open.is_empty() { return if_met }
     if is_searching and budget < 34 {
       return if is_blank { :out_of_budget } else { :converged }
     }

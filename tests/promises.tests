@@ -77,6 +77,8 @@ fn expect_true_status(problem: Problem<Curve>, integral: Integral) {
   expect (integral.status is :converged) == (is_met and is_finite and not is_blank)
   if is_blank and integral.status is :out_of_budget {
     expect problem.budget - integral.evaluations < 34
+  } else {
+    expect (integral.status is :nothing_found) == is_blank
   }
 
   if integral.status is :converged { expect integral.area == area and integral.error == error }
