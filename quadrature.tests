@@ -229,3 +229,29 @@ test "a curve that's too narrow to be seen says that nothing was found" {
   expect integral.status == :nothing_found
   expect integral.area == 0.0 and integral.error == 0.0 and integral.evaluations == 1076
 }
+
+const both = Tolerance { absolute: 1e-8, relative: 1e-8 }
+
+test "an absolute tolerance doesn't lose a bell curve" {
+  (tolerance, margin) = each((both, 2.6e-8), (Tolerance { absolute: 1e-3 }, 1e-3))
+  problems = List.filled_by(801, i => Problem { ..whole_line(tolerance), parameters: F64(i - 400) })
+  for integral in integrate(problems, block => block.map(bell)) {
+    expect integral.status == :converged and integral.area.is_near(bell_area, margin)
+  }
+}
+
+test "an absolute tolerance doesn't lose a curve that's crowded at one limit" {
+  (from, to, area) = each((1.0, 1e9, 0.5), (1e9, 1.0, -0.5))
+  integral = solve(Problem { ..between(from, to), tolerance: both }, x => x.powi(-3))
+  expect integral.status == :converged and integral.area.is_near(area, 1e-8)
+}
+
+test "a glimpse of a bell curve's fringe isn't taken for its area" {
+  integral = solve(Problem { ..between(-20_000.0, 30_000.0), tolerance: both }, x => bell(0.0, x))
+  expect integral.status == :nothing_found
+    or (integral.status == :converged and integral.area.is_near(bell_area, 2.6e-8))
+}
+
+test "a budget that ends the closer look says so" {
+  expect solve(whole_line(both, budget: 170), x => bell(54.0, x)).status == :out_of_budget
+}
