@@ -180,6 +180,8 @@ fn any_place(edit rng: random.Rng) -> F64 {
   if rng.below(2) == 0 { size } else { -size }
 }
 
+fn bell(center: F64, x: F64) -> F64 { (-(x - center) * (x - center) / 2.0).exp() }
+
 // An infinite range that holds all of a bell curve, with break points that have nothing to do with
 // it.
 fn around_bell(edit rng: random.Rng) -> Problem<F64> {
@@ -201,12 +203,59 @@ fn around_bell(edit rng: random.Rng) -> Problem<F64> {
 test "a bell curve within 400 of 0 is found in any infinite range" (seed: u64) {
   var rng = random.new(seed)
   problems = List.filled_by(20, _ => around_bell(edit rng))
-  integrals = integrate(problems, block => block.map((center, x) => {
-    (-(x - center) * (x - center) / 2.0).exp()
-  }))
-
-  for integral in integrals {
+  for integral in integrate(problems, block => block.map(bell)) {
     expect integral.area.is_near((2.0 * pi).sqrt(), integral.error)
+    expect integral.status == :converged
+  }
+}
+
+fn with_absolute_part(edit rng: random.Rng) -> Tolerance {
+  Tolerance { absolute: 0.1.pow(2.0 + 8.0 * rng.float()), relative: [0.0, 1e-8][rng.below(2)] }
+}
+
+test "so it is with an absolute tolerance" (seed: u64) {
+  var rng = random.new(seed)
+  problems = List.filled_by(20, _ => {
+    Problem { ..around_bell(edit rng), tolerance: with_absolute_part(edit rng) }
+  })
+
+  for integral in integrate(problems, block => block.map(bell)) {
+    expect integral.area.is_near((2.0 * pi).sqrt(), integral.error)
+    expect integral.status == :converged
+  }
+}
+
+test "a bell curve that's far out or short of budget is right, or isn't converged" (seed: u64) {
+  var rng = random.new(seed)
+  problems = List.filled_by(20, _ => Problem {
+    parameters: 1200.0 * (rng.float() - 0.5),
+    from: -infinity,
+    to: infinity,
+    tolerance: with_absolute_part(edit rng),
+    budget: rng.below(1500),
+  })
+
+  for integral in integrate(problems, block => block.map(bell)) {
+    if integral.status is :converged {
+      expect integral.area.is_near((2.0 * pi).sqrt(), integral.error)
+    } else {
+      expect integral.status is :out_of_budget | :nothing_found
+    }
+  }
+}
+
+test "an absolute tolerance finds a power of x at the near end of a long range" (seed: u64) {
+  var rng = random.new(seed)
+  problems = List.filled_by(20, _ => Problem {
+    parameters: 1.5 + 6.0 * rng.float(),
+    from: 1.0,
+    to: 10.0.pow(1.0 + 29.0 * rng.float()),
+    tolerance: with_absolute_part(edit rng),
+  })
+
+  for i, integral in integrate(problems, block => block.map((power, x) => x.pow(-power))) {
+    Problem { parameters: power, to, .. } = problems[i]
+    expect integral.area.is_near((1.0 - to.pow(1.0 - power)) / (power - 1.0), integral.error)
     expect integral.status == :converged
   }
 }
