@@ -8,9 +8,6 @@
 - **Do spare lanes count as evaluations?** When too few pieces are left to fill a block, the spare
   lanes repeat a point of a used lane. They aren't counted, or a problem's count would depend on
   its neighbors.
-- **Should a curve that's far below its absolute tolerance be searched, like one that's all 0?** It
-  isn't, so small areas stay cheap. But with an absolute tolerance of 1e-8, a bell curve 54 from 0 in
-  an infinite range is marked converged with an area of almost 0.
 - **Should two break points or limits that are a few floats apart be merged?** They aren't, so that
   no piece crosses one. With a singular limit at 0.1 + 0.2 and a break point at 0.3, the limit is
   sampled, and the status is `:not_finite`.
@@ -28,7 +25,7 @@
 5. My function isn't called outside my range, at infinity, or at a limit or a break point, where it
    may be singular. The one exception is for two of those that are within 2,000 floats of each
    other, which leave no room to stay clear of both.
-6. My answer is never marked converged because my budget stopped the search.
+6. My answer is never marked converged because my budget stopped the search or the closer look.
 
 ## Other rules that a user would notice
 - No piece crosses a break point, and repeating one changes nothing. One that's on or beyond a limit
@@ -47,8 +44,15 @@
 - If every sample is 0, the range is searched with about 1,000 evaluations. With more than four first
   pieces, it's about 270 for each. If that ends with an area and an error of 0 in every piece, the
   status is `:nothing_found`, whatever the tolerance. Pieces whose areas merely cancel don't get it.
-- If the budget ends the search before it's done, the status is `:out_of_budget`, even though the
-  estimate meets the tolerance. A budget that only makes the first look coarser changes no status.
+- An answer is doubtful if it meets only its absolute tolerance, and its error is more than a tenth of
+  its pieces' areas, added up without their signs. It gets a closer look: work goes on where the error
+  is, until it's no longer doubtful. If that turns up a larger curve, the problem carries on as usual.
+- The closer look also ends where floats can do no better, or once it has taken 2,000 evaluations,
+  which its last split may pass by up to 129. An answer that then meets its tolerance is converged.
+  The 2,000 are for the whole problem, and only work on a doubtful answer counts toward them.
+- If the budget ends the search or the closer look before it's done, the status is `:out_of_budget`,
+  even though the estimate meets the tolerance. A budget that only makes the first look coarser
+  changes no status.
 - A value that isn't finite ends only its own problem, even at a single point, as with 1 / x at 0.
   A break point there steps around it.
 - A piece that's split gives half of its count of evaluations to each half, so the pieces' counts add

@@ -53,8 +53,8 @@ and `pieces`. Each piece has its own `from`, `to`, `area`, `error` and `evaluati
 
 | `status` | Meaning |
 |-|-|
-| `:converged` | The summed error estimate meets the tolerance. |
-| `:out_of_budget` | The area is the best that the budget could buy. Its error may look small, if the budget ended the search for the curve. |
+| `:converged` | Something was found, and the summed error estimate meets the tolerance. |
+| `:out_of_budget` | The area is the best that the budget could buy. Its error may look small, if the budget ended a search or a closer look. |
 | `:limited_by_rounding` | Floats can't do better. The tolerance is too tight, or the area may not exist. |
 | `:not_finite` | The curve gave an infinity or a NaN, or a sum overflowed, as heights near 1e307 can. The pieces show where. |
 | `:nothing_found` | A search ended with an area and an error of 0 in every piece. The curve is 0, or the samples missed it. |
@@ -62,6 +62,10 @@ and `pieces`. Each piece has its own `from`, `to`, `area`, `error` and `evaluati
 **If you get `:nothing_found`,** take the area as 0 only if you know that the curve can be 0 over the
 whole range. Otherwise give a break point where its bulk is, bring the limits closer to it, or choose
 units that make it about 1 wide. A tighter tolerance won't help.
+
+An answer is *doubtful* if it meets only its absolute tolerance, and its error is more than a tenth of
+its pieces' areas, added up without their signs. It may be the faint fringe of a larger curve, so it
+gets a closer look, of up to about 2,000 more evaluations. Faint noise costs all of those.
 
 `integrate_in_parallel` gives the same answers on all cores, for a function that changes nothing.
 Both fail with `InvalidProblem` before they start if a limit or a break point is NaN, a tolerance is
@@ -74,10 +78,10 @@ its failure on.
   the wider stretch beside it. An infinite stretch counts as 10 plus its distance from 0.
 - So can a jump or a kink in the outer 0.3% of a range, or one that's right beside a break point, or
   beside 0 in an infinite range. Give its exact place as a break point.
-- An infinite range is sampled most closely near 0 and its break points. With only a relative
-  tolerance, a lone bell curve with a standard deviation of 1 is found without help up to 400 from 0.
-  With an absolute tolerance, or beside another bell, it may be lost just a few dozen from 0. Choose
-  units that make the curve about 1 wide, since one that's 1e-15 wide may not be found.
+- An infinite range is sampled most closely near 0 and its break points. A lone bell curve with a
+  standard deviation of 1 is found without help up to 400 from 0. Beside another bell, it may be lost
+  just a few dozen from 0. Choose units that make the curve about 1 wide, since one that's 1e-15 wide
+  may not be found.
 - A small budget buys a coarser look, which may still be marked converged. The distances above need
   a budget of about 1,500, and more with break points.
 - A singularity that isn't exactly at a limit or a break point may be far further off than its
@@ -136,8 +140,9 @@ Nearly all the memory is the answers, which take 56 bytes for each problem and 4
 Proved, for any problems, of a call of `integrate` that returns:
 - There's an answer in each problem's place. Its pieces run from that problem's lower limit to its
   upper one, and each starts exactly where the one before it ends.
-- Its area and its error are the sums of its pieces'. It's marked converged exactly when both are
+- Its area and its error are the sums of its pieces'. It's marked converged only when both are
   finite, the error meets that problem's own tolerance, and it isn't 0 in every piece.
+- Every such answer is marked converged, except that a doubtful one may be `:out_of_budget`.
 - An answer that's 0 in every piece is `:nothing_found` or `:out_of_budget`, and no other is
   `:nothing_found`.
 

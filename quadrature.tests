@@ -255,3 +255,29 @@ test "a glimpse of a bell curve's fringe isn't taken for its area" {
 test "a budget that ends the closer look says so" {
   expect solve(whole_line(both, budget: 170), x => bell(54.0, x)).status == :out_of_budget
 }
+
+const absolute_only = Tolerance { absolute: 1e-8 }
+
+fn small_area(from: F64, to: F64, curve: fn(F64) -> F64) -> Integral {
+  solve(Problem { ..between(from, to), tolerance: absolute_only }, curve)
+}
+
+test "a small area that's clear, or as clear as floats allow, costs no more" {
+  for (integral, area, margin, evaluations) in [
+    (small_area(0.0, 1.0, x => 1e-20 * x), 5e-21, 1e-34, 31),
+    (small_area(10.0, infinity, x => bell(0.0, x)), 1.91e-23, 1e-26, 64),
+    (small_area(-infinity, infinity, x => x * bell(0.0, x)), 0.0, 1e-8, 256),
+    (small_area(0.0, 2.0 * pi, x => x.sin()), 0.0, 1e-8, 31),
+  ] {
+    expect integral.status == :converged and integral.area.is_near(area, margin)
+    expect integral.evaluations == evaluations
+  }
+}
+
+fn noise(x: F64) -> F64 { 1e-12 * (1e7 * x).cos() }
+
+test "faint noise converges after a closer look" {
+  integral = small_area(0.0, 1.0, noise)
+  expect integral.status == :converged and integral.area.is_near(0.0, 1e-8)
+  expect 2000 < integral.evaluations < 5000
+}

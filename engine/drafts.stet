@@ -159,6 +159,7 @@ internal data Split { at: Size, low: Interval, high: Interval }
 // the order in which the lanes finished.
 internal data Totals {
   area: F64 = 0.0,
+  unsigned_area: F64 = 0.0,
   error: F64 = 0.0,
   spent_error: F64 = 0.0,
   open_error: F64 = 0.0,
@@ -173,6 +174,7 @@ internal fn Totals.of(pieces: [Draft], edit open_errors: List<Row>) -> Totals {
   var totals = Totals {}
   for at, piece in pieces {
     totals.area += piece.area
+    totals.unsigned_area += piece.area.abs()
     totals.error += piece.error
     if piece.is_open() {
       open_errors[at / lanes][at % lanes] = piece.error

@@ -42,6 +42,7 @@ test "totals keep apart the error that splitting can't reduce" {
   var open_errors = List<Row>()
   expect Totals.of(pieces, edit open_errors) == Totals {
     area: 3.0,
+    unsigned_area: 5.0,
     error: 4.75,
     spent_error: 4.0,
     open_error: 0.75,

@@ -39,8 +39,8 @@ pub spec fn are_blank(pieces: [Piece]) -> Bool {
 
 // Why work on a problem stopped.
 pub type Status =
-  | converged            // The summed error estimate meets the tolerance.
-  | out_of_budget        // The next split would have cost too much, even if only to search.
+  | converged            // The curve was found, and the summed error estimate meets the tolerance.
+  | out_of_budget        // The next split would have cost too much, even to search or look closer.
   | limited_by_rounding  // More points wouldn't help, since floats aren't precise enough.
   | not_finite           // The curve gave an infinity or a NaN, or the area overflowed.
   | nothing_found        // A search ended with 0 in every piece, so the curve is 0 or was missed.
@@ -58,14 +58,24 @@ pub data Integral {
   pieces: List<Piece>,
 }
 
+// It meets only the absolute tolerance, and its error is over a tenth of its pieces' unsigned
+// areas.
+pub spec fn Integral.is_doubtful(self, tolerance: Tolerance) -> Bool {
+  @error <= tolerance.absolute
+    and not @error <= tolerance.relative * @area.abs()
+    and @error > @pieces.sum(piece => piece.area.abs()) / 10.0
+}
+
 // The totals are those of the pieces. It's marked converged exactly if they meet the tolerance and
-// the pieces aren't blank. If they are, it says that nothing was found or that the budget ran out.
+// the pieces aren't blank, except that a doubtful answer may be out of budget instead. If they are
+// blank, it says that nothing was found or that the budget ran out.
 pub spec fn Integral.is_judged_by(self, tolerance: Tolerance) -> Bool {
   is_within = @error <= tolerance.absolute or @error <= tolerance.relative * @area.abs()
   is_met = is_within and @area.is_finite() and @error.is_finite()
+  is_cut_short = @is_doubtful(tolerance) and @status is :out_of_budget
   identical(@area, @pieces.sum(piece => piece.area))
     and identical(@error, @pieces.sum(piece => piece.error))
-    and (@status is :converged) == (is_met and not are_blank(@pieces))
+    and (@status is :converged) == (is_met and not are_blank(@pieces) and not is_cut_short)
     and (@status is :nothing_found) == (are_blank(@pieces) and @status is not :out_of_budget)
 }
 
@@ -104,7 +114,10 @@ internal inline fn Integral.of(
   is_out_of_budget: Bool,
 ) -> Integral {
   claim if not tolerance.absolute.is_nan() { result.is_judged_by(tolerance) }
-  claim if is_out_of_budget and are_blank(result.pieces) { result.status is :out_of_budget }
+  claim if is_out_of_budget and (are_blank(result.pieces) or result.is_doubtful(tolerance)) {
+    result.status is :out_of_budget
+  }
+
   claim result.evaluations == (old pieces).sum(piece => piece.evaluations)
   claim result.pieces.size == old pieces.size and every i, piece in result.pieces {
     piece.from == (old pieces)[i].from and piece.to == (old pieces)[i].to
@@ -123,7 +136,10 @@ internal inline fn Integral.of(
 
   is_finite = area.is_finite() and error.is_finite()
   is_blank = not pieces.is_empty() and pieces.all(piece => piece.area == 0.0 and piece.error == 0.0)
-  status: Status = if is_finite and error <= tolerance.allowed(area) and not is_blank {
+  is_met = is_finite and error <= tolerance.allowed(area)
+  is_cut_short =
+    is_out_of_budget and tolerance.doubts(area, pieces.sum(piece => piece.area.abs()), error)
+  status: Status = if is_met and not is_blank and not is_cut_short {
     :converged
   } else if is_out_of_budget {
     :out_of_budget

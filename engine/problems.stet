@@ -13,6 +13,17 @@ pub fn Tolerance.allowed(self, area: F64) -> F64 {
   if scaled > @absolute { scaled } else { @absolute }
 }
 
+// An answer is doubtful if it meets only its absolute tolerance, and its error is more than a tenth
+// of its pieces' areas, added up without their signs. It may have seen just the fringe of a curve.
+internal inline fn Tolerance.doubts(self, area: F64, unsigned_area: F64, error: F64) -> Bool {
+  (error <= @absolute) & (error > @beyond_doubt(area, unsigned_area))
+}
+
+// The largest error that leaves no such doubt.
+internal inline fn Tolerance.beyond_doubt(self, area: F64, unsigned_area: F64) -> F64 {
+  Tolerance { ..self, absolute: unsigned_area / 10.0 }.allowed(area)
+}
+
 // One integral to find.
 pub data Problem<P: Plain> {
   // Tells the block function which curve this is.

@@ -26,11 +26,19 @@ internal const split_range = 64.0
 // since more break points in one part of the range do nothing for the rest.
 internal fn search_size_for(first_size: Size) -> Int { max(8 * first_size, 32) }
 
+// A doubtful answer gets a closer look. Noise never comes clear, so a problem may spend only this
+// many evaluations on that in all, and what it takes to finish the last split.
+const closer_look_size = 2000
+
 internal type Progress {
   internal readonly pieces: List<Draft>,
   internal readonly tolerance: Tolerance,
   budget_left: Size,
   search_size: Int,
+
+  // What's left for a closer look, and whether the current round is part of one.
+  look_left: Int = closer_look_size,
+  is_looking_closer: Bool = false,
 
   // The places of the current round's pieces, and how many of them haven't been measured.
   internal readonly measuring: List<Size> = [],
@@ -106,6 +114,7 @@ internal fn Progress.record(edit self, piece: Size, found: Measurement) -> Bool 
 
   @pieces[piece].record(found)
   @budget_left -= found.points
+  if @is_looking_closer { @look_left -= found.points }
   @waiting -= 1
   @waiting == 0
 }
@@ -125,7 +134,16 @@ internal fn Progress.next_round(edit self, edit scratch: Scratch) -> Round? {
     invariant @follows(old self) and @charged() == (old self).charged()
 
     totals = Totals.of(@pieces, edit scratch.open_errors)
-    allowed = @tolerance.allowed(totals.area)
+    Totals { area, unsigned_area, error, .. } = totals
+
+    // A closer look is a round like any other, but aims for an error that leaves no doubt.
+    @is_looking_closer = @look_left > 0 and @tolerance.doubts(area, unsigned_area, error)
+    (allowed, spendable) = if @is_looking_closer {
+      (@tolerance.beyond_doubt(area, unsigned_area), min(@look_left, @budget_left))
+    } else {
+      (@tolerance.allowed(area), @budget_left)
+    }
+
     threshold = try split_threshold(totals, allowed, may_search: @pieces.size < @search_size)
     if @budget_left < 2 * Level.coarse.most_points {
       @is_out_of_budget = true
@@ -133,7 +151,7 @@ internal fn Progress.next_round(edit self, edit scratch: Scratch) -> Round? {
     }
 
     // The last of the budget goes on one split at a time, even if its halves can't be fine.
-    affordable = max(@budget_left / (2 * Level.fine.most_points), 1)
+    affordable = max(spendable / (2 * Level.fine.most_points), 1)
     pick_largest(
       scratch.open_errors,
       threshold,

@@ -6,12 +6,18 @@ fn with_pieces(count: Size, budget: Size) -> Progress {
   Progress.new(intervals, Tolerance { absolute: 1.0 }, budget)
 }
 
-// The same, after a first round that cost 17 points a piece and found these errors.
-fn measured(errors: [F64], budget_left: Size = 10_000, spent: [Int] = []) -> Progress {
+// The same, after a first round that cost 17 points a piece and found these errors. Each piece
+// has the same `area`.
+fn measured(
+  errors: [F64],
+  budget_left: Size = 10_000,
+  spent: [Int] = [],
+  area: F64 = 100.0,
+) -> Progress {
   var progress = with_pieces(errors.size, budget_left + 17 * errors.size)
   expect progress.first_round() is not none
   for i, error in errors {
-    found = Measurement { area: 1.0, error, points: 17, is_spent: spent.has(i) }
+    found = Measurement { area, error, points: 17, is_spent: spent.has(i) }
     expect progress.record(i, found) == (i == errors.size - 1)
   }
 
@@ -79,4 +85,39 @@ test "an empty range has converged, with no budget" {
   expect progress.first_round() is none
   expect progress.finish()
     == Integral { status: :converged, area: 0.0, error: 0.0, evaluations: 0, pieces: [] }
+}
+
+test "an error of more than a tenth of the areas gets a closer look, where the error is" {
+  area = each(2.5, -2.5)
+  expect ending(measured([0.0, 0.5], area: area)) == :converged
+  var progress = measured([0.001, 0.5], area: area)
+  expect progress.plan()?.goal == Tolerance { absolute: 0.5 / 3.0 }
+  expect progress.waiting_starts() == [1.0, 1.5]
+}
+
+test "a closer look that floats end is converged, and one that the budget ends isn't" {
+  expect ending(measured([0.5, 0.25], budget_left: 33, spent: [0], area: 1.0)) == :converged
+  expect ending(measured([0.5, 0.25], budget_left: 33, area: 1.0)) == :out_of_budget
+}
+
+// Finds the same error in each piece of the current round, and returns what that cost.
+fn Progress.measure_all(edit self, error: F64) -> Int {
+  for at in copy @measuring {
+    _ = @record(at, Measurement { area: 0.0, error, points: 50, is_spent: false })
+  }
+
+  50 * @measuring.size
+}
+
+test "only work on a doubtful answer counts toward the closer look" {
+  var progress = measured([0.001], area: 0.0)
+  expect progress.plan() is not none
+  var looking = progress.measure_all(9.0)
+  for error in [9.0, 9.0, 9.0, 0.001] {
+    expect progress.plan() is not none
+    _ = progress.measure_all(error)
+  }
+
+  while progress.plan() is not none { looking += progress.measure_all(0.001) }
+  expect looking == 2000 and progress.finish().status == :converged
 }

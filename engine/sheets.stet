@@ -1,8 +1,8 @@
 // Plans the rounds of sixteen problems at once, one in each lane.
 //
 // This makes the same decisions as Progress, but only the usual ones. A problem leaves its sheet if
-// it needs many pieces, nears its budget or can't reach its tolerance, and Progress then takes
-// over.
+// it needs many pieces or a closer look, nears its budget or can't reach its tolerance, and
+// Progress then takes over.
 
 import ./blocks { Row, lanes }
 import ./bundles { Jobs }
@@ -199,7 +199,7 @@ internal fn Sheet.hand_over(edit self, lane: Lane, take drafts: List<Draft> = []
 
 internal fn Sheet.is_reversed(self, lane: Lane) -> Bool { has_lane(@reversed, lane) }
 
-fn Sheet.tolerance(self, lane: Lane) -> Tolerance {
+inline fn Sheet.tolerance(self, lane: Lane) -> Tolerance {
   Tolerance { absolute: @absolute[lane], relative: @relative[lane] }
 }
 
@@ -247,8 +247,7 @@ internal simd fn Sheet.plan(
   totals = Totals.of(lines, @spent)
   var allowed = [0.0; lanes], open_count = [0; lanes], threshold = [0.0; lanes]
   for k in 0..lanes {
-    allowed[k] =
-      Tolerance { absolute: @absolute[k], relative: @relative[k] }.allowed(totals.area[k])
+    allowed[k] = @tolerance(k).allowed(totals.area[k])
     open_count[k] = @size[k] -% size_of(@spent[k])
     worst = totals.worst_open_error[k]
     share = (allowed[k] - totals.spent_error[k]) / F64(open_count[k])
@@ -259,10 +258,12 @@ internal simd fn Sheet.plan(
 
   searching = lanes_where(k => (totals.area[k] == 0.0) & (totals.error[k] == 0.0))
     & lanes_where(k => @size[k] < @search_size[k])
+  doubtful =
+    lanes_where(k => @tolerance(k).doubts(totals.area[k], totals.unsigned_area[k], totals.error[k]))
   going = ready
     & lanes_where(k => totals.area[k].is_finite() & totals.error[k].is_finite())
     & lanes_where(k => open_count[k] > 0)
-    & (searching | lanes_where(k => totals.error[k] > allowed[k]))
+    & (searching | doubtful | lanes_where(k => totals.error[k] > allowed[k]))
   if going == 0 { return Plan { ready, over: ready } }
 
   var due = reaching(lines, threshold)
@@ -270,6 +271,7 @@ internal simd fn Sheet.plan(
   prove every k in 0..lanes { are_among_first(due[k], @size[k]) }
 
   staying = going
+    & ~doubtful
     & (searching | lanes_where(k => totals.spent_error[k] < allowed[k]))
     & lanes_where(k => @size[k] +% size_of(due[k]) <= @room[k])
   for k in 0..lanes {
@@ -317,14 +319,16 @@ inline fn Sheet.largest_size(self, among: Lanes) -> Int {
 }
 
 // The sums over each lane's pieces, added from low to high as in a plain run.
-data Totals { area: Row, error: Row, spent_error: Row, worst_open_error: Row }
+data Totals { area: Row, unsigned_area: Row, error: Row, spent_error: Row, worst_open_error: Row }
 
 inline fn Totals.of(lines: [Line], spent: [u64; lanes]) -> Totals {
-  var area = [0.0; lanes], error = [0.0; lanes], spent_error = [0.0; lanes], worst = [0.0; lanes]
+  var area = [0.0; lanes], unsigned_area = [0.0; lanes]
+  var error = [0.0; lanes], spent_error = [0.0; lanes], worst = [0.0; lanes]
   var bit: u64 = 1
   for line in lines {
     for k in 0..lanes {
       area[k] += line.area[k]
+      unsigned_area[k] += line.area[k].abs()
       error[k] += line.error[k]
       is_spent = (spent[k] & bit) != 0
       spent_error[k] = if is_spent { spent_error[k] + line.error[k] } else { spent_error[k] }
@@ -335,7 +339,7 @@ inline fn Totals.of(lines: [Line], spent: [u64; lanes]) -> Totals {
     bit = bit <<% 1
   }
 
-  Totals { area, error, spent_error, worst_open_error: worst }
+  Totals { area, unsigned_area, error, spent_error, worst_open_error: worst }
 }
 
 // The set of lines in which each lane's error reaches its threshold.

@@ -40,6 +40,8 @@ pub fn integrate(request: Request, f: fn(F64) -> F64) -> Answer {
     least_steps: 32,
   }
 
+  // A doubtful answer is looked at more closely, until that has taken 2,000 evaluations in all.
+  var is_closer = false, closer_left = 2000
   var ending = Ending.converged
   loop {
     left = request.budget - evaluations
@@ -50,12 +52,21 @@ pub fn integrate(request: Request, f: fn(F64) -> F64) -> Answer {
     }
 
     for edit part in parts {
-      if not part.is_measured { evaluations += measure(edit part, goal, most_steps, f) }
+      if part.is_measured { continue }
+      points = measure(edit part, goal, most_steps, f)
+      evaluations += points
+      if is_closer { closer_left -= points }
     }
 
-    allowed = max(request.absolute, request.relative * total(parts, part => part.area).abs())
-    if split_worst(edit parts, allowed, request.budget - evaluations, searched) is some(reason) {
-      ending = reason
+    error = total(parts, part => part.error)
+    by_relative = request.relative * total(parts, part => part.area).abs()
+    tenth = total(parts, part => part.area.abs()) / 10.0
+    is_closer = closer_left > 0 and by_relative < error <= request.absolute and error > tenth
+    allowed = max(if is_closer { tenth } else { request.absolute }, by_relative)
+    budget = request.budget - evaluations
+    quota = max((if is_closer { min(budget, closer_left) } else { budget }) / 130, 1)
+    if split_worst(edit parts, allowed, budget, quota, searched) is some(reason) {
+      ending = if is_closer and reason is :limited_by_rounding { :converged } else { reason }
       break
     }
 
@@ -76,9 +87,15 @@ fn total(parts: [Part], value: fn(Part) -> F64) -> F64 {
   sum
 }
 
-// Splits at least one part, or else returns the reason to stop. A search is given up once there
-// are `searched` parts.
-fn split_worst(edit parts: List<Part>, allowed: F64, budget: Int, searched: Int) -> Ending? {
+// Splits from one to `most` parts, or else returns the reason to stop. A search is given up once
+// there are `searched` parts.
+fn split_worst(
+  edit parts: List<Part>,
+  allowed: F64,
+  budget: Int,
+  most: Int,
+  searched: Int,
+) -> Ending? {
   error = total(parts, part => part.error)
   if not error.is_finite() or not total(parts, part => part.area).is_finite() { return :not_finite }
   is_blank = parts.size > 0 and parts.all(part => part.area == 0.0 and part.error == 0.0)
@@ -101,7 +118,7 @@ fn split_worst(edit parts: List<Part>, allowed: F64, budget: Int, searched: Int)
     if budget < 34 { return :out_of_budget }
 
     room = if spent < allowed { allowed - spent } else { spent }
-    var least = min(worst, max(room / F64(open.size), worst / 64.0)), quota = max(budget / 130, 1)
+    var least = min(worst, max(room / F64(open.size), worst / 64.0)), quota = most
     if open.size > quota {
       least = max(least, open.sorted_by(part => -part.error)[quota - 1].error)
     }

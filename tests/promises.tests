@@ -74,10 +74,12 @@ fn expect_true_status(problem: Problem<Curve>, integral: Integral) {
   is_met = error <= problem.tolerance.absolute or error <= problem.tolerance.relative * area.abs()
   is_blank = integral.pieces.size > 0 and integral.pieces.all(p => p.area == 0.0 and p.error == 0.0)
   is_finite = area.is_finite() and error.is_finite()
-  expect (integral.status is :converged) == (is_met and is_finite and not is_blank)
-  if is_blank and integral.status is :out_of_budget {
+  is_doubtful = problem.tolerance.relative * area.abs() < error <= problem.tolerance.absolute
+    and error > integral.pieces.sum(piece => piece.area.abs()) / 10.0
+  if (is_blank or is_doubtful) and integral.status is :out_of_budget {
     expect problem.budget - integral.evaluations < 34
   } else {
+    expect (integral.status is :converged) == (is_met and is_finite and not is_blank)
     expect (integral.status is :nothing_found) == is_blank
   }
 
