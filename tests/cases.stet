@@ -3,7 +3,20 @@
 import quadrature { Problem, Tolerance }
 import random
 
-pub type Family = bell | wave | spike | jump | root | pole | slow_tail | half_nan | huge | flat
+pub type Family =
+  | bell
+  | wave
+  | spike
+  | jump
+  | root
+  | pole
+  | slow_tail
+  | half_nan
+  | huge
+  | flat
+  | far_bell
+  | noise
+
 pub data Curve { family: Family, at: F64 }
 
 pub fn height(curve: Curve, x: F64) -> F64 {
@@ -19,6 +32,8 @@ pub fn height(curve: Curve, x: F64) -> F64 {
     :half_nan => d.sqrt()
     :huge => 1e307 * d
     :flat => 0.0
+    :far_bell => (-(d - 54.0) * (d - 54.0)).exp()
+    :noise => 1e-9 * (1e7 * d).cos()
   }
 }
 

@@ -1,5 +1,5 @@
 import quadrature { Integral, Problem, Tolerance }
-import ./cases { Case, Curve, height, odd_batch, random_batch }
+import ./cases { Case, Curve, Family, height, odd_batch, random_batch }
 
 fn plain_run(problem: Problem<Curve>) -> Answer {
   request = Request {
@@ -64,5 +64,17 @@ test "so do problems with any number of break points" {
     to: 1.0,
     breaks: List.filled_by(count, i => F64(i * 17 % 41) / 41.0),
     tolerance: Tolerance { relative: 1e-10 },
+  }))
+}
+
+// Noise that's about as large as the tolerance goes in and out of doubt.
+test "so do doubtful answers, at any stage of their closer look" {
+  (family, to) = each((Family.noise, 1.0), (Family.far_bell, F64.infinity()))
+  expect_agreement(List.filled_by(60, i => Problem {
+    parameters: Curve { family, at: F64(i) },
+    from: 0.0,
+    to,
+    tolerance: Tolerance { absolute: 1e-9 * F64(1 + i % 12), relative: [0.0, 0.3][i / 30] },
+    budget: 70 * i,
   }))
 }

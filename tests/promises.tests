@@ -1,6 +1,6 @@
 // The rules in NOTES.md, checked from outside by watching the calls of the block function.
 
-import quadrature { Integral, Problem, Tolerance, integrate, lanes }
+import quadrature { Integral, Problem, Status, Tolerance, integrate, lanes }
 import ./cases { Case, Curve, Family, height, odd_batch, random_batch }
 
 data Numbered { index: Size, curve: Curve }
@@ -177,4 +177,27 @@ test "a search is out of budget exactly when it couldn't be finished" {
   }
 
   expect integrals.last()?.pieces.size == full_size
+}
+
+// The first look takes 31 evaluations, or 32 for each of the 200 pieces that 99 break points make.
+test "a closer look at noise takes about 2,000 evaluations, or else is out of budget" {
+  (break_count, first_look) = each((0, 31), (99, 6400))
+  problems = List.filled_by(60, i => Problem {
+    parameters: Curve { family: :noise, at: 0.0 },
+    from: 0.0,
+    to: 1.0,
+    breaks: List.filled_by(break_count, k => F64(k + 1) / 100.0),
+    tolerance: Tolerance { absolute: 1e-6 },
+    budget: first_look + 200 + 41 * i,
+  })
+
+  expect_promises(problems)
+  integrals = integrate(problems, block => block.map(height))
+  for integral in integrals {
+    closer_look = integral.evaluations - first_look
+    expect integral.error <= 1e-6 and closer_look < 2130
+    expect integral.status == if closer_look < 2000 { Status.out_of_budget } else { :converged }
+  }
+
+  expect integrals[0].status == :out_of_budget and integrals.last()?.status == :converged
 }
