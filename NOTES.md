@@ -1,25 +1,14 @@
 # Notes
 
 ## Open questions about the spec
-- **What does a lane halve?** I read "repeated halving" as halving the step between a piece's
-  sample points, so that the old points are used again, and "split" as cutting the piece in two.
-- **What is "a plain run"?** I took it to be the same method, run on one problem and one point at a
-  time, with no blocks and no queue.
-- **Do spare lanes count as evaluations?** When too few pieces are left to fill a block, the spare
-  lanes repeat a point of a used lane. They aren't counted, or a problem's count would depend on
-  its neighbors.
-- **Should two break points or limits that are a few floats apart be merged?** They aren't, so that
-  no piece crosses one. With a singular limit at 0.1 + 0.2 and a break point at 0.3, the limit is
-  sampled, and the status is `:not_finite`.
-- **Is it worth more evaluations to look closer at the ends of every stretch?** I kept the first look
-  cheap. So half of a very narrow peak, a jump or a singularity can hide right beside a limit, a break
-  point or 0, and the answer is still marked converged. README.md says how close.
+None.
 
 ## Rules that must always hold
 1. My problem's pieces cover its range, with no gap and no overlap.
-2. My problem never takes more evaluations than its budget, and the count that I'm given is true.
-3. My problem gets the same answer and the same count as in a plain run, whatever else is in the
-   batch.
+2. My problem never takes more evaluations than its budget, even for a search or a closer look, and
+   the count that I'm given is true.
+3. My problem gets the same status, answer and count as in a plain run, whatever else is in the batch.
+   A plain run is the same method on one problem and one point at a time, with no blocks and no queue.
 4. My problem is marked converged only when its pieces' errors add up to no more than its own
    tolerance, and never when the area is infinite or NaN, or every piece of my range came back as 0.
 5. My function isn't called outside my range, at infinity, or at a limit or a break point, where it
@@ -30,6 +19,8 @@
 ## Other rules that a user would notice
 - No piece crosses a break point, and repeating one changes nothing. One that's on or beyond a limit
   cuts nothing, but the range is sampled more closely near that limit.
+- Break points and limits aren't merged, even if they're a few floats apart. So with a singular limit
+  at 0.1 + 0.2 and a break point at 0.3, the limit is sampled, and the status is `:not_finite`.
 - With reversed limits, the pieces still run from low to high, and their areas are negated.
 - Equal limits give a converged area of 0, with no pieces and no evaluations.
 - A first look costs up to 17 evaluations for each first piece. A finite range starts as one piece
@@ -53,6 +44,10 @@
 - If the budget ends the search or the closer look before it's done, the status is `:out_of_budget`,
   even though the estimate meets the tolerance. A budget that only makes the first look coarser
   changes no status.
+- A search is done once it has made 32 pieces, or 8 times its first pieces if that's more, or floats
+  leave no room. A tight budget spends those splits unevenly, and the status is still `:nothing_found`.
+- Areas below 1e-308 that cancel with an error of 0 are searched too. They aren't 0 in every piece, so
+  they're converged even if the budget ends that search.
 - A value that isn't finite ends only its own problem, even at a single point, as with 1 / x at 0.
   A break point there steps around it.
 - A piece that's split gives half of its count of evaluations to each half, so the pieces' counts add
