@@ -61,7 +61,8 @@ and `pieces`. Each piece has its own `from`, `to`, `area`, `error` and `evaluati
 
 **If you get `:nothing_found`,** take the area as 0 only if you know that the curve can be 0 over the
 whole range. Otherwise give a break point where its bulk is, bring the limits closer to it, or choose
-units that make it about 1 wide. A tighter tolerance won't help.
+units that make it about 1 wide. A tighter tolerance won't help. A larger budget may, if yours was
+under about 3,000 or you gave break points, since a tight budget makes the search uneven.
 
 An answer is *doubtful* if it meets only its absolute tolerance, and its error is more than a tenth of
 its pieces' areas, added up without their signs. It may be the faint fringe of a larger curve, so it
@@ -82,8 +83,14 @@ its failure on.
   standard deviation of 1 is found without help up to 400 from 0. Beside another bell, it may be lost
   just a few dozen from 0. Choose units that make the curve about 1 wide, since one that's 1e-15 wide
   may not be found.
-- A small budget buys a coarser look, which may still be marked converged. The distances above need
-  a budget of about 1,500, and more with break points.
+- Only an answer that's 0 in every piece is searched, and only a doubtful one gets a closer look. So
+  a faint curve that's seen clearly can hide a larger one: with an absolute tolerance of 1e-8, a bell
+  54 from 0 is missed beside one at 0 that's 1e-12 as tall. A relative tolerance alone finds that one.
+- A closer look can end before it gets to the curve, and is then marked converged. With an absolute
+  tolerance of 1e-8, x^-3 is found from 1 to 1e60, but not from 1 to 1e70. Such an answer is still
+  doubtful, which you can tell from its error and its pieces.
+- A small budget buys a coarser first look, which may still be marked converged. The distances above
+  need a budget of about 1,500, and more with break points.
 - A singularity that isn't exactly at a limit or a break point may be far further off than its
   estimate, even if it's outside the range: 1 / sqrt(x) from 1e-10 to 1 can be off by 2e-5, unless
   0 is given as a break point.
@@ -103,9 +110,9 @@ point or infinity, the points are crowded to weaken any singularity.
 
 In engine/, batch.stet is the main loop, kernel.stet samples the curves, and queue.stet packs the
 lanes. sheets.stet decides what to split for 16 problems at once, one in each lane. A problem that
-needs more than 63 pieces, nears its budget or can't reach its tolerance moves to progress.stet,
-which makes the same decisions for one problem at a time. soundness.stet says what every step of the
-main loop keeps true, for the proofs.
+needs more than 63 pieces or a closer look, nears its budget or can't reach its tolerance moves to
+progress.stet, which makes the same decisions for one problem at a time. soundness.stet says what
+every step of the main loop keeps true, for the proofs.
 
 ## Speed and memory
 
@@ -153,8 +160,8 @@ Where those proofs stop:
 - They say nothing of a call that panics or never ends, and they rely on the checks below.
 - They don't follow a piece through the queue. That a piece's area, error and count come from its
   own curve is only tested.
-- They don't say that any problem converges, or which other status it gets. Code that gave up on
-  every problem would meet them, and only the tests would notice.
+- They don't say that any problem converges, or, beyond the above, which other status it gets. Code
+  that gave up on every problem would meet them, and only the tests would notice.
 - For `integrate_in_parallel`, the same is proved of each core's share. That the shares make up the
   whole batch is only tested, since the prover can't follow a parallel loop that may fail.
 - They're checked for the parameters and functions in proved.stet, demo/, bench/ and tests/built/.
@@ -170,13 +177,16 @@ Only tested:
 - The count of evaluations is the number of points that the function was given, spare lanes aside.
 - Statuses, counts, areas, errors and pieces are those of a plain run (tests/plain.stet), bit for
   bit, whatever else is in the batch.
+- An answer that's 0 in every piece has been searched, and a doubtful one has had its closer look.
+  Either is `:out_of_budget` exactly when the budget ended that work.
 - `integrate_in_parallel` agrees with `integrate`, and both always end.
 - The curve isn't sampled outside its range, or at a limit or a break point, unless two of those are
   within 2,000 floats of each other. No piece crosses a break point.
 - The true area is within the error estimate, for 14 families of curves with known areas, with and
   without needless break points. So it is for singularities and bell curves in all sorts of places,
-  and for those at a break point that's on or near a limit.
+  and for those at a break point that's on or near a limit. Far bell curves and powers of x on long
+  ranges are tried with absolute tolerances too.
 
 test/odd_problems.sh checks the answers, the counts and the sampled points on real vector
 instructions, with and without AVX-512. Its 100,000 problems have break points, reversed and extreme
-limits, small budgets and values that aren't finite.
+limits, small budgets, faint noise and values that aren't finite.
