@@ -15,6 +15,9 @@ None.
    may be singular. The one exception is for two of those that are within 2,000 floats of each
    other, which leave no room to stay clear of both.
 6. My answer is never marked converged because my budget stopped the search or the closer look.
+7. With a period, the rest of my tail is estimated only from swings that were measured beyond all my
+   break points and seen to fade. Without that, my answer is never marked converged. Rules 1 to 6 hold
+   with a period too, and the rest counts as one of my pieces.
 
 ## Other rules that a user would notice
 - No piece crosses a break point, and repeating one changes nothing. One that's on or beyond a limit
@@ -26,7 +29,7 @@ None.
 - A first look costs up to 17 evaluations for each first piece. A finite range starts as one piece
   if no break points are given, even outside it, and otherwise each stretch starts as two. An infinite
   range is also cut at 0. If the budget can't pay for that, nothing is evaluated, the status is
-  `:out_of_budget`, the area is NaN and the error is infinite.
+  `:out_of_budget`, the area is NaN and the error is infinite. A tail's swings are measured after it.
 - A stretch that's over 1,024 times as wide as the next one starts as more pieces: about one more for
   each further factor of 16. So does one that's as close to a break point outside the range, and one
   in an infinite range that runs from near 0 to beyond 2,048.
@@ -54,3 +57,18 @@ None.
   up to the problem's.
 - Problems are evaluated in no particular order, and the block function is never called for an empty
   batch.
+
+### With a period
+- Swings are counted from beyond the outermost break point, the finite limit or 0, whichever is
+  furthest out. A break point at infinity doesn't count.
+- A tail is measured in strides of 3/8 of a period, at 17 evaluations each before any is split. Its rest
+  isn't estimated from fewer than 64 of them, which is 24 periods, even if they're all 0.
+- Swings are seen to fade when their heights fall all through the later half of the strides, and at
+  least the last 64, by more than the sampling could explain. Swings that have fallen to 0 have faded.
+- Until then, the rest has an area of 0 and an infinite error, and all the work goes into more strides.
+  So it does while a part of the curve that doesn't swing is seen, and isn't fading.
+- Swings can't be measured beyond 1e300, or more than about 5e11 periods from 0. If that leaves a rest
+  with no estimate, work stops at once, and the status is `:limited_by_rounding` with an infinite error.
+- A search counts each tail's first 64 strides among the first pieces. It goes no further out.
+- A period that's 0, negative or NaN is refused as `:bad_period`, even between finite limits. Minus
+  infinity is negative.
