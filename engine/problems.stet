@@ -40,6 +40,10 @@ pub data Problem<P: Plain> {
 
   // The most points at which the curve may be evaluated.
   budget: Size = 100_000,
+
+  // Says that toward infinity the curve swings about 0, with this distance from crest to crest, and
+  // that the swings fade. An infinite period is the same as none.
+  period: F64 = F64.infinity(),
 }
 
 // What a problem asks of its answer.
@@ -49,7 +53,7 @@ internal spec fn Problem.terms(self) -> Terms {
   Terms { low: @low(), high: @high(), tolerance: @tolerance, budget: @budget }
 }
 
-pub type Flaw = nan_limit | nan_break | bad_tolerance | too_far_out
+pub type Flaw = nan_limit | nan_break | bad_tolerance | too_far_out | bad_period
 
 // Says which problem of a batch was refused, and why.
 pub data InvalidProblem { index: Int, flaw: Flaw }
@@ -61,6 +65,7 @@ InvalidProblem is Shown {
       :nan_break => "a break point is NaN"
       :bad_tolerance => "a tolerance is negative, infinite or NaN"
       :too_far_out => "an infinite range can't start from a limit or a break point beyond 1e300"
+      :bad_period => "the period is 0, negative or NaN"
     }
 
     "problem {@index}: {reason}"
@@ -97,6 +102,7 @@ fn Problem.flaw(self) -> Flaw? {
     return :too_far_out
   }
 
+  if not @period > 0.0 { return :bad_period }
   none
 }
 
@@ -104,13 +110,15 @@ pub spec fn Problem.has_nan(self) -> Bool {
   @from.is_nan() or @to.is_nan() or @tolerance.absolute.is_nan()
 }
 
-// Its places are infinite or within 1e300 of 0, and its tolerances are finite and not negative.
+// Its places are infinite or within 1e300 of 0, its tolerances are finite and not negative, and its
+// period is more than 0.
 pub spec fn Problem.is_ordinary(self) -> Bool {
   is_ordinary_place(@from)
     and is_ordinary_place(@to)
     and @breaks.all(x => is_ordinary_place(x))
     and 0.0 <= @tolerance.absolute < F64.infinity()
     and 0.0 <= @tolerance.relative < F64.infinity()
+    and @period > 0.0
 }
 
 spec fn is_ordinary_place(x: F64) -> Bool { -1e300 <= x <= 1e300 or x.abs() == F64.infinity() }

@@ -62,6 +62,12 @@ test "a tolerance has to be finite, and not negative" {
   expect Problem { ..problem(0.0, 1.0), tolerance }.flaw() == :bad_tolerance
 }
 
+test "a period has to be more than 0, whatever the limits" {
+  valid = problem(0.0, each(0.0, 1.0, infinity))
+  expect Problem { ..valid, period: each(0.0, -0.0, -1.0, -infinity, nan) }.flaw() == :bad_period
+  expect Problem { ..valid, period: each(5e-324, 1.0, infinity) }.flaw() is none
+}
+
 test "a huge limit is refused only if a tail would start there" {
   expect problem(1e301, infinity).flaw() == :too_far_out
   expect problem(0.0, -infinity, [-1e301]).flaw() == :too_far_out

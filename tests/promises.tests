@@ -13,7 +13,7 @@ data Watched {
 
 fn watch(problems: [Problem<Curve>]) -> Watched {
   numbered = List.filled_by(problems.size, index => {
-    Problem { parameters, from, to, tolerance, breaks, budget } = problems[index]
+    Problem { parameters, from, to, tolerance, breaks, budget, period } = problems[index]
     Problem {
       parameters: Numbered { index, curve: parameters },
       from,
@@ -21,6 +21,7 @@ fn watch(problems: [Problem<Curve>]) -> Watched {
       tolerance,
       breaks,
       budget,
+      period,
     }
   })
 
