@@ -1,0 +1,81 @@
+// Estimates the area beyond a tail's last stride.
+//
+// The running area swings about the true one, so its mean over a lap is much closer. That mean is
+// taken again and again, which also evens out lopsided swings, up to their seventh harmonic. What
+// the result still moves by from one stride to the next, its drift, shows what hasn't canceled.
+
+import ./swings { lap_size }
+
+// An area, give or take an error.
+pub data Amount { area: F64 = 0.0, error: F64 = 0.0 }
+
+// A rest `is_settled` if the strides' own errors explain its drift, so that more strides won't
+// help.
+pub data Rest { area: F64, error: F64, is_settled: Bool }
+
+// More passes would need fewer strides, but would weigh the last ones too lightly to notice a bump.
+const passes = 6
+const weights: List<F64> = repeated_mean()
+
+// How many strides an estimate is made from, which is enough for two laps of drifts.
+pub const window = passes * (lap_size - 1) + 2 * lap_size
+
+// Allows for a part that doesn't swing, and that fades as slowly as x^-1.07.
+const caution = 16.0
+
+// `strides` runs inward from the last one, which ends `distance` strides from where the curve's
+// bulk might be. Returns none if no bound can be put on the error.
+pub fn estimate_rest(strides: [Amount; window], distance: F64) -> Rest? {
+  var area = 0.0, since = 0.0
+  for at, weight in weights {
+    area -= weight * since
+    since += strides[at].area
+  }
+
+  var drifts = [Amount {}; 2 * lap_size]
+  for at, edit drift in drifts {
+    for k, weight in weights {
+      drift.area += weight * strides[at + k].area
+      drift.error += weight * strides[at + k].error
+    }
+  }
+
+  var unexplained = 0.0
+  for drift in drifts[..lap_size] {
+    if drift.area.abs() > drift.error { unexplained = max(unexplained, drift.area.abs()) }
+  }
+
+  if unexplained == 0.0 {
+    return Rest { area, error: drifts[0].error, is_settled: true }
+  }
+
+  // The drift may go on for as long again as it has taken to get here, or as it takes to fade.
+  error = caution * unexplained * max(distance, fading_time(drifts))
+  if error.is_finite() { Rest { area, error, is_settled: false } } else { none }
+}
+
+// For a drift that keeps its sign all through the last lap, the strides that it would take to reach
+// 0 at the rate that it's fading. One that doesn't keep its sign cancels itself.
+fn fading_time(drifts: [Amount; 2 * lap_size]) -> F64 {
+  (last, previous) = (drifts[..lap_size], drifts[lap_size..])
+  is_steady =
+    last.all(drift => drift.area > drift.error) or last.all(drift => -drift.area > drift.error)
+  if not is_steady { return 0.0 }
+
+  (now, before) = (last.sum(drift => drift.area).abs(), previous.sum(drift => drift.area).abs())
+  if now < before { F64(lap_size) * now / (before - now) } else { F64.infinity() }
+}
+
+fn repeated_mean() -> List<F64> {
+  var shares: List<F64> = [1.0]
+  for _ in 0..passes {
+    var spread = List.filled(shares.size + lap_size - 1, 0.0)
+    for at, share in shares {
+      for k in 0..lap_size { spread[at + k] += share / F64(lap_size) }
+    }
+
+    shares = spread
+  }
+
+  shares
+}

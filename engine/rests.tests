@@ -1,0 +1,59 @@
+import math { tau }
+
+const stride = 3.0 * tau / F64(lap_size)
+
+// The rest beyond `end`, of a curve whose area from x to infinity is `beyond(x)`.
+fn rest_of(end: F64, beyond: fn(F64) -> F64, error: F64 = 1e-18) -> Rest? {
+  var strides = [Amount {}; window]
+  for at, edit amount in strides {
+    (from, to) = (end - stride * F64(at + 1), end - stride * F64(at))
+    amount = Amount { area: beyond(from) - beyond(to), error }
+  }
+
+  estimate_rest(strides, end / stride)
+}
+
+fn is_near(rest: Rest?, area: F64, most_error: F64) -> Bool {
+  rest is some(found) and found.area.is_near(area, found.error) and found.error < most_error
+}
+
+fn wave(x: F64) -> F64 { x.cos() / x }
+
+test "the weights are a mean's" {
+  expect weights.sum() == 1.0 and weights == weights.reversed()
+  expect weights.size + 2 * lap_size - 1 == window
+}
+
+test "the rest is found wherever the strides end, and better the further out that is" {
+  shift = F64(each(0..7))
+  expect is_near(rest_of(200.0 + shift, wave), wave(200.0 + shift), 2e-8)
+  expect is_near(rest_of(800.0 + shift, wave), wave(800.0 + shift), 1e-12)
+}
+
+test "so is that of a harmonic" {
+  harmonic = F64(each(2..lap_size))
+  expect is_near(rest_of(800.0, x => wave(harmonic * x)), wave(harmonic * 800.0), 1e-9)
+}
+
+test "the error allows for a wrong period" {
+  rate = 0.05 * F64(each(1..200))
+  if rest_of(400.0, x => wave(rate * x)) is some(rest) {
+    expect rest.area.is_near(wave(rate * 400.0), rest.error)
+  }
+}
+
+test "the error allows for a part that doesn't swing, however slow or wide it is" {
+  (power, width) = (each(0.1, 1.0, 4.0), each(1.0, 1e5))
+  rest = rest_of(400.0, x => wave(x) + 1e-3 * (1.0 + x / width).pow(-power))
+  expect is_near(rest, wave(400.0) + 1e-3 * (1.0 + 400.0 / width).pow(-power), 1.0)
+}
+
+test "there's no estimate while such a part is growing" {
+  expect rest_of(400.0, x => wave(x) + 1e-12 * x * x) is none
+}
+
+test "a drift that the strides' errors explain is settled" {
+  expect rest_of(400.0, wave, error: 1e-9)?.is_settled == true
+  expect rest_of(400.0, wave)?.is_settled == false
+  expect rest_of(400.0, _ => 0.0, error: 0.0) == Rest { area: 0.0, error: 0.0, is_settled: true }
+}
