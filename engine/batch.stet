@@ -13,6 +13,7 @@ import ./problems { Problem, Terms }
 import ./progress { Progress, Round, Scratch, first_round_for }
 import ./queue { Queue }
 import ./sheets { Sheet, Splits, Tenant, most_pieces }
+import ./swings { Extent }
 
 // A round costs a sheet as much as its largest problem needs, so problems are started in groups,
 // which grow at much the same pace.
@@ -215,7 +216,7 @@ inline fn Batch.spare_list(edit self, integrals: [Integral]) -> List<Draft> {
 
 fn seat_of(sheet: Size, lane: Lane) -> u32 { u32(sheet * lanes + lane) }
 
-// Starts the next problem in a vacant lane, or as a solo if it doesn't fit there.
+// Starts the next problem in a vacant lane, or as a solo if it doesn't fit there or it swings.
 inline fn Batch.start<P: Plain>(
   edit self,
   problem: Problem<P>,
@@ -238,11 +239,11 @@ inline fn Batch.start<P: Plain>(
   @homes = proof_only(@homes + [Home.lane(sheet, lane)])
   problem.first_intervals(edit @intervals)
   first = first_round_for(@intervals.size, problem.tolerance, problem.budget)
-  if first is some(round) and @intervals.size <= most_pieces {
+  if first is some(round) and @intervals.size <= most_pieces and not problem.swings() {
     @sheets[sheet].admit(lane, index, problem, @intervals)
     for at, interval in @intervals { @queue.add(index, seat_of(sheet, lane), at, interval, round) }
   } else {
-    var progress = Progress.new(@intervals, problem.tolerance, problem.budget)
+    var progress = Progress.new(@intervals, problem.tolerance, problem.budget, problem.period)
     round = progress.first_round()
     solo = Solo { problem: index, is_reversed: problem.is_reversed(), progress }
     @add_solo(solo, round, edit integrals)
@@ -302,7 +303,8 @@ simd fn Batch.report(edit self, bundle: Bundle, found: Findings, edit integrals:
 
   each_lane(finished & ~in_sheets, k => {
     at = Int(jobs.seat[k] - first_solo_seat)
-    @report_to_solo(at, jobs.piece[k], found.measurement(k, points), edit integrals)
+    extent = Extent { lowest: bundle.sums.lowest[k], highest: bundle.sums.highest[k] }
+    @report_to_solo(at, jobs.piece[k], found.measurement(k, points), extent, edit integrals)
   })
 }
 
@@ -311,13 +313,14 @@ inline fn Batch.report_to_solo(
   at: Size,
   piece: Size,
   found: Measurement,
+  extent: Extent,
   edit integrals: [Integral],
 ) {
   proved require @is_sound(integrals)
 
   claim identical(@terms, old @terms) and @is_sound(integrals)
 
-  if @solos[at].progress.record(piece, found) {
+  if @solos[at].progress.record(piece, found, extent) {
     next = @solos[at].progress.next_round(edit @scratch)
     @go_on(at, next, edit integrals)
   }

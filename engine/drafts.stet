@@ -1,7 +1,7 @@
 // The pieces of a problem that's still being worked on, with what's known about each.
 
 import ./blocks { Row, lanes }
-import ./intervals { Interval }
+import ./intervals { Interval, intervals_cover }
 import ./pieces { Piece }
 import ./ranking { no_error }
 import ./rules { Shape }
@@ -60,6 +60,7 @@ internal fn Draft.interval(self) -> Interval {
 }
 
 internal fn Draft.is_open(self) -> Bool { @state is :open }
+internal fn Draft.is_unknown(self) -> Bool { @error == F64.infinity() }
 
 internal fn Draft.record(edit self, found: Measurement) {
   @area = found.area
@@ -133,6 +134,19 @@ inline fn insert_halves(edit pieces: List<Draft>, splits: [Split], edit places: 
 
   prove identical(pieces, (old pieces)[..end] + pieces[end..])
   prove identical(old pieces, (old pieces)[..end] + (old pieces)[end..])
+}
+
+// Puts these intervals in the place of a piece that was never sampled.
+internal fn divide(edit pieces: List<Draft>, at: Size, intervals: [Interval]) {
+  require at < pieces.size and pieces[at].evaluations == 0
+  proved require intervals_cover(intervals, pieces[at].from, pieces[at].to)
+
+  claim keeps_cover(old pieces, pieces) and charged_to(pieces) == charged_to(old pieces)
+
+  later = pieces.split_off(at + 1)
+  pieces.truncate(at)
+  pieces.append(intervals.map(interval => Draft.new(interval)))
+  pieces.append(later)
 }
 
 proof fn covers_join(a: [Draft], new_a: [Draft], b: [Draft], new_b: [Draft]) {

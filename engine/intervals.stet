@@ -4,6 +4,7 @@
 // same float as an end, so rounding can't open a gap between them.
 
 import ./rules { Shape }
+import ./swings { stride_for }
 
 // A tail is sampled at up to 3 million times its finite end, which mustn't overflow.
 pub const farthest_tail = 1e300
@@ -92,13 +93,14 @@ inline fn steepest_with_room(wanted: Interval) -> Interval {
 }
 
 // Adds the intervals that cover the stretch between two neighboring limits or break points. The
-// last two parameters describe the problem's whole range.
+// last three parameters describe the problem's whole range.
 pub fn add_first_intervals(
   edit intervals: List<Interval>,
   from: F64,
   to: F64,
   has_breaks: Bool,
   is_endless: Bool,
+  period: F64 = F64.infinity(),
 ) {
   claim extends(old intervals, intervals, from, to)
 
@@ -106,20 +108,24 @@ pub fn add_first_intervals(
     intervals.push(Interval { from, to, shape: :whole })
   } else if is_endless and from < -smallest_gap and to > smallest_gap {
     // A curve on an endless range usually has its bulk near 0. An end that is all but 0 will do.
-    add_edges(edit intervals, from, 0.0)
-    add_edges(edit intervals, 0.0, to)
+    add_edges(edit intervals, from, 0.0, period)
+    add_edges(edit intervals, 0.0, to, period)
   } else {
-    add_edges(edit intervals, from, to)
+    add_edges(edit intervals, from, to, period)
   }
 }
 
 // Crowds the points toward each finite end, since a narrow peak there could otherwise fall between
 // the end and the nearest point. An infinite range has to stay on one side of 0, or nearly.
-fn add_edges(edit intervals: List<Interval>, from: F64, to: F64) {
+fn add_edges(edit intervals: List<Interval>, from: F64, to: F64, period: F64) {
   claim extends(old intervals, intervals, from, to)
 
   whole = Interval { from, to, shape: :whole }
-  if not to.is_finite() {
+  if period.is_finite() and not to.is_finite() {
+    intervals.append(swinging_end(from, stride_for(period)))
+  } else if period.is_finite() and not from.is_finite() {
+    intervals.append(mirrored(swinging_end(-to, stride_for(period))))
+  } else if not to.is_finite() {
     cut = tail_start(from)
     intervals.push(Interval { from, to: cut, shape: :edge })
     intervals.push(Interval { from: cut, to, shape: :tail })
@@ -133,6 +139,44 @@ fn add_edges(edit intervals: List<Interval>, from: F64, to: F64) {
   } else {
     intervals.push(whole)
   }
+}
+
+// The intervals from `from` to infinity, for a curve that swings. The last is its rest, and the
+// others lead up to its first stride. They start narrow, or a long stride could hide a curve.
+fn swinging_end(from: F64, stride: F64) -> List<Interval> {
+  claim result.size > 0 and intervals_cover(result, from, F64.infinity())
+
+  var intervals = List<Interval>(), reached = from
+  if has_room_for_stride(from, stride) {
+    // Far from 0, an edge has to be wider than that to have room.
+    var width = max(min(4.0, stride), 2e-9 * from)
+    reached = from + width
+    intervals.push(Interval { from, to: reached, shape: :edge })
+    while width < stride and reached <= farthest_tail {
+      width *= 4.0
+      intervals.push(Interval { from: reached, to: from + width, shape: :inner })
+      reached = from + width
+    }
+  }
+
+  intervals.push(Interval { from: reached, to: F64.infinity(), shape: :tail })
+  intervals
+}
+
+// Whether floats can keep apart the points of a stride that starts this far from 0.
+pub fn has_room_for_stride(from: F64, stride: F64) -> Bool {
+  to = from + stride
+  from < to and Interval { from, to, shape: :inner }.has_room()
+}
+
+// The same intervals on the other side of 0, from low to high.
+fn mirrored(intervals: [Interval]) -> List<Interval> {
+  intervals.reversed().map(each => Interval {
+    from: -each.to,
+    to: -each.from,
+    shape: each.shape,
+    is_flipped: each.shape is not :inner,
+  })
 }
 
 // An edge can't see what's very near its open end. So it would take a singularity just beyond that

@@ -107,11 +107,13 @@ pub fn unanswered() -> Integral {
 }
 
 // Adds up a problem's last pieces, and judges them. Reversed limits change the sign of every area.
+// A problem `is_out_of_reach` if it has a rest with no estimate, whose swings can't be measured.
 internal inline fn Integral.of(
   take pieces: List<Piece>,
   tolerance: Tolerance,
   is_reversed: Bool,
   is_out_of_budget: Bool,
+  is_out_of_reach: Bool = false,
 ) -> Integral {
   claim if not tolerance.absolute.is_nan() { result.is_judged_by(tolerance) }
   claim if is_out_of_budget and (are_blank(result.pieces) or result.is_doubtful(tolerance)) {
@@ -145,7 +147,7 @@ internal inline fn Integral.of(
     :out_of_budget
   } else if is_blank {
     :nothing_found
-  } else if is_finite {
+  } else if is_finite or is_out_of_reach {
     :limited_by_rounding
   } else {
     :not_finite

@@ -144,6 +144,11 @@ internal fn Problem.high(self) -> F64 {
   if @to < @from { @from } else { @to }
 }
 
+// Whether it has a period, and an infinity for that to apply to.
+internal fn Problem.swings(self) -> Bool {
+  @period.is_finite() and not (@from.is_finite() and @to.is_finite())
+}
+
 // A range whose width overflows is as good as endless.
 fn Problem.is_endless(self) -> Bool { not (@to - @from).is_finite() }
 
@@ -180,12 +185,19 @@ inline fn Problem.cut_at(self, breaks: [F64], edit intervals: List<Interval>) {
     invariant @has_nan() or (from <= @high() and intervals_cover(intervals, @low(), from))
 
     if from < x < @high() {
-      add_first_intervals(edit intervals, from, x, true, @is_endless())
+      add_first_intervals(edit intervals, from, x, true, @is_endless(), @period)
       from = x
     }
   }
 
   if from < @high() {
-    add_first_intervals(edit intervals, from, @high(), not breaks.is_empty(), @is_endless())
+    add_first_intervals(
+      edit intervals,
+      from,
+      @high(),
+      not breaks.is_empty(),
+      @is_endless(),
+      @period,
+    )
   }
 }

@@ -5,9 +5,9 @@ fn problem(from: F64, to: F64, breaks: List<F64> = []) -> Problem<Int> {
   Problem { parameters: 0, from, to, breaks, tolerance: Tolerance { relative: 1e-6 } }
 }
 
-fn cuts(from: F64, to: F64, breaks: List<F64>) -> List<(F64, F64)> {
+fn cuts(from: F64, to: F64, breaks: List<F64>, period: F64 = infinity) -> List<(F64, F64)> {
   var intervals = List<Interval>()
-  problem(from, to, breaks).first_intervals(edit intervals)
+  Problem { ..problem(from, to, breaks), period }.first_intervals(edit intervals)
   intervals.map(interval => (interval.from, interval.to))
 }
 
@@ -44,6 +44,17 @@ test "an endless range is cut at 0 between break points too, and starts narrow t
   expect cuts(-2.0, infinity, [16.0]).map(each => each.1) == [-1.0, 0.0, 8.0, 16.0, 21.0, infinity]
   expect cuts(0.0, infinity, [65536.0]).map(each => each.1)
     == [512.0, 8192.0, 32768.0, 65536.0, 69636.0, infinity]
+}
+
+test "a tail that swings starts a stride or more beyond the last break point" {
+  expect cuts(0.0, infinity, [6.0], 8.0).map(each => each.1) == [3.0, 6.0, 9.0, infinity]
+  expect cuts(0.0, infinity, [], 160.0).map(each => each.1) == [4.0, 16.0, 64.0, infinity]
+  expect cuts(-1.0, -infinity, [], 160.0).map(each => each.1) == [-65.0, -17.0, -5.0, -1.0]
+}
+
+test "swings that floats can't tell apart leave nothing to lead up to" {
+  expect cuts(1e17, infinity, [], 6.0) == [(1e17, infinity)]
+  expect cuts(-infinity, infinity, [], 5e-324) == [(-infinity, 0.0), (0.0, infinity)]
 }
 
 test "an empty range has no intervals" {

@@ -5,13 +5,15 @@
 
 import ./blocks { Row }
 import ./drafts {
-  Draft, Measurement, Split, Totals, charged_to, drafts_cover, keeps_cover, split_chosen,
+  Draft, Measurement, Split, Totals, charged_to, divide, drafts_cover, keeps_cover, split_chosen,
 }
 import ./intervals { Interval, intervals_cover }
 import ./pieces { Integral, covers }
 import ./problems { Tolerance }
 import ./ranking { pick_largest }
 import ./rules { Level }
+import ./swings { Extent, least_strides }
+import ./tails { Tail, tails_of }
 
 // How far the lanes should refine each piece of a round: to `least` if `most` allows it, and then
 // until it meets `goal`. The budget has room for all of them to reach `most`.
@@ -44,6 +46,10 @@ internal type Progress {
   internal readonly measuring: List<Size> = [],
   waiting: Size = 0,
   is_out_of_budget: Bool = false,
+
+  // Its tails that swing, and which of them the current round's pieces are new strides of.
+  tails: List<Tail> = [],
+  lengthening: Size? = none,
 }
 
 internal spec fn Progress.charged(self) -> Int { charged_to(@pieces) }
@@ -56,14 +62,21 @@ internal spec fn Progress.follows(self, earlier: Progress) -> Bool {
     and keeps_cover(earlier.pieces, @pieces)
 }
 
-internal fn Progress.new(intervals: [Interval], tolerance: Tolerance, budget: Size) -> Progress {
+internal fn Progress.new(
+  intervals: [Interval],
+  tolerance: Tolerance,
+  budget: Size,
+  period: F64 = F64.infinity(),
+) -> Progress {
   claim identical(result.tolerance, tolerance) and result.budget() == budget
   claim every low: F64, high: F64 {
     if intervals_cover(intervals, low, high) { drafts_cover(result.pieces, low, high) }
   }
 
   pieces = intervals.map(interval => Draft.new(interval))
-  Progress { pieces, tolerance, budget_left: budget, search_size: search_size_for(intervals.size) }
+  tails = tails_of(intervals, period)
+  search_size = search_size_for(intervals.size + tails.size * least_strides)
+  Progress { pieces, tolerance, budget_left: budget, search_size, tails }
 }
 
 // Carries on with a problem whose pieces have all been measured. `budget` is what it started with.
@@ -98,21 +111,30 @@ internal inline fn first_round_for(
 internal fn Progress.first_round(edit self) -> Round? {
   claim @follows(old self)
 
-  round = first_round_for(@pieces.size, @tolerance, @budget_left) else {
-    @is_out_of_budget = not @pieces.is_empty()
+  @estimate_rests()
+  count = @pieces.size - @tails.size
+  round = first_round_for(count, @tolerance, @budget_left) else {
+    @is_out_of_budget = count > 0
     return none
   }
 
-  @measuring = List.filled_by(@pieces.size, at => at)
-  @waiting = @pieces.size
+  first = @tails.count(tail => tail.is_lower)
+  @measuring = List.filled_by(count, at => first + at)
+  @waiting = count
   round
 }
 
 // Records a piece of the current round, and returns true if it was the last one.
-internal fn Progress.record(edit self, piece: Size, found: Measurement) -> Bool {
+internal fn Progress.record(
+  edit self,
+  piece: Size,
+  found: Measurement,
+  extent: Extent = Extent {},
+) -> Bool {
   claim @follows(old self)
 
   @pieces[piece].record(found)
+  if @lengthening is some(tail) { @tails[tail].record(piece, @pieces.size, extent) }
   @budget_left -= found.points
   if @is_looking_closer { @look_left -= found.points }
   @waiting -= 1
@@ -122,12 +144,15 @@ internal fn Progress.record(edit self, piece: Size, found: Measurement) -> Bool 
 // Lists that any problem's `next_round` can use again, to save making new ones.
 internal data Scratch { open_errors: List<Row> = [], splits: List<Split> = [] }
 
-// Splits the worst pieces, and plans how to measure the halves. Returns none if the problem is
-// over.
+// Splits the worst pieces, and plans how to measure the halves. If a rest is among them, it
+// lengthens that tail instead. Returns none if the problem is over.
 internal fn Progress.next_round(edit self, edit scratch: Scratch) -> Round? {
   require @waiting == 0
 
   claim @follows(old self) and @charged() == (old self).charged()
+
+  @lengthening = none
+  @estimate_rests()
 
   // If all the pieces that were chosen prove too narrow, they're now spent, and others are chosen.
   loop {
@@ -144,10 +169,19 @@ internal fn Progress.next_round(edit self, edit scratch: Scratch) -> Round? {
       (@tolerance.allowed(area), @budget_left)
     }
 
-    threshold = try split_threshold(totals, allowed, may_search: @pieces.size < @search_size)
+    threshold = if @awaits_estimate() {
+      F64.infinity()
+    } else {
+      try split_threshold(totals, allowed, may_search: @pieces.size < @search_size)
+    }
+
     if @budget_left < 2 * Level.coarse.most_points {
       @is_out_of_budget = true
       return none
+    }
+
+    if @worst_open_tail() is some(tail) and @rest_of(@tails[tail]).error >= threshold {
+      return @lengthen(tail, max(spendable / Level.coarse.most_points, 1))
     }
 
     // The last of the budget goes on one split at a time, even if its halves can't be fine.
@@ -170,6 +204,52 @@ internal fn Progress.next_round(edit self, edit scratch: Scratch) -> Round? {
       }
     }
   }
+}
+
+fn Progress.rest_of(self, tail: Tail) -> Draft { @pieces[tail.place(@pieces.size)] }
+
+fn Progress.estimate_rests(edit self) {
+  claim @follows(old self) and @charged() == (old self).charged()
+
+  for tail in @tails { @pieces[tail.place(@pieces.size)].record(tail.rest(@pieces)) }
+}
+
+// Whether some rest has no estimate yet, and nothing else keeps the totals from being finite.
+fn Progress.awaits_estimate(self) -> Bool {
+  unknown = @tails.count(tail => @rest_of(tail).is_unknown() and @rest_of(tail).is_open())
+  unknown > 0
+    and @pieces.count(piece => not (piece.area.is_finite() and piece.error.is_finite())) == unknown
+}
+
+// Whether some rest has no estimate, and never will.
+fn Progress.is_out_of_reach(self) -> Bool {
+  @tails.any(tail => @rest_of(tail).is_unknown() and not @rest_of(tail).is_open())
+}
+
+// Of the tails that more strides would help, the one whose rest has the largest error.
+fn Progress.worst_open_tail(self) -> Size? {
+  var worst: Size? = none, largest = 0.0
+  for at, tail in @tails {
+    rest = @rest_of(tail)
+    if rest.is_open() and rest.error > largest { (worst, largest) = (at, rest.error) }
+  }
+
+  worst
+}
+
+// Plans a round of up to `most` new strides. All are sampled alike, so that their heights can be
+// compared, and any that need more points are split later.
+fn Progress.lengthen(edit self, tail: Size, most: Size) -> Round {
+  claim @follows(old self) and @charged() == (old self).charged()
+
+  at = @tails[tail].place(@pieces.size)
+  intervals = @tails[tail].lengthen(@pieces[at].interval(), most)
+  divide(edit @pieces, at, intervals)
+  first = if @tails[tail].is_lower { at + 1 } else { at }
+  @waiting = intervals.size - 1
+  @measuring = List.filled_by(@waiting, k => first + k)
+  @lengthening = tail
+  Round { goal: Tolerance {}, least: :coarse, most: :coarse }
 }
 
 // The finest level that `count` pieces can all reach within the budget.
@@ -211,5 +291,6 @@ internal fn Progress.finish(self, is_reversed: Bool = false) -> Integral {
     if drafts_cover(@pieces, low, high) { covers(result.pieces, low, high) }
   }
 
-  Integral.of(@pieces.map(draft => draft.piece()), @tolerance, is_reversed, @is_out_of_budget)
+  pieces = @pieces.map(draft => draft.piece())
+  Integral.of(pieces, @tolerance, is_reversed, @is_out_of_budget, @is_out_of_reach())
 }

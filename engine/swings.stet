@@ -6,6 +6,9 @@
 // periods. So every lap is sampled at the same places in its swings.
 pub const lap_size = 8
 
+// With three periods to a lap, a stride is narrow enough for its first 17 points to be accurate.
+pub fn stride_for(period: F64) -> F64 { period * (3.0 / F64(lap_size)) }
+
 // Nothing is judged from fewer strides than this.
 pub const least_strides = 8 * lap_size
 
@@ -13,7 +16,7 @@ pub const least_strides = 8 * lap_size
 const most_missed = 1.0 / 16.0
 
 // The least and the greatest of a stride's first samples.
-pub data Extent { lowest: F64, highest: F64 }
+pub data Extent { lowest: F64 = F64.nan(), highest: F64 = F64.nan() }
 
 // Whether the swings fall all through the later half of these strides, which run outward.
 pub fn are_fading(strides: [Extent]) -> Bool {

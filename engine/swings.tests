@@ -1,8 +1,8 @@
 import math { pi, tau }
 
-// What 17 points find in each of `count` strides, with three periods to a lap.
+// What 17 points find in each of `count` strides.
 fn sampled(start: F64, period: F64, count: Size, curve: fn(F64) -> F64) -> List<Extent> {
-  stride = 3.0 * period / F64(lap_size)
+  stride = stride_for(period)
   List.filled_by(count, at => {
     var extent = Extent { lowest: F64.infinity(), highest: -F64.infinity() }
     for point in 0..=16 {

@@ -1,7 +1,9 @@
 // Tails that swing, as a caller sees them.
 
 import math { pi, tau }
-import quadrature { Integral, InvalidProblem, Problem, Tolerance, integrate, integrate_in_parallel }
+import quadrature {
+  Integral, InvalidProblem, Problem, Tolerance, integrate, integrate_in_parallel, lanes,
+}
 
 const infinity = F64.infinity()
 
@@ -45,4 +47,111 @@ test "between finite limits, a period changes nothing" {
   (from, to) = each((0.0, 100.0), (100.0, 0.0), (-F64.max_value(), F64.max_value()))
   problem = Problem { ..usual, from, to, budget: 20_000, period: each(tau, 1e-3, 1e9) }
   expect are_same(solve(problem, sinc), solve(Problem { ..problem, period: infinity }, sinc))
+}
+
+fn has_area(integral: Integral, area: F64, tolerance: F64 = 1e-8) -> Bool {
+  integral.status is :converged and integral.area.is_near(area, tolerance * max(1.0, area.abs()))
+}
+
+fn at_frequency(frequency: F64) -> Problem<F64> {
+  Problem { ..usual, parameters: frequency, period: tau / frequency }
+}
+
+fn bell(center: F64, x: F64) -> F64 { (-(x - center).powi(2) / 2.0).exp() }
+
+test "a sweep from a frequency of 0 is right, cheap and fills its blocks" {
+  set_time_limit(120s)
+  tolerance = Tolerance { absolute: 1e-10, relative: 1e-10 }
+  problems = List.filled_by(10_001, i => Problem { ..at_frequency(F64(i) / 1000.0), tolerance })
+  var blocks = 0
+  integrals = integrate(problems, block => {
+    blocks += 1
+    block.map((a, x) => (a * x).cos() / (1.0 + x * x))
+  })
+
+  for i, integral in integrals {
+    expect has_area(integral, pi / 2.0 * (-problems[i].parameters).exp(), 1e-10)
+    expect integral.evaluations < 5000
+  }
+
+  expect 100 * integrals.sum(integral => integral.evaluations) >= 95 * lanes * blocks
+  with_no_period = Problem { parameters: 0.0, from: 0.0, to: infinity, tolerance }
+  expect integrals[0] == solve(with_no_period, x => 1.0 / (1.0 + x * x))
+}
+
+test "sin(a x) / x is cheap at any frequency" {
+  a = each(0.001, 1.0, 1000.0)
+  integral = solve(at_frequency(a), x => (a * x).sin() / x)
+  expect has_area(integral, pi / 2.0) and integral.evaluations < 5000
+}
+
+test "a tail may run toward either infinity or both, and be reversed" {
+  expect has_area(solve(Problem { ..usual, from: -infinity, breaks: [0.0] }, sinc), pi)
+  expect has_area(solve(Problem { ..usual, from: -infinity, to: -1.0 }, sinc), 0.6247132564277136)
+  expect has_area(solve(Problem { ..usual, from: infinity, to: 1.0 }, sinc), -0.6247132564277136)
+}
+
+test "with any budget, sin(x) / x is right or out of budget" {
+  problems = List.filled_by(5001, budget => Problem { ..usual, budget })
+  for budget, integral in integrate(problems, block => block.map((_, x) => sinc(x))) {
+    expect has_area(integral, pi / 2.0) or integral.status is :out_of_budget
+    expect integral.evaluations <= budget
+  }
+}
+
+test "a curve may be singular at its limit, or have its period only in the limit" {
+  expect has_area(solve(usual, x => x.cos() / x.sqrt()), 1.2533141373155003)
+  expect has_area(solve(usual, x => sinc((1.0 + x * x).sqrt())), 1.2019697153172066)
+}
+
+test "a long period doesn't hide a bell curve" {
+  a = each(1e-9, 0.001, 1.0, 5.0)
+  integral = solve(at_frequency(a), x => (a * x).cos() * bell(0.0, x))
+  expect has_area(integral, (pi / 2.0).sqrt() * bell(0.0, a))
+}
+
+test "a break point still finds a far jump or bump" {
+  jump =
+    solve(Problem { ..usual, breaks: [100.0] }, x => sinc(x) * if x < 100.0 { 1.0 } else { 2.0 })
+  bump = solve(Problem { ..usual, breaks: [300.0] }, x => sinc(x) + x.cos() * bell(300.0, x))
+  expect has_area(jump, 1.579367186700737) and has_area(bump, 1.537201800150508)
+}
+
+test "swings may grow before they fade, and those that are all 0 have faded" {
+  whole_line = Problem { ..usual, from: -infinity }
+  expect has_area(solve(whole_line, x => x.cos() * bell(30.0, x)), 0.2345157138215691)
+  far = solve(whole_line, x => x.cos() * bell(300.0, x))
+  expect has_area(far, -0.033594526644389) or far.status is :nothing_found
+  expect solve(each(usual, whole_line), _ => 0.0).status == :nothing_found
+}
+
+test "swings that never fade use up the budget, and leave the rest unknown" {
+  for integral in [
+    solve(usual, x => x.sin()),
+    solve(usual, x => x.cos()),
+    solve(usual, x => x.sqrt() * x.cos()),
+  ] {
+    expect integral.status == :out_of_budget and integral.error == infinity
+    rest = integral.pieces[integral.pieces.size - 1]
+    expect rest.to == infinity and rest.area == 0.0 and rest.error == infinity
+  }
+}
+
+test "a wrong period, or a part that doesn't swing, gives no wrong answer" {
+  for (integral, area) in [
+    (solve(Problem { ..usual, period: pi }, sinc), pi / 2.0),
+    (solve(Problem { ..usual, period: 6.0 }, sinc), pi / 2.0),
+    (solve(Problem { ..usual, period: 4.0 * pi }, sinc), pi / 2.0),
+    (solve(Problem { ..usual, period: pi }, x => sinc(x).powi(2)), pi / 2.0),
+    (solve(usual, x => sinc(x) + 1e-4 / (1.0 + x).powi(2)), pi / 2.0 + 1e-4),
+  ] {
+    expect integral.status is not :converged or integral.area.is_near(area, 1e-7)
+  }
+}
+
+test "swings that floats can't tell apart, or that lie beyond 1e300, are limited by rounding" {
+  (from, period) = each((1e17, tau), (0.0, 5e-324), (0.0, 1e299), (0.0, 1e305), (1e300, 1e295))
+  integral = solve(Problem { ..usual, from, period }, x => x.sin_full_range() / x)
+  expect integral.status == :limited_by_rounding and integral.error == infinity
+  expect solve(Problem { ..usual, from: 1e17 }, sinc).status == :limited_by_rounding
 }
