@@ -55,6 +55,12 @@ fn Fall.between(earlier: [Extent], later: [Extent]) -> Fall {
   if after == 0.0 { return Fall { share: 1.0, doubt: 0.0 } }
   if before == 0.0 { return Fall { share: -F64.infinity(), doubt: 0.0 } }
 
+  // The sliding shows only at the ends of a stride that doesn't reach from crest to trough.
+  share = 1.0 - after / before
+  if later.all(stride => stride.highest - stride.lowest > 1.5 * after) {
+    return Fall { share, doubt: most_missed }
+  }
+
   var reshaped = 0.0
   for at, stride in later {
     reshaped = max(reshaped, (stride.lowest / after - earlier[at].lowest / before).abs())
@@ -62,7 +68,7 @@ fn Fall.between(earlier: [Extent], later: [Extent]) -> Fall {
   }
 
   rounding = 64.0 * F64.epsilon()
-  Fall { share: 1.0 - after / before, doubt: min(2.0 * reshaped + rounding, most_missed) }
+  Fall { share, doubt: min(2.0 * reshaped + rounding, most_missed) }
 }
 
 fn Fall.may_reach(self, share: F64) -> Bool { @share + @doubt >= share }
