@@ -66,7 +66,8 @@ None.
 - Swings are seen to fade when their heights fall all through the later half of the strides, and at
   least the last 64, by more than the sampling could explain. Swings that have fallen to 0 have faded.
 - Until then, the rest has an area of 0 and an infinite error, and all the work goes into more strides.
-  So it does while a part of the curve that doesn't swing is seen, and isn't fading.
+  So it does while a part of the curve that doesn't swing is seen, and isn't fading faster
+  than x^-1.06.
 - Swings can't be measured beyond 1e300, or more than about 5e11 periods from 0. If that leaves a rest
   with no estimate, work stops at once, and the status is `:limited_by_rounding` with an infinite error.
 - A search counts each tail's first 64 strides among the first pieces. It goes no further out.

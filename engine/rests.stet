@@ -20,7 +20,8 @@ const weights: List<F64> = repeated_mean()
 // How many strides an estimate is made from, which is enough for two laps of drifts.
 pub const window = passes * (lap_size - 1) + 2 * lap_size
 
-// Allows for a part that doesn't swing, and that fades as slowly as x^-1.07.
+// A part of the curve that doesn't swing keeps the drift going. If it fades faster than x^-1.0625,
+// the area that it has left is less than this many times the drift times the distance.
 const caution = 16.0
 
 // `strides` runs inward from the last one, which ends `distance` strides from where the curve's
@@ -49,21 +50,19 @@ pub fn estimate_rest(strides: [Amount; window], distance: F64) -> Rest? {
     return Rest { area, error: drifts[0].error, is_settled: true }
   }
 
-  // The drift may go on for as long again as it has taken to get here, or as it takes to fade.
-  error = caution * unexplained * max(distance, fading_time(drifts))
-  if error.is_finite() { Rest { area, error, is_settled: false } } else { none }
+  error = caution * unexplained * distance
+  if not error.is_finite() or lingers(drifts, distance) { return none }
+  Rest { area, error, is_settled: false }
 }
 
-// For a drift that keeps its sign all through the last lap, the strides that it would take to reach
-// 0 at the rate that it's fading. One that doesn't keep its sign cancels itself.
-fn fading_time(drifts: [Amount; 2 * lap_size]) -> F64 {
+// Whether the drift keeps its sign all through the last lap, and isn't seen to fade as fast as
+// `caution` needs. It could then add up to anything.
+fn lingers(drifts: [Amount; 2 * lap_size], distance: F64) -> Bool {
   (last, previous) = (drifts[..lap_size], drifts[lap_size..])
   is_steady =
     last.all(drift => drift.area > drift.error) or last.all(drift => -drift.area > drift.error)
-  if not is_steady { return 0.0 }
-
-  (now, before) = (last.sum(drift => drift.area).abs(), previous.sum(drift => drift.area).abs())
-  if now < before { F64(lap_size) * now / (before - now) } else { F64.infinity() }
+  least_ratio = 1.0 + (1.0 + 1.0 / caution) * F64(lap_size) / (distance - F64(window / 2))
+  is_steady and any at, drift in last { previous[at].area / drift.area < least_ratio }
 }
 
 fn repeated_mean() -> List<F64> {

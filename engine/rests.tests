@@ -43,13 +43,20 @@ test "the error allows for a wrong period" {
 }
 
 test "the error allows for a part that doesn't swing, however slow or wide it is" {
-  (power, width) = (each(0.1, 1.0, 4.0), each(1.0, 1e5))
+  (power, width) = (each(0.1, 1.0, 4.0), each(1.0, 1e3, 1e7))
   rest = rest_of(400.0, x => wave(x) + 1e-3 * (1.0 + x / width).pow(-power))
-  expect is_near(rest, wave(400.0) + 1e-3 * (1.0 + 400.0 / width).pow(-power), 1.0)
+  area = wave(400.0) + 1e-3 * (1.0 + 400.0 / width).pow(-power)
+  expect if width == 1.0 {
+    is_near(rest, area, 1.0)
+  } else {
+    rest is none or is_near(rest, area, 1.0)
+  }
 }
 
-test "there's no estimate while such a part is growing" {
-  expect rest_of(400.0, x => wave(x) + 1e-12 * x * x) is none
+test "there's no estimate while such a part grows, or fades too slowly to have an area" {
+  power = each(0.5, 1.0, 2.0)
+  expect rest_of(each(160.0, 400.0), x => wave(x) + 1e-8 * x.pow(power)) is none
+  expect rest_of(each(160.0, 400.0), x => wave(x) + 1e-4 * x.ln()) is none
 }
 
 test "a drift that the strides' errors explain is settled" {

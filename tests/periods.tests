@@ -155,3 +155,10 @@ test "swings that floats can't tell apart, or that lie beyond 1e300, are limited
   expect integral.status == :limited_by_rounding and integral.error == infinity
   expect solve(Problem { ..usual, from: 1e17 }, sinc).status == :limited_by_rounding
 }
+
+test "a faint part that doesn't swing isn't cut short, even if it's wide or has no area" {
+  loose = Problem { ..usual, tolerance: Tolerance { absolute: 1e-2 } }
+  expect solve(loose, x => sinc(x) + 1e7 / (1e14 + x * x)).status == :out_of_budget
+  power = each(0.0, 0.5, 1.0)
+  expect solve(loose, x => sinc(x) + 1e-6 / (1.0 + x).pow(power)).status == :out_of_budget
+}
