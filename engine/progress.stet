@@ -3,14 +3,14 @@
 // A problem goes in rounds. The next round is planned only when every piece of the last one has
 // been measured, so the plan doesn't depend on what else is in the batch.
 
-import ./blocks { Row }
+import ./blocks { Row, lanes }
 import ./drafts {
   Draft, Measurement, Split, Totals, charged_to, divide, drafts_cover, keeps_cover, split_chosen,
 }
 import ./intervals { Interval, intervals_cover }
 import ./pieces { Integral, covers }
 import ./problems { Tolerance }
-import ./ranking { pick_largest }
+import ./ranking { no_error, pick_largest }
 import ./rules { Level }
 import ./swings { Extent, least_strides }
 import ./tails { Tail, tails_of }
@@ -145,19 +145,19 @@ internal fn Progress.record(
 internal data Scratch { open_errors: List<Row> = [], splits: List<Split> = [] }
 
 // Splits the worst pieces, and plans how to measure the halves. If a rest is among them, it
-// lengthens that tail instead. Returns none if the problem is over.
+// works on that tail's strides instead. Returns none if the problem is over.
 internal fn Progress.next_round(edit self, edit scratch: Scratch) -> Round? {
   require @waiting == 0
 
   claim @follows(old self) and @charged() == (old self).charged()
 
   @lengthening = none
-  @estimate_rests()
 
   // If all the pieces that were chosen prove too narrow, they're now spent, and others are chosen.
   loop {
     invariant @follows(old self) and @charged() == (old self).charged()
 
+    @estimate_rests()
     totals = Totals.of(@pieces, edit scratch.open_errors)
     Totals { area, unsigned_area, error, .. } = totals
 
@@ -180,19 +180,19 @@ internal fn Progress.next_round(edit self, edit scratch: Scratch) -> Round? {
       return none
     }
 
+    var least = threshold, worst = totals.worst_open_error
     if @worst_open_tail() is some(tail) and @rest_of(@tails[tail]).error >= threshold {
-      return @lengthen(tail, max(spendable / Level.coarse.most_points, 1))
+      if @tails[tail].remedy is :more_strides {
+        return @lengthen(tail, max(spendable / Level.coarse.most_points, 1))
+      }
+
+      worst = @keep_last_strides(@tails[tail], edit scratch.open_errors)
+      least = worst / split_range
     }
 
     // The last of the budget goes on one split at a time, even if its halves can't be fine.
     affordable = max(spendable / (2 * Level.fine.most_points), 1)
-    pick_largest(
-      scratch.open_errors,
-      threshold,
-      totals.worst_open_error,
-      affordable,
-      edit @measuring,
-    )
+    pick_largest(scratch.open_errors, least, worst, affordable, edit @measuring)
     split_chosen(edit @pieces, edit @measuring, edit scratch.splits)
     @waiting = @measuring.size
     if @waiting > 0 {
@@ -211,7 +211,9 @@ fn Progress.rest_of(self, tail: Tail) -> Draft { @pieces[tail.place(@pieces.size
 fn Progress.estimate_rests(edit self) {
   claim @follows(old self) and @charged() == (old self).charged()
 
-  for tail in @tails { @pieces[tail.place(@pieces.size)].record(tail.rest(@pieces)) }
+  for edit tail in @tails {
+    @pieces[tail.place(@pieces.size)].record(tail.estimate(@pieces))
+  }
 }
 
 // Whether some rest has no estimate yet, and nothing else keeps the totals from being finite.
@@ -223,15 +225,26 @@ fn Progress.awaits_estimate(self) -> Bool {
 
 // Whether some rest has no estimate, and never will.
 fn Progress.is_out_of_reach(self) -> Bool {
-  @tails.any(tail => @rest_of(tail).is_unknown() and not @rest_of(tail).is_open())
+  @tails.any(tail => tail.is_stuck() and @rest_of(tail).is_unknown())
 }
 
-// Of the tails that more strides would help, the one whose rest has the largest error.
+// Of the tails that more work would help, the one whose rest has the largest error.
 fn Progress.worst_open_tail(self) -> Size? {
   var worst: Size? = none, largest = 0.0
   for at, tail in @tails {
     rest = @rest_of(tail)
     if rest.is_open() and rest.error > largest { (worst, largest) = (at, rest.error) }
+  }
+
+  worst
+}
+
+// Leaves only the errors of the pieces that a tail's rest is estimated from, and returns the worst.
+fn Progress.keep_last_strides(self, tail: Tail, edit open_errors: [Row]) -> F64 {
+  var worst = 0.0
+  for at, piece in @pieces {
+    edit error = open_errors[at / lanes][at % lanes]
+    if tail.rests_on(piece) { worst = max(worst, error) } else { error = no_error }
   }
 
   worst

@@ -6,12 +6,16 @@
 
 import ./swings { lap_size }
 
-// An area, give or take an error.
-pub data Amount { area: F64 = 0.0, error: F64 = 0.0 }
+// An area, give or take an error. Splitting can't reduce the part of that which is `spent`.
+pub data Amount { area: F64 = 0.0, error: F64 = 0.0, spent: F64 = 0.0 }
 
-// A rest `is_settled` if the strides' own errors explain its drift, so that more strides won't
-// help.
-pub data Rest { area: F64, error: F64, is_settled: Bool }
+// What would reduce a rest's error.
+pub type Remedy =
+  | nothing        // Its drift is only rounding.
+  | finer_strides  // Its drift may come from the strides' own errors.
+  | more_strides
+
+pub data Rest { area: F64, error: F64, remedy: Remedy }
 
 // More passes would need fewer strides, but would weigh the last ones too lightly to notice a bump.
 const passes = 6
@@ -38,21 +42,23 @@ pub fn estimate_rest(strides: [Amount; window], distance: F64) -> Rest? {
     for k, weight in weights {
       drift.area += weight * strides[at + k].area
       drift.error += weight * strides[at + k].error
+      drift.spent += weight * strides[at + k].spent
     }
   }
 
   var unexplained = 0.0
   for drift in drifts[..lap_size] {
-    if drift.area.abs() > drift.error { unexplained = max(unexplained, drift.area.abs()) }
+    if drift.area.abs() > drift.spent { unexplained = max(unexplained, drift.area.abs()) }
   }
 
   if unexplained == 0.0 {
-    return Rest { area, error: drifts[0].error, is_settled: true }
+    return Rest { area, error: drifts[0].error, remedy: :nothing }
   }
 
   error = caution * unexplained * distance
   if not error.is_finite() or lingers(drifts, distance) { return none }
-  Rest { area, error, is_settled: false }
+  is_clear = drifts[..lap_size].any(drift => drift.area.abs() > drift.error)
+  Rest { area, error, remedy: if is_clear { :more_strides } else { :finer_strides } }
 }
 
 // Whether the drift keeps its sign all through the last lap, and isn't seen to fade as fast as

@@ -3,11 +3,11 @@ import math { tau }
 const stride = 3.0 * tau / F64(lap_size)
 
 // The rest beyond `end`, of a curve whose area from x to infinity is `beyond(x)`.
-fn rest_of(end: F64, beyond: fn(F64) -> F64, error: F64 = 1e-18) -> Rest? {
+fn rest_of(end: F64, beyond: fn(F64) -> F64, error: F64 = 1e-18, spent: F64 = 0.0) -> Rest? {
   var strides = [Amount {}; window]
   for at, edit amount in strides {
     (from, to) = (end - stride * F64(at + 1), end - stride * F64(at))
-    amount = Amount { area: beyond(from) - beyond(to), error }
+    amount = Amount { area: beyond(from) - beyond(to), error, spent }
   }
 
   estimate_rest(strides, end / stride)
@@ -59,8 +59,10 @@ test "there's no estimate while such a part grows, or fades too slowly to have a
   expect rest_of(each(160.0, 400.0), x => wave(x) + 1e-4 * x.ln()) is none
 }
 
-test "a drift that the strides' errors explain is settled" {
-  expect rest_of(400.0, wave, error: 1e-9)?.is_settled == true
-  expect rest_of(400.0, wave)?.is_settled == false
-  expect rest_of(400.0, _ => 0.0, error: 0.0) == Rest { area: 0.0, error: 0.0, is_settled: true }
+test "a drift that the strides' errors could explain counts, unless they're only rounding" {
+  clear = rest_of(400.0, wave) else panic("a wave has a rest")
+  expect clear.remedy == :more_strides
+  expect rest_of(400.0, wave, error: 1e-9) == Rest { ..clear, remedy: :finer_strides }
+  expect rest_of(400.0, wave, error: 1e-9, spent: 1e-9)?.remedy == :nothing
+  expect rest_of(400.0, _ => 0.0, error: 0.0) == Rest { area: 0.0, error: 0.0, remedy: :nothing }
 }

@@ -5,7 +5,7 @@
 
 import ./drafts { Draft, Measurement }
 import ./intervals { Interval, farthest_tail, has_room_for_stride, intervals_cover }
-import ./rests { Amount, estimate_rest, window }
+import ./rests { Amount, Remedy, Rest, estimate_rest, window }
 import ./swings { Extent, are_fading, least_strides, stride_for }
 
 // Its places are distances from 0, so that the same code serves for either infinity.
@@ -16,6 +16,9 @@ internal type Tail {
 
   // One for each stride, from `start` outward.
   extents: List<Extent> = [],
+
+  // What its rest needed when it was last estimated.
+  internal readonly remedy: Remedy = :more_strides,
 }
 
 // The tails of a problem that starts with these intervals.
@@ -74,25 +77,24 @@ internal fn Tail.record(edit self, place: Size, count: Size, extent: Extent) {
   @extents[@extents.size - (place - @place(count)).abs()] = extent
 }
 
-// What's known of the rest, given all of the problem's pieces. It's spent if more strides can't be
-// measured or wouldn't help.
-internal fn Tail.rest(self, pieces: [Draft]) -> Measurement {
+// What's known of the rest, given all of the problem's pieces. It's spent if nothing that can be
+// measured would help.
+internal fn Tail.estimate(edit self, pieces: [Draft]) -> Measurement {
   claim are_fading(@extents) or (result.area == 0.0 and result.error == F64.infinity())
   claim result.points == 0
 
-  is_stuck = not @can_measure(@extents.size)
-  unknown = Measurement { area: 0.0, error: F64.infinity(), points: 0, is_spent: is_stuck }
-  if not are_fading(@extents) { return unknown }
-
   // A curve is taken to be at least 1 wide, however fast it swings.
   distance = (@cut(@extents.size) + 1.0) / @stride
-  rest = estimate_rest(@last_strides(pieces), distance) else return unknown
-  Measurement {
-    area: rest.area,
-    error: rest.error,
-    points: 0,
-    is_spent: is_stuck or rest.is_settled,
-  }
+  found = if are_fading(@extents) { estimate_rest(@last_strides(pieces), distance) } else { none }
+  rest = found else Rest { area: 0.0, error: F64.infinity(), remedy: :more_strides }
+  @remedy = rest.remedy
+  is_spent = @remedy is :nothing or @is_stuck()
+  Measurement { area: rest.area, error: rest.error, points: 0, is_spent }
+}
+
+// Whether its rest needs more strides, which can't be measured.
+internal fn Tail.is_stuck(self) -> Bool {
+  @remedy is :more_strides and not @can_measure(@extents.size)
 }
 
 // Adds up the pieces that each of the last strides has been split into, from the rest inward.
@@ -102,10 +104,19 @@ fn Tail.last_strides(self, pieces: [Draft]) -> [Amount; window] {
     piece = pieces[@place(pieces.size, inward)]
     strides[done].area += piece.area
     strides[done].error += piece.error
-    near_end = if @is_lower { -piece.to } else { piece.from }
-    if near_end == @cut(@extents.size - 1 - done) { done += 1 }
+    if not piece.is_open() { strides[done].spent += piece.error }
+    if @near_end(piece) == @cut(@extents.size - 1 - done) { done += 1 }
     inward += 1
   }
 
   strides
+}
+
+fn Tail.near_end(self, piece: Draft) -> F64 {
+  if @is_lower { -piece.to } else { piece.from }
+}
+
+// Whether a piece is part of the strides that the rest is estimated from.
+internal fn Tail.rests_on(self, piece: Draft) -> Bool {
+  @cut(@extents.size - window) <= @near_end(piece) < @cut(@extents.size)
 }

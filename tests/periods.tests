@@ -162,3 +162,25 @@ test "a faint part that doesn't swing isn't cut short, even if it's wide or has 
   power = each(0.0, 0.5, 1.0)
   expect solve(loose, x => sinc(x) + 1e-6 / (1.0 + x).pow(power)).status == :out_of_budget
 }
+
+test "nor is one that's smaller than the errors in measuring rough swings" {
+  problem = Problem { ..usual, tolerance: Tolerance { absolute: 1e-5 } }
+  integral = solve(problem, x => sinc(x) + 2.5 * sinc(5.0 * x) + 2.4e-4 / (1.0 + x).pow(1.1))
+  expect integral.area.is_near(0.75 * pi + 2.4e-3, integral.error)
+}
+
+// The sum of b^n sin(n x) / (n! x), whose area is (pi / 2) (exp(b) - 1).
+fn lopsided(b: F64, x: F64) -> F64 { (b * x.cos()).exp() * (b * x.sin()).sin() / x }
+
+test "a strong eighth harmonic counts as a part that doesn't swing" {
+  integral = solve(usual, x => lopsided(1.47, x))
+  expect integral.status == :out_of_budget and integral.error < 1e-3
+  expect integral.area.is_near(pi / 2.0 * 1.47.expm1(), integral.error)
+}
+
+test "swings may be lopsided, or have jumps" {
+  expect has_area(solve(usual, x => lopsided(0.5, x)), pi / 2.0 * 0.5.expm1())
+  problem = Problem { ..usual, tolerance: Tolerance { absolute: 1e-4 } }
+  square = solve(problem, x => (-x / 100.0).exp().copysign(x.sin()))
+  expect has_area(square, 100.0 * (pi / 200.0).tanh(), 1e-4)
+}
