@@ -1,5 +1,6 @@
 // Generated problems: easy, hard and hopeless curves, on ordinary and odd ranges.
 
+import math { tau }
 import quadrature { Problem, Tolerance }
 import random
 
@@ -17,9 +18,15 @@ pub type Family =
   | far_bell
   | noise
 
-pub data Curve { family: Family, at: F64 }
+// If it has a frequency, its family's height is multiplied by a wave, about a level of `offset`.
+pub data Curve { family: Family, at: F64, frequency: F64 = 0.0, offset: F64 = 0.0 }
 
 pub fn height(curve: Curve, x: F64) -> F64 {
+  if curve.frequency == 0.0 { return family_height(curve, x) }
+  family_height(curve, x) * (curve.offset + (curve.frequency * x + 1.0).sin())
+}
+
+fn family_height(curve: Curve, x: F64) -> F64 {
   d = x - curve.at
   match curve.family {
     :bell => (-d * d).exp()
@@ -155,4 +162,39 @@ fn close_to(x: F64, edit rng: random.Rng) -> F64 {
   bits = x.abs().bits()
   moved = if rng.below(2) == 0 and bits >= floats { bits - floats } else { bits + floats }
   F64.from_bits(min(moved, F64.max_value().bits())).copysign(x)
+}
+
+// Most of these have a period, which may be right, wrong or extreme, and a range with an infinity.
+pub fn swinging_batch(seed: u64, size: Size) -> List<Problem<Curve>> {
+  var rng = random.new(seed)
+  List.filled_by(size, _ => swinging_problem(edit rng))
+}
+
+fn swinging_problem(edit rng: random.Rng) -> Problem<Curve> {
+  var problem = odd_problem(edit rng)
+  if rng.below(8) == 0 { return problem }
+  if rng.below(3) > 0 {
+    problem.parameters.at = places[rng.below(4)]
+    problem.from = places[rng.below(9)]
+    problem.breaks = List.filled_by(rng.below(3), _ => places[rng.below(9)])
+  }
+
+  // A tail can't start beyond 1e300.
+  if problem.from.is_finite() { problem.from = problem.from.clamp(-1e300, 1e300) }
+  for edit x in problem.breaks { x = x.clamp(-1e300, 1e300) }
+  problem.to = if rng.below(2) == 0 { F64.infinity() } else { -F64.infinity() }
+
+  frequency = [1.0, 1.0, 40.0, 1e-3, 1e-9][rng.below(5)] * (0.5 + rng.float())
+  problem.parameters.frequency = frequency
+  problem.parameters.offset = [0.0, 0.0, 1e-6, 1.0][rng.below(4)]
+  problem.period = match rng.below(8) {
+    0 => max(odd_place(edit rng).abs(), 5e-324)
+    1 | 2 => tau / frequency * 8.0 * (rng.float() + 0.01)
+    else => tau / frequency
+  }
+
+  // A search of a tail's strides takes a large budget.
+  most = if problem.parameters.family is :flat { 80_000 } else { 9000 }
+  problem.budget = rng.below([300, 3000, most, most, 40_000][rng.below(5)])
+  problem
 }

@@ -4,6 +4,7 @@
 // shares no code with the package, so that one slip can't change both. Keep it that way.
 
 import math { pi }
+import ./plain_tails { Need, Stride }
 
 pub data Request {
   from: F64,
@@ -12,6 +13,7 @@ pub data Request {
   absolute: F64,
   relative: F64,
   budget: Int,
+  period: F64 = F64.infinity(),
 }
 
 pub type Ending = converged | out_of_budget | limited_by_rounding | not_finite | nothing_found
@@ -29,13 +31,30 @@ pub data Part {
   evaluations: Int = 0,
   is_measured: Bool = false,
   is_spent: Bool = false,
+
+  // The extremes of its samples.
+  low: F64 = 0.0,
+  high: F64 = 0.0,
+}
+
+// A tail that swings, toward the infinity that has this `sign`. Its strides are `width` wide, and
+// run outward from `sign * start`. The last `fresh` of them haven't been measured.
+data Tail {
+  sign: F64,
+  start: F64,
+  width: F64,
+  strides: List<Stride> = [],
+  fresh: Int = 0,
+  need: Need = :strides,
 }
 
 pub fn integrate(request: Request, f: fn(F64) -> F64) -> Answer {
   var parts = first_parts(request), evaluations = 0
-  searched = max(32, 8 * parts.size)
+  var tails = swinging_tails(parts, request.period)
+  estimate_rests(edit parts, edit tails)
+  searched = max(32, 8 * (parts.size + 64 * tails.size))
   var goal = Goal {
-    absolute: request.absolute / F64(parts.size),
+    absolute: request.absolute / F64(parts.size - tails.size),
     relative: request.relative,
     least_steps: 32,
   }
@@ -51,21 +70,23 @@ pub fn integrate(request: Request, f: fn(F64) -> F64) -> Answer {
       break
     }
 
+    steps = if tails.any(tail => tail.fresh > 0) { 16 } else { most_steps }
     for edit part in parts {
       if part.is_measured { continue }
-      points = measure(edit part, goal, most_steps, f)
+      points = measure(edit part, goal, steps, f)
       evaluations += points
       if is_closer { closer_left -= points }
     }
 
+    estimate_rests(edit parts, edit tails)
     error = total(parts, part => part.error)
     by_relative = request.relative * total(parts, part => part.area).abs()
     tenth = total(parts, part => part.area.abs()) / 10.0
     is_closer = closer_left > 0 and by_relative < error <= request.absolute and error > tenth
     allowed = max(if is_closer { tenth } else { request.absolute }, by_relative)
     budget = request.budget - evaluations
-    quota = max((if is_closer { min(budget, closer_left) } else { budget }) / 130, 1)
-    if split_worst(edit parts, allowed, budget, quota, searched) is some(reason) {
+    spendable = if is_closer { min(budget, closer_left) } else { budget }
+    if split_worst(edit parts, edit tails, allowed, budget, spendable, searched) is some(reason) {
       ending = if is_closer and reason is :limited_by_rounding { :converged } else { reason }
       break
     }
@@ -87,15 +108,33 @@ fn total(parts: [Part], value: fn(Part) -> F64) -> F64 {
   sum
 }
 
-// Splits from one to `most` parts, or else returns the reason to stop. A search is given up once
-// there are `searched` parts.
+// Splits the worst parts or adds strides, as far as `spendable` goes, or else returns the reason to
+// stop. A search is given up once there are `searched` parts.
 fn split_worst(
   edit parts: List<Part>,
+  edit tails: [Tail],
   allowed: F64,
   budget: Int,
-  most: Int,
+  spendable: Int,
   searched: Int,
 ) -> Ending? {
+  unknown = tails.filter(tail => tail.need is :strides and not rest(parts, tail).error.is_finite())
+  if unknown.any(tail => rest(parts, tail).is_spent) { return :limited_by_rounding }
+  if unknown.size > 0 {
+    if parts.count(part => part.area.is_finite() and part.error.is_finite()) + unknown.size
+        < parts.size {
+      return :not_finite
+    }
+
+    if budget < 34 { return :out_of_budget }
+    add_strides(
+      edit parts,
+      edit tails[if unknown[0].sign == tails[0].sign { 0 } else { 1 }],
+      spendable,
+    )
+    return none
+  }
+
   error = total(parts, part => part.error)
   if not error.is_finite() or not total(parts, part => part.area).is_finite() { return :not_finite }
   is_blank = parts.size > 0 and parts.all(part => part.area == 0.0 and part.error == 0.0)
@@ -103,7 +142,7 @@ fn split_worst(
   if_met: Ending = if is_blank { :nothing_found } else { :converged }
   if error <= allowed and not is_searching { return if_met }
   loop {
-    open = parts.filter(part => not part.is_spent)
+    var open = parts.filter(part => not part.is_spent)
     if is_searching and open.is_empty() { return if_met }
     if is_searching and budget < 34 {
       return if is_blank { :out_of_budget } else { :converged }
@@ -118,14 +157,32 @@ fn split_worst(
     if budget < 34 { return :out_of_budget }
 
     room = if spent < allowed { allowed - spent } else { spent }
-    var least = min(worst, max(room / F64(open.size), worst / 64.0)), quota = most
+    var least = min(worst, max(room / F64(open.size), worst / 64.0))
+    var quota = max(spendable / 130, 1), from = -F64.infinity(), to = F64.infinity()
+
+    // If a rest is due to be split, its tail gets more strides, or its last 58 are split instead.
+    rests =
+      tails.map(tail => if rest(parts, tail).is_spent { -1.0 } else { rest(parts, tail).error })
+    if rests.max() is some(largest) and largest >= least {
+      edit tail = tails[if rests[0] == largest { 0 } else { 1 }]
+      if tail.need is :strides {
+        add_strides(edit parts, edit tail, spendable)
+        return none
+      }
+
+      (near, far) = (tail.x_at(tail.strides.size - 58), tail.x_at(tail.strides.size))
+      (from, to) = (min(near, far), max(near, far))
+      open.retain(part => from <= part.from and part.to <= to)
+      least = (open.map(part => part.error).max() else panic("the strides are all spent")) / 64.0
+    }
+
     if open.size > quota {
       least = max(least, open.sorted_by(part => -part.error)[quota - 1].error)
     }
 
     var after = List<Part>()
     for part in parts {
-      if part.is_spent or part.error < least or quota == 0 {
+      if part.is_spent or part.error < least or quota == 0 or part.from < from or part.to > to {
         after.push(part)
       } else {
         after.append(halves(part) else [Part { ..part, is_spent: true }])
@@ -135,7 +192,91 @@ fn split_worst(
 
     has_split = after.size > parts.size
     parts = after
-    if has_split { return none }
+
+    // A part that's now spent may change a rest's estimate.
+    if has_split or tails.size > 0 { return none }
+  }
+}
+
+fn swinging_tails(parts: [Part], period: F64) -> List<Tail> {
+  if period == F64.infinity() { return [] }
+  parts.filter(part => part.kind is :from_infinity | :to_infinity).map(part => {
+    (sign, start) = if part.kind is :to_infinity { (1.0, part.from) } else { (-1.0, -part.to) }
+    Tail { sign, start, width: 0.375 * period }
+  })
+}
+
+// Where its first `count` strides end.
+fn Tail.x_at(self, count: Int) -> F64 { @sign * (@start + @width * F64(count)) }
+
+fn can_stride(from: F64, width: F64) -> Bool { with_room(from, from + width, :closed) is not none }
+
+fn Tail.can_add(self, count: Int) -> Bool {
+  can_stride(@sign * @x_at(count), @width) and @x_at(count + 1).abs() <= 1e300
+}
+
+// The place of the part that's this far in from a tail's rest.
+fn place(parts: [Part], tail: Tail, inward: Int) -> Int {
+  if tail.sign > 0.0 { parts.size - 1 - inward } else { inward }
+}
+
+fn rest(parts: [Part], tail: Tail) -> Part { parts[place(parts, tail, 0)] }
+
+// A tail starts with 64 strides, and then grows by a quarter at a time.
+fn add_strides(edit parts: List<Part>, edit tail: Tail, spendable: Int) {
+  count = tail.strides.size
+  wanted = min(if count < 64 { 64 - count } else { count / 4 }, max(spendable / 17, 1))
+  var added = List<Part>(), last = rest(parts, tail)
+  while added.size < wanted and tail.can_add(count + added.size) {
+    x = tail.x_at(count + added.size + 1)
+    if tail.sign > 0.0 {
+      added.push(Part { from: last.from, to: x, kind: :closed })
+      last.from = x
+    } else {
+      added.push(Part { from: x, to: last.to, kind: :closed })
+      last.to = x
+    }
+  }
+
+  tail.fresh = added.size
+  added.push(last)
+  if tail.sign > 0.0 {
+    _ = parts.pop()
+    parts.append(added)
+  } else {
+    _ = parts.remove(0)
+    added.reverse()
+    added.append(parts.take())
+    parts = added
+  }
+}
+
+fn estimate_rests(edit parts: [Part], edit tails: [Tail]) {
+  for edit tail in tails {
+    for inward in reverse 1..=tail.fresh {
+      part = parts[place(parts, tail, inward)]
+      tail.strides.push(Stride { low: part.low, high: part.high })
+    }
+
+    tail.fresh = 0
+    count = tail.strides.size
+    var strides = tail.strides.reversed(), inward = 1
+    for i, edit stride in strides {
+      loop {
+        part = parts[place(parts, tail, inward)]
+        inward += 1
+        stride.area += part.area
+        stride.error += part.error
+        if part.is_spent { stride.spent_error += part.error }
+        if tail.x_at(count - 1 - i) == if tail.sign > 0.0 { part.from } else { part.to } { break }
+      }
+    }
+
+    found = plain_tails.estimate(strides, (tail.sign * tail.x_at(count) + 1.0) / tail.width)
+    tail.need = found.need
+    edit last = parts[place(parts, tail, 0)]
+    (last.area, last.error, last.is_measured) = (found.area, found.error, true)
+    last.is_spent = found.need is :nothing or (found.need is :strides and not tail.can_add(count))
   }
 }
 
@@ -153,9 +294,9 @@ fn first_parts(request: Request) -> List<Part> {
   for i in 1..cuts.size {
     (from, to) = (cuts[i - 1], cuts[i])
     if from < -1e-300 and to > 1e-300 and is_endless {
-      parts.append(edges(from, 0.0) + edges(0.0, to))
+      parts.append(edges(from, 0.0, request.period) + edges(0.0, to, request.period))
     } else {
-      parts.append(edges(from, to))
+      parts.append(edges(from, to, request.period))
     }
   }
 
@@ -203,7 +344,41 @@ fn narrowed(take part: Part, widest: F64) -> List<Part> {
   below + [part] + above
 }
 
-fn edges(from: F64, to: F64) -> List<Part> {
+// The parts from `end` to the infinity that has this sign, before a tail has any strides.
+fn lead_in(end: F64, sign: F64, stride: F64) -> List<Part> {
+  start = sign * end
+  var cuts: List<F64> = [end]
+  if can_stride(start, stride) {
+    var reach = max(min(4.0, stride), 2e-9 * start)
+    loop {
+      cuts.push(sign * (start + reach))
+      if reach >= stride or start + reach > 1e300 { break }
+      reach *= 4.0
+    }
+  }
+
+  cuts.push(sign * F64.infinity())
+  (first, last): (Kind, Kind) = if sign > 0.0 {
+    (:open_low(2), :to_infinity)
+  } else {
+    (:open_high(2), :from_infinity)
+  }
+
+  outward = List.filled_by(cuts.size - 1, i => Part {
+    from: min(cuts[i], cuts[i + 1]),
+    to: max(cuts[i], cuts[i + 1]),
+    kind: if i + 2 == cuts.size { last } else if i == 0 { first } else { :closed },
+  })
+
+  if sign > 0.0 { outward } else { outward.reversed() }
+}
+
+fn edges(from: F64, to: F64, period: F64) -> List<Part> {
+  if period < F64.infinity() {
+    if to == F64.infinity() { return lead_in(from, 1.0, 0.375 * period) }
+    if from == -F64.infinity() { return lead_in(to, -1.0, 0.375 * period) }
+  }
+
   if to == F64.infinity() {
     cut = from + (4.0 + from / 16.0)
     return [Part { from, to: cut, kind: :open_low(2) }, Part { from: cut, to, kind: :to_infinity }]
@@ -366,6 +541,7 @@ fn measure(edit part: Part, goal: Goal, most_steps: Int, f: fn(F64) -> F64) -> I
     last_truncation = truncation
   }
 
+  (part.low, part.high) = (lowest, highest)
   part.is_measured = true
   part.evaluations += points
   points

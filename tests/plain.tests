@@ -1,5 +1,5 @@
 import quadrature { Integral, Problem, Tolerance }
-import ./cases { Case, Curve, Family, height, odd_batch, random_batch }
+import ./cases { Case, Curve, Family, height, odd_batch, random_batch, swinging_batch }
 
 fn plain_run(problem: Problem<Curve>) -> Answer {
   request = Request {
@@ -9,6 +9,7 @@ fn plain_run(problem: Problem<Curve>) -> Answer {
     absolute: problem.tolerance.absolute,
     relative: problem.tolerance.relative,
     budget: problem.budget,
+    period: problem.period,
   }
 
   integrate(request, x => height(problem.parameters, x))
@@ -77,4 +78,18 @@ test "so do doubtful answers, at any stage of their closer look" {
     tolerance: Tolerance { absolute: 1e-9 * F64(1 + i % 12), relative: [0.0, 0.3][i / 30] },
     budget: 70 * i,
   }))
+}
+
+test "so does a batch of problems with different periods, or none" (seed: u64) {
+  expect_agreement(swinging_batch(seed, 12))
+}
+
+test "so does a large one, with every kind of ending" {
+  set_time_limit(120s)
+  problems = swinging_batch(1, 1000)
+  expect_agreement(problems)
+  endings = problems.first_items(400)
+    .filter(problem => problem.period.is_finite())
+    .map(problem => plain_run(problem).ending)
+  expect Ending.all.all(ending => endings.count(found => found == ending) >= 5)
 }
