@@ -60,6 +60,7 @@ internal fn Draft.interval(self) -> Interval {
 }
 
 internal fn Draft.is_open(self) -> Bool { @state is :open }
+internal fn Draft.is_endless(self) -> Bool { not (@from.is_finite() and @to.is_finite()) }
 internal fn Draft.is_unknown(self) -> Bool { @error == F64.infinity() }
 
 internal fn Draft.record(edit self, found: Measurement) {

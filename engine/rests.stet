@@ -51,14 +51,19 @@ pub fn estimate_rest(strides: [Amount; window], distance: F64) -> Rest? {
     if drift.area.abs() > drift.spent { unexplained = max(unexplained, drift.area.abs()) }
   }
 
-  if unexplained == 0.0 {
-    return Rest { area, error: drifts[0].error, remedy: :nothing }
+  is_clear = drifts[..lap_size].any(drift => drift.area.abs() > drift.error)
+  rest = if unexplained == 0.0 {
+    Rest { area, error: drifts[0].error, remedy: :nothing }
+  } else {
+    remedy: Remedy = if is_clear { :more_strides } else { :finer_strides }
+    Rest { area, error: caution * unexplained * distance, remedy }
   }
 
-  error = caution * unexplained * distance
-  if not error.is_finite() or lingers(drifts, distance) { return none }
-  is_clear = drifts[..lap_size].any(drift => drift.area.abs() > drift.error)
-  Rest { area, error, remedy: if is_clear { :more_strides } else { :finer_strides } }
+  if area.is_finite() and rest.error.is_finite() and not lingers(drifts, distance) {
+    rest
+  } else {
+    none
+  }
 }
 
 // Whether the drift keeps its sign all through the last lap, and isn't seen to fade as fast as

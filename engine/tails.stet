@@ -85,7 +85,11 @@ internal fn Tail.estimate(edit self, pieces: [Draft]) -> Measurement {
 
   // A curve is taken to be at least 1 wide, however fast it swings.
   distance = (@cut(@extents.size) + 1.0) / @stride
-  found = if are_fading(@extents) { estimate_rest(@last_strides(pieces), distance) } else { none }
+
+  // An extent leaves out any NaNs, but they show in the area.
+  is_fading =
+    are_fading(@extents) and pieces.all(piece => piece.area.is_finite() or piece.is_endless())
+  found = if is_fading { estimate_rest(@last_strides(pieces), distance) } else { none }
   rest = found else Rest { area: 0.0, error: F64.infinity(), remedy: :more_strides }
   @remedy = rest.remedy
   is_spent = @remedy is :nothing or @is_stuck()

@@ -184,3 +184,18 @@ test "swings may be lopsided, or have jumps" {
   square = solve(problem, x => (-x / 100.0).exp().copysign(x.sin()))
   expect has_area(square, 100.0 * (pi / 200.0).tanh(), 1e-4)
 }
+
+test "a sweep gives the same answers on all cores" {
+  problems = List.filled_by(600, i => at_frequency(F64(i % 100) / 7.0))
+  expect integrate_in_parallel(
+    problems,
+    block => block.map((a, x) => (a * x).cos() / (1.0 + x * x)),
+  ) == integrate(problems, block => block.map((a, x) => (a * x).cos() / (1.0 + x * x)))
+}
+
+test "a value that isn't finite in a tail ends the problem, and leaves the rest unknown" {
+  (at, value) = (each(5.0, 100.0, 150.0), each(F64.nan(), infinity))
+  integral = solve(usual, x => if at < x < at + 1.0 { value } else { sinc(x) })
+  rest = integral.pieces[integral.pieces.size - 1]
+  expect integral.status == :not_finite and rest.area == 0.0 and rest.error == infinity
+}

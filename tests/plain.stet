@@ -272,7 +272,12 @@ fn estimate_rests(edit parts: [Part], edit tails: [Tail]) {
       }
     }
 
-    found = plain_tails.estimate(strides, (tail.sign * tail.x_at(count) + 1.0) / tail.width)
+    found = if parts.all(part => part.area.is_finite()) {
+      plain_tails.estimate(strides, (tail.sign * tail.x_at(count) + 1.0) / tail.width)
+    } else {
+      plain_tails.no_estimate
+    }
+
     tail.need = found.need
     edit last = parts[place(parts, tail, 0)]
     (last.area, last.error, last.is_measured) = (found.area, found.error, true)

@@ -31,6 +31,7 @@ pub fn estimate(strides: [Stride], distance: F64) -> Estimate {
     if drifts[i + 8] / drifts[i] < 1.0 + 8.5 / (distance - 29.0) { is_slow = true }
   }
 
+  if not area.is_finite() or (largest == 0.0 and not errors[0].is_finite()) { return no_estimate }
   if largest == 0.0 { return Estimate { area, error: errors[0], need: :nothing } }
   error = 16.0 * largest * distance
   if not error.is_finite() or (is_slow and (above == 8 or below == 8)) { return no_estimate }

@@ -1,7 +1,8 @@
 // The rules in NOTES.md, checked from outside by watching the calls of the block function.
 
+import math { tau }
 import quadrature { Integral, Problem, Status, Tolerance, integrate, lanes }
-import ./cases { Case, Curve, Family, height, odd_batch, random_batch }
+import ./cases { Case, Curve, Family, height, odd_batch, random_batch, swinging_batch }
 
 data Numbered { index: Size, curve: Curve }
 
@@ -100,6 +101,39 @@ fn expect_safe_points(problem: Problem<Curve>, points: [F64]) {
   }
 }
 
+// The heights in the 3 periods that end 21 periods before a rest, and in the last 3 before it.
+fn heights_before(end: F64, outward: F64, problem: Problem<Curve>, points: [F64]) -> (F64, F64) {
+  var earlier = 0.0, later = 0.0
+  for x in points {
+    periods = (end - x) * outward / problem.period
+    size = height(problem.parameters, x).abs()
+    if 0.0 <= periods <= 3.0 { later = max(later, size) }
+    if 21.0 <= periods <= 24.0 { earlier = max(earlier, size) }
+  }
+
+  (earlier, later)
+}
+
+// A rest is never sampled. It has an estimate only if 24 periods were measured beyond every cut,
+// and they ended no higher than they began, but for what the samples may have missed of a crest.
+fn expect_founded_rests(problem: Problem<Curve>, integral: Integral, points: [F64]) {
+  if not problem.period.is_finite() { return }
+  for rest in integral.pieces.filter(
+    piece => not (piece.from.is_finite() and piece.to.is_finite())
+  ) {
+    (end, outward) = if rest.to.is_finite() { (rest.to, -1.0) } else { (rest.from, 1.0) }
+    expect rest.evaluations == 0 and points.all(x => (x - end) * outward <= 1e-15 * end.abs())
+    if rest.error == F64.infinity() {
+      expect rest.area == 0.0 and integral.status is not :converged
+    } else {
+      expect cuts(problem)
+        .all(x => not x.is_finite() or (end - x) * outward > 23.9 * problem.period)
+      (earlier, later) = heights_before(end, outward, problem, points)
+      expect later <= 1.1 * earlier
+    }
+  }
+}
+
 fn expect_promises(problems: [Problem<Curve>]) {
   watched = watch(problems)
   for i, integral in watched.integrals {
@@ -107,6 +141,7 @@ fn expect_promises(problems: [Problem<Curve>]) {
     expect integral.evaluations == watched.points[i].size <= problems[i].budget
     expect_true_status(problems[i], integral)
     expect_safe_points(problems[i], watched.points[i])
+    expect_founded_rests(problems[i], integral, watched.points[i])
   }
 }
 
@@ -120,6 +155,30 @@ test "the rules hold in a batch that fills its blocks" (seed: u64) {
 
 test "the rules hold in a batch of odd problems" (seed: u64) {
   expect_promises(odd_batch(seed, 30))
+}
+
+test "the rules hold with different periods, or none" (seed: u64) {
+  expect_promises(swinging_batch(seed, 12))
+}
+
+test "the rules hold for any period and limit" (family: Family, from: F64, period: F64) {
+  curve = Curve { family, at: 0.0, frequency: 1.0 }
+  to = each(F64.infinity(), -F64.infinity())
+  tolerance = Tolerance { relative: 1e-9 }
+  problem = Problem { parameters: curve, from, to, tolerance, budget: 3000, period }
+  expect_promises([problem]) catch _ { expect not (period > 0.0 and from.abs() <= 1e300) }
+}
+
+test "the rules hold for budgets that end at any stage of two swinging tails" {
+  family = each(Family.slow_tail, :flat, :far_bell)
+  expect_promises(List.filled_by(120, i => Problem {
+    parameters: Curve { family, at: 0.3, frequency: 1.0 },
+    from: -F64.infinity(),
+    to: F64.infinity(),
+    tolerance: Tolerance { absolute: 1e-8 },
+    budget: 37 * i,
+    period: tau,
+  }))
 }
 
 test "the rules hold for every small budget" {

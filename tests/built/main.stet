@@ -5,7 +5,7 @@
 //     built FIRST_SEED BATCHES
 
 import quadrature { Integral, Problem, integrate, integrate_in_parallel }
-import ../cases { Curve, height, odd_batch, random_batch }
+import ../cases { Curve, height, odd_batch, random_batch, swinging_batch }
 import ../plain { Answer, Ending, Request }
 
 // These straddle a block, a sheet and a core's share.
@@ -28,7 +28,10 @@ fn main() {
   var endings = List<Ending>()
   for seed in first_seed..first_seed + batches {
     size = batch_sizes[seed % batch_sizes.size]
-    endings.append(compare(seed, odd_batch(u64(seed), size) + random_batch(u64(seed), size / 4)))
+    problems = odd_batch(u64(seed), size)
+      + random_batch(u64(seed), size / 4)
+      + swinging_batch(u64(seed), size / 2)
+    endings.append(compare(seed, problems))
   }
 
   // The comparison would show little if the problems all ended in the same way.
@@ -72,15 +75,23 @@ fn compare(seed: Int, problems: [Problem<Curve>]) -> List<Ending> {
 }
 
 fn request_for(problem: Problem<Curve>) -> Request {
-  Problem { from, to, breaks, budget, tolerance, .. } = problem
-  Request { from, to, breaks, budget, absolute: tolerance.absolute, relative: tolerance.relative }
+  Problem { from, to, breaks, budget, tolerance, period, .. } = problem
+  Request {
+    from,
+    to,
+    breaks,
+    budget,
+    period,
+    absolute: tolerance.absolute,
+    relative: tolerance.relative,
+  }
 }
 
 // The points that the block function is given for each problem, spare lanes aside.
 fn points_sampled(problems: [Problem<Curve>]) -> List<List<F64>> {
   numbered = List.filled_by(problems.size, index => {
-    Problem { from, to, tolerance, breaks, budget, .. } = problems[index]
-    Problem { parameters: index, from, to, tolerance, breaks, budget }
+    Problem { from, to, tolerance, breaks, budget, period, .. } = problems[index]
+    Problem { parameters: index, from, to, tolerance, breaks, budget, period }
   })
 
   var points = List.filled(problems.size, List<F64>())
