@@ -130,7 +130,10 @@ internal inline fn Integral.of(
   }
 
   var area = 0.0, error = 0.0, evaluations = 0
-  for piece in pieces {
+  for at, piece in pieces {
+    invariant identical(area, pieces[..at].sum(each => each.area))
+    invariant identical(error, pieces[..at].sum(each => each.error))
+
     area += piece.area
     error += piece.error
     evaluations += piece.evaluations
