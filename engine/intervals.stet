@@ -103,6 +103,7 @@ pub fn add_first_intervals(
   period: F64 = F64.infinity(),
 ) {
   claim extends(old intervals, intervals, from, to)
+  claim adds_within(old intervals, intervals, from, to)
 
   if not is_endless and not has_breaks {
     intervals.push(Interval { from, to, shape: :whole })
@@ -119,6 +120,7 @@ pub fn add_first_intervals(
 // the end and the nearest point. An infinite range has to stay on one side of 0, or nearly.
 fn add_edges(edit intervals: List<Interval>, from: F64, to: F64, period: F64) {
   claim extends(old intervals, intervals, from, to)
+  claim adds_within(old intervals, intervals, from, to)
 
   whole = Interval { from, to, shape: :whole }
   if period.is_finite() and not to.is_finite() {
@@ -145,6 +147,7 @@ fn add_edges(edit intervals: List<Interval>, from: F64, to: F64, period: F64) {
 // others lead up to its first stride. They start narrow, or a long stride could hide a curve.
 fn swinging_end(from: F64, stride: F64) -> List<Interval> {
   claim result.size > 0 and intervals_cover(result, from, F64.infinity())
+  claim from <= result[result.size - 1].from
 
   var intervals = List<Interval>(), reached = from
   if has_room_for_stride(from, stride) {
@@ -197,6 +200,10 @@ pub fn narrow_edges(edit intervals: List<Interval>, margins: Margins, is_endless
     if intervals_cover(old intervals, low, high) { intervals_cover(intervals, low, high) }
   }
 
+  claim every x: F64 {
+    if is_inland(old intervals, x) { is_inland(intervals, x) }
+  }
+
   are_narrow = every at, interval in intervals {
     not interval.is_edge_over(widest_edge(intervals, at, margins, is_endless))
   }
@@ -204,6 +211,10 @@ pub fn narrow_edges(edit intervals: List<Interval>, margins: Margins, is_endless
   if are_narrow { return }
   wide = intervals.take()
   for at, interval in wide {
+    invariant (intervals.size == 0) == (at == 0)
+    invariant at == 0
+      or (intervals[0].to <= wide[0].to and wide[at - 1].from <= intervals[intervals.size - 1].from)
+
     add_narrowed(edit intervals, interval, widest_edge(wide, at, margins, is_endless))
   }
 }
@@ -224,6 +235,7 @@ inline fn Interval.is_edge_over(self, width: F64) -> Bool {
 // allow(may-not-terminate): splits shrink an edge 16-fold, so floats run out about 500 deep.
 fn add_narrowed(edit intervals: List<Interval>, interval: Interval, widest: F64) {
   claim extends(old intervals, intervals, interval.from, interval.to)
+  claim adds_within(old intervals, intervals, interval.from, interval.to)
 
   if interval.is_edge_over(widest) and interval.halves() is some((low, high)) {
     add_narrowed(edit intervals, low, widest)
@@ -238,6 +250,19 @@ pub spec fn extends(before: [Interval], after: [Interval], from: F64, to: F64) -
   low = if before.size == 0 { from } else { before[0].from }
   after.size > 0
     and if intervals_cover(before, low, from) { intervals_cover(after, low, to) } else { true }
+}
+
+// `after` has more intervals, of which the first ends by `to`, and the last starts from `from` on.
+pub spec fn adds_within(before: [Interval], after: [Interval], from: F64, to: F64) -> Bool {
+  after.size > before.size
+    and identical(after[..before.size], before)
+    and after[before.size].to <= to
+    and from <= after[after.size - 1].from
+}
+
+// The first interval is wholly below x, and the last is wholly above it.
+pub spec fn is_inland(intervals: [Interval], x: F64) -> Bool {
+  intervals.size > 0 and intervals[0].to <= x <= intervals[intervals.size - 1].from
 }
 
 // The edge is 4 wide, which suits a standardized variable, and wider far from 0, to have room.

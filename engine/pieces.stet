@@ -120,6 +120,10 @@ internal inline fn Integral.of(
     result.status is :out_of_budget
   }
 
+  claim if result.status is :converged {
+    every piece in old pieces { piece.error.is_finite() }
+  }
+
   claim result.evaluations == (old pieces).sum(piece => piece.evaluations)
   claim result.pieces.size == old pieces.size and every i, piece in result.pieces {
     piece.from == (old pieces)[i].from and piece.to == (old pieces)[i].to
@@ -133,6 +137,9 @@ internal inline fn Integral.of(
   for at, piece in pieces {
     invariant identical(area, pieces[..at].sum(each => each.area))
     invariant identical(error, pieces[..at].sum(each => each.error))
+    invariant if error.is_finite() {
+      every each in pieces[..at] { each.error.is_finite() }
+    }
 
     area += piece.area
     error += piece.error

@@ -1,7 +1,7 @@
 // What a caller asks for, and the checks on it.
 
 import ./intervals {
-  Interval, Margins, add_first_intervals, farthest_tail, intervals_cover, narrow_edges,
+  Interval, Margins, add_first_intervals, farthest_tail, intervals_cover, is_inland, narrow_edges,
 }
 
 // An error is small enough if it's within either of these.
@@ -156,6 +156,11 @@ fn Problem.is_endless(self) -> Bool { not (@to - @from).is_finite() }
 internal fn Problem.first_intervals(self, edit intervals: List<Interval>) {
   claim @has_nan() or intervals_cover(intervals, @low(), @high())
 
+  // The first and last intervals, where any swings are measured, lie beyond every break point.
+  claim @breaks.any(x => x.is_nan()) or every x in @breaks {
+    if @low() < x < @high() { is_inland(intervals, x) }
+  }
+
   is_in_order = every i in 1..@breaks.size { @breaks[i - 1] < @breaks[i] }
   if is_in_order {
     @cut_at(@breaks, edit intervals)
@@ -178,10 +183,25 @@ fn Problem.margins(self) -> Margins {
 
 inline fn Problem.cut_at(self, breaks: [F64], edit intervals: List<Interval>) {
   claim @has_nan() or intervals_cover(intervals, @low(), @high())
+  claim if is_ascending(breaks) {
+    every x in breaks {
+      if @low() < x < @high() { is_inland(intervals, x) }
+    }
+  }
 
   intervals.clear()
   var from = @low()
-  for x in breaks {
+  for done, x in breaks {
+    invariant if is_ascending(breaks) and @low() < @high() {
+      (intervals.size == 0 or intervals[0].to <= from)
+        and (intervals.size == 0) == (from == @low())
+        and @low() <= from < @high()
+        and (intervals.size == 0 or (done > 0 and from <= breaks[done - 1]))
+        and every cut in breaks[..done] {
+          if @low() < cut < @high() { intervals.size > 0 and intervals[0].to <= cut <= from }
+        }
+    }
+
     invariant @has_nan() or (from <= @high() and intervals_cover(intervals, @low(), from))
 
     if from < x < @high() {
@@ -200,4 +220,8 @@ inline fn Problem.cut_at(self, breaks: [F64], edit intervals: List<Interval>) {
       @period,
     )
   }
+}
+
+spec fn is_ascending(xs: [F64]) -> Bool {
+  every i in 1..xs.size { xs[i - 1] <= xs[i] }
 }

@@ -62,6 +62,14 @@ internal spec fn Progress.follows(self, earlier: Progress) -> Bool {
     and keeps_cover(earlier.pieces, @pieces)
 }
 
+// Each tail's swings have been seen to fade, or else its rest has an infinite error.
+spec fn Progress.has_founded_rests(self) -> Bool {
+  every tail in @tails {
+    at = if tail.is_lower { 0 } else { @pieces.size - 1 }
+    tail.has_faded() or (0 <= at < @pieces.size and @pieces[at].error == F64.infinity())
+  }
+}
+
 internal fn Progress.new(
   intervals: [Interval],
   tolerance: Tolerance,
@@ -150,6 +158,7 @@ internal fn Progress.next_round(edit self, edit scratch: Scratch) -> Round? {
   require @waiting == 0
 
   claim @follows(old self) and @charged() == (old self).charged()
+  claim if result is none { @has_founded_rests() }
 
   @lengthening = none
 
@@ -209,7 +218,13 @@ internal fn Progress.next_round(edit self, edit scratch: Scratch) -> Round? {
 fn Progress.rest_of(self, tail: Tail) -> Draft { @pieces[tail.place(@pieces.size)] }
 
 fn Progress.estimate_rests(edit self) {
+  // Two tails never share a rest.
+  require every i in 1..@tails.size {
+    @tails[i - 1].is_lower and not @tails[i].is_lower and @pieces.size > 1
+  }
+
   claim @follows(old self) and @charged() == (old self).charged()
+  claim @has_founded_rests()
 
   for edit tail in @tails {
     @pieces[tail.place(@pieces.size)].record(tail.estimate(@pieces))
@@ -300,6 +315,10 @@ internal fn Progress.finish(self, is_reversed: Bool = false) -> Integral {
 
   claim if not @tolerance.absolute.is_nan() { result.is_judged_by(@tolerance) }
   claim result.evaluations == @charged()
+  claim if @has_founded_rests() and result.status is :converged {
+    every tail in @tails { tail.has_faded() }
+  }
+
   claim every low: F64, high: F64 {
     if drafts_cover(@pieces, low, high) { covers(result.pieces, low, high) }
   }

@@ -22,10 +22,20 @@ pub data Extent { lowest: F64 = F64.nan(), highest: F64 = F64.nan() }
 pub fn are_fading(strides: [Extent]) -> Bool {
   claim if result { strides.size >= least_strides }
 
+  // Swings that have grown or kept their height are never fading.
+  claim if result {
+    any at in 0..=strides.size - least_strides {
+      is_lower(strides[strides.size - lap_size..], strides[at..at + lap_size])
+    }
+  }
+
   if strides.size < least_strides { return false }
   laps = max(strides.size / 2, least_strides) / lap_size
   later = strides.last_items(laps * lap_size)
   overall = Fall.between(lap_of(later, 0), lap_of(later, laps - 1))
+  spec first = strides.size - laps * lap_size
+  prove identical(lap_of(later, 0), strides[first..first + lap_size])
+  prove identical(lap_of(later, laps - 1), strides[strides.size - lap_size..])
 
   // Each lap has to do a little of the falling, or swings that drop once and then keep their height
   // would pass.
@@ -35,13 +45,25 @@ pub fn are_fading(strides: [Extent]) -> Bool {
   }
 }
 
+// A lap is lower than an earlier one, or has no height at all.
+spec fn is_lower(lap: [Extent], earlier: [Extent]) -> Bool {
+  height_of(lap) == 0.0 or height_of(lap) < height_of(earlier)
+}
+
 fn lap_of(strides: [Extent], lap: Size) -> [Extent] {
   strides[lap * lap_size..(lap + 1) * lap_size]
 }
 
 fn height_of(lap: [Extent]) -> F64 {
+  claim not result < 0.0
+
   var height = 0.0
-  for stride in lap { height = max(height, max(-stride.lowest, stride.highest)) }
+  for stride in lap {
+    invariant not height < 0.0
+
+    height = max(height, max(-stride.lowest, stride.highest))
+  }
+
   height
 }
 
@@ -51,18 +73,23 @@ data Fall { share: F64, doubt: F64 }
 // If the period isn't exact, the samples slide along the swings, and catch more or less of each
 // crest. But that changes a lap's shape by more than its height, where fading only scales it.
 fn Fall.between(earlier: [Extent], later: [Extent]) -> Fall {
+  claim if result.share > result.doubt { is_lower(later, earlier) }
+
   (before, after) = (height_of(earlier), height_of(later))
   if after == 0.0 { return Fall { share: 1.0, doubt: 0.0 } }
   if before == 0.0 { return Fall { share: -F64.infinity(), doubt: 0.0 } }
 
   // The sliding shows only at the ends of a stride that doesn't reach from crest to trough.
   share = 1.0 - after / before
+  prove if share > 0.0 { after < before }
   if later.all(stride => stride.highest - stride.lowest > 1.5 * after) {
     return Fall { share, doubt: most_missed }
   }
 
   var reshaped = 0.0
   for at, stride in later {
+    invariant not reshaped < 0.0
+
     reshaped = max(reshaped, (stride.lowest / after - earlier[at].lowest / before).abs())
     reshaped = max(reshaped, (stride.highest / after - earlier[at].highest / before).abs())
   }

@@ -77,18 +77,20 @@ internal fn Tail.record(edit self, place: Size, count: Size, extent: Extent) {
   @extents[@extents.size - (place - @place(count)).abs()] = extent
 }
 
+internal fn Tail.has_faded(self) -> Bool { are_fading(@extents) }
+
 // What's known of the rest, given all of the problem's pieces. It's spent if nothing that can be
 // measured would help.
 internal fn Tail.estimate(edit self, pieces: [Draft]) -> Measurement {
-  claim are_fading(@extents) or (result.area == 0.0 and result.error == F64.infinity())
+  claim @has_faded() == (old self).has_faded() and @is_lower == old @is_lower
+  claim @has_faded() or (result.area == 0.0 and result.error == F64.infinity())
   claim result.points == 0
 
   // A curve is taken to be at least 1 wide, however fast it swings.
   distance = (@cut(@extents.size) + 1.0) / @stride
 
   // An extent leaves out any NaNs, but they show in the area.
-  is_fading =
-    are_fading(@extents) and pieces.all(piece => piece.area.is_finite() or piece.is_endless())
+  is_fading = @has_faded() and pieces.all(piece => piece.area.is_finite() or piece.is_endless())
   found = if is_fading { estimate_rest(@last_strides(pieces), distance) } else { none }
   rest = found else Rest { area: 0.0, error: F64.infinity(), remedy: :more_strides }
   @remedy = rest.remedy
