@@ -295,10 +295,8 @@ simd fn Batch.report(edit self, bundle: Bundle, found: Findings, edit integrals:
 
   // This loop makes no calls, so it keeps everything in registers.
   each_lane(finished & in_sheets, k => {
-    spec before = self
     seat = jobs.seat[k]
     @sheets[seat / lanes].record(seat % lanes, jobs.piece[k], found.measurement(k, points))
-    proof sheet_keeps(before, self, seat / lanes, integrals)
   })
 
   each_lane(finished & ~in_sheets, k => {

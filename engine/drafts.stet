@@ -110,6 +110,7 @@ inline fn insert_halves(edit pieces: List<Draft>, splits: [Split], edit places: 
   places.grow_by(2 * splits.size, 0)
   if splits.size > 0 { pieces.grow_by(splits.size, pieces[0]) }
   for earlier, split in reverse splits {
+    // The pieces before the last split that was made haven't been touched.
     invariant end == if earlier < splits.size { splits[earlier].at } else { old pieces.size }
     invariant identical(pieces[..end], (old pieces)[..end])
 
@@ -132,9 +133,6 @@ inline fn insert_halves(edit pieces: List<Draft>, splits: [Split], edit places: 
     proof covers_join(whole, halves, kept + (old pieces)[end..], kept + moved)
     end = split.at
   }
-
-  prove identical(pieces, (old pieces)[..end] + pieces[end..])
-  prove identical(old pieces, (old pieces)[..end] + (old pieces)[end..])
 }
 
 // Puts these intervals in the place of a piece that was never sampled.

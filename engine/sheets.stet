@@ -268,7 +268,6 @@ internal simd fn Sheet.plan(
 
   var due = reaching(lines, threshold)
   for k in 0..lanes { due[k] &= ~@spent[k] & ((u64(1) << (@size[k] & 63)) -% 1) }
-  prove every k in 0..lanes { are_among_first(due[k], @size[k]) }
 
   staying = going
     & ~doubtful

@@ -78,15 +78,3 @@ spec fn Batch.keeps_vacancies(self, earlier: Batch, at: Int, lane: Int) -> Bool 
     k == lane or has_lane(@sheets[at].vacant, k) == has_lane(earlier.sheets[at].vacant, k)
   }
 }
-
-// A batch stays sound through a change to one sheet that keeps all of its lanes.
-proof fn sheet_keeps(before: Batch, after: Batch, at: Int, integrals: [Integral]) {
-  require before.is_sound(integrals), 0 <= at < before.sheets.size == after.sheets.size
-  require identical(after.terms, before.terms), identical(after.homes, before.homes)
-  require identical(after.solos, before.solos), identical(after.vacant_solos, before.vacant_solos)
-  require after.started == before.started
-  require every i, sheet in after.sheets { i == at or identical(sheet, before.sheets[i]) }
-  require every k in 0..lanes { after.sheets[at].keeps(before.sheets[at], k) }
-
-  claim after.is_sound(integrals)
-}

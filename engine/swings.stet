@@ -33,9 +33,6 @@ pub fn are_fading(strides: [Extent]) -> Bool {
   laps = max(strides.size / 2, least_strides) / lap_size
   later = strides.last_items(laps * lap_size)
   overall = Fall.between(lap_of(later, 0), lap_of(later, laps - 1))
-  spec first = strides.size - laps * lap_size
-  prove identical(lap_of(later, 0), strides[first..first + lap_size])
-  prove identical(lap_of(later, laps - 1), strides[strides.size - lap_size..])
 
   // Each lap has to do a little of the falling, or swings that drop once and then keep their height
   // would pass.
@@ -58,12 +55,7 @@ fn height_of(lap: [Extent]) -> F64 {
   claim not result < 0.0
 
   var height = 0.0
-  for stride in lap {
-    invariant not height < 0.0
-
-    height = max(height, max(-stride.lowest, stride.highest))
-  }
-
+  for stride in lap { height = max(height, max(-stride.lowest, stride.highest)) }
   height
 }
 
