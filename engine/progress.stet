@@ -83,7 +83,9 @@ internal fn Progress.new(
 
   pieces = intervals.map(interval => Draft.new(interval))
   tails = tails_of(intervals, period)
-  search_size = search_size_for(intervals.size + tails.size * least_strides)
+
+  // A search splits each tail's first strides, but not its rest.
+  search_size = search_size_for(intervals.size + tails.size * (least_strides - 1)) + tails.size
   Progress { pieces, tolerance, budget_left: budget, search_size, tails }
 }
 

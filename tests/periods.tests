@@ -199,3 +199,16 @@ test "a value that isn't finite in a tail ends the problem, and leaves the rest 
   rest = integral.pieces[integral.pieces.size - 1]
   expect integral.status == :not_finite and rest.area == 0.0 and rest.error == infinity
 }
+
+// The edge and the 64 strides are each split three times over.
+test "a search covers the strides, and is out of budget exactly when it couldn't be finished" {
+  problems = List.filled_by(50, i => Problem { ..usual, budget: 401 * i })
+  integrals = integrate(problems, block => block.map((_, _) => 0.0))
+  for integral in integrals {
+    expect (integral.status is :out_of_budget) == (integral.pieces.size < 8 * 65 + 1)
+  }
+
+  expect solve(usual, _ => 0.0).pieces.size == 8 * 65 + 1
+  expect integrals.last()?.status == :nothing_found
+  expect has_area(solve(usual, x => max(0.0, 1.0 - (50.0 * (x - 100.0)).abs())), 0.02)
+}

@@ -52,7 +52,7 @@ pub fn integrate(request: Request, f: fn(F64) -> F64) -> Answer {
   var parts = first_parts(request), evaluations = 0
   var tails = swinging_tails(parts, request.period)
   estimate_rests(edit parts, edit tails)
-  searched = max(32, 8 * (parts.size + 64 * tails.size))
+  searched = max(32, 8 * (parts.size - tails.size + 64 * tails.size)) + tails.size
   var goal = Goal {
     absolute: request.absolute / F64(parts.size - tails.size),
     relative: request.relative,
