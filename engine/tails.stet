@@ -98,9 +98,9 @@ internal fn Tail.estimate(edit self, pieces: [Draft]) -> Measurement {
   Measurement { area: rest.area, error: rest.error, points: 0, is_spent }
 }
 
-// Whether its rest needs more strides, which can't be measured.
+// Whether its rest needs more strides, which can't be measured, or not enough for an estimate.
 internal fn Tail.is_stuck(self) -> Bool {
-  @remedy is :more_strides and not @can_measure(@extents.size)
+  @remedy is :more_strides and not (@can_measure(@extents.size) and @can_measure(least_strides - 1))
 }
 
 // Adds up the pieces that each of the last strides has been split into, from the rest inward.

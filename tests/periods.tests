@@ -153,7 +153,7 @@ test "swings that floats can't tell apart, or that lie beyond 1e300, are limited
   (from, period) = each((1e17, tau), (0.0, 5e-324), (0.0, 1e299), (0.0, 1e305), (1e300, 1e295))
   integral = solve(Problem { ..usual, from, period }, x => x.sin_full_range() / x)
   expect integral.status == :limited_by_rounding and integral.error == infinity
-  expect solve(Problem { ..usual, from: 1e17 }, sinc).status == :limited_by_rounding
+  expect solve(Problem { ..usual, from, period }, sinc).status == :limited_by_rounding
 }
 
 test "a faint part that doesn't swing isn't cut short, even if it's wide or has no area" {

@@ -281,7 +281,8 @@ fn estimate_rests(edit parts: [Part], edit tails: [Tail]) {
     tail.need = found.need
     edit last = parts[place(parts, tail, 0)]
     (last.area, last.error, last.is_measured) = (found.area, found.error, true)
-    last.is_spent = found.need is :nothing or (found.need is :strides and not tail.can_add(count))
+    is_stuck = not tail.can_add(count) or not tail.can_add(63)
+    last.is_spent = found.need is :nothing or (found.need is :strides and is_stuck)
   }
 }
 
