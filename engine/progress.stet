@@ -154,8 +154,8 @@ internal fn Progress.record(
 // Lists that any problem's `next_round` can use again, to save making new ones.
 internal data Scratch { open_errors: List<Row> = [], splits: List<Split> = [] }
 
-// Splits the worst pieces, and plans how to measure the halves. If a rest is among them, it
-// works on that tail's strides instead. Returns none if the problem is over.
+// Splits the worst pieces, and plans how to measure the halves. If a rest has a quarter of the
+// open error, it works on that tail's strides instead. Returns none if the problem is over.
 internal fn Progress.next_round(edit self, edit scratch: Scratch) -> Round? {
   require @waiting == 0
 
@@ -169,7 +169,12 @@ internal fn Progress.next_round(edit self, edit scratch: Scratch) -> Round? {
     invariant @follows(old self) and @charged() == (old self).charged()
 
     @estimate_rests()
-    totals = Totals.of(@pieces, edit scratch.open_errors)
+    var totals = Totals.of(@pieces, edit scratch.open_errors)
+    if not @tails.is_empty() {
+      totals.worst_open_error =
+        @keep_only(edit scratch.open_errors, piece => not piece.is_endless())
+    }
+
     Totals { area, unsigned_area, error, .. } = totals
 
     // A closer look is a round like any other, but aims for an error that leaves no doubt.
@@ -192,12 +197,13 @@ internal fn Progress.next_round(edit self, edit scratch: Scratch) -> Round? {
     }
 
     var least = threshold, worst = totals.worst_open_error
-    if @worst_open_tail() is some(tail) and @rest_of(@tails[tail]).error >= threshold {
+    if @worst_open_tail() is some(tail)
+        and @rest_of(@tails[tail]).error >= totals.open_error / 4.0 {
       if @tails[tail].remedy is :more_strides {
         return @lengthen(tail, max(spendable / Level.coarse.most_points, 1))
       }
 
-      worst = @keep_last_strides(@tails[tail], edit scratch.open_errors)
+      worst = @keep_only(edit scratch.open_errors, piece => @tails[tail].rests_on(piece))
       least = worst / split_range
     }
 
@@ -256,12 +262,12 @@ fn Progress.worst_open_tail(self) -> Size? {
   worst
 }
 
-// Leaves only the errors of the pieces that a tail's rest is estimated from, and returns the worst.
-fn Progress.keep_last_strides(self, tail: Tail, edit open_errors: [Row]) -> F64 {
+// Leaves only the errors of the pieces that may be split, and returns the worst of them.
+fn Progress.keep_only(self, edit open_errors: [Row], may_split: fn(Draft) -> Bool) -> F64 {
   var worst = 0.0
   for at, piece in @pieces {
     edit error = open_errors[at / lanes][at % lanes]
-    if tail.rests_on(piece) { worst = max(worst, error) } else { error = no_error }
+    if may_split(piece) { worst = max(worst, error) } else { error = no_error }
   }
 
   worst

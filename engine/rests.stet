@@ -66,14 +66,16 @@ pub fn estimate_rest(strides: [Amount; window], distance: F64) -> Rest? {
   }
 }
 
-// Whether the drift keeps its sign all through the last lap, and isn't seen to fade as fast as
+// Whether the drift keeps its sign all through the last lap, and clearly isn't fading as fast as
 // `caution` needs. It could then add up to anything.
 fn lingers(drifts: [Amount; 2 * lap_size], distance: F64) -> Bool {
   (last, previous) = (drifts[..lap_size], drifts[lap_size..])
   is_steady =
     last.all(drift => drift.area > drift.error) or last.all(drift => -drift.area > drift.error)
   least_ratio = 1.0 + (1.0 + 1.0 / caution) * F64(lap_size) / (distance - F64(window / 2))
-  is_steady and any at, drift in last { previous[at].area / drift.area < least_ratio }
+  is_steady and any at, drift in last {
+    previous[at].area.abs() + previous[at].error < least_ratio * (drift.area.abs() - drift.error)
+  }
 }
 
 fn repeated_mean() -> List<F64> {

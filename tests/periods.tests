@@ -212,3 +212,10 @@ test "a search covers the strides, and is out of budget exactly when it couldn't
   expect integrals.last()?.status == :nothing_found
   expect has_area(solve(usual, x => max(0.0, 1.0 - (50.0 * (x - 100.0)).abs())), 0.02)
 }
+
+// Each new stride has to be split many times, so more of them than the rest needs would never end.
+test "a sawtooth's tail is measured no further than the tolerance needs" {
+  problem = Problem { ..usual, from: 1.0, period: 1.0, tolerance: Tolerance { absolute: 1e-3 } }
+  integral = solve(problem, x => (x - x.floor() - 0.5) / x)
+  expect has_area(integral, tau.ln() / 2.0 - 1.0, 1e-3)
+}

@@ -149,7 +149,7 @@ fn split_worst(
     }
 
     spent = total(parts, part => if part.is_spent { part.error } else { 0.0 })
-    worst = open.map(part => part.error).max() else return :limited_by_rounding
+    if open.is_empty() { return :limited_by_rounding }
     if not is_searching and spent >= allowed and total(open, part => part.error) <= spent {
       return :limited_by_rounding
     }
@@ -157,13 +157,21 @@ fn split_worst(
     if budget < 34 { return :out_of_budget }
 
     room = if spent < allowed { allowed - spent } else { spent }
-    var least = min(worst, max(room / F64(open.size), worst / 64.0))
-    var quota = max(spendable / 130, 1), from = -F64.infinity(), to = F64.infinity()
+    (fair_share, open_error) = (room / F64(open.size), total(open, part => part.error))
+    if tails.size > 0 {
+      open.retain(part => part.from.is_finite() and part.to.is_finite())
+    }
 
-    // If a rest is due to be split, its tail gets more strides, or its last 58 are split instead.
+    worst = open.map(part => part.error).max() else 0.0
+    var least = min(worst, max(fair_share, worst / 64.0))
+    var quota = max(spendable / 130, 1), from = -F64.infinity(), to = F64.infinity()
+    if tails.size > 0 { (from, to) = (-F64.max_value(), F64.max_value()) }
+
+    // A rest is never split. If it has a quarter of the open error, its tail gets more strides, or
+    // else its last 58 are split.
     rests =
       tails.map(tail => if rest(parts, tail).is_spent { -1.0 } else { rest(parts, tail).error })
-    if rests.max() is some(largest) and largest >= least {
+    if rests.max() is some(largest) and largest > 0.0 and largest >= open_error / 4.0 {
       edit tail = tails[if rests[0] == largest { 0 } else { 1 }]
       if tail.need is :strides {
         add_strides(edit parts, edit tail, spendable)

@@ -20,7 +20,7 @@ pub fn estimate(strides: [Stride], distance: F64) -> Estimate {
   }
 
   drifts = List.filled_by(16, i => smoothed(strides[i..], stride => stride.area))
-  errors = List.filled_by(8, i => smoothed(strides[i..], stride => stride.error))
+  errors = List.filled_by(16, i => smoothed(strides[i..], stride => stride.error))
   var largest = 0.0, is_clear = false, above = 0, below = 0, is_slow = false
   for i in 0..8 {
     size = drifts[i].abs()
@@ -28,7 +28,8 @@ pub fn estimate(strides: [Stride], distance: F64) -> Estimate {
     if size > errors[i] { is_clear = true }
     if drifts[i] > errors[i] { above += 1 }
     if drifts[i] < -errors[i] { below += 1 }
-    if drifts[i + 8] / drifts[i] < 1.0 + 8.5 / (distance - 29.0) { is_slow = true }
+    needed = (1.0 + 8.5 / (distance - 29.0)) * (size - errors[i])
+    if drifts[i + 8].abs() + errors[i + 8] < needed { is_slow = true }
   }
 
   if not area.is_finite() or (largest == 0.0 and not errors[0].is_finite()) { return no_estimate }
