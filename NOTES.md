@@ -1,7 +1,9 @@
 # Notes
 
 ## Open questions about the spec
-None.
+- Must sharply lopsided swings, such as a sawtooth over x, converge with their true period? I took it
+  that they needn't. Their eighth harmonic and its multiples count as a part that doesn't swing, so
+  they get an honest error, but may use up the budget.
 
 ## Rules that must always hold
 1. My problem's pieces cover its range, with no gap and no overlap.
@@ -66,10 +68,10 @@ None.
 - Swings are seen to fade when their heights fall all through the later half of the strides, and at
   least the last 64, by more than the sampling could explain. Swings that have fallen to 0 have faded.
 - Until then, the rest has an area of 0 and an infinite error, and all the work goes into more strides.
-  So it does while a part of the curve that doesn't swing is seen, and isn't fading faster
-  than x^-1.06.
+  So it does while a part of the curve that doesn't swing is seen to fade more slowly than x^-1.06.
 - Swings can't be measured beyond 1e300, or more than about 5e11 periods from 0. If that leaves a rest
   with no estimate, work stops at once, and the status is `:limited_by_rounding` with an infinite error.
+  That's its status even if the curve also gave a value that isn't finite, as `sin` does beyond 9e15.
 - A search counts each tail's first 64 strides among the first pieces. It goes no further out.
 - A period that's 0, negative or NaN is refused as `:bad_period`, even between finite limits. Minus
   infinity is negative.

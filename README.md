@@ -40,6 +40,7 @@ The demo counts a metal's electrons at 5,000 temperatures, and draws where the e
 | `tolerance` | An `absolute` and a `relative` bound on the error. Meeting either is enough, and each is 0 if it's left out. An area that cancels to 0 needs an absolute one. |
 | `breaks` | Optional. Places where the curve jumps, bends, peaks or is singular, in any order. Include those on or just beyond a limit. |
 | `budget` | The most evaluations that it may take, which is 100,000 if it's left out. |
+| `period` | Optional. The distance from crest to crest, if the curve swings about 0 toward infinity and the swings fade. Infinity is the same as none. |
 
 The block function gets 16 lanes, as `block.x` and `block.parameters`, and returns a `Row` of 16
 heights. `block.map` does that for a formula, which the compiler turns into vector code. Lanes from
@@ -55,7 +56,7 @@ and `pieces`. Each piece has its own `from`, `to`, `area`, `error` and `evaluati
 |-|-|
 | `:converged` | Something was found, and the summed error estimate meets the tolerance. |
 | `:out_of_budget` | The area is the best that the budget could buy. Its error may look small, if the budget ended a search or a closer look. |
-| `:limited_by_rounding` | Floats can't do better. The tolerance is too tight, or the area may not exist. |
+| `:limited_by_rounding` | Floats can't do better. The tolerance is too tight, the area may not exist, or a tail's swings can't be measured. |
 | `:not_finite` | The curve gave an infinity or a NaN, or a sum overflowed, as heights near 1e307 can. The pieces show where. |
 | `:nothing_found` | A search ended with an area and an error of 0 in every piece. The curve is 0, or the samples missed it. |
 
@@ -70,8 +71,8 @@ gets a closer look, of up to about 2,000 more evaluations. Faint noise costs all
 
 `integrate_in_parallel` gives the same answers on all cores, for a function that changes nothing.
 Both fail with `InvalidProblem` before they start if a limit or a break point is NaN, a tolerance is
-negative or not finite, or an infinite range starts beyond 1e300. If your function fails, they pass
-its failure on.
+negative or not finite, a period is 0, negative or NaN, or an infinite range starts beyond 1e300. If
+your function fails, they pass its failure on.
 
 **The error is an estimate, and not a bound,** since a curve is only known at its samples.
 - A narrow peak can fall between the samples, and the result is then marked converged without it, or
@@ -96,9 +97,64 @@ its failure on.
   0 is given as a break point.
 - So may a singularity stronger than x^-0.9, a tail that fades as slowly as x^-1.1, and a curve whose
   heights are all below 1e-308. A tail that oscillates and fades slowly, such as sin(x) / x, won't
-  converge.
+  converge without a period.
 - The estimate leaves out the rounding in adding up the pieces. With thousands of pieces, that can
   be 1e-13 of the area or more.
+
+## Tails that swing
+
+Give a `period` if the curve swings about 0 toward infinity, and the swings fade. It need only hold in
+the limit, as for a Bessel function. This sweeps a Fourier integral, whose area is (pi / 2) exp(-a):
+
+```stet
+import local/quadrature { Problem, Tolerance }
+import math { tau }
+
+fn main() {
+  frequencies = List.filled_by(10_001, i => F64(i) / 1000.0)
+  problems = frequencies.map(a => Problem {
+    parameters: a,
+    from: 0.0,
+    to: F64.infinity(),
+    tolerance: Tolerance { absolute: 1e-10, relative: 1e-10 },
+    period: tau / a.abs(),  // At a frequency of 0 this is infinite, which is the same as none.
+  })
+
+  integrals =
+    quadrature.integrate(problems, block => block.map((a, x) => (a * x).cos() / (1.0 + x * x)))
+  for i, integral in integrals {
+    Console.print("{frequencies[i]}: {integral.area}, {integral.status}")
+  }
+}
+```
+
+Each of those takes about 2,200 evaluations. A tail is measured for at least 24 periods beyond the
+outermost break point, and then for as many as the tolerance needs. The *rest* is estimated from the
+last of them, and the piece that runs to infinity holds its area and its error. Until the swings are
+seen to fade, those are 0 and infinity. So sin(x), which has no area, ends `:out_of_budget` with an
+infinite error. A wrong period, or a part of the curve that doesn't swing, adds to the rest's error,
+and may use up the budget. Between finite limits, a period changes nothing.
+
+**The samples can't settle everything,** and these may be marked converged with a wrong area:
+- A bump or a jump beyond the last swing that was measured, or a faint one in the last 3 periods. At a
+  high frequency, that swing may be very near 0. Give such a place as a break point.
+- Swings that fade toward a height other than 0, as those of (1 + 1 / x) sin(x) do, or that fade for
+  a while and then grow again.
+- A part that doesn't swing, and is too faint to show among the swings, but is so wide or slow that
+  its area matters. Beside sin(x) / x at a tolerance of 1e-8, that's a height under about 1e-12. At
+  looser tolerances, it's up to 1e-10.
+- A period that's all but a whole multiple of 8/3 of the true one, at a loose tolerance.
+
+These aren't marked converged, or cost a lot:
+- Lopsided swings are fine up to their seventh harmonic, but the eighth and its multiples count as a
+  part that doesn't swing. So a sawtooth over x meets only a loose tolerance. Jumps in the swings
+  cost hundreds of evaluations each.
+- Everything up to the outermost break point is measured, at about 20 evaluations a period or more.
+  So is everything between a finite limit and 0, if the range crosses it.
+- More than about 1e9 periods from 0, rounding hides the fading for longer, and may outlast the budget.
+  Beyond about 5e11 periods, or beyond 1e300, the status is `:limited_by_rounding`.
+- A search for a curve that came back as 0 takes about 17,000 evaluations for each tail, and covers
+  only those first 24 periods.
 
 ## How it works
 
@@ -108,11 +164,17 @@ are packed into full blocks with those of other problems. While a problem's erro
 much, its worst pieces are split, and the halves go back on the shared queue. Near a limit, a break
 point or infinity, the points are crowded to weaken any singularity.
 
+A tail that swings is cut into strides of 3/8 of a period, which are pieces like any others. Every 8
+strides sample the same places in the swings, so their heights show even a slight fading. The running
+area is averaged over 8 strides, six times over, to give the rest. What that average still drifts by,
+times the distance from 0, gives its error.
+
 In engine/, batch.stet is the main loop, kernel.stet samples the curves, and queue.stet packs the
 lanes. sheets.stet decides what to split for 16 problems at once, one in each lane. A problem that
 needs more than 63 pieces or a closer look, nears its budget or can't reach its tolerance moves to
-progress.stet, which makes the same decisions for one problem at a time. soundness.stet says what
-every step of the main loop keeps true, for the proofs.
+progress.stet, which makes the same decisions for one problem at a time. One with a swinging tail
+starts there. tails.stet lays out its strides, swings.stet tells whether they fade, and rests.stet
+estimates the rest. soundness.stet says what every step of the main loop keeps true, for the proofs.
 
 ## Speed and memory
 
@@ -141,10 +203,12 @@ About two thirds of that time goes to sampling the curves, so the formula matter
   batch of its own.
 
 Nearly all the memory is the answers, which take 56 bytes for each problem and 40 for each piece.
+A swinging tail has 65 pieces or more. The Fourier sweep above takes about 16 microseconds and 130
+pieces for each frequency.
 
 ## What's proved, and what's tested
 
-Proved, for any problems, of a call of `integrate` that returns:
+Proved, for any problems, with or without a period, of a call of `integrate` that returns:
 - There's an answer in each problem's place. Its pieces run from that problem's lower limit to its
   upper one, and each starts exactly where the one before it ends.
 - Its area and its error are the sums of its pieces'. It's marked converged only when both are
@@ -154,12 +218,21 @@ Proved, for any problems, of a call of `integrate` that returns:
   `:nothing_found`.
 
 It's also proved that a batch isn't refused if its limits and break points are infinite or within
-1e300 of 0, and its tolerances are finite and not negative.
+1e300 of 0, its tolerances are finite and not negative, and its periods are more than 0.
+
+These steps of a swinging tail are each proved:
+- The piece that runs to infinity starts out beyond every break point inside the range.
+- Swings count as fading only if there are at least 64 strides, and the heights sampled in the last 8
+  are 0, or are lower than those in an earlier 8.
+- When work on a problem ends after its first look, a rest whose swings don't count as fading has an
+  infinite error. An answer with such a piece isn't marked converged.
 
 Where those proofs stop:
 - They say nothing of a call that panics or never ends, and they rely on the checks below.
 - They don't follow a piece through the queue. That a piece's area, error and count come from its
   own curve is only tested.
+- Those steps aren't joined into one claim about `integrate`. That the strides are cut from that piece,
+  and that the heights and the rest's estimate come from them, is only tested.
 - They don't say that any problem converges, or, beyond the above, which other status it gets. Code
   that gave up on every problem would meet them, and only the tests would notice.
 - For `integrate_in_parallel`, the same is proved of each core's share. That the shares make up the
@@ -186,7 +259,10 @@ Only tested:
   without needless break points. So it is for singularities and bell curves in all sorts of places,
   and for those at a break point that's on or near a limit. Far bell curves and powers of x on long
   ranges are tried with absolute tolerances too.
+- With a period, the true area is within the error estimate for frequencies from 1e-12 to 1e8, swings
+  that fade as slowly as x^-0.01, far limits, wrong periods and parts that don't swing. Level swings
+  get no estimate, with the right period or a wrong one.
 
 test/odd_problems.sh checks the answers, the counts and the sampled points on real vector
-instructions, with and without AVX-512. Its 100,000 problems have break points, reversed and extreme
-limits, small budgets, faint noise and values that aren't finite.
+instructions, with and without AVX-512. Its 140,000 problems have break points, reversed and extreme
+limits, right and wrong periods, small budgets, faint noise and values that aren't finite.
