@@ -1,9 +1,9 @@
 # Notes
 
 ## Open questions about the spec
-- Must sharply lopsided swings, such as a sawtooth over x, converge with their true period? I took it
-  that they needn't. Their eighth harmonic and its multiples count as a part that doesn't swing, so
-  they get an honest error, but may use up the budget.
+- Must a curve converge if its scale is near the ends of what floats can hold? I took it that it
+  needn't. Any finite scale above 0 is valid, but pieces still aren't split beyond 1e300, or so finely
+  that their points come within 1e-300 of an end. So such a curve may be `:limited_by_rounding`.
 
 ## Rules that must always hold
 1. My problem's pieces cover its range, with no gap and no overlap.
@@ -20,6 +20,10 @@
 7. With a period, the rest of my tail is estimated only from swings that were measured beyond all my
    break points and seen to fade. Without that, my answer is never marked converged. Rules 1 to 6 hold
    with a period too, and the rest counts as one of my pieces.
+8. With a scale that's about right, I get my curve's area, whatever my units. Rules 1 to 7 hold with
+   any valid scale, however far off it is.
+9. With a scale of 1, or none, or between two finite limits, my answer and count are what they were
+   before there were scales, bit for bit, and come as fast.
 
 ## Other rules that a user would notice
 - No piece crosses a break point, and repeating one changes nothing. One that's on or beyond a limit
@@ -34,8 +38,9 @@
   `:out_of_budget`, the area is NaN and the error is infinite. A tail's swings are measured after it.
 - A stretch that's over 1,024 times as wide as the next one starts as more pieces: about one more for
   each further factor of 16. So does one that's as close to a break point outside the range, and one
-  in an infinite range that runs from near 0 to beyond 2,048.
-- A range that's too wide for its width to be a float is treated as infinite.
+  in an infinite range that runs from near 0 to beyond 2,048 times the scale.
+- A range that's too wide for its width to be a float is treated as infinite, except that its period
+  and its scale change nothing.
 - A problem that runs out of budget may leave up to 33 evaluations unused, too few for a split.
 - If every sample is 0, the range is searched with about 1,000 evaluations. With more than four first
   pieces, it's about 270 for each. If that ends with an area and an error of 0 in every piece, the
@@ -75,3 +80,11 @@
 - A search counts each tail's first 64 strides among the first pieces. It goes no further out.
 - A period that's 0, negative or NaN is refused as `:bad_period`, even between finite limits. Minus
   infinity is negative.
+
+### With a scale
+- A scale only says where to sample. Limits, break points, the period, an absolute tolerance and the
+  whole answer stay in the caller's units.
+- A scale below 1e-300 or above 1e300 is used as if it were that bound, since the first points would
+  otherwise fall on a limit or at infinity.
+- A scale that's 0, negative, infinite or NaN is refused as `:bad_scale`, even between finite or equal
+  limits. A problem that has another flaw too is refused for that one.
