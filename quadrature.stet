@@ -26,7 +26,7 @@ pub type Row = blocks.Row
 // A point in each lane, with its problem's parameters. Its `map` computes a formula at all of them.
 pub type Block<P: Plain> = blocks.Block<P>
 
-// One integral to find: its parameters, limits, tolerance, break points, budget and period.
+// One integral to find: its parameters, limits, tolerance, break points, budget, period and scale.
 pub type Problem<P: Plain> = requests.Problem<P>
 
 // An absolute and a relative bound on the error, of which the looser applies.

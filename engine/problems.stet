@@ -44,6 +44,10 @@ pub data Problem<P: Plain> {
   // Says that toward infinity the curve swings about 0, with this distance from crest to crest, and
   // that the swings fade. An infinite period is the same as none.
   period: F64 = F64.infinity(),
+
+  // Roughly how wide the curve is, in the units of x. It's a hint for sampling an infinite range,
+  // and need only be right to within a factor of 10.
+  scale: F64 = 1.0,
 }
 
 // What a problem asks of its answer.
@@ -53,7 +57,7 @@ internal spec fn Problem.terms(self) -> Terms {
   Terms { low: @low(), high: @high(), tolerance: @tolerance, budget: @budget }
 }
 
-pub type Flaw = nan_limit | nan_break | bad_tolerance | too_far_out | bad_period
+pub type Flaw = nan_limit | nan_break | bad_tolerance | too_far_out | bad_period | bad_scale
 
 // Says which problem of a batch was refused, and why.
 pub data InvalidProblem { index: Int, flaw: Flaw }
@@ -66,6 +70,7 @@ InvalidProblem is Shown {
       :bad_tolerance => "a tolerance is negative, infinite or NaN"
       :too_far_out => "an infinite range can't start from a limit or a break point beyond 1e300"
       :bad_period => "the period is 0, negative or NaN"
+      :bad_scale => "the scale is 0, negative, infinite or NaN"
     }
 
     "problem {@index}: {reason}"
@@ -103,6 +108,7 @@ fn Problem.flaw(self) -> Flaw? {
   }
 
   if not @period > 0.0 { return :bad_period }
+  if not 0.0 < @scale < F64.infinity() { return :bad_scale }
   none
 }
 
@@ -110,8 +116,8 @@ pub spec fn Problem.has_nan(self) -> Bool {
   @from.is_nan() or @to.is_nan() or @tolerance.absolute.is_nan()
 }
 
-// Its places are infinite or within 1e300 of 0, its tolerances are finite and not negative, and its
-// period is more than 0.
+// Its places are infinite or within 1e300 of 0, its tolerances are finite and not negative, its
+// period is more than 0, and its scale is finite and more than 0.
 pub spec fn Problem.is_ordinary(self) -> Bool {
   is_ordinary_place(@from)
     and is_ordinary_place(@to)
@@ -119,6 +125,7 @@ pub spec fn Problem.is_ordinary(self) -> Bool {
     and 0.0 <= @tolerance.absolute < F64.infinity()
     and 0.0 <= @tolerance.relative < F64.infinity()
     and @period > 0.0
+    and 0.0 < @scale < F64.infinity()
 }
 
 spec fn is_ordinary_place(x: F64) -> Bool { -1e300 <= x <= 1e300 or x.abs() == F64.infinity() }

@@ -79,6 +79,13 @@ test "a period has to be more than 0, whatever the limits" {
   expect Problem { ..valid, period: each(5e-324, 1.0, infinity) }.flaw() is none
 }
 
+test "a scale has to be finite and more than 0, whatever the limits" {
+  valid = problem(0.0, each(0.0, 1.0, infinity))
+  bad = each(0.0, -0.0, -1.0, infinity, -infinity, nan)
+  expect Problem { ..valid, scale: bad }.flaw() == :bad_scale
+  expect Problem { ..valid, scale: each(5e-324, 1.0, F64.max_value()) }.flaw() is none
+}
+
 test "a huge limit is refused only if a tail would start there" {
   expect problem(1e301, infinity).flaw() == :too_far_out
   expect problem(0.0, -infinity, [-1e301]).flaw() == :too_far_out

@@ -14,7 +14,7 @@ data Watched {
 
 fn watch(problems: [Problem<Curve>]) -> Watched {
   numbered = List.filled_by(problems.size, index => {
-    Problem { parameters, from, to, tolerance, breaks, budget, period } = problems[index]
+    Problem { parameters, from, to, tolerance, breaks, budget, period, scale } = problems[index]
     Problem {
       parameters: Numbered { index, curve: parameters },
       from,
@@ -23,6 +23,7 @@ fn watch(problems: [Problem<Curve>]) -> Watched {
       breaks,
       budget,
       period,
+      scale,
     }
   })
 
