@@ -93,7 +93,7 @@ inline fn steepest_with_room(wanted: Interval) -> Interval {
 }
 
 // Adds the intervals that cover the stretch between two neighboring limits or break points. The
-// last three parameters describe the problem's whole range.
+// last four parameters describe the whole problem, and `unit` is about how wide its curve is.
 pub fn add_first_intervals(
   edit intervals: List<Interval>,
   from: F64,
@@ -101,6 +101,7 @@ pub fn add_first_intervals(
   has_breaks: Bool,
   is_endless: Bool,
   period: F64 = F64.infinity(),
+  unit: F64 = 1.0,
 ) {
   claim extends(old intervals, intervals, from, to)
   claim adds_within(old intervals, intervals, from, to)
@@ -109,16 +110,16 @@ pub fn add_first_intervals(
     intervals.push(Interval { from, to, shape: :whole })
   } else if is_endless and from < -smallest_gap and to > smallest_gap {
     // A curve on an endless range usually has its bulk near 0. An end that is all but 0 will do.
-    add_edges(edit intervals, from, 0.0, period)
-    add_edges(edit intervals, 0.0, to, period)
+    add_edges(edit intervals, from, 0.0, period, unit)
+    add_edges(edit intervals, 0.0, to, period, unit)
   } else {
-    add_edges(edit intervals, from, to, period)
+    add_edges(edit intervals, from, to, period, unit)
   }
 }
 
 // Crowds the points toward each finite end, since a narrow peak there could otherwise fall between
 // the end and the nearest point. An infinite range has to stay on one side of 0, or nearly.
-fn add_edges(edit intervals: List<Interval>, from: F64, to: F64, period: F64) {
+fn add_edges(edit intervals: List<Interval>, from: F64, to: F64, period: F64, unit: F64) {
   claim extends(old intervals, intervals, from, to)
   claim adds_within(old intervals, intervals, from, to)
 
@@ -128,11 +129,11 @@ fn add_edges(edit intervals: List<Interval>, from: F64, to: F64, period: F64) {
   } else if period.is_finite() and not from.is_finite() {
     intervals.append(mirrored(swinging_end(-to, stride_for(period))))
   } else if not to.is_finite() {
-    cut = tail_start(from)
+    cut = tail_start(from, unit)
     intervals.push(Interval { from, to: cut, shape: :edge })
     intervals.push(Interval { from: cut, to, shape: :tail })
   } else if not from.is_finite() {
-    cut = -tail_start(-to)
+    cut = -tail_start(-to, unit)
     intervals.push(Interval { from, to: cut, shape: :tail, is_flipped: true })
     intervals.push(Interval { from: cut, to, shape: :edge, is_flipped: true })
   } else if whole.halves() is some((low, high)) {
@@ -187,15 +188,15 @@ fn mirrored(intervals: [Interval]) -> List<Interval> {
 // that's no nearer than its own width divided by this.
 const most_mismatch = 1024.0
 
-// On an endless range, an edge that starts near 0 is no wider than this, however far off the next
-// limit or break point is. One that starts further out may be as wide as its distance from 0.
+// On an endless range, an edge that starts near 0 is at most this many units wide, however far off
+// the next cut is. One that starts further out may be as wide as its distance from 0.
 const widest_near_zero = 1024.0
 
 // How far it is from each limit to the nearest break point outside the range.
 pub data Margins { below: F64 = F64.infinity(), above: F64 = F64.infinity() }
 
 // Splits each of a problem's first intervals that's too wide to be trusted near its open end.
-pub fn narrow_edges(edit intervals: List<Interval>, margins: Margins, is_endless: Bool) {
+pub fn narrow_edges(edit intervals: List<Interval>, margins: Margins, is_endless: Bool, unit: F64) {
   claim every low: F64, high: F64 {
     if intervals_cover(old intervals, low, high) { intervals_cover(intervals, low, high) }
   }
@@ -205,7 +206,7 @@ pub fn narrow_edges(edit intervals: List<Interval>, margins: Margins, is_endless
   }
 
   are_narrow = every at, interval in intervals {
-    not interval.is_edge_over(widest_edge(intervals, at, margins, is_endless))
+    not interval.is_edge_over(widest_edge(intervals, at, margins, is_endless, unit))
   }
 
   if are_narrow { return }
@@ -215,14 +216,25 @@ pub fn narrow_edges(edit intervals: List<Interval>, margins: Margins, is_endless
     invariant at == 0
       or (intervals[0].to <= wide[0].to and wide[at - 1].from <= intervals[intervals.size - 1].from)
 
-    add_narrowed(edit intervals, interval, widest_edge(wide, at, margins, is_endless))
+    add_narrowed(edit intervals, interval, widest_edge(wide, at, margins, is_endless, unit))
   }
 }
 
 // How wide the interval at this place may be, if it's an edge.
-inline fn widest_edge(intervals: [Interval], at: Size, margins: Margins, is_endless: Bool) -> F64 {
+inline fn widest_edge(
+  intervals: [Interval],
+  at: Size,
+  margins: Margins,
+  is_endless: Bool,
+  unit: F64,
+) -> F64 {
   edge = intervals[at]
-  widest = if is_endless { max(widest_near_zero, edge.origin().abs()) } else { F64.infinity() }
+  widest = if is_endless {
+    max(widest_near_zero * unit, edge.origin().abs())
+  } else {
+    F64.infinity()
+  }
+
   (next, margin) = if edge.is_flipped { (at + 1, margins.above) } else { (at - 1, margins.below) }
   clearance = if intervals.get(next) is some(beyond) { beyond.to - beyond.from } else { margin }
   min(widest, most_mismatch * clearance)
@@ -265,5 +277,5 @@ pub spec fn is_inland(intervals: [Interval], x: F64) -> Bool {
   intervals.size > 0 and intervals[0].to <= x <= intervals[intervals.size - 1].from
 }
 
-// The edge is 4 wide, which suits a standardized variable, and wider far from 0, to have room.
-fn tail_start(end: F64) -> F64 { end + (4.0 + end / 16.0) }
+// The edge is 4 units wide, which suits a standardized variable. Far from 0, it needs more room.
+fn tail_start(end: F64, unit: F64) -> F64 { end + (4.0 * unit + end / 16.0) }

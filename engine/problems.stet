@@ -2,6 +2,7 @@
 
 import ./intervals {
   Interval, Margins, add_first_intervals, farthest_tail, intervals_cover, is_inland, narrow_edges,
+  smallest_gap,
 }
 
 // An error is small enough if it's within either of these.
@@ -159,6 +160,13 @@ internal fn Problem.swings(self) -> Bool {
 // A range whose width overflows is as good as endless.
 fn Problem.is_endless(self) -> Bool { not (@to - @from).is_finite() }
 
+// The width that its first intervals are laid out for. Beyond these bounds, their points would fall
+// on a limit or at infinity.
+internal fn Problem.unit(self) -> F64 {
+  if @from.is_finite() and @to.is_finite() { return 1.0 }
+  @scale.clamp(smallest_gap, farthest_tail)
+}
+
 // Replaces `intervals` with those that cover the range at the start, from low to high.
 internal fn Problem.first_intervals(self, edit intervals: List<Interval>) {
   claim @has_nan() or intervals_cover(intervals, @low(), @high())
@@ -175,7 +183,7 @@ internal fn Problem.first_intervals(self, edit intervals: List<Interval>) {
     @cut_at(@breaks.sorted_by(x => x), edit intervals)
   }
 
-  narrow_edges(edit intervals, @margins(), @is_endless())
+  narrow_edges(edit intervals, @margins(), @is_endless(), @unit())
 }
 
 fn Problem.margins(self) -> Margins {
@@ -212,7 +220,7 @@ inline fn Problem.cut_at(self, breaks: [F64], edit intervals: List<Interval>) {
     invariant @has_nan() or (from <= @high() and intervals_cover(intervals, @low(), from))
 
     if from < x < @high() {
-      add_first_intervals(edit intervals, from, x, true, @is_endless(), @period)
+      add_first_intervals(edit intervals, from, x, true, @is_endless(), @period, @unit())
       from = x
     }
   }
@@ -225,6 +233,7 @@ inline fn Problem.cut_at(self, breaks: [F64], edit intervals: List<Interval>) {
       not breaks.is_empty(),
       @is_endless(),
       @period,
+      @unit(),
     )
   }
 }

@@ -1,6 +1,9 @@
 // Curves that are far from 1 wide, as a caller sees them.
 
-import quadrature { InvalidProblem, Problem, Tolerance, integrate, integrate_in_parallel }
+import math { pi }
+import quadrature {
+  Integral, InvalidProblem, Problem, Tolerance, integrate, integrate_in_parallel, lanes,
+}
 
 const infinity = F64.infinity()
 
@@ -24,4 +27,102 @@ test "a bad scale is refused before any curve is evaluated" {
     index: 2,
     flaw: :bad_scale,
   }
+}
+
+fn solve(problem: Problem<F64>, curve: fn(F64) -> F64) -> Integral {
+  integrate([problem], block => block.map((_, x) => curve(x)))[0]
+}
+
+fn has_area(integral: Integral, area: F64) -> Bool {
+  integral.status is :converged and integral.area.is_near(area, 1e-10 * area.abs())
+}
+
+fn planck(energy: F64, x: F64) -> F64 { x.powi(3) / ((x / energy).exp() - 1.0) }
+
+fn at_temperature(kelvins: Int) -> Problem<F64> {
+  energy = 1.380649e-23 * F64(kelvins)
+  Problem { ..usual, parameters: energy, scale: energy }
+}
+
+test "a sweep of Planck's curve in joules is right, cheap and fills its blocks" {
+  problems = List.filled_by(10_000, i => at_temperature(i + 1))
+  var blocks = 0
+  integrals = integrate(problems, block => {
+    blocks += 1
+    block.map(planck)
+  })
+
+  for i, integral in integrals {
+    expect has_area(integral, (pi * problems[i].parameters).powi(4) / 15.0)
+    expect integral.evaluations < 500
+  }
+
+  expect 100 * integrals.sum(integral => integral.evaluations) >= 95 * lanes * blocks
+}
+
+test "a scale may be off by a factor of 10, and the limits may be reversed" {
+  energy = 4.14e-21
+  scale = each(energy, energy / 10.0, 10.0 * energy)
+  (from, to, sign) = each((0.0, infinity, 1.0), (infinity, 0.0, -1.0))
+  integral = solve(Problem { ..usual, from, to, scale }, x => planck(energy, x))
+  expect has_area(integral, sign * 1.9076978761641346e-81)
+}
+
+test "a scale that's left out isn't guessed" {
+  integral = solve(usual, x => planck(4.14e-21, x))
+  expect integral.status == :nothing_found and integral.evaluations == 1076
+}
+
+// Its area over the whole line is `bell_area`.
+fn bell(x: F64) -> F64 { (-x * x / 2.0).exp() }
+
+const bell_area = 2.5066282746310005
+const widths = [1e-30, 1e-9, 1e12, 1e30]
+
+test "a bell curve of any width is cheap, toward either infinity or both" {
+  scale = each(widths)
+  (from, to, share) = each((-infinity, infinity, 1.0), (-infinity, 0.0, 0.5), (0.0, infinity, 0.5))
+  integral = solve(Problem { ..usual, from, to, scale }, x => bell(x / scale))
+  expect has_area(integral, share * bell_area * scale) and integral.evaluations < 600
+}
+
+test "one that's 100 widths from 0 is found only with its scale" {
+  scale = each(widths)
+  whole_line = Problem { ..usual, from: -infinity }
+  found = solve(Problem { ..whole_line, scale }, x => bell(x / scale - 100.0))
+  expect has_area(found, bell_area * scale)
+  expect solve(whole_line, x => bell(x / scale - 100.0)).status == :nothing_found
+}
+
+test "a far limit or break point doesn't hide a narrow curve at 0" {
+  scale = each(1e-30, 1e-200)
+  problem = each(
+    Problem { ..usual, from: -1.0, scale },
+    Problem { ..usual, from: -infinity, breaks: [-3.0, 1e9], scale },
+  )
+
+  expect has_area(solve(problem, x => bell(x / scale)), bell_area * scale)
+}
+
+test "between finite limits, a scale changes nothing, even if their width overflows" {
+  (from, to) = each((0.0, 3.0), (1e6, 0.0), (-F64.max_value(), F64.max_value()))
+  breaks: List<F64> = if each(false, true) { [1.0] } else { [] }
+  problem = Problem { ..usual, from, to, breaks }
+  expect solve(Problem { ..problem, scale: each(1e-20, 1e20) }, x => (-x.abs()).exp())
+    == solve(problem, x => (-x.abs()).exp())
+}
+
+test "a scale of 1 is the same as none" {
+  expect solve(Problem { ..usual, scale: 1.0 }, x => (-x).exp()) == solve(usual, x => (-x).exp())
+}
+
+test "nothing is found of the curve 0, whatever its scale" {
+  scale = each(1e-20, 5e-324, F64.max_value())
+  expect solve(Problem { ..usual, scale }, _ => 0.0).status == :nothing_found
+}
+
+test "problems with different scales, or none, give the same answers on all cores" {
+  problems = List.filled_by(600, i => if i % 3 == 0 { usual } else { at_temperature(i) })
+  expect integrate_in_parallel(problems, block => block.map(planck))
+    == integrate(problems, block => block.map(planck))
 }
