@@ -243,7 +243,8 @@ inline fn Batch.start<P: Plain>(
     @sheets[sheet].admit(lane, index, problem, @intervals)
     for at, interval in @intervals { @queue.add(index, seat_of(sheet, lane), at, interval, round) }
   } else {
-    var progress = Progress.new(@intervals, problem.tolerance, problem.budget, problem.period)
+    var progress =
+      Progress.new(@intervals, problem.tolerance, problem.budget, problem.period, problem.unit())
     round = progress.first_round()
     solo = Solo { problem: index, is_reversed: problem.is_reversed(), progress }
     @add_solo(solo, round, edit integrals)

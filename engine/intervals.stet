@@ -125,9 +125,9 @@ fn add_edges(edit intervals: List<Interval>, from: F64, to: F64, period: F64, un
 
   whole = Interval { from, to, shape: :whole }
   if period.is_finite() and not to.is_finite() {
-    intervals.append(swinging_end(from, stride_for(period)))
+    intervals.append(swinging_end(from, stride_for(period), unit))
   } else if period.is_finite() and not from.is_finite() {
-    intervals.append(mirrored(swinging_end(-to, stride_for(period))))
+    intervals.append(mirrored(swinging_end(-to, stride_for(period), unit)))
   } else if not to.is_finite() {
     cut = tail_start(from, unit)
     intervals.push(Interval { from, to: cut, shape: :edge })
@@ -146,14 +146,14 @@ fn add_edges(edit intervals: List<Interval>, from: F64, to: F64, period: F64, un
 
 // The intervals from `from` to infinity, for a curve that swings. The last is its rest, and the
 // others lead up to its first stride. They start narrow, or a long stride could hide a curve.
-fn swinging_end(from: F64, stride: F64) -> List<Interval> {
+fn swinging_end(from: F64, stride: F64, unit: F64) -> List<Interval> {
   claim result.size > 0 and intervals_cover(result, from, F64.infinity())
   claim from <= result[result.size - 1].from
 
   var intervals = List<Interval>(), reached = from
   if has_room_for_stride(from, stride) {
     // Far from 0, an edge has to be wider than that to have room.
-    var width = max(min(4.0, stride), 2e-9 * from)
+    var width = max(min(4.0 * unit, stride), 2e-9 * from)
     reached = from + width
     intervals.push(Interval { from, to: reached, shape: :edge })
     while width < stride and reached <= farthest_tail {

@@ -75,6 +75,7 @@ internal fn Progress.new(
   tolerance: Tolerance,
   budget: Size,
   period: F64 = F64.infinity(),
+  unit: F64 = 1.0,
 ) -> Progress {
   claim identical(result.tolerance, tolerance) and result.budget() == budget
   claim every low: F64, high: F64 {
@@ -82,7 +83,7 @@ internal fn Progress.new(
   }
 
   pieces = intervals.map(interval => Draft.new(interval))
-  tails = tails_of(intervals, period)
+  tails = tails_of(intervals, period, unit)
 
   // A search splits each tail's first strides, but not its rest.
   search_size = search_size_for(intervals.size + tails.size * (least_strides - 1)) + tails.size

@@ -14,6 +14,9 @@ internal type Tail {
   start: F64,
   stride: F64,
 
+  // About how wide the curve is.
+  unit: F64,
+
   // One for each stride, from `start` outward.
   extents: List<Extent> = [],
 
@@ -22,16 +25,16 @@ internal type Tail {
 }
 
 // The tails of a problem that starts with these intervals.
-internal fn tails_of(intervals: [Interval], period: F64) -> List<Tail> {
+internal fn tails_of(intervals: [Interval], period: F64, unit: F64) -> List<Tail> {
   var tails = List<Tail>()
   if not period.is_finite() { return tails }
   stride = stride_for(period)
   if intervals.first() is some(rest) and not rest.from.is_finite() {
-    tails.push(Tail { is_lower: true, start: -rest.to, stride })
+    tails.push(Tail { is_lower: true, start: -rest.to, stride, unit })
   }
 
   if intervals.last() is some(rest) and not rest.to.is_finite() {
-    tails.push(Tail { is_lower: false, start: rest.from, stride })
+    tails.push(Tail { is_lower: false, start: rest.from, stride, unit })
   }
 
   tails
@@ -86,8 +89,8 @@ internal fn Tail.estimate(edit self, pieces: [Draft]) -> Measurement {
   claim @has_faded() or (result.area == 0.0 and result.error == F64.infinity())
   claim result.points == 0
 
-  // A curve is taken to be at least 1 wide, however fast it swings.
-  distance = (@cut(@extents.size) + 1.0) / @stride
+  // A curve is taken to be at least a unit wide, however fast it swings.
+  distance = (@cut(@extents.size) + @unit) / @stride
 
   // An extent leaves out any NaNs, but they show in the area.
   is_fading = @has_faded() and pieces.all(piece => piece.area.is_finite() or piece.is_endless())

@@ -1,6 +1,6 @@
 // Curves that are far from 1 wide, as a caller sees them.
 
-import math { pi }
+import math { pi, tau }
 import quadrature {
   Integral, InvalidProblem, Problem, Tolerance, integrate, integrate_in_parallel, lanes,
 }
@@ -102,6 +102,32 @@ test "a far limit or break point doesn't hide a narrow curve at 0" {
   )
 
   expect has_area(solve(problem, x => bell(x / scale)), bell_area * scale)
+}
+
+test "a narrow curve's swings are cheap, whether its period is short or long" {
+  scale = 1e-30
+  (to, sign) = each((infinity, 1.0), (-infinity, -1.0))
+  short = solve(
+    Problem { ..usual, to, scale, period: tau * scale },
+    x => (x / scale).cos() / (1.0 + (x / scale).powi(2)),
+  )
+
+  long = solve(
+    Problem { ..usual, to, scale, period: 1e9 * tau * scale },
+    x => (1e-9 * x / scale).cos() * bell(x / scale),
+  )
+
+  expect has_area(short, sign * 0.5778636748954609 * scale) and short.evaluations < 3000
+  expect has_area(long, sign * 1.2533141373155003 * scale) and long.evaluations < 3000
+}
+
+// The swings are measured only in the first thousandth of the curve's width.
+test "a wide part that doesn't swing isn't cut short by fast swings" {
+  scale = each(1e-30, 1.0, 1e30)
+  tolerance = Tolerance { relative: 1e-4 }
+  problem = Problem { ..usual, tolerance, scale, period: 1e-6 * tau * scale, budget: 3000 }
+  integral = solve(problem, x => (1e6 * x / scale).sin() / x + 1e-3 * (-x / scale).exp() / scale)
+  expect integral.area.is_near(pi / 2.0 + 1e-3, integral.error)
 }
 
 test "between finite limits, a scale changes nothing, even if their width overflows" {
