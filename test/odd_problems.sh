@@ -1,6 +1,6 @@
 #!/bin/sh
 # The tests run vector code a lane at a time. This compares the real instructions, at both widths,
-# with plain runs of about 140,000 odd problems.
+# with plain runs of about 160,000 odd problems.
 set -e
 
 folder=$(mktemp -d)

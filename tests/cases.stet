@@ -19,11 +19,19 @@ pub type Family =
   | noise
 
 // If it has a frequency, its family's height is multiplied by a wave, about a level of `offset`.
-pub data Curve { family: Family, at: F64, frequency: F64 = 0.0, offset: F64 = 0.0 }
+// The whole curve is then made `width` times as wide.
+pub data Curve {
+  family: Family,
+  at: F64,
+  frequency: F64 = 0.0,
+  offset: F64 = 0.0,
+  width: F64 = 1.0,
+}
 
 pub fn height(curve: Curve, x: F64) -> F64 {
-  if curve.frequency == 0.0 { return family_height(curve, x) }
-  family_height(curve, x) * (curve.offset + (curve.frequency * x + 1.0).sin())
+  u = x / curve.width
+  if curve.frequency == 0.0 { return family_height(curve, u) }
+  family_height(curve, u) * (curve.offset + (curve.frequency * u + 1.0).sin())
 }
 
 fn family_height(curve: Curve, x: F64) -> F64 {
@@ -197,4 +205,42 @@ fn swinging_problem(edit rng: random.Rng) -> Problem<Curve> {
   most = if problem.parameters.family is :flat { 80_000 } else { 9000 }
   problem.budget = rng.below([300, 3000, most, most, 40_000][rng.below(5)])
   problem
+}
+
+// These have curves of any width, with or without a period. Most have a scale that's about right,
+// and the others have one that's far off or extreme, or none.
+pub fn scaled_batch(seed: u64, size: Size) -> List<Problem<Curve>> {
+  var rng = random.new(seed)
+  List.filled_by(size, _ => scaled_problem(edit rng))
+}
+
+fn scaled_problem(edit rng: random.Rng) -> Problem<Curve> {
+  var problem = swinging_problem(edit rng)
+  if rng.below(2) == 0 {
+    (problem.period, problem.parameters.frequency) = (F64.infinity(), 0.0)
+  }
+
+  if rng.below(4) == 0 { problem.from = -problem.to }
+
+  // The limits and break points are either widened with the curve, or left where they are.
+  width = 10.0.pow([30.0, 305.0][rng.below(2)] * (2.0 * rng.float() - 1.0))
+  stretch = [width, width, 1.0][rng.below(3)]
+  problem.from = stretched(problem.from, stretch)
+  problem.to = stretched(problem.to, stretch)
+  for edit x in problem.breaks { x = stretched(x, stretch) }
+  problem.parameters.width = width
+  problem.period = max(problem.period * width, 5e-324)
+  problem.tolerance.absolute *= width
+  problem.scale = match rng.below(8) {
+    0 => 1.0
+    1 | 2 => odd_place(edit rng).abs().clamp(5e-324, F64.max_value())
+    else => width * 10.0.pow(2.0 * rng.float() - 1.0)
+  }
+
+  problem
+}
+
+// A tail can't start beyond 1e300.
+fn stretched(x: F64, stretch: F64) -> F64 {
+  if x.is_finite() { (x * stretch).clamp(-1e300, 1e300) } else { x }
 }

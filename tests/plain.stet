@@ -14,6 +14,13 @@ pub data Request {
   relative: F64,
   budget: Int,
   period: F64 = F64.infinity(),
+  scale: F64 = 1.0,
+}
+
+// The scale counts only on an infinite range, and only from 1e-300 to 1e300.
+fn scale_of(request: Request) -> F64 {
+  is_infinite = max(request.from.abs(), request.to.abs()) == F64.infinity()
+  if is_infinite { max(1e-300, min(request.scale, 1e300)) } else { 1.0 }
 }
 
 pub type Ending = converged | out_of_budget | limited_by_rounding | not_finite | nothing_found
@@ -43,6 +50,7 @@ data Tail {
   sign: F64,
   start: F64,
   width: F64,
+  scale: F64,
   strides: List<Stride> = [],
   fresh: Int = 0,
   need: Need = :strides,
@@ -50,7 +58,7 @@ data Tail {
 
 pub fn integrate(request: Request, f: fn(F64) -> F64) -> Answer {
   var parts = first_parts(request), evaluations = 0
-  var tails = swinging_tails(parts, request.period)
+  var tails = swinging_tails(parts, request.period, scale_of(request))
   estimate_rests(edit parts, edit tails)
   searched = max(32, 8 * (parts.size - tails.size + 64 * tails.size)) + tails.size
   var goal = Goal {
@@ -206,11 +214,11 @@ fn split_worst(
   }
 }
 
-fn swinging_tails(parts: [Part], period: F64) -> List<Tail> {
+fn swinging_tails(parts: [Part], period: F64, scale: F64) -> List<Tail> {
   if period == F64.infinity() { return [] }
   parts.filter(part => part.kind is :from_infinity | :to_infinity).map(part => {
     (sign, start) = if part.kind is :to_infinity { (1.0, part.from) } else { (-1.0, -part.to) }
-    Tail { sign, start, width: 0.375 * period }
+    Tail { sign, start, width: 0.375 * period, scale }
   })
 }
 
@@ -281,7 +289,7 @@ fn estimate_rests(edit parts: [Part], edit tails: [Tail]) {
     }
 
     found = if parts.all(part => part.area.is_finite()) {
-      plain_tails.estimate(strides, (tail.sign * tail.x_at(count) + 1.0) / tail.width)
+      plain_tails.estimate(strides, (tail.sign * tail.x_at(count) + tail.scale) / tail.width)
     } else {
       plain_tails.no_estimate
     }
@@ -304,13 +312,14 @@ fn first_parts(request: Request) -> List<Part> {
     return [Part { from: low, to: high, kind: :open_both }]
   }
 
+  (period, scale) = (request.period, scale_of(request))
   var parts = List<Part>()
   for i in 1..cuts.size {
     (from, to) = (cuts[i - 1], cuts[i])
     if from < -1e-300 and to > 1e-300 and is_endless {
-      parts.append(edges(from, 0.0, request.period) + edges(0.0, to, request.period))
+      parts.append(edges(from, 0.0, period, scale) + edges(0.0, to, period, scale))
     } else {
-      parts.append(edges(from, to, request.period))
+      parts.append(edges(from, to, period, scale))
     }
   }
 
@@ -332,7 +341,7 @@ fn first_parts(request: Request) -> List<Part> {
       }
     }
 
-    if is_endless { widest = min(widest, max(1024.0, magnitude(part))) }
+    if is_endless { widest = min(widest, max(1024.0 * scale, magnitude(part))) }
     narrow.append(narrowed(part, widest))
   }
 
@@ -359,11 +368,11 @@ fn narrowed(take part: Part, widest: F64) -> List<Part> {
 }
 
 // The parts from `end` to the infinity that has this sign, before a tail has any strides.
-fn lead_in(end: F64, sign: F64, stride: F64) -> List<Part> {
+fn lead_in(end: F64, sign: F64, stride: F64, scale: F64) -> List<Part> {
   start = sign * end
   var cuts: List<F64> = [end]
   if can_stride(start, stride) {
-    var reach = max(min(4.0, stride), 2e-9 * start)
+    var reach = max(min(4.0 * scale, stride), 2e-9 * start)
     loop {
       cuts.push(sign * (start + reach))
       if reach >= stride or start + reach > 1e300 { break }
@@ -387,19 +396,19 @@ fn lead_in(end: F64, sign: F64, stride: F64) -> List<Part> {
   if sign > 0.0 { outward } else { outward.reversed() }
 }
 
-fn edges(from: F64, to: F64, period: F64) -> List<Part> {
+fn edges(from: F64, to: F64, period: F64, scale: F64) -> List<Part> {
   if period < F64.infinity() {
-    if to == F64.infinity() { return lead_in(from, 1.0, 0.375 * period) }
-    if from == -F64.infinity() { return lead_in(to, -1.0, 0.375 * period) }
+    if to == F64.infinity() { return lead_in(from, 1.0, 0.375 * period, scale) }
+    if from == -F64.infinity() { return lead_in(to, -1.0, 0.375 * period, scale) }
   }
 
   if to == F64.infinity() {
-    cut = from + (4.0 + from / 16.0)
+    cut = from + (4.0 * scale + from / 16.0)
     return [Part { from, to: cut, kind: :open_low(2) }, Part { from: cut, to, kind: :to_infinity }]
   }
 
   if from == -F64.infinity() {
-    cut = to - (4.0 - to / 16.0)
+    cut = to - (4.0 * scale - to / 16.0)
     return [
       Part { from, to: cut, kind: :from_infinity },
       Part { from: cut, to, kind: :open_high(2) },

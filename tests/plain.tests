@@ -1,5 +1,7 @@
 import quadrature { Integral, Problem, Tolerance }
-import ./cases { Case, Curve, Family, height, odd_batch, random_batch, swinging_batch }
+import ./cases {
+  Case, Curve, Family, height, odd_batch, random_batch, scaled_batch, swinging_batch,
+}
 
 fn plain_run(problem: Problem<Curve>) -> Answer {
   request = Request {
@@ -10,6 +12,7 @@ fn plain_run(problem: Problem<Curve>) -> Answer {
     relative: problem.tolerance.relative,
     budget: problem.budget,
     period: problem.period,
+    scale: problem.scale,
   }
 
   integrate(request, x => height(problem.parameters, x))
@@ -91,5 +94,17 @@ test "so does a large one, with every kind of ending" {
   endings = problems.first_items(400)
     .filter(problem => problem.period.is_finite())
     .map(problem => plain_run(problem).ending)
+  expect Ending.all.all(ending => endings.count(found => found == ending) >= 5)
+}
+
+test "so does a batch of problems with different scales, or none" (seed: u64) {
+  expect_agreement(scaled_batch(seed, 12))
+}
+
+test "so does a large one of those, with every kind of ending" {
+  set_time_limit(120s)
+  problems = scaled_batch(1, 1000)
+  expect_agreement(problems)
+  endings = problems.first_items(400).map(problem => plain_run(problem).ending)
   expect Ending.all.all(ending => endings.count(found => found == ending) >= 5)
 }

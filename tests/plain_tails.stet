@@ -9,7 +9,8 @@ pub data Estimate { area: F64, error: F64, need: Need }
 
 pub const no_estimate = Estimate { area: 0.0, error: F64.infinity(), need: :strides }
 
-// Here and below, the last stride comes first. It ends `distance` strides from -1 or 1.
+// Here and below, the last stride comes first. It ends `distance` strides from a place that's one
+// scale beyond 0, on the other side.
 pub fn estimate(strides: [Stride], distance: F64) -> Estimate {
   if not fades(strides) { return no_estimate }
 

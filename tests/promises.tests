@@ -2,7 +2,9 @@
 
 import math { tau }
 import quadrature { Integral, Problem, Status, Tolerance, integrate, lanes }
-import ./cases { Case, Curve, Family, height, odd_batch, random_batch, swinging_batch }
+import ./cases {
+  Case, Curve, Family, height, odd_batch, random_batch, scaled_batch, swinging_batch,
+}
 
 data Numbered { index: Size, curve: Curve }
 
@@ -168,6 +170,31 @@ test "the rules hold for any period and limit" (family: Family, from: F64, perio
   tolerance = Tolerance { relative: 1e-9 }
   problem = Problem { parameters: curve, from, to, tolerance, budget: 3000, period }
   expect_promises([problem]) catch _ { expect not (period > 0.0 and from.abs() <= 1e300) }
+}
+
+test "the rules hold with different scales, or none" (seed: u64) {
+  expect_promises(scaled_batch(seed, 12))
+}
+
+test "the rules hold for any scale and limit" (family: Family, from: F64, scale: F64) {
+  curve = Curve { family, at: 0.0 }
+  (to, period) = each((F64.infinity(), F64.infinity()), (-F64.infinity(), tau))
+  tolerance = Tolerance { relative: 1e-9 }
+  problem = Problem { parameters: curve, from, to, tolerance, budget: 3000, period, scale }
+  expect_promises([problem]) catch _ {
+    expect not (0.0 < scale < F64.infinity() and from.abs() <= 1e300)
+  }
+}
+
+test "the rules hold for the least and the greatest scales, beside the nearest and farthest limits" {
+  scale = each(5e-324, 1e-305, 1e-300, 1e-295, 1e300, 1e302, F64.max_value())
+  from = each(0.0, 5e-324, -1e-300, -2e-300, 1e-292, 1.0, 1e300, -1e300)
+  (to, period) = (each(F64.infinity(), -F64.infinity()), each(F64.infinity(), 1e298))
+  curve = Curve { family: :slow_tail, at: 0.0, width: scale }
+  tolerance = Tolerance { relative: 1e-9 }
+  expect_promises([
+    Problem { parameters: curve, from, to, tolerance, budget: 30_000, period, scale },
+  ])
 }
 
 test "the rules hold for budgets that end at any stage of two swinging tails" {

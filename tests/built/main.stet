@@ -5,7 +5,7 @@
 //     built FIRST_SEED BATCHES
 
 import quadrature { Integral, Problem, integrate, integrate_in_parallel }
-import ../cases { Curve, height, odd_batch, random_batch, swinging_batch }
+import ../cases { Curve, height, odd_batch, random_batch, scaled_batch, swinging_batch }
 import ../plain { Answer, Ending, Request }
 
 // These straddle a block, a sheet and a core's share.
@@ -31,6 +31,7 @@ fn main() {
     problems = odd_batch(u64(seed), size)
       + random_batch(u64(seed), size / 4)
       + swinging_batch(u64(seed), size / 2)
+      + scaled_batch(u64(seed), size / 4)
     endings.append(compare(seed, problems))
   }
 
@@ -75,13 +76,14 @@ fn compare(seed: Int, problems: [Problem<Curve>]) -> List<Ending> {
 }
 
 fn request_for(problem: Problem<Curve>) -> Request {
-  Problem { from, to, breaks, budget, tolerance, period, .. } = problem
+  Problem { from, to, breaks, budget, tolerance, period, scale, .. } = problem
   Request {
     from,
     to,
     breaks,
     budget,
     period,
+    scale,
     absolute: tolerance.absolute,
     relative: tolerance.relative,
   }
@@ -90,8 +92,8 @@ fn request_for(problem: Problem<Curve>) -> Request {
 // The points that the block function is given for each problem, spare lanes aside.
 fn points_sampled(problems: [Problem<Curve>]) -> List<List<F64>> {
   numbered = List.filled_by(problems.size, index => {
-    Problem { from, to, tolerance, breaks, budget, period, .. } = problems[index]
-    Problem { parameters: index, from, to, tolerance, breaks, budget, period }
+    Problem { from, to, tolerance, breaks, budget, period, scale, .. } = problems[index]
+    Problem { parameters: index, from, to, tolerance, breaks, budget, period, scale }
   })
 
   var points = List.filled(problems.size, List<F64>())
