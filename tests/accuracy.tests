@@ -225,6 +225,30 @@ test "so it is with an absolute tolerance" (seed: u64) {
   }
 }
 
+test "so it is in any units, within 400 widths if the scale is exact, or 100 if it's rough" (
+  seed: u64,
+) {
+  var rng = random.new(seed)
+  width = 10.0.pow(200.0 * rng.float() - 100.0)
+  (nearer, most_off) = each((1.0, 1.0), (4.0, 10.0))
+  problems = List.filled_by(10, _ => {
+    problem = around_bell(edit rng)
+    Problem {
+      parameters: problem.parameters / nearer,
+      from: min(problem.from, problem.parameters / nearer - 10.0) * width,
+      to: max(problem.to, problem.parameters / nearer + 10.0) * width,
+      breaks: problem.breaks.map(x => x * width),
+      tolerance: problem.tolerance,
+      scale: width * most_off.pow(2.0 * rng.float() - 1.0),
+    }
+  })
+
+  for integral in integrate(problems, block => block.map((center, x) => bell(center, x / width))) {
+    expect integral.area.is_near((2.0 * pi).sqrt() * width, integral.error)
+    expect integral.status == :converged
+  }
+}
+
 test "a bell curve that's far out or short of budget is right, or isn't converged" (seed: u64) {
   var rng = random.new(seed)
   problems = List.filled_by(20, _ => Problem {

@@ -4,6 +4,8 @@ import math { pi, tau }
 import quadrature {
   Integral, InvalidProblem, Problem, Tolerance, integrate, integrate_in_parallel, lanes,
 }
+import random
+import ./cases { Curve, Family, height }
 
 const infinity = F64.infinity()
 
@@ -142,6 +144,20 @@ test "a scale of 1 is the same as none" {
   expect solve(Problem { ..usual, scale: 1.0 }, x => (-x).exp()) == solve(usual, x => (-x).exp())
 }
 
+// These came from the package as it was before it had scales.
+test "with a scale of 1, answers and counts are as they always were" {
+  (from, period, area, error, evaluations) = each(
+    (0.0, infinity, 1.570796326794897, 1.4901897691125735e-14, 96),
+    (-1e6, infinity, 3.141591653589793, 1.4915058700593207e-12, 613),
+    (0.0, tau, 0.5778636748954596, 1.1843467210170385e-11, 2223),
+    (-infinity, 1e3 * tau, 3.138452631209068, 5.0796026890479906e-11, 2634),
+  )
+
+  problem = Problem { ..usual, from, period, scale: 1.0 }
+  integral = solve(problem, x => (tau / period * x).cos() / (1.0 + x * x))
+  expect (integral.area, integral.error, integral.evaluations) == (area, error, evaluations)
+}
+
 test "nothing is found of the curve 0, whatever its scale" {
   scale = each(1e-20, 5e-324, F64.max_value())
   expect solve(Problem { ..usual, scale }, _ => 0.0).status == :nothing_found
@@ -151,4 +167,100 @@ test "problems with different scales, or none, give the same answers on all core
   problems = List.filled_by(600, i => if i % 3 == 0 { usual } else { at_temperature(i) })
   expect integrate_in_parallel(problems, block => block.map(planck))
     == integrate(problems, block => block.map(planck))
+}
+
+// Its curve is about 1 wide. It has no faint fringe, and its budget is too small to reach the ends
+// of what floats can hold, since those don't move with the units.
+fn standard_problem(edit rng: random.Rng) -> Problem<Curve> {
+  families = [Family.wave, :spike, :jump, :root, :pole, :slow_tail, :flat, :noise]
+  places = [0.0, 0.3, -1.0, 7.5, -40.0, 1e-9, 1e9, -1e9, infinity, -infinity]
+  frequency = [0.0, 0.0, 0.0, 1.0, 1e3, 1e-6][rng.below(6)]
+  Problem {
+    parameters: Curve { family: families[rng.below(8)], at: places[rng.below(3)], frequency },
+    from: places[rng.below(10)],
+    to: places[8 + rng.below(2)],
+    breaks: List.filled_by(rng.below(3), _ => places[rng.below(8)]),
+    tolerance: Tolerance { absolute: [0.0, 1e-6][rng.below(2)], relative: 1e-8 },
+    budget: rng.below(5000),
+    period: tau / frequency,
+  }
+}
+
+fn widened(problem: Problem<Curve>, width: F64) -> Problem<Curve> {
+  Problem {
+    parameters: Curve { ..problem.parameters, width },
+    from: problem.from * width,
+    to: problem.to * width,
+    breaks: problem.breaks.map(x => x * width),
+    tolerance: Tolerance { ..problem.tolerance, absolute: problem.tolerance.absolute * width },
+    budget: problem.budget,
+    period: problem.period * width,
+    scale: width,
+  }
+}
+
+// A power of 2 changes no rounding. So this finds any width that the method takes to be 1, which a
+// comparison with the plain run wouldn't, if both had it.
+test "a scale that's a power of 2 does just what a change of units would" (seed: u64) {
+  var rng = random.new(seed)
+  problems = List.filled_by(12, _ => standard_problem(edit rng))
+  width = 2.0.powi(rng.below(201) - 100)
+  standard = integrate(problems, block => block.map(height))
+  scaled = integrate(problems.map(problem => widened(problem, width)), block => block.map(height))
+  for i, integral in scaled {
+    expect integral.status == standard[i].status and integral.evaluations == standard[i].evaluations
+    expect integral.area.bits() == (standard[i].area * width).bits()
+    expect integral.error.bits() == (standard[i].error * width).bits()
+    expect integral.pieces.map(piece => piece.to / width)
+      == standard[i].pieces.map(piece => piece.to)
+  }
+}
+
+// Curves that are about 1 wide, with their areas from 0 to infinity.
+table Standard | area: F64          | period: F64 {
+  planck       | 6.493939402266829  | infinity
+  singular     | 1.7724538509055159 | infinity
+  cauchy       | pi / 2.0           | infinity
+  far_bell     | bell_area          | infinity
+  fourier      | 0.5778636748954609 | tau
+  sinc         | pi / 2.0           | tau
+}
+
+fn Standard.height(self, x: F64) -> F64 {
+  match self {
+    :planck => planck(1.0, x)
+    :singular => (-x).exp() / x.sqrt()
+    :cauchy => 1.0 / (1.0 + x * x)
+    :far_bell => bell(x - 100.0)
+    :fourier => x.cos() / (1.0 + x * x)
+    :sinc => x.sin() / x
+  }
+}
+
+// Gives it this width, and scales that run from a tenth of that to 10 times it.
+fn Standard.solve_with_rough_scales(self, width: F64) -> List<Integral> {
+  problems = List.filled_by(21, i => Problem {
+    ..usual,
+    period: @period * width,
+    scale: min(width * 10.0.pow(F64(i - 10) / 10.0), F64.max_value()),
+  })
+
+  integrate(problems, block => block.map((_, x) => @height(x / width)))
+}
+
+test "a scale that's about right gives the area, at any width from 1e-295 to 1e295" {
+  curve = each(Standard.all)
+  width = 10.0.pow(F64(59 * each(-5..=5)))
+  for integral in curve.solve_with_rough_scales(width) {
+    expect has_area(integral, curve.area * width)
+  }
+}
+
+test "beyond those, floats may run out, and the status then says so" {
+  curve = each(Standard.all)
+  width = each(1e-315, 1e-305, 1e-300, 1e-298, 1e298, 1e300, 1e303, 1e307)
+  for integral in curve.solve_with_rough_scales(width) {
+    expect has_area(integral, curve.area * width)
+      or integral.status is :limited_by_rounding | :nothing_found
+  }
 }
