@@ -54,6 +54,8 @@ pub fn integrate<P: Plain, E>(
     result.size == problems.size and every i, problem in problems { is_answer(result[i], problem) }
   }
 
+  claim if problems.any(problem => not problem.has_valid_scale()) { fails }
+
   requests.check_all(problems)
   var integrals = List.filled_by(problems.size, _ => pieces.unanswered())
   batch.run(problems, edit integrals, f)

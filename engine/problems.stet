@@ -81,7 +81,7 @@ InvalidProblem is Shown {
 // Fails with the first problem that has no meaning, or that can't be sampled.
 pub fn check_all<P: Plain>(problems: [Problem<P>]) fails InvalidProblem {
   claim if succeeds {
-    every problem in problems { not problem.has_nan() }
+    every problem in problems { not problem.has_nan() and problem.has_valid_scale() }
   }
 
   claim if problems.all(problem => problem.is_ordinary()) { succeeds }
@@ -91,7 +91,7 @@ pub fn check_all<P: Plain>(problems: [Problem<P>]) fails InvalidProblem {
 
 // Does that for the problem at one index of a batch.
 pub fn check<P: Plain>(problem: Problem<P>, index: Int) fails InvalidProblem {
-  claim fails or not problem.has_nan()
+  claim fails or (not problem.has_nan() and problem.has_valid_scale())
   claim if problem.is_ordinary() { succeeds }
 
   if problem.flaw() is some(flaw) { fail InvalidProblem { index, flaw } }
@@ -126,8 +126,10 @@ pub spec fn Problem.is_ordinary(self) -> Bool {
     and 0.0 <= @tolerance.absolute < F64.infinity()
     and 0.0 <= @tolerance.relative < F64.infinity()
     and @period > 0.0
-    and 0.0 < @scale < F64.infinity()
+    and @has_valid_scale()
 }
+
+pub spec fn Problem.has_valid_scale(self) -> Bool { @scale.is_finite() and @scale > 0.0 }
 
 spec fn is_ordinary_place(x: F64) -> Bool { -1e300 <= x <= 1e300 or x.abs() == F64.infinity() }
 
