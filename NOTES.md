@@ -3,7 +3,8 @@
 ## Open questions about the spec
 - Must a curve converge if its scale is near the ends of what floats can hold? I took it that it
   needn't. Any finite scale above 0 is valid, but pieces still aren't split beyond 1e300, or so finely
-  that their points come within 1e-300 of an end. So such a curve may be `:limited_by_rounding`.
+  that their points come within 1e-300 of an end. So a curve that's under about 1e-295 wide, or over
+  1e295, may be `:limited_by_rounding` or `:nothing_found`.
 
 ## Rules that must always hold
 1. My problem's pieces cover its range, with no gap and no overlap.
@@ -20,8 +21,8 @@
 7. With a period, the rest of my tail is estimated only from swings that were measured beyond all my
    break points and seen to fade. Without that, my answer is never marked converged. Rules 1 to 6 hold
    with a period too, and the rest counts as one of my pieces.
-8. With a scale that's about right, I get my curve's area, whatever my units. Rules 1 to 7 hold with
-   any valid scale, however far off it is.
+8. With a scale that's about right, I get my curve's area, whatever my units, as far as floats
+   reach. Rules 1 to 7 hold with any valid scale, however far off it is.
 9. With a scale of 1, or none, or between two finite limits, my answer and count are what they were
    before there were scales, bit for bit, and come as fast.
 

@@ -41,6 +41,7 @@ The demo counts a metal's electrons at 5,000 temperatures, and draws where the e
 | `breaks` | Optional. Places where the curve jumps, bends, peaks or is singular, in any order. Include those on or just beyond a limit. |
 | `budget` | The most evaluations that it may take, which is 100,000 if it's left out. |
 | `period` | Optional. The distance from crest to crest, if the curve swings about 0 toward infinity and the swings fade. Infinity is the same as none. |
+| `scale` | Roughly how wide the curve is, in the units of x, which is 1 if it's left out. It's a hint for an infinite range, and need only be right to within a factor of 10. |
 
 The block function gets 16 lanes, as `block.x` and `block.parameters`, and returns a `Row` of 16
 heights. `block.map` does that for a formula, which the compiler turns into vector code. Lanes from
@@ -61,9 +62,9 @@ and `pieces`. Each piece has its own `from`, `to`, `area`, `error` and `evaluati
 | `:nothing_found` | A search ended with an area and an error of 0 in every piece. The curve is 0, or the samples missed it. |
 
 **If you get `:nothing_found`,** take the area as 0 only if you know that the curve can be 0 over the
-whole range. Otherwise give a break point where its bulk is, bring the limits closer to it, or choose
-units that make it about 1 wide. A tighter tolerance won't help. A larger budget may, if yours was
-under about 3,000 or you gave break points, since a tight budget makes the search uneven.
+whole range. Otherwise give a break point where its bulk is, bring the limits closer to it, or on an
+infinite range give its width as the `scale`. A tighter tolerance won't help. A larger budget may, if
+yours was under about 3,000 or you gave break points, since a tight budget makes the search uneven.
 
 An answer is *doubtful* if it meets only its absolute tolerance, and its error is more than a tenth of
 its pieces' areas, added up without their signs. It may be the faint fringe of a larger curve, so it
@@ -71,19 +72,19 @@ gets a closer look, of up to about 2,000 more evaluations. Faint noise costs all
 
 `integrate_in_parallel` gives the same answers on all cores, for a function that changes nothing.
 Both fail with `InvalidProblem` before they start if a limit or a break point is NaN, a tolerance is
-negative or not finite, a period is 0, negative or NaN, or an infinite range starts beyond 1e300. If
-your function fails, they pass its failure on.
+negative or not finite, a period is 0, negative or NaN, a scale is any of those or infinite, or an
+infinite range starts beyond 1e300. If your function fails, they pass its failure on.
 
 **The error is an estimate, and not a bound,** since a curve is only known at its samples.
 - A narrow peak can fall between the samples, and the result is then marked converged without it, or
   with half of it. Give such a place as a break point. That finds a peak as narrow as a millionth of
-  the wider stretch beside it. An infinite stretch counts as 10 plus its distance from 0.
+  the wider stretch beside it. An infinite stretch counts as 10 scales plus its distance from 0.
 - So can a jump or a kink in the outer 0.3% of a range, or one that's right beside a break point, or
   beside 0 in an infinite range. Give its exact place as a break point.
 - An infinite range is sampled most closely near 0 and its break points. A lone bell curve with a
   standard deviation of 1 is found without help up to 400 from 0. Beside another bell, it may be lost
-  just a few dozen from 0. Choose units that make the curve about 1 wide, since one that's 1e-15 wide
-  may not be found.
+  just a few dozen from 0. Those distances are in units of the `scale`. Give one if your curve is far
+  from 1 wide, since one that's 1e-15 wide may not be found without it.
 - Only an answer that's 0 in every piece is searched, and only a doubtful one gets a closer look. So
   a faint curve that's seen clearly can hide a larger one: with an absolute tolerance of 1e-8, a bell
   54 from 0 is missed beside one at 0 that's 1e-12 as tall. A relative tolerance alone finds that one.
@@ -100,6 +101,48 @@ your function fails, they pass its failure on.
   converge without a period.
 - The estimate leaves out the rounding in adding up the pieces. With thousands of pieces, that can
   be 1e-13 of the area or more.
+
+## Curves that aren't about 1 wide
+
+Give a `scale`, and keep your own units. Planck's curve in joules is about 4e-21 wide at room
+temperature, and its area is (pi E)^4 / 15:
+
+```stet
+import local/quadrature { Problem, Tolerance }
+
+const boltzmann = 1.380649e-23
+
+fn main() {
+  energies = List.filled_by(10_000, i => boltzmann * F64(i + 1))
+  problems = energies.map(energy => Problem {
+    parameters: energy,
+    from: 0.0,
+    to: F64.infinity(),
+    tolerance: Tolerance { relative: 1e-10 },
+    scale: energy,
+  })
+
+  integrals = quadrature.integrate(problems, block => {
+    block.map((energy, x) => x.powi(3) / ((x / energy).exp() - 1.0))
+  })
+
+  for i, integral in integrals { Console.print("{i + 1} K: {integral.area}, {integral.status}") }
+}
+```
+
+Each of those takes about 200 evaluations. An infinite range is sampled as it would be if x were
+measured in units of the scale, and nothing else changes. Your limits, break points, period, absolute
+tolerance and formula stay as they are, and the answer is in your units. Between finite limits, a
+scale changes nothing.
+
+**The scale is never guessed or corrected,** and it has these limits:
+- One that's far off can lose a curve, just as poor units would. exp(-x) with a scale of 1e15 is
+  `:nothing_found`. If only a part of the curve is lost, the rest may be marked converged.
+- It says how wide the curve is, and not where. With a scale that's off by up to 10 times, a lone bell
+  curve is found up to 100 standard deviations from 0, and not 400. Further out, give a break point.
+- Floats have the same ends in any units. Below a width of about 1e-295 or above 1e295, the status may
+  be `:limited_by_rounding` or `:nothing_found`. A strong singularity or a slow tail meets those ends
+  sooner. Below 1e-100 or above 1e100, a far bell curve's fringe may round to 0, and be missed.
 
 ## Tails that swing
 
@@ -208,7 +251,7 @@ pieces for each frequency.
 
 ## What's proved, and what's tested
 
-Proved, for any problems, with or without a period, of a call of `integrate` that returns:
+Proved, for any problems, with any period and scale, of a call of `integrate` that returns:
 - There's an answer in each problem's place. Its pieces run from that problem's lower limit to its
   upper one, and each starts exactly where the one before it ends.
 - Its area and its error are the sums of its pieces'. It's marked converged only when both are
@@ -218,7 +261,8 @@ Proved, for any problems, with or without a period, of a call of `integrate` tha
   `:nothing_found`.
 
 It's also proved that a batch isn't refused if its limits and break points are infinite or within
-1e300 of 0, its tolerances are finite and not negative, and its periods are more than 0.
+1e300 of 0, its tolerances are finite and not negative, its periods are more than 0, and its scales
+are finite and more than 0. `integrate` never returns answers for a batch with any other scale.
 
 These steps of a swinging tail are each proved:
 - The piece that runs to infinity starts out beyond every break point inside the range.
@@ -262,7 +306,11 @@ Only tested:
 - With a period, the true area is within the error estimate for frequencies from 1e-12 to 1e8, swings
   that fade as slowly as x^-0.01, far limits, wrong periods and parts that don't swing. Level swings
   get no estimate, with the right period or a wrong one.
+- With a scale that's right to within a factor of 10, six curves get their areas at widths from 1e-295
+  to 1e295. A scale that's a power of 2 does just what that change of units would, bit for bit, away
+  from the ends of what floats can hold.
+- A scale changes nothing between finite limits, and a scale of 1 changes nothing anywhere.
 
 test/odd_problems.sh checks the answers, the counts and the sampled points on real vector
-instructions, with and without AVX-512. Its 140,000 problems have break points, reversed and extreme
-limits, right and wrong periods, small budgets, faint noise and values that aren't finite.
+instructions, with and without AVX-512. Its 160,000 problems have break points, reversed and extreme
+limits, right and wrong periods and scales, small budgets, faint noise and values that aren't finite.
