@@ -7,7 +7,11 @@ folder=$(mktemp -d)
 trap 'rm -rf "$folder"' EXIT
 
 stet build tests/built/main.stet -o "$folder/widest"
-"$folder/widest" 0 70
-
 stet build tests/built/main.stet --no-avx512 -o "$folder/narrower"
-"$folder/narrower" 70 70
+
+# Each mostly uses one core, so they run side by side.
+status=0
+"$folder/widest" 0 70 &
+"$folder/narrower" 70 70 || status=$?
+wait $!
+exit $status
