@@ -260,27 +260,30 @@ Proved, for any problems, with any period and scale, of a call of `integrate` th
 - An answer that's 0 in every piece is `:nothing_found` or `:out_of_budget`, and no other is
   `:nothing_found`.
 
-It's also proved that a batch isn't refused if its limits and break points are infinite or within
-1e300 of 0, its tolerances are finite and not negative, its periods are more than 0, and its scales
-are finite and more than 0. `integrate` never returns answers for a batch with any other scale.
+It's also proved that `integrate` doesn't refuse a batch whose limits and break points are infinite or
+within 1e300 of 0, whose tolerances are finite and not negative, whose periods are more than 0, and
+whose scales are finite and more than 0. It never returns answers for a batch with any other scale.
 
 These steps of a swinging tail are each proved:
 - The piece that runs to infinity starts out beyond every break point inside the range.
-- Swings count as fading only if there are at least 64 strides, and the heights sampled in the last 8
-  are 0, or are lower than those in an earlier 8.
+- Swings count as fading only if there are at least 64 strides, and the greatest height in the last 8
+  is 0, or is lower than the greatest in an earlier 8. Finding those heights is only tested.
 - When work on a problem ends after its first look, a rest whose swings don't count as fading has an
   infinite error. An answer with such a piece isn't marked converged.
 
 Where those proofs stop:
+- They don't say that an area is right, or that it's within its estimated error. And only exactly 0
+  counts as 0, so a curve that was all but missed can be marked converged with an area like 1e-320.
 - They say nothing of a call that panics or never ends, and they rely on the checks below.
-- They don't follow a piece through the queue. That a piece's area, error and count come from its
-  own curve is only tested.
-- Those steps aren't joined into one claim about `integrate`. That the strides are cut from that piece,
-  and that the heights and the rest's estimate come from them, is only tested.
+- It's only tested that a piece's area, error and count come from its own curve, and that reversed
+  limits change the area's sign.
+- A swinging tail's steps aren't joined into one claim about `integrate`. It's only tested that a
+  problem with a period goes through them, that its strides are cut from the piece that runs to
+  infinity, and that the rest is estimated from those strides.
 - They don't say that any problem converges, or, beyond the above, which other status it gets. Code
   that gave up on every problem would meet them, and only the tests would notice.
-- For `integrate_in_parallel`, the same is proved of each core's share. That the shares make up the
-  whole batch is only tested, since the prover can't follow a parallel loop that may fail.
+- For `integrate_in_parallel`, the first four rules are proved of each core's share. It's only tested
+  that the shares make up the whole batch, and that it refuses the same batches as `integrate`.
 - They're checked for the parameters and functions in proved.stet, demo/, bench/ and tests/built/.
   Those include floats, an index, records, and a function that may return anything or fail.
 
