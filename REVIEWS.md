@@ -69,3 +69,91 @@ README.md names each of these gaps. All were tried, and each is `:converged` wit
 The first matters most. Its caller gave both the right scale and the right break point, as README.md
 advises for a far curve, and a spectral line can be 1e7 widths from 0. At a relative tolerance of
 1e-3, nearly every such bell from about 2e6 to 1e10 widths out is converged with half its area or less.
+
+## 2027-01-07, second review, of 9d98311
+
+The code is the same as above, so those bugs stand. Tried, through callers that `stet add` the package:
+- Chebyshev and Legendre polynomials by degree, and 16 curves that have no area.
+- About 55 families with known areas, at 1,500 to 3,000 random parameters each: densities, cusps,
+  staircases, cut-off tails, elliptic and Bessel integrals, beats, chirps and square waves. Apart from
+  what's below, none was converged and off by more than 1.5 times its tolerance.
+- README.md's figures for a peak at a break point, and for a jump near a limit, which held for jumps.
+- An integral inside a block function, a function that fails on all cores, a parameter of 2.4 KB,
+  `busiest` on pieces that were never measured, README.md's three examples and the demo. All worked.
+- Mixed batches of up to 1.6 million problems, and 13 hard curves with budgets of up to 4e7, of which
+  7 used it all. Times grew in proportion.
+
+The defaults are those of the first review. Every answer in these tables is `:converged`.
+
+### Bugs
+
+**1. A Chebyshev polynomial, or a product with one, gets a wrong area with an error of about 1e-13.**
+
+T_n(x) is cos(n acos(x)), and its recurrence gives the same wrong areas. The range is from -1 to 1.
+
+| Input | Right area | What it did, in 31 evaluations |
+|-|-|-|
+| T_32(x)^2 | 0.999756 | area 2, error 2e-14 |
+| T_31(x)^2 | 0.999740 | area 0.666667, error 6e-14 |
+| T_19(x)^2 | 0.999307 | area 0.998519, error 6e-14 |
+| T_64(x) | -0.000488 | area 2, error 2e-14 |
+| exp(x) T_60(x) | -0.000858 | area -0.261692, error 2e-13 |
+
+The area of T_n is 2 / (1 - n^2) for an even n, and that of T_n^2 is 1 - 1 / (4 n^2 - 1). The last
+row's is from mpmath. A sweep of T_n^2 for n from 1 to 100 has 72 wrong answers, from n = 19 on, and
+all 100 are converged. Of the 441 products T_m T_n with m <= n <= 40 and m + n even, 221 are wrong.
+Those are a spectral method's mass matrix, which is the kind of batch that SPEC.md describes. The
+polynomials of the second kind fail too, from U_36 on, and so does T_32(2 x - 1)^2 from 0 to 1.
+
+These curves are smooth and bounded, with no narrow peak, jump or singularity, so none of README.md's
+warnings applies. A tolerance of 1e-13 and a budget of 1e7 don't help T_32^2. With a break point at 0,
+T_n^2 is right for every n up to 1,000.
+
+**2. An area that's infinite is marked converged, even at a tight tolerance.**
+
+| Input | What it did |
+|-|-|
+| x / (1 + x * x), a half-Cauchy's mean | area 354.891, error 3e-8 |
+| 1 / sqrt(1 + x * x) | area 355.585, error 3e-8 |
+| x * (0.9 / x^1.9) from 1 to infinity, a Pareto's mean | area 1.5e17, error 7e6 |
+| x / (pi (1 + (x - 3)^2)), whole line, relative 1e-8, a Cauchy's mean | area 3, error 2e-8 |
+| 1 / x from 1 to infinity, relative 0.02 | area 400.57, error 8 |
+
+None of these has an area, so the status should be another, such as `:limited_by_rounding`, which
+README.md gives for "the area may not exist". The first is converged at 1e-2, 1e-6, 1e-10 and 1e-12,
+always as 354.891, so tightening the tolerance only confirms it. All of 500 Pareto means with shapes
+from 0.1 to 1 were converged. A sweep over a tail's power gets no sign of where the mean stops existing.
+
+In the first four, the formula overflows to a height of 0 beyond about 1e154, but that's how a caller
+would write it. Written as 1 / (x + 1 / x), the first is `:limited_by_rounding`. README.md warns that a
+slow tail's estimate may be off, but not that an area may be made up. The project's own test, "an
+area that doesn't exist never converges", has the first curve only over the whole line, where it
+cancels. With an absolute tolerance of 1e-8, that's converged too.
+
+**3. A break point doesn't find a peak that's a millionth as wide as the stretch beside it.**
+
+README.md says that it does. Each peak is at 0, on a level curve of height 1 from -1 to 1, with a break
+point at 0. The whole peak is lost, in 128 evaluations.
+
+| Peak | Right area | What it did |
+|-|-|-|
+| A box of area 1, whose whole width is 1e-6, 2e-6, 3e-6 or 5e-6 | 3 | area 2, error 1e-14 |
+| A triangle of area 1, with any of those as its base | 3 | area 2, error 1e-14 |
+| bell(x / s) / s, s = 4.2e-7, which is 1e-6 wide at half height, relative 1e-3 | 4.5066 | area 2, error 1e-8 |
+
+This bug is minor, since the figure is off by less than a factor of 10. It held for bells whose
+standard deviation is a millionth or more, and the boxes are found if there's no level curve under them.
+
+### For the owner to decide
+
+A power's tail that's cut off far out is taken to go on forever. README.md says that an infinite range
+is sampled most closely near 0, and warns of a jump in "the outer 0.3% of a range". It doesn't say where
+that is in an infinite range, or that a smooth cutoff can be missed.
+
+| Input | Right area | What it did |
+|-|-|-|
+| x^-1.5 from 1 to infinity, but 0 beyond 1e6 | 1.998 | area 2, error 2e-11 |
+| x^-1.5 exp(-x / 1e12) from 1 to infinity, relative 1e-8 | 1.9999965 | area 1.99999999, error 1e-8 |
+| x^-1.5 exp(-0.001 (x - 3000)^2 / (1.8e7 x)), an inverse Gaussian, relative 1e-8 | 79.266546 | area 79.266572, error 6e-7 |
+
+The second is right with a break point at 1e12.
