@@ -1,0 +1,15 @@
+// What the tests of `:converged` share. They hold an answer to its tolerance, as a caller does, and
+// not to its own error estimate.
+
+import quadrature { Integral, Tolerance }
+import random
+
+pub fn is_right(integral: Integral, area: F64, tolerance: Tolerance) -> Bool {
+  margin = max(tolerance.absolute, tolerance.relative * area.abs())
+  integral.status is :converged and integral.area.is_near(area, margin)
+}
+
+// A size from 10^least to 10^most.
+pub fn any_size(edit rng: random.Rng, least: F64, most: F64) -> F64 {
+  10.0.pow(least + (most - least) * rng.float())
+}
