@@ -1,7 +1,8 @@
 // Chebyshev polynomials, whose swings line up with the points of a finite range's first piece.
 
 import quadrature { Problem, Tolerance, integrate }
-import ./areas { is_right }
+import random
+import ./areas { any_size, is_right }
 
 const tight = Tolerance { relative: 1e-10 }
 
@@ -51,4 +52,46 @@ test "so does a product with another curve" {
   problem = Problem { parameters: 60, from: -1.0, to: 1.0, tolerance: absolute }
   integrals = integrate([problem], block => block.map((n, x) => x.exp() * chebyshev(n, x)))
   expect is_right(integrals[0], -0.000858051043967, absolute)
+}
+
+data Product { degrees: [Int; 3], center: F64, radius: F64 }
+
+fn Product.height(self, x: F64) -> F64 {
+  t = ((x - @center) / @radius).clamp(-1.0, 1.0)
+  chebyshev(@degrees[0], t) * chebyshev(@degrees[1], t) * chebyshev(@degrees[2], t)
+}
+
+fn Product.area(self) -> F64 {
+  (a, b, c) = (@degrees[0], @degrees[1], @degrees[2])
+  @radius * [a + b + c, a + b - c, a - b + c, a - b - c].sum(degree => area_of(degree)) / 4.0
+}
+
+fn any_product(edit rng: random.Rng) -> Problem<Product> {
+  radius = any_size(edit rng, -50.0, 50.0)
+  center = radius * [0.0, 1.0, 20.0 * rng.float() - 10.0][rng.below(3)]
+  degrees = [rng.below(400), rng.below([1, 100][rng.below(2)]), rng.below([1, 9][rng.below(2)])]
+  Problem {
+    parameters: Product { degrees, center, radius },
+    from: center - radius,
+    to: center + radius,
+    tolerance: Tolerance { absolute: radius * any_size(edit rng, -10.0, -2.0) },
+  }
+}
+
+test "any product has its area, on any range that it's mapped to" (seed: u64) {
+  var rng = random.new(seed)
+  problems = List.filled_by(8, _ => any_product(edit rng))
+  for i, integral in integrate(problems, block => block.map((product, x) => product.height(x))) {
+    expect is_right(integral, problems[i].parameters.area(), problems[i].tolerance)
+  }
+}
+
+// With these, the first look stops at each of its levels.
+test "no budget is so small that a polynomial passes for one of lower degree" {
+  (budget, tolerance) = (each(17, 33, 65), Tolerance { absolute: 0.02 })
+  problems =
+    List.filled_by(2000, n => Problem { parameters: n, from: -1.0, to: 1.0, tolerance, budget })
+  for n, integral in integrate(problems, block => block.map(chebyshev)) {
+    expect is_right(integral, area_of(n), tolerance) or integral.status is :out_of_budget
+  }
 }
