@@ -205,7 +205,8 @@ Each lane samples its own piece by Fejér's second rule, and halves the step bet
 16 steps to 32 and 64, keeping the old samples. After each halving, the pieces that aren't finished
 are packed into full blocks with those of other problems. While a problem's errors add up to too
 much, its worst pieces are split, and the halves go back on the shared queue. Near a limit, a break
-point or infinity, the points are crowded to weaken any singularity.
+point or infinity, the points are crowded to weaken any singularity. A finite range's first piece is
+also probed at two points off that grid, or a Chebyshev polynomial could pass for one of low degree.
 
 A tail that swings is cut into strides of 3/8 of a period, which are pieces like any others. Every 8
 strides sample the same places in the swings, so their heights show even a slight fading. The running
@@ -306,6 +307,7 @@ Only tested:
   without needless break points. So it is for singularities and bell curves in all sorts of places,
   and for those at a break point that's on or near a limit. Far bell curves and powers of x on long
   ranges are tried with absolute tolerances too.
+- Products of Chebyshev polynomials get their areas, on any range that they're mapped to.
 - With a period, the true area is within the error estimate for frequencies from 1e-12 to 1e8, swings
   that fade as slowly as x^-0.01, far limits, wrong periods and parts that don't swing. Level swings
   get no estimate, with the right period or a wrong one.

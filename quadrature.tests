@@ -35,7 +35,7 @@ test "an empty batch has no answers" {
 
 test "an easy curve takes one piece" {
   integral = solve(between(0.0, pi), x => x.sin())
-  expect has_area(integral, 2.0) and integral.evaluations == 31 and integral.pieces.size == 1
+  expect has_area(integral, 2.0) and integral.evaluations == 33 and integral.pieces.size == 1
 }
 
 test "reversed limits change the sign, and equal ones give 0" {
@@ -67,7 +67,7 @@ test "a curve that the first points miss altogether is searched for" {
 test "nothing is found of a curve that really is 0, whatever the tolerance" {
   tolerance = each(tight, Tolerance { absolute: 1e-8 }, Tolerance {})
   integral = solve(Problem { ..between(0.0, 1.0), tolerance }, _ => 0.0)
-  expect integral.status == :nothing_found and integral.evaluations == 1075
+  expect integral.status == :nothing_found and integral.evaluations == 1077
   expect integral.area == 0.0 and integral.error == 0.0
   empty = solve(Problem { ..between(2.0, 2.0), tolerance }, _ => 0.0)
   expect empty.status == :converged and empty.evaluations == 0
@@ -80,7 +80,7 @@ test "a search that the budget cuts short is out of budget" {
 
 test "a search is also over when floats leave no room for it" {
   integral = solve(between(1.0, 1.0 + 1e-14), _ => 0.0)
-  expect integral.status == :nothing_found and integral.evaluations == 31
+  expect integral.status == :nothing_found and integral.evaluations == 33
 }
 
 // The areas are so small that the errors are 0 too.
@@ -93,7 +93,7 @@ test "pieces whose areas merely cancel have converged, with any budget" {
 
 test "a budget that only makes the first look coarser doesn't change the status" {
   integral = solve(Problem { ..between(0.0, 1.0), budget: 17 }, x => x * x)
-  expect has_area(integral, 1.0 / 3.0) and integral.evaluations == 15
+  expect has_area(integral, 1.0 / 3.0) and integral.evaluations == 17
 }
 
 test "a curve that isn't finite says so, and a break point steps around the place" {
@@ -264,10 +264,10 @@ fn small_area(from: F64, to: F64, curve: fn(F64) -> F64) -> Integral {
 
 test "a small area that's clear, or as clear as floats allow, costs no more" {
   for (integral, area, margin, evaluations) in [
-    (small_area(0.0, 1.0, x => 1e-20 * x), 5e-21, 1e-34, 31),
+    (small_area(0.0, 1.0, x => 1e-20 * x), 5e-21, 1e-34, 33),
     (small_area(10.0, infinity, x => bell(0.0, x)), 1.91e-23, 1e-26, 64),
     (small_area(-infinity, infinity, x => x * bell(0.0, x)), 0.0, 1e-8, 256),
-    (small_area(0.0, 2.0 * pi, x => x.sin()), 0.0, 1e-8, 31),
+    (small_area(0.0, 2.0 * pi, x => x.sin()), 0.0, 1e-8, 33),
   ] {
     expect integral.status == :converged and integral.area.is_near(area, margin)
     expect integral.evaluations == evaluations

@@ -2,7 +2,7 @@
 
 import ./blocks { Row, lanes }
 import ./packing { Packing }
-import ./rules { Level, Shape, level_count, null_rule_count }
+import ./rules { Level, Shape, level_count, null_rule_count, probe_count }
 
 // Says which piece each lane is working on, and when it may stop.
 pub data Jobs {
@@ -46,6 +46,9 @@ pub data Sums {
   lowest: Row = [0.0; lanes],
   highest: Row = [0.0; lanes],
 
+  // The heights at the probes, if its shape has them.
+  probes: [Row; probe_count] = [[0.0; lanes]; probe_count],
+
   // The error that came from having too few points, at the last level.
   truncation: Row = [0.0; lanes],
 }
@@ -55,6 +58,7 @@ pub inline fn Sums.take_lanes(edit self, other: Sums, packing: Packing) {
   for m in 0..null_rule_count { packing.apply(other.nulls[m], edit @nulls[m]) }
   packing.apply(other.lowest, edit @lowest)
   packing.apply(other.highest, edit @highest)
+  for probe in 0..probe_count { packing.apply(other.probes[probe], edit @probes[probe]) }
   packing.apply(other.truncation, edit @truncation)
 }
 

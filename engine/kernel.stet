@@ -7,7 +7,7 @@ import ./blocks { Block, Row, lanes }
 import ./bundles { Bundle }
 import ./drafts { Measurement }
 import ./packing { Lane, Lanes, first_lanes, has_lane, lanes_where }
-import ./rules { level_count, null_rule_count }
+import ./rules { level_count, null_rule_count, probe_count }
 
 // A truncation error within this factor of the rounding error is only noise.
 const noise_factor = 16.0
@@ -73,6 +73,7 @@ pub simd fn refine<P: Plain, E>(
     var x = points_at(nodes[0].position, origin, span)
     for at, node in nodes {
       y = f(Block { x, parameters, used })
+      if is_new and at < probe_count { bundle.sums.probes[at] = y }
 
       // With the next points ready, the processor can start on them before these sums are done.
       x = points_at(nodes[min(at + 1, nodes.size - 1)].position, origin, span)
@@ -102,9 +103,15 @@ pub simd fn refine<P: Plain, E>(
 
   var unresolved = [0.0; lanes]
   for m in 0..null_rule_count {
+    var probed = [0.0; lanes]
+    if shape is :whole and m % 2 == 1 {
+      weight = level.probe_weight(m / 2)
+      for k in 0..lanes { probed[k] = weight * bundle.sums.probes[m / 2][k] }
+    }
+
     for k in 0..lanes {
       older = bundle.sums.nulls[m][k]
-      unresolved[k] += (older - nulls[m][k]).abs()
+      unresolved[k] += (older - nulls[m][k] + probed[k]).abs()
       bundle.sums.nulls[m][k] = nulls[m][k] + older
     }
   }

@@ -6,6 +6,10 @@
 //
 // The error is estimated by null rules. Each is a weighted sum that gives 0 for any polynomial of
 // low degree, and so measures what the points have failed to resolve.
+//
+// At those points, a Chebyshev polynomial of high degree has the very heights of one of low degree.
+// Only a whole range lines up with one, so that shape also has probes: points off the grid, where
+// the curve has to be what the others predict.
 
 import math { pi }
 
@@ -18,6 +22,14 @@ pub table Level | steps: Int | most_points: Int {
 
 pub const level_count = 3
 pub const null_rule_count = 4
+
+// Probe p is checked as a part of null rule 2 p + 1. These places were chosen by search, so that no
+// Chebyshev polynomial up to degree 32,768 comes close to passing at both.
+pub const probe_count = 2
+const probe_places = [0.2725, 0.6113]
+
+// This keeps a probe's rounding noise down to that of the rest of its null rule.
+const probe_share = 1.0 / 32.0
 
 pub table Level.next(self) -> Level? {
   :coarse => :medium
@@ -69,18 +81,21 @@ pub fn Shape.error_scale(self, level: Level) -> F64 {
 // A sample point, with its weight in each level's area and in each null rule.
 pub data Node { position: F64, area: [F64; level_count], nulls: [F64; null_rule_count] }
 
-// The points that a piece starts with, before its step is first halved.
+// The points that a piece starts with, before its step is first halved. Any probes come first.
 pub fn Shape.first_nodes(self) -> [Node] { node_table[Int(self)][0] }
 
 // The points that are added by halving the step to reach this level.
 pub fn Shape.added_nodes(self, level: Level) -> [Node] { node_table[Int(self)][Int(level) + 1] }
+
+// A probe's weight in its null rule. It depends on the level, so it can't be in a running sum.
+pub fn Level.probe_weight(self, probe: Size) -> F64 { probe_weights[Int(self)][probe] }
 
 // How many points a piece has sampled in all when it reaches this level.
 pub fn Shape.points(self, level: Level) -> Int {
   claim 0 < result <= level.most_points
 
   match self {
-    :whole => level.steps - 1
+    :whole => level.steps - 1 + probe_count
     :inner => level.steps + 1
     :edge | :steep_edge | :tail => level.steps
   }
@@ -95,11 +110,20 @@ const last_place = Level.fine.steps
 const least_u = u_at(1)
 const node_table: List<List<List<Node>>> = Shape.all.map(shape => nodes_by_halving(shape))
 
+const probe_weights: List<List<F64>> =
+  Level.all.map(level => List.filled_by(probe_count, probe => balance_of(probe, level)))
+
 fn nodes_by_halving(shape: Shape) -> List<List<Node>> {
   first_step = 2 * last_place / Level.coarse.steps
   from = if shape is :inner { 0 } else { first_step }
   to = if shape is :whole { last_place - first_step } else { last_place }
-  var groups: List<List<Node>> = [nodes_between(shape, from, to, first_step)]
+  probes = List.filled_by(if shape is :whole { probe_count } else { 0 }, probe => Node {
+    position: probe_places[probe],
+    area: [0.0; level_count],
+    nulls: [0.0; null_rule_count],
+  })
+
+  var groups: List<List<Node>> = [probes + nodes_between(shape, from, to, first_step)]
   for level in Level.all {
     step = last_place / level.steps
     groups.push(nodes_between(shape, step, last_place - step, 2 * step))
@@ -132,8 +156,27 @@ fn node_at(shape: Shape, place: Int) -> Node {
   var nulls = [0.0; null_rule_count]
   size = shape.taper(u) * shape.stretch(u) * if is_end { 0.5 } else { 1.0 }
   for m in 0..null_rule_count { nulls[m] = size * (F64(m) * angle).cos() }
+  if shape is :whole {
+    for probe in 0..probe_count { nulls[2 * probe + 1] += share_in(probe, u) }
+  }
 
   Node { position: shape.position(u), area, nulls }
+}
+
+// A point's weight in predicting a probe's height, by the barycentric formula, without its sign.
+fn share_in(probe: Size, u: F64) -> F64 {
+  probe_share * Shape.whole.taper(u) / (probe_places[probe] - u)
+}
+
+// The weight that cancels the other points' shares, if a probe's height is what they predict.
+fn balance_of(probe: Size, level: Level) -> F64 {
+  var sum = 0.0
+  for k in 1..level.steps {
+    share = share_in(probe, u_at(k * last_place / level.steps))
+    sum += if k % 2 == 0 { -share } else { share }
+  }
+
+  sum
 }
 
 fn fejer_weight(angle: F64, steps: Int) -> F64 {

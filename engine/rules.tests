@@ -21,7 +21,9 @@ fn power_of_u(shape: Shape, degree: Int, x: F64) -> F64 {
 
 fn null_rule(shape: Shape, level: Level, m: Int, f: fn(F64) -> F64) -> F64 {
   older = older_nodes(shape, level).sum(node => node.nulls[m] * f(node.position))
-  older - shape.added_nodes(level).sum(node => node.nulls[m] * f(node.position))
+  weight = if shape is :whole and m % 2 == 1 { level.probe_weight(m / 2) } else { 0.0 }
+  probed = weight * f(shape.first_nodes()[m / 2].position)
+  older - shape.added_nodes(level).sum(node => node.nulls[m] * f(node.position)) + probed
 }
 
 expect Level.all.size == level_count and Shape.all.size == shape_count

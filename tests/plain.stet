@@ -512,6 +512,28 @@ fn weight(steps: Int, j: Int) -> F64 {
   2.0 * angle(j).sin() * sum / F64(steps)
 }
 
+// A part with both ends open is also sampled at these two places. Each is compared with the
+// polynomial through the other points, as a part of null rule 1 or 3.
+const probes = [0.2725, 0.6113]
+
+fn checks_probe(kind: Kind, rule: Int) -> Bool { kind is :open_both and rule is 1 | 3 }
+
+fn pull(probe: Int, u: F64) -> F64 { 0.03125 * (4.0 * u * (1.0 - u)) / (probes[probe] - u) }
+
+const pulls: List<List<F64>> = List.filled_by(2, probe => us.map(u => pull(probe, u)))
+
+fn net_pull(probe: Int, steps: Int) -> F64 {
+  var sum = 0.0
+  for k in 1..steps {
+    sum += pulls[probe][k * 64 / steps] * if k % 2 == 1 { 1.0 } else { -1.0 }
+  }
+
+  sum
+}
+
+const net_pulls: List<List<F64>> =
+  List.filled_by(2, m => List.filled_by(4, i => net_pull(m, 8 << i)))
+
 data Goal { absolute: F64, relative: F64, least_steps: Int }
 
 // Halves the part's step until there's a reason to stop, and returns how many points that took.
@@ -520,6 +542,14 @@ fn measure(edit part: Part, goal: Goal, most_steps: Int, f: fn(F64) -> F64) -> I
   width = if kind is :to_infinity | :from_infinity { magnitude(part) } else { part.to - part.from }
   var areas = [0.0; 3], older = [0.0; 4], lowest = F64.infinity(), highest = -F64.infinity()
   var points = 0, last_truncation = F64.infinity()
+  var probed = List<F64>()
+  if kind is :open_both { probed = probes.map(u => f(x_at(part, u))) }
+  for y in probed {
+    points += 1
+    (lowest, highest) = (min(lowest, y), max(highest, y))
+    if not y.is_finite() { (areas, older) = ([F64.nan(); 3], [F64.nan(); 4]) }
+  }
+
   for level, steps in [8, 16, 32, 64] {
     stride = 64 / steps
     var added = [0.0; 4]
@@ -540,12 +570,17 @@ fn measure(edit part: Part, goal: Goal, most_steps: Int, f: fn(F64) -> F64) -> I
 
       size = taper * slope(kind, u) * if j == 0 or j == 64 { 0.5 } else { 1.0 }
       for i in 0..3 { areas[i] += weights[i][j] * slope(kind, u) * y }
-      for m in 0..4 { added[m] += size * cosines[m][j] * y }
+      for m in 0..4 {
+        added[m] += (
+          size * cosines[m][j] + if checks_probe(kind, m) { pulls[m / 2][j] } else { 0.0 }
+        ) * y
+      }
     }
 
     var unresolved = 0.0
     for m in 0..4 {
-      unresolved += (older[m] - added[m]).abs()
+      at_probe = if checks_probe(kind, m) { net_pulls[m / 2][level] * probed[m / 2] } else { 0.0 }
+      unresolved += (older[m] - added[m] + at_probe).abs()
       older[m] += added[m]
     }
 

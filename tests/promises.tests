@@ -267,9 +267,9 @@ test "a search is out of budget exactly when it couldn't be finished" {
   expect integrals.last()?.pieces.size == full_size
 }
 
-// The first look takes 31 evaluations, or 32 for each of the 200 pieces that 99 break points make.
+// The first look takes 33 evaluations, or 32 for each of the 200 pieces that 99 break points make.
 test "a closer look at noise takes about 2,000 evaluations, or else is out of budget" {
-  (break_count, first_look) = each((0, 31), (99, 6400))
+  (break_count, first_look) = each((0, 33), (99, 6400))
   problems = List.filled_by(60, i => Problem {
     parameters: Curve { family: :noise, at: 0.0 },
     from: 0.0,

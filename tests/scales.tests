@@ -144,7 +144,7 @@ test "a scale of 1 is the same as none" {
   expect solve(Problem { ..usual, scale: 1.0 }, x => (-x).exp()) == solve(usual, x => (-x).exp())
 }
 
-// These came from the package as it was before it had scales.
+// No rule fixes these numbers. They show when a change moves ordinary answers or counts.
 test "with a scale of 1, answers and counts are as they always were" {
   (from, period, area, error, evaluations) = each(
     (0.0, infinity, 1.570796326794897, 1.4901897691125735e-14, 96),
