@@ -1,8 +1,17 @@
 // What the tests of `:converged` share. They hold an answer to its tolerance, as a caller does, and
 // not to its own error estimate.
 
-import quadrature { Integral, Tolerance }
+import quadrature { Integral, Problem, Tolerance, integrate }
 import random
+
+// Its area over the whole line is `bell_area`.
+pub fn bell(x: F64) -> F64 { (-x * x / 2.0).exp() }
+
+pub const bell_area = 2.5066282746310005
+
+pub fn solve(problem: Problem<F64>, curve: fn(F64) -> F64) -> Integral {
+  integrate([problem], block => block.map((_, x) => curve(x)))[0]
+}
 
 pub fn is_right(integral: Integral, area: F64, tolerance: Tolerance) -> Bool {
   margin = max(tolerance.absolute, tolerance.relative * area.abs())

@@ -1,0 +1,32 @@
+// Lone curves that are so narrow that the first samples see next to nothing of them.
+
+import math { pi }
+import quadrature { Problem, Tolerance, integrate }
+import ./areas { bell, bell_area, is_right, solve }
+
+const infinity = F64.infinity()
+const tight = Tolerance { relative: 1e-10 }
+const usual = Problem { parameters: 0.0, from: 0.0, to: infinity, tolerance: tight }
+
+// test/fine_sweeps.sh runs these two sweeps in full.
+test "a decay has its area at each rate around 3.167e7" {
+  problems = List.filled_by(200, i => Problem { ..usual, parameters: 1e4 * F64(3100 + i) })
+  for i, integral in integrate(problems, block => block.map((rate, x) => (-rate * x).exp())) {
+    expect is_right(integral, 1.0 / problems[i].parameters, tight)
+  }
+}
+
+test "so it has up to each limit around 1.597e7" {
+  problems = List.filled_by(200, i => Problem { ..usual, to: 1e3 * F64(15_900 + i) })
+  for integral in integrate(problems, block => block.map((_, x) => (-x).exp())) {
+    expect is_right(integral, 1.0, tight)
+  }
+}
+
+test "so have Planck's curve and a bell curve that are as narrow" {
+  energy = 3.302e-8
+  planck = solve(usual, x => x.powi(3) / ((x / energy).exp() - 1.0))
+  expect is_right(planck, (pi * energy).powi(4) / 15.0, tight)
+  narrow = solve(Problem { ..usual, from: -infinity }, x => bell(x / 6.05e-7))
+  expect is_right(narrow, 6.05e-7 * bell_area, tight)
+}
