@@ -1,5 +1,5 @@
 import ./packing { Packing }
-import ./rules { Level }
+import ./rules { Level, Shape }
 
 fn row(f: fn(Int) -> F64) -> Row {
   var values = [0.0; lanes]
@@ -54,4 +54,22 @@ test "a NaN stays in its lane" {
   var bundle = unit_bundle()
   found = refine_waves(edit bundle, :coarse, row(k => if k == 3 { F64.nan() } else { 1.0 }))
   for k in 0..lanes { expect found.area[k].is_nan() == (k == 3) }
+}
+
+// Such an area is all guesswork, so no relative tolerance below 1 may be met by it.
+test "an area that comes from one sample is within its error, however small that sample is" {
+  shape = each(Shape.all)
+  node = shape.added_nodes(:coarse)[each(0..8)]
+  var bundle = Bundle { ..unit_bundle(), shape }, found = Findings {}
+  if shape is :tail { bundle.jobs.start = [1.0; lanes] }
+  heights = row(k => 5e-324 * 6.0.powi(k))
+  refine(
+    edit bundle,
+    lane => heights[lane],
+    block => block.map((height, x) => if x == node.position { height } else { 0.0 }),
+    edit found,
+  )
+
+  expect found.area[lanes - 1] > 0.0
+  for k in 0..lanes { expect found.error[k] >= found.area[k] }
 }
