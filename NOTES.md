@@ -24,7 +24,8 @@
 8. With a scale that's about right, I get my curve's area, whatever my units, as far as floats
    reach. Rules 1 to 7 hold with any valid scale, however far off it is.
 9. A scale of 1 is the same as none, and between two finite limits a scale changes nothing.
-10. A product of Chebyshev polynomials is never marked converged with its area lost or made up.
+10. A product of Chebyshev polynomials or a lone decay is never marked converged with its area lost or
+    made up.
 
 ## Other rules that a user would notice
 - No piece crosses a break point, and repeating one changes nothing. One that's on or beyond a limit

@@ -308,6 +308,8 @@ Only tested:
   and for those at a break point that's on or near a limit. Far bell curves and powers of x on long
   ranges are tried with absolute tolerances too.
 - Products of Chebyshev polynomials get their areas, on any range that they're mapped to.
+- A lone decay gets its area however faintly the samples first see it. test/fine_sweeps.sh tries
+  200,000 rates and limits.
 - With a period, the true area is within the error estimate for frequencies from 1e-12 to 1e8, swings
   that fade as slowly as x^-0.01, far limits, wrong periods and parts that don't swing. Level swings
   get no estimate, with the right period or a wrong one.

@@ -16,6 +16,9 @@ const noise_factor = 16.0
 // and it's cheaper to split it than to go on.
 const least_gain = 8.0
 
+// A weight times a tiny height can round to 0, so a null rule may miss this much of a curve's rise.
+const underflow_noise = 32.0 * 5e-324
+
 // What the lanes of a bundle have found.
 pub data Findings {
   area: Row = [0.0; lanes],
@@ -149,13 +152,14 @@ inline fn judge(edit bundle: Bundle, span: Row, unresolved: Row, edit found: Fin
   is_even = bundle.shape is :whole | :inner
   var truncation = [0.0; lanes], rounding = [0.0; lanes], allowed = [0.0; lanes]
   for k in 0..lanes {
-    truncation[k] = unresolved[k] * scale * span[k].abs()
+    rise = bundle.sums.highest[k] - bundle.sums.lowest[k]
+    unseen = if rise < underflow_noise { rise } else { underflow_noise }
+    truncation[k] = (unresolved[k] + unseen) * scale * span[k].abs()
 
     // Rounding x moves the area by about x's last digit, times how far the curve rises and falls.
     // That matters most where the curve is likely to be steepest.
     (start, end) = (bundle.jobs.start[k].abs(), bundle.jobs.end[k].abs())
     magnitude = if is_even & (end > start) { end } else { start }
-    rise = bundle.sums.highest[k] - bundle.sums.lowest[k]
     rounding[k] = F64.epsilon() * found.area[k].abs() + F64.epsilon() * magnitude * rise
     found.error[k] = truncation[k] + 2.0 * rounding[k]
     scaled = bundle.jobs.relative[k] * found.area[k].abs()

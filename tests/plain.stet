@@ -585,6 +585,7 @@ fn measure(edit part: Part, goal: Goal, most_steps: Int, f: fn(F64) -> F64) -> I
     }
 
     if steps == 8 { continue }
+    unresolved += min(highest - lowest, 1.6e-322)  // The products above may have underflowed.
     truncation = unresolved * (if kind is :closed { 6.0 / F64(steps) } else { 2.0 }) * width
     part.area = areas[level - 1] * width
     rounding =
