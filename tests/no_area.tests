@@ -2,7 +2,8 @@
 
 import math { pi, tau }
 import quadrature { Problem, Tolerance, integrate }
-import ./areas { bell, is_right, solve }
+import random
+import ./areas { any_size, bell, is_right, solve }
 
 const infinity = F64.infinity()
 const tight = Tolerance { relative: 1e-10 }
@@ -64,4 +65,82 @@ test "curves that are nearly as steep, very wide or cancel to 0 keep their areas
   expect is_right(solve(scaled, x => (-x / 1e200).exp()), 1e200, tight)
   expect is_right(solve(between(0.0, tau, absolute), x => x.sin()), 0.0, absolute)
   expect is_right(solve(between(-infinity, infinity, absolute), x => x * bell(x)), 0.0, absolute)
+}
+
+// How a curve goes toward its end, where t is the distance in widths.
+type Approach =
+  | tail              // t^-power, toward infinity
+  | overflowing_tail  // The same, by a formula that gives 0 far out
+  | pole              // t^(power - 2), toward a limit or a break point
+
+// It has an area only if its power is more than 1. A logarithm makes it only just fail to.
+data Curve { approach: Approach, power: F64, has_logarithm: Bool, end: F64, width: F64, size: F64 }
+
+fn Curve.height(self, x: F64) -> F64 {
+  t = ((x - @end) / @width).abs()
+  y = match @approach {
+    :tail => (1.0 + t).pow(-@power)
+    :overflowing_tail => (1.0 + t) / (1.0 + t).pow(@power + 1.0)
+    :pole => t.pow(@power - 2.0)
+  }
+
+  @size * if @has_logarithm { y / (2.0 + t.ln().abs()) } else { y }
+}
+
+// It runs from its end in either direction, and its tolerance may be absolute or relative.
+fn any_problem(edit rng: random.Rng, power: F64, bound: F64) -> Problem<Curve> {
+  approach = Approach.all[rng.below(3)]
+  (width, size) = (any_size(edit rng, -60.0, 60.0), any_size(edit rng, -30.0, 30.0))
+  reach = [1.0, -1.0][rng.below(2)] * if approach is :pole { width } else { infinity }
+  Problem {
+    parameters: Curve { approach, power, has_logarithm: false, end: 0.0, width, size },
+    from: min(reach, 0.0),
+    to: max(reach, 0.0),
+    tolerance: [
+      Tolerance { relative: bound },
+      Tolerance { absolute: bound * size * width },
+    ][rng.below(2)],
+    scale: width * any_size(edit rng, -1.0, 1.0),
+  }
+}
+
+fn any_without_area(edit rng: random.Rng) -> Problem<Curve> {
+  power = [1.0, rng.float()][rng.below(2)]
+  bound = [0.02, any_size(edit rng, -12.0, -2.0)][rng.below(2)]
+  var problem = any_problem(edit rng, power, bound)
+  edit curve = problem.parameters
+  curve.has_logarithm = rng.below(3) == 0
+  curve.end = [0.0, curve.width * (rng.float() - 0.5)][rng.below(2)]
+  (problem.from, problem.to) = (problem.from + curve.end, problem.to + curve.end)
+  if rng.below(3) == 0 {
+    problem.breaks = [curve.end]
+    (problem.from, problem.to) = (problem.from - curve.width, problem.to + curve.width)
+  }
+
+  problem
+}
+
+test "no tail or pole that has no area converges, in any units" (seed: u64) {
+  var rng = random.new(seed)
+  problems = List.filled_by(8, _ => any_without_area(edit rng))
+  for integral in integrate(problems, block => block.map((curve, x) => curve.height(x))) {
+    expect integral.status != :converged
+  }
+}
+
+// The error estimate of so steep a curve may be a little short, so this allows twice the tolerance.
+test "any that's a tenth of a power from that does, even if it's 1e50 scales wide" (seed: u64) {
+  var rng = random.new(seed)
+  problems = List.filled_by(4, _ => {
+    power = [1.1, 1.1 + rng.float()][rng.below(2)]
+    problem = any_problem(edit rng, power, any_size(edit rng, -8.0, -2.0))
+    scales = [1.0, 1e50, any_size(edit rng, 0.0, 50.0)][rng.below(3)]
+    Problem { ..problem, scale: problem.parameters.width / scales }
+  })
+
+  for i, integral in integrate(problems, block => block.map((curve, x) => curve.height(x))) {
+    Problem { parameters: curve, tolerance, .. } = problems[i]
+    twice = Tolerance { absolute: 2.0 * tolerance.absolute, relative: 2.0 * tolerance.relative }
+    expect is_right(integral, curve.size * curve.width / (curve.power - 1.0), twice)
+  }
 }
