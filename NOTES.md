@@ -26,6 +26,7 @@
 9. A scale of 1 is the same as none, and between two finite limits a scale changes nothing.
 10. A product of Chebyshev polynomials or a lone decay is never marked converged with its area lost or
     made up.
+11. An area that doesn't exist isn't marked converged, within the limit that README.md gives.
 
 ## Other rules that a user would notice
 - No piece crosses a break point, and repeating one changes nothing. One that's on or beyond a limit
@@ -62,6 +63,9 @@
   they're converged even if the budget ends that search.
 - A value that isn't finite ends only its own problem, even at a single point, as with 1 / x at 0.
   A break point there steps around it.
+- A piece that's too steep toward its end has an infinite error, and is split before any other. If it
+  can't be, work stops at once, so the area of such an answer is only rough.
+- A piece whose error overflows has an error of NaN, and the status is `:not_finite`.
 - A piece that's split gives half of its count of evaluations to each half, so the pieces' counts add
   up to the problem's.
 - Problems are evaluated in no particular order, and the block function is never called for an empty

@@ -57,7 +57,7 @@ and `pieces`. Each piece has its own `from`, `to`, `area`, `error` and `evaluati
 |-|-|
 | `:converged` | Something was found, and the summed error estimate meets the tolerance. |
 | `:out_of_budget` | The area is the best that the budget could buy. Its error may look small, if the budget ended a search or a closer look. |
-| `:limited_by_rounding` | Floats can't do better. The tolerance is too tight, the area may not exist, or a tail's swings can't be measured. |
+| `:limited_by_rounding` | Floats can't do better, so the tolerance is too tight. Or, if the error is infinite, the area may not exist, or the curve or its swings are out of reach. |
 | `:not_finite` | The curve gave an infinity or a NaN, or a sum overflowed, as heights near 1e307 can. The pieces show where. |
 | `:nothing_found` | A search ended with an area and an error of 0 in every piece. The curve is 0, or the samples missed it. |
 
@@ -88,9 +88,8 @@ infinite range starts beyond 1e300. If your function fails, they pass its failur
 - Only an answer that's 0 in every piece is searched, and only a doubtful one gets a closer look. So
   a faint curve that's seen clearly can hide a larger one: with an absolute tolerance of 1e-8, a bell
   54 from 0 is missed beside one at 0 that's 1e-12 as tall. A relative tolerance alone finds that one.
-- A closer look can end before it gets to the curve, and is then marked converged. With an absolute
-  tolerance of 1e-8, x^-3 is found from 1 to 1e60, but not from 1 to 1e70. Such an answer is still
-  doubtful, which you can tell from its error and its pieces.
+- A closer look can end before it gets to the curve, and is then marked converged. Such an answer is
+  still doubtful, which you can tell from its error and its pieces.
 - A small budget buys a coarser first look, which may still be marked converged. The distances above
   need a budget of about 1,500, and more with break points.
 - A singularity that isn't exactly at a limit or a break point may be far further off than its
@@ -101,6 +100,29 @@ infinite range starts beyond 1e300. If your function fails, they pass its failur
   converge without a period.
 - The estimate leaves out the rounding in adding up the pieces. With thousands of pieces, that can
   be 1e-13 of the area or more.
+
+## Areas that don't exist
+
+**A curve that's too steep toward an end has an infinite error there.** It's too steep if its three
+outermost samples fade more slowly than x^-1.05 toward infinity, or rise faster than x^-0.95 toward a
+limit or a break point. That end is followed until it's no longer too steep. If floats run out first,
+or a tail is still too steep 1e50 scales from 0, the status is `:limited_by_rounding`, or
+`:not_finite` if the heights overflow. So x / (1 + x * x) and a Cauchy's mean don't converge.
+
+That also withholds some areas that do exist, such as those of x^-1.04 and x^-0.96, and may withhold
+that of a curve that's over 1e50 scales wide. A `scale` mends the last. So it is with a formula whose
+rounding errors make it that steep, as when it loses all its digits near 0.
+
+Samples can't settle it, and these have no area but may be marked converged:
+- A formula that overflows to 0 within about 1e56 scales of 0, as x^5 / (1 + x^6) does. It's taken to
+  end there. So is one that does so before a million times your outermost break point, finite limit or
+  period.
+- A steep part that's hidden at those samples by a larger one, and is faint beside the tolerance.
+  1000 + 1 / x from 0 to 1 converges at a relative tolerance of 0.02, but 100 + 1 / x doesn't.
+- A curve that wavers all the way, such as (2 + sin(ln x)) / x, at a loose tolerance.
+- A pole that isn't at a limit or a break point, at a tolerance looser than 0.02.
+
+A tail with a `period` is judged by its swings instead, as below.
 
 ## Curves that aren't about 1 wide
 
@@ -213,12 +235,13 @@ strides sample the same places in the swings, so their heights show even a sligh
 area is averaged over 8 strides, six times over, to give the rest. What that average still drifts by,
 times the distance from 0, gives its error.
 
-In engine/, batch.stet is the main loop, kernel.stet samples the curves, and queue.stet packs the
-lanes. sheets.stet decides what to split for 16 problems at once, one in each lane. A problem that
-needs more than 63 pieces or a closer look, nears its budget or can't reach its tolerance moves to
-progress.stet, which makes the same decisions for one problem at a time. One with a swinging tail
-starts there. tails.stet lays out its strides, swings.stet tells whether they fade, and rests.stet
-estimates the rest. soundness.stet says what every step of the main loop keeps true, for the proofs.
+In engine/, batch.stet is the main loop, kernel.stet samples the curves and judges their ends, and
+queue.stet packs the lanes. sheets.stet decides what to split for 16 problems at once, one in each
+lane. A problem that needs more than 63 pieces or a closer look, nears its budget or can't reach its
+tolerance moves to progress.stet, which makes the same decisions for one problem at a time. One with a
+swinging tail starts there. tails.stet lays out its strides, swings.stet tells whether they fade, and
+rests.stet estimates the rest. soundness.stet says what every step of the main loop keeps true, for
+the proofs.
 
 ## Speed and memory
 
@@ -310,6 +333,8 @@ Only tested:
 - Products of Chebyshev polynomials get their areas, on any range that they're mapped to.
 - A lone decay gets its area however faintly the samples first see it. test/fine_sweeps.sh tries
   200,000 rates and limits.
+- Tails and poles that have no area don't converge, at tolerances up to 0.02 and in any units. Those as
+  steep as x^-1.1 and x^-0.9 do, up to 1e50 scales wide.
 - With a period, the true area is within the error estimate for frequencies from 1e-12 to 1e8, swings
   that fade as slowly as x^-0.01, far limits, wrong periods and parts that don't swing. Level swings
   get no estimate, with the right period or a wrong one.

@@ -40,7 +40,13 @@ pub fn run<P: Plain, E>(
 
     var bundle = next
     owners = bundle.jobs.problem
-    refine(edit bundle, lane => problems[owners[lane]].parameters, f, edit found)
+    refine(
+      edit bundle,
+      lane => problems[owners[lane]].parameters,
+      lane => problems[owners[lane]].unit(),
+      f,
+      edit found,
+    )
     batch.report(bundle, found, edit integrals)
     batch.queue.put_back(bundle, found.unfinished)
   }

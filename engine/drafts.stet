@@ -9,7 +9,7 @@ import ./rules { Shape }
 type State =
   | waiting  // It hasn't been measured.
   | open     // Splitting it should reduce its error.
-  | spent    // Its error is down to rounding, or it's too narrow to split.
+  | spent    // Its error is down to rounding, or it's too narrow or too far out to split.
 
 // A piece, with what's needed to measure it and to split it. An answer keeps only the piece.
 internal type Draft {

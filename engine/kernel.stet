@@ -6,8 +6,8 @@
 import ./blocks { Block, Row, lanes }
 import ./bundles { Bundle }
 import ./drafts { Measurement }
-import ./packing { Lane, Lanes, first_lanes, has_lane, lanes_where }
-import ./rules { level_count, null_rule_count, probe_count }
+import ./packing { Lane, Lanes, each_lane, first_lanes, has_lane, lanes_where, with_lane }
+import ./rules { Node, level_count, most_added, null_rule_count, probe_count }
 
 // A truncation error within this factor of the rounding error is only noise.
 const noise_factor = 16.0
@@ -19,12 +19,25 @@ const least_gain = 8.0
 // A weight times a tiny height can round to 0, so a null rule may miss this much of a curve's rise.
 const underflow_noise = 32.0 * 5e-324
 
+// How many samples at an open end show that a curve is too steep. With two, one that merely crosses
+// 0 at the second would be.
+const steep_samples = 3
+
+// A tail that's still too steep this many units from 0 is given up. If it were followed further,
+// its formula might overflow to a height of 0, and the area up to there would pass for the whole.
+const farthest_steep_tail = 1e50
+
 // What the lanes of a bundle have found.
 pub data Findings {
   area: Row = [0.0; lanes],
+
+  // This is infinite if the area may not exist, and NaN if a sum overflowed.
   error: Row = [0.0; lanes],
 
-  // The lanes whose errors are down to rounding.
+  // The heights at the nodes that were added last.
+  heights: [Row; most_added] = [[0.0; lanes]; most_added],
+
+  // The lanes that splitting wouldn't help.
   spent: Lanes = 0,
 
   // The used lanes that should go on to the next level.
@@ -39,6 +52,7 @@ internal inline fn Findings.measurement(self, lane: Lane, points: Size) -> Measu
 pub simd fn refine<P: Plain, E>(
   edit bundle: Bundle,
   parameters_of: fn(Lane) -> P,
+  unit_of: fn(Lane) -> F64,
   f: fn(Block<P>) -> Row fails E,
   edit found: Findings,
 ) fails E {
@@ -76,7 +90,7 @@ pub simd fn refine<P: Plain, E>(
     var x = points_at(nodes[0].position, origin, span)
     for at, node in nodes {
       y = f(Block { x, parameters, used })
-      if is_new and at < probe_count { bundle.sums.probes[at] = y }
+      found.heights[at] = y
 
       // With the next points ready, the processor can start on them before these sums are done.
       x = points_at(nodes[min(at + 1, nodes.size - 1)].position, origin, span)
@@ -96,6 +110,7 @@ pub simd fn refine<P: Plain, E>(
 
     if not is_new { break }
     is_new = false
+    for probe in 0..probe_count { bundle.sums.probes[probe] = found.heights[probe] }
     for m in 0..null_rule_count {
       for k in 0..lanes {
         bundle.sums.nulls[m][k] = nulls[m][k]
@@ -138,6 +153,7 @@ pub simd fn refine<P: Plain, E>(
   }
 
   judge(edit bundle, span, unresolved, edit found)
+  if shape is not :inner { judge_open_ends(bundle, unit_of, edit found) }
 }
 
 inline fn points_at(position: F64, origin: Row, span: Row) -> Row {
@@ -161,7 +177,8 @@ inline fn judge(edit bundle: Bundle, span: Row, unresolved: Row, edit found: Fin
     (start, end) = (bundle.jobs.start[k].abs(), bundle.jobs.end[k].abs())
     magnitude = if is_even & (end > start) { end } else { start }
     rounding[k] = F64.epsilon() * found.area[k].abs() + F64.epsilon() * magnitude * rise
-    found.error[k] = truncation[k] + 2.0 * rounding[k]
+    error = truncation[k] + 2.0 * rounding[k]
+    found.error[k] = if error.is_finite() { error } else { F64.nan() }
     scaled = bundle.jobs.relative[k] * found.area[k].abs()
     allowed[k] = if scaled > bundle.jobs.absolute[k] { scaled } else { bundle.jobs.absolute[k] }
   }
@@ -178,4 +195,40 @@ inline fn judge(edit bundle: Bundle, span: Row, unresolved: Row, edit found: Fin
     & lanes_where(k => found.error[k].is_finite())
     & (wanting | lanes_where(k => level < bundle.jobs.least[k]))
   bundle.sums.truncation = truncation
+}
+
+// Takes away the estimate of each lane whose curve is too steep toward an open end. Such a piece is
+// split until the curve levels off, or floats run out.
+inline fn judge_open_ends(bundle: Bundle, unit_of: fn(Lane) -> F64, edit found: Findings) {
+  nodes = bundle.shape.added_nodes(bundle.level)
+  var steep = too_steep(nodes[..steep_samples], at => found.heights[at])
+  if bundle.shape is :whole {
+    steep |= too_steep(nodes[..steep_samples], at => found.heights[nodes.size - 1 - at])
+  }
+
+  each_lane(steep, k => {
+    if not found.error[k].is_nan() { found.error[k] = F64.infinity() }
+  })
+
+  found.spent &= ~steep
+  if steep != 0 and bundle.shape is :tail {
+    // A curve that wavers can be too steep at a few samples by chance, so giving up takes them all.
+    each_lane(too_steep(nodes, at => found.heights[at]), k => {
+      is_far = bundle.jobs.start[k].abs() > farthest_steep_tail * unit_of(k)
+      if is_far { found.spent = with_lane(found.spent, k) }
+    })
+  }
+}
+
+// The lanes that are steeper than the steepest curve all through these nodes, which run inward from
+// an open end.
+inline fn too_steep(nodes: [Node], heights_at: fn(Size) -> Row) -> Lanes {
+  var steep: Lanes = 0xffff
+  for at in 1..nodes.size {
+    (outer, inner) = (heights_at(at - 1), heights_at(at))
+    most = nodes[at - 1].steepest / nodes[at].steepest
+    steep &= lanes_where(k => outer[k].abs() > most * inner[k].abs())
+  }
+
+  steep
 }

@@ -17,7 +17,13 @@ fn unit_bundle() -> Bundle {
 fn refine_waves(edit bundle: Bundle, level: Level, rates: Row) -> Findings {
   var found = Findings {}
   bundle.level = level
-  refine(edit bundle, lane => rates[lane], b => b.map((rate, x) => (rate * x).cos()), edit found)
+  refine(
+    edit bundle,
+    lane => rates[lane],
+    _ => 1.0,
+    b => b.map((rate, x) => (rate * x).cos()),
+    edit found,
+  )
   found
 }
 
@@ -66,6 +72,7 @@ test "an area that comes from one sample is within its error, however small that
   refine(
     edit bundle,
     lane => heights[lane],
+    _ => 1.0,
     block => block.map((height, x) => if x == node.position { height } else { 0.0 }),
     edit found,
   )

@@ -7,7 +7,7 @@ pub type Piece {
   pub readonly from: F64,
   pub readonly to: F64,
 
-  // If a piece was never measured, its area is NaN and its error is infinite.
+  // Its error is infinite if it has no estimate. If it was never measured, its area is NaN too.
   pub readonly area: F64,
   pub readonly error: F64,
 
@@ -41,7 +41,7 @@ pub spec fn are_blank(pieces: [Piece]) -> Bool {
 pub type Status =
   | converged            // The curve was found, and the summed error estimate meets the tolerance.
   | out_of_budget        // The next split would have cost too much, even to search or look closer.
-  | limited_by_rounding  // More points wouldn't help, since floats aren't precise enough.
+  | limited_by_rounding  // Floats can't do better, or the area may not exist.
   | not_finite           // The curve gave an infinity or a NaN, or the area overflowed.
   | nothing_found        // A search ended with 0 in every piece, so the curve is 0 or was missed.
 
@@ -157,7 +157,7 @@ internal inline fn Integral.of(
     :out_of_budget
   } else if is_blank {
     :nothing_found
-  } else if is_finite or is_out_of_reach {
+  } else if (area.is_finite() and not error.is_nan()) or is_out_of_reach {
     :limited_by_rounding
   } else {
     :not_finite

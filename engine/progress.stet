@@ -186,12 +186,7 @@ internal fn Progress.next_round(edit self, edit scratch: Scratch) -> Round? {
       (@tolerance.allowed(area), @budget_left)
     }
 
-    threshold = if @awaits_estimate() {
-      F64.infinity()
-    } else {
-      try split_threshold(totals, allowed, may_search: @pieces.size < @search_size)
-    }
-
+    threshold = try split_threshold(totals, allowed, may_search: @pieces.size < @search_size)
     if @budget_left < 2 * Level.coarse.most_points {
       @is_out_of_budget = true
       return none
@@ -238,13 +233,6 @@ fn Progress.estimate_rests(edit self) {
   for edit tail in @tails {
     @pieces[tail.place(@pieces.size)].record(tail.estimate(@pieces))
   }
-}
-
-// Whether some rest has no estimate yet, and nothing else keeps the totals from being finite.
-fn Progress.awaits_estimate(self) -> Bool {
-  unknown = @tails.count(tail => @rest_of(tail).is_unknown() and @rest_of(tail).is_open())
-  unknown > 0
-    and @pieces.count(piece => not (piece.area.is_finite() and piece.error.is_finite())) == unknown
 }
 
 // Whether some rest has no estimate, and never will.
@@ -298,11 +286,10 @@ fn finest_affordable(count: Size, budget: Size) -> Level? {
   none
 }
 
-fn is_finite(totals: Totals) -> Bool { totals.area.is_finite() and totals.error.is_finite() }
-
 // The least error for which an open piece is worth splitting, or none if the problem is over.
+// A piece with an infinite error comes first, and ends the problem if it's spent.
 fn split_threshold(totals: Totals, allowed: F64, may_search: Bool) -> F64? {
-  if not is_finite(totals) or totals.open_count == 0 { return none }
+  if not totals.area.is_finite() or totals.error.is_nan() or totals.open_count == 0 { return none }
   if totals.area == 0.0 and totals.error == 0.0 and may_search { return 0.0 }
   if totals.error <= allowed { return none }
 

@@ -77,7 +77,14 @@ test "spent pieces end the work only once the others are as good" {
 }
 
 test "an error that isn't a number never converges" {
-  expect ending(measured([0.0, each(F64.nan(), F64.infinity())])) == :not_finite
+  expect ending(measured([0.0, F64.nan()])) == :not_finite
+}
+
+test "a piece with no estimate is split first, and ends the problem if it can't be" {
+  var progress = measured([900.0, F64.infinity()])
+  expect progress.plan() is not none
+  expect progress.waiting_starts() == [1.0, 1.5]
+  expect ending(measured([900.0, F64.infinity()], spent: [1])) == :limited_by_rounding
 }
 
 test "an empty range has converged, with no budget" {

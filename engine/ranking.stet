@@ -8,7 +8,7 @@ pub const no_error = -1.0
 
 // Lists the places of the errors that reach `least`, in order, counting along the rows. If there
 // are more than `limit`, lists the first `limit` of those that reach the `limit`th largest.
-// `most` has to be the largest error, and neither it nor `least` may be negative or infinite.
+// `most` has to be the largest error, and neither it nor `least` may be negative or NaN.
 pub simd fn pick_largest(
   errors: [Row],
   least: F64,

@@ -23,6 +23,9 @@ pub table Level | steps: Int | most_points: Int {
 pub const level_count = 3
 pub const null_rule_count = 4
 
+// The most points that one halving adds.
+pub const most_added = 32
+
 // Probe p is checked as a part of null rule 2 p + 1. These places were chosen by search, so that no
 // Chebyshev polynomial up to degree 32,768 comes close to passing at both.
 pub const probe_count = 2
@@ -79,12 +82,24 @@ pub fn Shape.error_scale(self, level: Level) -> F64 {
 }
 
 // A sample point, with its weight in each level's area and in each null rule.
-pub data Node { position: F64, area: [F64; level_count], nulls: [F64; null_rule_count] }
+pub data Node {
+  position: F64,
+  area: [F64; level_count],
+  nulls: [F64; null_rule_count],
+
+  // Its height on the steepest curve whose area is trusted to exist.
+  steepest: F64,
+}
+
+// That curve is a power of the distance, a little to the safe side of 1 / x, which has no area.
+fn Shape.steepest(self, u: F64) -> F64 {
+  @position(u).pow(if self is :tail { -1.05 } else { -0.95 })
+}
 
 // The points that a piece starts with, before its step is first halved. Any probes come first.
 pub fn Shape.first_nodes(self) -> [Node] { node_table[Int(self)][0] }
 
-// The points that are added by halving the step to reach this level.
+// The points that are added by halving the step to reach this level. They start from u = 0.
 pub fn Shape.added_nodes(self, level: Level) -> [Node] { node_table[Int(self)][Int(level) + 1] }
 
 // A probe's weight in its null rule. It depends on the level, so it can't be in a running sum.
@@ -121,6 +136,7 @@ fn nodes_by_halving(shape: Shape) -> List<List<Node>> {
     position: probe_places[probe],
     area: [0.0; level_count],
     nulls: [0.0; null_rule_count],
+    steepest: shape.steepest(probe_places[probe]),
   })
 
   var groups: List<List<Node>> = [probes + nodes_between(shape, from, to, first_step)]
@@ -160,7 +176,7 @@ fn node_at(shape: Shape, place: Int) -> Node {
     for probe in 0..probe_count { nulls[2 * probe + 1] += share_in(probe, u) }
   }
 
-  Node { position: shape.position(u), area, nulls }
+  Node { position: shape.position(u), area, nulls, steepest: shape.steepest(u) }
 }
 
 // A point's weight in predicting a probe's height, by the barycentric formula, without its sign.

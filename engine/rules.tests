@@ -27,6 +27,7 @@ fn null_rule(shape: Shape, level: Level, m: Int, f: fn(F64) -> F64) -> F64 {
 }
 
 expect Level.all.size == level_count and Shape.all.size == shape_count
+expect Shape.all.all(shape => shape.added_nodes(:fine).size == most_added)
 
 test "a level has as many points as it's charged for, and none twice" {
   shape = each(Shape.all)

@@ -261,7 +261,7 @@ internal simd fn Sheet.plan(
   doubtful =
     lanes_where(k => @tolerance(k).doubts(totals.area[k], totals.unsigned_area[k], totals.error[k]))
   going = ready
-    & lanes_where(k => totals.area[k].is_finite() & totals.error[k].is_finite())
+    & lanes_where(k => totals.area[k].is_finite() & (not totals.error[k].is_nan()))
     & lanes_where(k => open_count[k] > 0)
     & (searching | doubtful | lanes_where(k => totals.error[k] > allowed[k]))
   if going == 0 { return Plan { ready, over: ready } }

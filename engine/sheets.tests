@@ -4,14 +4,18 @@ import ./pieces
 import ./progress { Round, Scratch, first_round_for }
 
 // Makes up what a lane finds, from the piece's place and goal alone. Errors shrink with the width,
-// and are often tied, 0 or spent.
+// and are often tied, 0 or spent. A few are infinite.
 fn made_up(seed: u64, from: F64, to: F64, goal: F64) -> Measurement {
   var rng = random.new(seed ^ from.bits() ^ to.bits().rotate_left(17) ^ goal.bits().rotate_left(40))
   width = min(to - from, 1.0)
   size = if seed % 7 == 0 { 0.0 } else if rng.below(300) == 0 { F64.nan() } else { width }
   Measurement {
     area: size * (rng.float() - 0.3),
-    error: size * [1.0, 1.0, 0.01, 1e-5, 0.0][rng.below(5)],
+    error: if rng.below(40) == 0 {
+      F64.infinity()
+    } else {
+      size * [1.0, 1.0, 0.01, 1e-5, 0.0][rng.below(5)]
+    },
     points: [16, 33, 65][rng.below(3)],
     is_spent: rng.below(12) == 0,
   }

@@ -81,7 +81,7 @@ pub fn integrate(request: Request, f: fn(F64) -> F64) -> Answer {
     steps = if tails.any(tail => tail.fresh > 0) { 16 } else { most_steps }
     for edit part in parts {
       if part.is_measured { continue }
-      points = measure(edit part, goal, steps, f)
+      points = measure(edit part, goal, steps, scale_of(request), f)
       evaluations += points
       if is_closer { closer_left -= points }
     }
@@ -128,12 +128,14 @@ fn split_worst(
 ) -> Ending? {
   unknown = tails.filter(tail => tail.need is :strides and not rest(parts, tail).error.is_finite())
   if unknown.any(tail => rest(parts, tail).is_spent) { return :limited_by_rounding }
-  if unknown.size > 0 {
-    if parts.count(part => part.area.is_finite() and part.error.is_finite()) + unknown.size
-        < parts.size {
-      return :not_finite
-    }
+  error = total(parts, part => part.error)
+  if error.is_nan() or not total(parts, part => part.area).is_finite() { return :not_finite }
+  if error == F64.infinity() {
+    is_hopeless = parts.any(part => part.is_spent and part.error == error)
+    if is_hopeless or allowed == error { return :limited_by_rounding }
+  }
 
+  if unknown.size > 0 {
     if budget < 34 { return :out_of_budget }
     add_strides(
       edit parts,
@@ -143,8 +145,6 @@ fn split_worst(
     return none
   }
 
-  error = total(parts, part => part.error)
-  if not error.is_finite() or not total(parts, part => part.area).is_finite() { return :not_finite }
   is_blank = parts.size > 0 and parts.all(part => part.area == 0.0 and part.error == 0.0)
   is_searching = error == 0.0 and total(parts, part => part.area) == 0.0 and parts.size < searched
   if_met: Ending = if is_blank { :nothing_found } else { :converged }
@@ -537,11 +537,12 @@ const net_pulls: List<List<F64>> =
 data Goal { absolute: F64, relative: F64, least_steps: Int }
 
 // Halves the part's step until there's a reason to stop, and returns how many points that took.
-fn measure(edit part: Part, goal: Goal, most_steps: Int, f: fn(F64) -> F64) -> Int {
+fn measure(edit part: Part, goal: Goal, most_steps: Int, scale: F64, f: fn(F64) -> F64) -> Int {
   kind = part.kind
   width = if kind is :to_infinity | :from_infinity { magnitude(part) } else { part.to - part.from }
   var areas = [0.0; 3], older = [0.0; 4], lowest = F64.infinity(), highest = -F64.infinity()
   var points = 0, last_truncation = F64.infinity()
+  var heights = [0.0; 65], last_stride = 0
   var probed = List<F64>()
   if kind is :open_both { probed = probes.map(u => f(x_at(part, u))) }
   for y in probed {
@@ -558,6 +559,7 @@ fn measure(edit part: Part, goal: Goal, most_steps: Int, f: fn(F64) -> F64) -> I
       if is_old or (j == 0 and kind is not :closed) or (j == 64 and kind is :open_both) { continue }
       u = us[j]
       y = f(x_at(part, u))
+      heights[j] = y
       points += 1
       (lowest, highest) = (min(lowest, y), max(highest, y))
       taper = if kind is :open_both {
@@ -585,6 +587,7 @@ fn measure(edit part: Part, goal: Goal, most_steps: Int, f: fn(F64) -> F64) -> I
     }
 
     if steps == 8 { continue }
+    last_stride = stride
     unresolved += min(highest - lowest, 1.6e-322)  // The products above may have underflowed.
     truncation = unresolved * (if kind is :closed { 6.0 / F64(steps) } else { 2.0 }) * width
     part.area = areas[level - 1] * width
@@ -600,8 +603,29 @@ fn measure(edit part: Part, goal: Goal, most_steps: Int, f: fn(F64) -> F64) -> I
     last_truncation = truncation
   }
 
+  if not part.error.is_finite() {
+    part.error = F64.nan()
+  } else if (kind is not :closed and is_steep(kind, heights, last_stride, 3))
+      or (kind is :open_both and is_steep(kind, heights.reversed(), last_stride, 3)) {
+    part.error = F64.infinity()
+    part.is_spent = kind is :to_infinity | :from_infinity
+      and magnitude(part) > 1e50 * scale
+      and is_steep(kind, heights, last_stride, 32 / last_stride)
+  }
+
   (part.low, part.high) = (lowest, highest)
   part.is_measured = true
   part.evaluations += points
   points
+}
+
+// Whether the `count` newest points at an open end all fade more slowly than x^-1.05 toward
+// infinity, or rise faster than x^-0.95 toward another end.
+fn is_steep(kind: Kind, heights: [F64], stride: Int, count: Int) -> Bool {
+  power = if kind is :to_infinity | :from_infinity { -1.05 } else { -0.95 }
+  every n in 1..count {
+    (i, j) = ((2 * n - 1) * stride, (2 * n + 1) * stride)
+    ratio = position(kind, us[i]).pow(power) / position(kind, us[j]).pow(power)
+    heights[i].abs() > ratio * heights[j].abs()
+  }
 }
