@@ -78,3 +78,17 @@ test "however it's split, the halves meet and the points stay inside the range" 
     expect depth < 2100
   }
 }
+
+// A half's first samples are coarser than those of the first look, but mustn't lose what it saw.
+test "a split never takes the points much further from an open end" {
+  (from, width) = (each(0.0, 1.0, -1e9), each(1.0, 0.7, 3e5))
+  var interval = Interval { from, to: from + 10.0 * width, shape: :edge }
+  while interval.halves() is some((low, _)) {
+    if interval.shape is not :steep_edge {
+      expect low.span() * low.shape.closest_gap()
+        <= 2.0 * interval.span() * interval.shape.closest_gap()
+    }
+
+    interval = low
+  }
+}

@@ -1,7 +1,9 @@
 // Peaks on an infinite range, whose places and widths the caller gives.
 
+import math { pi }
 import quadrature { Problem, Tolerance, integrate }
-import ./areas { bell, bell_area, is_right, solve }
+import random
+import ./areas { any_size, bell, bell_area, is_right, solve }
 
 const infinity = F64.infinity()
 
@@ -31,4 +33,81 @@ test "a peak is right up to 1e10 widths from 0, and is right or isn't converged 
   integral = solve(whole_line(widths * width, width, tolerance), x => bell(x / width - widths))
   expect is_right(integral, bell_area * width, tolerance)
     or (digits > 10 and integral.status is not :converged)
+}
+
+// Each is about 1 wide.
+table Profile | area: F64 {
+  bell        | bell_area
+  cusp        | 2.0
+  resonance   | pi
+  triangle    | 0.5
+}
+
+fn Profile.height(self, t: F64) -> F64 {
+  match self {
+    :bell => bell(t)
+    :cusp => (-t.abs()).exp()
+    :resonance => 1.0 / (1.0 + t * t)
+    :triangle => max(0.0, 1.0 - 2.0 * t.abs())
+  }
+}
+
+// A peak may stand on a wider bell curve of the same area. With that under it, no search is made.
+data Peak { profile: Profile, place: F64, width: F64, base_width: F64? }
+
+fn Peak.height(self, x: F64) -> F64 {
+  base = if @base_width is some(wide) { bell((x - @place) / wide) * (@width / wide) } else { 0.0 }
+  @profile.height((x - @place) / @width) + base * @profile.area / bell_area
+}
+
+fn area_of(problem: Problem<Peak>) -> F64 {
+  peak = problem.parameters
+  sides = if problem.from.is_finite() { 0.5 } else { 1.0 }
+  peak.profile.area * peak.width * sides * if peak.base_width is none { 1.0 } else { 2.0 }
+}
+
+// It's this many widths from 0. It may be on a limit, or have another break point nearby.
+fn any_peak(edit rng: random.Rng, widths: F64, bound: F64, has_base: Bool) -> Problem<Peak> {
+  width = [1.0, any_size(edit rng, -100.0, 100.0)][rng.below(2)]
+  place = [1.0, -1.0][rng.below(2)] * widths * width
+  other = place + [1.0, -1.0][rng.below(2)] * width * any_size(edit rng, -1.0, 6.0)
+  base_width: F64? = if has_base { widths * width * any_size(edit rng, 0.0, 2.0) } else { none }
+  Problem {
+    parameters: Peak { profile: Profile.all[rng.below(4)], place, width, base_width },
+    from: [-infinity, -infinity, place][rng.below(3)],
+    to: infinity,
+    tolerance: [Tolerance { relative: bound }, Tolerance { absolute: bound * width }][rng.below(2)],
+    breaks: if rng.below(3) == 0 { [place, other] } else { [place] },
+    scale: width * [1.0, 0.1, 10.0][rng.below(3)],
+  }
+}
+
+test "a peak whose place and width are given has its area, where floats have the digits" (
+  seed: u64,
+) {
+  var rng = random.new(seed)
+  problems = List.filled_by(10, _ => {
+    widths = any_size(edit rng, 0.0, 10.0)
+    bound = max(1e-13 * widths, any_size(edit rng, -9.0, -3.0))
+    any_peak(edit rng, widths, bound, has_base: rng.below(2) == 0)
+  })
+
+  for i, integral in integrate(problems, block => block.map((peak, x) => peak.height(x))) {
+    expect is_right(integral, area_of(problems[i]), problems[i].tolerance)
+  }
+}
+
+// Beyond 1e13 widths, floats may leave no trace of a peak on its base.
+test "where they haven't, it has its area or isn't converged" (seed: u64) {
+  var rng = random.new(seed)
+  problems = List.filled_by(10, _ => {
+    has_base = rng.below(2) == 0
+    widths = any_size(edit rng, 9.0, if has_base { 13.0 } else { 22.0 })
+    any_peak(edit rng, widths, any_size(edit rng, -9.0, -2.0), has_base)
+  })
+
+  for i, integral in integrate(problems, block => block.map((peak, x) => peak.height(x))) {
+    expect is_right(integral, area_of(problems[i]), problems[i].tolerance)
+      or integral.status is not :converged
+  }
 }
