@@ -1,6 +1,13 @@
 # Notes
 
 ## Open questions about the spec
+- Should a break point that's too far out for floats stop a problem from converging? A lone peak there
+  doesn't converge. But over 1e13 widths from 0, a peak beside another curve may show in no sample, and
+  its break point then looks like one that wasn't needed. Those converge today, so I let both converge.
+- Which matters more at a far break point, a narrow peak or a singularity's last digits? I took it to be
+  the peak. The points that find one are so close that rounding x limits an inverse square root there:
+  over 1e8 scales from 0, it may not meet 1e-10, as it could before. A scale of about its distance
+  from 0 gets the digits back.
 - Must a curve converge if its scale is near the ends of what floats can hold? I took it that it
   needn't. Any finite scale above 0 is valid, but pieces still aren't split beyond 1e300, or so finely
   that their points come within 1e-300 of an end. So a curve that's under about 1e-295 wide, or over
@@ -24,8 +31,8 @@
 8. With a scale that's about right, I get my curve's area, whatever my units, as far as floats
    reach. Rules 1 to 7 hold with any valid scale, however far off it is.
 9. A scale of 1 is the same as none, and between two finite limits a scale changes nothing.
-10. A product of Chebyshev polynomials or a lone decay is never marked converged with its area lost or
-    made up.
+10. A product of Chebyshev polynomials, a lone decay, or a peak whose place and width I gave is never
+    marked converged with its area lost or made up. The first open question has the one exception.
 11. An area that doesn't exist isn't marked converged, within the limit that README.md gives.
 
 ## Other rules that a user would notice
@@ -42,6 +49,8 @@
 - A stretch that's over 1,024 times as wide as the next one starts as more pieces: about one more for
   each further factor of 16. So does one that's as close to a break point outside the range, and one
   in an infinite range that runs from near 0 to beyond 2,048 times the scale.
+- On an infinite range, a stretch that's over about 4,000 scales wide starts with up to five more pieces
+  beside each break point, and so may a tail. One that's over 1e18 scales from 0 gets none.
 - A range that's too wide for its width to be a float is treated as infinite, except that its period
   and its scale change nothing.
 - A problem that runs out of budget may leave up to 33 evaluations unused, too few for a split.

@@ -77,8 +77,15 @@ infinite range starts beyond 1e300. If your function fails, they pass its failur
 
 **The error is an estimate, and not a bound,** since a curve is only known at its samples.
 - A narrow peak can fall between the samples, and the result is then marked converged without it, or
-  with half of it. Give such a place as a break point. That finds a peak as narrow as a millionth of
-  the wider stretch beside it. An infinite stretch counts as 10 scales plus its distance from 0.
+  with half of it. Give such a place as a break point.
+- On an infinite range, a break point finds a peak that's a tenth of the `scale` wide, up to 1e13 widths
+  from 0. Rounding x costs it a digit for each factor of 10 in that distance, so that 1e-3 is met up to
+  about 1e11. Further out, a lone peak isn't converged, but one beside another curve may be missed.
+  Sampling so closely also limits a singularity there: over 1e8 scales from 0, it may not meet 1e-10.
+- On a finite range, a break point finds a bell whose standard deviation is a millionth of the wider
+  stretch beside it, even on a level curve. A box or a triangle on a level curve has to be 6 millionths
+  wide. Both have to be four times that if the break point is over 30 stretches from 0, and up to 5,000
+  times if it's over 1e8.
 - So can a jump or a kink in the outer 0.3% of a range, or one that's right beside a break point, or
   beside 0 in an infinite range. Give its exact place as a break point.
 - An infinite range is sampled most closely near 0 and its break points. A lone bell curve with a
@@ -335,6 +342,8 @@ Only tested:
   200,000 rates and limits.
 - Tails and poles that have no area don't converge, at tolerances up to 0.02 and in any units. Those as
   steep as x^-1.1 and x^-0.9 do, up to 1e50 scales wide.
+- A peak at a break point on an infinite range, with a rough scale, gets its area up to 1e10 widths
+  from 0. Further out it's right or isn't converged, up to 1e13 widths on a wider curve, or 1e22 alone.
 - With a period, the true area is within the error estimate for frequencies from 1e-12 to 1e8, swings
   that fade as slowly as x^-0.01, far limits, wrong periods and parts that don't swing. Level swings
   get no estimate, with the right period or a wrong one.

@@ -1,7 +1,7 @@
 // Splits an interval in each lane. It's `Interval.halves` without its branches.
 
 import ./blocks { Row, lanes }
-import ./intervals { Interval, farthest_tail, smallest_gap }
+import ./intervals { Interval, farthest_tail, last_edge_cut, smallest_gap }
 import ./packing { Lanes, lanes_where }
 import ./rules { Shape }
 
@@ -42,8 +42,10 @@ const no_room = -1
 inline fn middle_of(from: F64, to: F64, layout: Int) -> F64 {
   start = if is_flipped(layout) { to } else { from }
   end = if is_flipped(layout) { from } else { to }
+  gap = (to - from) * edge_gap
+  is_last_edge = has_room(gap, start.abs()) & (not has_room(gap / 4.0, start.abs()))
   position = if has_shape(layout, :edge) {
-    edge_middle
+    if is_last_edge { last_edge_cut } else { edge_middle }
   } else if has_shape(layout, :steep_edge) {
     steep_middle
   } else {

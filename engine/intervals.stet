@@ -49,8 +49,10 @@ pub fn Interval.magnitude(self) -> F64 {
 // Whether floats are dense enough here to keep the sample points apart, and off the open ends.
 inline fn Interval.has_room(self) -> Bool {
   if @shape is :tail { return @span().abs() <= farthest_tail }
-  (@to - @from) * @shape.closest_gap() >= max(2.0 * F64.epsilon() * @magnitude(), smallest_gap)
+  (@to - @from) * @shape.closest_gap() >= least_gap_at(@magnitude())
 }
+
+inline fn least_gap_at(magnitude: F64) -> F64 { max(2.0 * F64.epsilon() * magnitude, smallest_gap) }
 
 // Splits an interval at its middle sample point, so that splits close in quickly on a singular end
 // or on infinity. Returns none if the halves would have no room for their points.
@@ -61,11 +63,20 @@ pub inline fn Interval.halves(self) -> (Interval, Interval)? {
     low.from == @from and low.to == high.from and high.to == @to
   }
 
-  middle = @origin() + @span() * @shape.position(0.5)
+  middle = @origin() + @span() * if @is_last_edge() { last_edge_cut } else { @shape.position(0.5) }
   if not @from < middle < @to { return none }
   low = @half(@from, middle, false)
   high = @half(middle, @to, true)
   if low.has_room() and high.has_room() { (low, high) } else { none }
+}
+
+// An edge's half that has no room to be an edge gets evenly spread points. So it's cut this narrow,
+// for them to come about as near the open end as the edge's did, and keep sight of a peak there.
+pub const last_edge_cut = 1.0 / 1024.0
+
+inline fn Interval.is_last_edge(self) -> Bool {
+  gap = (@to - @from) * @shape.closest_gap()
+  @shape is :edge and @has_room() and gap / 4.0 < least_gap_at(@magnitude())
 }
 
 inline fn Interval.half(self, from: F64, to: F64, is_upper: Bool) -> Interval {
@@ -189,11 +200,16 @@ fn mirrored(intervals: [Interval]) -> List<Interval> {
 const most_mismatch = 1024.0
 
 // On an endless range, an edge that starts near 0 is at most this many units wide, however far off
-// the next cut is. One that starts further out may be as wide as its distance from 0.
-const widest_near_zero = 1024.0
+// the next cut is. One that starts at a far limit may be as wide as its distance from 0.
+pub const widest_near_zero = 1024.0
 
-// How far it is from each limit to the nearest break point outside the range.
-pub data Margins { below: F64 = F64.infinity(), above: F64 = F64.infinity() }
+// How far it is from each limit to the nearest break point outside the range, and whether a finite
+// limit is so near a break point that a peak there could reach it.
+pub data Margins {
+  below: F64 = F64.infinity(),
+  above: F64 = F64.infinity(),
+  has_break_at_limit: Bool = false,
+}
 
 // Splits each of a problem's first intervals that's too wide to be trusted near its open end.
 pub fn narrow_edges(edit intervals: List<Interval>, margins: Margins, is_endless: Bool, unit: F64) {
@@ -207,6 +223,7 @@ pub fn narrow_edges(edit intervals: List<Interval>, margins: Margins, is_endless
 
   are_narrow = every at, interval in intervals {
     not interval.is_edge_over(widest_edge(intervals, at, margins, is_endless, unit))
+      and not (is_endless and interval.could_miss(peak_beside(intervals, at, margins, unit)))
   }
 
   if are_narrow { return }
@@ -216,7 +233,8 @@ pub fn narrow_edges(edit intervals: List<Interval>, margins: Margins, is_endless
     invariant at == 0
       or (intervals[0].to <= wide[0].to and wide[at - 1].from <= intervals[intervals.size - 1].from)
 
-    add_narrowed(edit intervals, interval, widest_edge(wide, at, margins, is_endless, unit))
+    peak = if is_endless { peak_beside(wide, at, margins, unit) } else { F64.infinity() }
+    add_narrowed(edit intervals, interval, widest_edge(wide, at, margins, is_endless, unit), peak)
   }
 }
 
@@ -240,20 +258,70 @@ inline fn widest_edge(
   min(widest, most_mismatch * clearance)
 }
 
+// How wide a peak to look for at the open ends of the interval at this place, on an endless range.
+// An edge at a limit with no break point is left wide, which gets a singularity there more digits.
+inline fn peak_beside(intervals: [Interval], at: Size, margins: Margins, unit: F64) -> F64 {
+  is_at_limit = at == if intervals[at].is_flipped { intervals.size - 1 } else { 0 }
+  is_bare = is_at_limit and intervals[at].shape is not :whole and not margins.has_break_at_limit
+  if is_bare { F64.infinity() } else { unit }
+}
+
+// No float is near enough to show a peak that's more than this many of its widths from 0.
+const farthest_peak = 1e18
+
+// Whether a peak that's this wide could hide between an open end and the nearest point.
+inline fn Interval.could_miss(self, peak: F64) -> Bool {
+  @shape is :whole | :edge | :steep_edge
+    and @magnitude() <= farthest_peak * peak
+    and @to - @from > 3.0 * @width_to_see(peak)
+}
+
+// A width at which its points come well within such a peak, or as near its end as floats allow.
+inline fn Interval.width_to_see(self, peak: F64) -> F64 {
+  gap = max(peak / 4096.0, 1.25 * least_gap_at(@magnitude()))
+  gap / if @shape is :whole { Shape.whole.closest_gap() } else { Shape.edge.closest_gap() }
+}
+
 inline fn Interval.is_edge_over(self, width: F64) -> Bool {
   @shape is :edge | :steep_edge and @to - @from > width
 }
 
 // allow(may-not-terminate): splits shrink an edge 16-fold, so floats run out about 500 deep.
-fn add_narrowed(edit intervals: List<Interval>, interval: Interval, widest: F64) {
+fn add_narrowed(edit intervals: List<Interval>, interval: Interval, widest: F64, peak: F64) {
   claim extends(old intervals, intervals, interval.from, interval.to)
   claim adds_within(old intervals, intervals, interval.from, interval.to)
 
   if interval.is_edge_over(widest) and interval.halves() is some((low, high)) {
-    add_narrowed(edit intervals, low, widest)
-    add_narrowed(edit intervals, high, widest)
+    add_narrowed(edit intervals, low, widest, peak)
+    add_narrowed(edit intervals, high, widest, peak)
   } else {
+    add_closing_in(edit intervals, interval, peak)
+  }
+}
+
+// Cuts an interval down until it can't miss a peak at an open end. An edge shrinks 256-fold at a
+// time, which takes few pieces, and leaves the part that's cut off about as well sampled as before.
+// allow(may-not-terminate): it goes no more than five deep.
+fn add_closing_in(edit intervals: List<Interval>, interval: Interval, peak: F64) {
+  claim extends(old intervals, intervals, interval.from, interval.to)
+  claim adds_within(old intervals, intervals, interval.from, interval.to)
+
+  Interval { from, to, shape, is_flipped } = interval
+  least = interval.width_to_see(peak)
+  width = if shape is :whole { least } else { max(least, (to - from) / 256.0) }
+  (low, high) = (from + width, to - width)
+  if not (interval.could_miss(peak) and from < low < high < to) {
     intervals.push(interval)
+  } else if shape is :whole {
+    intervals.push(Interval { from, to: low, shape })
+    intervals.push(Interval { from: low, to: high, shape: :inner })
+    intervals.push(Interval { from: high, to, shape })
+  } else if is_flipped {
+    intervals.push(Interval { from, to: high, shape: :inner })
+    add_closing_in(edit intervals, Interval { from: high, to, shape: :edge, is_flipped }, peak)
+  } else {
+    add_closing_in(edit intervals, Interval { from, to: low, shape: :edge }, peak)
+    intervals.push(Interval { from: low, to, shape: :inner })
   }
 }
 

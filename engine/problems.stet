@@ -2,7 +2,7 @@
 
 import ./intervals {
   Interval, Margins, add_first_intervals, farthest_tail, intervals_cover, is_inland, narrow_edges,
-  smallest_gap,
+  smallest_gap, widest_near_zero,
 }
 
 // An error is small enough if it's within either of these.
@@ -193,6 +193,9 @@ fn Problem.margins(self) -> Margins {
   for x in @breaks {
     if x < @low() { margins.below = min(margins.below, @low() - x) }
     if x > @high() { margins.above = min(margins.above, x - @high()) }
+    if min((x - @from).abs(), (x - @to).abs()) <= widest_near_zero * @unit() {
+      margins.has_break_at_limit = true
+    }
   }
 
   margins

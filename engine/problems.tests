@@ -42,8 +42,14 @@ test "the most lopsided stretches still start as a few hundred intervals" {
 
 test "an endless range is cut at 0 between break points too, and starts narrow there" {
   expect cuts(-2.0, infinity, [16.0]).map(each => each.1) == [-1.0, 0.0, 8.0, 16.0, 21.0, infinity]
-  expect cuts(0.0, infinity, [65536.0]).map(each => each.1)
-    == [512.0, 8192.0, 32768.0, 65536.0, 69636.0, infinity]
+  expect cuts(0.0, infinity, [65536.0]).map(each => each.1.round())
+    == [512.0, 8192.0, 32768.0, 64863.0, 65536.0, 66209.0, 69636.0, infinity]
+}
+
+test "it closes in on a far limit only if that's a break point too" {
+  expect cuts(1e9, infinity, []).size == 2
+  expect cuts(1e9, infinity, [1e9]).map(each => (each.1 - 1e9).round())
+    == [954.0, 244141.0, 62500004.0, infinity]
 }
 
 test "a tail that swings starts a stride or more beyond the last break point" {

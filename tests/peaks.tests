@@ -111,3 +111,12 @@ test "where they haven't, it has its area or isn't converged" (seed: u64) {
       or integral.status is not :converged
   }
 }
+
+test "on a level curve in a finite range, a break point finds the widths that README.md gives" {
+  (place, times) = each((0.0, 1.0), (30.0, 1.0), (1e6, 4.0))
+  (profile, least) = each((Profile.bell, 1e-6), (Profile.triangle, 6e-6))
+  (width, tolerance) = (times * least * each(1.0, 1.5, 4.0), Tolerance { relative: 1e-3 })
+  problem = Problem { ..whole_line(place, 1.0, tolerance), from: place - 1.0, to: place + 1.0 }
+  integral = solve(problem, x => 1.0 + profile.height((x - place) / width) / width)
+  expect is_right(integral, 2.0 + profile.area, tolerance)
+}

@@ -323,6 +323,8 @@ fn first_parts(request: Request) -> List<Part> {
     }
   }
 
+  is_limit_marked =
+    request.breaks.any(x => (x - low).abs() <= 1024.0 * scale or (x - high).abs() <= 1024.0 * scale)
   var narrow = List<Part>()
   for i, part in parts {
     var widest = F64.infinity()
@@ -342,7 +344,12 @@ fn first_parts(request: Request) -> List<Part> {
     }
 
     if is_endless { widest = min(widest, max(1024.0 * scale, magnitude(part))) }
-    narrow.append(narrowed(part, widest))
+    is_at_limit = (part.kind is :open_low(_) and part.from == low)
+      or (part.kind is :open_high(_) and part.to == high)
+    may_peak = is_endless and (is_limit_marked or not is_at_limit)
+    for each in narrowed(part, widest) {
+      if may_peak { narrow.append(closed_in(each, scale)) } else { narrow.push(each) }
+    }
   }
 
   narrow
@@ -361,6 +368,39 @@ fn narrowed(take part: Part, widest: F64) -> List<Part> {
     } else {
       below.push(two[0])
       part = two[1]
+    }
+  }
+
+  below + [part] + above
+}
+
+// Cuts slivers off a part's open ends, until its finest points would come within about a 4,000th
+// of a scale of them, or a few floats. An end that's over 1e18 scales from 0 is left as it is.
+fn closed_in(take part: Part, scale: F64) -> List<Part> {
+  if part.kind is :closed | :to_infinity | :from_infinity or magnitude(part) > 1e18 * scale {
+    return [part]
+  }
+
+  gap = max(scale / 4096.0, 1.25 * room_needed(part))
+  sliver = gap / if part.kind is :open_both { us[1] } else { us[1] * us[1] }
+  var below = List<Part>(), above = List<Part>()
+  while width_of(part) > 3.0 * sliver {
+    Part { from, to, .. } = part
+    if part.kind is :open_both {
+      return [
+        Part { ..part, to: from + sliver },
+        Part { from: from + sliver, to: to - sliver, kind: :closed },
+        Part { ..part, from: to - sliver },
+      ]
+    }
+
+    kept = max(sliver, width_of(part) / 256.0)
+    if part.kind is :open_low(_) {
+      above.insert(0, Part { from: from + kept, to, kind: :closed })
+      part = Part { from, to: from + kept, kind: :open_low(2) }
+    } else {
+      below.push(Part { from, to: to - kept, kind: :closed })
+      part = Part { from: to - kept, to, kind: :open_high(2) }
     }
   }
 
@@ -429,7 +469,11 @@ fn halves(part: Part) -> List<Part>? {
     :from_infinity => (:from_infinity, :closed)
   }
 
-  middle = x_at(part, 0.5)
+  // If a quarter of it couldn't stay crowded, only a 1,024th is cut off its open end.
+  nearest = width_of(part) * (us[1] * us[1])
+  is_last = part.kind is :open_low(2) | :open_high(2)
+    and room_needed(part) <= nearest < 4.0 * room_needed(part)
+  middle = x_at(part, if is_last { 1.0 / 32.0 } else { 0.5 })
   if not part.from < middle < part.to { return none }
   share = part.evaluations / 2
   [
@@ -445,7 +489,7 @@ fn with_room(from: F64, to: F64, take kind: Kind) -> Part? {
     has_room = if kind is :to_infinity | :from_infinity {
       magnitude(part) <= 1e300
     } else {
-      (to - from) * position(kind, us[1]) >= max(2.0 * F64.epsilon() * magnitude(part), 1e-300)
+      (to - from) * position(kind, us[1]) >= room_needed(part)
     }
 
     if has_room { return part }
@@ -457,6 +501,8 @@ fn with_room(from: F64, to: F64, take kind: Kind) -> Part? {
     }
   }
 }
+
+fn room_needed(part: Part) -> F64 { max(2.0 * F64.epsilon() * magnitude(part), 1e-300) }
 
 fn magnitude(part: Part) -> F64 {
   match part.kind {
