@@ -1,7 +1,9 @@
 // Lone curves of which the samples see only a fringe that's within an absolute tolerance.
 
+import math { pi }
 import quadrature { Problem, Tolerance, integrate }
-import ./areas { bell, bell_area, is_right, solve }
+import random
+import ./areas { any_size, bell, bell_area, is_right, solve }
 
 const infinity = F64.infinity()
 
@@ -32,5 +34,47 @@ test "a bell curve is right in any units that floats reach, and right or not con
   for integral in integrate(problems, block => block.map((m, x) => bell(x / width - m))) {
     expect is_right(integral, bell_area * width, tolerance)
       or (not 1e-295 < width < 1e295 and integral.status is not :converged)
+  }
+}
+
+// A curve's fringe fades in its own way, and may be seen up to 10^`reach` widths from it.
+table Profile | area: F64 | reach: F64 {
+  bell        | bell_area | 3.0
+  cusp        | 2.0       | 4.0
+  resonance   | pi        | 30.0
+}
+
+data Curve { profile: Profile, width: F64, widths_out: F64 }
+
+fn Curve.height(self, x: F64) -> F64 {
+  t = x / @width - @widths_out
+  match @profile {
+    :bell => bell(t)
+    :cusp => (-t.abs()).exp()
+    :resonance => 1.0 / (1.0 + t * t)
+  }
+}
+
+// Its width is from 10^least to 10^most, and it has no break point.
+fn any_lone_curve(edit rng: random.Rng, least: F64, most: F64) -> Problem<Curve> {
+  (profile, width) = (Profile.all[rng.below(3)], any_size(edit rng, least, most))
+  widths = min(any_size(edit rng, 0.0, profile.reach), 1e306 / width)
+  Problem {
+    parameters: Curve { profile, width, widths_out: [widths, -widths][rng.below(2)] },
+    from: -infinity,
+    to: infinity,
+    tolerance: Tolerance { absolute: width * any_size(edit rng, -9.0, -3.0) },
+    scale: width * any_size(edit rng, -1.0, 1.0),
+  }
+}
+
+test "a fringe never passes for a lone curve, however far off, in any units" (seed: u64) {
+  var rng = random.new(seed)
+  (least, most) = each((-309.0, -290.0), (-290.0, 290.0), (290.0, 305.0))
+  problems = List.filled_by(6, _ => any_lone_curve(edit rng, least, most))
+  for i, integral in integrate(problems, block => block.map((curve, x) => curve.height(x))) {
+    Problem { parameters: curve, tolerance, .. } = problems[i]
+    expect is_right(integral, curve.profile.area * curve.width, tolerance)
+      or integral.status is not :converged
   }
 }
