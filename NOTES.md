@@ -8,10 +8,6 @@
   the peak. The points that find one are so close that rounding x limits an inverse square root there:
   over 1e8 scales from 0, it may not meet 1e-10, as it could before. A scale of about its distance
   from 0 gets the digits back.
-- Must a curve converge if its scale is near the ends of what floats can hold? I took it that it
-  needn't. Any finite scale above 0 is valid, but pieces still aren't split beyond 1e300, or so finely
-  that their points come within 1e-300 of an end. So a curve that's under about 1e-295 wide, or over
-  1e295, may be `:limited_by_rounding` or `:nothing_found`.
 
 ## Rules that must always hold
 1. My problem's pieces cover its range, with no gap and no overlap.
@@ -28,8 +24,9 @@
 7. With a period, the rest of my tail is estimated only from swings that were measured beyond all my
    break points and seen to fade. Without that, my answer is never marked converged. Rules 1 to 6 hold
    with a period too, and the rest counts as one of my pieces.
-8. With a scale that's about right, I get my curve's area, whatever my units, as far as floats
-   reach. Rules 1 to 7 hold with any valid scale, however far off it is.
+8. With a scale that's about right, I get my curve's area, whatever my units. A curve that's under
+   about 1e-295 wide, or over 1e295, needn't converge. Rules 1 to 7 hold with any valid scale, however
+   far off it is.
 9. A scale of 1 is the same as none, and between two finite limits a scale changes nothing.
 10. A product of Chebyshev polynomials, a lone decay, or a peak whose place and width I gave is never
     marked converged with its area lost or made up. The first open question has the one exception.
@@ -60,9 +57,11 @@
 - An answer is doubtful if it meets only its absolute tolerance, and its error is more than a tenth of
   its pieces' areas, added up without their signs. It gets a closer look: work goes on where the error
   is, until it's no longer doubtful. If that turns up a larger curve, the problem carries on as usual.
-- The closer look also ends where floats can do no better, or once it has taken 2,000 evaluations,
-  which its last split may pass by up to 129. An answer that then meets its tolerance is converged.
-  The 2,000 are for the whole problem, and only work on a doubtful answer counts toward them.
+- The closer look also ends where its errors are down to rounding. Or it ends once it has taken 2,000
+  evaluations, and no piece has over a quarter of the error. An answer that then meets its tolerance is
+  converged. The 2,000 are for the whole problem, and only work on a doubtful answer counts toward them.
+- If floats leave no room to split a piece, while the error is over both the relative tolerance and a
+  tenth of the unsigned areas, that piece's error becomes infinite. The status is `:limited_by_rounding`.
 - If the budget ends the search or the closer look before it's done, the status is `:out_of_budget`,
   even though the estimate meets the tolerance. A budget that only makes the first look coarser
   changes no status.

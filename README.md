@@ -68,7 +68,9 @@ yours was under about 3,000 or you gave break points, since a tight budget makes
 
 An answer is *doubtful* if it meets only its absolute tolerance, and its error is more than a tenth of
 its pieces' areas, added up without their signs. It may be the faint fringe of a larger curve, so it
-gets a closer look, of up to about 2,000 more evaluations. Faint noise costs all of those.
+gets a closer look. That takes up to about 2,000 more evaluations, all of which faint noise costs, and
+goes on for as long as one piece has over a quarter of the error. If floats leave no room to split that
+piece, the status is `:limited_by_rounding`.
 
 `integrate_in_parallel` gives the same answers on all cores, for a function that changes nothing.
 Both fail with `InvalidProblem` before they start if a limit or a break point is NaN, a tolerance is
@@ -95,8 +97,9 @@ infinite range starts beyond 1e300. If your function fails, they pass its failur
 - Only an answer that's 0 in every piece is searched, and only a doubtful one gets a closer look. So
   a faint curve that's seen clearly can hide a larger one: with an absolute tolerance of 1e-8, a bell
   54 from 0 is missed beside one at 0 that's 1e-12 as tall. A relative tolerance alone finds that one.
-- A closer look can end before it gets to the curve, and is then marked converged. Such an answer is
-  still doubtful, which you can tell from its error and its pieces.
+- A closer look can end before it gets to a curve whose fringe is among faint noise or several
+  other fringes, and is then marked converged. Such an answer is still doubtful, which you can tell
+  from its error and its pieces.
 - A small budget buys a coarser first look, which may still be marked converged. The distances above
   need a budget of about 1,500, and more with break points.
 - A singularity that isn't exactly at a limit or a break point may be far further off than its
@@ -344,6 +347,8 @@ Only tested:
   steep as x^-1.1 and x^-0.9 do, up to 1e50 scales wide.
 - A peak at a break point on an infinite range, with a rough scale, gets its area up to 1e10 widths
   from 0. Further out it's right or isn't converged, up to 1e13 widths on a wider curve, or 1e22 alone.
+- With an absolute tolerance, a lone bell, cusp or resonance is right or isn't converged, however far
+  off it is, at widths from 1e-309 to 1e305.
 - With a period, the true area is within the error estimate for frequencies from 1e-12 to 1e8, swings
   that fade as slowly as x^-0.01, far limits, wrong periods and parts that don't swing. Level swings
   get no estimate, with the right period or a wrong one.

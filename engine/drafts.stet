@@ -73,11 +73,13 @@ internal fn Draft.record(edit self, found: Measurement) {
 internal fn Draft.piece(self) -> Piece { Piece.new(@from, @to, @area, @error, @evaluations) }
 
 // Puts the halves of each chosen piece in its place, or marks it as spent if it's too narrow.
+// If the curve `is_unclear`, such a piece may hide anything, so any error it has becomes infinite.
 // `places` lists the chosen pieces in order, and is left listing the halves. `splits` is scratch.
 internal fn split_chosen(
   edit pieces: List<Draft>,
   edit places: List<Size>,
   edit splits: List<Split>,
+  is_unclear: Bool = false,
 ) {
   proved require every i in 1..places.size { places[i - 1] < places[i] }
 
@@ -92,6 +94,7 @@ internal fn split_chosen(
       splits.push(Split { at, low, high })
     } else {
       pieces[at].state = :spent
+      if is_unclear and pieces[at].error > 0.0 { pieces[at].error = F64.infinity() }
     }
   }
 

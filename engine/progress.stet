@@ -32,6 +32,10 @@ internal fn search_size_for(first_size: Size) -> Int { max(8 * first_size, 32) }
 // many evaluations on that in all, and what it takes to finish the last split.
 const closer_look_size = 2000
 
+// Noise is spread over many pieces, but a curve's fringe is in one or two. So the closer look goes
+// on past its size while one piece has more than this share of the error.
+const fringe_share = 0.25
+
 internal type Progress {
   internal readonly pieces: List<Draft>,
   internal readonly tolerance: Tolerance,
@@ -179,7 +183,8 @@ internal fn Progress.next_round(edit self, edit scratch: Scratch) -> Round? {
     Totals { area, unsigned_area, error, .. } = totals
 
     // A closer look is a round like any other, but aims for an error that leaves no doubt.
-    @is_looking_closer = @look_left > 0 and @tolerance.doubts(area, unsigned_area, error)
+    may_look = @look_left > 0 or totals.worst_open_error > fringe_share * error
+    @is_looking_closer = may_look and @tolerance.doubts(area, unsigned_area, error)
     (allowed, spendable) = if @is_looking_closer {
       (@tolerance.beyond_doubt(area, unsigned_area), min(@look_left, @budget_left))
     } else {
@@ -206,7 +211,8 @@ internal fn Progress.next_round(edit self, edit scratch: Scratch) -> Round? {
     // The last of the budget goes on one split at a time, even if its halves can't be fine.
     affordable = max(spendable / (2 * Level.fine.most_points), 1)
     pick_largest(scratch.open_errors, least, worst, affordable, edit @measuring)
-    split_chosen(edit @pieces, edit @measuring, edit scratch.splits)
+    is_unclear = error > @tolerance.beyond_doubt(area, unsigned_area)
+    split_chosen(edit @pieces, edit @measuring, edit scratch.splits, is_unclear)
     @waiting = @measuring.size
     if @waiting > 0 {
       most = finest_affordable(@waiting, @budget_left) else panic("the splits were affordable")

@@ -102,9 +102,17 @@ test "an error of more than a tenth of the areas gets a closer look, where the e
   expect progress.waiting_starts() == [1.0, 1.5]
 }
 
-test "a closer look that floats end is converged, and one that the budget ends isn't" {
+test "a closer look that rounding ends is converged, and one that the budget ends isn't" {
   expect ending(measured([0.5, 0.25], budget_left: 33, spent: [0], area: 1.0)) == :converged
   expect ending(measured([0.5, 0.25], budget_left: 33, area: 1.0)) == :out_of_budget
+}
+
+test "one that ends at a piece that's too narrow to split isn't converged" {
+  narrow = Interval { from: 1.0, to: 1.0 + 1e-15, shape: :whole }
+  var progress = Progress.new([narrow], Tolerance { absolute: 1.0 }, 10_000)
+  expect progress.first_round() is not none
+  _ = progress.record(0, Measurement { area: 0.1, error: 0.5, points: 17, is_spent: false })
+  expect ending(progress) == :limited_by_rounding
 }
 
 // Finds the same error in each piece of the current round, and returns what that cost.
@@ -127,4 +135,15 @@ test "only work on a doubtful answer counts toward the closer look" {
 
   while progress.plan() is not none { looking += progress.measure_all(0.001) }
   expect looking == 2000 and progress.finish().status == :converged
+}
+
+test "a closer look goes on for as long as one piece has the error" {
+  var progress = measured([0.001], area: 0.0)
+  for _ in 0..90 {
+    expect progress.plan() is not none
+    for at in copy progress.measuring {
+      error = if at == 0 { 0.001 } else { 0.0 }
+      _ = progress.record(at, Measurement { area: 0.0, error, points: 50, is_spent: false })
+    }
+  }
 }

@@ -9,7 +9,9 @@ import ./bundles { Jobs }
 import ./drafts { Draft, Measurement, drafts_cover }
 import ./halving { Intervals, halve, interval_of, layout_of }
 import ./intervals { Interval }
-import ./packing { Lane, Lanes, has_lane, lanes_where, take_first, with_lane, without_lane }
+import ./packing {
+  Lane, Lanes, each_lane, has_lane, lanes_where, take_first, with_lane, without_lane,
+}
 import ./pieces { Integral, Piece, covers }
 import ./problems { Problem, Tolerance }
 import ./progress { Progress, search_size_for, split_range }
@@ -277,7 +279,11 @@ internal simd fn Sheet.plan(
     due[k] = if has_lane(staying, k) { due[k] } else { 0 }
   }
 
-  passes = @split_all(due, edit scratch)
+  unclear = lanes_where(k => {
+    totals.error[k] > @tolerance(k).beyond_doubt(totals.area[k], totals.unsigned_area[k])
+  })
+
+  passes = @split_all(due, unclear, edit scratch)
 
   // A piece's goal depends on how many there are, which is only known now.
   var jobs = Jobs { problem: @problem, most: [u32(Int(Level.fine)); lanes] }
@@ -361,7 +367,12 @@ spec fn are_among_first(set: u64, count: Int) -> Bool {
 }
 
 // Splits each lane's `due` pieces, and returns how many of the `scratch` now list the splits.
-inline fn Sheet.split_all(edit self, take due: [u64; lanes], edit scratch: List<Splits>) -> Size {
+inline fn Sheet.split_all(
+  edit self,
+  take due: [u64; lanes],
+  unclear: Lanes,
+  edit scratch: List<Splits>,
+) -> Size {
   proved require every k in 0..lanes { are_among_first(due[k], @size[k]) }
 
   claim every k in 0..lanes { @keeps(old self, k) }
@@ -372,7 +383,7 @@ inline fn Sheet.split_all(edit self, take due: [u64; lanes], edit scratch: List<
     invariant every k in 0..lanes { not (old self).holds(k) or are_among_first(due[k], @size[k]) }
 
     if passes == scratch.size { scratch.push(Splits {}) }
-    @split_first(edit due, edit scratch[passes])
+    @split_first(edit due, unclear, edit scratch[passes])
     passes += 1
   }
 
@@ -380,7 +391,13 @@ inline fn Sheet.split_all(edit self, take due: [u64; lanes], edit scratch: List<
 }
 
 // Splits the first of each lane's `due` pieces, or marks it as spent if it's too narrow.
-inline fn Sheet.split_first(edit self, edit due: [u64; lanes], edit splits: Splits) {
+// In a lane that's `unclear`, any error that such a piece has becomes infinite.
+inline fn Sheet.split_first(
+  edit self,
+  edit due: [u64; lanes],
+  unclear: Lanes,
+  edit splits: Splits,
+) {
   claim every k in 0..lanes {
     if (old self).holds(k) and are_among_first((old due)[k], (old @size)[k]) {
       @keeps(old self, k) and are_among_first(due[k], @size[k])
@@ -409,6 +426,11 @@ inline fn Sheet.split_first(edit self, edit due: [u64; lanes], edit splits: Spli
 
   chosen = trying & halve(whole, edit splits.low, edit splits.high)
   splits.chosen = chosen
+  each_lane(trying & ~chosen & unclear, k => {
+    edit error = @lines[splits.at[k]].error[k]
+    if error > 0.0 { error = F64.infinity() }
+  })
+
   for k in 0..lanes {
     is_split = has_lane(chosen, k)
     bit = due[k] & (0 -% due[k])

@@ -1,5 +1,4 @@
 import random
-import ./packing { each_lane }
 import ./pieces
 import ./progress { Round, Scratch, first_round_for }
 

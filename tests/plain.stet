@@ -67,7 +67,8 @@ pub fn integrate(request: Request, f: fn(F64) -> F64) -> Answer {
     least_steps: 32,
   }
 
-  // A doubtful answer is looked at more closely, until that has taken 2,000 evaluations in all.
+  // A doubtful answer is looked at more closely, until that has taken 2,000 evaluations in all, and
+  // no part that can be split has over a quarter of the error.
   var is_closer = false, closer_left = 2000
   var ending = Ending.converged
   loop {
@@ -90,12 +91,20 @@ pub fn integrate(request: Request, f: fn(F64) -> F64) -> Answer {
     error = total(parts, part => part.error)
     by_relative = request.relative * total(parts, part => part.area).abs()
     tenth = total(parts, part => part.area.abs()) / 10.0
-    is_closer = closer_left > 0 and by_relative < error <= request.absolute and error > tenth
+    is_bunched = parts.any(part => {
+      is_rest = tails.size > 0 and part.kind is :to_infinity | :from_infinity
+      not part.is_spent and not is_rest and part.error > 0.25 * error
+    })
+
+    is_unclear = error > tenth and error > by_relative
+    is_closer = (closer_left > 0 or is_bunched) and is_unclear and error <= request.absolute
     allowed = max(if is_closer { tenth } else { request.absolute }, by_relative)
     budget = request.budget - evaluations
     spendable = if is_closer { min(budget, closer_left) } else { budget }
-    if split_worst(edit parts, edit tails, allowed, budget, spendable, searched) is some(reason) {
-      ending = if is_closer and reason is :limited_by_rounding { :converged } else { reason }
+    if split_worst(edit parts, edit tails, allowed, budget, spendable, searched, is_unclear)
+        is some(reason) {
+      is_met = is_closer and parts.all(part => part.error.is_finite())
+      ending = if is_met and reason is :limited_by_rounding { :converged } else { reason }
       break
     }
 
@@ -117,7 +126,8 @@ fn total(parts: [Part], value: fn(Part) -> F64) -> F64 {
 }
 
 // Splits the worst parts or adds strides, as far as `spendable` goes, or else returns the reason to
-// stop. A search is given up once there are `searched` parts.
+// stop. A search is given up once there are `searched` parts. While the answer `is_unclear`, a part
+// that has an error and can't be split is left with an infinite one.
 fn split_worst(
   edit parts: List<Part>,
   edit tails: [Tail],
@@ -125,6 +135,7 @@ fn split_worst(
   budget: Int,
   spendable: Int,
   searched: Int,
+  is_unclear: Bool,
 ) -> Ending? {
   unknown = tails.filter(tail => tail.need is :strides and not rest(parts, tail).error.is_finite())
   if unknown.any(tail => rest(parts, tail).is_spent) { return :limited_by_rounding }
@@ -201,7 +212,8 @@ fn split_worst(
       if part.is_spent or part.error < least or quota == 0 or part.from < from or part.to > to {
         after.push(part)
       } else {
-        after.append(halves(part) else [Part { ..part, is_spent: true }])
+        error_left = if is_unclear and part.error > 0.0 { F64.infinity() } else { part.error }
+        after.append(halves(part) else [Part { ..part, error: error_left, is_spent: true }])
         quota -= 1
       }
     }
