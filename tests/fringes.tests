@@ -78,3 +78,19 @@ test "a fringe never passes for a lone curve, however far off, in any units" (se
       or integral.status is not :converged
   }
 }
+
+// A piece that's open at both ends can't see a kink that's just inside either.
+test "a cusp isn't cut short beside 0, in units that floats barely reach" {
+  width = each(1.9e-296, 7.6e-296, 3e-295)
+  tolerance = Tolerance { relative: 1e-8 }
+  problems = List.filled_by(400, i => {
+    Problem { ..whole_line(width, tolerance), parameters: F64(i) / 397.0 }
+  })
+
+  for integral in integrate(
+    problems,
+    block => block.map((m, x) => (-(x / width - m).abs()).exp()),
+  ) {
+    expect is_right(integral, 2.0 * width, tolerance) or integral.status is not :converged
+  }
+}
