@@ -1,7 +1,7 @@
 // Splits an interval in each lane. It's `Interval.halves` without its branches.
 
 import ./blocks { Row, lanes }
-import ./intervals { Interval, farthest_tail, last_edge_cut, smallest_gap }
+import ./intervals { Interval, farthest_tail, last_edge_cut, smallest_edge_gap, smallest_gap }
 import ./packing { Lanes, lanes_where }
 import ./rules { Shape }
 
@@ -43,7 +43,7 @@ inline fn middle_of(from: F64, to: F64, layout: Int) -> F64 {
   start = if is_flipped(layout) { to } else { from }
   end = if is_flipped(layout) { from } else { to }
   gap = (to - from) * edge_gap
-  is_last_edge = has_room(gap, start.abs()) & (not has_room(gap / 4.0, start.abs()))
+  is_last_edge = has_edge_room(gap, start.abs()) & (not has_edge_room(gap / 4.0, start.abs()))
   position = if has_shape(layout, :edge) {
     if is_last_edge { last_edge_cut } else { edge_middle }
   } else if has_shape(layout, :steep_edge) {
@@ -74,7 +74,7 @@ inline fn layout_of_half(from: F64, to: F64, parent: Int, is_upper: Bool) -> Int
   var layout = if is_open { layout_of(:whole, false) } else { layout_of(:inner, false) }
   larger = if outer > middle { outer } else { middle }
   layout = if has_room(width * even_gap, larger) { layout } else { no_room }
-  layout = if is_open & has_room(width * edge_gap, outer) {
+  layout = if is_open & has_edge_room(width * edge_gap, outer) {
     layout_of(:edge, is_upper)
   } else {
     layout
@@ -87,6 +87,10 @@ inline fn layout_of_half(from: F64, to: F64, parent: Int, is_upper: Bool) -> Int
   if from < to { layout } else { no_room }
 }
 
-inline fn has_room(gap: F64, magnitude: F64) -> Bool {
-  (gap >= 2.0 * F64.epsilon() * magnitude) & (gap >= smallest_gap)
+inline fn has_room(gap: F64, magnitude: F64, smallest: F64 = smallest_gap) -> Bool {
+  (gap >= 2.0 * F64.epsilon() * magnitude) & (gap >= smallest)
+}
+
+inline fn has_edge_room(gap: F64, magnitude: F64) -> Bool {
+  has_room(gap, magnitude, smallest_edge_gap)
 }

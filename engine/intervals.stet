@@ -12,6 +12,10 @@ pub const farthest_tail = 1e300
 // Nearer to 0 than this, a sample point would soon be subnormal, and lose its precision.
 pub const smallest_gap = 1e-300
 
+// An edge may come nearer, so that it's an edge for as long as it can be split. Otherwise it would
+// give way to pieces that are open at both ends, and a kink could hide where two of those meet.
+pub const smallest_edge_gap = 1e-304
+
 // A shape is laid out from `from`, or if it's flipped, from `to`. A tail's finite end has the same
 // sign as its infinite one, and it's flipped if that's negative.
 pub data Interval { from: F64, to: F64, shape: Shape, is_flipped: Bool = false } where from < to
@@ -49,10 +53,13 @@ pub fn Interval.magnitude(self) -> F64 {
 // Whether floats are dense enough here to keep the sample points apart, and off the open ends.
 inline fn Interval.has_room(self) -> Bool {
   if @shape is :tail { return @span().abs() <= farthest_tail }
-  (@to - @from) * @shape.closest_gap() >= least_gap_at(@magnitude())
+  (@to - @from) * @shape.closest_gap() >= @least_gap()
 }
 
-inline fn least_gap_at(magnitude: F64) -> F64 { max(2.0 * F64.epsilon() * magnitude, smallest_gap) }
+inline fn Interval.least_gap(self) -> F64 {
+  smallest = if @shape is :edge { smallest_edge_gap } else { smallest_gap }
+  max(2.0 * F64.epsilon() * @magnitude(), smallest)
+}
 
 // Splits an interval at its middle sample point, so that splits close in quickly on a singular end
 // or on infinity. Returns none if the halves would have no room for their points.
@@ -76,7 +83,7 @@ pub const last_edge_cut = 1.0 / 1024.0
 
 inline fn Interval.is_last_edge(self) -> Bool {
   gap = (@to - @from) * @shape.closest_gap()
-  @shape is :edge and @has_room() and gap / 4.0 < least_gap_at(@magnitude())
+  @shape is :edge and @has_room() and gap / 4.0 < @least_gap()
 }
 
 inline fn Interval.half(self, from: F64, to: F64, is_upper: Bool) -> Interval {
@@ -278,7 +285,7 @@ inline fn Interval.could_miss(self, peak: F64) -> Bool {
 
 // A width at which its points come well within such a peak, or as near its end as floats allow.
 inline fn Interval.width_to_see(self, peak: F64) -> F64 {
-  gap = max(peak / 4096.0, 1.25 * least_gap_at(@magnitude()))
+  gap = max(peak / 4096.0, max(2.5 * F64.epsilon() * @magnitude(), smallest_gap))
   gap / if @shape is :whole { Shape.whole.closest_gap() } else { Shape.edge.closest_gap() }
 }
 

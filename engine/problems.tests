@@ -37,7 +37,7 @@ test "a break point on or beyond a limit crowds the points there, and cuts nothi
 }
 
 test "the most lopsided stretches still start as a few hundred intervals" {
-  expect 500 < cuts(-5e-324, F64.max_value(), [0.0]).size < 510
+  expect 510 < cuts(-5e-324, F64.max_value(), [0.0]).size < 520
 }
 
 test "an endless range is cut at 0 between break points too, and starts narrow there" {

@@ -393,7 +393,7 @@ fn closed_in(take part: Part, scale: F64) -> List<Part> {
     return [part]
   }
 
-  gap = max(scale / 4096.0, 1.25 * room_needed(part))
+  gap = max(max(scale / 4096.0, 1e-300), 2.5 * F64.epsilon() * magnitude(part))
   sliver = gap / if part.kind is :open_both { us[1] } else { us[1] * us[1] }
   var below = List<Part>(), above = List<Part>()
   while width_of(part) > 3.0 * sliver {
@@ -514,7 +514,10 @@ fn with_room(from: F64, to: F64, take kind: Kind) -> Part? {
   }
 }
 
-fn room_needed(part: Part) -> F64 { max(2.0 * F64.epsilon() * magnitude(part), 1e-300) }
+fn room_needed(part: Part) -> F64 {
+  floor = if part.kind is :open_low(2) | :open_high(2) { 1e-304 } else { 1e-300 }
+  max(2.0 * F64.epsilon() * magnitude(part), floor)
+}
 
 fn magnitude(part: Part) -> F64 {
   match part.kind {
