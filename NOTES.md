@@ -29,7 +29,8 @@
    far off it is.
 9. A scale of 1 is the same as none, and between two finite limits a scale changes nothing.
 10. A product of Chebyshev polynomials, a lone decay, or a peak whose place and width I gave is never
-    marked converged with its area lost or made up. The first open question has the one exception.
+    marked converged with its area lost or made up, as far as floats can show it. They can't if its
+    heights are all below 1e-308, or in the case of the first open question.
 11. An area that doesn't exist isn't marked converged, within the limit that README.md gives.
 
 ## Other rules that a user would notice
@@ -46,8 +47,8 @@
 - A stretch that's over 1,024 times as wide as the next one starts as more pieces: about one more for
   each further factor of 16. So does one that's as close to a break point outside the range, and one
   in an infinite range that runs from near 0 to beyond 2,048 times the scale.
-- On an infinite range, a stretch that's over about 4,000 scales wide starts with up to five more pieces
-  beside each break point, and so may a tail. One that's over 1e18 scales from 0 gets none.
+- On an infinite range, a stretch that's over about 4,000 scales wide starts with a few more pieces
+  beside each break point, and so may a tail. A break point that's over 1e18 scales from 0 gets none.
 - A range that's too wide for its width to be a float is treated as infinite, except that its period
   and its scale change nothing.
 - A problem that runs out of budget may leave up to 33 evaluations unused, too few for a split.

@@ -79,17 +79,22 @@ infinite range starts beyond 1e300. If your function fails, they pass its failur
 
 **The error is an estimate, and not a bound,** since a curve is only known at its samples.
 - A narrow peak can fall between the samples, and the result is then marked converged without it, or
-  with half of it. Give such a place as a break point.
+  with half of it. Give such a place as a break point. One at a limit can be lost too:
+  exp(-x) + 1e7 exp(-1e7 x) from 0 gives 1 and not 2, unless it has a break point such as 1e-6.
 - On an infinite range, a break point finds a peak that's a tenth of the `scale` wide, up to 1e13 widths
   from 0. Rounding x costs it a digit for each factor of 10 in that distance, so that 1e-3 is met up to
-  about 1e11. Further out, a lone peak isn't converged, but one beside another curve may be missed.
-  Sampling so closely also limits a singularity there: over 1e8 scales from 0, it may not meet 1e-10.
+  about 1e11. Beyond 1e13, a lone peak is right or isn't converged, but one beside another curve may be
+  missed. Sampling so closely also limits a singularity there: over 1e8 scales from 0, it may not meet
+  1e-10.
 - On a finite range, a break point finds a bell whose standard deviation is a millionth of the wider
   stretch beside it, even on a level curve. A box or a triangle on a level curve has to be 6 millionths
   wide. Both have to be four times that if the break point is over 30 stretches from 0, and up to 5,000
   times if it's over 1e8.
-- So can a jump or a kink in the outer 0.3% of a range, or one that's right beside a break point, or
+- A jump or a kink can be missed in the outer 0.3% of a finite range, right beside a break point, or
   beside 0 in an infinite range. Give its exact place as a break point.
+- A power's tail that's cut off far out is taken to go on forever, unless it has a break point there.
+  x^-1.5 from 1 gives 2 and not 1.998 if it's cut off at 1e6, and that can happen from about 1e5 scales
+  on. A smooth cutoff such as exp(-x / 1e12), or an inverse Gaussian's, can be missed in the same way.
 - An infinite range is sampled most closely near 0 and its break points. A lone bell curve with a
   standard deviation of 1 is found without help up to 400 from 0. Beside another bell, it may be lost
   just a few dozen from 0. Those distances are in units of the `scale`. Give one if your curve is far
@@ -101,13 +106,16 @@ infinite range starts beyond 1e300. If your function fails, they pass its failur
   other fringes, and is then marked converged. Such an answer is still doubtful, which you can tell
   from its error and its pieces.
 - A small budget buys a coarser first look, which may still be marked converged. The distances above
-  need a budget of about 1,500, and more with break points.
+  need a budget of about 1,500, and more with break points. In small units, a far bell's fringe rounds
+  to 0 sooner, so for widths from 1e-9 down to 1e-100 they need about 3,000.
 - A singularity that isn't exactly at a limit or a break point may be far further off than its
   estimate, even if it's outside the range: 1 / sqrt(x) from 1e-10 to 1 can be off by 2e-5, unless
   0 is given as a break point.
 - So may a singularity stronger than x^-0.9, a tail that fades as slowly as x^-1.1, and a curve whose
   heights are all below 1e-308. A tail that oscillates and fades slowly, such as sin(x) / x, won't
   converge without a period.
+- A power times a logarithm can fool the estimate now and then. x^-0.4412 ln(x) from 0 to 1, at a
+  relative tolerance of 1e-6, is off by 28 times its error.
 - The estimate leaves out the rounding in adding up the pieces. With thousands of pieces, that can
   be 1e-13 of the area or more.
 
@@ -119,14 +127,13 @@ limit or a break point. That end is followed until it's no longer too steep. If 
 or a tail is still too steep 1e50 scales from 0, the status is `:limited_by_rounding`, or
 `:not_finite` if the heights overflow. So x / (1 + x * x) and a Cauchy's mean don't converge.
 
-That also withholds some areas that do exist, such as those of x^-1.04 and x^-0.96, and may withhold
-that of a curve that's over 1e50 scales wide. A `scale` mends the last. So it is with a formula whose
-rounding errors make it that steep, as when it loses all its digits near 0.
+That also withholds some areas that do exist, such as a tail of x^-1.04 or a singularity of x^-0.96. It
+may withhold a curve that's over 1e50 scales wide, which a `scale` mends, or a formula that loses all
+its digits near an end, so that its rounding errors are that steep.
 
 Samples can't settle it, and these have no area but may be marked converged:
-- A formula that overflows to 0 within about 1e56 scales of 0, as x^5 / (1 + x^6) does. It's taken to
-  end there. So is one that does so before a million times your outermost break point, finite limit or
-  period.
+- A formula that overflows to 0 within about 1e56 scales of 0, as x^5 / (1 + x^6) does, or within a
+  million times your outermost break point, finite limit or period. It's taken to end there.
 - A steep part that's hidden at those samples by a larger one, and is faint beside the tolerance.
   1000 + 1 / x from 0 to 1 converges at a relative tolerance of 0.02, but 100 + 1 / x doesn't.
 - A curve that wavers all the way, such as (2 + sin(ln x)) / x, at a loose tolerance.
@@ -171,10 +178,10 @@ scale changes nothing.
 - One that's far off can lose a curve, just as poor units would. exp(-x) with a scale of 1e15 is
   `:nothing_found`. If only a part of the curve is lost, the rest may be marked converged.
 - It says how wide the curve is, and not where. With a scale that's off by up to 10 times, a lone bell
-  curve is found up to 100 standard deviations from 0, and not 400. Further out, give a break point.
+  curve is found up to 100 standard deviations from 0, and not 400. Further out, give a break point too.
 - Floats have the same ends in any units. Below a width of about 1e-295 or above 1e295, the status may
-  be `:limited_by_rounding` or `:nothing_found`. A strong singularity or a slow tail meets those ends
-  sooner. Below 1e-100 or above 1e100, a far bell curve's fringe may round to 0, and be missed.
+  be `:limited_by_rounding` or `:nothing_found`. A strong singularity, a slow tail or a far curve meets
+  those ends sooner. Below 1e-100 or above 1e100, a far bell curve's fringe may round to 0, and be missed.
 
 ## Tails that swing
 
@@ -261,12 +268,12 @@ of 1e-10. These are nanoseconds for each evaluation, including the curve's own a
 
 | Curve | Evaluations a problem | Plain run | Batch | Four cores |
 |-|-:|-:|-:|-:|
-| smooth | 31 | 18.5 | 3.9 | 1.6 |
-| narrow peak | 1063 | 13.7 | 1.7 | 0.5 |
-| hidden jump | 1652 | 16.7 | 1.8 | 0.4 |
+| smooth | 33 | 18.5 | 3.9 | 1.6 |
+| narrow peak | 1065 | 13.7 | 1.7 | 0.5 |
+| hidden jump | 1654 | 16.7 | 1.8 | 0.4 |
 | Fermi-Dirac | 332 | 19.6 | 3.6 | 1.1 |
 | gamma | 222 | 33.4 | 5.9 | 1.6 |
-| wild wave, 50 problems | 99986 | 29.7 | 4.7 | 4.7 |
+| wild wave, 50 problems | 99977 | 29.7 | 4.7 | 4.7 |
 
 A batch of up to 256 problems stays on one core.
 
@@ -307,7 +314,7 @@ These steps of a swinging tail are each proved:
 
 Where those proofs stop:
 - They don't say that an area is right, or that it's within its estimated error. And only exactly 0
-  counts as 0, so a curve that was all but missed can be marked converged with an area like 1e-320.
+  counts as 0, so it's only tested that a curve that was all but missed isn't marked converged.
 - They say nothing of a call that panics or never ends, and they rely on the checks below.
 - It's only tested that a piece's area, error and count come from its own curve, and that reversed
   limits change the area's sign.
@@ -340,7 +347,7 @@ Only tested:
   without needless break points. So it is for singularities and bell curves in all sorts of places,
   and for those at a break point that's on or near a limit. Far bell curves and powers of x on long
   ranges are tried with absolute tolerances too.
-- Products of Chebyshev polynomials get their areas, on any range that they're mapped to.
+- Products of Chebyshev polynomials get their areas, on ranges of any width that they're mapped to.
 - A lone decay gets its area however faintly the samples first see it. test/fine_sweeps.sh tries
   200,000 rates and limits.
 - Tails and poles that have no area don't converge, at tolerances up to 0.02 and in any units. Those as

@@ -308,7 +308,7 @@ fn add_narrowed(edit intervals: List<Interval>, interval: Interval, widest: F64,
 
 // Cuts an interval down until it can't miss a peak at an open end. An edge shrinks 256-fold at a
 // time, which takes few pieces, and leaves the part that's cut off about as well sampled as before.
-// allow(may-not-terminate): it goes no more than five deep.
+// allow(may-not-terminate): it goes no more than a few deep.
 fn add_closing_in(edit intervals: List<Interval>, interval: Interval, peak: F64) {
   claim extends(old intervals, intervals, interval.from, interval.to)
   claim adds_within(old intervals, intervals, interval.from, interval.to)
