@@ -30,7 +30,8 @@
 9. A scale of 1 is the same as none, and between two finite limits a scale changes nothing.
 10. A product of Chebyshev polynomials, a lone decay, or a peak whose place and width I gave is never
     marked converged with its area lost or made up, as far as floats can show it. They can't if its
-    heights are all below 1e-308, or in the case of the first open question.
+    heights are all below 1e-308, or in the case of the first open question. A width counts only on an
+    infinite range, by rule 9.
 11. An area that doesn't exist isn't marked converged, within the limit that README.md gives.
 
 ## Other rules that a user would notice
@@ -62,7 +63,8 @@
   evaluations, and no piece has over a quarter of the error. An answer that then meets its tolerance is
   converged. The 2,000 are for the whole problem, and only work on a doubtful answer counts toward them.
 - If floats leave no room to split a piece, while the error is over both the relative tolerance and a
-  tenth of the unsigned areas, that piece's error becomes infinite. The status is `:limited_by_rounding`.
+  tenth of the unsigned areas, that piece's error becomes infinite. The status is
+  `:limited_by_rounding`.
 - If the budget ends the search or the closer look before it's done, the status is `:out_of_budget`,
   even though the estimate meets the tolerance. A budget that only makes the first look coarser
   changes no status.

@@ -181,7 +181,8 @@ scale changes nothing.
   curve is found up to 100 standard deviations from 0, and not 400. Further out, give a break point too.
 - Floats have the same ends in any units. Below a width of about 1e-295 or above 1e295, the status may
   be `:limited_by_rounding` or `:nothing_found`. A strong singularity, a slow tail or a far curve meets
-  those ends sooner. Below 1e-100 or above 1e100, a far bell curve's fringe may round to 0, and be missed.
+  those ends sooner. Below 1e-100 or above 1e100, a far bell curve's fringe may round to 0, and be
+  missed.
 
 ## Tails that swing
 
