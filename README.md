@@ -84,8 +84,9 @@ infinite range starts beyond 1e300. If your function fails, they pass its failur
 - On an infinite range, a break point finds a peak that's a tenth of the `scale` wide, up to 1e13 widths
   from 0. Rounding x costs it a digit for each factor of 10 in that distance, so that 1e-3 is met up to
   about 1e11. Beyond 1e13, a lone peak is right or isn't converged, but one beside another curve may be
-  missed. Sampling so closely also limits a singularity there: over 1e8 scales from 0, it may not meet
-  1e-10.
+  missed, since a break point that's too far out for floats doesn't stop a problem from converging.
+  Sampling so closely also limits a singularity there: over 1e8 scales from 0, it may not meet 1e-10.
+  A scale of about its distance from 0 can get those digits back.
 - On a finite range, a break point finds a bell whose standard deviation is a millionth of the wider
   stretch beside it, even on a level curve. A box or a triangle on a level curve has to be 6 millionths
   wide. Both have to be four times that if the break point is over 30 stretches from 0, and up to 5,000
