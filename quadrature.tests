@@ -1,32 +1,15 @@
 import math { pi }
-
-const infinity = F64.infinity()
-const tight = Tolerance { relative: 1e-10 }
-
-fn between(from: F64, to: F64, parameters: F64 = 0.0) -> Problem<F64> {
-  Problem { parameters, from, to, tolerance: tight }
+import ./tests/helpers {
+  bell, bell_area, between, infinity, is_honest, is_right_and_honest, solve, tight, whole_line,
 }
-
-fn solve(problem: Problem<F64>, curve: fn(F64) -> F64) -> Integral {
-  integrate([problem], block => block.map((_, x) => curve(x)))[0]
-}
-
-fn has_area(integral: Integral, area: F64) -> Bool {
-  integral.status is :converged
-    and integral.area.is_near(area, integral.error)
-    and integral.error <= 1e-10 * area.abs()
-}
-
-// Its area over the whole line is `bell_area`.
-fn bell(center: F64, x: F64) -> F64 { (-(x - center).powi(2) / 2.0).exp() }
-
-const bell_area = 2.5066282746310002
 
 test "each problem of a batch gets its own area" {
   rates = List.filled_by(40, i => 0.01 * 1.3.powi(i))
-  problems = rates.map(rate => between(-infinity, infinity, rate))
+  problems = rates.map(rate => Problem { ..whole_line(), parameters: rate })
   integrals = integrate(problems, block => block.map((rate, x) => (-rate * x * x).exp()))
-  for i, rate in rates { expect has_area(integrals[i], (pi / rate).sqrt()) }
+  for i, rate in rates {
+    expect is_right_and_honest(integrals[i], (pi / rate).sqrt(), tight)
+  }
 }
 
 test "an empty batch has no answers" {
@@ -35,12 +18,15 @@ test "an empty batch has no answers" {
 
 test "an easy curve takes one piece" {
   integral = solve(between(0.0, pi), x => x.sin())
-  expect has_area(integral, 2.0) and integral.evaluations == 33 and integral.pieces.size == 1
+  expect is_right_and_honest(integral, 2.0, tight)
+    and integral.evaluations == 33
+    and integral.pieces.size == 1
 }
 
 test "reversed limits change the sign, and equal ones give 0" {
   reversed = solve(between(infinity, 0.0), x => (-x).exp())
-  expect has_area(reversed, -1.0) and reversed.pieces.all(piece => piece.area <= 0.0)
+  expect is_right_and_honest(reversed, -1.0, tight)
+    and reversed.pieces.all(piece => piece.area <= 0.0)
   empty = solve(between(2.0, 2.0), _ => F64.nan())
   expect empty.status == :converged and empty.area == 0.0 and empty.evaluations == 0
 }
@@ -48,28 +34,29 @@ test "reversed limits change the sign, and equal ones give 0" {
 test "a break point makes a jump cheap" {
   blind = solve(between(0.0, 1.0), x => if x < 0.3 { 1.0 } else { 2.0 })
   told = solve(Problem { ..between(0.0, 1.0), breaks: [0.3] }, x => if x < 0.3 { 1.0 } else { 2.0 })
-  expect has_area(blind, 1.7) and blind.evaluations > 1000
-  expect has_area(told, 1.7) and told.evaluations == 128
+  expect is_right_and_honest(blind, 1.7, tight) and blind.evaluations > 1000
+  expect is_right_and_honest(told, 1.7, tight) and told.evaluations == 128
 }
 
 test "a break point shows where a narrow peak is" {
-  problem = Problem { ..between(-infinity, infinity), breaks: [5000.0] }
-  expect has_area(solve(problem, x => (-(x - 5000.0) * (x - 5000.0)).exp()), pi.sqrt())
+  problem = Problem { ..whole_line(), breaks: [5000.0] }
+  integral = solve(problem, x => (-(x - 5000.0) * (x - 5000.0)).exp())
+  expect is_right_and_honest(integral, pi.sqrt(), tight)
 }
 
 test "a curve that the first points miss altogether is searched for" {
-  expect has_area(solve(between(0.0, 1e6), x => (-x).exp()), 1.0)
+  expect is_right_and_honest(solve(between(0.0, 1e6), x => (-x).exp()), 1.0, tight)
   for center in 0..=400 by 5 {
-    expect has_area(solve(between(-infinity, infinity), x => bell(F64(center), x)), bell_area)
+    expect is_right_and_honest(solve(whole_line(), x => bell(x - F64(center))), bell_area, tight)
   }
 }
 
 test "nothing is found of a curve that really is 0, whatever the tolerance" {
   tolerance = each(tight, Tolerance { absolute: 1e-8 }, Tolerance {})
-  integral = solve(Problem { ..between(0.0, 1.0), tolerance }, _ => 0.0)
+  integral = solve(between(0.0, 1.0, tolerance), _ => 0.0)
   expect integral.status == :nothing_found and integral.evaluations == 1077
   expect integral.area == 0.0 and integral.error == 0.0
-  empty = solve(Problem { ..between(2.0, 2.0), tolerance }, _ => 0.0)
+  empty = solve(between(2.0, 2.0, tolerance), _ => 0.0)
   expect empty.status == :converged and empty.evaluations == 0
 }
 
@@ -93,18 +80,18 @@ test "pieces whose areas merely cancel have converged, with any budget" {
 
 test "a budget that only makes the first look coarser doesn't change the status" {
   integral = solve(Problem { ..between(0.0, 1.0), budget: 17 }, x => x * x)
-  expect has_area(integral, 1.0 / 3.0) and integral.evaluations == 17
+  expect is_right_and_honest(integral, 1.0 / 3.0, tight) and integral.evaluations == 17
 }
 
 test "a curve that isn't finite says so, and a break point steps around the place" {
   expect solve(between(-1.0, 1.0), x => x.sqrt()).status == :not_finite
   problem = Problem { ..between(-1.0, 1.0), breaks: [0.0] }
-  expect has_area(solve(problem, x => x.abs().ln()), -2.0)
+  expect is_right_and_honest(solve(problem, x => x.abs().ln()), -2.0, tight)
 }
 
 test "an area of 0 needs an absolute tolerance" {
   expect solve(between(-1.0, 1.0), x => x.sin()).status == :limited_by_rounding
-  problem = Problem { ..between(-1.0, 1.0), tolerance: Tolerance { absolute: 1e-12 } }
+  problem = between(-1.0, 1.0, Tolerance { absolute: 1e-12 })
   expect solve(problem, x => x.sin()).status == :converged
 }
 
@@ -141,7 +128,8 @@ test "an invalid problem is refused before any work is done" {
 }
 
 test "a parallel batch gives the same answers, in the same order" {
-  problems = List.filled_by(each(0, 1, 600), i => between(0.0, 1.0, F64(i) / 7.0))
+  problems =
+    List.filled_by(each(0, 1, 600), i => Problem { ..between(0.0, 1.0), parameters: F64(i) / 7.0 })
   expect integrate_in_parallel(problems, block => block.map((rate, x) => (rate * x).cos()))
     == integrate(problems, block => block.map((rate, x) => (rate * x).cos()))
 }
@@ -153,7 +141,7 @@ test "a parallel batch names the first invalid problem by its place in the whole
 
 test "a failure in any core's share ends a parallel batch" {
   bad = each(0, 300, 599)
-  problems = List.filled_by(600, i => between(0.0, 1.0, F64(i)))
+  problems = List.filled_by(600, i => Problem { ..between(0.0, 1.0), parameters: F64(i) })
   expect integrate_in_parallel(problems, block => {
     if block.parameters.has(F64(bad)) { fail OffTheTable { x: block.x[0] } }
     block.x
@@ -165,66 +153,62 @@ test "a break point finds a peak that's a millionth as wide as its range" {
   problem = Problem { ..between(0.0, 1.0), breaks: [0.01], tolerance }
   integral = solve(problem, x => (-((x - 0.01) / 1e-6).powi(2) / 2.0).exp())
   expect integral.status == :converged
-  expect integral.area.is_near(1e-6 * (2.0 * pi).sqrt(), integral.error)
+  expect is_honest(integral, 1e-6 * (2.0 * pi).sqrt())
 }
 
 test "a break point right beside a singular limit doesn't change the area" {
   tolerance = Tolerance { relative: 1e-6 }
   problem = Problem { ..between(0.0, 1.0), breaks: [1e-10], tolerance }
   integral = solve(problem, x => 1.0 / x.sqrt())
-  expect integral.status == :converged and integral.area.is_near(2.0, integral.error)
+  expect integral.status == :converged and is_honest(integral, 2.0)
 }
 
 test "an infinite range may start from a singular limit that's just below 0" {
   from = -1e-14
   integral = solve(between(from, infinity), x => (from - x).exp() / (x - from).sqrt())
-  expect has_area(integral, pi.sqrt())
+  expect is_right_and_honest(integral, pi.sqrt(), tight)
 }
 
-fn bell_at(center: F64, x: F64) -> F64 { bell(center, x) / bell_area }
+fn unit_bell(x: F64) -> F64 { bell(x) / bell_area }
 
 test "a far limit doesn't hide half of a bell curve at 0" {
-  expect has_area(solve(between(-infinity, 1e7), x => bell_at(0.0, x)), 1.0)
+  expect is_right_and_honest(solve(between(-infinity, 1e7), unit_bell), 1.0, tight)
 }
 
 test "break points on both sides of 0 don't hide a bell curve there" {
-  problem = Problem { ..between(-infinity, infinity), breaks: [-1000.0, 3000.0] }
-  integral = solve(problem, x => bell_at(-1000.0, x) + bell_at(0.0, x) + bell_at(3000.0, x))
-  expect has_area(integral, 3.0)
+  problem = Problem { ..whole_line(), breaks: [-1000.0, 3000.0] }
+  integral = solve(problem, x => unit_bell(x + 1000.0) + unit_bell(x) + unit_bell(x - 3000.0))
+  expect is_right_and_honest(integral, 3.0, tight)
 }
 
 test "break points don't cut short the search for a bell curve" {
-  problem = Problem { ..between(-infinity, infinity), breaks: [1.0, 2.0, 3.0] }
-  expect has_area(solve(problem, x => bell_at(380.0, x)), 1.0)
+  problem = Problem { ..whole_line(), breaks: [1.0, 2.0, 3.0] }
+  expect is_right_and_honest(solve(problem, x => unit_bell(x - 380.0)), 1.0, tight)
 }
 
 test "a break point finds a peak that's on a limit" {
   problem = Problem { ..between(0.0, 1.0), breaks: [0.0] }
-  expect has_area(solve(problem, x => 1.0 + bell_at(0.0, x / 1e-4) / 1e-4), 1.5)
+  expect is_right_and_honest(solve(problem, x => 1.0 + unit_bell(x / 1e-4) / 1e-4), 1.5, tight)
 }
 
 test "a break point shows where a singularity is, even if it's just outside the range" {
   tolerance = Tolerance { relative: 1e-8 }
   problem = Problem { ..between(1e-12, 1.0), breaks: [0.0], tolerance }
   integral = solve(problem, x => 1.0 / x.sqrt())
-  expect integral.status == :converged and integral.area.is_near(2.0 - 2e-6, integral.error)
-}
-
-fn whole_line(tolerance: Tolerance, budget: Size = 100_000) -> Problem<F64> {
-  Problem { ..between(-infinity, infinity), tolerance, budget }
+  expect integral.status == :converged and is_honest(integral, 2.0 - 2e-6)
 }
 
 test "a budget that ends the search before a bell curve is found says so" {
   tolerance = Tolerance { relative: 1e-8 }
-  short = solve(whole_line(tolerance, budget: 600), x => bell(300.0, x))
+  short = solve(Problem { ..whole_line(tolerance), budget: 600 }, x => bell(x - 300.0))
   expect short.status == :out_of_budget and short.area == 0.0 and short.evaluations == 591
-  enough = solve(whole_line(tolerance, budget: 1500), x => bell(300.0, x))
+  enough = solve(Problem { ..whole_line(tolerance), budget: 1500 }, x => bell(x - 300.0))
   expect enough.status == :converged and enough.evaluations == 855
   expect enough.area.is_near(bell_area, 2.6e-8)
 }
 
 test "a curve that's too narrow to be seen says that nothing was found" {
-  problem = Problem { ..between(0.0, infinity), tolerance: Tolerance { relative: 1e-8 } }
+  problem = between(0.0, infinity, Tolerance { relative: 1e-8 })
   integral = solve(problem, x => (-x / 4e-21).exp())
   expect integral.status == :nothing_found
   expect integral.area == 0.0 and integral.error == 0.0 and integral.evaluations == 1076
@@ -235,39 +219,36 @@ const both = Tolerance { absolute: 1e-8, relative: 1e-8 }
 test "an absolute tolerance doesn't lose a bell curve" {
   (tolerance, margin) = each((both, 2.6e-8), (Tolerance { absolute: 1e-3 }, 1e-3))
   problems = List.filled_by(801, i => Problem { ..whole_line(tolerance), parameters: F64(i - 400) })
-  for integral in integrate(problems, block => block.map(bell)) {
+  for integral in integrate(problems, block => block.map((center, x) => bell(x - center))) {
     expect integral.status == :converged and integral.area.is_near(bell_area, margin)
   }
 }
 
 test "an absolute tolerance doesn't lose a curve that's crowded at one limit" {
   (from, to, area) = each((1.0, 1e9, 0.5), (1e9, 1.0, -0.5))
-  integral = solve(Problem { ..between(from, to), tolerance: both }, x => x.powi(-3))
+  integral = solve(between(from, to, both), x => x.powi(-3))
   expect integral.status == :converged and integral.area.is_near(area, 1e-8)
 }
 
 test "a glimpse of a bell curve's fringe isn't taken for its area" {
-  integral = solve(Problem { ..between(-20_000.0, 30_000.0), tolerance: both }, x => bell(0.0, x))
+  integral = solve(between(-20_000.0, 30_000.0, both), bell)
   expect integral.status == :nothing_found
     or (integral.status == :converged and integral.area.is_near(bell_area, 2.6e-8))
 }
 
 test "a budget that ends the closer look says so" {
-  expect solve(whole_line(both, budget: 170), x => bell(54.0, x)).status == :out_of_budget
+  problem = Problem { ..whole_line(both), budget: 170 }
+  expect solve(problem, x => bell(x - 54.0)).status == :out_of_budget
 }
 
 const absolute_only = Tolerance { absolute: 1e-8 }
 
-fn small_area(from: F64, to: F64, curve: fn(F64) -> F64) -> Integral {
-  solve(Problem { ..between(from, to), tolerance: absolute_only }, curve)
-}
-
 test "a small area that's clear, or as clear as floats allow, costs no more" {
   for (integral, area, margin, evaluations) in [
-    (small_area(0.0, 1.0, x => 1e-20 * x), 5e-21, 1e-34, 33),
-    (small_area(10.0, infinity, x => bell(0.0, x)), 1.91e-23, 1e-26, 64),
-    (small_area(-infinity, infinity, x => x * bell(0.0, x)), 0.0, 1e-8, 256),
-    (small_area(0.0, 2.0 * pi, x => x.sin()), 0.0, 1e-8, 33),
+    (solve(between(0.0, 1.0, absolute_only), x => 1e-20 * x), 5e-21, 1e-34, 33),
+    (solve(between(10.0, infinity, absolute_only), bell), 1.91e-23, 1e-26, 64),
+    (solve(whole_line(absolute_only), x => x * bell(x)), 0.0, 1e-8, 256),
+    (solve(between(0.0, 2.0 * pi, absolute_only), x => x.sin()), 0.0, 1e-8, 33),
   ] {
     expect integral.status == :converged and integral.area.is_near(area, margin)
     expect integral.evaluations == evaluations
@@ -277,7 +258,7 @@ test "a small area that's clear, or as clear as floats allow, costs no more" {
 fn noise(x: F64) -> F64 { 1e-12 * (1e7 * x).cos() }
 
 test "faint noise converges after a closer look" {
-  integral = small_area(0.0, 1.0, noise)
+  integral = solve(between(0.0, 1.0, absolute_only), noise)
   expect integral.status == :converged and integral.area.is_near(0.0, 1e-8)
   expect 2000 < integral.evaluations < 5000
 }

@@ -3,8 +3,7 @@
 import math { pi }
 import quadrature { Integral, Problem, Tolerance, integrate }
 import random
-
-const infinity = F64.infinity()
+import ./helpers { bell, between, infinity, is_honest, solve }
 
 // Each family's parameter t runs from 0 to 1.
 table Family | from: F64 | to: F64 {
@@ -73,17 +72,16 @@ test "known areas converge, and are within their error estimates" {
   family = each(Family.all)
   for i, integral in sweep_family(family, each(1e-2, 1e-4, 1e-7, 1e-10)) {
     expect integral.status == :converged
-    expect integral.area.is_near(true_area(family, sweep[i]), integral.error)
+    expect is_honest(integral, true_area(family, sweep[i]))
   }
 }
 
-// The extra 1e-14 is for rounding in `height` and `true_area`, which the package can't see.
 test "a tolerance of 0 stops at what floats can do, and doesn't spoil the answer" {
   family = each(Family.all)
   for i, integral in sweep_family(family, 0.0) {
     area = true_area(family, sweep[i])
     expect integral.status == :limited_by_rounding and integral.error <= 1e-10 * area.abs()
-    expect integral.area.is_near(area, integral.error + 1e-14 * area.abs())
+    expect is_honest(integral, area, slack: 1e-14 * area.abs())
   }
 }
 
@@ -102,7 +100,7 @@ test "break points that aren't needed never spoil a known area" {
   })
 
   for i, integral in integrate(problems, block => block.map((t, x) => height(family, t, x))) {
-    expect integral.area.is_near(true_area(family, sweep[i]), integral.error)
+    expect is_honest(integral, true_area(family, sweep[i]))
 
     // Floats are too sparse just beside the arcsine's singular limits to give eight digits.
     may_stop_short = family is :arcsine and tolerance.relative < 1e-5 and gaps[i] < 1e-5
@@ -134,7 +132,7 @@ test "a singularity at a limit or a break point has the same area wherever it is
   }))
 
   for integral in integrals {
-    expect integral.area.is_near(area, integral.error)
+    expect is_honest(integral, area)
     expect integral.status == :converged
   }
 }
@@ -159,7 +157,7 @@ test "a peak at a break point is found, wherever the limits fall" {
   for i, integral in integrals {
     Problem { parameters: scale, from, to, .. } = problems[i]
     area = to - from + ((to / scale).erf() - (from / scale).erf()) / 2.0
-    expect integral.area.is_near(area, integral.error)
+    expect is_honest(integral, area)
     expect integral.status == :converged
   }
 }
@@ -169,7 +167,7 @@ test "a singularity at a break point has the right area, wherever the limits fal
   problems = ranges_near_break(power, Tolerance { relative: each(1e-3, 1e-8) })
   for i, integral in integrate(problems, block => block.map((p, x) => x.abs().pow(p))) {
     ends = [problems[i].from, problems[i].to].map(x => x.abs().pow(power + 1.0).copysign(x))
-    expect integral.area.is_near((ends[1] - ends[0]) / (power + 1.0), integral.error)
+    expect is_honest(integral, (ends[1] - ends[0]) / (power + 1.0))
     expect integral.status == :converged
   }
 }
@@ -179,8 +177,6 @@ fn any_place(edit rng: random.Rng) -> F64 {
   size = 10.0.pow([4.0, 40.0][rng.below(2)] * rng.float()) - 1.0
   if rng.below(2) == 0 { size } else { -size }
 }
-
-fn bell(center: F64, x: F64) -> F64 { (-(x - center) * (x - center) / 2.0).exp() }
 
 // An infinite range that holds all of a bell curve, with break points that have nothing to do with
 // it.
@@ -203,8 +199,8 @@ fn around_bell(edit rng: random.Rng) -> Problem<F64> {
 test "a bell curve within 400 of 0 is found in any infinite range" (seed: u64) {
   var rng = random.new(seed)
   problems = List.filled_by(20, _ => around_bell(edit rng))
-  for integral in integrate(problems, block => block.map(bell)) {
-    expect integral.area.is_near((2.0 * pi).sqrt(), integral.error)
+  for integral in integrate(problems, block => block.map((center, x) => bell(x - center))) {
+    expect is_honest(integral, (2.0 * pi).sqrt())
     expect integral.status == :converged
   }
 }
@@ -219,8 +215,8 @@ test "so it is with an absolute tolerance" (seed: u64) {
     Problem { ..around_bell(edit rng), tolerance: with_absolute_part(edit rng) }
   })
 
-  for integral in integrate(problems, block => block.map(bell)) {
-    expect integral.area.is_near((2.0 * pi).sqrt(), integral.error)
+  for integral in integrate(problems, block => block.map((center, x) => bell(x - center))) {
+    expect is_honest(integral, (2.0 * pi).sqrt())
     expect integral.status == :converged
   }
 }
@@ -243,8 +239,8 @@ test "so it is in any units, within 400 widths if the scale is exact, or 100 if 
     }
   })
 
-  for integral in integrate(problems, block => block.map((center, x) => bell(center, x / width))) {
-    expect integral.area.is_near((2.0 * pi).sqrt() * width, integral.error)
+  for integral in integrate(problems, block => block.map((center, x) => bell(x / width - center))) {
+    expect is_honest(integral, (2.0 * pi).sqrt() * width)
     expect integral.status == :converged
   }
 }
@@ -259,9 +255,9 @@ test "a bell curve that's far out or short of budget is right, or isn't converge
     budget: rng.below(1500),
   })
 
-  for integral in integrate(problems, block => block.map(bell)) {
+  for integral in integrate(problems, block => block.map((center, x) => bell(x - center))) {
     if integral.status is :converged {
-      expect integral.area.is_near((2.0 * pi).sqrt(), integral.error)
+      expect is_honest(integral, (2.0 * pi).sqrt())
     } else {
       expect integral.status is :out_of_budget | :nothing_found
     }
@@ -279,27 +275,22 @@ test "an absolute tolerance finds a power of x at the near end of a long range" 
 
   for i, integral in integrate(problems, block => block.map((power, x) => x.pow(-power))) {
     Problem { parameters: power, to, .. } = problems[i]
-    expect integral.area.is_near((1.0 - to.pow(1.0 - power)) / (power - 1.0), integral.error)
+    expect is_honest(integral, (1.0 - to.pow(1.0 - power)) / (power - 1.0))
     expect integral.status == :converged
   }
 }
 
-fn solve(from: F64, to: F64, relative: F64, curve: fn(F64) -> F64) -> Integral {
-  problem = Problem { parameters: 0, from, to, tolerance: Tolerance { relative } }
-  integrate([problem], block => block.map((_, x) => curve(x)))[0]
-}
-
 test "an area that doesn't exist never converges" {
-  relative = each(1e-2, 1e-8)
-  expect solve(0.0, 1.0, relative, x => 1.0 / x).status != :converged
-  expect solve(1.0, 2.0, relative, x => 1.0 / (x - 1.0)).status != :converged
-  expect solve(0.0, 1.0, relative, x => 1.0 / (x - 0.3)).status != :converged
-  expect solve(1.0, infinity, relative, x => 1.0 / x).status != :converged
-  expect solve(0.0, infinity, relative, x => x.sin()).status != :converged
-  expect solve(-infinity, infinity, relative, x => x / (1.0 + x * x)).status != :converged
+  tolerance = Tolerance { relative: each(1e-2, 1e-8) }
+  expect solve(between(0.0, 1.0, tolerance), x => 1.0 / x).status != :converged
+  expect solve(between(1.0, 2.0, tolerance), x => 1.0 / (x - 1.0)).status != :converged
+  expect solve(between(0.0, 1.0, tolerance), x => 1.0 / (x - 0.3)).status != :converged
+  expect solve(between(1.0, infinity, tolerance), x => 1.0 / x).status != :converged
+  expect solve(between(0.0, infinity, tolerance), x => x.sin()).status != :converged
+  expect solve(between(-infinity, infinity, tolerance), x => x / (1.0 + x * x)).status != :converged
 }
 
 test "area that's too close to a limit for floats to reach shows in the error" {
-  integral = solve(0.0, 1.0, 1e-8, x => (1.0 - x).pow(-0.9))
-  expect integral.status == :limited_by_rounding and integral.area.is_near(10.0, integral.error)
+  integral = solve(between(0.0, 1.0, Tolerance { relative: 1e-8 }), x => (1.0 - x).pow(-0.9))
+  expect integral.status == :limited_by_rounding and is_honest(integral, 10.0)
 }

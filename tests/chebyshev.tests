@@ -2,9 +2,7 @@
 
 import quadrature { Problem, Tolerance, integrate }
 import random
-import ./areas { any_size, is_right }
-
-const tight = Tolerance { relative: 1e-10 }
+import ./helpers { any_size, is_right, tight }
 
 fn chebyshev(degree: Int, x: F64) -> F64 { (F64(degree) * x.acos()).cos() }
 

@@ -3,11 +3,9 @@
 import math { pi }
 import quadrature { Problem, Tolerance, integrate }
 import random
-import ./areas { any_size, bell, bell_area, is_right, solve }
+import ./helpers { any_size, bell, bell_area, between, infinity, is_right, solve, tight }
 
-const infinity = F64.infinity()
-const tight = Tolerance { relative: 1e-10 }
-const usual = Problem { parameters: 0.0, from: 0.0, to: infinity, tolerance: tight }
+const usual = between(0.0, infinity)
 
 // test/fine_sweeps.sh runs these two sweeps in full.
 test "a decay has its area at each rate around 3.167e7" {

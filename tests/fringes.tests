@@ -1,20 +1,18 @@
 // Lone curves of which the samples see only a fringe that's within an absolute tolerance.
 
-import math { pi }
 import quadrature { Problem, Tolerance, integrate }
 import random
-import ./areas { any_size, bell, bell_area, is_right, solve }
-
-const infinity = F64.infinity()
-
-fn whole_line(scale: F64, tolerance: Tolerance) -> Problem<F64> {
-  Problem { parameters: 0.0, from: -infinity, to: infinity, tolerance, scale }
+import ./helpers {
+  Profile, any_size, bell, bell_area, between, infinity, is_right, solve, whole_line,
 }
 
 test "a curve that floats can't reach isn't converged" {
-  wide = solve(whole_line(1e299, Tolerance { absolute: 1e291 }), x => bell(x / 1e299 - 100.0))
-  problem = Problem { ..whole_line(1e-306, Tolerance { absolute: 1e-309 }), from: 0.0 }
-  for integral in [wide, solve(problem, x => (-x / 1e-306).exp())] {
+  wide = Problem { ..whole_line(Tolerance { absolute: 1e291 }), scale: 1e299 }
+  narrow = Problem { ..between(0.0, infinity, Tolerance { absolute: 1e-309 }), scale: 1e-306 }
+  for integral in [
+    solve(wide, x => bell(x / 1e299 - 100.0)),
+    solve(narrow, x => (-x / 1e-306).exp()),
+  ] {
     expect integral.status == :limited_by_rounding and integral.error == infinity
   }
 }
@@ -22,7 +20,8 @@ test "a curve that floats can't reach isn't converged" {
 test "a far cusp is found in small units too" {
   width = each(1.0, 1e-30)
   tolerance = Tolerance { absolute: 1e-8 * width, relative: 1e-4 }
-  integral = solve(whole_line(width, tolerance), x => (-(x / width - 4500.0).abs()).exp())
+  problem = Problem { ..whole_line(tolerance), scale: width }
+  integral = solve(problem, x => (-(x / width - 4500.0).abs()).exp())
   expect is_right(integral, 2.0 * width, tolerance)
 }
 
@@ -30,35 +29,24 @@ test "a bell curve is right in any units that floats reach, and right or not con
   width = each(1e-303, 1e-298, 1e-290, 1e290, 1e298, 1e300)
   tolerance = Tolerance { absolute: 1e-6 * width, relative: 1e-6 }
   problems =
-    List.filled_by(101, m => Problem { ..whole_line(width, tolerance), parameters: F64(m) })
+    List.filled_by(101, m => Problem { ..whole_line(tolerance), scale: width, parameters: F64(m) })
   for integral in integrate(problems, block => block.map((m, x) => bell(x / width - m))) {
     expect is_right(integral, bell_area * width, tolerance)
       or (not 1e-295 < width < 1e295 and integral.status is not :converged)
   }
 }
 
-// A curve's fringe fades in its own way, and may be seen up to 10^`reach` widths from it.
-table Profile | area: F64 | reach: F64 {
-  bell        | bell_area | 3.0
-  cusp        | 2.0       | 4.0
-  resonance   | pi        | 30.0
-}
-
 data Curve { profile: Profile, width: F64, widths_out: F64 }
 
-fn Curve.height(self, x: F64) -> F64 {
-  t = x / @width - @widths_out
-  match @profile {
-    :bell => bell(t)
-    :cusp => (-t.abs()).exp()
-    :resonance => 1.0 / (1.0 + t * t)
-  }
-}
+fn Curve.height(self, x: F64) -> F64 { @profile.height(x / @width - @widths_out) }
 
 // Its width is from 10^least to 10^most, and it has no break point.
 fn any_lone_curve(edit rng: random.Rng, least: F64, most: F64) -> Problem<Curve> {
-  (profile, width) = (Profile.all[rng.below(3)], any_size(edit rng, least, most))
-  widths = min(any_size(edit rng, 0.0, profile.reach), 1e306 / width)
+  // Each fringe fades in its own way, and may be seen up to 10^reach widths from its curve.
+  (profile, reach) =
+    [(Profile.bell, 3.0), (Profile.cusp, 4.0), (Profile.resonance, 30.0)][rng.below(3)]
+  width = any_size(edit rng, least, most)
+  widths = min(any_size(edit rng, 0.0, reach), 1e306 / width)
   Problem {
     parameters: Curve { profile, width, widths_out: [widths, -widths][rng.below(2)] },
     from: -infinity,
@@ -84,7 +72,7 @@ test "a cusp isn't cut short beside 0, in units that floats barely reach" {
   width = each(1.9e-296, 7.6e-296, 3e-295)
   tolerance = Tolerance { relative: 1e-8 }
   problems = List.filled_by(400, i => {
-    Problem { ..whole_line(width, tolerance), parameters: F64(i) / 397.0 }
+    Problem { ..whole_line(tolerance), scale: width, parameters: F64(i) / 397.0 }
   })
 
   for integral in integrate(

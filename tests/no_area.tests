@@ -3,14 +3,7 @@
 import math { pi, tau }
 import quadrature { Problem, Tolerance, integrate }
 import random
-import ./areas { any_size, bell, is_right, solve }
-
-const infinity = F64.infinity()
-const tight = Tolerance { relative: 1e-10 }
-
-fn between(from: F64, to: F64, tolerance: Tolerance = tight) -> Problem<F64> {
-  Problem { parameters: 0.0, from, to, tolerance }
-}
+import ./helpers { any_size, bell, between, infinity, is_right, solve, tight }
 
 test "1 / x never converges, even if its formula overflows to 0 far out" {
   tolerance = Tolerance { relative: each(0.02, 1e-6, 1e-10) }

@@ -1,55 +1,31 @@
 // Peaks on an infinite range, whose places and widths the caller gives.
 
-import math { pi }
 import quadrature { Problem, Tolerance, integrate }
 import random
-import ./areas { any_size, bell, bell_area, is_right, solve }
+import ./helpers { Profile, any_size, bell, bell_area, infinity, is_right, solve, whole_line }
 
-const infinity = F64.infinity()
-
-fn whole_line(place: F64, scale: F64, tolerance: Tolerance) -> Problem<F64> {
-  Problem { parameters: place, from: -infinity, to: infinity, tolerance, breaks: [place], scale }
+fn peak_at(place: F64, scale: F64, tolerance: Tolerance) -> Problem<F64> {
+  Problem { ..whole_line(tolerance), breaks: [place], scale }
 }
 
 const six_digits = Tolerance { relative: 1e-6 }
 
 test "a spectral line has its whole area" {
   (from, place) = each((0.0, 5e14), (-infinity, -5e14))
-  problem = Problem { ..whole_line(place, each(5e7, 5e6, 5e8), six_digits), from }
+  problem = Problem { ..peak_at(place, each(5e7, 5e6, 5e8), six_digits), from }
   expect is_right(solve(problem, x => bell((x - place) / 5e7)), 125331413.73155, six_digits)
 }
 
 test "so has a far peak that's about 1 wide, with no scale" {
-  expect is_right(
-    solve(whole_line(1e7, 1.0, six_digits), x => bell(x - 1e7)),
-    bell_area,
-    six_digits,
-  )
+  expect is_right(solve(peak_at(1e7, 1.0, six_digits), x => bell(x - 1e7)), bell_area, six_digits)
 }
 
 test "a peak is right up to 1e10 widths from 0, and is right or isn't converged beyond" {
   (width, digits) = (each(1e-20, 1.0, 1e20), each(3..=18))
   (widths, tolerance) = (10.0.powi(digits), Tolerance { relative: 1e-3 })
-  integral = solve(whole_line(widths * width, width, tolerance), x => bell(x / width - widths))
+  integral = solve(peak_at(widths * width, width, tolerance), x => bell(x / width - widths))
   expect is_right(integral, bell_area * width, tolerance)
     or (digits > 10 and integral.status is not :converged)
-}
-
-// Each is about 1 wide.
-table Profile | area: F64 {
-  bell        | bell_area
-  cusp        | 2.0
-  resonance   | pi
-  triangle    | 0.5
-}
-
-fn Profile.height(self, t: F64) -> F64 {
-  match self {
-    :bell => bell(t)
-    :cusp => (-t.abs()).exp()
-    :resonance => 1.0 / (1.0 + t * t)
-    :triangle => max(0.0, 1.0 - 2.0 * t.abs())
-  }
 }
 
 // A peak may stand on a wider bell curve of the same area. With that under it, no search is made.
@@ -116,7 +92,7 @@ test "on a level curve in a finite range, a break point finds the widths that RE
   (place, times) = each((0.0, 1.0), (30.0, 1.0), (1e6, 4.0))
   (profile, least) = each((Profile.bell, 1e-6), (Profile.triangle, 6e-6))
   (width, tolerance) = (times * least * each(1.0, 1.5, 4.0), Tolerance { relative: 1e-3 })
-  problem = Problem { ..whole_line(place, 1.0, tolerance), from: place - 1.0, to: place + 1.0 }
+  problem = Problem { ..peak_at(place, 1.0, tolerance), from: place - 1.0, to: place + 1.0 }
   integral = solve(problem, x => 1.0 + profile.height((x - place) / width) / width)
   expect is_right(integral, 2.0 + profile.area, tolerance)
 }

@@ -4,20 +4,10 @@ import math { pi, tau }
 import quadrature {
   Integral, InvalidProblem, Problem, Tolerance, integrate, integrate_in_parallel, lanes,
 }
+import ./helpers { bell, between, infinity, is_honest, is_right, solve }
 
-const infinity = F64.infinity()
-
-const usual = Problem {
-  parameters: 1.0,
-  from: 0.0,
-  to: infinity,
-  tolerance: Tolerance { absolute: 1e-8, relative: 1e-8 },
-  period: tau,
-}
-
-fn solve(problem: Problem<F64>, curve: fn(F64) -> F64) -> Integral {
-  integrate([problem], block => block.map((_, x) => curve(x)))[0]
-}
+const eight_digits = Tolerance { absolute: 1e-8, relative: 1e-8 }
+const usual = Problem { ..between(0.0, infinity, eight_digits), parameters: 1.0, period: tau }
 
 // This is NaN beyond 2^53, as `sin` is.
 fn sinc(x: F64) -> F64 { x.sin() / x }
@@ -49,15 +39,9 @@ test "between finite limits, a period changes nothing" {
   expect are_same(solve(problem, sinc), solve(Problem { ..problem, period: infinity }, sinc))
 }
 
-fn has_area(integral: Integral, area: F64, tolerance: F64 = 1e-8) -> Bool {
-  integral.status is :converged and integral.area.is_near(area, tolerance * max(1.0, area.abs()))
-}
-
 fn at_frequency(frequency: F64) -> Problem<F64> {
   Problem { ..usual, parameters: frequency, period: tau / frequency }
 }
-
-fn bell(center: F64, x: F64) -> F64 { (-(x - center).powi(2) / 2.0).exp() }
 
 test "a sweep from a frequency of 0 is right, cheap and fills its blocks" {
   set_time_limit(120s)
@@ -70,7 +54,7 @@ test "a sweep from a frequency of 0 is right, cheap and fills its blocks" {
   })
 
   for i, integral in integrals {
-    expect has_area(integral, pi / 2.0 * (-problems[i].parameters).exp(), 1e-10)
+    expect is_right(integral, pi / 2.0 * (-problems[i].parameters).exp(), tolerance)
     expect integral.evaluations < 5000
   }
 
@@ -82,47 +66,52 @@ test "a sweep from a frequency of 0 is right, cheap and fills its blocks" {
 test "sin(a x) / x is cheap at any frequency" {
   a = each(0.001, 1.0, 1000.0)
   integral = solve(at_frequency(a), x => (a * x).sin() / x)
-  expect has_area(integral, pi / 2.0) and integral.evaluations < 5000
+  expect is_right(integral, pi / 2.0, eight_digits) and integral.evaluations < 5000
 }
 
 test "a tail may run toward either infinity or both, and be reversed" {
-  expect has_area(solve(Problem { ..usual, from: -infinity, breaks: [0.0] }, sinc), pi)
-  expect has_area(solve(Problem { ..usual, from: -infinity, to: -1.0 }, sinc), 0.6247132564277136)
-  expect has_area(solve(Problem { ..usual, from: infinity, to: 1.0 }, sinc), -0.6247132564277136)
+  (problem, area) = each(
+    (Problem { ..usual, from: -infinity, breaks: [0.0] }, pi),
+    (Problem { ..usual, from: -infinity, to: -1.0 }, 0.6247132564277136),
+    (Problem { ..usual, from: infinity, to: 1.0 }, -0.6247132564277136),
+  )
+
+  expect is_right(solve(problem, sinc), area, eight_digits)
 }
 
 test "with any budget, sin(x) / x is right or out of budget" {
   problems = List.filled_by(5001, budget => Problem { ..usual, budget })
   for budget, integral in integrate(problems, block => block.map((_, x) => sinc(x))) {
-    expect has_area(integral, pi / 2.0) or integral.status is :out_of_budget
+    expect is_right(integral, pi / 2.0, eight_digits) or integral.status is :out_of_budget
     expect integral.evaluations <= budget
   }
 }
 
 test "a curve may be singular at its limit, or have its period only in the limit" {
-  expect has_area(solve(usual, x => x.cos() / x.sqrt()), 1.2533141373155003)
-  expect has_area(solve(usual, x => sinc((1.0 + x * x).sqrt())), 1.2019697153172066)
+  expect is_right(solve(usual, x => x.cos() / x.sqrt()), 1.2533141373155003, eight_digits)
+  expect is_right(solve(usual, x => sinc((1.0 + x * x).sqrt())), 1.2019697153172066, eight_digits)
 }
 
 test "a long period doesn't hide a bell curve" {
   a = each(1e-9, 0.001, 1.0, 5.0)
-  integral = solve(at_frequency(a), x => (a * x).cos() * bell(0.0, x))
-  expect has_area(integral, (pi / 2.0).sqrt() * bell(0.0, a))
+  integral = solve(at_frequency(a), x => (a * x).cos() * bell(x))
+  expect is_right(integral, (pi / 2.0).sqrt() * bell(a), eight_digits)
 }
 
 test "a break point still finds a far jump or bump" {
   jump =
     solve(Problem { ..usual, breaks: [100.0] }, x => sinc(x) * if x < 100.0 { 1.0 } else { 2.0 })
-  bump = solve(Problem { ..usual, breaks: [300.0] }, x => sinc(x) + x.cos() * bell(300.0, x))
-  expect has_area(jump, 1.579367186700737) and has_area(bump, 1.537201800150508)
+  bump = solve(Problem { ..usual, breaks: [300.0] }, x => sinc(x) + x.cos() * bell(x - 300.0))
+  expect is_right(jump, 1.579367186700737, eight_digits)
+    and is_right(bump, 1.537201800150508, eight_digits)
 }
 
 test "swings may grow before they fade, and those that are all 0 have faded" {
-  whole_line = Problem { ..usual, from: -infinity }
-  expect has_area(solve(whole_line, x => x.cos() * bell(30.0, x)), 0.2345157138215691)
-  far = solve(whole_line, x => x.cos() * bell(300.0, x))
-  expect has_area(far, -0.033594526644389) or far.status is :nothing_found
-  expect solve(each(usual, whole_line), _ => 0.0).status == :nothing_found
+  both_ways = Problem { ..usual, from: -infinity }
+  expect is_right(solve(both_ways, x => x.cos() * bell(x - 30.0)), 0.2345157138215691, eight_digits)
+  far = solve(both_ways, x => x.cos() * bell(x - 300.0))
+  expect is_right(far, -0.033594526644389, eight_digits) or far.status is :nothing_found
+  expect solve(each(usual, both_ways), _ => 0.0).status == :nothing_found
 }
 
 test "swings that never fade use up the budget, and leave the rest unknown" {
@@ -166,7 +155,7 @@ test "a faint part that doesn't swing isn't cut short, even if it's wide or has 
 test "nor is one that's smaller than the errors in measuring rough swings" {
   problem = Problem { ..usual, tolerance: Tolerance { absolute: 1e-5 } }
   integral = solve(problem, x => sinc(x) + 2.5 * sinc(5.0 * x) + 2.4e-4 / (1.0 + x).pow(1.1))
-  expect integral.area.is_near(0.75 * pi + 2.4e-3, integral.error)
+  expect is_honest(integral, 0.75 * pi + 2.4e-3)
 }
 
 // The sum of b^n sin(n x) / (n! x), whose area is (pi / 2) (exp(b) - 1).
@@ -175,14 +164,14 @@ fn lopsided(b: F64, x: F64) -> F64 { (b * x.cos()).exp() * (b * x.sin()).sin() /
 test "a strong eighth harmonic counts as a part that doesn't swing" {
   integral = solve(usual, x => lopsided(1.47, x))
   expect integral.status == :out_of_budget and integral.error < 1e-3
-  expect integral.area.is_near(pi / 2.0 * 1.47.expm1(), integral.error)
+  expect is_honest(integral, pi / 2.0 * 1.47.expm1())
 }
 
 test "swings may be lopsided, or have jumps" {
-  expect has_area(solve(usual, x => lopsided(0.5, x)), pi / 2.0 * 0.5.expm1())
+  expect is_right(solve(usual, x => lopsided(0.5, x)), pi / 2.0 * 0.5.expm1(), eight_digits)
   problem = Problem { ..usual, tolerance: Tolerance { absolute: 1e-4 } }
   square = solve(problem, x => (-x / 100.0).exp().copysign(x.sin()))
-  expect has_area(square, 100.0 * (pi / 200.0).tanh(), 1e-4)
+  expect is_right(square, 100.0 * (pi / 200.0).tanh(), problem.tolerance)
 }
 
 test "a sweep gives the same answers on all cores" {
@@ -210,12 +199,12 @@ test "a search covers the strides, and is out of budget exactly when it couldn't
 
   expect solve(usual, _ => 0.0).pieces.size == 8 * 65 + 1
   expect integrals.last()?.status == :nothing_found
-  expect has_area(solve(usual, x => max(0.0, 1.0 - (50.0 * (x - 100.0)).abs())), 0.02)
+  expect is_right(solve(usual, x => max(0.0, 1.0 - (50.0 * (x - 100.0)).abs())), 0.02, eight_digits)
 }
 
 // Each new stride has to be split many times, so more of them than the rest needs would never end.
 test "a sawtooth's tail is measured no further than the tolerance needs" {
   problem = Problem { ..usual, from: 1.0, period: 1.0, tolerance: Tolerance { absolute: 1e-3 } }
   integral = solve(problem, x => (x - x.floor() - 0.5) / x)
-  expect has_area(integral, tau.ln() / 2.0 - 1.0, 1e-3)
+  expect is_right(integral, tau.ln() / 2.0 - 1.0, problem.tolerance)
 }

@@ -6,15 +6,11 @@ import quadrature {
 }
 import random
 import ./cases { Curve, Family, height }
-
-const infinity = F64.infinity()
-
-const usual = Problem {
-  parameters: 1.0,
-  from: 0.0,
-  to: infinity,
-  tolerance: Tolerance { relative: 1e-10 },
+import ./helpers {
+  bell, bell_area, between, infinity, is_honest, is_right, solve, tight, whole_line,
 }
+
+const usual = Problem { ..between(0.0, infinity), parameters: 1.0 }
 
 test "a bad scale is refused before any curve is evaluated" {
   problems = [usual, usual, Problem { ..usual, scale: each(0.0, -1.0, infinity, F64.nan()) }]
@@ -29,14 +25,6 @@ test "a bad scale is refused before any curve is evaluated" {
     index: 2,
     flaw: :bad_scale,
   }
-}
-
-fn solve(problem: Problem<F64>, curve: fn(F64) -> F64) -> Integral {
-  integrate([problem], block => block.map((_, x) => curve(x)))[0]
-}
-
-fn has_area(integral: Integral, area: F64) -> Bool {
-  integral.status is :converged and integral.area.is_near(area, 1e-10 * area.abs())
 }
 
 fn planck(energy: F64, x: F64) -> F64 { x.powi(3) / ((x / energy).exp() - 1.0) }
@@ -55,7 +43,7 @@ test "a sweep of Planck's curve in joules is right, cheap and fills its blocks" 
   })
 
   for i, integral in integrals {
-    expect has_area(integral, (pi * problems[i].parameters).powi(4) / 15.0)
+    expect is_right(integral, (pi * problems[i].parameters).powi(4) / 15.0, tight)
     expect integral.evaluations < 500
   }
 
@@ -67,7 +55,7 @@ test "a scale may be off by a factor of 10, and the limits may be reversed" {
   scale = each(energy, energy / 10.0, 10.0 * energy)
   (from, to, sign) = each((0.0, infinity, 1.0), (infinity, 0.0, -1.0))
   integral = solve(Problem { ..usual, from, to, scale }, x => planck(energy, x))
-  expect has_area(integral, sign * 1.9076978761641346e-81)
+  expect is_right(integral, sign * 1.9076978761641346e-81, tight)
 }
 
 test "a scale that's left out isn't guessed" {
@@ -75,25 +63,20 @@ test "a scale that's left out isn't guessed" {
   expect integral.status == :nothing_found and integral.evaluations == 1076
 }
 
-// Its area over the whole line is `bell_area`.
-fn bell(x: F64) -> F64 { (-x * x / 2.0).exp() }
-
-const bell_area = 2.5066282746310005
 const widths = [1e-30, 1e-9, 1e12, 1e30]
 
 test "a bell curve of any width is cheap, toward either infinity or both" {
   scale = each(widths)
   (from, to, share) = each((-infinity, infinity, 1.0), (-infinity, 0.0, 0.5), (0.0, infinity, 0.5))
   integral = solve(Problem { ..usual, from, to, scale }, x => bell(x / scale))
-  expect has_area(integral, share * bell_area * scale) and integral.evaluations < 600
+  expect is_right(integral, share * bell_area * scale, tight) and integral.evaluations < 600
 }
 
 test "one that's 100 widths from 0 is found only with its scale" {
   scale = each(widths)
-  whole_line = Problem { ..usual, from: -infinity }
-  found = solve(Problem { ..whole_line, scale }, x => bell(x / scale - 100.0))
-  expect has_area(found, bell_area * scale)
-  expect solve(whole_line, x => bell(x / scale - 100.0)).status == :nothing_found
+  found = solve(Problem { ..whole_line(), scale }, x => bell(x / scale - 100.0))
+  expect is_right(found, bell_area * scale, tight)
+  expect solve(whole_line(), x => bell(x / scale - 100.0)).status == :nothing_found
 }
 
 test "a far limit or break point doesn't hide a narrow curve at 0" {
@@ -103,7 +86,7 @@ test "a far limit or break point doesn't hide a narrow curve at 0" {
     Problem { ..usual, from: -infinity, breaks: [-3.0, 1e9], scale },
   )
 
-  expect has_area(solve(problem, x => bell(x / scale)), bell_area * scale)
+  expect is_right(solve(problem, x => bell(x / scale)), bell_area * scale, tight)
 }
 
 test "a narrow curve's swings are cheap, whether its period is short or long" {
@@ -119,8 +102,8 @@ test "a narrow curve's swings are cheap, whether its period is short or long" {
     x => (1e-9 * x / scale).cos() * bell(x / scale),
   )
 
-  expect has_area(short, sign * 0.5778636748954609 * scale) and short.evaluations < 3000
-  expect has_area(long, sign * 1.2533141373155003 * scale) and long.evaluations < 3000
+  expect is_right(short, sign * 0.5778636748954609 * scale, tight) and short.evaluations < 3000
+  expect is_right(long, sign * 1.2533141373155003 * scale, tight) and long.evaluations < 3000
 }
 
 // The swings are measured only in the first thousandth of the curve's width.
@@ -129,7 +112,7 @@ test "a wide part that doesn't swing isn't cut short by fast swings" {
   tolerance = Tolerance { relative: 1e-4 }
   problem = Problem { ..usual, tolerance, scale, period: 1e-6 * tau * scale, budget: 3000 }
   integral = solve(problem, x => (1e6 * x / scale).sin() / x + 1e-3 * (-x / scale).exp() / scale)
-  expect integral.area.is_near(pi / 2.0 + 1e-3, integral.error)
+  expect is_honest(integral, pi / 2.0 + 1e-3)
 }
 
 test "between finite limits, a scale changes nothing, even if their width overflows" {
@@ -252,7 +235,7 @@ test "a scale that's about right gives the area, at any width from 1e-295 to 1e2
   curve = each(Standard.all)
   width = 10.0.pow(F64(59 * each(-5..=5)))
   for integral in curve.solve_with_rough_scales(width) {
-    expect has_area(integral, curve.area * width)
+    expect is_right(integral, curve.area * width, tight)
   }
 }
 
@@ -260,7 +243,7 @@ test "beyond those, floats may run out, and the status then says so" {
   curve = each(Standard.all)
   width = each(1e-315, 1e-305, 1e-300, 1e-298, 1e298, 1e300, 1e303, 1e307)
   for integral in curve.solve_with_rough_scales(width) {
-    expect has_area(integral, curve.area * width)
+    expect is_right(integral, curve.area * width, tight)
       or integral.status is :limited_by_rounding | :nothing_found
   }
 }

@@ -1,22 +1,21 @@
 // Swinging curves whose areas are known, to see that the estimates of their rests can be believed.
 
 import math { pi, tau }
-import quadrature { Integral, Problem, Tolerance, integrate }
+import quadrature { Problem, Tolerance, integrate }
 import random
+import ./helpers { any_size, bell, between, infinity, is_honest, size_at, solve }
 
-const infinity = F64.infinity()
+// This is for rounding in a curve and its area.
+const slack = 1e-14
 
 // These two numbers are drawn from 0 to 1.
 data Draw { s: F64, t: F64 }
-
-// The size that's this share of the way from 10^least to 10^most.
-fn scale(share: F64, least: F64, most: F64) -> F64 { 10.0.pow(least + (most - least) * share) }
 
 fn problems_for(seed: u64, period_of: fn(Draw) -> F64) -> List<Problem<Draw>> {
   var rng = random.new(seed)
   List.filled_by(8, _ => {
     draw = Draw { s: rng.float(), t: rng.float() }
-    bound = scale(rng.float(), -9.0, -3.0)
+    bound = any_size(edit rng, -9.0, -3.0)
     Problem {
       parameters: draw,
       from: 0.0,
@@ -28,19 +27,14 @@ fn problems_for(seed: u64, period_of: fn(Draw) -> F64) -> List<Problem<Draw>> {
   })
 }
 
-// The extra 1e-14 is for rounding in the curve and its area, which the package can't see.
-fn is_honest(integral: Integral, area: F64) -> Bool {
-  integral.area.is_near(area, integral.error + 1e-14)
-}
-
 fn expect_areas(problems: [Problem<Draw>], curve: fn(Draw, F64) -> F64, area_of: fn(Draw) -> F64) {
   for i, integral in integrate(problems, block => block.map(curve)) {
-    expect integral.status == :converged and is_honest(integral, area_of(problems[i].parameters))
+    expect integral.status == :converged
+      and is_honest(integral, area_of(problems[i].parameters), slack)
   }
 }
 
-fn frequency(draw: Draw) -> F64 { scale(draw.s, -12.0, 8.0) }
-fn bell(x: F64) -> F64 { (-x * x / 2.0).exp() }
+fn frequency(draw: Draw) -> F64 { size_at(draw.s, -12.0, 8.0) }
 
 test "a Fourier integral is right at any frequency" (seed: u64) {
   expect_areas(
@@ -61,20 +55,20 @@ test "so are swings that fade as any power of x, in any phase" (seed: u64) {
 test "so is a tail that starts far out, on either side" (seed: u64) {
   problems = problems_for(seed, _ => tau).map(problem => {
     side = if problem.parameters.t < 0.5 { -1.0 } else { 1.0 }
-    Problem { ..problem, from: side * scale(problem.parameters.s, 1.0, 8.0), to: side * infinity }
+    Problem { ..problem, from: side * size_at(problem.parameters.s, 1.0, 8.0), to: side * infinity }
   })
 
   integrals = integrate(problems, block => block.map((_, x) => (x.sin() + x.cos() / x) / x))
   for i, integral in integrals {
     from = problems[i].from
-    expect integral.status == :converged and is_honest(integral, from.cos() / from)
+    expect integral.status == :converged and is_honest(integral, from.cos() / from, slack)
   }
 }
 
 test "a long period doesn't hide a bell curve near 0, beside a curve that swings" (seed: u64) {
   expect_areas(
-    problems_for(seed, draw => tau * scale(draw.s, 0.0, 12.0)),
-    (draw, x) => (x / scale(draw.s, 0.0, 12.0)).sin() / x + bell(x - 9.0 - 30.0 * draw.t),
+    problems_for(seed, draw => tau * size_at(draw.s, 0.0, 12.0)),
+    (draw, x) => (x / size_at(draw.s, 0.0, 12.0)).sin() / x + bell(x - 9.0 - 30.0 * draw.t),
     _ => pi / 2.0 + tau.sqrt(),
   )
 }
@@ -82,41 +76,34 @@ test "a long period doesn't hide a bell curve near 0, beside a curve that swings
 test "nor one at a far limit" {
   from = each(-1e6, 1e3, 1e6, 1e9)
   period = each(1e10, 1e14)
-  problem = Problem {
-    parameters: 0,
-    from,
-    to: infinity,
-    tolerance: Tolerance { relative: 1e-5 },
-    period,
-  }
-
-  integral = integrate([problem], block => block.map((_, x) => bell(x - from)))[0]
-  expect integral.status == :converged and is_honest(integral, (pi / 2.0).sqrt())
+  problem = Problem { ..between(from, infinity, Tolerance { relative: 1e-5 }), period }
+  integral = solve(problem, x => bell(x - from))
+  expect integral.status == :converged and is_honest(integral, (pi / 2.0).sqrt(), slack)
 }
 
 test "the error allows for any wrong period" (seed: u64) {
-  problems = problems_for(seed, draw => tau * scale(draw.s, -1.5, 0.3))
+  problems = problems_for(seed, draw => tau * size_at(draw.s, -1.5, 0.3))
   for integral in integrate(problems, block => block.map((_, x) => x.sin() / x)) {
-    expect is_honest(integral, pi / 2.0)
+    expect is_honest(integral, pi / 2.0, slack)
   }
 }
 
 test "it allows for a part that doesn't swing, however faint or slow" (seed: u64) {
   problems = problems_for(seed, _ => tau)
   integrals = integrate(problems, block => block.map((draw, x) => {
-    x.sin() / x + scale(draw.s, -11.0, 0.0) * (1.0 + x).pow(-1.1 - 2.0 * draw.t)
+    x.sin() / x + size_at(draw.s, -11.0, 0.0) * (1.0 + x).pow(-1.1 - 2.0 * draw.t)
   }))
 
   for i, integral in integrals {
     Draw { s, t } = problems[i].parameters
-    expect is_honest(integral, pi / 2.0 + scale(s, -11.0, 0.0) / (0.1 + 2.0 * t))
+    expect is_honest(integral, pi / 2.0 + size_at(s, -11.0, 0.0) / (0.1 + 2.0 * t), slack)
   }
 }
 
 test "swings that keep their height get no estimate, however faint, whatever the period" (
   seed: u64,
 ) {
-  problems = problems_for(seed, draw => tau * scale(draw.s, -1.0, 1.0))
+  problems = problems_for(seed, draw => tau * size_at(draw.s, -1.0, 1.0))
   height = each(1.0, 1e-20)
   for integral in integrate(
     problems,
@@ -139,7 +126,8 @@ test "a bump among the swings is counted, even with no break point" {
     problems,
     block => block.map((at, x) => x.sin() / x + 1e-3 * bell(x - at)),
   ) {
-    expect integral.status == :converged and is_honest(integral, pi / 2.0 + 1e-3 * tau.sqrt())
+    expect integral.status == :converged
+      and is_honest(integral, pi / 2.0 + 1e-3 * tau.sqrt(), slack)
   }
 }
 
