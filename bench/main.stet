@@ -2,6 +2,7 @@
 // The one argument is the number of problems in each batch, which is 10,000 if it's left out.
 
 import quadrature { Problem, Tolerance }
+import ../tests/comparing { request_for }
 import ../tests/plain
 
 const tolerance = Tolerance { relative: 1e-10 }
@@ -72,11 +73,6 @@ fn compare(workload: Str, ts: [F64], to: F64, curve: pure fn(F64, F64) -> F64) {
   }
 
   Console.print(line)
-}
-
-fn request_for(problem: Problem<F64>) -> plain.Request {
-  Problem { from, to, breaks, budget, .. } = problem
-  plain.Request { from, to, breaks, budget, absolute: 0.0, relative: tolerance.relative }
 }
 
 fn best_of_five<T: Owned, E>(work: fn() -> T fails E) -> (T, Duration) fails E {

@@ -1,39 +1,17 @@
-import quadrature { Integral, Problem, Tolerance }
+import quadrature { Problem, Tolerance }
 import ./cases {
   Case, Curve, Family, height, odd_batch, random_batch, scaled_batch, swinging_batch,
 }
+import ./comparing { difference, request_for }
 
 fn plain_run(problem: Problem<Curve>) -> Answer {
-  request = Request {
-    from: problem.from,
-    to: problem.to,
-    breaks: problem.breaks,
-    absolute: problem.tolerance.absolute,
-    relative: problem.tolerance.relative,
-    budget: problem.budget,
-    period: problem.period,
-    scale: problem.scale,
-  }
-
-  integrate(request, x => height(problem.parameters, x))
+  integrate(request_for(problem), x => height(problem.parameters, x))
 }
-
-fn is_same(a: F64, b: F64) -> Bool { a == b or (a.is_nan() and b.is_nan()) }
 
 fn expect_agreement(problems: [Problem<Curve>]) {
   integrals = quadrature.integrate(problems, block => block.map((curve, x) => height(curve, x)))
   expect integrals.size == problems.size
-  for i, integral in integrals {
-    plain = plain_run(problems[i])
-    expect integral.evaluations == plain.evaluations
-    expect integral.status.name == plain.ending.name
-    expect is_same(integral.area, plain.area) and is_same(integral.error, plain.error)
-    expect integral.pieces.map(p => (p.from, p.to)) == plain.parts.map(p => (p.from, p.to))
-    for k, piece in integral.pieces {
-      expect is_same(piece.area, plain.parts[k].area) and is_same(piece.error, plain.parts[k].error)
-      expect piece.evaluations == plain.parts[k].evaluations
-    }
-  }
+  for i, integral in integrals { expect difference(integral, plain_run(problems[i])) is none }
 }
 
 test "a small batch agrees with plain runs" (cases: List<Case>) {

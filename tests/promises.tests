@@ -5,57 +5,7 @@ import quadrature { Integral, Problem, Status, Tolerance, integrate, lanes }
 import ./cases {
   Case, Curve, Family, height, odd_batch, random_batch, scaled_batch, swinging_batch,
 }
-
-data Numbered { index: Size, curve: Curve }
-
-data Watched {
-  integrals: List<Integral>,
-  points: List<List<F64>>,
-  problems_seen_in_full_blocks: Int,
-}
-
-fn watch(problems: [Problem<Curve>]) -> Watched {
-  numbered = List.filled_by(problems.size, index => {
-    Problem { parameters, from, to, tolerance, breaks, budget, period, scale } = problems[index]
-    Problem {
-      parameters: Numbered { index, curve: parameters },
-      from,
-      to,
-      tolerance,
-      breaks,
-      budget,
-      period,
-      scale,
-    }
-  })
-
-  var points = List.filled(problems.size, List<F64>()), seen: Int? = none
-  integrals = integrate(numbered, block => {
-    if block.used < lanes and seen is none { seen = points.count(xs => xs.size > 0) }
-    var values = [F64.nan(); lanes]  // What a spare lane returns mustn't matter.
-    for k in 0..lanes {
-      if k < block.used {
-        points[block.parameters[k].index].push(block.x[k])
-        values[k] = height(block.parameters[k].curve, block.x[k])
-      } else {
-        expect block.x[k] == block.x[0] and block.parameters[k] == block.parameters[0]
-      }
-    }
-
-    values
-  })
-
-  Watched { integrals, points, problems_seen_in_full_blocks: seen else problems.size }
-}
-
-// The limits and the break points between them, from low to high.
-fn cuts(problem: Problem<Curve>) -> List<F64> {
-  low = min(problem.from, problem.to)
-  high = max(problem.from, problem.to)
-  var all = ([low, high] + problem.breaks.filter(x => low < x < high)).sorted_by(x => x)
-  all.dedup()
-  all
-}
+import ./watching { cuts, stray_point, watch }
 
 fn expect_cover(problem: Problem<Curve>, integral: Integral) {
   var reached = min(problem.from, problem.to)
@@ -89,19 +39,6 @@ fn expect_true_status(problem: Problem<Curve>, integral: Integral) {
   }
 
   if integral.status is :converged { expect integral.area == area and integral.error == error }
-}
-
-fn floats_between(a: F64, b: F64) -> u64 { max(a, b).ordered_bits() - min(a, b).ordered_bits() }
-
-// Two cuts may be so close together that there are too few floats between them to stay clear.
-fn expect_safe_points(problem: Problem<Curve>, points: [F64]) {
-  ends = cuts(problem)
-  for x in points {
-    expect x.is_finite() and ends[0] <= x <= ends[ends.size - 1]
-    if ends.has(x) {
-      expect ends.any(other => other != x and floats_between(other, x) < 2000)
-    }
-  }
 }
 
 // The heights in the 3 periods that end 21 periods before a rest, and in the last 3 before it.
@@ -143,7 +80,7 @@ fn expect_promises(problems: [Problem<Curve>]) {
     expect_cover(problems[i], integral)
     expect integral.evaluations == watched.points[i].size <= problems[i].budget
     expect_true_status(problems[i], integral)
-    expect_safe_points(problems[i], watched.points[i])
+    expect stray_point(problems[i], watched.points[i]) is none
     expect_founded_rests(problems[i], integral, watched.points[i])
   }
 }
