@@ -65,7 +65,7 @@ test "a search that the budget cuts short is out of budget" {
   expect integral.status == :out_of_budget and integral.area == 0.0 and integral.error == 0.0
 }
 
-test "a search is also over when floats leave no room for it" {
+test "a search is over when floats leave no room for it" {
   integral = solve(between(1.0, 1.0 + 1e-14), _ => 0.0)
   expect integral.status == :nothing_found and integral.evaluations == 33
 }
@@ -236,14 +236,14 @@ test "a glimpse of a bell curve's fringe isn't taken for its area" {
     or (integral.status == :converged and integral.area.is_near(bell_area, 2.6e-8))
 }
 
-test "a budget that ends the closer look says so" {
+test "a closer look that the budget cuts short is out of budget" {
   problem = Problem { ..whole_line(both), budget: 170 }
   expect solve(problem, x => bell(x - 54.0)).status == :out_of_budget
 }
 
 const absolute_only = Tolerance { absolute: 1e-8 }
 
-test "a small area that's clear, or as clear as floats allow, costs no more" {
+test "a small area that's clear, or as clear as floats allow, gets no closer look" {
   for (integral, area, margin, evaluations) in [
     (solve(between(0.0, 1.0, absolute_only), x => 1e-20 * x), 5e-21, 1e-34, 33),
     (solve(between(10.0, infinity, absolute_only), bell), 1.91e-23, 1e-26, 64),

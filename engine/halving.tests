@@ -44,7 +44,11 @@ test "a lane splits an interval as `Interval.halves` does, until floats run out"
   expect_same_splits(from, to, each(0, 1, 0x5a, 0xa5, 0xfe, 0xff))
 }
 
-test "so it does from any limits" (from: F64, to: F64, turns: u8) {
+test "a lane splits an interval as `Interval.halves` does, from any limits" (
+  from: F64,
+  to: F64,
+  turns: u8,
+) {
   is_refused = [from, to].any(x => x.is_finite() and x.abs() > farthest_tail)
     and not (from.is_finite() and to.is_finite())
   if from < to and not is_refused { expect_same_splits(from, to, turns) }

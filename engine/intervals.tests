@@ -20,7 +20,7 @@ test "a finite range starts as one interval" {
   expect first_intervals(-1.0, 3.0) == [Interval { from: -1.0, to: 3.0, shape: :whole }]
 }
 
-test "next to a break point, it starts as two edges" {
+test "a finite stretch starts as two edges if there are break points" {
   expect first_intervals(-1.0, 3.0, has_breaks: true) == [
     Interval { from: -1.0, to: 1.0, shape: :edge },
     Interval { from: 1.0, to: 3.0, shape: :edge, is_flipped: true },
@@ -56,7 +56,7 @@ test "a tail sheds a finite interval" {
 }
 
 // Each bit of `turns` picks a half, and the last one is then repeated until there's no more room.
-test "however it's split, the halves meet and the points stay inside the range" (turns: u8) {
+test "however an interval is split, the halves meet and the points stay inside" (turns: u8) {
   (from, to) = each(
     (0.0, 1.0),
     (-3.0, 1e-9),

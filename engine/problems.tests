@@ -46,7 +46,7 @@ test "an endless range is cut at 0 between break points too, and starts narrow t
     == [512.0, 8192.0, 32768.0, 64863.0, 65536.0, 66209.0, 69636.0, infinity]
 }
 
-test "it closes in on a far limit only if that's a break point too" {
+test "an endless range closes in on a far limit only if that's a break point too" {
   expect cuts(1e9, infinity, []).size == 2
   expect cuts(1e9, infinity, [1e9]).map(each => (each.1 - 1e9).round())
     == [954.0, 244141.0, 62500004.0, infinity]

@@ -107,7 +107,7 @@ test "a closer look that rounding ends is converged, and one that the budget end
   expect ending(measured([0.5, 0.25], budget_left: 33, area: 1.0)) == :out_of_budget
 }
 
-test "one that ends at a piece that's too narrow to split isn't converged" {
+test "a closer look that ends at a piece that's too narrow to split isn't converged" {
   narrow = Interval { from: 1.0, to: 1.0 + 1e-15, shape: :whole }
   var progress = Progress.new([narrow], Tolerance { absolute: 1.0 }, 10_000)
   expect progress.first_round() is not none

@@ -14,11 +14,11 @@ fn expect_same_as_sorting(errors: [F64]) {
   }
 }
 
-test "it picks the errors that sorting would" (errors: List<F64>) {
+test "pick_largest picks the errors that sorting would" (errors: List<F64>) {
   expect_same_as_sorting(errors.filter(error => error.is_finite()).map(error => error.abs()))
 }
 
-test "so it does with ties, zeros and neighboring floats" (steps: List<u8>) {
+test "pick_largest agrees with sorting on ties, zeros and neighboring floats" (steps: List<u8>) {
   first = each(0.0, 1.0).bits()
   expect_same_as_sorting(steps.map(step => F64.from_bits(first + u64(step % 5))))
 }

@@ -19,7 +19,7 @@ fn is_near(rest: Rest?, area: F64, most_error: F64) -> Bool {
 
 fn wave(x: F64) -> F64 { x.cos() / x }
 
-test "the weights are a mean's" {
+test "a rest's weights add up to 1, and are symmetric" {
   expect weights.sum() == 1.0 and weights == weights.reversed()
   expect weights.size + 2 * lap_size - 1 == window
 }
@@ -30,19 +30,19 @@ test "the rest is found wherever the strides end, and better the further out tha
   expect is_near(rest_of(800.0 + shift, wave), wave(800.0 + shift), 1e-12)
 }
 
-test "so is that of a harmonic" {
+test "the rest of a harmonic is found, up to the seventh" {
   harmonic = F64(each(2..lap_size))
   expect is_near(rest_of(800.0, x => wave(harmonic * x)), wave(harmonic * 800.0), 1e-9)
 }
 
-test "the error allows for a wrong period" {
+test "a rest's error allows for a wrong period" {
   rate = 0.05 * F64(each(1..200))
   if rest_of(400.0, x => wave(rate * x)) is some(rest) {
     expect rest.area.is_near(wave(rate * 400.0), rest.error)
   }
 }
 
-test "the error allows for a part that doesn't swing, however slow or wide it is" {
+test "a rest's error allows for a part that doesn't swing, however slow or wide it is" {
   (power, width) = (each(0.1, 1.0, 4.0), each(1.0, 1e3, 1e7))
   rest = rest_of(400.0, x => wave(x) + 1e-3 * (1.0 + x / width).pow(-power))
   area = wave(400.0) + 1e-3 * (1.0 + 400.0 / width).pow(-power)
@@ -53,7 +53,7 @@ test "the error allows for a part that doesn't swing, however slow or wide it is
   }
 }
 
-test "there's no estimate while such a part grows, or fades too slowly to have an area" {
+test "there's no estimate while a part that doesn't swing grows, or fades too slowly to have an area" {
   power = each(0.5, 1.0, 2.0)
   expect rest_of(each(160.0, 400.0), x => wave(x) + 1e-8 * x.pow(power)) is none
   expect rest_of(each(160.0, 400.0), x => wave(x) + 1e-4 * x.ln()) is none

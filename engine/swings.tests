@@ -36,13 +36,13 @@ test "swings that grow or keep their height never fade, whatever the period" (se
   expect not ever_fades(2.0, period, x => (x + phase).sin() * x.pow(power))
 }
 
-test "nor do level swings that are far shorter than the period, so that each stride has a crest" {
+test "level swings never fade if they're so short that each stride has a crest" {
   period = tau * each(8.0 / 3.0, 4.0, 6.0) * (1.0 + each(2e-11, 3e-5))
   phase = 0.2 * F64(each(0..16))
   expect not ever_fades(2.0, period, x => (x + phase).sin())
 }
 
-test "nor do level swings whose period holds only in the limit, or that rounding shakes" {
+test "level swings never fade if their period holds only in the limit, or rounding shakes them" {
   expect not ever_fades(2.0, tau, x => (1.0 + x * x).sqrt().sin())
   expect not ever_fades(2.0, tau, x => (x + 5.0 / x).cos())
   expect not ever_fades(each(1e6, 1e9, 1e12), tau, x => x.sin())

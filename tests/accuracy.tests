@@ -209,7 +209,7 @@ fn with_absolute_part(edit rng: random.Rng) -> Tolerance {
   Tolerance { absolute: 0.1.pow(2.0 + 8.0 * rng.float()), relative: [0.0, 1e-8][rng.below(2)] }
 }
 
-test "so it is with an absolute tolerance" (seed: u64) {
+test "a bell curve within 400 of 0 is found with an absolute tolerance" (seed: u64) {
   var rng = random.new(seed)
   problems = List.filled_by(20, _ => {
     Problem { ..around_bell(edit rng), tolerance: with_absolute_part(edit rng) }
@@ -221,7 +221,7 @@ test "so it is with an absolute tolerance" (seed: u64) {
   }
 }
 
-test "so it is in any units, within 400 widths if the scale is exact, or 100 if it's rough" (
+test "a bell curve is found within 400 widths of 0 with an exact scale, or 100 with a rough one" (
   seed: u64,
 ) {
   var rng = random.new(seed)

@@ -11,7 +11,7 @@ fn area_of(degree: Int) -> F64 {
   if degree % 2 == 0 { 2.0 / F64(1 - degree * degree) } else { 0.0 }
 }
 
-test "a square has its area, up to degree 1,000" {
+test "a Chebyshev polynomial's square has its area, up to degree 1,000" {
   set_time_limit(120s)
   problems =
     List.filled_by(1000, i => Problem { parameters: i + 1, from: -1.0, to: 1.0, tolerance: tight })
@@ -20,7 +20,7 @@ test "a square has its area, up to degree 1,000" {
   }
 }
 
-test "so does one that's mapped to another range" {
+test "a Chebyshev polynomial's square has its area when it's mapped to another range" {
   problem = Problem { parameters: 32, from: 0.0, to: 1.0, tolerance: tight }
   integrals =
     integrate([problem], block => block.map((n, x) => chebyshev(n, 2.0 * x - 1.0).powi(2)))
@@ -29,7 +29,7 @@ test "so does one that's mapped to another range" {
 
 const absolute = Tolerance { absolute: 1e-10 }
 
-test "so does each product in a mass matrix" {
+test "each product of Chebyshev polynomials in a mass matrix has its area" {
   set_time_limit(120s)
   var problems = List<Problem<(Int, Int)>>()
   for n in 0..=100 {
@@ -46,7 +46,7 @@ test "so does each product in a mass matrix" {
   }
 }
 
-test "so does a product with another curve" {
+test "a Chebyshev polynomial times another curve has its area" {
   problem = Problem { parameters: 60, from: -1.0, to: 1.0, tolerance: absolute }
   integrals = integrate([problem], block => block.map((n, x) => x.exp() * chebyshev(n, x)))
   expect is_right(integrals[0], -0.000858051043967, absolute)
@@ -76,7 +76,7 @@ fn any_product(edit rng: random.Rng) -> Problem<Product> {
   }
 }
 
-test "any product has its area, on any range that it's mapped to" (seed: u64) {
+test "any product of Chebyshev polynomials has its area, on any range" (seed: u64) {
   var rng = random.new(seed)
   problems = List.filled_by(8, _ => any_product(edit rng))
   for i, integral in integrate(problems, block => block.map((product, x) => product.height(x))) {

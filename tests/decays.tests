@@ -15,14 +15,14 @@ test "a decay has its area at each rate around 3.167e7" {
   }
 }
 
-test "so it has up to each limit around 1.597e7" {
+test "a decay has its area up to each limit around 1.597e7" {
   problems = List.filled_by(200, i => Problem { ..usual, to: 1e3 * F64(15_900 + i) })
   for integral in integrate(problems, block => block.map((_, x) => (-x).exp())) {
     expect is_right(integral, 1.0, tight)
   }
 }
 
-test "so have Planck's curve and a bell curve that are as narrow" {
+test "Planck's curve and a bell curve have their areas when the first samples barely see them" {
   energy = 3.302e-8
   planck = solve(usual, x => x.powi(3) / ((x / energy).exp() - 1.0))
   expect is_right(planck, (pi * energy).powi(4) / 15.0, tight)

@@ -33,7 +33,7 @@ test "a Pareto's mean doesn't converge for shapes up to 1" {
   }
 }
 
-test "it does from 1.1 on" {
+test "a Pareto's mean is right for shapes from 1.1 on" {
   problems = pareto_sweep(110, 300, tight)
   for i, integral in integrate(problems, block => block.map(pareto_mean)) {
     expect is_right(integral, problems[i].parameters / (problems[i].parameters - 1.0), tight)
@@ -49,7 +49,7 @@ test "a Cauchy's mean doesn't converge, though its tails cancel" {
   expect mean.status != :converged
 }
 
-test "curves that are nearly as steep, very wide or cancel to 0 keep their areas" {
+test "curves that are nearly too steep, are very wide or cancel to 0 keep their areas" {
   (loose, absolute) = (Tolerance { relative: 1e-6 }, Tolerance { absolute: 1e-8 })
   expect is_right(solve(between(0.0, 1.0, loose), x => x.pow(-0.9)), 10.0, loose)
   expect is_right(solve(between(1.0, 1e100), x => 1.0 / x), 230.25850929940458, tight)
@@ -122,7 +122,7 @@ test "no tail or pole that has no area converges, in any units" (seed: u64) {
 }
 
 // The error estimate of so steep a curve may be a little short, so this allows twice the tolerance.
-test "any that's a tenth of a power from that does, even if it's 1e50 scales wide" (seed: u64) {
+test "tails of x^-1.1 and poles of x^-0.9 converge, up to 1e50 scales wide" (seed: u64) {
   var rng = random.new(seed)
   problems = List.filled_by(4, _ => {
     power = [1.1, 1.1 + rng.float()][rng.below(2)]

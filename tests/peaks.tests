@@ -16,7 +16,7 @@ test "a spectral line has its whole area" {
   expect is_right(solve(problem, x => bell((x - place) / 5e7)), 125331413.73155, six_digits)
 }
 
-test "so has a far peak that's about 1 wide, with no scale" {
+test "a far peak that's about 1 wide has its whole area, with no scale" {
   expect is_right(solve(peak_at(1e7, 1.0, six_digits), x => bell(x - 1e7)), bell_area, six_digits)
 }
 
@@ -74,7 +74,7 @@ test "a peak whose place and width are given has its area, where floats have the
 }
 
 // Beyond 1e13 widths, floats may leave no trace of a peak on its base.
-test "where they haven't, it has its area or isn't converged" (seed: u64) {
+test "a peak that's too far out for floats has its area, or isn't converged" (seed: u64) {
   var rng = random.new(seed)
   problems = List.filled_by(10, _ => {
     has_base = rng.below(2) == 0

@@ -152,7 +152,7 @@ test "a faint part that doesn't swing isn't cut short, even if it's wide or has 
   expect solve(loose, x => sinc(x) + 1e-6 / (1.0 + x).pow(power)).status == :out_of_budget
 }
 
-test "nor is one that's smaller than the errors in measuring rough swings" {
+test "the error allows for a part that doesn't swing, and is fainter than rough swings' errors" {
   problem = Problem { ..usual, tolerance: Tolerance { absolute: 1e-5 } }
   integral = solve(problem, x => sinc(x) + 2.5 * sinc(5.0 * x) + 2.4e-4 / (1.0 + x).pow(1.1))
   expect is_honest(integral, 0.75 * pi + 2.4e-3)
@@ -174,7 +174,7 @@ test "swings may be lopsided, or have jumps" {
   expect is_right(square, 100.0 * (pi / 200.0).tanh(), problem.tolerance)
 }
 
-test "a sweep gives the same answers on all cores" {
+test "a sweep of periods gives the same answers on all cores" {
   problems = List.filled_by(600, i => at_frequency(F64(i % 100) / 7.0))
   expect integrate_in_parallel(
     problems,

@@ -33,12 +33,12 @@ test "a large batch, with every kind of ending, agrees with plain runs" {
   expect Ending.all.all(ending => endings.count(found => found == ending) >= 5)
 }
 
-test "so does a batch with budgets large enough for hundreds of pieces" {
+test "a batch with budgets large enough for hundreds of pieces agrees with plain runs" {
   set_time_limit(120s)
   expect_agreement(random_batch(3, 200).map(problem => Problem { ..problem, budget: 20_000 }))
 }
 
-test "so do problems with any number of break points" {
+test "problems with any number of break points agree with plain runs" {
   spike = Curve { family: :spike, at: 0.3 }
   expect_agreement(List.filled_by(40, count => Problem {
     parameters: spike,
@@ -50,7 +50,7 @@ test "so do problems with any number of break points" {
 }
 
 // Noise that's about as large as the tolerance goes in and out of doubt.
-test "so do doubtful answers, at any stage of their closer look" {
+test "doubtful answers agree with plain runs, at any stage of their closer look" {
   (family, to) = each((Family.noise, 1.0), (Family.far_bell, F64.infinity()))
   expect_agreement(List.filled_by(60, i => Problem {
     parameters: Curve { family, at: F64(i) },
@@ -61,11 +61,11 @@ test "so do doubtful answers, at any stage of their closer look" {
   }))
 }
 
-test "so does a batch of problems with different periods, or none" (seed: u64) {
+test "a batch with different periods, or none, agrees with plain runs" (seed: u64) {
   expect_agreement(swinging_batch(seed, 12))
 }
 
-test "so does a large one, with every kind of ending" {
+test "a large batch with periods, and every kind of ending, agrees with plain runs" {
   set_time_limit(120s)
   problems = swinging_batch(1, 1000)
   expect_agreement(problems)
@@ -75,11 +75,11 @@ test "so does a large one, with every kind of ending" {
   expect Ending.all.all(ending => endings.count(found => found == ending) >= 5)
 }
 
-test "so does a batch of problems with different scales, or none" (seed: u64) {
+test "a batch with different scales, or none, agrees with plain runs" (seed: u64) {
   expect_agreement(scaled_batch(seed, 12))
 }
 
-test "so does a large one of those, with every kind of ending" {
+test "a large batch with scales, and every kind of ending, agrees with plain runs" {
   set_time_limit(120s)
   problems = scaled_batch(1, 1000)
   expect_agreement(problems)

@@ -72,7 +72,7 @@ test "a bell curve of any width is cheap, toward either infinity or both" {
   expect is_right(integral, share * bell_area * scale, tight) and integral.evaluations < 600
 }
 
-test "one that's 100 widths from 0 is found only with its scale" {
+test "a bell curve that's 100 widths from 0 is found only with its scale" {
   scale = each(widths)
   found = solve(Problem { ..whole_line(), scale }, x => bell(x / scale - 100.0))
   expect is_right(found, bell_area * scale, tight)
@@ -128,7 +128,7 @@ test "a scale of 1 is the same as none" {
 }
 
 // No rule fixes these numbers. They show when a change moves ordinary answers or counts.
-test "with a scale of 1, answers and counts are as they always were" {
+test "four Fourier integrals have exactly their recorded areas, errors and counts" {
   (from, period, area, error, evaluations) = each(
     (0.0, infinity, 1.570796326794897, 1.4901897691125735e-14, 96),
     (-1e6, infinity, 3.141591653589793, 1.4915058700593207e-12, 613),
@@ -239,7 +239,7 @@ test "a scale that's about right gives the area, at any width from 1e-295 to 1e2
   }
 }
 
-test "beyond those, floats may run out, and the status then says so" {
+test "a curve under 1e-295 or over 1e295 wide is right, or its status says that floats ran out" {
   curve = each(Standard.all)
   width = each(1e-315, 1e-305, 1e-300, 1e-298, 1e298, 1e300, 1e303, 1e307)
   for integral in curve.solve_with_rough_scales(width) {

@@ -44,7 +44,7 @@ test "a Fourier integral is right at any frequency" (seed: u64) {
   )
 }
 
-test "so are swings that fade as any power of x, in any phase" (seed: u64) {
+test "swings that fade as any power of x are right, in any phase" (seed: u64) {
   expect_areas(
     problems_for(seed, _ => tau),
     (draw, x) => (x + tau * draw.t).sin() * x.pow(-0.01 - 0.8 * draw.s),
@@ -52,7 +52,7 @@ test "so are swings that fade as any power of x, in any phase" (seed: u64) {
   )
 }
 
-test "so is a tail that starts far out, on either side" (seed: u64) {
+test "a swinging tail that starts far out is right, on either side" (seed: u64) {
   problems = problems_for(seed, _ => tau).map(problem => {
     side = if problem.parameters.t < 0.5 { -1.0 } else { 1.0 }
     Problem { ..problem, from: side * size_at(problem.parameters.s, 1.0, 8.0), to: side * infinity }
@@ -73,7 +73,7 @@ test "a long period doesn't hide a bell curve near 0, beside a curve that swings
   )
 }
 
-test "nor one at a far limit" {
+test "a long period doesn't hide a bell curve at a far limit" {
   from = each(-1e6, 1e3, 1e6, 1e9)
   period = each(1e10, 1e14)
   problem = Problem { ..between(from, infinity, Tolerance { relative: 1e-5 }), period }
@@ -88,7 +88,7 @@ test "the error allows for any wrong period" (seed: u64) {
   }
 }
 
-test "it allows for a part that doesn't swing, however faint or slow" (seed: u64) {
+test "the error allows for a part that doesn't swing, however faint or slow" (seed: u64) {
   problems = problems_for(seed, _ => tau)
   integrals = integrate(problems, block => block.map((draw, x) => {
     x.sin() / x + size_at(draw.s, -11.0, 0.0) * (1.0 + x).pow(-1.1 - 2.0 * draw.t)
