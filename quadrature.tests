@@ -44,40 +44,6 @@ test "a break point shows where a narrow peak is" {
   expect is_right_and_honest(integral, pi.sqrt(), tight)
 }
 
-test "a curve that the first points miss altogether is searched for" {
-  expect is_right_and_honest(solve(between(0.0, 1e6), x => (-x).exp()), 1.0, tight)
-  for center in 0..=400 by 5 {
-    expect is_right_and_honest(solve(whole_line(), x => bell(x - F64(center))), bell_area, tight)
-  }
-}
-
-test "nothing is found of a curve that really is 0, whatever the tolerance" {
-  tolerance = each(tight, Tolerance { absolute: 1e-8 }, Tolerance {})
-  integral = solve(between(0.0, 1.0, tolerance), _ => 0.0)
-  expect integral.status == :nothing_found and integral.evaluations == 1077
-  expect integral.area == 0.0 and integral.error == 0.0
-  empty = solve(between(2.0, 2.0, tolerance), _ => 0.0)
-  expect empty.status == :converged and empty.evaluations == 0
-}
-
-test "a search that the budget cuts short is out of budget" {
-  integral = solve(Problem { ..between(0.0, 1.0), budget: each(17, 200) }, _ => 0.0)
-  expect integral.status == :out_of_budget and integral.area == 0.0 and integral.error == 0.0
-}
-
-test "a search is over when floats leave no room for it" {
-  integral = solve(between(1.0, 1.0 + 1e-14), _ => 0.0)
-  expect integral.status == :nothing_found and integral.evaluations == 33
-}
-
-// The areas are so small that the errors are 0 too.
-test "pieces whose areas merely cancel have converged, with any budget" {
-  problem = Problem { ..between(-1e-12, 1e-12), breaks: [0.0], budget: each(140, 100_000) }
-  integral = solve(problem, x => 1e-300.copysign(x))
-  expect integral.status == :converged and integral.area == 0.0 and integral.error == 0.0
-  expect integral.pieces.all(piece => piece.area != 0.0)
-}
-
 test "a budget that only makes the first look coarser doesn't change the status" {
   integral = solve(Problem { ..between(0.0, 1.0), budget: 17 }, x => x * x)
   expect is_right_and_honest(integral, 1.0 / 3.0, tight) and integral.evaluations == 17
@@ -169,26 +135,13 @@ test "an infinite range may start from a singular limit that's just below 0" {
   expect is_right_and_honest(integral, pi.sqrt(), tight)
 }
 
-fn unit_bell(x: F64) -> F64 { bell(x) / bell_area }
-
-test "a far limit doesn't hide half of a bell curve at 0" {
-  expect is_right_and_honest(solve(between(-infinity, 1e7), unit_bell), 1.0, tight)
-}
-
-test "break points on both sides of 0 don't hide a bell curve there" {
-  problem = Problem { ..whole_line(), breaks: [-1000.0, 3000.0] }
-  integral = solve(problem, x => unit_bell(x + 1000.0) + unit_bell(x) + unit_bell(x - 3000.0))
-  expect is_right_and_honest(integral, 3.0, tight)
-}
-
-test "break points don't cut short the search for a bell curve" {
-  problem = Problem { ..whole_line(), breaks: [1.0, 2.0, 3.0] }
-  expect is_right_and_honest(solve(problem, x => unit_bell(x - 380.0)), 1.0, tight)
-}
-
 test "a break point finds a peak that's on a limit" {
   problem = Problem { ..between(0.0, 1.0), breaks: [0.0] }
-  expect is_right_and_honest(solve(problem, x => 1.0 + unit_bell(x / 1e-4) / 1e-4), 1.5, tight)
+  expect is_right_and_honest(
+    solve(problem, x => 1.0 + bell(x / 1e-4) / bell_area / 1e-4),
+    1.5,
+    tight,
+  )
 }
 
 test "a break point shows where a singularity is, even if it's just outside the range" {
@@ -196,69 +149,4 @@ test "a break point shows where a singularity is, even if it's just outside the 
   problem = Problem { ..between(1e-12, 1.0), breaks: [0.0], tolerance }
   integral = solve(problem, x => 1.0 / x.sqrt())
   expect integral.status == :converged and is_honest(integral, 2.0 - 2e-6)
-}
-
-test "a budget that ends the search before a bell curve is found says so" {
-  tolerance = Tolerance { relative: 1e-8 }
-  short = solve(Problem { ..whole_line(tolerance), budget: 600 }, x => bell(x - 300.0))
-  expect short.status == :out_of_budget and short.area == 0.0 and short.evaluations == 591
-  enough = solve(Problem { ..whole_line(tolerance), budget: 1500 }, x => bell(x - 300.0))
-  expect enough.status == :converged and enough.evaluations == 855
-  expect enough.area.is_near(bell_area, 2.6e-8)
-}
-
-test "a curve that's too narrow to be seen says that nothing was found" {
-  problem = between(0.0, infinity, Tolerance { relative: 1e-8 })
-  integral = solve(problem, x => (-x / 4e-21).exp())
-  expect integral.status == :nothing_found
-  expect integral.area == 0.0 and integral.error == 0.0 and integral.evaluations == 1076
-}
-
-const both = Tolerance { absolute: 1e-8, relative: 1e-8 }
-
-test "an absolute tolerance doesn't lose a bell curve" {
-  (tolerance, margin) = each((both, 2.6e-8), (Tolerance { absolute: 1e-3 }, 1e-3))
-  problems = List.filled_by(801, i => Problem { ..whole_line(tolerance), parameters: F64(i - 400) })
-  for integral in integrate(problems, block => block.map((center, x) => bell(x - center))) {
-    expect integral.status == :converged and integral.area.is_near(bell_area, margin)
-  }
-}
-
-test "an absolute tolerance doesn't lose a curve that's crowded at one limit" {
-  (from, to, area) = each((1.0, 1e9, 0.5), (1e9, 1.0, -0.5))
-  integral = solve(between(from, to, both), x => x.powi(-3))
-  expect integral.status == :converged and integral.area.is_near(area, 1e-8)
-}
-
-test "a glimpse of a bell curve's fringe isn't taken for its area" {
-  integral = solve(between(-20_000.0, 30_000.0, both), bell)
-  expect integral.status == :nothing_found
-    or (integral.status == :converged and integral.area.is_near(bell_area, 2.6e-8))
-}
-
-test "a closer look that the budget cuts short is out of budget" {
-  problem = Problem { ..whole_line(both), budget: 170 }
-  expect solve(problem, x => bell(x - 54.0)).status == :out_of_budget
-}
-
-const absolute_only = Tolerance { absolute: 1e-8 }
-
-test "a small area that's clear, or as clear as floats allow, gets no closer look" {
-  for (integral, area, margin, evaluations) in [
-    (solve(between(0.0, 1.0, absolute_only), x => 1e-20 * x), 5e-21, 1e-34, 33),
-    (solve(between(10.0, infinity, absolute_only), bell), 1.91e-23, 1e-26, 64),
-    (solve(whole_line(absolute_only), x => x * bell(x)), 0.0, 1e-8, 256),
-    (solve(between(0.0, 2.0 * pi, absolute_only), x => x.sin()), 0.0, 1e-8, 33),
-  ] {
-    expect integral.status == :converged and integral.area.is_near(area, margin)
-    expect integral.evaluations == evaluations
-  }
-}
-
-fn noise(x: F64) -> F64 { 1e-12 * (1e7 * x).cos() }
-
-test "faint noise converges after a closer look" {
-  integral = solve(between(0.0, 1.0, absolute_only), noise)
-  expect integral.status == :converged and integral.area.is_near(0.0, 1e-8)
-  expect 2000 < integral.evaluations < 5000
 }

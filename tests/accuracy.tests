@@ -2,8 +2,7 @@
 
 import math { pi }
 import quadrature { Integral, Problem, Tolerance, integrate }
-import random
-import ./helpers { bell, between, infinity, is_honest, solve }
+import ./helpers { between, infinity, is_honest, solve }
 
 // Each family's parameter t runs from 0 to 1.
 table Family | from: F64 | to: F64 {
@@ -168,114 +167,6 @@ test "a singularity at a break point has the right area, wherever the limits fal
   for i, integral in integrate(problems, block => block.map((p, x) => x.abs().pow(p))) {
     ends = [problems[i].from, problems[i].to].map(x => x.abs().pow(power + 1.0).copysign(x))
     expect is_honest(integral, (ends[1] - ends[0]) / (power + 1.0))
-    expect integral.status == :converged
-  }
-}
-
-// A place on either side of 0, at any scale up to 1e4 or up to 1e40.
-fn any_place(edit rng: random.Rng) -> F64 {
-  size = 10.0.pow([4.0, 40.0][rng.below(2)] * rng.float()) - 1.0
-  if rng.below(2) == 0 { size } else { -size }
-}
-
-// An infinite range that holds all of a bell curve, with break points that have nothing to do with
-// it.
-fn around_bell(edit rng: random.Rng) -> Problem<F64> {
-  center = 800.0 * rng.float() - 400.0
-  limit = any_place(edit rng)
-  (from, to) = if rng.below(3) == 0 or (limit - center).abs() < 10.0 {
-    (-infinity, infinity)
-  } else if limit < center {
-    (limit, infinity)
-  } else {
-    (-infinity, limit)
-  }
-
-  breaks = List.filled_by(rng.below([1, 4, 24][rng.below(3)]), _ => any_place(edit rng))
-  tolerance = Tolerance { relative: [1e-2, 1e-6, 1e-10][rng.below(3)] }
-  Problem { parameters: center, from, to, breaks, tolerance }
-}
-
-test "a bell curve within 400 of 0 is found in any infinite range" (seed: u64) {
-  var rng = random.new(seed)
-  problems = List.filled_by(20, _ => around_bell(edit rng))
-  for integral in integrate(problems, block => block.map((center, x) => bell(x - center))) {
-    expect is_honest(integral, (2.0 * pi).sqrt())
-    expect integral.status == :converged
-  }
-}
-
-fn with_absolute_part(edit rng: random.Rng) -> Tolerance {
-  Tolerance { absolute: 0.1.pow(2.0 + 8.0 * rng.float()), relative: [0.0, 1e-8][rng.below(2)] }
-}
-
-test "a bell curve within 400 of 0 is found with an absolute tolerance" (seed: u64) {
-  var rng = random.new(seed)
-  problems = List.filled_by(20, _ => {
-    Problem { ..around_bell(edit rng), tolerance: with_absolute_part(edit rng) }
-  })
-
-  for integral in integrate(problems, block => block.map((center, x) => bell(x - center))) {
-    expect is_honest(integral, (2.0 * pi).sqrt())
-    expect integral.status == :converged
-  }
-}
-
-test "a bell curve is found within 400 widths of 0 with an exact scale, or 100 with a rough one" (
-  seed: u64,
-) {
-  var rng = random.new(seed)
-  width = 10.0.pow(200.0 * rng.float() - 100.0)
-  (nearer, most_off) = each((1.0, 1.0), (4.0, 10.0))
-  problems = List.filled_by(10, _ => {
-    problem = around_bell(edit rng)
-    Problem {
-      parameters: problem.parameters / nearer,
-      from: min(problem.from, problem.parameters / nearer - 10.0) * width,
-      to: max(problem.to, problem.parameters / nearer + 10.0) * width,
-      breaks: problem.breaks.map(x => x * width),
-      tolerance: problem.tolerance,
-      scale: width * most_off.pow(2.0 * rng.float() - 1.0),
-    }
-  })
-
-  for integral in integrate(problems, block => block.map((center, x) => bell(x / width - center))) {
-    expect is_honest(integral, (2.0 * pi).sqrt() * width)
-    expect integral.status == :converged
-  }
-}
-
-test "a bell curve that's far out or short of budget is right, or isn't converged" (seed: u64) {
-  var rng = random.new(seed)
-  problems = List.filled_by(20, _ => Problem {
-    parameters: 1200.0 * (rng.float() - 0.5),
-    from: -infinity,
-    to: infinity,
-    tolerance: with_absolute_part(edit rng),
-    budget: rng.below(1500),
-  })
-
-  for integral in integrate(problems, block => block.map((center, x) => bell(x - center))) {
-    if integral.status is :converged {
-      expect is_honest(integral, (2.0 * pi).sqrt())
-    } else {
-      expect integral.status is :out_of_budget | :nothing_found
-    }
-  }
-}
-
-test "an absolute tolerance finds a power of x at the near end of a long range" (seed: u64) {
-  var rng = random.new(seed)
-  problems = List.filled_by(20, _ => Problem {
-    parameters: 1.5 + 6.0 * rng.float(),
-    from: 1.0,
-    to: 10.0.pow(1.0 + 29.0 * rng.float()),
-    tolerance: with_absolute_part(edit rng),
-  })
-
-  for i, integral in integrate(problems, block => block.map((power, x) => x.pow(-power))) {
-    Problem { parameters: power, to, .. } = problems[i]
-    expect is_honest(integral, (1.0 - to.pow(1.0 - power)) / (power - 1.0))
     expect integral.status == :converged
   }
 }

@@ -73,3 +73,8 @@ pub fn size_at(share: F64, least: F64, most: F64) -> F64 {
 pub fn any_size(edit rng: random.Rng, least: F64, most: F64) -> F64 {
   size_at(rng.float(), least, most)
 }
+
+// Its absolute bound is from 1e-10 to 0.01, and it may have a relative one too.
+pub fn with_absolute_part(edit rng: random.Rng) -> Tolerance {
+  Tolerance { absolute: 0.1.pow(2.0 + 8.0 * rng.float()), relative: [0.0, 1e-8][rng.below(2)] }
+}

@@ -208,3 +208,24 @@ test "a sawtooth's tail is measured no further than the tolerance needs" {
   integral = solve(problem, x => (x - x.floor() - 0.5) / x)
   expect is_right(integral, tau.ln() / 2.0 - 1.0, problem.tolerance)
 }
+
+// It's no larger than the absolute tolerance, and too fine for the first samples to follow.
+test "a doubtful answer with a period gets its closer look" {
+  problems = List.filled_by(60, i => Problem {
+    parameters: 0,
+    from: 0.0,
+    to: infinity,
+    tolerance: Tolerance { absolute: 1e-3 },
+    budget: 1200 + 50 * i,
+    period: tau,
+  })
+
+  integrals =
+    integrate(problems, block => block.map((_, x) => 1e-12 * (1e7 * x).cos() * (-x).exp()))
+  for integral in integrals {
+    expect integral.error <= 1e-3 and integral.evaluations < 1120 + 2130
+    expect (integral.status is :converged) == (integral.evaluations >= 1120 + 2000)
+  }
+
+  expect integrals[0].status == :out_of_budget and integrals.last()?.status == :converged
+}

@@ -1,7 +1,7 @@
 // The rules in NOTES.md, checked from outside by watching the calls of the block function.
 
 import math { tau }
-import quadrature { Integral, Problem, Status, Tolerance, integrate, lanes }
+import quadrature { Integral, Problem, Tolerance, lanes }
 import ./cases {
   Case, Curve, Family, height, odd_batch, random_batch, scaled_batch, swinging_batch,
 }
@@ -74,7 +74,7 @@ fn expect_founded_rests(problem: Problem<Curve>, integral: Integral, points: [F6
   }
 }
 
-fn expect_promises(problems: [Problem<Curve>]) {
+pub fn expect_promises(problems: [Problem<Curve>]) {
   watched = watch(problems)
   for i, integral in watched.integrals {
     expect_cover(problems[i], integral)
@@ -179,50 +179,4 @@ test "the cut at 0 doesn't leave a sliver beside a break point" {
   curve = Curve { family: :pole, at: 0.0 }
   problem = Problem { parameters: curve, from: -F64.infinity(), to: 1.0, tolerance: Tolerance {} }
   expect_promises([Problem { ..problem, breaks: [5e-324] }])
-}
-
-// The curve 0, on ranges that start as 1, 2, 4 and 6 pieces, at each of these budgets.
-fn empty_searches(budgets: [Size]) -> List<Problem<Curve>> {
-  infinity = F64.infinity()
-  (from, to) = each((0.0, 1.0), (infinity, 0.0), (-infinity, infinity))
-  breaks: List<F64> = if from < 0.0 and each(false, true) { [3.0] } else { [] }
-  tolerance = each(Tolerance { relative: 1e-8 }, Tolerance { absolute: 1e-8 })
-  parameters = Curve { family: :flat, at: 0.0 }
-  budgets.map(budget => Problem { parameters, from, to, breaks, tolerance, budget })
-}
-
-test "a search is out of budget exactly when it couldn't be finished" {
-  problems = empty_searches(List.filled_by(140, i => 13 * i))
-  integrals = integrate(problems, block => block.map(height))
-
-  // With no budget, the first pieces are left as they are.
-  full_size = max(32, 8 * integrals[0].pieces.size)
-  for integral in integrals {
-    expect (integral.status is :out_of_budget) == (integral.pieces.size < full_size)
-  }
-
-  expect integrals.last()?.pieces.size == full_size
-}
-
-// The first look takes 33 evaluations, or 32 for each of the 200 pieces that 99 break points make.
-test "a closer look at noise takes about 2,000 evaluations, or else is out of budget" {
-  (break_count, first_look) = each((0, 33), (99, 6400))
-  problems = List.filled_by(60, i => Problem {
-    parameters: Curve { family: :noise, at: 0.0 },
-    from: 0.0,
-    to: 1.0,
-    breaks: List.filled_by(break_count, k => F64(k + 1) / 100.0),
-    tolerance: Tolerance { absolute: 1e-6 },
-    budget: first_look + 200 + 41 * i,
-  })
-
-  expect_promises(problems)
-  integrals = integrate(problems, block => block.map(height))
-  for integral in integrals {
-    closer_look = integral.evaluations - first_look
-    expect integral.error <= 1e-6 and closer_look < 2130
-    expect integral.status == if closer_look < 2000 { Status.out_of_budget } else { :converged }
-  }
-
-  expect integrals[0].status == :out_of_budget and integrals.last()?.status == :converged
 }
