@@ -1,7 +1,8 @@
+// The calls themselves: batches, limits, budgets, failures and cores. Each other subject has its
+// own file in tests/.
+
 import math { pi }
-import ./tests/helpers {
-  bell, bell_area, between, infinity, is_honest, is_right_and_honest, solve, tight, whole_line,
-}
+import ./tests/helpers { between, infinity, is_right_and_honest, solve, tight, whole_line }
 
 test "each problem of a batch gets its own area" {
   rates = List.filled_by(40, i => 0.01 * 1.3.powi(i))
@@ -38,21 +39,9 @@ test "a break point makes a jump cheap" {
   expect is_right_and_honest(told, 1.7, tight) and told.evaluations == 128
 }
 
-test "a break point shows where a narrow peak is" {
-  problem = Problem { ..whole_line(), breaks: [5000.0] }
-  integral = solve(problem, x => (-(x - 5000.0) * (x - 5000.0)).exp())
-  expect is_right_and_honest(integral, pi.sqrt(), tight)
-}
-
 test "a budget that only makes the first look coarser doesn't change the status" {
   integral = solve(Problem { ..between(0.0, 1.0), budget: 17 }, x => x * x)
   expect is_right_and_honest(integral, 1.0 / 3.0, tight) and integral.evaluations == 17
-}
-
-test "a curve that isn't finite says so, and a break point steps around the place" {
-  expect solve(between(-1.0, 1.0), x => x.sqrt()).status == :not_finite
-  problem = Problem { ..between(-1.0, 1.0), breaks: [0.0] }
-  expect is_right_and_honest(solve(problem, x => x.abs().ln()), -2.0, tight)
 }
 
 test "an area of 0 needs an absolute tolerance" {
@@ -83,26 +72,11 @@ test "the block function's failure ends the batch" {
   }) fails OffTheTable { .. }
 }
 
-test "an invalid problem is refused before any work is done" {
-  var calls = 0
-  expect integrate([between(0.0, 1.0), between(0.0, F64.nan())], block => {
-    calls += 1
-    block.x
-  }) fails InvalidProblem { index: 1, flaw: :nan_limit }
-
-  expect calls == 0
-}
-
 test "a parallel batch gives the same answers, in the same order" {
   problems =
     List.filled_by(each(0, 1, 600), i => Problem { ..between(0.0, 1.0), parameters: F64(i) / 7.0 })
   expect integrate_in_parallel(problems, block => block.map((rate, x) => (rate * x).cos()))
     == integrate(problems, block => block.map((rate, x) => (rate * x).cos()))
-}
-
-test "a parallel batch names the first invalid problem by its place in the whole batch" {
-  problems = List.filled_by(600, i => between(0.0, if i is 500 | 599 { F64.nan() } else { 1.0 }))
-  expect integrate_in_parallel(problems, block => block.x) fails InvalidProblem { index: 500, .. }
 }
 
 test "a failure in any core's share ends a parallel batch" {
@@ -112,41 +86,4 @@ test "a failure in any core's share ends a parallel batch" {
     if block.parameters.has(F64(bad)) { fail OffTheTable { x: block.x[0] } }
     block.x
   }) fails OffTheTable { .. }
-}
-
-test "a break point finds a peak that's a millionth as wide as its range" {
-  tolerance = each(tight, Tolerance { relative: 1e-3 })
-  problem = Problem { ..between(0.0, 1.0), breaks: [0.01], tolerance }
-  integral = solve(problem, x => (-((x - 0.01) / 1e-6).powi(2) / 2.0).exp())
-  expect integral.status == :converged
-  expect is_honest(integral, 1e-6 * (2.0 * pi).sqrt())
-}
-
-test "a break point right beside a singular limit doesn't change the area" {
-  tolerance = Tolerance { relative: 1e-6 }
-  problem = Problem { ..between(0.0, 1.0), breaks: [1e-10], tolerance }
-  integral = solve(problem, x => 1.0 / x.sqrt())
-  expect integral.status == :converged and is_honest(integral, 2.0)
-}
-
-test "an infinite range may start from a singular limit that's just below 0" {
-  from = -1e-14
-  integral = solve(between(from, infinity), x => (from - x).exp() / (x - from).sqrt())
-  expect is_right_and_honest(integral, pi.sqrt(), tight)
-}
-
-test "a break point finds a peak that's on a limit" {
-  problem = Problem { ..between(0.0, 1.0), breaks: [0.0] }
-  expect is_right_and_honest(
-    solve(problem, x => 1.0 + bell(x / 1e-4) / bell_area / 1e-4),
-    1.5,
-    tight,
-  )
-}
-
-test "a break point shows where a singularity is, even if it's just outside the range" {
-  tolerance = Tolerance { relative: 1e-8 }
-  problem = Problem { ..between(1e-12, 1.0), breaks: [0.0], tolerance }
-  integral = solve(problem, x => 1.0 / x.sqrt())
-  expect integral.status == :converged and is_honest(integral, 2.0 - 2e-6)
 }

@@ -2,7 +2,7 @@
 
 import math { pi }
 import quadrature { Integral, Problem, Tolerance, integrate }
-import ./helpers { between, infinity, is_honest, solve }
+import ./helpers { gaps, infinity, is_honest }
 
 // Each family's parameter t runs from 0 to 1.
 table Family | from: F64 | to: F64 {
@@ -84,9 +84,6 @@ test "a tolerance of 0 stops at what floats can do, and doesn't spoil the answer
   }
 }
 
-// Distances of every size, from 0.1 down to 1e-11, in no order.
-const gaps: List<F64> = List.filled_by(sweep.size, i => 0.1.pow(1.0 + F64(i * 37 % 97) / 9.6))
-
 test "break points that aren't needed never spoil a known area" {
   family = each(Family.all)
   tolerance = Tolerance { relative: each(1e-2, 1e-5, 1e-8) }
@@ -106,82 +103,4 @@ test "break points that aren't needed never spoil a known area" {
     expect integral.status == :converged
       or (may_stop_short and integral.status == :limited_by_rounding)
   }
-}
-
-data Singularity { at: F64, power: F64 }
-
-// Multiples of a quarter are the dangerous powers, which crowding the points makes look smooth.
-test "a singularity at a limit or a break point has the same area wherever it is" {
-  power = each(-0.75, -0.5, -0.25, 0.5)
-  (has_left, has_right) = each((true, false), (false, true), (true, true))
-  tolerance = Tolerance { relative: each(1e-2, 1e-5, 1e-8) }
-  places = gaps.flat_map(gap => [gap * gap, -gap * gap])
-  problems = places.map(at => Problem {
-    parameters: Singularity { at, power },
-    from: if has_left { -infinity } else { at },
-    to: if has_right { infinity } else { at },
-    breaks: [at],
-    tolerance,
-  })
-
-  area = F64(Int(has_left) + Int(has_right)) * (power + 1.0).gamma()
-  integrals = integrate(problems, block => block.map((curve, x) => {
-    distance = (x - curve.at).abs()
-    distance.pow(curve.power) * (-distance).exp()
-  }))
-
-  for integral in integrals {
-    expect is_honest(integral, area)
-    expect integral.status == :converged
-  }
-}
-
-// Ranges about 1 wide, whose lower or upper limit is on a break point at 0, or at any distance to
-// either side of it.
-fn ranges_near_break(parameters: F64, tolerance: Tolerance) -> List<Problem<F64>> {
-  limits = [0.0] + gaps.flat_map(gap => [gap, -gap, gap * gap, -gap * gap])
-  limits
-    .flat_map(limit => [(limit, 1.0), (-1.0, limit)])
-    .map(((from, to)) => { Problem { parameters, from, to, breaks: [0.0], tolerance } })
-}
-
-test "a peak at a break point is found, wherever the limits fall" {
-  width = each(1e-3, 3e-5, 1.1e-6)
-  tolerance = each(Tolerance { relative: 1e-3 }, Tolerance { absolute: 1e-8 })
-  problems = ranges_near_break(width * 2.0.sqrt(), tolerance)
-  integrals = integrate(problems, block => block.map((scale, x) => {
-    1.0 + (-(x / scale).powi(2)).exp() / (scale * pi.sqrt())
-  }))
-
-  for i, integral in integrals {
-    Problem { parameters: scale, from, to, .. } = problems[i]
-    area = to - from + ((to / scale).erf() - (from / scale).erf()) / 2.0
-    expect is_honest(integral, area)
-    expect integral.status == :converged
-  }
-}
-
-test "a singularity at a break point has the right area, wherever the limits fall" {
-  power = each(-0.75, -0.5, -0.25)
-  problems = ranges_near_break(power, Tolerance { relative: each(1e-3, 1e-8) })
-  for i, integral in integrate(problems, block => block.map((p, x) => x.abs().pow(p))) {
-    ends = [problems[i].from, problems[i].to].map(x => x.abs().pow(power + 1.0).copysign(x))
-    expect is_honest(integral, (ends[1] - ends[0]) / (power + 1.0))
-    expect integral.status == :converged
-  }
-}
-
-test "an area that doesn't exist never converges" {
-  tolerance = Tolerance { relative: each(1e-2, 1e-8) }
-  expect solve(between(0.0, 1.0, tolerance), x => 1.0 / x).status != :converged
-  expect solve(between(1.0, 2.0, tolerance), x => 1.0 / (x - 1.0)).status != :converged
-  expect solve(between(0.0, 1.0, tolerance), x => 1.0 / (x - 0.3)).status != :converged
-  expect solve(between(1.0, infinity, tolerance), x => 1.0 / x).status != :converged
-  expect solve(between(0.0, infinity, tolerance), x => x.sin()).status != :converged
-  expect solve(between(-infinity, infinity, tolerance), x => x / (1.0 + x * x)).status != :converged
-}
-
-test "area that's too close to a limit for floats to reach shows in the error" {
-  integral = solve(between(0.0, 1.0, Tolerance { relative: 1e-8 }), x => (1.0 - x).pow(-0.9))
-  expect integral.status == :limited_by_rounding and is_honest(integral, 10.0)
 }

@@ -78,3 +78,15 @@ pub fn any_size(edit rng: random.Rng, least: F64, most: F64) -> F64 {
 pub fn with_absolute_part(edit rng: random.Rng) -> Tolerance {
   Tolerance { absolute: 0.1.pow(2.0 + 8.0 * rng.float()), relative: [0.0, 1e-8][rng.below(2)] }
 }
+
+// Distances of every size, from 0.1 down to 1e-11, in no order.
+pub const gaps: List<F64> = List.filled_by(97, i => 0.1.pow(1.0 + F64(i * 37 % 97) / 9.6))
+
+// Ranges about 1 wide, whose lower or upper limit is on a break point at 0, or at any distance to
+// either side of it.
+pub fn ranges_near_break(parameters: F64, tolerance: Tolerance) -> List<Problem<F64>> {
+  limits = [0.0] + gaps.flat_map(gap => [gap, -gap, gap * gap, -gap * gap])
+  limits
+    .flat_map(limit => [(limit, 1.0), (-1.0, limit)])
+    .map(((from, to)) => { Problem { parameters, from, to, breaks: [0.0], tolerance } })
+}

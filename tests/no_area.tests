@@ -5,6 +5,16 @@ import quadrature { Problem, Tolerance, integrate }
 import random
 import ./helpers { any_size, bell, between, infinity, is_right, solve, tight }
 
+test "an area that doesn't exist never converges" {
+  tolerance = Tolerance { relative: each(1e-2, 1e-8) }
+  expect solve(between(0.0, 1.0, tolerance), x => 1.0 / x).status != :converged
+  expect solve(between(1.0, 2.0, tolerance), x => 1.0 / (x - 1.0)).status != :converged
+  expect solve(between(0.0, 1.0, tolerance), x => 1.0 / (x - 0.3)).status != :converged
+  expect solve(between(1.0, infinity, tolerance), x => 1.0 / x).status != :converged
+  expect solve(between(0.0, infinity, tolerance), x => x.sin()).status != :converged
+  expect solve(between(-infinity, infinity, tolerance), x => x / (1.0 + x * x)).status != :converged
+}
+
 test "1 / x never converges, even if its formula overflows to 0 far out" {
   tolerance = Tolerance { relative: each(0.02, 1e-6, 1e-10) }
   for integral in [

@@ -1,14 +1,25 @@
-// Peaks on an infinite range, whose places and widths the caller gives.
+// Narrow peaks whose places the caller gives as break points, on infinite and then on finite
+// ranges.
 
+import math { pi }
 import quadrature { Problem, Tolerance, integrate }
 import random
-import ./helpers { Profile, any_size, bell, bell_area, infinity, is_right, solve, whole_line }
+import ./helpers {
+  Profile, any_size, bell, bell_area, between, infinity, is_honest, is_right, is_right_and_honest,
+  ranges_near_break, solve, tight, whole_line,
+}
 
 fn peak_at(place: F64, scale: F64, tolerance: Tolerance) -> Problem<F64> {
   Problem { ..whole_line(tolerance), breaks: [place], scale }
 }
 
 const six_digits = Tolerance { relative: 1e-6 }
+
+test "a break point shows where a narrow peak is" {
+  problem = Problem { ..whole_line(), breaks: [5000.0] }
+  integral = solve(problem, x => (-(x - 5000.0) * (x - 5000.0)).exp())
+  expect is_right_and_honest(integral, pi.sqrt(), tight)
+}
 
 test "a spectral line has its whole area" {
   (from, place) = each((0.0, 5e14), (-infinity, -5e14))
@@ -85,6 +96,39 @@ test "a peak that's too far out for floats has its area, or isn't converged" (se
   for i, integral in integrate(problems, block => block.map((peak, x) => peak.height(x))) {
     expect is_right(integral, area_of(problems[i]), problems[i].tolerance)
       or integral.status is not :converged
+  }
+}
+
+test "a break point finds a peak that's a millionth as wide as its range" {
+  tolerance = each(tight, Tolerance { relative: 1e-3 })
+  problem = Problem { ..between(0.0, 1.0), breaks: [0.01], tolerance }
+  integral = solve(problem, x => (-((x - 0.01) / 1e-6).powi(2) / 2.0).exp())
+  expect integral.status == :converged
+  expect is_honest(integral, 1e-6 * (2.0 * pi).sqrt())
+}
+
+test "a break point finds a peak that's on a limit" {
+  problem = Problem { ..between(0.0, 1.0), breaks: [0.0] }
+  expect is_right_and_honest(
+    solve(problem, x => 1.0 + bell(x / 1e-4) / bell_area / 1e-4),
+    1.5,
+    tight,
+  )
+}
+
+test "a peak at a break point is found, wherever the limits fall" {
+  width = each(1e-3, 3e-5, 1.1e-6)
+  tolerance = each(Tolerance { relative: 1e-3 }, Tolerance { absolute: 1e-8 })
+  problems = ranges_near_break(width * 2.0.sqrt(), tolerance)
+  integrals = integrate(problems, block => block.map((scale, x) => {
+    1.0 + (-(x / scale).powi(2)).exp() / (scale * pi.sqrt())
+  }))
+
+  for i, integral in integrals {
+    Problem { parameters: scale, from, to, .. } = problems[i]
+    area = to - from + ((to / scale).erf() - (from / scale).erf()) / 2.0
+    expect is_honest(integral, area)
+    expect integral.status == :converged
   }
 }
 

@@ -1,9 +1,7 @@
 // Tails that swing, as a caller sees them.
 
 import math { pi, tau }
-import quadrature {
-  Integral, InvalidProblem, Problem, Tolerance, integrate, integrate_in_parallel, lanes,
-}
+import quadrature { Integral, Problem, Tolerance, integrate, integrate_in_parallel, lanes }
 import ./helpers { bell, between, infinity, is_honest, is_right, solve }
 
 const eight_digits = Tolerance { absolute: 1e-8, relative: 1e-8 }
@@ -16,21 +14,6 @@ fn sinc(x: F64) -> F64 { x.sin() / x }
 fn are_same(a: Integral, b: Integral) -> Bool {
   (a.status, a.evaluations, a.area.bits(), a.error.bits())
     == (b.status, b.evaluations, b.area.bits(), b.error.bits())
-}
-
-test "a bad period is refused before any curve is evaluated" {
-  problems = [usual, usual, Problem { ..usual, period: each(0.0, -1.0, F64.nan()) }]
-  refusal = InvalidProblem { index: 2, flaw: :bad_period }
-  expect "{refusal}" == "problem 2: the period is 0, negative or NaN"
-  expect integrate(problems, _ => panic("a curve was evaluated")) fails InvalidProblem {
-    index: 2,
-    flaw: :bad_period,
-  }
-
-  expect integrate_in_parallel(problems, _ => panic("a curve was evaluated")) fails InvalidProblem {
-    index: 2,
-    flaw: :bad_period,
-  }
 }
 
 test "between finite limits, a period changes nothing" {

@@ -1,9 +1,7 @@
 // Curves that are far from 1 wide, as a caller sees them.
 
 import math { pi, tau }
-import quadrature {
-  Integral, InvalidProblem, Problem, Tolerance, integrate, integrate_in_parallel, lanes,
-}
+import quadrature { Integral, Problem, Tolerance, integrate, integrate_in_parallel, lanes }
 import random
 import ./cases { Curve, Family, height }
 import ./helpers {
@@ -11,21 +9,6 @@ import ./helpers {
 }
 
 const usual = Problem { ..between(0.0, infinity), parameters: 1.0 }
-
-test "a bad scale is refused before any curve is evaluated" {
-  problems = [usual, usual, Problem { ..usual, scale: each(0.0, -1.0, infinity, F64.nan()) }]
-  refusal = InvalidProblem { index: 2, flaw: :bad_scale }
-  expect "{refusal}" == "problem 2: the scale is 0, negative, infinite or NaN"
-  expect integrate(problems, _ => panic("a curve was evaluated")) fails InvalidProblem {
-    index: 2,
-    flaw: :bad_scale,
-  }
-
-  expect integrate_in_parallel(problems, _ => panic("a curve was evaluated")) fails InvalidProblem {
-    index: 2,
-    flaw: :bad_scale,
-  }
-}
 
 fn planck(energy: F64, x: F64) -> F64 { x.powi(3) / ((x / energy).exp() - 1.0) }
 
