@@ -2,7 +2,9 @@
 // own file in tests/.
 
 import math { pi }
-import ./tests/helpers { between, infinity, is_right_and_honest, solve, tight, whole_line }
+import ./tests/helpers {
+  between, infinity, is_right, is_right_and_honest, solve, tight, whole_line,
+}
 
 test "each problem of a batch gets its own area" {
   rates = List.filled_by(40, i => 0.01 * 1.3.powi(i))
@@ -39,6 +41,11 @@ test "a break point makes a jump cheap" {
   expect is_right_and_honest(told, 1.7, tight) and told.evaluations == 128
 }
 
+test "a break point shows where a power's tail is cut off" {
+  problem = Problem { ..between(1.0, infinity), breaks: [1e6] }
+  expect is_right(solve(problem, x => if x < 1e6 { x.pow(-1.5) } else { 0.0 }), 1.998, tight)
+}
+
 test "a budget that only makes the first look coarser doesn't change the status" {
   integral = solve(Problem { ..between(0.0, 1.0), budget: 17 }, x => x * x)
   expect is_right_and_honest(integral, 1.0 / 3.0, tight) and integral.evaluations == 17
@@ -48,6 +55,12 @@ test "an area of 0 needs an absolute tolerance" {
   expect solve(between(-1.0, 1.0), x => x.sin()).status == :limited_by_rounding
   problem = between(-1.0, 1.0, Tolerance { absolute: 1e-12 })
   expect solve(problem, x => x.sin()).status == :converged
+}
+
+test "heights of 1e307 have their area, and those of 1e308 overflow the error" {
+  expect is_right(solve(between(0.0, 1.0), _ => 1e307), 1e307, tight)
+  integral = solve(between(0.0, 1.0), _ => 1e308)
+  expect integral.status == :not_finite and integral.area.is_finite() and integral.error.is_nan()
 }
 
 test "a problem that runs out of budget has used nearly all of it" {

@@ -43,6 +43,10 @@ test "an absolute tolerance finds a power of x at the near end of a long range" 
   }
 }
 
+test "an absolute tolerance alone finds x^-3 from 1 to 1e70" {
+  expect is_right(solve(between(1.0, 1e70, absolute_only), x => x.powi(-3)), 0.5, absolute_only)
+}
+
 test "a glimpse of a bell curve's fringe isn't taken for its area" {
   integral = solve(between(-20_000.0, 30_000.0, both), bell)
   expect integral.status == :nothing_found

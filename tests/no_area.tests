@@ -70,6 +70,27 @@ test "curves that are nearly too steep, are very wide or cancel to 0 keep their 
   expect is_right(solve(between(-infinity, infinity, absolute), x => x * bell(x)), 0.0, absolute)
 }
 
+test "a curve that's too steep gets no estimate, even if its area exists" {
+  for integral in [
+    solve(between(1.0, infinity), x => x.pow(-1.04)),
+    solve(between(0.0, 1.0), x => x.pow(-0.96)),
+  ] {
+    expect integral.status == :limited_by_rounding and integral.error == infinity
+  }
+}
+
+test "a curve that's 1e60 wide gets no estimate, unless that's its scale" {
+  problem = between(0.0, infinity)
+  integral = solve(problem, x => (-x / 1e60).exp())
+  expect integral.status == :limited_by_rounding and integral.error == infinity
+  expect is_right(solve(Problem { ..problem, scale: 1e60 }, x => (-x / 1e60).exp()), 1e60, tight)
+}
+
+test "a level curve of 100 doesn't hide 1 / x, even at a loose tolerance" {
+  integral = solve(between(0.0, 1.0, Tolerance { relative: 0.02 }), x => 100.0 + 1.0 / x)
+  expect integral.status == :limited_by_rounding and integral.error == infinity
+}
+
 // How a curve goes toward its end, where t is the distance in widths.
 type Approach =
   | tail              // t^-power, toward infinity

@@ -21,6 +21,11 @@ test "a break point shows where a narrow peak is" {
   expect is_right_and_honest(integral, pi.sqrt(), tight)
 }
 
+test "a break point near a limit finds a peak there, on top of a wider curve" {
+  problem = Problem { ..between(0.0, infinity), breaks: [1e-6] }
+  expect is_right(solve(problem, x => (-x).exp() + 1e7 * (-1e7 * x).exp()), 2.0, tight)
+}
+
 test "a spectral line has its whole area" {
   (from, place) = each((0.0, 5e14), (-infinity, -5e14))
   problem = Problem { ..peak_at(place, each(5e7, 5e6, 5e8), six_digits), from }

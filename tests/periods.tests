@@ -2,7 +2,7 @@
 
 import math { pi, tau }
 import quadrature { Integral, Problem, Tolerance, integrate, integrate_in_parallel, lanes }
-import ./helpers { bell, between, infinity, is_honest, is_right, solve }
+import ./helpers { bell, between, infinity, is_honest, is_right, solve, tight }
 
 const eight_digits = Tolerance { absolute: 1e-8, relative: 1e-8 }
 const usual = Problem { ..between(0.0, infinity, eight_digits), parameters: 1.0, period: tau }
@@ -87,6 +87,15 @@ test "a break point still finds a far jump or bump" {
   bump = solve(Problem { ..usual, breaks: [300.0] }, x => sinc(x) + x.cos() * bell(x - 300.0))
   expect is_right(jump, 1.579367186700737, eight_digits)
     and is_right(bump, 1.537201800150508, eight_digits)
+}
+
+test "a break point at infinity, or a repeated one, changes nothing in a swinging tail" {
+  problem = Problem { ..usual, tolerance: tight }
+  integral = solve(problem, sinc)
+  expect is_right(integral, pi / 2.0, tight)
+  expect solve(Problem { ..problem, breaks: [infinity] }, sinc) == integral
+  expect solve(Problem { ..problem, breaks: [infinity, 5.0, 5.0] }, sinc)
+    == solve(Problem { ..problem, breaks: [5.0] }, sinc)
 }
 
 test "swings may grow before they fade, and those that are all 0 have faded" {

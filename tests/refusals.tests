@@ -1,6 +1,6 @@
 // Problems that are refused, before any of their batch is worked on.
 
-import quadrature { InvalidProblem, Problem, integrate, integrate_in_parallel }
+import quadrature { InvalidProblem, Problem, Tolerance, integrate, integrate_in_parallel }
 import ./helpers { between, infinity }
 
 const usual = between(0.0, infinity)
@@ -48,4 +48,11 @@ test "a bad scale is refused before any curve is evaluated" {
     index: 2,
     flaw: :bad_scale,
   }
+}
+
+test "a bad tolerance is named before a bad period, and a bad period before a bad scale" {
+  problem = Problem { ..usual, period: 0.0, scale: 0.0 }
+  expect integrate([problem], block => block.x) fails InvalidProblem { flaw: :bad_period, .. }
+  worse = Problem { ..problem, tolerance: Tolerance { relative: -1.0 } }
+  expect integrate([worse], block => block.x) fails InvalidProblem { flaw: :bad_tolerance, .. }
 }

@@ -3,7 +3,8 @@
 import math { pi }
 import quadrature { Problem, Tolerance, integrate }
 import ./helpers {
-  between, gaps, infinity, is_honest, is_right_and_honest, ranges_near_break, solve, tight,
+  between, gaps, infinity, is_honest, is_right, is_right_and_honest, ranges_near_break, solve,
+  tight, whole_line,
 }
 
 test "a curve that isn't finite says so, and a break point steps around the place" {
@@ -73,4 +74,25 @@ test "a singularity at a break point has the right area, wherever the limits fal
 test "area that's too close to a limit for floats to reach shows in the error" {
   integral = solve(between(0.0, 1.0, Tolerance { relative: 1e-8 }), x => (1.0 - x).pow(-0.9))
   expect integral.status == :limited_by_rounding and is_honest(integral, 10.0)
+}
+
+const far = 1e10
+
+fn far_singularity(x: F64) -> F64 { (-(x - far).abs() / far).exp() / (x - far).abs().sqrt() }
+
+test "a far singularity loses its last digits, and a scale of its distance gets them back" {
+  (problem, area) = (Problem { ..whole_line(), breaks: [far] }, 354490.7701811032)
+  integral = solve(problem, far_singularity)
+  expect integral.status == :limited_by_rounding and is_honest(integral, area)
+  expect is_right(solve(Problem { ..problem, scale: far }, far_singularity), area, tight)
+  tolerance = Tolerance { relative: 1e-6 }
+  expect is_right(solve(Problem { ..problem, tolerance }, far_singularity), area, tolerance)
+}
+
+test "a singular limit is sampled if a break point is one float from it" {
+  limit = 0.1 + 0.2
+  problem = between(0.0, limit)
+  expect is_right(solve(problem, x => 1.0 / (limit - x).sqrt()), 1.0954451150103324, tight)
+  crowded = Problem { ..problem, breaks: [0.3] }
+  expect solve(crowded, x => 1.0 / (limit - x).sqrt()).status == :not_finite
 }
