@@ -5,6 +5,7 @@ part soundness
 import ./blocks { Block, Row, lanes }
 import ./bundles { Bundle }
 import ./drafts { Draft, Measurement, drafts_cover }
+import ./first_intervals { lay_out }
 import ./intervals { Interval }
 import ./kernel { Findings, refine }
 import ./packing { Lane, each_lane, first_lanes, has_lane, lanes_where, take_first }
@@ -243,7 +244,7 @@ inline fn Batch.start<P: Plain>(
   index = @started
   @started += 1
   @homes = proof_only(@homes + [Home.lane(sheet, lane)])
-  problem.first_intervals(edit @intervals)
+  lay_out(problem, edit @intervals)
   first = first_round_for(@intervals.size, problem.tolerance, problem.budget)
   if first is some(round) and @intervals.size <= most_pieces and not problem.swings() {
     @sheets[sheet].admit(lane, index, problem, @intervals)

@@ -1,4 +1,4 @@
-import ./intervals { add_first_intervals }
+import ./first_intervals { intervals_between }
 
 const infinity = F64.infinity()
 
@@ -20,9 +20,7 @@ fn checked_halves(interval: Interval, lane: Int) -> (Interval, Interval)? {
 
 // Each bit of `turns` picks a half, and the last one is then repeated until there's no more room.
 fn expect_same_splits(from: F64, to: F64, turns: u8) {
-  var firsts = List<Interval>()
-  add_first_intervals(edit firsts, from, to, false, not (to - from).is_finite())
-  for first in firsts {
+  for first in intervals_between(from, to) {
     var interval = first, depth = 0
     while checked_halves(interval, depth % lanes) is some((low, high)) {
       interval = if ((turns >> min(depth, 7)) & 1) == 0 { low } else { high }

@@ -1,42 +1,12 @@
+import ./first_intervals { intervals_between }
 import ./rules { Level }
 
 const infinity = F64.infinity()
-
-fn first_intervals(from: F64, to: F64, has_breaks: Bool = false) -> List<Interval> {
-  var intervals = List<Interval>()
-  add_first_intervals(edit intervals, from, to, has_breaks, not (to - from).is_finite())
-  intervals
-}
-
-fn ends(intervals: [Interval]) -> List<(F64, F64)> { intervals.map(each => (each.from, each.to)) }
 
 fn sample_points(interval: Interval) -> List<F64> {
   var nodes = copy interval.shape.first_nodes()
   for level in Level.all { nodes.extend(interval.shape.added_nodes(level)) }
   nodes.map(node => interval.origin() + interval.span() * node.position)
-}
-
-test "a finite range starts as one interval" {
-  expect first_intervals(-1.0, 3.0) == [Interval { from: -1.0, to: 3.0, shape: :whole }]
-}
-
-test "a finite stretch starts as two edges if there are break points" {
-  expect first_intervals(-1.0, 3.0, has_breaks: true) == [
-    Interval { from: -1.0, to: 1.0, shape: :edge },
-    Interval { from: 1.0, to: 3.0, shape: :edge, is_flipped: true },
-  ]
-}
-
-test "an endless range is cut at 0, and where its tails start" {
-  expect ends(first_intervals(16.0, infinity)) == [(16.0, 21.0), (21.0, infinity)]
-  expect ends(first_intervals(-infinity, -16.0)) == [(-infinity, -21.0), (-21.0, -16.0)]
-  expect first_intervals(-9.0, infinity).map(each => each.to) == [-4.5, 0.0, 4.0, infinity]
-  expect first_intervals(-infinity, infinity).map(each => each.to) == [-4.0, 0.0, 4.0, infinity]
-}
-
-test "a range whose width would overflow is cut at 0" {
-  most = F64.max_value()
-  expect first_intervals(-most, most).map(each => each.to) == [-most / 2.0, 0.0, most / 2.0, most]
 }
 
 test "splits close in faster and faster on an open end" {
@@ -50,7 +20,7 @@ test "splits close in faster and faster on an open end" {
 }
 
 test "a tail sheds a finite interval" {
-  (tail, inner) = first_intervals(-infinity, 0.0)[0].halves() else panic("it has room")
+  (tail, inner) = intervals_between(-infinity, 0.0)[0].halves() else panic("it has room")
   expect tail == Interval { from: -infinity, to: -16.0, shape: :tail, is_flipped: true }
   expect inner == Interval { from: -16.0, to: -4.0, shape: :inner }
 }
@@ -66,7 +36,7 @@ test "however an interval is split, the halves meet and the points stay inside" 
     (-F64.max_value(), F64.max_value()),
   )
 
-  for first in first_intervals(from, to) {
+  for first in intervals_between(from, to) {
     var interval = first, depth = 0
     while interval.halves() is some((low, high)) {
       expect low.from == interval.from and low.to == high.from and high.to == interval.to

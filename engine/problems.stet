@@ -1,9 +1,6 @@
 // What a caller asks for, and the checks on it.
 
-import ./intervals {
-  Interval, Margins, add_first_intervals, farthest_tail, intervals_cover, is_inland, narrow_edges,
-  smallest_gap, widest_near_zero,
-}
+import ./intervals { farthest_tail, smallest_gap }
 
 // An error is small enough if it's within either of these.
 pub data Tolerance { absolute: F64 = 0.0, relative: F64 = 0.0 }
@@ -160,89 +157,11 @@ internal fn Problem.swings(self) -> Bool {
 }
 
 // A range whose width overflows is as good as endless.
-fn Problem.is_endless(self) -> Bool { not (@to - @from).is_finite() }
+internal fn Problem.is_endless(self) -> Bool { not (@to - @from).is_finite() }
 
 // The width that its first intervals are laid out for. Beyond these bounds, their points would fall
 // on a limit or at infinity.
 internal fn Problem.unit(self) -> F64 {
   if @from.is_finite() and @to.is_finite() { return 1.0 }
   @scale.clamp(smallest_gap, farthest_tail)
-}
-
-// Replaces `intervals` with those that cover the range at the start, from low to high.
-internal fn Problem.first_intervals(self, edit intervals: List<Interval>) {
-  claim @has_nan() or intervals_cover(intervals, @low(), @high())
-
-  // The first and last intervals, where any swings are measured, lie beyond every break point.
-  claim @breaks.any(x => x.is_nan()) or every x in @breaks {
-    if @low() < x < @high() { is_inland(intervals, x) }
-  }
-
-  is_in_order = every i in 1..@breaks.size { @breaks[i - 1] < @breaks[i] }
-  if is_in_order {
-    @cut_at(@breaks, edit intervals)
-  } else {
-    @cut_at(@breaks.sorted_by(x => x), edit intervals)
-  }
-
-  narrow_edges(edit intervals, @margins(), @is_endless(), @unit())
-}
-
-fn Problem.margins(self) -> Margins {
-  var margins = Margins {}
-  for x in @breaks {
-    if x < @low() { margins.below = min(margins.below, @low() - x) }
-    if x > @high() { margins.above = min(margins.above, x - @high()) }
-    if min((x - @from).abs(), (x - @to).abs()) <= widest_near_zero * @unit() {
-      margins.has_break_at_limit = true
-    }
-  }
-
-  margins
-}
-
-inline fn Problem.cut_at(self, breaks: [F64], edit intervals: List<Interval>) {
-  claim @has_nan() or intervals_cover(intervals, @low(), @high())
-  claim if is_ascending(breaks) {
-    every x in breaks {
-      if @low() < x < @high() { is_inland(intervals, x) }
-    }
-  }
-
-  intervals.clear()
-  var from = @low()
-  for done, x in breaks {
-    invariant if is_ascending(breaks) and @low() < @high() {
-      (intervals.size == 0 or intervals[0].to <= from)
-        and (intervals.size == 0) == (from == @low())
-        and @low() <= from < @high()
-        and (intervals.size == 0 or (done > 0 and from <= breaks[done - 1]))
-        and every cut in breaks[..done] {
-          if @low() < cut < @high() { intervals.size > 0 and intervals[0].to <= cut <= from }
-        }
-    }
-
-    invariant @has_nan() or (from <= @high() and intervals_cover(intervals, @low(), from))
-
-    if from < x < @high() {
-      add_first_intervals(edit intervals, from, x, true, @is_endless(), @period, @unit())
-      from = x
-    }
-  }
-
-  if from < @high() {
-    add_first_intervals(
-      edit intervals,
-      from,
-      @high(),
-      not breaks.is_empty(),
-      @is_endless(),
-      @period,
-      @unit(),
-    )
-  }
-}
-
-spec fn is_ascending(xs: [F64]) -> Bool {
-  every i in 1..xs.size { xs[i - 1] <= xs[i] }
 }

@@ -1,4 +1,5 @@
 import random
+import ./first_intervals { intervals_of }
 import ./pieces
 import ./progress { Round, Scratch, first_round_for }
 
@@ -33,12 +34,6 @@ fn any_problem(edit rng: random.Rng) -> Problem<u64> {
     },
     budget: [600, 3000, 12_000][rng.below(3)],
   }
-}
-
-fn intervals_of(problem: Problem<u64>) -> List<Interval> {
-  var intervals = List<Interval>()
-  problem.first_intervals(edit intervals)
-  intervals
 }
 
 fn run_alone(problem: Problem<u64>, take progress: Progress, take next: Round?) -> Integral {

@@ -1,0 +1,334 @@
+// Lays out the intervals that a problem starts with.
+
+import ./intervals { Interval, farthest_tail, has_room_for_stride, intervals_cover, smallest_gap }
+import ./problems { Problem }
+import ./rules { Shape }
+import ./swings { stride_for }
+
+// Replaces `intervals` with those that cover the range at the start, from low to high.
+internal fn lay_out<P: Plain>(problem: Problem<P>, edit intervals: List<Interval>) {
+  claim problem.has_nan() or intervals_cover(intervals, problem.low(), problem.high())
+
+  // The first and last intervals, where any swings are measured, lie beyond every break point.
+  claim problem.breaks.any(x => x.is_nan()) or every x in problem.breaks {
+    if problem.low() < x < problem.high() { is_inland(intervals, x) }
+  }
+
+  is_in_order = every i in 1..problem.breaks.size { problem.breaks[i - 1] < problem.breaks[i] }
+  if is_in_order {
+    cut_at(problem, problem.breaks, edit intervals)
+  } else {
+    cut_at(problem, problem.breaks.sorted_by(x => x), edit intervals)
+  }
+
+  narrow_edges(edit intervals, margins_of(problem), problem.is_endless(), problem.unit())
+}
+
+fn margins_of<P: Plain>(problem: Problem<P>) -> Margins {
+  var margins = Margins {}
+  for x in problem.breaks {
+    if x < problem.low() { margins.below = min(margins.below, problem.low() - x) }
+    if x > problem.high() { margins.above = min(margins.above, x - problem.high()) }
+    if min((x - problem.from).abs(), (x - problem.to).abs()) <= widest_near_zero * problem.unit() {
+      margins.has_break_at_limit = true
+    }
+  }
+
+  margins
+}
+
+inline fn cut_at<P: Plain>(problem: Problem<P>, breaks: [F64], edit intervals: List<Interval>) {
+  claim problem.has_nan() or intervals_cover(intervals, problem.low(), problem.high())
+  claim if is_ascending(breaks) {
+    every x in breaks {
+      if problem.low() < x < problem.high() { is_inland(intervals, x) }
+    }
+  }
+
+  intervals.clear()
+  var from = problem.low()
+  for done, x in breaks {
+    invariant if is_ascending(breaks) and problem.low() < problem.high() {
+      (intervals.size == 0 or intervals[0].to <= from)
+        and (intervals.size == 0) == (from == problem.low())
+        and problem.low() <= from < problem.high()
+        and (intervals.size == 0 or (done > 0 and from <= breaks[done - 1]))
+        and every cut in breaks[..done] {
+          if problem.low() < cut < problem.high() {
+            intervals.size > 0 and intervals[0].to <= cut <= from
+          }
+        }
+    }
+
+    invariant problem.has_nan()
+      or (from <= problem.high() and intervals_cover(intervals, problem.low(), from))
+
+    if from < x < problem.high() {
+      add_first_intervals(
+        edit intervals,
+        from,
+        x,
+        true,
+        problem.is_endless(),
+        problem.period,
+        problem.unit(),
+      )
+      from = x
+    }
+  }
+
+  if from < problem.high() {
+    add_first_intervals(
+      edit intervals,
+      from,
+      problem.high(),
+      not breaks.is_empty(),
+      problem.is_endless(),
+      problem.period,
+      problem.unit(),
+    )
+  }
+}
+
+spec fn is_ascending(xs: [F64]) -> Bool {
+  every i in 1..xs.size { xs[i - 1] <= xs[i] }
+}
+
+// Adds the intervals that cover the stretch between two neighboring limits or break points. The
+// last four parameters describe the whole problem, and `unit` is about how wide its curve is.
+fn add_first_intervals(
+  edit intervals: List<Interval>,
+  from: F64,
+  to: F64,
+  has_breaks: Bool,
+  is_endless: Bool,
+  period: F64 = F64.infinity(),
+  unit: F64 = 1.0,
+) {
+  claim extends(old intervals, intervals, from, to)
+  claim adds_within(old intervals, intervals, from, to)
+
+  if not is_endless and not has_breaks {
+    intervals.push(Interval { from, to, shape: :whole })
+  } else if is_endless and from < -smallest_gap and to > smallest_gap {
+    // A curve on an endless range usually has its bulk near 0. An end that is all but 0 will do.
+    add_edges(edit intervals, from, 0.0, period, unit)
+    add_edges(edit intervals, 0.0, to, period, unit)
+  } else {
+    add_edges(edit intervals, from, to, period, unit)
+  }
+}
+
+// Crowds the points toward each finite end, since a narrow peak there could otherwise fall between
+// the end and the nearest point. An infinite range has to stay on one side of 0, or nearly.
+fn add_edges(edit intervals: List<Interval>, from: F64, to: F64, period: F64, unit: F64) {
+  claim extends(old intervals, intervals, from, to)
+  claim adds_within(old intervals, intervals, from, to)
+
+  whole = Interval { from, to, shape: :whole }
+  if period.is_finite() and not to.is_finite() {
+    intervals.append(swinging_end(from, stride_for(period), unit))
+  } else if period.is_finite() and not from.is_finite() {
+    intervals.append(mirrored(swinging_end(-to, stride_for(period), unit)))
+  } else if not to.is_finite() {
+    cut = tail_start(from, unit)
+    intervals.push(Interval { from, to: cut, shape: :edge })
+    intervals.push(Interval { from: cut, to, shape: :tail })
+  } else if not from.is_finite() {
+    cut = -tail_start(-to, unit)
+    intervals.push(Interval { from, to: cut, shape: :tail, is_flipped: true })
+    intervals.push(Interval { from: cut, to, shape: :edge, is_flipped: true })
+  } else if whole.halves() is some((low, high)) {
+    intervals.push(low)
+    intervals.push(high)
+  } else {
+    intervals.push(whole)
+  }
+}
+
+// The intervals from `from` to infinity, for a curve that swings. The last is its rest, and the
+// others lead up to its first stride. They start narrow, or a long stride could hide a curve.
+fn swinging_end(from: F64, stride: F64, unit: F64) -> List<Interval> {
+  claim result.size > 0 and intervals_cover(result, from, F64.infinity())
+  claim from <= result[result.size - 1].from
+
+  var intervals = List<Interval>(), reached = from
+  if has_room_for_stride(from, stride) {
+    // Far from 0, an edge has to be wider than that to have room.
+    var width = max(min(4.0 * unit, stride), 2e-9 * from)
+    reached = from + width
+    intervals.push(Interval { from, to: reached, shape: :edge })
+    while width < stride and reached <= farthest_tail {
+      width *= 4.0
+      intervals.push(Interval { from: reached, to: from + width, shape: :inner })
+      reached = from + width
+    }
+  }
+
+  intervals.push(Interval { from: reached, to: F64.infinity(), shape: :tail })
+  intervals
+}
+
+// The same intervals on the other side of 0, from low to high.
+fn mirrored(intervals: [Interval]) -> List<Interval> {
+  intervals.reversed().map(each => Interval {
+    from: -each.to,
+    to: -each.from,
+    shape: each.shape,
+    is_flipped: each.shape is not :inner,
+  })
+}
+
+// An edge can't see what's very near its open end. So it would take a singularity just beyond that
+// end for one that's on it, and count the area between them, which isn't its own. It does see one
+// that's no nearer than its own width divided by this.
+const most_mismatch = 1024.0
+
+// On an endless range, an edge that starts near 0 is at most this many units wide, however far off
+// the next cut is. One that starts at a far limit may be as wide as its distance from 0.
+const widest_near_zero = 1024.0
+
+// How far it is from each limit to the nearest break point outside the range, and whether a finite
+// limit is so near a break point that a peak there could reach it.
+data Margins {
+  below: F64 = F64.infinity(),
+  above: F64 = F64.infinity(),
+  has_break_at_limit: Bool = false,
+}
+
+// Splits each of a problem's first intervals that's too wide to be trusted near its open end.
+fn narrow_edges(edit intervals: List<Interval>, margins: Margins, is_endless: Bool, unit: F64) {
+  claim every low: F64, high: F64 {
+    if intervals_cover(old intervals, low, high) { intervals_cover(intervals, low, high) }
+  }
+
+  claim every x: F64 {
+    if is_inland(old intervals, x) { is_inland(intervals, x) }
+  }
+
+  are_narrow = every at, interval in intervals {
+    not is_edge_over(interval, widest_edge(intervals, at, margins, is_endless, unit))
+      and not (is_endless and could_miss(interval, peak_beside(intervals, at, margins, unit)))
+  }
+
+  if are_narrow { return }
+  wide = intervals.take()
+  for at, interval in wide {
+    invariant (intervals.size == 0) == (at == 0)
+    invariant at == 0
+      or (intervals[0].to <= wide[0].to and wide[at - 1].from <= intervals[intervals.size - 1].from)
+
+    peak = if is_endless { peak_beside(wide, at, margins, unit) } else { F64.infinity() }
+    add_narrowed(edit intervals, interval, widest_edge(wide, at, margins, is_endless, unit), peak)
+  }
+}
+
+// How wide the interval at this place may be, if it's an edge.
+inline fn widest_edge(
+  intervals: [Interval],
+  at: Size,
+  margins: Margins,
+  is_endless: Bool,
+  unit: F64,
+) -> F64 {
+  edge = intervals[at]
+  widest = if is_endless {
+    max(widest_near_zero * unit, edge.origin().abs())
+  } else {
+    F64.infinity()
+  }
+
+  (next, margin) = if edge.is_flipped { (at + 1, margins.above) } else { (at - 1, margins.below) }
+  clearance = if intervals.get(next) is some(beyond) { beyond.to - beyond.from } else { margin }
+  min(widest, most_mismatch * clearance)
+}
+
+// How wide a peak to look for at the open ends of the interval at this place, on an endless range.
+// An edge at a limit with no break point is left wide, which gets a singularity there more digits.
+inline fn peak_beside(intervals: [Interval], at: Size, margins: Margins, unit: F64) -> F64 {
+  is_at_limit = at == if intervals[at].is_flipped { intervals.size - 1 } else { 0 }
+  is_bare = is_at_limit and intervals[at].shape is not :whole and not margins.has_break_at_limit
+  if is_bare { F64.infinity() } else { unit }
+}
+
+// No float is near enough to show a peak that's more than this many of its widths from 0.
+const farthest_peak = 1e18
+
+// Whether a peak that's this wide could hide between an open end and the nearest point.
+inline fn could_miss(interval: Interval, peak: F64) -> Bool {
+  interval.shape is :whole | :edge | :steep_edge
+    and interval.magnitude() <= farthest_peak * peak
+    and interval.to - interval.from > 3.0 * width_to_see(interval, peak)
+}
+
+// A width at which its points come well within such a peak, or as near its end as floats allow.
+inline fn width_to_see(interval: Interval, peak: F64) -> F64 {
+  gap = max(peak / 4096.0, max(2.5 * F64.epsilon() * interval.magnitude(), smallest_gap))
+  gap / if interval.shape is :whole { Shape.whole.closest_gap() } else { Shape.edge.closest_gap() }
+}
+
+inline fn is_edge_over(interval: Interval, width: F64) -> Bool {
+  interval.shape is :edge | :steep_edge and interval.to - interval.from > width
+}
+
+// allow(may-not-terminate): splits shrink an edge 16-fold, so floats run out about 500 deep.
+fn add_narrowed(edit intervals: List<Interval>, interval: Interval, widest: F64, peak: F64) {
+  claim extends(old intervals, intervals, interval.from, interval.to)
+  claim adds_within(old intervals, intervals, interval.from, interval.to)
+
+  if is_edge_over(interval, widest) and interval.halves() is some((low, high)) {
+    add_narrowed(edit intervals, low, widest, peak)
+    add_narrowed(edit intervals, high, widest, peak)
+  } else {
+    add_closing_in(edit intervals, interval, peak)
+  }
+}
+
+// Cuts an interval down until it can't miss a peak at an open end. An edge shrinks 256-fold at a
+// time, which takes few pieces, and leaves the part that's cut off about as well sampled as before.
+// allow(may-not-terminate): it goes no more than a few deep.
+fn add_closing_in(edit intervals: List<Interval>, interval: Interval, peak: F64) {
+  claim extends(old intervals, intervals, interval.from, interval.to)
+  claim adds_within(old intervals, intervals, interval.from, interval.to)
+
+  Interval { from, to, shape, is_flipped } = interval
+  least = width_to_see(interval, peak)
+  width = if shape is :whole { least } else { max(least, (to - from) / 256.0) }
+  (low, high) = (from + width, to - width)
+  if not (could_miss(interval, peak) and from < low < high < to) {
+    intervals.push(interval)
+  } else if shape is :whole {
+    intervals.push(Interval { from, to: low, shape })
+    intervals.push(Interval { from: low, to: high, shape: :inner })
+    intervals.push(Interval { from: high, to, shape })
+  } else if is_flipped {
+    intervals.push(Interval { from, to: high, shape: :inner })
+    add_closing_in(edit intervals, Interval { from: high, to, shape: :edge, is_flipped }, peak)
+  } else {
+    add_closing_in(edit intervals, Interval { from, to: low, shape: :edge }, peak)
+    intervals.push(Interval { from: low, to, shape: :inner })
+  }
+}
+
+// If `before` covered a range that ended at `from`, then `after` covers it and goes on to `to`.
+spec fn extends(before: [Interval], after: [Interval], from: F64, to: F64) -> Bool {
+  low = if before.size == 0 { from } else { before[0].from }
+  after.size > 0
+    and if intervals_cover(before, low, from) { intervals_cover(after, low, to) } else { true }
+}
+
+// `after` has more intervals, of which the first ends by `to`, and the last starts from `from` on.
+spec fn adds_within(before: [Interval], after: [Interval], from: F64, to: F64) -> Bool {
+  after.size > before.size
+    and identical(after[..before.size], before)
+    and after[before.size].to <= to
+    and from <= after[after.size - 1].from
+}
+
+// The first interval is wholly below x, and the last is wholly above it.
+spec fn is_inland(intervals: [Interval], x: F64) -> Bool {
+  intervals.size > 0 and intervals[0].to <= x <= intervals[intervals.size - 1].from
+}
+
+// The edge is 4 units wide, which suits a standardized variable. Far from 0, it needs more room.
+fn tail_start(end: F64, unit: F64) -> F64 { end + (4.0 * unit + end / 16.0) }
