@@ -8,17 +8,21 @@ pub fn intervals_of<P: Plain>(problem: Problem<P>) -> List<Interval> {
   intervals
 }
 
+fn problem(from: F64, to: F64) -> Problem<Int> {
+  Problem { parameters: 0, from, to, tolerance: Tolerance {} }
+}
+
 // One stretch's intervals, before any is narrowed.
 pub fn intervals_between(from: F64, to: F64, has_breaks: Bool = false) -> List<Interval> {
   var intervals = List<Interval>()
-  add_first_intervals(edit intervals, from, to, has_breaks, not (to - from).is_finite())
+  add_stretch(edit intervals, from, to, Setting { ..Setting.of(problem(from, to)), has_breaks })
   intervals
 }
 
 fn ends(intervals: [Interval]) -> List<(F64, F64)> { intervals.map(each => (each.from, each.to)) }
 
 fn cuts(from: F64, to: F64, breaks: List<F64>, period: F64 = infinity) -> List<(F64, F64)> {
-  ends(intervals_of(Problem { parameters: 0, from, to, tolerance: Tolerance {}, breaks, period }))
+  ends(intervals_of(Problem { ..problem(from, to), breaks, period }))
 }
 
 test "a finite range starts as one interval" {
