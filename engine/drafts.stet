@@ -79,7 +79,7 @@ internal fn split_chosen(
   edit pieces: List<Draft>,
   edit places: List<Size>,
   edit splits: List<Split>,
-  is_unclear: Bool = false,
+  is_unclear: Bool,
 ) {
   proved require every i in 1..places.size { places[i - 1] < places[i] }
 

@@ -8,7 +8,7 @@ const rough = Measurement { area: 2.0, error: 0.5, points: 33, is_spent: false }
 
 fn places_after_split(edit pieces: List<Draft>, take places: List<Size>) -> List<Size> {
   var splits = List<Split>()
-  split_chosen(edit pieces, edit places, edit splits)
+  split_chosen(edit pieces, edit places, edit splits, is_unclear: false)
   places
 }
 

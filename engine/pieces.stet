@@ -113,7 +113,7 @@ internal inline fn Integral.of(
   tolerance: Tolerance,
   is_reversed: Bool,
   is_out_of_budget: Bool,
-  is_out_of_reach: Bool = false,
+  is_out_of_reach: Bool,
 ) -> Integral {
   claim if not tolerance.absolute.is_nan() { result.is_judged_by(tolerance) }
   claim if is_out_of_budget and (are_blank(result.pieces) or result.is_doubtful(tolerance)) {

@@ -78,8 +78,8 @@ internal fn Progress.new(
   intervals: [Interval],
   tolerance: Tolerance,
   budget: Size,
-  period: F64 = F64.infinity(),
-  unit: F64 = 1.0,
+  period: F64,
+  unit: F64,
 ) -> Progress {
   claim identical(result.tolerance, tolerance) and result.budget() == budget
   claim every low: F64, high: F64 {
@@ -140,12 +140,7 @@ internal fn Progress.first_round(edit self) -> Round? {
 }
 
 // Records a piece of the current round, and returns true if it was the last one.
-internal fn Progress.record(
-  edit self,
-  piece: Size,
-  found: Measurement,
-  extent: Extent = Extent {},
-) -> Bool {
+internal fn Progress.record(edit self, piece: Size, found: Measurement, extent: Extent) -> Bool {
   claim @follows(old self)
 
   @pieces[piece].record(found)
@@ -312,7 +307,7 @@ fn split_threshold(totals: Totals, allowed: F64, may_search: Bool) -> F64? {
 internal fn Progress.take_list(edit self) -> List<Draft> { @pieces.take() }
 
 // Gives the answer, once no round is left.
-internal fn Progress.finish(self, is_reversed: Bool = false) -> Integral {
+internal fn Progress.finish(self, is_reversed: Bool) -> Integral {
   require @waiting == 0
 
   claim if not @tolerance.absolute.is_nan() { result.is_judged_by(@tolerance) }

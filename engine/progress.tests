@@ -1,9 +1,16 @@
 import ./pieces { Status }
 
+// These stand for a problem with no period, whose extents nothing reads.
+pub fn without_swings(intervals: [Interval], tolerance: Tolerance, budget: Size) -> Progress {
+  Progress.new(intervals, tolerance, budget, period: F64.infinity(), unit: 1.0)
+}
+
+pub const no_extent = Extent {}
+
 // A problem whose pieces are 0 to 1, 1 to 2 and so on, and whose errors may add up to 1.
 fn with_pieces(count: Size, budget: Size) -> Progress {
   intervals = List.filled_by(count, i => Interval { from: F64(i), to: F64(i + 1), shape: :inner })
-  Progress.new(intervals, Tolerance { absolute: 1.0 }, budget)
+  without_swings(intervals, Tolerance { absolute: 1.0 }, budget)
 }
 
 // The same, after a first round that cost 17 points a piece and found these errors. Each piece
@@ -18,7 +25,7 @@ fn measured(
   expect progress.first_round() is not none
   for i, error in errors {
     found = Measurement { area, error, points: 17, is_spent: spent.has(i) }
-    expect progress.record(i, found) == (i == errors.size - 1)
+    expect progress.record(i, found, no_extent) == (i == errors.size - 1)
   }
 
   progress
@@ -33,7 +40,7 @@ fn Progress.plan(edit self) -> Round? {
 
 fn ending(take progress: Progress) -> Status {
   expect progress.plan() is none
-  progress.finish().status
+  progress.finish(is_reversed: false).status
 }
 
 test "it's the sum of the errors that has to meet the tolerance" {
@@ -64,7 +71,7 @@ test "tied pieces don't overrun the budget" {
 test "a budget that can't pay for a first look gives no area" {
   var progress = with_pieces(2, 33)
   expect progress.first_round() is none
-  integral = progress.finish()
+  integral = progress.finish(is_reversed: false)
   expect integral.status == :out_of_budget and integral.evaluations == 0
   expect integral.area.is_nan() and integral.error == F64.infinity()
 }
@@ -90,7 +97,7 @@ test "a piece with no estimate is split first, and ends the problem if it can't 
 test "an empty range has converged, with no budget" {
   var progress = with_pieces(0, 0)
   expect progress.first_round() is none
-  expect progress.finish()
+  expect progress.finish(is_reversed: false)
     == Integral { status: :converged, area: 0.0, error: 0.0, evaluations: 0, pieces: [] }
 }
 
@@ -109,16 +116,20 @@ test "a closer look that rounding ends is converged, and one that the budget end
 
 test "a closer look that ends at a piece that's too narrow to split isn't converged" {
   narrow = Interval { from: 1.0, to: 1.0 + 1e-15, shape: :whole }
-  var progress = Progress.new([narrow], Tolerance { absolute: 1.0 }, 10_000)
+  var progress = without_swings([narrow], Tolerance { absolute: 1.0 }, 10_000)
   expect progress.first_round() is not none
-  _ = progress.record(0, Measurement { area: 0.1, error: 0.5, points: 17, is_spent: false })
+  _ = progress.record(
+    0,
+    Measurement { area: 0.1, error: 0.5, points: 17, is_spent: false },
+    no_extent,
+  )
   expect ending(progress) == :limited_by_rounding
 }
 
 // Finds the same error in each piece of the current round, and returns what that cost.
 fn Progress.measure_all(edit self, error: F64) -> Int {
   for at in copy @measuring {
-    _ = @record(at, Measurement { area: 0.0, error, points: 50, is_spent: false })
+    _ = @record(at, Measurement { area: 0.0, error, points: 50, is_spent: false }, no_extent)
   }
 
   50 * @measuring.size
@@ -134,7 +145,7 @@ test "only work on a doubtful answer counts toward the closer look" {
   }
 
   while progress.plan() is not none { looking += progress.measure_all(0.001) }
-  expect looking == 2000 and progress.finish().status == :converged
+  expect looking == 2000 and progress.finish(is_reversed: false).status == :converged
 }
 
 test "a closer look goes on for as long as one piece has the error" {
@@ -143,7 +154,11 @@ test "a closer look goes on for as long as one piece has the error" {
     expect progress.plan() is not none
     for at in copy progress.measuring {
       error = if at == 0 { 0.001 } else { 0.0 }
-      _ = progress.record(at, Measurement { area: 0.0, error, points: 50, is_spent: false })
+      _ = progress.record(
+        at,
+        Measurement { area: 0.0, error, points: 50, is_spent: false },
+        no_extent,
+      )
     }
   }
 }

@@ -158,7 +158,13 @@ internal inline fn Sheet.finish(edit self, lane: Lane) -> Integral {
     Piece.new(line.from[lane], to, line.area[lane], line.error[lane], line.evaluations[lane])
   })
 
-  integral = Integral.of(pieces, @tolerance(lane), @is_reversed(lane), false)
+  integral = Integral.of(
+    pieces,
+    @tolerance(lane),
+    @is_reversed(lane),
+    is_out_of_budget: false,
+    is_out_of_reach: false,
+  )
   if integral.evaluations > @budget[lane] { panic("a problem in a sheet passed its budget") }
   @vacate(lane)
   integral
@@ -166,7 +172,7 @@ internal inline fn Sheet.finish(edit self, lane: Lane) -> Integral {
 
 // Hands over a problem that has outgrown the sheet, between two rounds, and vacates its lane.
 // `drafts` is a list to use again.
-internal fn Sheet.hand_over(edit self, lane: Lane, take drafts: List<Draft> = []) -> Progress {
+internal fn Sheet.hand_over(edit self, lane: Lane, take drafts: List<Draft>) -> Progress {
   proved require @holds(lane)
 
   spec tenant = (old self).tenant(lane)

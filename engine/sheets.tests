@@ -1,7 +1,7 @@
 import random
 import ./first_intervals { intervals_of }
 import ./pieces
-import ./progress { Round, Scratch, first_round_for }
+import ./progress { Round, Scratch, first_round_for, no_extent, without_swings }
 
 // Makes up what a lane finds, from the piece's place and goal alone. Errors shrink with the width,
 // and are often tied, 0 or spent. A few are infinite.
@@ -43,7 +43,7 @@ fn run_alone(problem: Problem<u64>, take progress: Progress, take next: Round?) 
       piece = progress.pieces[at]
       found = made_up(problem.parameters, piece.from, piece.to, round.goal.absolute)
       points = min(found.points, round.most.most_points)
-      _ = progress.record(at, Measurement { ..found, points })
+      _ = progress.record(at, Measurement { ..found, points }, no_extent)
     }
 
     next = progress.next_round(edit scratch)
@@ -84,7 +84,7 @@ fn run_in_sheet(problems: [Problem<u64>]) -> List<Integral> {
     plan = sheet.plan(0, edit queue, edit scratch)
     each_lane(plan.over, lane => { integrals[sheet.problem[lane]] = sheet.finish(lane) })
     each_lane(plan.outgrown, lane => {
-      var progress = sheet.hand_over(lane)
+      var progress = sheet.hand_over(lane, [])
       var lists = Scratch {}
       next = progress.next_round(edit lists)
       integrals[sheet.problem[lane]] = run_alone(problems[sheet.problem[lane]], progress, next)
@@ -104,7 +104,7 @@ test "a sheet makes the decisions that Progress would" (seed: u64) {
   problems = List.filled_by(24, _ => any_problem(edit rng))
   for at, integral in run_in_sheet(problems) {
     problem = problems[at]
-    var progress = Progress.new(intervals_of(problem), problem.tolerance, problem.budget)
+    var progress = without_swings(intervals_of(problem), problem.tolerance, problem.budget)
     first = progress.first_round()
     expected = run_alone(problem, progress, first)
     expect integral.status == expected.status and integral.summary() == expected.summary()
