@@ -154,8 +154,8 @@ internal fn Progress.record(edit self, piece: Size, found: Measurement, extent: 
 // Lists that any problem's `next_round` can use again, to save making new ones.
 internal data Scratch { open_errors: List<Row> = [], splits: List<Split> = [] }
 
-// Splits the worst pieces, and plans how to measure the halves. If a rest has a quarter of the
-// open error, it works on that tail's strides instead. Returns none if the problem is over.
+// Plans the next round, which measures either the halves of the worst pieces or a tail's new
+// strides. Returns none if the problem is over.
 internal fn Progress.next_round(edit self, edit scratch: Scratch) -> Round? {
   require @waiting == 0
 
@@ -169,55 +169,115 @@ internal fn Progress.next_round(edit self, edit scratch: Scratch) -> Round? {
     invariant @follows(old self) and @charged() == (old self).charged()
 
     @estimate_rests()
-    var totals = Totals.of(@pieces, edit scratch.open_errors)
-    if not @tails.is_empty() {
-      totals.worst_open_error =
-        @keep_only(edit scratch.open_errors, piece => not piece.is_endless())
-    }
-
-    Totals { area, unsigned_area, error, .. } = totals
-
-    // A closer look is a round like any other, but aims for an error that leaves no doubt.
-    may_look = @look_left > 0 or totals.worst_open_error > fringe_share * error
-    @is_looking_closer = may_look and @tolerance.doubts(area, unsigned_area, error)
-    (allowed, spendable) = if @is_looking_closer {
-      (@tolerance.beyond_doubt(area, unsigned_area), min(@look_left, @budget_left))
-    } else {
-      (@tolerance.allowed(area), @budget_left)
-    }
-
-    threshold = try split_threshold(totals, allowed, may_search: @pieces.size < @search_size)
-    if @budget_left < 2 * Level.coarse.most_points {
+    totals = @add_up(edit scratch.open_errors)
+    aim = try @aim_for(totals)
+    @is_looking_closer = aim.is_closer_look
+    if @budget_left < cheapest_split {
       @is_out_of_budget = true
       return none
     }
 
-    var least = threshold, worst = totals.worst_open_error
-    if @worst_open_tail() is some(tail)
-        and @rest_of(@tails[tail]).error >= totals.open_error / 4.0 {
-      if @tails[tail].remedy is :more_strides {
-        return @lengthen(tail, max(spendable / Level.coarse.most_points, 1))
-      }
-
-      worst = @keep_only(edit scratch.open_errors, piece => @tails[tail].rests_on(piece))
-      least = worst / split_range
+    tail = @neediest_tail(totals)
+    if tail is some(at) and @tails[at].remedy is :more_strides {
+      return @lengthen(at, aim.affordable_strides())
     }
 
-    // The last of the budget goes on one split at a time, even if its halves can't be fine.
-    affordable = max(spendable / (2 * Level.fine.most_points), 1)
-    pick_largest(scratch.open_errors, least, worst, affordable, edit @measuring)
-    is_unclear = error > @tolerance.beyond_doubt(area, unsigned_area)
-    split_chosen(edit @pieces, edit @measuring, edit scratch.splits, is_unclear)
-    @waiting = @measuring.size
-    if @waiting > 0 {
-      most = finest_affordable(@waiting, @budget_left) else panic("the splits were affordable")
-      return Round {
-        goal: Tolerance { absolute: allowed / F64(@pieces.size) },
-        least: :coarse,
-        most,
-      }
-    }
+    @split_worst(totals, aim, tail, edit scratch)
+    if @waiting > 0 { return @round_for_halves(aim) }
   }
+}
+
+// Also lays out the errors of the pieces that may be split, which a rest never is.
+inline fn Progress.add_up(self, edit open_errors: List<Row>) -> Totals {
+  totals = Totals.of(@pieces, edit open_errors)
+  if @tails.is_empty() { return totals }
+  worst_open_error = @keep_only(edit open_errors, piece => not piece.is_endless())
+  Totals { ..totals, worst_open_error }
+}
+
+// What a round is for. A search and a closer look are rounds like any other, with their own aims.
+data Aim {
+  // What the errors may add up to, and the least one that's worth a split.
+  allowed: F64,
+  threshold: F64,
+
+  // The evaluations to plan for.
+  spendable: Int,
+  is_closer_look: Bool,
+}
+
+// Returns none if the problem needs no more work, or if none would help.
+inline fn Progress.aim_for(self, totals: Totals) -> Aim? {
+  if not totals.area.is_finite() or totals.error.is_nan() or totals.open_count == 0 { return none }
+
+  if @needs_closer_look(totals) {
+    allowed = @tolerance.beyond_doubt(totals.area, totals.unsigned_area)
+    threshold = try split_threshold(totals, allowed)
+    Aim { allowed, threshold, spendable: min(@look_left, @budget_left), is_closer_look: true }
+  } else {
+    allowed = @tolerance.allowed(totals.area)
+    threshold = if @needs_search(totals) { 0.0 } else { try split_threshold(totals, allowed) }
+    Aim { allowed, threshold, spendable: @budget_left, is_closer_look: false }
+  }
+}
+
+fn Progress.needs_search(self, totals: Totals) -> Bool {
+  totals.area == 0.0 and totals.error == 0.0 and @pieces.size < @search_size
+}
+
+fn Progress.needs_closer_look(self, totals: Totals) -> Bool {
+  may_look = @look_left > 0 or totals.worst_open_error > fringe_share * totals.error
+  may_look and @tolerance.doubts(totals.area, totals.unsigned_area, totals.error)
+}
+
+// The least error for which an open piece is worth splitting, or none if the problem is over.
+// A piece with an infinite error comes first, and ends the problem if it's spent.
+fn split_threshold(totals: Totals, allowed: F64) -> F64? {
+  if totals.error <= allowed { return none }
+
+  // Once the tolerance is out of reach, the open pieces only need to be as good as the spent ones.
+  is_reachable = totals.spent_error < allowed
+  room = if is_reachable { allowed - totals.spent_error } else { totals.spent_error }
+  if not is_reachable and totals.open_error <= room { return none }
+
+  worst = totals.worst_open_error
+  min(worst, max(room / F64(totals.open_count), worst / split_range))
+}
+
+// Work goes on for as long as the budget can pay for two coarse halves.
+const cheapest_split = 2 * Level.coarse.most_points
+
+// The last of the budget goes on one split at a time, even if its halves can't be fine.
+fn Aim.affordable_splits(self) -> Size { max(@spendable / (2 * Level.fine.most_points), 1) }
+fn Aim.affordable_strides(self) -> Size { max(@spendable / Level.coarse.most_points, 1) }
+
+// Splits the worst pieces, and leaves their halves waiting. If a `tail` is given, only those that
+// its rest is estimated from are looked at.
+inline fn Progress.split_worst(
+  edit self,
+  totals: Totals,
+  aim: Aim,
+  tail: Size?,
+  edit scratch: Scratch,
+) {
+  claim @follows(old self) and @charged() == (old self).charged()
+
+  (least, worst) = if tail is some(at) {
+    largest = @keep_only(edit scratch.open_errors, piece => @tails[at].rests_on(piece))
+    (largest / split_range, largest)
+  } else {
+    (aim.threshold, totals.worst_open_error)
+  }
+
+  pick_largest(scratch.open_errors, least, worst, aim.affordable_splits(), edit @measuring)
+  is_unclear = totals.error > @tolerance.beyond_doubt(totals.area, totals.unsigned_area)
+  split_chosen(edit @pieces, edit @measuring, edit scratch.splits, is_unclear)
+  @waiting = @measuring.size
+}
+
+fn Progress.round_for_halves(self, aim: Aim) -> Round {
+  most = finest_affordable(@waiting, @budget_left) else panic("the splits were affordable")
+  Round { goal: Tolerance { absolute: aim.allowed / F64(@pieces.size) }, least: :coarse, most }
 }
 
 fn Progress.rest_of(self, tail: Tail) -> Draft { @pieces[tail.place(@pieces.size)] }
@@ -241,15 +301,16 @@ fn Progress.is_out_of_reach(self) -> Bool {
   @tails.any(tail => tail.is_stuck() and @rest_of(tail).is_unknown())
 }
 
-// Of the tails that more work would help, the one whose rest has the largest error.
-fn Progress.worst_open_tail(self) -> Size? {
-  var worst: Size? = none, largest = 0.0
+// The tail to work on, if any. Of the rests that more work would help, its rest has the largest
+// error, and that's at least a quarter of all the open error.
+fn Progress.neediest_tail(self, totals: Totals) -> Size? {
+  var neediest: Size? = none, largest = 0.0
   for at, tail in @tails {
     rest = @rest_of(tail)
-    if rest.is_open() and rest.error > largest { (worst, largest) = (at, rest.error) }
+    if rest.is_open() and rest.error > largest { (neediest, largest) = (at, rest.error) }
   }
 
-  worst
+  if largest >= totals.open_error / 4.0 { neediest } else { none }
 }
 
 // Leaves only the errors of the pieces that may be split, and returns the worst of them.
@@ -285,22 +346,6 @@ fn finest_affordable(count: Size, budget: Size) -> Level? {
   }
 
   none
-}
-
-// The least error for which an open piece is worth splitting, or none if the problem is over.
-// A piece with an infinite error comes first, and ends the problem if it's spent.
-fn split_threshold(totals: Totals, allowed: F64, may_search: Bool) -> F64? {
-  if not totals.area.is_finite() or totals.error.is_nan() or totals.open_count == 0 { return none }
-  if totals.area == 0.0 and totals.error == 0.0 and may_search { return 0.0 }
-  if totals.error <= allowed { return none }
-
-  // Once the tolerance is out of reach, the open pieces only need to be as good as the spent ones.
-  is_reachable = totals.spent_error < allowed
-  room = if is_reachable { allowed - totals.spent_error } else { totals.spent_error }
-  if not is_reachable and totals.open_error <= room { return none }
-
-  worst = totals.worst_open_error
-  min(worst, max(room / F64(totals.open_count), worst / split_range))
 }
 
 // Gives up the list of a problem that has been answered, so that another can have its room.
