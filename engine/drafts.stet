@@ -2,7 +2,7 @@
 
 import ./blocks { Row, lanes }
 import ./intervals { Interval, intervals_cover }
-import ./pieces { Piece }
+import ./pieces { Piece, no_estimate }
 import ./ranking { no_error }
 import ./rules { Shape }
 
@@ -16,9 +16,9 @@ internal type Draft {
   internal readonly from: F64,
   internal readonly to: F64,
 
-  // Until a piece is measured, its area is NaN and its error is infinite.
+  // Until a piece is measured, nothing is known of it.
   internal readonly area: F64 = F64.nan(),
-  internal readonly error: F64 = F64.infinity(),
+  internal readonly error: F64 = no_estimate,
 
   // The points sampled for this piece, and its share of those for the pieces it was split from.
   internal readonly evaluations: Int,
@@ -61,7 +61,7 @@ internal fn Draft.interval(self) -> Interval {
 
 internal fn Draft.is_open(self) -> Bool { @state is :open }
 internal fn Draft.is_endless(self) -> Bool { not (@from.is_finite() and @to.is_finite()) }
-internal fn Draft.is_unknown(self) -> Bool { @error == F64.infinity() }
+internal fn Draft.has_no_estimate(self) -> Bool { @error == no_estimate }
 
 internal fn Draft.record(edit self, found: Measurement) {
   @area = found.area
@@ -73,7 +73,7 @@ internal fn Draft.record(edit self, found: Measurement) {
 internal fn Draft.piece(self) -> Piece { Piece.new(@from, @to, @area, @error, @evaluations) }
 
 // Puts the halves of each chosen piece in its place, or marks it as spent if it's too narrow.
-// If the curve `is_unclear`, such a piece may hide anything, so any error it has becomes infinite.
+// If the curve `is_unclear`, such a piece may hide anything, so it loses any estimate but 0.
 // `places` lists the chosen pieces in order, and is left listing the halves. `splits` is scratch.
 internal fn split_chosen(
   edit pieces: List<Draft>,
@@ -94,7 +94,7 @@ internal fn split_chosen(
       splits.push(Split { at, low, high })
     } else {
       pieces[at].state = :spent
-      if is_unclear and pieces[at].error > 0.0 { pieces[at].error = F64.infinity() }
+      if is_unclear and pieces[at].error > 0.0 { pieces[at].error = no_estimate }
     }
   }
 

@@ -7,6 +7,7 @@ import ./blocks { Block, Row, lanes }
 import ./bundles { Bundle }
 import ./drafts { Measurement }
 import ./packing { Lane, Lanes, each_lane, first_lanes, has_lane, lanes_where, with_lane }
+import ./pieces { broken_estimate, no_estimate }
 import ./rules { Node, level_count, most_added, null_rule_count, probe_count }
 
 // A truncation error within this factor of the rounding error is only noise.
@@ -31,7 +32,7 @@ const farthest_steep_tail = 1e50
 pub data Findings {
   area: Row = [0.0; lanes],
 
-  // This is infinite if the area may not exist, and NaN if a sum overflowed.
+  // This may be `no_estimate` or `broken_estimate`.
   error: Row = [0.0; lanes],
 
   // The heights at the nodes that were added last.
@@ -178,7 +179,7 @@ inline fn judge(edit bundle: Bundle, span: Row, unresolved: Row, edit found: Fin
     magnitude = if is_even & (end > start) { end } else { start }
     rounding[k] = F64.epsilon() * found.area[k].abs() + F64.epsilon() * magnitude * rise
     error = truncation[k] + 2.0 * rounding[k]
-    found.error[k] = if error.is_finite() { error } else { F64.nan() }
+    found.error[k] = if error.is_finite() { error } else { broken_estimate }
     scaled = bundle.jobs.relative[k] * found.area[k].abs()
     allowed[k] = if scaled > bundle.jobs.absolute[k] { scaled } else { bundle.jobs.absolute[k] }
   }
@@ -207,7 +208,7 @@ inline fn judge_open_ends(bundle: Bundle, unit_of: fn(Lane) -> F64, edit found: 
   }
 
   each_lane(steep, k => {
-    if not found.error[k].is_nan() { found.error[k] = F64.infinity() }
+    if not found.error[k].is_nan() { found.error[k] = no_estimate }
   })
 
   found.spent &= ~steep

@@ -2,12 +2,31 @@
 
 import ./problems { Terms, Tolerance }
 
+// A piece's error is an estimate, or else one of these two. Either carries over into the sum of the
+// errors, which is how `Status.of` hears of it.
+//
+// A piece has no estimate for one of four reasons:
+// - It hasn't been measured, and then its area is NaN too (drafts.stet).
+// - Its curve is too steep toward an open end, so its area may not exist (kernel.stet).
+// - It's too narrow to split while the curve is unclear, so it may hide anything (drafts.stet, and
+//   sheets.stet for a lane).
+// - It's the rest of a tail whose swings haven't been seen to fade, or whose drift lingers
+//   (tails.stet).
+//
+// Such a piece is worked on before any other. So an answer has one only if the budget ran out, if
+// floats left no way to go on, or if some value wasn't finite.
+pub const no_estimate = F64.infinity()
+
+// One of its samples wasn't finite, or a sum of them overflowed. That ends its problem at once.
+pub const broken_estimate = F64.nan()
+
 // A part of a problem's range. `from` is always less than `to`, even if the limits were reversed.
 pub type Piece {
   pub readonly from: F64,
   pub readonly to: F64,
 
-  // Its error is infinite if it has no estimate. If it was never measured, its area is NaN too.
+  // Its error is infinite if it has no estimate, and NaN if a value or a sum wasn't finite. If it
+  // was never measured, its area is NaN.
   pub readonly area: F64,
   pub readonly error: F64,
 
@@ -100,14 +119,13 @@ pub fn unanswered() -> Integral {
   Integral {
     status: :out_of_budget,
     area: F64.nan(),
-    error: F64.infinity(),
+    error: no_estimate,
     evaluations: 0,
     pieces: [],
   }
 }
 
 // Adds up a problem's last pieces, and judges them. Reversed limits change the sign of every area.
-// A problem `is_out_of_reach` if it has a rest with no estimate, whose swings can't be measured.
 internal inline fn Integral.of(
   take pieces: List<Piece>,
   tolerance: Tolerance,
@@ -146,22 +164,35 @@ internal inline fn Integral.of(
     evaluations += piece.evaluations
   }
 
-  is_finite = area.is_finite() and error.is_finite()
+  status = Status.of(pieces, area, error, tolerance, is_out_of_budget, is_out_of_reach)
+  Integral { status, area, error, evaluations, pieces }
+}
+
+// Judges pieces whose sums are `area` and `error`. The first of these that applies is the status.
+inline fn Status.of(
+  pieces: [Piece],
+  area: F64,
+  error: F64,
+  tolerance: Tolerance,
+  is_out_of_budget: Bool,
+  is_out_of_reach: Bool,
+) -> Status {
+  // An error that isn't finite meets no tolerance.
+  is_met = area.is_finite() and error.is_finite() and error <= tolerance.allowed(area)
   is_blank = not pieces.is_empty() and pieces.all(piece => piece.area == 0.0 and piece.error == 0.0)
-  is_met = is_finite and error <= tolerance.allowed(area)
   is_cut_short =
     is_out_of_budget and tolerance.doubts(area, pieces.sum(piece => piece.area.abs()), error)
-  status: Status = if is_met and not is_blank and not is_cut_short {
-    :converged
-  } else if is_out_of_budget {
-    :out_of_budget
-  } else if is_blank {
-    :nothing_found
-  } else if (area.is_finite() and not error.is_nan()) or is_out_of_reach {
-    :limited_by_rounding
-  } else {
-    :not_finite
-  }
+  if is_met and not is_blank and not is_cut_short { return :converged }
 
-  Integral { status, area, error, evaluations, pieces }
+  // This covers pieces that were never measured, and any others that more work might have mended.
+  if is_out_of_budget { return :out_of_budget }
+  if is_blank { return :nothing_found }
+
+  // A rest has no estimate, and its swings are too far out to measure. A formula is likely to give
+  // NaN that far out, so this comes before the test for that.
+  if is_out_of_reach { return :limited_by_rounding }
+  if not area.is_finite() or error.is_nan() { return :not_finite }
+
+  // The error is too large, or some piece has no estimate, and no split can help.
+  :limited_by_rounding
 }

@@ -298,7 +298,7 @@ fn Progress.estimate_rests(edit self) {
 
 // Whether some rest has no estimate, and never will.
 fn Progress.is_out_of_reach(self) -> Bool {
-  @tails.any(tail => tail.is_stuck() and @rest_of(tail).is_unknown())
+  @tails.any(tail => tail.is_stuck() and @rest_of(tail).has_no_estimate())
 }
 
 // The tail to work on, if any. Of the rests that more work would help, its rest has the largest

@@ -12,7 +12,7 @@ import ./intervals { Interval }
 import ./packing {
   Lane, Lanes, each_lane, has_lane, lanes_where, take_first, with_lane, without_lane,
 }
-import ./pieces { Integral, Piece, covers }
+import ./pieces { Integral, Piece, covers, no_estimate }
 import ./problems { Problem, Tolerance }
 import ./progress { Progress, search_size_for, split_range }
 import ./queue { Queue }
@@ -397,7 +397,7 @@ inline fn Sheet.split_all(
 }
 
 // Splits the first of each lane's `due` pieces, or marks it as spent if it's too narrow.
-// In a lane that's `unclear`, any error that such a piece has becomes infinite.
+// In a lane that's `unclear`, such a piece loses any estimate but 0.
 inline fn Sheet.split_first(
   edit self,
   edit due: [u64; lanes],
@@ -434,7 +434,7 @@ inline fn Sheet.split_first(
   splits.chosen = chosen
   each_lane(trying & ~chosen & unclear, k => {
     edit error = @lines[splits.at[k]].error[k]
-    if error > 0.0 { error = F64.infinity() }
+    if error > 0.0 { error = no_estimate }
   })
 
   for k in 0..lanes {

@@ -5,6 +5,7 @@
 
 import ./drafts { Draft, Measurement }
 import ./intervals { Interval, farthest_tail, has_room_for_stride, intervals_cover }
+import ./pieces { no_estimate }
 import ./rests { Amount, Remedy, Rest, estimate_rest, window }
 import ./swings { Extent, are_fading, least_strides, stride_for }
 
@@ -95,7 +96,7 @@ internal fn Tail.estimate(edit self, pieces: [Draft]) -> Measurement {
   // An extent leaves out any NaNs, but they show in the area.
   is_fading = @has_faded() and pieces.all(piece => piece.area.is_finite() or piece.is_endless())
   found = if is_fading { estimate_rest(@last_strides(pieces), distance) } else { none }
-  rest = found else Rest { area: 0.0, error: F64.infinity(), remedy: :more_strides }
+  rest = found else Rest { area: 0.0, error: no_estimate, remedy: :more_strides }
   @remedy = rest.remedy
   is_spent = @remedy is :nothing or @is_stuck()
   Measurement { area: rest.area, error: rest.error, points: 0, is_spent }
