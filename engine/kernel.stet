@@ -4,11 +4,11 @@
 // No lane's arithmetic depends on another's, which is why a batch gives a plain run's answers.
 
 import ./blocks { Block, Row, lanes }
-import ./bundles { Bundle }
+import ./bundles { Bundle, Sums }
 import ./drafts { Measurement }
 import ./packing { Lane, Lanes, each_lane, first_lanes, has_lane, lanes_where, with_lane }
 import ./pieces { broken_estimate, no_estimate }
-import ./rules { Node, level_count, most_added, null_rule_count, probe_count }
+import ./rules { Level, Node, level_count, most_added, null_rule_count, probe_count, probes }
 
 // A truncation error within this factor of the rounding error is only noise.
 const noise_factor = 16.0
@@ -64,103 +64,160 @@ pub simd fn refine<P: Plain, E>(
   var parameters = [parameters_of(0); lanes]
   for k in 1..lanes { parameters[k] = parameters_of(k) }
 
-  var origin = [0.0; lanes], span = [0.0; lanes]
-  for k in 0..lanes {
-    start = bundle.jobs.start[k]
-    origin[k] = if shape is :tail { 0.0 } else { start }
-    span[k] = if shape is :tail { start } else { bundle.jobs.end[k] - start }
+  frame = Frame.of(bundle)
+  var tally = Tally {}
+  if level is :coarse {
+    tally.sample(shape.first_nodes(), frame, parameters, used, f, edit found)
+    tally.keep_first_nodes(found, edit bundle.sums)
+  } else {
+    tally.resume(bundle.sums)
   }
 
-  var area = [[0.0; lanes]; level_count], nulls = [[0.0; lanes]; null_rule_count]
-  var lowest = [F64.infinity(); lanes], highest = [-F64.infinity(); lanes]
-  if level is not :coarse {
-    for i in 1..level_count {
-      for k in 0..lanes { area[i][k] = bundle.sums.area[i - 1][k] }
-    }
-
-    for k in 0..lanes {
-      lowest[k] = bundle.sums.lowest[k]
-      highest[k] = bundle.sums.highest[k]
-    }
-  }
-
-  // A new piece samples its first nodes, and then those of its first halving.
-  var is_new = level is :coarse
-  loop {
-    nodes = if is_new { shape.first_nodes() } else { shape.added_nodes(level) }
-    var x = points_at(nodes[0].position, origin, span)
-    for at, node in nodes {
-      y = f(Block { x, parameters, used })
-      found.heights[at] = y
-
-      // With the next points ready, the processor can start on them before these sums are done.
-      x = points_at(nodes[min(at + 1, nodes.size - 1)].position, origin, span)
-      for i in 0..level_count {
-        for k in 0..lanes { area[i][k] += node.area[i] * y[k] }
-      }
-
-      for m in 0..null_rule_count {
-        for k in 0..lanes { nulls[m][k] += node.nulls[m] * y[k] }
-      }
-
-      for k in 0..lanes {
-        lowest[k] = if y[k] < lowest[k] { y[k] } else { lowest[k] }
-        highest[k] = if y[k] > highest[k] { y[k] } else { highest[k] }
-      }
-    }
-
-    if not is_new { break }
-    is_new = false
-    for probe in 0..probe_count { bundle.sums.probes[probe] = found.heights[probe] }
-    for m in 0..null_rule_count {
-      for k in 0..lanes {
-        bundle.sums.nulls[m][k] = nulls[m][k]
-        nulls[m][k] = 0.0
-      }
-    }
-  }
-
-  var unresolved = [0.0; lanes]
-  for m in 0..null_rule_count {
-    var probed = [0.0; lanes]
-    if shape is :whole and m % 2 == 1 {
-      weight = level.probe_weight(m / 2)
-      for k in 0..lanes { probed[k] = weight * bundle.sums.probes[m / 2][k] }
-    }
-
-    for k in 0..lanes {
-      older = bundle.sums.nulls[m][k]
-      unresolved[k] += (older - nulls[m][k] + probed[k]).abs()
-      bundle.sums.nulls[m][k] = nulls[m][k] + older
-    }
-  }
-
-  for i in 1..level_count {
-    for k in 0..lanes { bundle.sums.area[i - 1][k] = area[i][k] }
-  }
-
-  for k in 0..lanes {
-    bundle.sums.lowest[k] = lowest[k]
-    bundle.sums.highest[k] = highest[k]
-    sum = if level is :coarse {
-      area[0][k]
-    } else if level is :medium {
-      area[1][k]
-    } else {
-      area[2][k]
-    }
-
-    found.area[k] = sum * span[k].abs()
-  }
-
-  judge(edit bundle, span, unresolved, edit found)
+  tally.sample(shape.added_nodes(level), frame, parameters, used, f, edit found)
+  unresolved = tally.unresolved(bundle)
+  tally.keep(edit bundle.sums)
+  found.area = tally.area_at(level, frame)
+  judge(edit bundle, frame.span, unresolved, edit found)
   if shape is not :inner { judge_open_ends(bundle, unit_of, edit found) }
 }
 
-inline fn points_at(position: F64, origin: Row, span: Row) -> Row {
+// Each lane samples a node at `origin + span * position`.
+data Frame { origin: Row, span: Row }
+
+inline fn Frame.of(bundle: Bundle) -> Frame {
+  var origin = [0.0; lanes], span = [0.0; lanes]
+  for k in 0..lanes {
+    start = bundle.jobs.start[k]
+    origin[k] = if bundle.shape is :tail { 0.0 } else { start }
+    span[k] = if bundle.shape is :tail { start } else { bundle.jobs.end[k] - start }
+  }
+
+  Frame { origin, span }
+}
+
+inline fn Frame.points_at(self, position: F64) -> Row {
   var x = [0.0; lanes]
-  for k in 0..lanes { x[k] = origin[k] + span[k] * position }
+  for k in 0..lanes { x[k] = @origin[k] + @span[k] * position }
   x
+}
+
+// The running sums of a halving. The null rules' are over the added nodes alone, and the others are
+// over all the nodes so far.
+data Tally {
+  area: [Row; level_count] = [[0.0; lanes]; level_count],
+  nulls: [Row; null_rule_count] = [[0.0; lanes]; null_rule_count],
+  lowest: Row = [F64.infinity(); lanes],
+  highest: Row = [-F64.infinity(); lanes],
+}
+
+// Adds in the curves' heights at these nodes, and leaves the heights in `found`.
+inline fn Tally.sample<P: Plain, E>(
+  edit self,
+  nodes: [Node],
+  frame: Frame,
+  parameters: [P; lanes],
+  used: Size,
+  f: fn(Block<P>) -> Row fails E,
+  edit found: Findings,
+) fails E {
+  var x = frame.points_at(nodes[0].position)
+  for at, node in nodes {
+    y = f(Block { x, parameters, used })
+    found.heights[at] = y
+
+    // With the next points ready, the processor can start on them before these sums are done.
+    x = frame.points_at(nodes[min(at + 1, nodes.size - 1)].position)
+    for i in 0..level_count {
+      for k in 0..lanes { @area[i][k] += node.area[i] * y[k] }
+    }
+
+    for m in 0..null_rule_count {
+      for k in 0..lanes { @nulls[m][k] += node.nulls[m] * y[k] }
+    }
+
+    for k in 0..lanes {
+      @lowest[k] = if y[k] < @lowest[k] { y[k] } else { @lowest[k] }
+      @highest[k] = if y[k] > @highest[k] { y[k] } else { @highest[k] }
+    }
+  }
+}
+
+// Makes a new piece's first nodes the older ones of its first halving. Any probes came first.
+inline fn Tally.keep_first_nodes(edit self, found: Findings, edit sums: Sums) {
+  for probe in 0..probe_count { sums.probes[probe] = found.heights[probe] }
+  for m in 0..null_rule_count {
+    for k in 0..lanes {
+      sums.nulls[m][k] = @nulls[m][k]
+      @nulls[m][k] = 0.0
+    }
+  }
+}
+
+// Carries on from an earlier halving.
+inline fn Tally.resume(edit self, sums: Sums) {
+  for i in 1..level_count {
+    for k in 0..lanes { @area[i][k] = sums.area[i - 1][k] }
+  }
+
+  for k in 0..lanes {
+    (@lowest[k], @highest[k]) = (sums.lowest[k], sums.highest[k])
+  }
+}
+
+// Leaves what the next halving will need.
+inline fn Tally.keep(self, edit sums: Sums) {
+  for i in 1..level_count {
+    for k in 0..lanes { sums.area[i - 1][k] = @area[i][k] }
+  }
+
+  for m in 0..null_rule_count {
+    for k in 0..lanes { sums.nulls[m][k] += @nulls[m][k] }
+  }
+
+  for k in 0..lanes {
+    (sums.lowest[k], sums.highest[k]) = (@lowest[k], @highest[k])
+  }
+}
+
+// Adds up the sizes of the null rules. Each is its older nodes' sum, less its added nodes' sum,
+// with any probe that it checks.
+inline fn Tally.unresolved(self, bundle: Bundle) -> Row {
+  var rules = [[0.0; lanes]; null_rule_count]
+  for m in 0..null_rule_count {
+    for k in 0..lanes { rules[m][k] = bundle.sums.nulls[m][k] - @nulls[m][k] }
+  }
+
+  if bundle.shape.has_probes() {
+    for probe in 0..probe_count {
+      (m, weight) = (probes[probe].null_rule, bundle.level.probe_weight(probe))
+      for k in 0..lanes { rules[m][k] += weight * bundle.sums.probes[probe][k] }
+    }
+  }
+
+  var total = [0.0; lanes]
+  for m in 0..null_rule_count {
+    for k in 0..lanes { total[k] += rules[m][k].abs() }
+  }
+
+  total
+}
+
+// Choosing among the rows, where an index would do, lets them stay in registers.
+inline fn Tally.area_at(self, level: Level, frame: Frame) -> Row {
+  var area = [0.0; lanes]
+  for k in 0..lanes {
+    sum = if level is :coarse {
+      @area[0][k]
+    } else if level is :medium {
+      @area[1][k]
+    } else {
+      @area[2][k]
+    }
+
+    area[k] = sum * frame.span[k].abs()
+  }
+
+  area
 }
 
 // Estimates each lane's error, and decides whether it should go on to the next level.

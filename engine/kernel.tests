@@ -1,5 +1,5 @@
 import ./packing { Packing }
-import ./rules { Level, Shape }
+import ./rules { Shape }
 
 fn row(f: fn(Int) -> F64) -> Row {
   var values = [0.0; lanes]

@@ -26,10 +26,12 @@ pub const null_rule_count = 4
 // The most points that one halving adds.
 pub const most_added = 32
 
-// Probe p is checked as a part of null rule 2 p + 1. These places were chosen by search, so that no
+// Each probe is checked as a part of one null rule. The places were chosen by search, so that no
 // Chebyshev polynomial up to degree 32,768 comes close to passing at both.
+pub data Probe { place: F64, null_rule: Int where 0 <= it < null_rule_count }
+
+pub const probes = [Probe { place: 0.2725, null_rule: 1 }, Probe { place: 0.6113, null_rule: 3 }]
 pub const probe_count = 2
-const probe_places = [0.2725, 0.6113]
 
 // This keeps a probe's rounding noise down to that of the rest of its null rule.
 const probe_share = 1.0 / 32.0
@@ -51,6 +53,8 @@ pub type Shape =
   | tail        // 1 / u², which runs from 1 to infinity
 
 pub const shape_count = 5
+
+pub inline fn Shape.has_probes(self) -> Bool { self is :whole }
 
 // Where u falls, as a multiple of the piece's span.
 pub table Shape.position(self, u: F64) -> F64 {
@@ -126,26 +130,35 @@ const least_u = u_at(1)
 const node_table: List<List<List<Node>>> = Shape.all.map(shape => nodes_by_halving(shape))
 
 const probe_weights: List<List<F64>> =
-  Level.all.map(level => List.filled_by(probe_count, probe => balance_of(probe, level)))
+  Level.all.map(level => probes.map(probe => balance_of(probe, level)))
 
 fn nodes_by_halving(shape: Shape) -> List<List<Node>> {
   first_step = 2 * last_place / Level.coarse.steps
   from = if shape is :inner { 0 } else { first_step }
   to = if shape is :whole { last_place - first_step } else { last_place }
-  probes = List.filled_by(if shape is :whole { probe_count } else { 0 }, probe => Node {
-    position: probe_places[probe],
-    area: [0.0; level_count],
-    nulls: [0.0; null_rule_count],
-    steepest: shape.steepest(probe_places[probe]),
-  })
+  probed: List<Node> = if shape.has_probes() {
+    probes.map(probe => node_for(probe, shape))
+  } else {
+    []
+  }
 
-  var groups: List<List<Node>> = [probes + nodes_between(shape, from, to, first_step)]
+  var groups: List<List<Node>> = [probed + nodes_between(shape, from, to, first_step)]
   for level in Level.all {
     step = last_place / level.steps
     groups.push(nodes_between(shape, step, last_place - step, 2 * step))
   }
 
   groups
+}
+
+// A probe adds nothing to the running sums.
+fn node_for(probe: Probe, shape: Shape) -> Node {
+  Node {
+    position: probe.place,
+    area: [0.0; level_count],
+    nulls: [0.0; null_rule_count],
+    steepest: shape.steepest(probe.place),
+  }
 }
 
 fn nodes_between(shape: Shape, from: Int, to: Int, step: Int) -> List<Node> {
@@ -172,20 +185,18 @@ fn node_at(shape: Shape, place: Int) -> Node {
   var nulls = [0.0; null_rule_count]
   size = shape.taper(u) * shape.stretch(u) * if is_end { 0.5 } else { 1.0 }
   for m in 0..null_rule_count { nulls[m] = size * (F64(m) * angle).cos() }
-  if shape is :whole {
-    for probe in 0..probe_count { nulls[2 * probe + 1] += share_in(probe, u) }
+  if shape.has_probes() {
+    for probe in probes { nulls[probe.null_rule] += share_in(probe, u) }
   }
 
   Node { position: shape.position(u), area, nulls, steepest: shape.steepest(u) }
 }
 
 // A point's weight in predicting a probe's height, by the barycentric formula, without its sign.
-fn share_in(probe: Size, u: F64) -> F64 {
-  probe_share * Shape.whole.taper(u) / (probe_places[probe] - u)
-}
+fn share_in(probe: Probe, u: F64) -> F64 { probe_share * Shape.whole.taper(u) / (probe.place - u) }
 
 // The weight that cancels the other points' shares, if a probe's height is what they predict.
-fn balance_of(probe: Size, level: Level) -> F64 {
+fn balance_of(probe: Probe, level: Level) -> F64 {
   var sum = 0.0
   for k in 1..level.steps {
     share = share_in(probe, u_at(k * last_place / level.steps))

@@ -21,12 +21,20 @@ fn power_of_u(shape: Shape, degree: Int, x: F64) -> F64 {
 
 fn null_rule(shape: Shape, level: Level, m: Int, f: fn(F64) -> F64) -> F64 {
   older = older_nodes(shape, level).sum(node => node.nulls[m] * f(node.position))
-  weight = if shape is :whole and m % 2 == 1 { level.probe_weight(m / 2) } else { 0.0 }
-  probed = weight * f(shape.first_nodes()[m / 2].position)
+  var probed = 0.0
+  for at, probe in probes {
+    if shape.has_probes() and probe.null_rule == m {
+      probed += level.probe_weight(at) * f(shape.first_nodes()[at].position)
+    }
+  }
+
   older - shape.added_nodes(level).sum(node => node.nulls[m] * f(node.position)) + probed
 }
 
-expect Level.all.size == level_count and Shape.all.size == shape_count
+expect Level.all.size == level_count
+  and Shape.all.size == shape_count
+  and probes.size == probe_count
+
 expect Shape.all.all(shape => shape.added_nodes(:fine).size == most_added)
 
 test "a level has as many points as it's charged for, and none twice" {
