@@ -21,7 +21,7 @@ data Setting {
   margin_below: F64,
   margin_above: F64,
 
-  // Whether a finite limit is so near a break point that a peak there could reach it.
+  // Whether an endless range has a limit so near a break point that a peak there could reach it.
   has_break_at_limit: Bool,
 }
 
@@ -30,18 +30,23 @@ const peak_reach = 1024.0
 
 inline fn Setting.of<P: Plain>(problem: Problem<P>) -> Setting {
   (low, high, unit) = (problem.low(), problem.high(), problem.unit())
-  var margin_below = F64.infinity(), margin_above = F64.infinity(), has_break_at_limit = false
+  var margin_below = F64.infinity(), margin_above = F64.infinity()
   for x in problem.breaks {
-    if x < low { margin_below = min(margin_below, low - x) }
-    if x > high { margin_above = min(margin_above, x - high) }
-    if min((x - problem.from).abs(), (x - problem.to).abs()) <= peak_reach * unit {
-      has_break_at_limit = true
+    if x < low {
+      margin_below = min(margin_below, low - x)
+    } else if x > high {
+      margin_above = min(margin_above, x - high)
     }
   }
 
+  is_endless = problem.is_endless()
+  has_break_at_limit = is_endless and problem.breaks.any(x => {
+    min((x - problem.from).abs(), (x - problem.to).abs()) <= peak_reach * unit
+  })
+
   Setting {
     has_breaks: not problem.breaks.is_empty(),
-    is_endless: problem.is_endless(),
+    is_endless,
     period: problem.period,
     unit,
     margin_below,
@@ -257,15 +262,14 @@ const widest_near_zero = 1024.0
 
 inline fn Setting.widest_edge(self, intervals: [Interval], at: Size) -> F64 {
   edge = intervals[at]
-  widest = if @is_endless {
-    max(widest_near_zero * @unit, edge.origin().abs())
-  } else {
-    F64.infinity()
-  }
-
   (next, margin) = if edge.is_flipped { (at + 1, @margin_above) } else { (at - 1, @margin_below) }
   clearance = if intervals.get(next) is some(beyond) { beyond.to - beyond.from } else { margin }
-  min(widest, most_mismatch * clearance)
+  widest = most_mismatch * clearance
+  if @is_endless {
+    min(widest, max(widest_near_zero * @unit, edge.origin().abs()))
+  } else {
+    widest
+  }
 }
 
 // Only an endless range says how wide its peaks are. Even there, an edge at a limit with no break

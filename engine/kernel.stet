@@ -6,9 +6,10 @@
 import ./blocks { Block, Row, lanes }
 import ./bundles { Bundle, Sums }
 import ./drafts { Measurement }
-import ./packing { Lane, Lanes, each_lane, first_lanes, has_lane, lanes_where, with_lane }
+import ./packing { Lane, Lanes, each_lane, first_lanes, has_lane, lanes_where }
 import ./pieces { broken_estimate, no_estimate }
 import ./rules { Level, Node, level_count, most_added, null_rule_count, probe_count, probes }
+import ./steepness { Steepness }
 
 // A truncation error within this factor of the rounding error is only noise.
 const noise_factor = 16.0
@@ -19,14 +20,6 @@ const least_gain = 8.0
 
 // A weight times a tiny height can round to 0, so a null rule may miss this much of a curve's rise.
 const underflow_noise = 32.0 * 5e-324
-
-// How many samples at an open end show that a curve is too steep. With two, one that merely crosses
-// 0 at the second would be.
-const steep_samples = 3
-
-// A tail that's still too steep this many units from 0 is given up. If it were followed further,
-// its formula might overflow to a height of 0, and the area up to there would pass for the whole.
-const farthest_steep_tail = 1e50
 
 // What the lanes of a bundle have found.
 pub data Findings {
@@ -76,9 +69,11 @@ pub simd fn refine<P: Plain, E>(
   tally.sample(shape.added_nodes(level), frame, parameters, used, f, edit found)
   unresolved = tally.unresolved(bundle)
   tally.keep(edit bundle.sums)
-  found.area = tally.area_at(level, frame)
-  judge(edit bundle, frame.span, unresolved, edit found)
-  if shape is not :inner { judge_open_ends(bundle, unit_of, edit found) }
+  tally.put_area(level, frame, edit found.area)
+  estimate = Estimate.of(bundle, frame, unresolved, found.area)
+  found.unfinished = estimate.unfinished(bundle, found.area)
+  found.judge(estimate, Steepness.of(bundle, found.heights, unit_of))
+  bundle.sums.truncation = estimate.truncation
 }
 
 // Each lane samples a node at `origin + span * position`.
@@ -102,7 +97,8 @@ inline fn Frame.points_at(self, position: F64) -> Row {
 }
 
 // The running sums of a halving. The null rules' are over the added nodes alone, and the others are
-// over all the nodes so far.
+// over all the nodes so far. Its rows are copied a lane at a time, since copying one whole makes
+// the sampling loop up to a tenth slower.
 data Tally {
   area: [Row; level_count] = [[0.0; lanes]; level_count],
   nulls: [Row; null_rule_count] = [[0.0; lanes]; null_rule_count],
@@ -203,8 +199,7 @@ inline fn Tally.unresolved(self, bundle: Bundle) -> Row {
 }
 
 // Choosing among the rows, where an index would do, lets them stay in registers.
-inline fn Tally.area_at(self, level: Level, frame: Frame) -> Row {
-  var area = [0.0; lanes]
+inline fn Tally.put_area(self, level: Level, frame: Frame, edit area: Row) {
   for k in 0..lanes {
     sum = if level is :coarse {
       @area[0][k]
@@ -216,77 +211,69 @@ inline fn Tally.area_at(self, level: Level, frame: Frame) -> Row {
 
     area[k] = sum * frame.span[k].abs()
   }
-
-  area
 }
 
-// Estimates each lane's error, and decides whether it should go on to the next level.
-inline fn judge(edit bundle: Bundle, span: Row, unresolved: Row, edit found: Findings) {
-  scale = bundle.shape.error_scale(bundle.level)
+// What the null rules and rounding say of each lane's error. It takes the area to exist.
+data Estimate {
+  // The part that comes from having too few points, and the whole error.
+  truncation: Row,
+  error: Row,
+
+  // The lanes whose error is finite, and those whose error is down to rounding.
+  finite: Lanes,
+  at_rounding: Lanes,
+}
+
+inline fn Estimate.of(bundle: Bundle, frame: Frame, unresolved: Row, area: Row) -> Estimate {
+  factor = bundle.shape.error_factor(bundle.level)
   is_even = bundle.shape is :whole | :inner
-  var truncation = [0.0; lanes], rounding = [0.0; lanes], allowed = [0.0; lanes]
+  var truncation = [0.0; lanes], rounding = [0.0; lanes], error = [0.0; lanes]
   for k in 0..lanes {
     rise = bundle.sums.highest[k] - bundle.sums.lowest[k]
     unseen = if rise < underflow_noise { rise } else { underflow_noise }
-    truncation[k] = (unresolved[k] + unseen) * scale * span[k].abs()
+    truncation[k] = (unresolved[k] + unseen) * factor * frame.span[k].abs()
 
     // Rounding x moves the area by about x's last digit, times how far the curve rises and falls.
     // That matters most where the curve is likely to be steepest.
     (start, end) = (bundle.jobs.start[k].abs(), bundle.jobs.end[k].abs())
     magnitude = if is_even & (end > start) { end } else { start }
-    rounding[k] = F64.epsilon() * found.area[k].abs() + F64.epsilon() * magnitude * rise
-    error = truncation[k] + 2.0 * rounding[k]
-    found.error[k] = if error.is_finite() { error } else { broken_estimate }
-    scaled = bundle.jobs.relative[k] * found.area[k].abs()
-    allowed[k] = if scaled > bundle.jobs.absolute[k] { scaled } else { bundle.jobs.absolute[k] }
+    rounding[k] = F64.epsilon() * area[k].abs() + F64.epsilon() * magnitude * rise
+    error[k] = truncation[k] + 2.0 * rounding[k]
   }
 
-  found.spent = lanes_where(k => truncation[k] < noise_factor * rounding[k])
-  var wanting = lanes_where(k => found.error[k] > allowed[k]) & ~found.spent
+  finite = lanes_where(k => error[k].is_finite())
+  at_rounding = lanes_where(k => truncation[k] < noise_factor * rounding[k])
+  Estimate { truncation, error, finite, at_rounding }
+}
+
+// The used lanes that should go on to the next level. Being too steep has no say in that, since
+// only a split can cure it.
+inline fn Estimate.unfinished(self, bundle: Bundle, area: Row) -> Lanes {
+  var allowed = [0.0; lanes]
+  for k in 0..lanes {
+    share = bundle.jobs.relative[k] * area[k].abs()
+    allowed[k] = if share > bundle.jobs.absolute[k] { share } else { bundle.jobs.absolute[k] }
+  }
+
+  var wanting = lanes_where(k => @error[k] > allowed[k]) & ~@at_rounding
   if bundle.level is not :coarse {
-    wanting &= ~lanes_where(k => truncation[k] * least_gain > bundle.sums.truncation[k])
+    wanting &= ~lanes_where(k => @truncation[k] * least_gain > bundle.sums.truncation[k])
   }
 
   level = u32(Int(bundle.level))
-  found.unfinished = first_lanes(bundle.used)
+  first_lanes(bundle.used)
     & lanes_where(k => level < bundle.jobs.most[k])
-    & lanes_where(k => found.error[k].is_finite())
+    & @finite
     & (wanting | lanes_where(k => level < bundle.jobs.least[k]))
-  bundle.sums.truncation = truncation
 }
 
-// Takes away the estimate of each lane whose curve is too steep toward an open end. Such a piece is
-// split until the curve levels off, or floats run out.
-inline fn judge_open_ends(bundle: Bundle, unit_of: fn(Lane) -> F64, edit found: Findings) {
-  nodes = bundle.shape.added_nodes(bundle.level)
-  var steep = too_steep(nodes[..steep_samples], at => found.heights[at])
-  if bundle.shape is :whole {
-    steep |= too_steep(nodes[..steep_samples], at => found.heights[nodes.size - 1 - at])
+// Decides each lane's error, and whether a split could help it.
+inline fn Findings.judge(edit self, estimate: Estimate, steepness: Steepness) {
+  for k in 0..lanes {
+    @error[k] = if estimate.error[k].is_finite() { estimate.error[k] } else { broken_estimate }
   }
 
-  each_lane(steep, k => {
-    if not found.error[k].is_nan() { found.error[k] = no_estimate }
-  })
-
-  found.spent &= ~steep
-  if steep != 0 and bundle.shape is :tail {
-    // A curve that wavers can be too steep at a few samples by chance, so giving up takes them all.
-    each_lane(too_steep(nodes, at => found.heights[at]), k => {
-      is_far = bundle.jobs.start[k].abs() > farthest_steep_tail * unit_of(k)
-      if is_far { found.spent = with_lane(found.spent, k) }
-    })
-  }
-}
-
-// The lanes that are steeper than the steepest curve all through these nodes, which run inward from
-// an open end.
-inline fn too_steep(nodes: [Node], heights_at: fn(Size) -> Row) -> Lanes {
-  var steep: Lanes = 0xffff
-  for at in 1..nodes.size {
-    (outer, inner) = (heights_at(at - 1), heights_at(at))
-    most = nodes[at - 1].steepest / nodes[at].steepest
-    steep &= lanes_where(k => outer[k].abs() > most * inner[k].abs())
-  }
-
-  steep
+  // Few lanes are too steep, so it's faster to visit them than to choose in every lane.
+  each_lane(steepness.too_steep & estimate.finite, k => { @error[k] = no_estimate })
+  @spent = (estimate.at_rounding & ~steepness.too_steep) | steepness.given_up
 }

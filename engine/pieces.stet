@@ -7,7 +7,7 @@ import ./problems { Terms, Tolerance }
 //
 // A piece has no estimate for one of four reasons:
 // - It hasn't been measured, and then its area is NaN too (drafts.stet).
-// - Its curve is too steep toward an open end, so its area may not exist (kernel.stet).
+// - Its curve is too steep toward an open end, so its area may not exist (steepness.stet).
 // - It's too narrow to split while the curve is unclear, so it may hide anything (drafts.stet, and
 //   sheets.stet for a lane).
 // - It's the rest of a tail whose swings haven't been seen to fade, or whose drift lingers

@@ -81,7 +81,7 @@ table Shape.taper(self, u: F64) -> F64 {
 
 // Turns the null rules' sums into an error estimate. An open end can hide most of a singularity, so
 // those shapes are trusted less. The factors were chosen by trying curves with known areas.
-pub fn Shape.error_scale(self, level: Level) -> F64 {
+pub fn Shape.error_factor(self, level: Level) -> F64 {
   if self is :inner { 6.0 / F64(level.steps) } else { 2.0 }
 }
 
