@@ -31,8 +31,6 @@ These are the ones that neither SPEC.md nor README.md gives.
 - Equal limits give a converged area of 0, with no pieces and no evaluations.
 - Repeating a break point changes nothing. One that's on or beyond a limit cuts nothing, but the range
   is sampled more closely near that limit.
-- Break points and limits aren't merged, even if they're a few floats apart. So with a singular limit
-  at 0.1 + 0.2 and a break point at 0.3, the limit is sampled, and the status is `:not_finite`.
 - A range that's too wide for its width to be a float is treated as infinite, except that its period
   and its scale change nothing.
 - A scale below 1e-300 or above 1e300 is used as if it were that bound, since the first points would
