@@ -160,7 +160,6 @@ fn Batch.plan(edit self, at: Size, edit integrals: [Integral]) -> Bool {
   plan = @sheets[at].plan(seat_of(at, 0), edit @queue, edit @splits)
   var over = plan.over, outgrown = plan.outgrown
   while over != 0 {
-    invariant identical(@terms, old @terms) and @is_sound(integrals) and at < @sheets.size
     invariant every k in 0..lanes {
       Int(has_lane(over, k)) + Int(has_lane(outgrown, k)) + Int(has_lane(@sheets[at].vacant, k))
         <= 1

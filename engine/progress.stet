@@ -166,6 +166,7 @@ internal fn Progress.next_round(edit self, edit scratch: Scratch) -> Round? {
 
   // If all the pieces that were chosen prove too narrow, they're now spent, and others are chosen.
   loop {
+    // Planning moves no end of the range, and spends nothing.
     invariant @follows(old self) and @charged() == (old self).charged()
 
     @estimate_rests()
