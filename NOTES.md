@@ -1,5 +1,11 @@
 # Notes
 
+## Open question about the spec
+- Should a closer look that rounding ends still count as converged? It does today. So with an absolute
+  tolerance, a lone cusp on a limit 1.5e18 widths from 0 can be converged with its area lost, as a test
+  in tests/peaks.tests shows. I took that to be a break point that's too far out for floats, which may
+  converge, and README.md gives it as a limit. Refusing it would change some answers.
+
 ## Rules that must always hold
 They hold with any period, and with any valid scale, however far off it is. The rest of a swinging
 tail counts as one of my pieces.

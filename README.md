@@ -197,8 +197,9 @@ don't converge, or cost a lot.
   wide. Both have to be four times that if the break point is over 30 stretches from 0, and up to 5,000
   times if it's over 1e8. For a narrower peak, add a break point on each side of it.
 - On an infinite range, a break point finds a peak that's a tenth of the scale wide, up to 1e13 widths
-  from 0. Beyond that, a lone peak is right or isn't converged, but one beside another curve may be
-  missed, since a break point that's too far out for floats doesn't stop a problem from converging.
+  from 0. Beyond that, a peak beside another curve may be missed, since a break point that's too far out
+  for floats doesn't stop a problem from converging. A lone peak is nearly always right or not converged,
+  but with an absolute tolerance, one that's far narrower than the gap between floats can be lost too.
   Measure x from the peak, so that it's near 0.
 - An infinite range is sampled most closely near 0 and its break points. A lone bell curve is found
   without help up to 400 standard deviations from 0 if that's the scale, or up to 100 if the scale is off
@@ -358,6 +359,7 @@ These are only tested:
   steep as x^-1.1 and x^-0.9 do, up to 1e50 scales wide.
 - A peak at a break point on an infinite range, with a rough scale, gets its area up to 1e10 widths
   from 0. Further out it's right or isn't converged, up to 1e13 widths on a wider curve, or 1e22 alone.
+  A longer run of that test finds a rare exception, which is among the limits above.
 - With an absolute tolerance, a lone bell, cusp or resonance is right or isn't converged, however far
   off it is, at widths from 1e-309 to 1e305.
 - With a period, the true area is within the error estimate for frequencies from 1e-12 to 1e8, swings

@@ -104,6 +104,18 @@ test "a peak that's too far out for floats has its area, or isn't converged" (se
   }
 }
 
+// This is a limit that README.md gives, and the test above draws it from the seed 2258632768.
+// Floats are 256 widths apart here, so the samples see only a fringe, and rounding ends the closer
+// look.
+test "a cusp that's far narrower than the gap between floats is lost, but its answer is doubtful" {
+  place = -1528640821824140800.0
+  problem = between(place, infinity, Tolerance { absolute: 6e-5 })
+  breaks: List<F64> = [place, place + 67072.0]
+  integral = solve(Problem { ..problem, breaks }, x => Profile.cusp.height(x - place))
+  expect integral.status == :converged and integral.area < 1e-100
+  expect integral.error > integral.pieces.sum(piece => piece.area.abs()) / 10.0
+}
+
 test "a break point finds a peak that's a millionth as wide as its range" {
   tolerance = each(tight, Tolerance { relative: 1e-3 })
   problem = Problem { ..between(0.0, 1.0), breaks: [0.01], tolerance }
