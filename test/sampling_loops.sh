@@ -34,3 +34,5 @@ expect_loops() {
 }
 
 expect_loops 288 tests/known_sweeps/main.stet
+expect_loops 194 bench/sweeps/main.stet
+expect_loops 426 bench/sweeps/main.stet --no-avx512
