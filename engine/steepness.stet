@@ -5,7 +5,7 @@
 import ./blocks { Row }
 import ./bundles { Bundle }
 import ./packing { Lane, Lanes, each_lane, lanes_where, with_lane }
-import ./rules { Node }
+import ./rules { Node, most_added }
 
 // How many samples at an open end show that a curve is too steep. With two, one that merely crosses
 // 0 at the second would be.
@@ -18,8 +18,13 @@ const farthest_steep_tail = 1e50
 // The lanes that are too steep, and those of them that aren't to be followed any further.
 pub data Steepness { too_steep: Lanes, given_up: Lanes }
 
-// `heights` are those at the nodes that the bundle's level added.
-pub inline fn Steepness.of(bundle: Bundle, heights: [Row], unit_of: fn(Lane) -> F64) -> Steepness {
+// `heights` are those at the nodes that the bundle's level added. They have to stay an array: if
+// they're passed as a slice, the kernel's sampling loop is up to a tenth slower with AVX-512.
+pub inline fn Steepness.of(
+  bundle: Bundle,
+  heights: [Row; most_added],
+  unit_of: fn(Lane) -> F64,
+) -> Steepness {
   if bundle.shape is :inner { return Steepness { too_steep: 0, given_up: 0 } }
   nodes = bundle.shape.added_nodes(bundle.level)
   var too_steep = steep_through(nodes[..steep_samples], at => heights[at]), given_up: Lanes = 0
