@@ -1,11 +1,5 @@
 # Notes
 
-## Open question about the spec
-- Should a closer look that rounding ends still count as converged? It does today. So with an absolute
-  tolerance, a lone cusp on a limit 1.5e18 widths from 0 can be converged with its area lost, as a test
-  in tests/peaks.tests shows. I took that to be a break point that's too far out for floats, which may
-  converge, and README.md gives it as a limit. Refusing it would change some answers.
-
 ## Rules that must always hold
 They hold with any period, and with any valid scale, however far off it is. The rest of a swinging
 tail counts as one of my pieces.
@@ -62,9 +56,9 @@ These are the ones that neither SPEC.md nor README.md gives.
 - Areas below 1e-308 that cancel with an error of 0 are searched too. They aren't 0 in every piece, so
   they're converged, even if the budget ends that search.
 - A closer look works where the error is, and ends when the answer is no longer doubtful, or its errors
-  are down to rounding. An answer that then meets its tolerance is converged. If the look turns up a
-  larger curve, the problem carries on as usual. Its 2,000 evaluations are for the whole problem, and
-  only work on a doubtful answer counts toward them.
+  are down to rounding. An answer that then meets its tolerance is converged, even if it's still
+  doubtful. If the look turns up a larger curve, the problem carries on as usual. Its 2,000 evaluations
+  are for the whole problem, and only work on a doubtful answer counts toward them.
 
 ### When work stops
 - A problem that runs out of budget may leave up to 33 evaluations unused, too few for a split.

@@ -359,7 +359,8 @@ These are only tested:
   steep as x^-1.1 and x^-0.9 do, up to 1e50 scales wide.
 - A peak at a break point on an infinite range, with a rough scale, gets its area up to 1e10 widths
   from 0. Further out it's right or isn't converged, up to 1e13 widths on a wider curve, or 1e22 alone.
-  A longer run of that test finds a rare exception, which is among the limits above.
+  The test excuses one limit: with an absolute tolerance, a lone peak that has faded to a thousandth by
+  the next float may be lost, if its answer is doubtful.
 - With an absolute tolerance, a lone bell, cusp or resonance is right or isn't converged, however far
   off it is, at widths from 1e-309 to 1e305.
 - With a period, the true area is within the error estimate for frequencies from 1e-12 to 1e8, swings

@@ -2,7 +2,7 @@
 // ranges.
 
 import math { pi }
-import quadrature { Problem, Tolerance, integrate }
+import quadrature { Integral, Problem, Tolerance, integrate }
 import random
 import ./helpers {
   Profile, any_size, bell, bell_area, between, infinity, is_honest, is_right, is_right_and_honest,
@@ -89,8 +89,23 @@ test "a peak whose place and width are given has its area, where floats have the
   }
 }
 
+// The peak has faded to a thousandth of its height by the next float on each side.
+fn Peak.falls_between_floats(self) -> Bool {
+  [-infinity, infinity].all(side => @height(@place.nextafter(side)) < @height(@place) / 1000.0)
+}
+
+// This is a limit that README.md gives. The samples see only the fringe of a lone peak, which meets
+// an absolute tolerance. Rounding ends the closer look, so the answer is still doubtful.
+fn is_lost_between_floats(integral: Integral, problem: Problem<Peak>) -> Bool {
+  Problem { parameters: peak, tolerance, .. } = problem
+  peak.base_width is none
+    and peak.falls_between_floats()
+    and integral.area.abs() <= tolerance.absolute
+    and integral.pieces.sum(piece => piece.area.abs()) / 10.0 < integral.error <= tolerance.absolute
+}
+
 // Beyond 1e13 widths, floats may leave no trace of a peak on its base.
-test "a peak that's too far out for floats has its area, or isn't converged" (seed: u64) {
+fn expect_far_peaks(seed: u64) {
   var rng = random.new(seed)
   problems = List.filled_by(10, _ => {
     has_base = rng.below(2) == 0
@@ -101,19 +116,56 @@ test "a peak that's too far out for floats has its area, or isn't converged" (se
   for i, integral in integrate(problems, block => block.map((peak, x) => peak.height(x))) {
     expect is_right(integral, area_of(problems[i]), problems[i].tolerance)
       or integral.status is not :converged
+      or is_lost_between_floats(integral, problems[i])
   }
 }
 
-// This is a limit that README.md gives, and the test above draws it from the seed 2258632768.
-// Floats are 256 widths apart here, so the samples see only a fringe, and rounding ends the closer
-// look.
-test "a cusp that's far narrower than the gap between floats is lost, but its answer is doubtful" {
+test "a far peak has its area or isn't converged, unless it's lost between floats" (seed: u64) {
+  expect_far_peaks(seed)
+}
+
+test "the far peaks pass on seeds that lose a cusp or a bell between floats" {
+  expect_far_peaks(each(2258632768, 35741))
+}
+
+// Floats are 256 widths apart here.
+fn lost_cusp() -> (Problem<Peak>, Integral) {
   place = -1528640821824140800.0
-  problem = between(place, infinity, Tolerance { absolute: 6e-5 })
-  breaks: List<F64> = [place, place + 67072.0]
-  integral = solve(Problem { ..problem, breaks }, x => Profile.cusp.height(x - place))
+  problem = Problem {
+    parameters: Peak { profile: :cusp, place, width: 1.0, base_width: none },
+    from: place,
+    to: infinity,
+    tolerance: Tolerance { absolute: 6e-5 },
+    breaks: [place, place + 67072.0],
+  }
+
+  (problem, integrate([problem], block => block.map((peak, x) => peak.height(x)))[0])
+}
+
+test "a cusp that's far narrower than the gap between floats is lost, but its answer is doubtful" {
+  (problem, integral) = lost_cusp()
   expect integral.status == :converged and integral.area < 1e-100
   expect integral.error > integral.pieces.sum(piece => piece.area.abs()) / 10.0
+  expect is_lost_between_floats(integral, problem)
+}
+
+test "a lost area isn't excused if floats can show the peak, or it's on a base" {
+  (problem, integral) = lost_cusp()
+  cusp = problem.parameters
+  peak = each(
+    Peak { ..cusp, profile: each(Profile.all), width: each(1000.0, 1e9) },
+    Peak { ..cusp, width: 50.0 },
+    Peak { ..cusp, base_width: 1e19 },
+  )
+
+  expect not is_lost_between_floats(integral, Problem { ..problem, parameters: peak })
+}
+
+test "a peak between floats isn't excused a relative tolerance, a made-up area or a sure answer" {
+  (problem, integral) = lost_cusp()
+  expect not is_lost_between_floats(integral, Problem { ..problem, tolerance: six_digits })
+  expect not is_lost_between_floats(Integral { ..integral, area: 256.0 }, problem)
+  expect not is_lost_between_floats(Integral { ..integral, error: 0.0 }, problem)
 }
 
 test "a break point finds a peak that's a millionth as wide as its range" {
