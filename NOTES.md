@@ -1,5 +1,11 @@
 # Notes
 
+## Open question about the spec
+- Should a far kink that isn't a break point always be found? Today a triangle that's 1e9 widths from 0
+  can be converged with 3e-5 of its area lost, which may be several times its tolerance, as a test in
+  tests/peaks.tests shows. Mending that would change some answers, so README.md gives it as a limit.
+  The drawn test of far peaks doesn't excuse it, and fails on about one seed in 200,000.
+
 ## Rules that must always hold
 They hold with any period, and with any valid scale, however far off it is. The rest of a swinging
 tail counts as one of my pieces.

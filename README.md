@@ -210,7 +210,8 @@ don't converge, or cost a lot.
   would. exp(-x) with a scale of 1e15 is `:nothing_found`, and so may be a curve that's 1e-15 wide with
   no scale. If only a part is lost, the rest may be marked converged. Give a scale that's about right.
 - A jump or a kink can be missed in the outer 0.3% of a finite range, right beside a break point, or
-  beside 0 in an infinite range. Give its exact place as a break point.
+  beside 0 in an infinite range. Far from 0, a kink can also be missed where two pieces meet, so a
+  triangle that's 1e9 widths out may lose 3e-5 of its area. Give each one's exact place as a break point.
 - A power's tail that's cut off far out is taken to go on forever. x^-1.5 from 1 gives 2 and not 1.998 if
   it's cut off at 1e6, and that can happen from about 1e5 scales on. A smooth cutoff such as
   exp(-x / 1e12), or an inverse Gaussian's, can be missed in the same way. Give a break point there.
@@ -360,7 +361,8 @@ These are only tested:
 - A peak at a break point on an infinite range, with a rough scale, gets its area up to 1e10 widths
   from 0. Further out it's right or isn't converged, up to 1e13 widths on a wider curve, or 1e22 alone.
   The test excuses one limit: with an absolute tolerance, a lone peak that has faded to a thousandth by
-  the next float may be lost, if its answer is doubtful.
+  the next float may be lost, if its answer is doubtful. A very long run also finds a far triangle's
+  missed kink, which is among the limits above, and isn't excused.
 - With an absolute tolerance, a lone bell, cusp or resonance is right or isn't converged, however far
   off it is, at widths from 1e-309 to 1e305.
 - With a period, the true area is within the error estimate for frequencies from 1e-12 to 1e8, swings

@@ -168,6 +168,18 @@ test "a peak between floats isn't excused a relative tolerance, a made-up area o
   expect not is_lost_between_floats(Integral { ..integral, error: 0.0 }, problem)
 }
 
+// This is another limit that README.md gives, and `expect_far_peaks` doesn't excuse it. It fails
+// that on about one seed in 200,000, such as 204221. A piece ends just beyond the triangle's foot.
+test "a far triangle can lose a sliver at its foot, unless that's a break point too" {
+  (place, tolerance) = (1e9, Tolerance { absolute: 2e-6 })
+  problem = Problem { ..whole_line(tolerance), breaks: [place, place + 2.015] }
+  integral = solve(problem, x => Profile.triangle.height(x - place))
+  expect integral.status == :converged and integral.area.is_near(0.5 - 1.4e-5, 1e-7)
+
+  with_feet = Problem { ..problem, breaks: problem.breaks + [place - 0.5, place + 0.5] }
+  expect is_right(solve(with_feet, x => Profile.triangle.height(x - place)), 0.5, tolerance)
+}
+
 test "a break point finds a peak that's a millionth as wide as its range" {
   tolerance = each(tight, Tolerance { relative: 1e-3 })
   problem = Problem { ..between(0.0, 1.0), breaks: [0.01], tolerance }
