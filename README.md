@@ -377,6 +377,10 @@ These are only tested:
 test/odd_problems.sh checks the answers, the counts and the sampled points on real vector
 instructions, with and without AVX-512. Its 160,000 problems have break points, reversed and extreme
 limits, right and wrong periods and scales, small budgets, faint noise and values that aren't finite.
+test/known_sweeps.sh checks the areas of 20,000 waves, gamma curves and bells each, at both widths.
+
+No test depends on the clock. On x86-64, test/sampling_loops.sh counts the instructions in the kernel's
+sampling loop for 16 formulas, and fails if they grow by over 2% on average. The rest is timed by hand.
 
 ## Speed and memory
 
