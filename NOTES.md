@@ -1,10 +1,13 @@
 # Notes
 
-## Open question about the spec
+## Open questions about the spec
 - Should a far kink that isn't a break point always be found? Today a triangle that's 1e9 widths from 0
   can be converged with 3e-5 of its area lost, which may be several times its tolerance, as a test in
   tests/peaks.tests shows. Mending that would change some answers, so README.md gives it as a limit.
   The drawn test of far peaks doesn't excuse it, and fails on about one seed in 200,000.
+- Should level swings have an infinite error with any wrong period? With one that's 8 or 9 times too
+  short, sin(x) can end `:out_of_budget` with an error of 500 or more instead. README.md gives that as
+  a limit too. The drawn test in tests/swinging_accuracy.tests fails on about one seed in 1,500.
 
 ## Rules that must always hold
 They hold with any period, and with any valid scale, however far off it is. The rest of a swinging

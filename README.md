@@ -258,7 +258,8 @@ don't converge, or cost a lot.
   or slow that its area matters. Beside sin(x) / x at a tolerance of 1e-8, that's a height under about
   1e-12, and at looser tolerances it's up to 1e-10. Make that part a problem of its own, with no period.
 - A period that's all but a whole multiple of 8/3 of the true one can give a wrong area at a loose
-  tolerance. Give the true period.
+  tolerance. One that's 8 or 9 times too short can make level swings seem to fade, so that their error
+  is large and not infinite. Give the true period.
 
 ### Some answers don't converge, or cost a lot
 - If you get `:nothing_found`, take the area as 0 only if you know that the curve can be 0 over the whole
@@ -367,7 +368,8 @@ These are only tested:
   off it is, at widths from 1e-309 to 1e305.
 - With a period, the true area is within the error estimate for frequencies from 1e-12 to 1e8, swings
   that fade as slowly as x^-0.01, far limits, wrong periods and parts that don't swing. Level swings
-  get no estimate, with the right period or a wrong one.
+  get no estimate, with the right period or a wrong one. A long run of that test finds a rare
+  exception, which is among the limits above.
 - With a scale that's right to within a factor of 10, six curves get their areas at widths from 1e-295
   to 1e295. A scale that's a power of 2 does just what that change of units would, bit for bit, away
   from the ends of what floats can hold.

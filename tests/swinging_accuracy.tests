@@ -113,6 +113,18 @@ test "swings that keep their height get no estimate, however faint, whatever the
   }
 }
 
+// This is a limit that README.md gives. The test above fails on it for about one seed in 1,500,
+// such as 12845932521632530515.
+test "level swings can get an estimate with a period that's far too short, but don't converge" {
+  problem = between(0.0, infinity, Tolerance { absolute: 2.4e-5, relative: 2.4e-5 })
+  integral = solve(
+    Problem { ..problem, period: 0.7029893814723094, budget: 10_000 },
+    x => (x + 3.254306884634712).sin(),
+  )
+
+  expect integral.status == :out_of_budget and integral.error.is_near(795.0, 0.1)
+}
+
 test "a bump among the swings is counted, even with no break point" {
   problems = List.filled_by(140, i => Problem {
     parameters: 10.0 + F64(i),
